@@ -1,0 +1,36 @@
+# Notes
+
+## Open questions about the spec
+- **Who counts as unserved?** Here, it's anyone who backs at least one of the talk's questions and has had none of them answered. That includes someone whose only picks were set aside. Someone who only watches isn't counted.
+- **What about withdrawing while the speaker is still answering?** The spec only forbids it once the question is answered, which would let a faction hear its answer, withdraw before the host's click, and keep its weight. So the host first puts a question *on stage*, which fixes its backers. They're charged only when it's marked answered.
+- **May the host answer out of turn?** No. To pass over the next question, they set it aside.
+
+## Rules that must always hold
+Weight and order
+1. A person's backing counts in full until one of their picks is answered, then for a half, then a third, and so on. Each talk counts afresh.
+2. A question's weight is the sum of what its backers count for now. It's never rounded before it's compared, so three thirds tie with one.
+3. The next question is the waiting one with the greatest weight, and the oldest wins a tie.
+4. Only the next question goes on stage, one at a time, and only the question on stage can be marked answered.
+5. Nobody can withdraw or add backing unless the question is waiting. An answered question stays answered.
+6. A question that's set aside costs its backers nothing.
+7. Nobody backs a question twice, or adds or withdraws another person's backing.
+8. Nobody rewords a question or asks in another's name. Only its asker can take it back, and only while it's waiting and nobody else backs it.
+9. No question or backing changes while a talk is ended.
+
+Who may see and do what
+- **Anyone with a talk's code,** signed in or not, can see its public screen: the queue, the question on stage and the answered ones.
+- **Anyone who is signed in** can also ask and back there, and can start a talk of their own.
+- **Only a talk's host** can change the talk, move its questions, see all that were set aside, and see how many people are unserved.
+- **Staff and admins** look after accounts, and have no special rights in a talk.
+- **Nobody, not even the host, is shown who backs a question,** or who asked one that was left unsigned.
+
+## Other rules that a user would notice
+- Asking a question also backs it. The asker may withdraw that backing like any other.
+- A question that nobody backs stays in the queue, with a weight of 0.
+- A question has up to 280 characters. Someone with 5 questions waiting can't ask another, and a talk takes 1,000 in all.
+- A question that's set aside leaves the public screen. Its asker and backers can still see it. The host can put it back, with its backers and its age.
+- The host can close a talk to new questions while backing goes on, end it once the stage is empty, and reopen it.
+- A talk can be deleted only while it has no questions.
+- The host may ask and back in their own talk, and then counts like anyone else.
+- A talk's code has six characters. Case, spaces and hyphens don't matter when it's typed.
+- A disabled account's questions and backing stay.
