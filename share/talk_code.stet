@@ -1,0 +1,4 @@
+// A talk's code is read off a screen from the back of a room, so it leaves out the characters that
+// look alike: 0 and O, and 1, I and L.
+pub const alphabet = "23456789ABCDEFGHJKMNPQRSTUVWXYZ"
+pub const length = 6
