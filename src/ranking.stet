@@ -1,0 +1,114 @@
+// The order of a talk's queue. Nothing here is saved: it's all worked out from who backs what.
+import big { Integer }
+import ./shares { Scale }
+
+pub type Status = waiting | on_stage | answered | set_aside
+
+// A question and the people who back it, each once. An older question has a smaller id. Other
+// modules can hold a Ballot, but can't read its backers.
+pub type Ballot { pub readonly id: Text, pub readonly status: Status, backers: List<Text> }
+
+pub fn Ballot.new(id: Str, status: Status, take backers: List<Text>) -> Ballot {
+  Ballot { id, status, backers }
+}
+
+// ## The rule, as the spec gives it
+
+spec fn answers_for(ballots: [Ballot], person: Str) -> Int {
+  ballots.sum(it => if it.status is :answered { it.backers.count(p => p == person) } else { 0 })
+}
+
+// A question's weight, on a scale where full backing counts for `whole`.
+spec fn weight_of(ballots: [Ballot], ballot: Ballot, whole: Int) -> Int {
+  ballot.backers.sum(person => whole / (answers_for(ballots, person) + 1))
+}
+
+// ## Working it out
+
+// How many of each person's picks have been answered. `most` is the highest of those counts.
+type Answers { by_person: Map<Text, Size> = Map(), most: Size = 0 }
+  claim every _, count in @by_person { count <= @most }
+
+fn Answers.of(self, person: Str) -> Size { @by_person.get(person) else 0 }
+
+fn count_answers(ballots: [Ballot]) -> Answers {
+  claim every person: Text { result.of(person) == answers_for(ballots, person) }
+
+  var answers = Answers {}
+  for ballot in ballots {
+    if ballot.status is :answered { answers.charge(ballot.backers) }
+  }
+
+  answers
+}
+
+fn Answers.charge(edit self, backers: [Text]) {
+  claim every person: Text {
+    @of(person) == old @of(person) + backers.count(p => p == person)
+  }
+
+  for backer in backers {
+    count: Size = @of(backer) + 1
+    @most = max(@most, count)
+    @by_person[backer] = count
+  }
+}
+
+pub data Place { ballot: Ballot, weight: Integer }
+
+// The waiting questions, with the next one first.
+pub data Queue { scale: Scale, places: List<Place> }
+
+pub fn rank(ballots: [Ballot]) -> Queue {
+  spec whole = result.scale.whole.value()
+
+  // Every waiting question has one place, and no other has any.
+  claim is_permutation(
+    result.places.map(place => place.ballot),
+    ballots.filter(it => it.status is :waiting),
+  )
+
+  // Each weight is the spec's, and no share in it was rounded.
+  claim every place in result.places {
+    place.weight.value() == weight_of(ballots, place.ballot, whole)
+  }
+
+  claim every person: Text { whole % (answers_for(ballots, person) + 1) == 0 }
+
+  // The heavier of any two comes first, and the older wins a tie.
+  claim every i, first in result.places {
+    every later in result.places[i + 1..] {
+      first.weight.value() > later.weight.value()
+        or (first.weight.value() == later.weight.value() and first.ballot.id <= later.ballot.id)
+    }
+  }
+
+  answers = count_answers(ballots)
+  scale = Scale.up_to(answers.most)
+  prove every person: Text {
+    scale.whole.value() % (answers_for(ballots, person) + 1) == 0
+  } by {
+    shares.divides_evenly(scale, answers_for(ballots, person))
+  }
+
+  var places = ballots
+    .filter(it => it.status is :waiting)
+    .map(ballot => Place { ballot, weight: weigh(ballot, answers, scale) })
+  places.sort_with(comes_before)
+  Queue { scale, places }
+}
+
+fn weigh(ballot: Ballot, answers: Answers, scale: Scale) -> Integer {
+  require answers.most < scale.shares.size
+  claim result.value() == ballot.backers.sum(p => scale.whole.value() / (answers.of(p) + 1))
+
+  var weight = Integer.from_int(0)
+  for backer in ballot.backers { weight = weight.add(scale.shares[answers.of(backer)]) }
+
+  weight
+}
+
+fn comes_before(a: Place, b: Place) -> Bool {
+  order = a.weight.compare(b.weight)
+  order > 0 or (order == 0 and a.ballot.id < b.ballot.id)
+}

@@ -1,0 +1,65 @@
+fn people(prefix: Str, count: Size) -> List<Text> { List.filled_by(count, i => "{prefix}{i}") }
+
+fn order(ballots: [Ballot]) -> List<Text> { rank(ballots).places.map(place => place.ballot.id) }
+
+fn weights(ballots: [Ballot]) -> List<F64> {
+  queue = rank(ballots)
+  queue.places.map(place => queue.scale.to_float(place.weight))
+}
+
+fn answered_for(backers: [Text], count: Size) -> List<Ballot> {
+  List.filled_by(count, i => Ballot("done{i}", :answered, backers))
+}
+
+expect order([]).is_empty()
+
+test "backing counts in full, then for a half, then a third" {
+  count: Size = each(0, 1, 2, 3, 60)
+  ballots = answered_for(["ann"], count) + [Ballot("a", :waiting, ["ann"])]
+  expect weights(ballots) == [1.0 / F64(count + 1)]
+}
+
+test "a question that's set aside, or still on stage, costs nothing and isn't in the queue" {
+  other = Ballot("a", each(Status.set_aside, Status.on_stage), ["ann"])
+  expect weights([other, Ballot("b", :waiting, ["ann"])]) == [1.0]
+}
+
+test "the oldest wins a tie, whatever order they come in, and the unbacked come last" {
+  ballots = [
+    Ballot("c", :waiting, ["ann"]),
+    Ballot("a", :waiting, []),
+    Ballot("b", :waiting, ["bo"]),
+  ]
+  expect order(ballots) == ["b", "c", "a"]
+}
+
+// As floats, six sixths come to less than 1, and nine ninths to more.
+test "n people who each count for 1/n tie with one who counts in full" {
+  count: Size = each(3, 6, 9, 50)
+  faction = people("f", count)
+  (theirs, anns) = each(("a", "b"), ("b", "a"))
+  waiting = [Ballot(theirs, :waiting, faction), Ballot(anns, :waiting, ["ann"])]
+  expect order(answered_for(faction, count - 1) + waiting) == ["a", "b"]
+}
+
+test "groups of 60, 30 and 11 share ten answers as six, three and one" {
+  var ballots = List<Ballot>()
+  groups: List<(Text, Size)> = [("a", 60), ("b", 30), ("c", 11)]
+  for (group, size) in groups {
+    for i in 0..10 {
+      ballots.push(Ballot("{group}{i}", :waiting, people(group, size)))
+    }
+  }
+
+  var heard = List<Text>()
+  for _ in 0..10 {
+    next = copy order(ballots)[0]
+    for edit ballot in ballots {
+      if ballot.id == next { ballot.status = :answered }
+    }
+
+    heard.push(next)
+  }
+
+  expect heard == ["a0", "a1", "b0", "a2", "a3", "b1", "a4", "c0", "a5", "b2"]
+}
