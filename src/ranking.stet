@@ -1,4 +1,6 @@
 // The order of a talk's queue. Nothing here is saved: it's all worked out from who backs what.
+part fairness
+
 import big { Integer }
 import ./shares { Scale }
 
@@ -19,8 +21,8 @@ spec fn answers_for(ballots: [Ballot], person: Str) -> Int {
 }
 
 // A question's weight, on a scale where full backing counts for `whole`.
-spec fn weight_of(ballots: [Ballot], ballot: Ballot, whole: Int) -> Int {
-  ballot.backers.sum(person => whole / (answers_for(ballots, person) + 1))
+spec fn weight_of(ballots: [Ballot], backers: [Text], whole: Int) -> Int {
+  backers.sum(person => whole / (answers_for(ballots, person) + 1))
 }
 
 // ## Working it out
@@ -70,7 +72,7 @@ pub fn rank(ballots: [Ballot]) -> Queue {
 
   // Each weight is the spec's, and no share in it was rounded.
   claim every place in result.places {
-    place.weight.value() == weight_of(ballots, place.ballot, whole)
+    place.weight.value() == weight_of(ballots, place.ballot.backers, whole)
   }
 
   claim every person: Text { whole % (answers_for(ballots, person) + 1) == 0 }
