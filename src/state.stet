@@ -1,8 +1,11 @@
 // What the server saves, and the rules that it follows. Rows are held in memory, and each change is
 // synced to a log on disk before the reply is sent.
+part question_rules
+
 import server/members
 import server/saved_state
 import server/store
+import ./ranking { Ballot, Status }
 import ./roles { Role }
 
 // A form shows the message that follows each `where`.
@@ -13,6 +16,9 @@ pub type Title = Text
   where not it.is_blank() and it.char_count() <= 120, "Enter a title of up to 120 characters."
 
 pub type Speaker = Text where it.char_count() <= 100, "Keep the speaker's name to 100 characters."
+
+pub type QuestionText = Text
+  where not it.is_blank() and it.char_count() <= 280, "Enter a question of up to 280 characters."
 
 // While a talk is `backing_only`, it takes no new questions, but everything else goes on.
 pub type Phase = open | backing_only | ended
@@ -31,10 +37,51 @@ pub TalkIndexes is store.Indexes<Text, Talk> {
   fn add_keys(edit self, _code: Text, talk: Talk) { @host.add(talk.host_id) }
 }
 
+// `is_signed` says whether the asker's name may be shown.
+pub data Question {
+  talk: Text,
+  text: QuestionText,
+  asker_id: Text,
+  is_signed: Bool,
+  asked_at: Moment,
+  status: Status = :waiting,
+  status_since: Moment,
+}
+
+// The first two are by the talk's code, and `waiting` is by that and the asker.
+pub data QuestionIndexes {
+  talk: store.Index<Text>,
+  stage: store.Index<Text>,
+  waiting: store.Index<(Text, Text)>,
+}
+
+pub QuestionIndexes is store.Indexes<Text, Question> {
+  fn add_keys(edit self, _id: Text, question: Question) {
+    @talk.add(question.talk)
+    if question.status is :on_stage { @stage.add(question.talk) }
+    if question.status is :waiting { @waiting.add((question.talk, question.asker_id)) }
+  }
+}
+
+// Its key is the question's id and the backer's, so nobody can back a question twice.
+pub data Backing { talk: Text }
+
+pub data BackingIndexes { backer_and_talk: store.Index<(Text, Text)> }
+
+pub BackingIndexes is store.Indexes<(Text, Text), Backing> {
+  fn add_keys(edit self, key: (Text, Text), backing: Backing) {
+    @backer_and_talk.add((key.1, backing.talk))
+  }
+}
+
 pub type State {
   // By user id. Show these to others, and not email addresses.
   pub names: store.Table<Text, UserName> = store.Table(),
   pub talks: store.Table<Text, Talk, store.InMemory, TalkIndexes> = store.Table(),  // by code
+
+  // These say who asked and who backs what, so they're private to this module and its parts.
+  questions: store.Table<Text, Question, store.InMemory, QuestionIndexes> = store.Table(),
+  backings: store.Table<(Text, Text), Backing, store.InMemory, BackingIndexes> = store.Table(),
 }
 
 pub State is store.Tables
@@ -61,7 +108,7 @@ pub State is saved_state.Stored {
   // nothing is saved. To add a rule, copy one of these, and test it in state.tests.
   fn rules(before: State, after: State, edit tx: saved_state.Tx) {
     // A new table won't compile until it's listed here. Give it a rule, or write `name: _`.
-    State { names, talks } = after
+    State { names, talks, questions: _, backings } = after
 
     only_own_name = names.all_changes(before.names, (member_id, _, _) => member_id == tx.user_id)
     tx.guard_rule(
@@ -73,5 +120,74 @@ pub State is saved_state.Stored {
       and talks.all_new_values(before.talks, talk => talk.host_id, id => id == tx.user_id)
     kept_only_host = tx.keeps_rule("only its host can change a talk", only_host)
     proved require kept_only_host
+
+    kept_askers = tx.keeps_rule(
+      "a question is never reworded, and only its asker adds or removes it, as a waiting one",
+      askers_are_respected(before, after, tx.user_id),
+    )
+    proved require kept_askers
+
+    kept_moves = tx.keeps_rule(
+      "only the host moves a question, and an answered one stays answered",
+      only_the_host_moves(before, after, tx.user_id),
+    )
+    proved require kept_moves
+
+    kept_turns =
+      tx.keeps_rule("only the next question goes on stage", only_the_next_is_staged(before, after))
+    proved require kept_turns
+
+    kept_stage = tx.keeps_rule("one question is on stage at a time", one_is_on_stage(before, after))
+    proved require kept_stage
+
+    only_own = backings.all_changes(before.backings, ((_, backer), _, _) => backer == tx.user_id)
+    kept_own = tx.keeps_rule("nobody changes another person's backing", only_own)
+    proved require kept_own
+
+    kept_backers = tx.keeps_rule(
+      "backing changes only while its question waits",
+      backers_are_fixed(before, after),
+    )
+    proved require kept_backers
+
+    kept_still =
+      tx.keeps_rule("nothing changes in an ended talk", ended_talks_are_still(before, after))
+    proved require kept_still
   }
+
+  fn invariants(before: State, after: State, edit checks: saved_state.Checks) {
+    State { talks, questions, backings, .. } = after
+
+    have_talks = questions.all_new_values(before.questions, it => it.talk, code => talks.has(code))
+      and talks.all_changes(before.talks, (code, _, talk) => {
+        talk is not none or after.count_questions(code) == 0
+      })
+
+    kept_talks = checks.keeps_rule("a question's talk exists", have_talks)
+    proved require kept_talks
+
+    have_questions = backings.all_changes(before.backings, ((id, _), _, backing) => {
+      backing is none or questions.get(id)?.talk == backing?.talk
+    })
+
+    none_are_left = questions.all_changes(before.questions, (id, _, question) => {
+      question is not none or backings.count_under(id) == 0
+    })
+
+    kept_questions = checks.keeps_rule("a backed question exists", have_questions and none_are_left)
+    proved require kept_questions
+  }
+}
+
+pub fn State.count_questions(self, code: Str) -> Int { @questions.count_by(it => it.talk, code) }
+pub fn State.count_on_stage(self, code: Str) -> Int { @questions.count_by(it => it.stage, code) }
+
+pub fn State.ballots(self, code: Str) -> List<Ballot> {
+  @questions.all_with_key(it => it.talk, code).to_list().map(((id, question)) => {
+    Ballot(id, question.status, @backings.all().under(id).keys().map(key => key.1))
+  })
+}
+
+fn State.next_question(self, code: Str) -> Text? {
+  ranking.rank(@ballots(code)).places.first()?.ballot.id
 }

@@ -5,11 +5,36 @@ fn talk_by(host_id: Str) -> Talk {
   Talk { host_id, title: "Trams", speaker: "", created_at: Moment.epoch() }
 }
 
-// Hana hosts the talk T.
-fn sample_state() -> State {
+fn question_by(asker_id: Str, status: Status = :waiting) -> Question {
+  at = Moment.epoch()
+  Question {
+    talk: "T",
+    text: "Why?",
+    asker_id,
+    is_signed: false,
+    asked_at: at,
+    status,
+    status_since: at,
+  }
+}
+
+// Hana hosts the talk T, where Ann has asked two questions. Bo backs the newer one, so that's next,
+// unless it's given another `status`.
+fn sample_state(status: Status = :waiting, phase: Phase = :open) -> State {
   var sample = State {}
-  sample.talks.insert("T", talk_by("hana"))
+  sample.talks.insert("T", Talk { ..talk_by("hana"), phase })
+  sample.questions.insert("1", question_by("ann"))
+  sample.questions.insert("2", question_by("ann", status))
+  force_backing(edit sample, "2", "bo")
   sample
+}
+
+fn force_backing(edit db: State, id: Text, backer: Text) {
+  db.backings.put((id, backer), Backing { talk: "T" })
+}
+
+fn force_status(edit db: State, id: Str, status: Status) {
+  db.questions.put(id, question_by("ann", status))
 }
 
 // Returns the name of the rule that `user_id` breaks by making this edit, if any.
@@ -37,4 +62,70 @@ test "only its host can change a talk" {
   expect broken_by("ann", db => db.talks.put("U", talk_by("hana"))) == rule
   expect broken_by("ann", db => db.talks.put("T", talk_by("ann"))) == rule
   expect broken_by("ann", db => db.talks.remove("T")) == rule
+}
+
+test "a question is never reworded, and only its asker adds or removes it" {
+  rule = "a question is never reworded, and only its asker adds or removes it, as a waiting one"
+  expect broken_by("ann", db => force_status(edit db, "3", :waiting)) is none
+  expect broken_by("ann", db => db.questions.remove("1")) is none
+  expect broken_by("ann", db => force_status(edit db, "3", :answered)) == rule
+  expect broken_by("hana", db => force_status(edit db, "3", :waiting)) == rule
+  expect broken_by("hana", db => db.questions.remove("1")) == rule
+  expect broken_by("ann", before: sample_state(:answered), db => db.questions.remove("2")) == rule
+
+  reworded = Question { ..question_by("ann", :set_aside), text: "Why not?" }
+  expect broken_by(each("ann", "hana"), db => db.questions.put("1", reworded)) == rule
+}
+
+test "only the host moves a question, and an answered one stays answered" {
+  rule = "only the host moves a question, and an answered one stays answered"
+  expect broken_by("hana", db => force_status(edit db, "2", :set_aside)) is none
+  expect broken_by("ann", db => force_status(edit db, "2", :set_aside)) == rule
+  expect broken_by("hana", db => force_status(edit db, "2", :answered)) == rule
+
+  to = each(Status.waiting, Status.on_stage, Status.set_aside)
+  expect broken_by("hana", before: sample_state(:answered), db => force_status(edit db, "2", to))
+    == rule
+}
+
+test "only the next question goes on stage, and one at a time" {
+  expect broken_by("hana", db => force_status(edit db, "2", :on_stage)) is none
+  expect broken_by("hana", db => force_status(edit db, "1", :on_stage))
+    == "only the next question goes on stage"
+  expect broken_by(
+    "hana",
+    before: sample_state(:on_stage),
+    db => force_status(edit db, "1", :on_stage),
+  ) == "one question is on stage at a time"
+}
+
+test "nobody changes another person's backing" {
+  rule = "nobody changes another person's backing"
+  expect broken_by("cy", db => force_backing(edit db, "2", "cy")) is none
+  expect broken_by("bo", db => db.backings.remove(("2", "bo"))) is none
+  expect broken_by("hana", db => force_backing(edit db, "2", "cy")) == rule
+  expect broken_by("hana", db => db.backings.remove(("2", "bo"))) == rule
+}
+
+test "backing changes only while its question waits" {
+  rule = "backing changes only while its question waits"
+  before = sample_state(each(Status.on_stage, Status.answered, Status.set_aside))
+  expect broken_by("bo", before: before, db => db.backings.remove(("2", "bo"))) == rule
+  expect broken_by("cy", before: before, db => force_backing(edit db, "2", "cy")) == rule
+}
+
+test "nothing changes in an ended talk" {
+  (rule, ended) = ("nothing changes in an ended talk", sample_state(phase: :ended))
+  expect broken_by("ann", before: ended, db => force_status(edit db, "3", :waiting)) == rule
+  expect broken_by("hana", before: ended, db => force_status(edit db, "2", :on_stage)) == rule
+  expect broken_by("cy", before: ended, db => force_backing(edit db, "2", "cy")) == rule
+  expect broken_by("bo", before: ended, db => db.backings.remove(("2", "bo"))) == rule
+}
+
+test "no question is left without its talk, or backing without its question" {
+  stray = Question { ..question_by("ann"), talk: "U" }
+  expect broken_by("ann", db => db.questions.put("3", stray)) == "a question's talk exists"
+  expect broken_by("hana", db => db.talks.remove("T")) == "a question's talk exists"
+  expect broken_by("bo", db => force_backing(edit db, "3", "bo")) == "a backed question exists"
+  expect broken_by("ann", db => db.questions.remove("2")) == "a backed question exists"
 }

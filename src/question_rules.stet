@@ -1,0 +1,65 @@
+// The tests behind `State.rules` for questions and backing. Each compares the State before a change
+// with the State after it.
+part of state
+
+// The only ways that a question's status can change. None leads out of `answered`.
+pub table may_move(from: Status, to: Status) -> Bool {
+  :waiting   | :on_stage or :set_aside             => true
+  :on_stage  | :answered or :set_aside or :waiting => true
+  :set_aside | :waiting                            => true
+  _          | _                                   => false
+}
+
+fn askers_are_respected(before: State, after: State, user_id: Str) -> Bool {
+  after.questions.all_changes(before.questions, (_, was, now) => match (was, now) {
+    (some(a), some(b)) => b == Question { ..a, status: b.status, status_since: b.status_since }
+    (none, some(it)) | (some(it), none) => it.asker_id == user_id and it.status is :waiting
+    (none, none) => true
+  })
+}
+
+fn only_the_host_moves(before: State, after: State, user_id: Str) -> Bool {
+  after.questions.all_changes(before.questions, (_, was, now) => {
+    (some(from), some(to)) = (was, now) else return true
+    before.talks.get(from.talk)?.host_id == user_id and may_move(from.status, to.status)
+  })
+}
+
+fn only_the_next_is_staged(before: State, after: State) -> Bool {
+  after.questions.all_changes(before.questions, (id, _, now) => {
+    question = now else return true
+    question.status is not :on_stage or before.next_question(question.talk) == id
+  })
+}
+
+fn one_is_on_stage(before: State, after: State) -> Bool {
+  after.questions.all_changes(before.questions, (_, _, now) => {
+    question = now else return true
+    question.status is not :on_stage or after.count_on_stage(question.talk) <= 1
+  })
+}
+
+// A question isn't there before it's asked, or after it's taken back.
+fn backers_are_fixed(before: State, after: State) -> Bool {
+  after.backings.all_changes(before.backings, ((id, _), _, _) => {
+    before.questions.get(id)?.status is none | some(:waiting)
+      and after.questions.get(id)?.status is none | some(:waiting)
+  })
+}
+
+fn ended_talks_are_still(before: State, after: State) -> Bool {
+  after.questions.all_old_rows(before.questions, it => not before.has_ended(it.talk))
+    and after.questions.all_new_values(
+      before.questions,
+      it => it.talk,
+      code => not before.has_ended(code),
+    )
+    and after.backings.all_old_rows(before.backings, it => not before.has_ended(it.talk))
+    and after.backings.all_new_values(
+      before.backings,
+      it => it.talk,
+      code => not before.has_ended(code),
+    )
+}
+
+fn State.has_ended(self, code: Str) -> Bool { @talks.get(code)?.phase == :ended }
