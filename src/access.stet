@@ -1,10 +1,68 @@
-// Who may see and do what. Queries and mutations get their rows from these functions, and don't
-// test the user themselves.
-import ./state { State, Talk }
+// Who may see and do what. The tables of questions and backing are private, so queries and
+// mutations get their rows from these functions, and don't test the user themselves.
+part of state
 
 // ## Talks
 
+// Anyone who has a talk's code may see it.
+pub fn State.talk(self, code: Str) -> Talk {
+  @talks.get(code) else fail calls.not_found("There's no talk with that code.")
+}
+
 // The talks that someone hosts, with their codes.
-pub fn hosted_talks(db: State, user_id: Str) -> List<(Text, Talk)> {
-  db.talks.all_with_key(it => it.host, user_id).to_list()
+pub fn State.hosted_talks(self, user: User) -> List<(Text, Talk)> {
+  @talks.all_with_key(it => it.host, user.id).to_list()
+}
+
+// ## Questions
+
+// All that leaves this module of a question. `asker` is a name, or none if it's unsigned.
+pub data ShownQuestion {
+  key id: Text,
+  text: Text,
+  asker: Text?,
+  asked_at: Moment,
+  status: Status,
+  status_since: Moment,
+  backers: Int,
+}
+
+fn State.shown(self, id: Str, question: Question) -> ShownQuestion {
+  ShownQuestion {
+    id,
+    text: question.text,
+    asker: if question.is_signed { @names.get(question.asker_id) } else { none },
+    asked_at: question.asked_at,
+    status: question.status,
+    status_since: question.status_since,
+    backers: @backings.count_under(id),
+  }
+}
+
+fn State.all_questions(self, code: Str) -> List<ShownQuestion> {
+  @questions.all_with_key(it => it.talk, code).map(row => @shown(row.key(), row.value()))
+}
+
+// A question may have been set aside because it's abusive, so the public doesn't see those.
+pub fn State.public_questions(self, code: Str) -> List<ShownQuestion> {
+  @all_questions(code).filter(it => it.status is not :set_aside)
+}
+
+pub fn State.asked_by(self, user: User, code: Text) -> List<ShownQuestion> {
+  @questions
+    .all_with_key(it => it.asker, (code, user.id))
+    .map(row => @shown(row.key(), row.value()))
+}
+
+pub fn State.backed_by(self, user: User, code: Text) -> List<ShownQuestion> {
+  @backings.all_with_key(it => it.backer_and_talk, (user.id, code)).keys().map(((id, _)) => {
+    @shown(id, @questions.get(id) else panic("a backed question exists"))
+  })
+}
+
+// Returns a question that's about to be changed, unless its talk has ended.
+fn State.live_question(self, id: Str) -> Question {
+  question = @questions.get(id) else fail calls.not_found("That question has been taken back.")
+  if @has_ended(question.talk) { fail calls.invalid("This talk has ended.") }
+  question
 }

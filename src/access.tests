@@ -13,6 +13,10 @@ test "each route keeps users apart" with scenarios {
   access_test.run(play, set_up_users, [
     :shared("/_calls/account/join"),
     :shared("/_calls/reset/*"),
+
+    // A talk is open to whoever has its code.
+    :shared("/_calls/board/show"),
+    :shared("/_calls/audience/ask /_calls/audience/set_backing"),
   ])
 }
 

@@ -48,18 +48,16 @@ fn backers_are_fixed(before: State, after: State) -> Bool {
 }
 
 fn ended_talks_are_still(before: State, after: State) -> Bool {
-  after.questions.all_old_rows(before.questions, it => not before.has_ended(it.talk))
-    and after.questions.all_new_values(
-      before.questions,
-      it => it.talk,
-      code => not before.has_ended(code),
-    )
-    and after.backings.all_old_rows(before.backings, it => not before.has_ended(it.talk))
-    and after.backings.all_new_values(
-      before.backings,
-      it => it.talk,
-      code => not before.has_ended(code),
-    )
+  after.questions.all_changes(before.questions, (_, was, now) => {
+    not before.is_in_ended_talk(was) and not before.is_in_ended_talk(now)
+  })
+    and after.backings.all_changes(before.backings, ((id, _), _, _) => {
+      not before.is_in_ended_talk(before.questions.get(id))
+    })
+}
+
+fn State.is_in_ended_talk(self, question: Question?) -> Bool {
+  question is some(it) and @has_ended(it.talk)
 }
 
 fn State.has_ended(self, code: Str) -> Bool { @talks.get(code)?.phase == :ended }

@@ -56,7 +56,7 @@ fn Answers.charge(edit self, backers: [Text]) {
   }
 }
 
-pub data Place { ballot: Ballot, weight: Integer }
+pub data Place { ballot: Ballot, weight: Integer, unserved_backers: Int }
 
 // The waiting questions, with the next one first.
 pub data Queue { scale: Scale, places: List<Place> }
@@ -93,9 +93,12 @@ pub fn rank(ballots: [Ballot]) -> Queue {
     shares.divides_evenly(scale, answers_for(ballots, person))
   }
 
-  var places = ballots
-    .filter(it => it.status is :waiting)
-    .map(ballot => Place { ballot, weight: weigh(ballot, answers, scale) })
+  var places = ballots.filter(it => it.status is :waiting).map(ballot => Place {
+    ballot,
+    weight: weigh(ballot, answers, scale),
+    unserved_backers: ballot.backers.count(backer => answers.of(backer) == 0),
+  })
+
   places.sort_with(comes_before)
   Queue { scale, places }
 }

@@ -1,7 +1,11 @@
 // What the server saves, and the rules that it follows. Rows are held in memory, and each change is
 // synced to a log on disk before the reply is sent.
+part access
+part changes
 part question_rules
 
+import calls
+import server/backend { Tx, User }
 import server/members
 import server/saved_state
 import server/store
@@ -48,18 +52,18 @@ pub data Question {
   status_since: Moment,
 }
 
-// The first two are by the talk's code, and `waiting` is by that and the asker.
+// The first two are by the talk's code, and `asker` is by that and the asker.
 pub data QuestionIndexes {
   talk: store.Index<Text>,
   stage: store.Index<Text>,
-  waiting: store.Index<(Text, Text)>,
+  asker: store.Index<(Text, Text)>,
 }
 
 pub QuestionIndexes is store.Indexes<Text, Question> {
   fn add_keys(edit self, _id: Text, question: Question) {
     @talk.add(question.talk)
     if question.status is :on_stage { @stage.add(question.talk) }
-    if question.status is :waiting { @waiting.add((question.talk, question.asker_id)) }
+    @asker.add((question.talk, question.asker_id))
   }
 }
 

@@ -129,3 +129,11 @@ test "no question is left without its talk, or backing without its question" {
   expect broken_by("bo", db => force_backing(edit db, "3", "bo")) == "a backed question exists"
   expect broken_by("ann", db => db.questions.remove("2")) == "a backed question exists"
 }
+
+test "a talk takes a thousand questions, and no more" {
+  var db = sample_state(), tx = saved_state.fake_tx("cy", Moment.epoch())
+  for id in 3..1_000 { force_status(edit db, "{id}", :set_aside) }
+  _ = db.ask(edit tx, "T", "The last?", false)
+  expect db.ask(edit tx, "T", "One more?", false) fails e
+    and e.message.contains("any more questions")
+}

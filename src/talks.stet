@@ -2,7 +2,6 @@
 import calls
 import server/backend { After, Tx, User }
 import ../share/talk_code
-import ./access
 import ./state { Phase, Speaker, State, Talk, Title }
 
 // What a host types about a talk.
@@ -20,7 +19,7 @@ fn newest_first(found: [(Text, Talk)]) -> List<ShownTalk> {
 }
 
 export query hosted(user: User, db: State) -> List<ShownTalk> {
-  newest_first(access.hosted_talks(db, user.id))
+  newest_first(db.hosted_talks(user))
 }
 
 // Returns the new talk's code. It's random, since anyone who has it can see the talk.

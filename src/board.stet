@@ -1,0 +1,47 @@
+// What the whole room sees of a talk.
+import ./ranking
+import ./state { ShownQuestion, State }
+import ./talks { ShownTalk }
+
+// `position` counts from 1. A question `is_tied` if it has exactly the weight of the one before it.
+pub data Queued {
+  question: ShownQuestion,
+  position: Int,
+  weight: F64,
+  unserved_backers: Int,
+  is_tied: Bool,
+}
+
+// `answered` is in the order that they were heard.
+pub data Board {
+  talk: ShownTalk,
+  on_stage: ShownQuestion?,
+  queue: List<Queued>,
+  answered: List<ShownQuestion>,
+}
+
+export query show(db: State, code: Text) -> Board by anyone {
+  questions = db.public_questions(code)
+  Board {
+    talk: talks.shown(code, db.talk(code)),
+    on_stage: questions.first_where(it => it.status is :on_stage),
+    queue: describe(ranking.rank(db.ballots(code)), questions),
+    answered: questions.filter(it => it.status is :answered).sorted_by(it => it.status_since),
+  }
+}
+
+fn describe(queue: ranking.Queue, questions: [ShownQuestion]) -> List<Queued> {
+  by_id = Map.of(questions, it => (it.id, it))
+  var described = List<Queued>()
+  for i, place in queue.places {
+    described.push(Queued {
+      question: by_id.get(place.ballot.id) else panic("a waiting question is public"),
+      position: i + 1,
+      weight: queue.scale.to_float(place.weight),
+      unserved_backers: place.unserved_backers,
+      is_tied: i > 0 and queue.places[i - 1].weight == place.weight,
+    })
+  }
+
+  described
+}

@@ -1,0 +1,77 @@
+// Every change to questions and backing. Each acts for `tx.user_id`, and says why if it refuses.
+part of state
+
+// These keep one person from flooding the queue, and bound the work of ranking it.
+const max_waiting_per_asker = 5
+const max_questions_per_talk = 1_000
+
+// Returns the new question's id.
+pub fn State.ask(edit self, edit tx: Tx, code: Text, text: QuestionText, is_signed: Bool) -> Text {
+  @check_may_ask(tx.user_id, code)
+  id = tx.new_id()
+  question = Question {
+    talk: code,
+    text,
+    asker_id: tx.user_id,
+    is_signed,
+    asked_at: tx.now,
+    status_since: tx.now,
+  }
+
+  @questions.insert(id, question)
+  @backings.put((id, tx.user_id), Backing { talk: code })
+  id
+}
+
+fn State.check_may_ask(self, asker_id: Text, code: Text) {
+  match @talk(code).phase {
+    :open => {}
+    :backing_only => fail calls.invalid("The host has closed this talk to new questions.")
+    :ended => fail calls.invalid("This talk has ended.")
+  }
+
+  if @count_questions(code) >= max_questions_per_talk {
+    fail calls.invalid("This talk can't hold any more questions. You can still back one.")
+  }
+
+  asked = @questions.all_with_key(it => it.asker, (code, asker_id)).values()
+  if asked.count(it => it.status is :waiting) >= max_waiting_per_asker {
+    fail calls.invalid(
+      "You have {max_waiting_per_asker} questions waiting. You can ask again when one leaves the queue."
+    )
+  }
+}
+
+pub fn State.set_backing(edit self, tx: Tx, id: Text, is_backing: Bool) {
+  question = @live_question(id)
+  if why_fixed(question.status) is some(reason) { fail calls.invalid(reason) }
+
+  if is_backing {
+    @backings.put((id, tx.user_id), Backing { talk: question.talk })
+  } else {
+    @backings.remove((id, tx.user_id))
+  }
+}
+
+pub fn State.take_back(edit self, tx: Tx, id: Text) {
+  question = @live_question(id)
+  if question.asker_id != tx.user_id {
+    fail calls.forbidden("Only the person who asked a question can take it back.")
+  }
+
+  if why_fixed(question.status) is some(reason) { fail calls.invalid(reason) }
+
+  @backings.remove((id, tx.user_id))
+  if @backings.count_under(id) > 0 {
+    fail calls.invalid("Someone else is backing that question, so it stays in the queue.")
+  }
+
+  @questions.remove(id)
+}
+
+table why_fixed(status: Status) -> Str? {
+  :waiting   => none
+  :on_stage  => "That question is being answered, so its backing can't change."
+  :answered  => "That question has been answered, so its backing can't change."
+  :set_aside => "The host has set that question aside. It costs its backers nothing."
+}

@@ -1,0 +1,33 @@
+// Steps that many scenes share.
+import calls { ExportCall }
+import server/scenarios { TestClient, anonymous }
+import ./audience
+import ./board { Board }
+import ./state { QuestionText }
+import ./talks { Details }
+
+// Returns the talk's code.
+pub fn start_talk(host: TestClient) -> Text {
+  host.send(Server.talks.create(Details { title: "Trams", speaker: "Dr. Okafor" }))
+}
+
+// Has the first of these people ask a signed question, and the rest back it. Returns its id.
+pub fn ask_with(backers: [TestClient], code: Str, text: QuestionText) -> Text {
+  id = backers[0].send(Server.audience.ask(code, text, true))
+  for backer in backers[1..] { backer.send(Server.audience.set_backing(id, true)) }
+
+  id
+}
+
+pub fn board_of(code: Str) -> Board { anonymous().send(Server.board.show(code)) }
+
+// Each waiting question and its weight, in order.
+pub fn queue_of(code: Str) -> List<Text> {
+  board_of(code).queue.map(it => "{it.question.text} {it.weight.to_fixed(2)}")
+}
+
+// What someone is told when their call is refused, or none if it's accepted.
+pub fn refusal<T: Owned>(caller: TestClient, call: ExportCall<T>) -> Text? {
+  _ = caller.send(call) catch error { return error.message }
+  none
+}
