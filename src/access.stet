@@ -9,6 +9,14 @@ pub fn State.talk(self, code: Str) -> Talk {
   @talks.get(code) else fail calls.not_found("There's no talk with that code.")
 }
 
+pub fn State.hosted_talk(self, user_id: Str, code: Str) -> Talk {
+  claim succeeds == (@talks.get(code)?.host_id == user_id)
+
+  talk = @talk(code)
+  if talk.host_id != user_id { fail calls.forbidden("That's only for this talk's host.") }
+  talk
+}
+
 // The talks that someone hosts, with their codes.
 pub fn State.hosted_talks(self, user: User) -> List<(Text, Talk)> {
   @talks.all_with_key(it => it.host, user.id).to_list()
@@ -46,6 +54,11 @@ fn State.all_questions(self, code: Str) -> List<ShownQuestion> {
 // A question may have been set aside because it's abusive, so the public doesn't see those.
 pub fn State.public_questions(self, code: Str) -> List<ShownQuestion> {
   @all_questions(code).filter(it => it.status is not :set_aside)
+}
+
+pub fn State.set_aside_questions(self, user: User, code: Str) -> List<ShownQuestion> {
+  _ = @hosted_talk(user.id, code)
+  @all_questions(code).filter(it => it.status is :set_aside)
 }
 
 pub fn State.asked_by(self, user: User, code: Text) -> List<ShownQuestion> {

@@ -4,6 +4,7 @@ import server/two_worlds
 import ./account { joined, signed_in }
 import ./main { play }
 import ./people { invited }
+import ./scene { answer, ask_with, moving, start_talk }
 
 // This fails if a user can see or change what's another's, or use what's only for staff. It finds
 // each export by itself, so keep it when you replace the example. If the app is meant to share
@@ -49,6 +50,9 @@ fn set_up_users(name: Str) -> Customer {
   expect signed_out.post("/_calls/sign_out", "").status() == 204
   ((clerk, _), (leaver, leaver_id)) =
     (invited("clerk-{name}", :staff), invited("left-{name}", :staff))
+  code = start_talk(user)
+  user.send(moving(ask_with([user], code, "Who is {name}?"), :waiting, :set_aside))
+  answer(user, ask_with([user], code, "Where is {name}?"))
   Customer {
     people: [user],
     staff: [copy admin, copy clerk],  // They may see every user's data.

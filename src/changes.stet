@@ -75,3 +75,28 @@ table why_fixed(status: Status) -> Str? {
   :answered  => "That question has been answered, so its backing can't change."
   :set_aside => "The host has set that question aside. It costs its backers nothing."
 }
+
+pub fn State.move_question(edit self, tx: Tx, id: Str, from: Seen<Status>, to: Status) {
+  question = @live_question(id)
+  _ = @hosted_talk(tx.user_id, question.talk)
+  from.check_unchanged(question.status)
+  if not may_move(question.status, to) { fail calls.invalid(why_not_moved(question.status, to)) }
+
+  if to is :on_stage {
+    @check_stage_is_empty(question.talk)
+    if @next_question(question.talk) != id { fail calls.invalid("Another question is next now.") }
+  }
+
+  @questions.put(id, Question { ..question, status: to, status_since: tx.now })
+}
+
+table why_not_moved(from: Status, to: Status) -> Str {
+  :answered  | _         => "An answered question stays answered."
+  _          | :answered => "Only the question on stage can be marked answered."
+  :set_aside | :on_stage => "Put that question back in the queue first."
+  _          | _         => "That question is already there."
+}
+
+pub fn State.check_stage_is_empty(self, code: Str) {
+  if @count_on_stage(code) > 0 { fail calls.invalid("Finish the question on stage first.") }
+}

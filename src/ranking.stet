@@ -1,5 +1,6 @@
 // The order of a talk's queue. Nothing here is saved: it's all worked out from who backs what.
 part fairness
+part reach
 
 import big { Integer }
 import ./shares { Scale }

@@ -5,6 +5,7 @@ import ./account
 import ./account_mail
 import ./audience
 import ./board
+import ./hosting
 import ./people
 import ./reset
 import ./state { database }
@@ -22,6 +23,7 @@ pub fn add(edit router: backend.Router) {
   account.add_routes(edit router)
   audience.add_routes(edit router)
   board.add_routes(edit router)
+  hosting.add_routes(edit router)
   people.add_routes(edit router)
   reset.add_routes(edit router)
   talks.add_routes(edit router)

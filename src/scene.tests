@@ -1,8 +1,10 @@
 // Steps that many scenes share.
-import calls { ExportCall }
+import calls { ExportCall, Seen }
 import server/scenarios { TestClient, anonymous }
 import ./audience
 import ./board { Board }
+import ./hosting
+import ./ranking { Status }
 import ./state { QuestionText }
 import ./talks { Details }
 
@@ -17,6 +19,15 @@ pub fn ask_with(backers: [TestClient], code: Str, text: QuestionText) -> Text {
   for backer in backers[1..] { backer.send(Server.audience.set_backing(id, true)) }
 
   id
+}
+
+pub fn moving(id: Str, from: Status, to: Status) -> ExportCall<()> {
+  Server.hosting.move(id, Seen.of(from), to)
+}
+
+pub fn answer(host: TestClient, id: Str) {
+  host.send(moving(id, :waiting, :on_stage))
+  host.send(moving(id, :on_stage, :answered))
 }
 
 pub fn board_of(code: Str) -> Board { anonymous().send(Server.board.show(code)) }

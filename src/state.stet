@@ -4,7 +4,7 @@ part access
 part changes
 part question_rules
 
-import calls
+import calls { Seen }
 import server/backend { Tx, User }
 import server/members
 import server/saved_state
@@ -184,7 +184,7 @@ pub State is saved_state.Stored {
 }
 
 pub fn State.count_questions(self, code: Str) -> Int { @questions.count_by(it => it.talk, code) }
-pub fn State.count_on_stage(self, code: Str) -> Int { @questions.count_by(it => it.stage, code) }
+fn State.count_on_stage(self, code: Str) -> Int { @questions.count_by(it => it.stage, code) }
 
 pub fn State.ballots(self, code: Str) -> List<Ballot> {
   @questions.all_with_key(it => it.talk, code).to_list().map(((id, question)) => {
