@@ -2,3 +2,7 @@
 // look alike: 0 and O, and 1, I and L.
 pub const alphabet = "23456789ABCDEFGHJKMNPQRSTUVWXYZ"
 pub const length = 6
+
+pub fn normalized(typed: Str) -> Text { typed.upper_ascii().replace(" ", "").replace("-", "") }
+
+expect normalized(" k7m-2Qx ") == "K7M2QX"

@@ -22,6 +22,18 @@ pub fn State.hosted_talks(self, user: User) -> List<(Text, Talk)> {
   @talks.all_with_key(it => it.host, user.id).to_list()
 }
 
+// The talks where someone backs a question, apart from their own.
+pub fn State.attended_talks(self, user: User) -> List<(Text, Talk)> {
+  backings = @backings.all_by(it => it.backer_and_talk).under(user.id).values()
+  var attended = List<(Text, Talk)>()
+  for code in Set.of(backings.map(it => it.talk)) {
+    talk = @talk(code)
+    if talk.host_id != user.id { attended.push((code, talk)) }
+  }
+
+  attended
+}
+
 // ## Questions
 
 // All that leaves this module of a question. `asker` is a name, or none if it's unsigned.

@@ -1,10 +1,12 @@
+import calls { Seen }
 import server/access_test { Customer }
-import server/scenarios { anonymous }
+import server/scenarios { TestClient, anonymous }
 import server/two_worlds
 import ./account { joined, signed_in }
 import ./main { play }
 import ./people { invited }
-import ./scene { answer, ask_with, moving, start_talk }
+import ./scene { answer, ask_with, board_of, moving, start_talk }
+import ./talks
 
 // This fails if a user can see or change what's another's, or use what's only for staff. It finds
 // each export by itself, so keep it when you replace the example. If the app is meant to share
@@ -16,7 +18,7 @@ test "each route keeps users apart" with scenarios {
     :shared("/_calls/reset/*"),
 
     // A talk is open to whoever has its code.
-    :shared("/_calls/board/show"),
+    :shared("/_calls/board/show /_calls/talks/find"),
     :shared("/_calls/audience/ask /_calls/audience/set_backing"),
   ])
 }
@@ -34,7 +36,13 @@ test "only staff can tell what a member's email address is" with scenarios {
       () => admin.post_call(Server.people.invite("Ann", "ann@example.com", :member)),
       () => admin.post_call(Server.people.invite("Ann", "amy@example.com", :member)),
     )
+    look_up(start_talk(bo), [bo, anonymous()])
   })
+}
+
+// The test can't guess a talk's code by itself.
+fn look_up(code: Str, outsiders: [TestClient]) {
+  for outsider in outsiders { _ = outsider.send(Server.talks.find(code)) }
 }
 
 // List what a lower role may use after `except`, so that a route that's added later is refused too.
@@ -50,9 +58,7 @@ fn set_up_users(name: Str) -> Customer {
   expect signed_out.post("/_calls/sign_out", "").status() == 204
   ((clerk, _), (leaver, leaver_id)) =
     (invited("clerk-{name}", :staff), invited("left-{name}", :staff))
-  code = start_talk(user)
-  user.send(moving(ask_with([user], code, "Who is {name}?"), :waiting, :set_aside))
-  answer(user, ask_with([user], code, "Where is {name}?"))
+  use_talks(user, clerk, name)
   Customer {
     people: [user],
     staff: [copy admin, copy clerk],  // They may see every user's data.
@@ -60,4 +66,13 @@ fn set_up_users(name: Str) -> Customer {
     refused: [(signed_out, "/_calls/account/my_name"), (clerk, only_for_admins)],
     leavers: [(leaver, admin.new_call(Server.people.set_disabled(leaver_id, true)))],
   }
+}
+
+// Gives each query something of this user's to show, and sends the calls that are hard to guess.
+fn use_talks(user: TestClient, other_host: TestClient, name: Str) {
+  code = start_talk(user, title: "By {name}")
+  user.send(moving(ask_with([user], code, "Who is {name}?"), :waiting, :set_aside))
+  answer(user, ask_with([user], code, "Where is {name}?"))
+  _ = ask_with([user], start_talk(other_host, title: "For {name}"), "Why {name}?")
+  user.send(Server.talks.delete(Seen.of(board_of(start_talk(user)).talk)))
 }

@@ -5,12 +5,16 @@ import ./audience
 import ./board { Board }
 import ./hosting
 import ./ranking { Status }
-import ./state { QuestionText }
+import ./state { Phase, QuestionText, Title }
 import ./talks { Details }
 
 // Returns the talk's code.
-pub fn start_talk(host: TestClient) -> Text {
-  host.send(Server.talks.create(Details { title: "Trams", speaker: "Dr. Okafor" }))
+pub fn start_talk(host: TestClient, title: Title = "Trams") -> Text {
+  host.send(Server.talks.create(Details { title, speaker: "Dr. Okafor" }))
+}
+
+pub fn setting_phase(code: Str, from: Phase, to: Phase) -> ExportCall<()> {
+  Server.talks.set_phase(code, Seen.of(from), to)
 }
 
 // Has the first of these people ask a signed question, and the rest back it. Returns its id.

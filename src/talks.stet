@@ -1,5 +1,5 @@
 // Starting a talk, finding one, and the host's changes to it.
-import calls
+import calls { Edit, Seen }
 import server/backend { After, Tx, User }
 import ../share/talk_code
 import ./state { Phase, Speaker, State, Talk, Title }
@@ -20,6 +20,20 @@ fn newest_first(found: [(Text, Talk)]) -> List<ShownTalk> {
 
 export query hosted(user: User, db: State) -> List<ShownTalk> {
   newest_first(db.hosted_talks(user))
+}
+
+export query attended(user: User, db: State) -> List<ShownTalk> {
+  newest_first(db.attended_talks(user))
+}
+
+// Turns a code as someone typed it into the talk's own.
+export query find(db: State, code: Text) -> Text by anyone {
+  wanted = talk_code.normalized(code)
+  if wanted.size != talk_code.length or not db.talks.has(wanted) {
+    fail calls.invalid("There's no talk with that code.", field: "code")
+  }
+
+  wanted
 }
 
 // Returns the new talk's code. It's random, since anyone who has it can see the talk.
@@ -48,4 +62,29 @@ NewTalk is backend.Change {
     db.talks.insert(@code, Talk { host_id: tx.user_id, title, speaker, created_at: tx.now })
     @code
   }
+}
+
+export mutation update(edit db: State, edit tx: Tx, code: Text, change: Edit<Details>) -> Details {
+  talk = db.hosted_talk(tx.user_id, code)
+  details = change.over(shown(code, talk).details)
+  db.talks.put(code, Talk { ..talk, title: details.title, speaker: details.speaker })
+  details
+}
+
+export mutation set_phase(edit db: State, edit tx: Tx, code: Text, from: Seen<Phase>, to: Phase) {
+  talk = db.hosted_talk(tx.user_id, code)
+  from.check_unchanged(talk.phase)
+  if to is :ended { db.check_stage_is_empty(code) }
+  db.talks.put(code, Talk { ..talk, phase: to })
+}
+
+// This is for a talk that was started by mistake.
+export mutation delete(edit db: State, edit tx: Tx, seen: Seen<ShownTalk>) {
+  code = seen.value.code
+  seen.check_unchanged(shown(code, db.hosted_talk(tx.user_id, code)))
+  if db.count_questions(code) > 0 {
+    fail calls.invalid("This talk has questions, so it can be ended, but not deleted.")
+  }
+
+  db.talks.remove(code)
 }

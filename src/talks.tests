@@ -1,7 +1,9 @@
 import test_tabs { css, open_tab }
 import server/scenarios { anonymous, kill, start, wait }
 import ./account { join_by_form, joined }
+import ./audience
 import ./main { play }
+import ./scene { answer, ask_with, board_of, moving, refusal, setting_phase, start_talk }
 
 with scenarios
 
@@ -16,6 +18,61 @@ test "a talk is started once, even if that's sent again after a restart" {
     expect same_call.send(creating) == code and code.size == 6
     expect hana.send(Server.talks.hosted()).map(talk => talk.code) == [code]
     expect anonymous().send(creating) fails e and e.kind is :signed_out
+  })
+}
+
+test "a talk that's closed to new questions goes on, and an ended one stops until it's reopened" {
+  play(() => {
+    (hana, ann, bo) = (joined("hana"), joined("ann"), joined("bo"))
+    code = start_talk(hana)
+    (id, asking) = (ask_with([ann], code, "Fares?"), Server.audience.ask(code, "Late?", true))
+    hana.send(setting_phase(code, :open, :backing_only))
+    expect refusal(bo, asking) == "The host has closed this talk to new questions."
+    bo.send(Server.audience.set_backing(id, true))
+
+    hana.send(setting_phase(code, :backing_only, :ended))
+    expect refusal(bo, asking) == "This talk has ended."
+    expect refusal(bo, Server.audience.set_backing(id, false)) == "This talk has ended."
+    expect refusal(ann, Server.audience.take_back(id)) == "This talk has ended."
+    expect refusal(hana, moving(id, :waiting, :on_stage)) == "This talk has ended."
+    expect hana.send(setting_phase(code, :backing_only, :open)) fails e
+      and e.code == "changed_elsewhere"
+
+    hana.send(setting_phase(code, :ended, :open))
+    hana.send(moving(id, :waiting, :on_stage))
+    expect refusal(hana, setting_phase(code, :open, :ended))
+      == "Finish the question on stage first."
+  })
+}
+
+test "only its host can change or delete a talk, and one with questions can't be deleted" {
+  play(() => {
+    (hana, ann) = (joined("hana"), joined("ann"))
+    code = start_talk(hana)
+    talk = board_of(code).talk
+    deleting = Server.talks.delete(Seen.of(talk))
+    renaming = Server.talks.update(code, Edit.of(talk.details, Details { title: "Mine" }))
+    expect refusal(ann, deleting) == "That's only for this talk's host."
+    expect refusal(ann, renaming) == "That's only for this talk's host."
+    expect refusal(ann, setting_phase(code, :open, :ended)) == "That's only for this talk's host."
+
+    id = ask_with([ann], code, "Fares?")
+    expect refusal(hana, deleting)
+      == "This talk has questions, so it can be ended, but not deleted."
+    ann.send(Server.audience.take_back(id))
+    hana.send(deleting)
+    expect refusal(ann, Server.talks.find(code)) == "There's no talk with that code."
+  })
+}
+
+test "someone has attended each talk where they back a question, unless it's their own" {
+  play(() => {
+    (hana, ann) = (joined("hana"), joined("ann"))
+    (code, _) = (start_talk(hana), start_talk(hana))
+    answer(hana, ask_with([hana, ann], code, "Fares?"))
+    _ = ask_with([ann], code, "Noise?")
+    expect ann.send(Server.talks.attended()).map(talk => talk.code) == [code]
+    expect hana.send(Server.talks.attended()).is_empty()
   })
 }
 
