@@ -1,8 +1,9 @@
 import calls { Seen }
 import server/access_test { Customer }
-import server/scenarios { TestClient, anonymous }
+import server/scenarios { Reply, TestClient, anonymous }
 import server/two_worlds
 import ./account { joined, signed_in }
+import ./audience
 import ./main { play }
 import ./people { invited }
 import ./scene { answer, ask_with, board_of, moving, start_talk }
@@ -36,13 +37,54 @@ test "only staff can tell what a member's email address is" with scenarios {
       () => admin.post_call(Server.people.invite("Ann", "ann@example.com", :member)),
       () => admin.post_call(Server.people.invite("Ann", "amy@example.com", :member)),
     )
-    look_up(start_talk(bo), [bo, anonymous()])
+    send_unguessable_calls(start_talk(admin), [bo, anonymous()])
   })
 }
 
-// The test can't guess a talk's code by itself.
-fn look_up(code: Str, outsiders: [TestClient]) {
-  for outsider in outsiders { _ = outsider.send(Server.talks.find(code)) }
+test "not even the host or an admin can tell who backs a question, or who asked an unsigned one"
+    with scenarios {
+  set_time_limit(5m)
+  two_worlds.run(play, worlds => {
+    (hana, ann, bo) = (invited("hana").0, joined("ann"), joined("bo"))
+    outsiders = [copy hana, signed_in("admin"), anonymous()]
+    code = start_talk(hana)
+    id = ask_with([hana], code, "Fares?")
+    _ = worlds.secretly_either(
+      owner: ann,
+      outsiders: outsiders,
+      () => take_part(ann, code, id),
+      () => take_part(bo, code, id),
+    )
+    send_unguessable_calls(code, outsiders)
+  })
+}
+
+fn take_part(person: TestClient, code: Str, question_id: Str) -> Reply {
+  person.send(Server.audience.set_backing(question_id, true))
+  person.post_call(Server.audience.ask(code, "Noise?", false))
+}
+
+test "the rest of the room can't read a question that's been set aside" with scenarios {
+  set_time_limit(5m)
+  two_worlds.run(play, worlds => {
+    (hana, outsiders) = (invited("hana").0, [joined("bo"), anonymous()])
+    code = start_talk(hana)
+    _ = worlds.secretly_either(
+      owner: hana,
+      outsiders: outsiders,
+      () => hana.post_call(moving(ask_with([hana], code, "Rude?"), :waiting, :set_aside)),
+      () => hana.post_call(moving(ask_with([hana], code, "Vile?"), :waiting, :set_aside)),
+    )
+    send_unguessable_calls(code, outsiders)
+  })
+}
+
+// two_worlds can't make up arguments for these by itself.
+fn send_unguessable_calls(code: Str, outsiders: [TestClient]) {
+  for outsider in outsiders {
+    _ = outsider.send(Server.talks.find(code))
+    expect outsider.send(Server.talks.delete(Seen.of(board_of(code).talk))) fails _
+  }
 }
 
 // List what a lower role may use after `except`, so that a route that's added later is refused too.
