@@ -1,7 +1,9 @@
 // What the whole room sees of a talk.
 import ./ranking
-import ./state { ShownQuestion, State }
+import ./state { State }
 import ./talks { ShownTalk }
+
+pub type ShownQuestion = state.ShownQuestion
 
 // `position` counts from 1. A question `is_tied` if it has exactly the weight of the one before it.
 pub data Queued {
@@ -17,15 +19,18 @@ pub data Board {
   talk: ShownTalk,
   on_stage: ShownQuestion?,
   queue: List<Queued>,
+  top_weight: F64,
   answered: List<ShownQuestion>,
 }
 
 export query show(db: State, code: Text) -> Board by anyone {
   questions = db.public_questions(code)
+  queue = describe(ranking.rank(db.ballots(code)), questions)
   Board {
     talk: talks.shown(code, db.talk(code)),
     on_stage: questions.first_where(it => it.status is :on_stage),
-    queue: describe(ranking.rank(db.ballots(code)), questions),
+    top_weight: queue.first()?.weight else 0.0,
+    queue,
     answered: questions.filter(it => it.status is :answered).sorted_by(it => it.status_since),
   }
 }

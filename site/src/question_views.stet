@@ -1,0 +1,101 @@
+// The parts that the audience's screen and the host's both draw.
+import icons { Icon }
+import widgets/relative_time { RelativeTime }
+import ../../src/board { Queued, ShownQuestion }
+import ../../src/talks { ShownTalk }
+import ./wording
+
+pub view TalkHeading(talk: ShownTalk) {
+  <hgroup>
+    <h1>{talk.details.title}</h1>
+    <p class="row">
+      if not talk.details.speaker.is_blank() { <span>{talk.details.speaker}</span> }
+      <PhaseBadge talk={talk}/>
+    </p>
+  </hgroup>
+}
+
+pub view PhaseBadge(talk: ShownTalk) {
+  match talk.phase {
+    :open => <span class="badge success">"Open for questions"</span>
+    :backing_only => <span class="badge warning">"Closed to new questions"</span>
+    :ended => <span class="badge">"Ended"</span>
+  }
+}
+
+pub view Byline(question: ShownQuestion) {
+  <p class="byline">
+    <span class="asker">{question.asker else "Unsigned"}</span>
+    " · "
+    <span class="backers">{wording.backers(question.backers)}</span>
+    " · "
+    <RelativeTime at={question.asked_at} is_past={true}/>
+  </p>
+}
+
+// The question that the speaker is answering.
+pub view StageCard(question: ShownQuestion, children: view()) {
+  <article class="stage dark stack">
+    <h2 class="eyebrow"><Icon name={icons.mic}/>"Now answering"</h2>
+    <p class="headline">{question.text}</p>
+    <Byline question={question}/>
+    children()
+  </article>
+}
+
+// A waiting question, with its buttons as children. `top_weight` is what fills the bar.
+pub view QueueRow(queued: Queued, top_weight: F64, children: view()) {
+  <li class="question" tabindex="-1">
+    <span class="position" class.next={queued.position == 1}>
+      if queued.position == 1 { "Next" } else { "{queued.position}" }
+    </span>
+    <div>
+      <p class="text">{queued.question.text}</p>
+      <Byline question={queued.question}/>
+    </div>
+    <Weight queued={queued} top_weight={top_weight}/>
+    <div class="actions">children()</div>
+  </li>
+}
+
+// The solid part of the bar comes from backers who have had no answer, and so count for 1 each.
+pub view Weight(queued: Queued, top_weight: F64) {
+  live percent_per_unit = if top_weight > 0.0 { 100.0 / top_weight } else { 0.0 }
+
+  <div class="weight">
+    <div class="bar" aria-hidden="true">
+      <span class="all" style.width="{(queued.weight * @percent_per_unit).round()}%"></span>
+      <span
+        class="unserved"
+        style.width="{(F64(queued.unserved_backers) * @percent_per_unit).round()}%"
+      ></span>
+    </div>
+    <p>
+      "Weight "
+      <strong>{wording.weight(queued.weight)}</strong>
+      if queued.is_tied { ", tied" }
+    </p>
+  </div>
+}
+
+pub view WeightKey() {
+  <p class="key">
+    <span><i class="unserved"></i>"From people with no answer yet"</span>
+    <span><i class="all"></i>"From people who've had one"</span>
+    <span>"The oldest wins a tie"</span>
+  </p>
+}
+
+// A question that has left the queue.
+pub view SettledRow(question: ShownQuestion, children: view()) {
+  <li class="question" tabindex="-1">
+    <span class="position">
+      <Icon name={if question.status is :answered { icons.check } else { icons.archive }}/>
+    </span>
+    <div>
+      <p class="text">{question.text}</p>
+      <Byline question={question}/>
+    </div>
+    <div class="actions">children()</div>
+  </li>
+}

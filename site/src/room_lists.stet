@@ -1,0 +1,122 @@
+// The audience's lists of questions, where they back the ones that they want to hear.
+import icons { Icon }
+import widgets/dialog
+import widgets/tabs
+import ../../src/audience { Seat }
+import ../../src/board { Board, Queued, ShownQuestion }
+import ./question_views { QueueRow, SettledRow, WeightKey }
+
+// A new question starts near the bottom of the queue, so `newest` gives it a chance to be seen.
+table Listing | label: Str | if_empty: Str {
+  queue       | "Queue"    | "No questions are waiting."
+  newest      | "Newest"   | "No questions are waiting."
+  mine        | "Mine"     | "The questions that you ask or back will be here."
+  answered    | "Answered" | "Nothing has been answered yet."
+}
+
+fn is_mine(seat: Seat, question: ShownQuestion) -> Bool {
+  seat.backed_ids.has(question.id) or seat.asked_ids.has(question.id)
+}
+
+fn waiting_in(listing: Listing, room: Board, seat: Seat) -> List<Queued> {
+  match listing {
+    :queue => room.queue
+    :newest => room.queue.sorted_by(it => it.question.id[..]).reversed()
+    :mine => room.queue.filter(it => is_mine(seat, it.question))
+    :answered => []
+  }
+}
+
+fn settled_in(listing: Listing, room: Board, seat: Seat) -> List<ShownQuestion> {
+  match listing {
+    :queue | :newest => []
+    :mine => room.answered.filter(it => is_mine(seat, it)) + seat.set_aside
+    :answered => room.answered
+  }
+}
+
+pub view RoomLists(room: Board, seat: Seat) {
+  var listing = Listing.queue
+  live waiting = waiting_in(@listing, room, seat)
+  live settled = settled_in(@listing, room, seat)
+
+  <div>
+    <tabs.Tabs
+      id="lists"
+      aria-label="Questions"
+      items={Listing.all}
+      selected={@listing}
+      on.select={@listing = value}
+    >
+      view label(item) { {item.label} }
+    </tabs.Tabs>
+    <tabs.Panel id="lists">
+      <ul class="questions" tabindex="-1">
+        for queued in @waiting key queued.question.id {
+          <QueueRow queued={queued} top_weight={room.top_weight}>
+            if room.talk.phase is not :ended {
+              <TakeBackButton question={queued.question} seat={seat}/>
+              <BackButton question={queued.question} seat={seat}/>
+            }
+          </QueueRow>
+        }
+        for question in @settled {
+          <SettledRow question={question}>
+            if question.status is :set_aside {
+              <span class="badge">"Set aside, at no cost to you"</span>
+            } else if seat.backed_ids.has(question.id) {
+              <span class="badge success">"Your pick"</span>
+            }
+          </SettledRow>
+        }
+      </ul>
+      if not @waiting.is_empty() {
+        <WeightKey/>
+      } else if @settled.is_empty() {
+        <p class="empty">{@listing.if_empty}</p>
+      }
+    </tabs.Panel>
+  </div>
+}
+
+// A press shows at once, and goes back if the server refuses it.
+view BackButton(question: ShownQuestion, seat: Seat) {
+  live is_backing = Server.audience.set_backing.pending_for(question.id)?.is_backing
+    else seat.backed_ids.has(question.id)
+
+  <button
+    type="button"
+    class="back"
+    aria-label="Back {question.text}"
+    aria-pressed={@is_backing}
+    on.click={Server.audience.set_backing(question.id, not @is_backing)}
+  >
+    <Icon name={icons.hand}/>
+    if @is_backing { "Backing" } else { "Back this" }
+  </button>
+}
+
+// This is only drawn for a question's asker, while nobody else backs it.
+view TakeBackButton(question: ShownQuestion, seat: Seat) {
+  live own_backing = if seat.backed_ids.has(question.id) { 1 } else { 0 }
+
+  if seat.asked_ids.has(question.id) and question.backers == @own_backing {
+    <button
+      class="ghost icon"
+      aria-label="Take back {question.text}"
+      data-tip="Take it back"
+      on.click={
+        if await dialog.confirm(
+          "Take back your question?",
+          detail: question.text,
+          accept: "Take it back",
+          is_destructive: true,
+        ) {
+          await Server.audience.take_back(question.id)
+        }
+      }
+    >
+      <Icon name={icons.trash_2}/>
+    </button>
+  }
+}

@@ -1,0 +1,125 @@
+// The audience's screen.
+import test_tabs { css, open_tab }
+import server/scenarios { becomes_true, wait }
+import ./account { join_by_form, joined }
+import ./main { play }
+import ./scene { answer, ask_with, moving, queue_of, setting_phase, start_talk }
+
+with scenarios, test_tabs
+
+test "a newcomer follows a link, joins, asks with and without their name, and takes one back" {
+  play(() => {
+    tab = open_tab("/t/{start_talk(joined("hana")).lower_ascii()}")
+    join_by_form(tab, "ann")
+    expect tab.is_visible("No questions are waiting.")
+    tab.type("Your question", "?".repeat(281))
+    tab.click("Ask")
+    expect tab.is_visible("Enter a question of up to 280 characters.")
+    for text in ["Fares?", "Noise?"] {
+      tab.type("Your question", text)
+      tab.click("Ask")
+      tab.click("Show my name")
+    }
+
+    expect tab.texts(css(".asker")) == ["Unsigned", "ann"] and tab.value("Your question") == ""
+    tab.click("Take back Fares?")
+    tab.click("Take it back")
+    expect tab.texts(css(".question .text")) == ["Noise?"]
+  })
+}
+
+test "the weights, the bars and a person's share follow the host's answer" {
+  play(() => {
+    (hana, ann, bo, cy) = (joined("hana"), joined("ann"), joined("bo"), joined("cy"))
+    code = start_talk(hana)
+    cars = ask_with([ann, bo], code, "Cars?")
+    _ = (ask_with([ann, bo], code, "Vans?"), ask_with([cy], code, "Ramps?"))
+    _ = ask_with([cy, bo], code, "Lifts?")
+    tab = ann.open_tab("/t/{code}")
+    expect tab.is_visible("Your backing counts in full")
+
+    hana.send(moving(cars, :waiting, :on_stage))
+    expect becomes_true(2s, () => tab.texts(css(".stage .headline")) == ["Cars?"])
+    expect tab.has_text(css(".stage"), "your backing will count for ½.")
+    hana.send(moving(cars, :on_stage, :answered))
+    expect becomes_true(2s, () => tab.is_visible("Your backing counts for ½"))
+    expect tab.attribute(css(".dial .left"), "stroke-dasharray") == "1 1"
+    expect tab.texts(css(".question .text")) == ["Lifts?", "Vans?", "Ramps?"]
+    expect tab.texts(css(".position")) == ["Next", "2", "3"]
+    expect tab.texts(css(".weight p")) == ["Weight 1.5", "Weight 1", "Weight 1, tied"]
+    expect tab.texts(css(".backers")) == ["2 backers", "2 backers", "1 backer"]
+    expect tab.attribute(css(".question:first-child .unserved"), "style") == "width: 67%;"
+    expect tab.attribute(css(".question:first-child .all"), "style") == "width: 100%;"
+  })
+}
+
+test "each tab lists the right questions" {
+  play(() => {
+    (hana, ann, bo) = (joined("hana"), joined("ann"), joined("bo"))
+    code = start_talk(hana)
+    answer(hana, ask_with([bo], code, "Cars?"))
+    answer(hana, ask_with([bo, ann], code, "Vans?"))
+    hana.send(moving(ask_with([ann], code, "Lunch?"), :waiting, :set_aside))
+    _ = (ask_with([bo], code, "Fares?"), ask_with([ann, bo], code, "Noise?"))
+    _ = ask_with([bo], code, "Ramps?")
+
+    tab = ann.open_tab("/t/{code}")
+    expect tab.texts(css(".text")) == ["Noise?", "Fares?", "Ramps?"]
+    expect not tab.is_visible("Take back Noise?") and not tab.is_visible("Take back Fares?")
+    tab.click("Newest")
+    expect tab.texts(css(".text")) == ["Ramps?", "Noise?", "Fares?"]
+    tab.click("Mine")
+    expect tab.texts(css(".text")) == ["Noise?", "Vans?", "Lunch?"]
+    expect tab.texts(css(".question .badge")) == ["Your pick", "Set aside, at no cost to you"]
+    tab.click("Answered")
+    expect tab.texts(css(".text")) == ["Cars?", "Vans?"]
+  })
+}
+
+test "backing is counted once whatever the network does, and can be withdrawn" {
+  play(() => {
+    hana = joined("hana")
+    code = start_talk(hana)
+    _ = ask_with([hana], code, "Fares?")
+    tab = joined("ann").open_tab("/t/{code}")
+    tab.set_network(each(:lost_request(1), :lost_reply(1), :repeat(5s)))
+    tab.click("Back Fares?")
+    expect tab.attribute("Back Fares?", "aria-pressed") == "true"
+    wait(45s)
+    expect queue_of(code) == ["Fares? 2.00"]
+    tab.click("Back Fares?")
+    wait(45s)
+    expect queue_of(code) == ["Fares? 1.00"]
+  })
+}
+
+test "someone whose withdrawal arrives too late is told why" {
+  play(() => {
+    (hana, ann) = (joined("hana"), joined("ann"))
+    code = start_talk(hana)
+    id = ask_with([ann], code, "Fares?")
+    tab = ann.open_tab("/t/{code}")
+    tab.set_network(:late_request(2s))
+    tab.click("Back Fares?")
+    answer(hana, id)
+    expect becomes_true(
+      10s,
+      () => tab.is_visible("That question has been answered, so its backing can't change."),
+    )
+    expect tab.is_visible("Your backing counts for ½")
+  })
+}
+
+test "the form goes when questions close, and the buttons when the talk ends" {
+  play(() => {
+    hana = joined("hana")
+    code = start_talk(hana)
+    _ = ask_with([hana], code, "Fares?")
+    tab = joined("ann").open_tab("/t/{code}")
+    hana.send(setting_phase(code, :open, :backing_only))
+    expect becomes_true(2s, () => not tab.is_visible("Ask")) and tab.is_visible("Back Fares?")
+    hana.send(setting_phase(code, :backing_only, :ended))
+    expect becomes_true(2s, () => not tab.is_visible("Back Fares?"))
+    expect tab.is_visible("This talk has ended, with 0 of your picks answered.")
+  })
+}
