@@ -1,5 +1,6 @@
 // The first screen, where someone starts a talk or goes back to one.
 import locale
+import router
 import ../../src/talks { ShownTalk }
 import ./layout { Field, Shell }
 
@@ -25,8 +26,8 @@ view NewTalkForm() {
   <form
     class="card"
     on.submit={
-      _ = await Server.talks.create(form)
-      form.reset()
+      code = await Server.talks.create(form)
+      router.push("/host/{code}")
     }
   >
     <h2>"Host a talk"</h2>

@@ -1,0 +1,121 @@
+// The host's questions, with the buttons that move them.
+import calls
+import icons { Icon }
+import widgets/tabs
+import ../../src/board { Board, Queued, ShownQuestion }
+import ../../src/hosting
+import ../../src/ranking { Status }
+import ./question_views { Byline, QueueRow, SettledRow, StageCard, WeightKey }
+
+// What the host has to deal with now: the question on stage, or else the next one.
+pub view Lectern(room: Board) {
+  if room.talk.phase is :ended {
+    <p class="alert">
+      "This talk has ended, with {room.answered.size.with_noun("question", "questions")} answered and {room.queue.size} still waiting."
+    </p>
+  } else if room.on_stage is some(question) {
+    <StageCard question={question} key={question.id}>
+      <div class="row">
+        <MoveButton question={question} to={:answered} class="primary">"Mark answered"</MoveButton>
+        <MoveButton question={question} to={:set_aside}>"Set aside"</MoveButton>
+        <MoveButton question={question} to={:waiting} class="ghost">
+          "Return to the queue"
+        </MoveButton>
+      </div>
+    </StageCard>
+  } else if room.queue.first() is some(next) {
+    <NextCard next={next} key={next.question.id}/>
+  } else {
+    <p class="card empty">"The next question will be here as soon as someone asks it."</p>
+  }
+}
+
+view NextCard(next: Queued) {
+  <article class="card stack up-next">
+    <h2 class="eyebrow"><Icon name={icons.arrow_right}/>"Up next"</h2>
+    <p class="headline">{next.question.text}</p>
+    <Byline question={next.question}/>
+    <div class="row">
+      <MoveButton question={next.question} to={:on_stage} class="primary">
+        "Start answering"
+      </MoveButton>
+      <MoveButton question={next.question} to={:set_aside}>"Set aside"</MoveButton>
+      if next.unserved_backers > 0 {
+        <small class="muted end">
+          "A first answer for {next.unserved_backers.with_noun("person", "people")}"
+        </small>
+      }
+    </div>
+  </article>
+}
+
+table Listing | label: Str  | if_empty: Str {
+  queue       | "Queue"     | "No questions are waiting."
+  answered    | "Answered"  | "Nothing has been answered yet."
+  aside       | "Set aside" | "A question that you set aside leaves the public screen, and costs its backers nothing."
+}
+
+fn Listing.count(self, room: Board, set_aside: [ShownQuestion]) -> Int {
+  match self {
+    :queue => room.queue.size
+    :answered => room.answered.size
+    :aside => set_aside.size
+  }
+}
+
+pub view HostLists(room: Board, set_aside: List<ShownQuestion>) {
+  var listing = Listing.queue
+  live is_running = room.talk.phase is not :ended
+
+  <div>
+    <tabs.Tabs
+      id="lists"
+      aria-label="Questions"
+      items={Listing.all}
+      selected={@listing}
+      on.select={@listing = value}
+    >
+      view label(item) { "{item.label} ({item.count(room, set_aside)})" }
+    </tabs.Tabs>
+    <tabs.Panel id="lists">
+      <ul class="questions" tabindex="-1">
+        match @listing {
+          :queue => for queued in room.queue key queued.question.id {
+            <QueueRow queued={queued} top_weight={room.top_weight}>
+              if @is_running {
+                <RowButton question={queued.question} to={:set_aside} label="Set aside"/>
+              }
+            </QueueRow>
+          }
+          :answered => for question in room.answered { <SettledRow question={question}/> }
+          :aside => for question in set_aside {
+            <SettledRow question={question}>
+              if @is_running {
+                <RowButton question={question} to={:waiting} label="Put back"/>
+              }
+            </SettledRow>
+          }
+        }
+      </ul>
+      if @listing.count(room, set_aside) == 0 {
+        <p class="empty">{@listing.if_empty}</p>
+      } else if @listing is :queue {
+        <WeightKey/>
+      }
+    </tabs.Panel>
+  </div>
+}
+
+view RowButton(question: ShownQuestion, to: Status, label: Str) {
+  <MoveButton question={question} to={to} class="small" aria-label="{label} {question.text}">
+    {label}
+  </MoveButton>
+}
+
+view MoveButton(question: ShownQuestion, to: Status, children: view(), ...button) {
+  live decision = calls.deciding_on(question.status)
+
+  <button on.click={await Server.hosting.move(question.id, @decision.seen, to)} ...>
+    children()
+  </button>
+}

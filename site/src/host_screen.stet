@@ -1,0 +1,26 @@
+// The host's desk. For anyone else the query is refused, and they get the error page.
+import ../../src/board
+import ../../src/hosting
+import ./host_lists { HostLists, Lectern }
+import ./layout { Shell }
+import ./question_views { TalkHeading }
+import ./reach_card { ReachCard }
+
+view HostScreen(code: Text) at "/host/{code}" in Shell {
+  live room = await Server.board.show(code)
+  live desk = await Server.hosting.desk(code)
+
+  <title>"Hosting {@room.talk.details.title}"</title>
+  <main class="flow">
+    <header>
+      <TalkHeading talk={@room.talk}/>
+    </header>
+    <div class="desk">
+      <div><Lectern room={@room}/></div>
+      <aside class="stack">
+        <ReachCard reach={@desk.reach}/>
+      </aside>
+      <HostLists room={@room} set_aside={@desk.set_aside}/>
+    </div>
+  </main>
+}

@@ -1,0 +1,89 @@
+// The host's desk.
+import test_tabs { css }
+import server/scenarios { becomes_true, wait }
+import ./account { joined }
+import ./audience
+import ./main { play }
+import ./scene { ask_with, board_of, moving, start_talk }
+
+with scenarios, test_tabs
+
+test "a host works through the queue, and sees how many people remain unserved" {
+  play(() => {
+    (hana, room) = (joined("hana"), ["ann", "bo", "cy", "di", "ed", "flo"].map(joined))
+    code = start_talk(hana)
+    tab = hana.open_tab("/host/{code}")
+    expect tab.is_visible("Nobody has backed a question yet.")
+
+    _ = (ask_with(room[..3], code, "Cars?"), ask_with(room[..3], code, "Vans?"))
+    _ = (ask_with(room[3..5], code, "Ramps?"), ask_with(room[5..], code, "Lunch?"))
+    wait(2s)
+    expect tab.is_visible("6 of 6 people") and tab.is_visible("A first answer for 3 people")
+    for (text, unserved) in [("Cars?", 3), ("Ramps?", 1), ("Vans?", 1)] {
+      expect tab.texts(css(".up-next .headline")) == [text]
+      expect tab.has_text(css(".up-next"), "A first answer") == (text != "Vans?")
+      tab.click("Start answering")
+      wait(1s)
+      expect tab.texts(css(".stage .headline")) == [text]
+      tab.click("Mark answered")
+      wait(1s)
+      expect tab.is_visible("{unserved} of 6 people")
+    }
+
+    expect tab.texts(css(".reach li"))
+      == ["No pick answered yet 1", "One answered 2", "Two or more 3"]
+    expect ["unserved", "once", "more"].map(group => tab.count(css(".dots .{group}"))) == [1, 2, 3]
+    tab.click("Answered (3)")
+    expect tab.texts(css(".text")) == ["Cars?", "Ramps?", "Vans?"]
+  })
+}
+
+test "a host sets a question aside, and puts it back" {
+  play(() => {
+    hana = joined("hana")
+    code = start_talk(hana)
+    _ = (ask_with([joined("ann")], code, "Lunch?"), ask_with([joined("bo")], code, "Fares?"))
+    tab = hana.open_tab("/host/{code}")
+    tab.click(each("Set aside", "Set aside Lunch?"))
+    expect tab.texts(css(".headline")) == ["Fares?"] and tab.is_visible("2 of 2 people")
+    expect tab.is_visible("1 of the unserved had all their picks set aside.")
+    tab.click("Set aside (1)")
+    tab.click("Put back Lunch?")
+    expect tab.texts(css(".headline")) == ["Lunch?"] and tab.is_visible("Queue (2)")
+  })
+}
+
+test "a host is told if another question overtakes the one that they pressed" {
+  play(() => {
+    (hana, ann, bo) = (joined("hana"), joined("ann"), joined("bo"))
+    code = start_talk(hana)
+    (_, noise) = (ask_with([ann], code, "Fares?"), ask_with([ann], code, "Noise?"))
+    tab = hana.open_tab("/host/{code}")
+    tab.set_network(:late_request(2s))
+    tab.click("Start answering")
+    bo.send(Server.audience.set_backing(noise, true))
+    expect becomes_true(10s, () => tab.is_visible("Another question is next now."))
+    expect tab.texts(css(".up-next .headline")) == ["Noise?"]
+  })
+}
+
+test "an answer whose reply is lost is counted once" {
+  play(() => {
+    hana = joined("hana")
+    code = start_talk(hana)
+    hana.send(moving(ask_with([hana], code, "Fares?"), :waiting, :on_stage))
+    _ = ask_with([hana], code, "Noise?")
+    tab = hana.open_tab("/host/{code}")
+    tab.set_network(:lost_reply(1))
+    tab.click("Mark answered")
+    wait(45s)
+    expect board_of(code).answered.size == 1 and tab.texts(css(".weight p")) == ["Weight 0.5"]
+  })
+}
+
+test "someone else can't open the desk" {
+  play(() => {
+    code = start_talk(joined("hana"))
+    expect joined("ann").open_tab("/host/{code}").is_visible("That's only for this talk's host.")
+  })
+}
