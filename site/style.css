@@ -37,6 +37,7 @@ fieldset[name=code] { display: contents }
   text-transform: uppercase;
 }
 .headline { font: 600 1.5em / 1.25 var(--font-heading); overflow-wrap: anywhere }
+.code { font: 700 1.8em / 1.2 ui-monospace, Menlo, Consolas, monospace; letter-spacing: 0.1em }
 .questions { margin: 0; padding: 0; list-style: none }
 [role=tabpanel] { padding-top: 0 }
 

@@ -1,10 +1,11 @@
 // The host's desk.
+import csv
 import test_tabs { css }
 import server/scenarios { becomes_true, wait }
 import ./account { joined }
 import ./audience
 import ./main { play }
-import ./scene { ask_with, board_of, moving, start_talk }
+import ./scene { answer, ask_with, board_of, moving, start_talk }
 
 with scenarios, test_tabs
 
@@ -85,5 +86,59 @@ test "someone else can't open the desk" {
   play(() => {
     code = start_talk(joined("hana"))
     expect joined("ann").open_tab("/host/{code}").is_visible("That's only for this talk's host.")
+  })
+}
+
+test "a host copies the link, renames the talk, closes it, ends it and deletes it" {
+  play(() => {
+    hana = joined("hana")
+    code = start_talk(hana)
+    tab = hana.open_tab("/host/{code}")
+    tab.click("Copy link")
+    expect tab.copied() is some(link) and link.starts_with("http") and link.ends_with("/t/{code}")
+
+    tab.click("More")
+    tab.click("Edit the title or speaker")
+    tab.type("Title", "Buses")
+    tab.click("Save")
+    expect tab.texts(css("h1")) == ["Buses"] and tab.is_visible("Dr. Okafor")
+
+    steps = [
+      ("Close to new questions", "Closed to new questions"),
+      ("Take questions again", "Open for questions"),
+      ("End the talk", "Ended"),
+      ("Reopen the talk", "Open for questions"),
+    ]
+    for (button, badge) in steps {
+      wait(1s)
+      tab.click(button)
+      expect tab.texts(css("hgroup .badge")) == [badge]
+    }
+
+    tab.click("More")
+    tab.click("Delete this talk")
+    tab.click("Delete")
+    expect tab.address() == "/" and not tab.is_visible("Buses")
+  })
+}
+
+test "a host downloads every question, without the name on an unsigned one" {
+  play(() => {
+    (hana, ann) = (joined("hana"), joined("ann"))
+    code = start_talk(hana)
+    hana.send(moving(ask_with([ann], code, "Lunch?"), :waiting, :set_aside))
+    _ = ann.send(Server.audience.ask(code, "=1+1", false))
+    answer(hana, ask_with([ann, hana], code, "Fares?"))
+    tab = hana.open_tab("/host/{code}")
+    tab.click("End the talk")
+    expect tab.is_visible("This talk has ended, with 1 question answered and 1 still waiting.")
+    tab.click("More")
+    tab.click("Download the questions")
+    expect csv.rows(tab.downloads()[0].body.utf8_lossy(), ',').map(row => row.join("|")) == [
+      "Question|Asked by|Status|Backers",
+      "Fares?|ann|answered|2",
+      "'=1+1||waiting|1",
+      "Lunch?|ann|set aside|1",
+    ]
   })
 }

@@ -2,7 +2,9 @@
 import calls { Edit, Seen }
 import server/backend { After, Tx, User }
 import ../share/talk_code
-import ./state { Phase, Speaker, State, Talk, Title }
+import ./state { Speaker, State, Talk, Title }
+
+pub type Phase = state.Phase
 
 // What a host types about a talk.
 pub data Details { title: Title, speaker: Speaker = "" }

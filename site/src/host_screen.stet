@@ -5,6 +5,7 @@ import ./host_lists { HostLists, Lectern }
 import ./layout { Shell }
 import ./question_views { TalkHeading }
 import ./reach_card { ReachCard }
+import ./talk_controls { InviteCard, PhaseButtons, TalkMenu }
 
 view HostScreen(code: Text) at "/host/{code}" in Shell {
   live room = await Server.board.show(code)
@@ -14,11 +15,14 @@ view HostScreen(code: Text) at "/host/{code}" in Shell {
   <main class="flow">
     <header>
       <TalkHeading talk={@room.talk}/>
+      <TalkMenu room={@room} set_aside={@desk.set_aside}/>
     </header>
     <div class="desk">
       <div><Lectern room={@room}/></div>
       <aside class="stack">
         <ReachCard reach={@desk.reach}/>
+        <InviteCard code={code}/>
+        <PhaseButtons talk={@room.talk}/>
       </aside>
       <HostLists room={@room} set_aside={@desk.set_aside}/>
     </div>
