@@ -10,7 +10,7 @@
 
   /* Everywhere, the strong color stands for people who are still waiting for an answer. */
   --unserved: #e2622f;
-  --served: #e2622f55;
+  --served: #e08a6673;
   --stage: linear-gradient(140deg, #452116, #1f1512 70%);
 }
 

@@ -14,25 +14,34 @@ pub data Queued {
   is_tied: Bool,
 }
 
-// `answered` is in the order that they were heard.
+// `answered` is in the order that they were heard. `overtaker` is the question that will take the
+// lead if the one on stage is answered, unless it has the lead already.
 pub data Board {
   talk: ShownTalk,
   on_stage: ShownQuestion?,
   queue: List<Queued>,
-  top_weight: F64,
+  overtaker: ShownQuestion?,
   answered: List<ShownQuestion>,
 }
 
 export query show(db: State, code: Text) -> Board by anyone {
   questions = db.public_questions(code)
-  queue = describe(ranking.rank(db.ballots(code)), questions)
+  ballots = db.ballots(code)
+  queue = describe(ranking.rank(ballots), questions)
+  on_stage = questions.first_where(it => it.status is :on_stage)
   Board {
     talk: talks.shown(code, db.talk(code)),
-    on_stage: questions.first_where(it => it.status is :on_stage),
-    top_weight: queue.first()?.weight else 0.0,
+    overtaker: if on_stage is none { none } else { overtaker(ballots, queue) },
+    on_stage,
     queue,
     answered: questions.filter(it => it.status is :answered).sorted_by(it => it.status_since),
   }
+}
+
+fn overtaker(ballots: [ranking.Ballot], queue: [Queued]) -> ShownQuestion? {
+  later = ranking.rank(ballots.map(it => it.after_the_answer()))
+  leader = try later.places.first()
+  queue.first_where(it => it.position > 1 and it.question.id == leader.ballot.id)?.question
 }
 
 fn describe(queue: ranking.Queue, questions: [ShownQuestion]) -> List<Queued> {

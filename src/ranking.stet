@@ -15,6 +15,11 @@ pub fn Ballot.new(id: Str, status: Status, take backers: List<Text>) -> Ballot {
   Ballot { id, status, backers }
 }
 
+// What this will be once the speaker has finished.
+pub fn Ballot.after_the_answer(self) -> Ballot {
+  Ballot { ..self, status: if @status is :on_stage { :answered } else { @status } }
+}
+
 // ## The rule, as the spec gives it
 
 spec fn answers_for(ballots: [Ballot], person: Str) -> Int {

@@ -7,6 +7,7 @@ import ./account_screen
 import ./home_screen
 import ./host_screen
 import ./people_screen
+import ./public_screen
 import ./reset_screens
 import ./room_screen
 import ./sign_in { SignInForm }

@@ -5,7 +5,7 @@ import widgets/tabs
 import ../../src/board { Board, Queued, ShownQuestion }
 import ../../src/hosting
 import ../../src/ranking { Status }
-import ./question_views { Byline, QueueRow, SettledRow, StageCard, WeightKey }
+import ./question_views { Byline, Forecast, QueueRow, SettledRow, StageCard, WeightKey }
 
 // What the host has to deal with now: the question on stage, or else the next one.
 pub view Lectern(room: Board) {
@@ -15,6 +15,7 @@ pub view Lectern(room: Board) {
     </p>
   } else if room.on_stage is some(question) {
     <StageCard question={question} key={question.id}>
+      <Forecast room={room}/>
       <div class="row">
         <MoveButton question={question} to={:answered} class="primary">"Mark answered"</MoveButton>
         <MoveButton question={question} to={:set_aside}>"Set aside"</MoveButton>
@@ -81,7 +82,7 @@ pub view HostLists(room: Board, set_aside: List<ShownQuestion>) {
       <ul class="questions" tabindex="-1">
         match @listing {
           :queue => for queued in room.queue key queued.question.id {
-            <QueueRow queued={queued} top_weight={room.top_weight}>
+            <QueueRow queued={queued} room={room}>
               if @is_running {
                 <RowButton question={queued.question} to={:set_aside} label="Set aside"/>
               }

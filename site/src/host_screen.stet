@@ -1,4 +1,5 @@
 // The host's desk. For anyone else the query is refused, and they get the error page.
+import icons { Icon }
 import ../../src/board
 import ../../src/hosting
 import ./host_lists { HostLists, Lectern }
@@ -15,6 +16,9 @@ view HostScreen(code: Text) at "/host/{code}" in Shell {
   <main class="flow">
     <header>
       <TalkHeading talk={@room.talk}/>
+      <a class="button" href="/screen/{code}" target="_blank">
+        <Icon name={icons.presentation}/>"Open the public screen"
+      </a>
       <TalkMenu room={@room} set_aside={@desk.set_aside}/>
     </header>
     <div class="desk">

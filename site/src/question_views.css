@@ -1,34 +1,38 @@
 hgroup { min-width: 0; overflow-wrap: anywhere }
+hgroup p { margin-top: 0.4em }
 
 .byline { color: var(--muted-foreground); font-size: 0.85em; overflow-wrap: anywhere }
 
 .stage {
-  --gap: 0.6rem;
-  padding: 1.5rem;
+  --gap: 0.6em;
+  padding: 1.5em;
   border-radius: var(--radius);
   background: var(--stage);
   color: var(--foreground);
 }
 
+.forecast { display: -webkit-box; -webkit-box-orient: vertical; -webkit-line-clamp: 2; overflow: hidden; margin-bottom: 0.6em }
+.forecast strong { color: var(--primary-text) }
+
 .question {
   display: grid;
-  grid-template-columns: 2.9rem minmax(0, 1fr) auto;
-  column-gap: 0.9rem;
-  padding-block: 1rem;
+  grid-template-columns: 2.9em minmax(0, 1fr) auto;
+  column-gap: 0.9em;
+  padding-block: 1em;
   border-bottom: 1px solid var(--border);
 }
-.question > .weight { grid-area: 2 / 2; margin-top: 0.3rem }
-.text { margin-bottom: 0.15rem; font-size: 1.05rem; font-weight: 500; line-height: 1.4; overflow-wrap: anywhere }
-.actions { grid-area: 1 / 3 / 3; align-self: center; display: flex; align-items: center; gap: 0.3rem }
+.question > .weight { grid-area: 2 / 2; margin-top: 0.3em }
+.text { margin-bottom: 0.15em; font-size: 1.05em; font-weight: 500; line-height: 1.4; overflow-wrap: anywhere }
+.actions { grid-area: 1 / 3 / 3; align-self: center; display: flex; align-items: center; gap: 0.3em }
 
 .position {
   display: grid;
   place-items: center;
-  height: 1.6rem;
-  border-radius: 1rem;
+  height: 2em;
+  border-radius: 1em;
   background: var(--secondary);
   color: var(--muted-foreground);
-  font-size: 0.8rem;
+  font-size: 0.8em;
   font-weight: 650;
 }
 .position.next { background: var(--primary); color: var(--primary-foreground) }
@@ -50,9 +54,9 @@ hgroup { min-width: 0; overflow-wrap: anywhere }
 }
 
 @media (max-width: 40rem) {
-  .question { column-gap: 0.6rem }
+  .question { column-gap: 0.6em }
   .position + div { grid-column: 2 / 4 }
-  .actions { grid-area: 2 / 3; margin-top: 0.4rem }
+  .actions { grid-area: 2 / 3; margin-top: 0.4em }
   .question > .weight { flex-flow: column-reverse; align-items: stretch; justify-content: center }
-  .question > .weight > * { flex: none; max-width: 8rem }
+  .question > .weight > * { flex: none; max-width: 8em }
 }

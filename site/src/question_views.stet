@@ -1,7 +1,7 @@
 // The parts that the audience's screen and the host's both draw.
 import icons { Icon }
 import widgets/relative_time { RelativeTime }
-import ../../src/board { Queued, ShownQuestion }
+import ../../src/board { Board, Queued, ShownQuestion }
 import ../../src/talks { ShownTalk }
 import ./wording
 
@@ -43,23 +43,34 @@ pub view StageCard(question: ShownQuestion, children: view()) {
   </article>
 }
 
-// A waiting question, with its buttons as children. `top_weight` is what fills the bar.
-pub view QueueRow(queued: Queued, top_weight: F64, children: view()) {
+// An answer lowers its backers' weight, so the next question may be about to change.
+pub view Forecast(room: Board) {
+  if room.overtaker is some(question) {
+    <p class="forecast">
+      <strong>"After this answer, the lead goes to "</strong><q>{question.text}</q>
+    </p>
+  }
+}
+
+// A waiting question, with its buttons as children.
+pub view QueueRow(queued: Queued, room: Board, children: view()) {
+  live is_next = queued.position == 1 and room.overtaker is none
+
   <li class="question" tabindex="-1">
-    <span class="position" class.next={queued.position == 1}>
-      if queued.position == 1 { "Next" } else { "{queued.position}" }
+    <span class="position" class.next={@is_next}>
+      if @is_next { "Next" } else { "{queued.position}" }
     </span>
     <div>
       <p class="text">{queued.question.text}</p>
       <Byline question={queued.question}/>
     </div>
-    <Weight queued={queued} top_weight={top_weight}/>
+    <Weight queued={queued} top_weight={room.queue.first()?.weight else 0.0}/>
     <div class="actions">children()</div>
   </li>
 }
 
 // The solid part of the bar comes from backers who have had no answer, and so count for 1 each.
-pub view Weight(queued: Queued, top_weight: F64) {
+view Weight(queued: Queued, top_weight: F64) {
   live percent_per_unit = if top_weight > 0.0 { 100.0 / top_weight } else { 0.0 }
 
   <div class="weight">

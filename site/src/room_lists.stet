@@ -53,7 +53,7 @@ pub view RoomLists(room: Board, seat: Seat) {
     <tabs.Panel id="lists">
       <ul class="questions" tabindex="-1">
         for queued in @waiting key queued.question.id {
-          <QueueRow queued={queued} top_weight={room.top_weight}>
+          <QueueRow queued={queued} room={room}>
             if room.talk.phase is not :ended {
               <TakeBackButton question={queued.question} seat={seat}/>
               <BackButton question={queued.question} seat={seat}/>

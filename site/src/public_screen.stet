@@ -1,0 +1,99 @@
+// What's projected at the front of the room. It needs no account.
+import icons { Icon }
+import ../../share/talk_code
+import ../../src/board { Board, ShownQuestion }
+import ./layout { Layout }
+import ./qr_code
+import ./question_views { Byline, Forecast, PhaseBadge, QueueRow }
+import ./site_address
+
+const rows_shown = 3
+
+view PublicScreen(code: Text) at "/screen/{code}" in Layout {
+  live room = await Server.board.show(talk_code.normalized(code))
+
+  task live { await Server.follow_changes() }
+
+  <title>{@room.talk.details.title}</title>
+  <div class="projector dark">
+    <main>
+      <header>
+        <h1>{@room.talk.details.title}</h1>
+        <p class="muted">{@room.talk.details.speaker}</p>
+      </header>
+      <Program room={@room}/>
+    </main>
+    <aside>
+      <PhaseBadge talk={@room.talk}/>
+      <JoinPanel code={@room.talk.code}/>
+      <p class="rule muted">
+        "Your backing counts in full until one of your picks is answered. Then it's ½, then ⅓."
+      </p>
+      <p class="tally">"{@room.answered.size} answered · {@room.queue.size} waiting"</p>
+    </aside>
+  </div>
+}
+
+view Program(room: Board) {
+  if room.talk.phase is :ended {
+    <div class="feature"><p class="headline">"Thank you for your questions."</p></div>
+  } else if room.on_stage is some(question) {
+    <Feature question={question} key={question.id}><Icon name={icons.mic}/>"Now answering"</Feature>
+    <Forecast room={room}/>
+    <Following room={room} skipping={0} count={rows_shown - 1}/>
+  } else if room.queue.first() is some(next) {
+    <Feature question={next.question} key={next.question.id}>
+      <Icon name={icons.arrow_right}/>"Up next"
+    </Feature>
+    <Following room={room} skipping={1} count={rows_shown}/>
+  } else {
+    <div class="feature">
+      <p class="headline">
+        if room.talk.phase is :open {
+          "What would you like to ask?"
+        } else {
+          "No questions are waiting."
+        }
+      </p>
+    </div>
+  }
+}
+
+view Feature(question: ShownQuestion, children: view()) {
+  <div class="feature" class.long={question.text.char_count() > 110}>
+    <h2 class="eyebrow">children()</h2>
+    <p class="headline">{question.text}</p>
+    <Byline question={question}/>
+  </div>
+}
+
+view Following(room: Board, skipping: Int, count: Int) {
+  <ul class="questions" aria-label="The queue">
+    for queued in room.queue.filter(it => skipping < it.position <= skipping + count)
+        key queued.question.id {
+      <QueueRow queued={queued} room={room}/>
+    }
+  </ul>
+}
+
+view JoinPanel(code: Text) {
+  live picture = qr_code.encode(site_address.join_link(code))
+
+  // A scanner needs a light margin of four cells.
+  if @picture is some(qr) {
+    <svg
+      class="qr"
+      viewBox="-4 -4 {qr.side + 8} {qr.side + 8}"
+      role="img"
+      aria-label="QR code to join"
+    >
+      <path d={qr.outline()}/>
+    </svg>
+  }
+  <div>
+    <p>"Scan to join, or go to"</p>
+    <p><strong>{site_address.name}</strong></p>
+    <p>"and enter"</p>
+    <a class="code" href="/t/{code}">{code}</a>
+  </div>
+}

@@ -1,0 +1,61 @@
+// The screen at the front of the room.
+import test_tabs { css, open_tab }
+import server/scenarios { becomes_true, kill, start, wait }
+import ./account { joined }
+import ./main { play }
+import ./scene { ask_with, moving, setting_phase, start_talk }
+
+with scenarios, test_tabs
+
+test "the public screen follows a talk from start to end, with nobody signed in" {
+  play(() => {
+    (hana, room) = (joined("hana"), ["ann", "bo", "cy", "di", "ed"].map(joined))
+    code = start_talk(hana)
+    tab = open_tab("/screen/{code}")
+    expect tab.is_visible("What would you like to ask?")
+    expect tab.is_visible(code) and tab.count(css(".qr path")) == 1
+
+    lunch = ask_with(room, code, "Lunch?")
+    parking = ["Cars?", "Vans?", "Trucks?"].map(text => ask_with(room[..3], code, text))
+    _ = ask_with(room[3..], code, "Ramps?")
+    wait(2s)
+    expect tab.texts(css(".headline, .text")) == ["Lunch?", "Cars?", "Vans?", "Trucks?"]
+    expect tab.is_visible("Up next") and tab.is_visible("0 answered · 5 waiting")
+
+    hana.send(moving(lunch, :waiting, :set_aside))
+    hana.send(moving(parking[0], :waiting, :on_stage))
+    wait(2s)
+    expect tab.is_visible("Now answering")
+    expect tab.texts(css(".headline, .text")) == ["Cars?", "Vans?", "Trucks?"]
+    expect tab.texts(css(".forecast q")) == ["Ramps?"] and not tab.is_visible("Next")
+
+    hana.send(moving(parking[0], :on_stage, :answered))
+    wait(2s)
+    expect tab.texts(css(".headline, .text")) == ["Ramps?", "Vans?", "Trucks?"]
+    expect tab.is_visible("1 answered · 3 waiting")
+
+    hana.send(setting_phase(code, :open, :ended))
+    wait(2s)
+    expect tab.texts(css(".headline, .text")) == ["Thank you for your questions."]
+  })
+}
+
+test "the public screen catches up after a restart, and forecasts only a change of lead" {
+  play(() => {
+    hana = joined("hana")
+    code = start_talk(hana)
+    tab = open_tab("/screen/{code}")
+    kill()
+    start([])
+    hana.send(moving(ask_with([hana], code, "Fares?"), :waiting, :on_stage))
+    _ = ask_with([hana], code, "Noise?")
+    expect becomes_true(1m, () => tab.texts(css(".headline, .text")) == ["Fares?", "Noise?"])
+    expect tab.count(css(".forecast")) == 0
+  })
+}
+
+test "a wrong code on the public screen is explained" {
+  play(() => {
+    expect open_tab("/screen/NOSUCH").is_visible("There's no talk with that code.")
+  })
+}
