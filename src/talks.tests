@@ -103,3 +103,32 @@ test "the first screen lists a host's own talks, newest first" with test_tabs {
     expect hana.open_tab("/").texts(css(".hosted li a")) == ["Buses", "Trams", "Ferries"]
   })
 }
+
+test "someone joins by a code, however they type it, and finds the talk again later"
+    with test_tabs {
+  play(() => {
+    code = start_talk(joined("hana"))
+    tab = joined("ann").open_tab("/")
+    tab.type("Talk code", "NOSUCH")
+    tab.click("Go in")
+    expect tab.is_visible("There's no talk with that code.")
+    tab.type("Talk code", "{code[..3]} {code[3..].lower_ascii()}")
+    tab.click("Go in")
+    expect tab.address() == "/t/{code}"
+
+    tab.type("Your question", "Fares?")
+    tab.click("Ask")
+    tab.click("Whole Room")
+    expect tab.texts(css(".attended a")) == ["Trams"] and tab.count(css(".hosted a")) == 0
+  })
+}
+
+test "a projector is set up with just the code" with test_tabs {
+  play(() => {
+    (code, tab) = (start_talk(joined("hana")), open_tab("/"))
+    tab.click("Setting up the projector?")
+    tab.type("Talk code", code)
+    tab.click("Show it")
+    expect tab.address() == "/screen/{code}" and tab.is_visible("Trams")
+  })
+}
