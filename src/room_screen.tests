@@ -123,3 +123,17 @@ test "the form goes when questions close, and the buttons when the talk ends" {
     expect tab.is_visible("This talk has ended, with 0 of your picks answered.")
   })
 }
+
+test "someone who is typing a repeat is offered the question that's already there" {
+  play(() => {
+    hana = joined("hana")
+    code = start_talk(hana)
+    _ = (ask_with([hana], code, "Noise?"), ask_with([hana], code, "Parking permits?"))
+    tab = joined("ann").open_tab("/t/{code}")
+    tab.type("Your question", "A permit for parking")
+    expect tab.texts(css(".similar li div")) == ["Parking permits?"] and tab.is_visible("20/280")
+    tab.click(css(".similar button"))
+    wait(1s)
+    expect queue_of(code) == ["Parking permits? 2.00", "Noise? 1.00"]
+  })
+}

@@ -9,6 +9,7 @@ import server/backend { Tx, User }
 import server/members
 import server/saved_state
 import server/store
+import ../share/limits { max_question_chars }
 import ./ranking { Ballot, Status }
 import ./roles { Role }
 
@@ -22,7 +23,8 @@ pub type Title = Text
 pub type Speaker = Text where it.char_count() <= 100, "Keep the speaker's name to 100 characters."
 
 pub type QuestionText = Text
-  where not it.is_blank() and it.char_count() <= 280, "Enter a question of up to 280 characters."
+  where not it.is_blank() and it.char_count() <= max_question_chars,
+    "Enter a question of up to 280 characters."
 
 // While a talk is `backing_only`, it takes no new questions, but everything else goes on.
 pub type Phase = open | backing_only | ended

@@ -1,24 +1,60 @@
 import widgets/toasts
-import ../../src/audience
+import ../../share/limits { max_question_chars }
+import ../../src/audience { Seat }
+import ../../src/board { Board }
+import ./room_lists { BackButton }
+import ./similar
 
-pub view AskForm(code: Text) {
+pub view AskForm(room: Board, seat: Seat) {
+  var typed = ""
+  live length = @typed.char_count()
+
   <form
     class="card"
     on.submit={
-      _ = await Server.audience.ask(code, form)
+      _ = await Server.audience.ask(room.talk.code, form)
       form.reset()
+      @typed = ""
       toasts.show("Your question is in the queue.", kind: :success)
     }
   >
     <div>
       <label>
         "Your question"
-        <textarea name="text" required placeholder="What would you like to ask?"></textarea>
+        <textarea
+          name="text"
+          required
+          placeholder="What would you like to ask?"
+          on.input={@typed = value}
+        ></textarea>
       </label>
     </div>
     <div class="row">
       <label><input type="checkbox" name="is_signed"/>"Show my name"</label>
-      <button class="primary end">"Ask"</button>
+      <small class={if @length > max_question_chars { "end danger" } else { "end muted" }}>
+        "{@length}/{max_question_chars}"
+      </small>
+      <button class="primary">"Ask"</button>
     </div>
+    <AlreadyAsked typed={@typed} room={room} seat={seat}/>
   </form>
+}
+
+view AlreadyAsked(typed: Text, room: Board, seat: Seat) {
+  live words = similar.keywords(typed)
+  live matches = room.queue.filter(it => similar.resembles(@words, it.question.text))
+
+  if not @matches.is_empty() {
+    <div class="similar">
+      <p class="eyebrow">"Already in the queue?"</p>
+      <ul class="list">
+        for queued in @matches[..min(3, @matches.size)] key queued.question.id {
+          <li>
+            <div>{queued.question.text}</div>
+            <BackButton question={queued.question} seat={seat}/>
+          </li>
+        }
+      </ul>
+    </div>
+  }
 }

@@ -80,7 +80,7 @@ pub view RoomLists(room: Board, seat: Seat) {
 }
 
 // A press shows at once, and goes back if the server refuses it.
-view BackButton(question: ShownQuestion, seat: Seat) {
+pub view BackButton(question: ShownQuestion, seat: Seat) {
   live is_backing = Server.audience.set_backing.pending_for(question.id)?.is_backing
     else seat.backed_ids.has(question.id)
 

@@ -29,7 +29,7 @@ view RoomScreen(code: Text) at "/t/{code}" in Shell {
     } else {
       <YourShare answers={@seat.answers}/>
     }
-    if @room.talk.phase is :open { <AskForm code={@room.talk.code}/> }
+    if @room.talk.phase is :open { <AskForm room={@room} seat={@seat}/> }
     <RoomLists room={@room} seat={@seat}/>
   </main>
 }
