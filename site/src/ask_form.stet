@@ -12,6 +12,7 @@ pub view AskForm(room: Board, seat: Seat) {
   <form
     class="card"
     on.submit={
+      // allow(unchecked-edit): This form only adds a question, and its fields start empty.
       _ = await Server.audience.ask(room.talk.code, form)
       form.reset()
       @typed = ""
