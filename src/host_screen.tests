@@ -142,3 +142,17 @@ test "a host downloads every question, without the name on an unsigned one" {
     ]
   })
 }
+
+test "a room that's too large for dots is drawn as a bar" {
+  set_time_limit(120s)
+  play(() => {
+    (hana, room) = (joined("hana"), List.filled_by(151, i => joined("guest{i}")))
+    code = start_talk(hana)
+    answer(hana, ask_with(room[..100], code, "Cars?"))
+    _ = ask_with(room[90..], code, "Ramps?")
+    tab = hana.open_tab("/host/{code}")
+    expect tab.is_visible("51 of 151 people") and tab.is_visible("A first answer for 51 people")
+    expect tab.attribute(css(".crowd .unserved"), "style") == "flex-grow: 51;"
+    expect tab.attribute(css(".crowd .once"), "style") == "flex-grow: 100;"
+  })
+}
