@@ -2,13 +2,17 @@
 // with the State after it.
 part of state
 
-// The only ways that a question's status can change. None leads out of `answered`.
+// The only ways that a question's status can change.
 pub table may_move(from: Status, to: Status) -> Bool {
   :waiting   | :on_stage or :set_aside             => true
   :on_stage  | :answered or :set_aside or :waiting => true
   :set_aside | :waiting                            => true
   _          | _                                   => false
 }
+
+// The rules and the code both use that table, so only these claims would notice a slip in it.
+claim every to: Status { not may_move(:answered, to) }
+claim every from: Status { may_move(from, :answered) == (from is :on_stage) }
 
 fn askers_are_respected(before: State, after: State, user_id: Str) -> Bool {
   after.questions.all_changes(before.questions, (_, was, now) => match (was, now) {
@@ -60,4 +64,9 @@ fn State.is_in_ended_talk(self, question: Question?) -> Bool {
   question is some(it) and @has_ended(it.talk)
 }
 
-fn State.has_ended(self, code: Str) -> Bool { @talks.get(code)?.phase == :ended }
+fn State.has_ended(self, code: Str) -> Bool {
+  // The rules and the code both call this too.
+  claim result == (@talks.get(code) is some(talk) and talk.phase is :ended)
+
+  @talks.get(code)?.phase == :ended
+}
