@@ -137,3 +137,22 @@ test "someone who is typing a repeat is offered the question that's already ther
     expect queue_of(code) == ["Parking permits? 2.00", "Noise? 1.00"]
   })
 }
+
+test "a half-typed question and its length outlast a reload" {
+  play(() => {
+    tab = joined("ann").open_tab("/t/{start_talk(joined("hana"))}")
+    tab.type("Your question", "Why")
+    wait(2s)
+    tab.reload()
+    expect tab.value("Your question") == "Why" and tab.is_visible("3/280")
+  })
+}
+
+test "a question of nothing but wide spaces is refused" {
+  play(() => {
+    tab = joined("ann").open_tab("/t/{start_talk(joined("hana"))}")
+    tab.type("Your question", "\u{3000}\u{a0}")
+    tab.click("Ask")
+    expect tab.is_visible("Enter a question of up to 280 characters.")
+  })
+}
