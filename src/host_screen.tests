@@ -156,3 +156,15 @@ test "a room that's too large for dots is drawn as a bar" {
     expect tab.attribute(css(".crowd .once"), "style") == "flex-grow: 100;"
   })
 }
+
+test "a host returns the question on stage to the queue, and nobody has been served by it" {
+  play(() => {
+    hana = joined("hana")
+    code = start_talk(hana)
+    hana.send(moving(ask_with([joined("ann")], code, "Fares?"), :waiting, :on_stage))
+    tab = hana.open_tab("/host/{code}")
+    expect tab.is_visible("1 of 1 person") and not tab.has_text(css(".reach"), "set aside")
+    tab.click("Return to the queue")
+    expect tab.texts(css(".up-next .headline")) == ["Fares?"] and tab.is_visible("Weight 1")
+  })
+}

@@ -1,6 +1,7 @@
 // The screen at the front of the room.
 import test_tabs { css, open_tab }
 import server/scenarios { becomes_true, kill, start, wait }
+import ../share/qr_code
 import ./account { joined }
 import ./main { play }
 import ./scene { ask_with, moving, setting_phase, start_talk }
@@ -57,5 +58,17 @@ test "the public screen catches up after a restart, and forecasts only a change 
 test "a wrong code on the public screen is explained" {
   play(() => {
     expect open_tab("/screen/NOSUCH").is_visible("There's no talk with that code.")
+  })
+}
+
+test "the QR code holds the link that the host shares" {
+  play(() => {
+    hana = joined("hana")
+    code = start_talk(hana)
+    tab = hana.open_tab("/host/{code}")
+    tab.click("Copy link")
+    link = tab.copied() else panic("the link was copied")
+    tab.visit(tab.attribute("Open the public screen", "href") else panic("it's a link"))
+    expect tab.attribute(css(".qr path"), "d") == qr_code.encode(link)?.outline()
   })
 }

@@ -156,3 +156,22 @@ test "a question of nothing but wide spaces is refused" {
     expect tab.is_visible("Enter a question of up to 280 characters.")
   })
 }
+
+test "a question stays someone's own after they stop backing it, but is no longer their pick" {
+  play(() => {
+    (hana, ann) = (joined("hana"), joined("ann"))
+    code = start_talk(hana)
+    id = ask_with([ann], code, "Fares?")
+    tab = ann.open_tab("/t/{code}")
+    tab.click("Back Fares?")
+    tab.click("Mine")
+    wait(2s)
+    expect tab.is_visible("Weight 0") and tab.is_visible("Take back Fares?")
+
+    hana.send(moving(id, :waiting, :on_stage))
+    wait(2s)
+    expect tab.is_visible("Now answering") and not tab.has_text(css(".stage"), "your picks")
+    hana.send(moving(id, :on_stage, :set_aside))
+    expect becomes_true(2s, () => tab.is_visible("Set aside, at no cost to you"))
+  })
+}

@@ -1,9 +1,9 @@
 // What's projected at the front of the room. It needs no account.
 import icons { Icon }
+import ../../share/qr_code
 import ../../share/talk_code
 import ../../src/board { Board, ShownQuestion }
 import ./layout { Layout }
-import ./qr_code
 import ./question_views { Byline, Forecast, PhaseBadge, QueueRow }
 import ./site_address
 
