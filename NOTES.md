@@ -30,6 +30,9 @@ Who may see and do what
 - A question has up to 280 characters. Someone with 5 questions waiting can't ask another, and a talk takes 1,000 in all.
 - A question that's set aside leaves the public screen. Its asker and backers can still see it. The host can put it back, with its backers and its age.
 - The host can close a talk to new questions while backing goes on, end it once the stage is empty, and reopen it.
+- While a question is on stage, the queue still goes by current weight. If its answer will put another question first, the public screen and the host are told which.
+- The host can return the question on stage to the queue, which charges nobody.
+- A question is unsigned unless its asker chooses to show their name.
 - A talk can be deleted only while it has no questions.
 - The host may ask and back in their own talk, and then counts like anyone else.
 - A talk's code has six characters. Case, spaces and hyphens don't matter when it's typed.
