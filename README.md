@@ -25,7 +25,7 @@ For any list of questions and their backers (src/ranking.stet, src/fairness.stet
 - The people found to be unserved are exactly those who back something and have had no answer.
 
 For every change that the server can save (src/state.stet):
-- Only the question at the head of the queue goes on stage, and only while the stage is empty.
+- Only the question at the head of the queue goes on stage, and never beside another.
 - Only a question on stage becomes answered, and it then stays answered.
 - People change only their own backing, and only while the question is waiting.
 - Only the host changes a talk or moves its questions.
