@@ -1,0 +1,82 @@
+"""What the scripts share: the built server, and a talk that's as large as one can be."""
+import concurrent.futures
+import contextlib
+import http.cookiejar
+import json
+import os
+import pathlib
+import random
+import re
+import subprocess
+import time
+import urllib.request
+import uuid
+
+PEOPLE, QUESTIONS_EACH, PICKS_EACH = 200, 5, 30
+LOG = pathlib.Path("server.log")
+
+
+def wait_for_log(pattern):
+    deadline = time.monotonic() + 60
+    while not (found := re.search(pattern, LOG.read_text(), re.DOTALL)):
+        assert time.monotonic() < deadline, f"the server never logged {pattern}"
+        time.sleep(0.02)
+    return found
+
+
+class Person:
+    def __init__(self, name):
+        self.cookies = http.cookiejar.CookieJar()
+        self.browser = urllib.request.build_opener(
+            urllib.request.ProxyHandler({}), urllib.request.HTTPCookieProcessor(self.cookies))
+        details = dict(name=name, email=f"{name}@example.com", password="a-password")
+        self.call("account/join", code=None, **details)
+        code = wait_for_log(rf"{name}@example\.com.*?\b(\w{{4}}-\w{{4}}-\w{{4}})\b")[1]
+        self.call("account/join", code=code, **details)
+
+    def call(self, export, **arguments):
+        request = urllib.request.Request(
+            f"{os.environ['URL']}/_calls/{export}",
+            json.dumps(arguments).encode(),
+            {"content-type": "application/json", "idempotency-key": uuid.uuid4().hex})
+        with self.browser.open(request, timeout=60) as reply:
+            return json.load(reply)
+
+
+def longest_text():
+    """It's random, so that compression can't make a board smaller than a real one."""
+    return "".join(random.choices("etaoinshr ", k=279)) + "?"
+
+
+def fill_talk(code):
+    """Returns the people, and each question's backers by its id, with the oldest question first."""
+    with concurrent.futures.ThreadPoolExecutor(8) as pool:
+        room = list(pool.map(Person, [f"guest{n}" for n in range(PEOPLE)]))
+        backers = {
+            person.call("audience/ask", code=code, text=longest_text(), is_signed=True): {person}
+            for person in room * QUESTIONS_EACH}
+
+        def back(person, picks):
+            for pick in picks:
+                person.call("audience/set_backing", question_id=pick, is_backing=True)
+                backers[pick].add(person)
+
+        # Half of the room is a faction, whose members all back the same questions.
+        chance, ids = random.Random(1), list(backers)
+        picks = [ids[:PICKS_EACH] if n % 2 else chance.sample(ids, PICKS_EACH) for n in range(PEOPLE)]
+        list(pool.map(back, room, picks))
+    return room, backers
+
+
+@contextlib.contextmanager
+def built_server(**settings):
+    with LOG.open("w") as log:
+        server = subprocess.Popen(
+            [os.environ["PROGRAM"]], env={**os.environ, "SMTP": "log", **settings},
+            stdout=log, stderr=log)
+    try:
+        wait_for_log(r"ready \d+")
+        yield
+    finally:
+        server.terminate()
+        server.wait()
