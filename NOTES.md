@@ -15,7 +15,9 @@ Weight and order
 6. A question that's set aside costs its backers nothing.
 7. Nobody backs a question twice, or adds or withdraws another person's backing.
 8. Nobody rewords a question or asks in another's name. Only its asker can take it back, and only while it's waiting and nobody else backs it.
-9. No question or backing changes while a talk is ended.
+9. No question or backing changes while a talk is ended, and a talk ends only once its stage is empty.
+10. Only an open talk takes questions, up to 1,000 in all. Someone with 5 waiting there can't ask another.
+11. Asking a question also backs it.
 
 Who may see and do what
 - **Anyone with a talk's code,** signed in or not, can see its public screen: the queue, the question on stage and the answered ones.
@@ -25,11 +27,11 @@ Who may see and do what
 - **Nobody, not even the host, is shown who backs a question,** or who asked one that was left unsigned.
 
 ## Other rules that a user would notice
-- Asking a question also backs it. The asker may withdraw that backing like any other.
+- An asker may withdraw their backing like anyone else.
 - A question that nobody backs stays in the queue, with a weight of 0.
-- A question has up to 280 characters. Someone with 5 questions waiting can't ask another, and a talk takes 1,000 in all.
-- A question that's set aside leaves the public screen. Its asker and backers can still see it. The host can put it back, with its backers and its age.
-- The host can close a talk to new questions while backing goes on, end it once the stage is empty, and reopen it.
+- A question has up to 280 characters.
+- A question that's set aside leaves the public screen. Its asker and backers can still see it. The host can put it back, with its backers and its age, even if its asker then has more than 5 waiting.
+- The host can close a talk to new questions while backing goes on, end it, and reopen it.
 - While a question is on stage, the queue still goes by current weight. If its answer will put another question first, the public screen and the host are told which.
 - The host can return the question on stage to the queue, which charges nobody.
 - A question is unsigned unless its asker chooses to show their name.

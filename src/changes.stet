@@ -34,8 +34,7 @@ fn State.check_may_ask(self, asker_id: Text, code: Text) {
     fail calls.invalid("This talk can't hold any more questions. You can still back one.")
   }
 
-  asked = @questions.all_with_key(it => it.asker, (code, asker_id)).values()
-  if asked.count(it => it.status is :waiting) >= max_waiting_per_asker {
+  if @count_waiting(code, asker_id) >= max_waiting_per_asker {
     fail calls.invalid(
       "You have {max_waiting_per_asker} questions waiting. You can ask again when one leaves the queue."
     )

@@ -22,6 +22,31 @@ fn askers_are_respected(before: State, after: State, user_id: Str) -> Bool {
   })
 }
 
+// A question with no talk at all is refused by `State.invariants`.
+fn asked_while_open(before: State, after: State) -> Bool {
+  after.questions.all_changes(before.questions, (_, was, now) => {
+    (none, some(asked)) = (was, now) else return true
+    before.talks.get(asked.talk)?.phase is none | some(:open)
+  })
+}
+
+// The numbers are from NOTES.md, and not the code's constants, so that a slip in those is noticed.
+// Only asking is limited: a host may put back a question whose asker has five others waiting.
+fn asked_within_limits(before: State, after: State) -> Bool {
+  after.questions.all_changes(before.questions, (_, was, now) => {
+    (none, some(asked)) = (was, now) else return true
+    after.count_questions(asked.talk) <= 1_000
+      and after.count_waiting(asked.talk, asked.asker_id) <= 5
+  })
+}
+
+fn asking_is_backing(before: State, after: State) -> Bool {
+  after.questions.all_changes(before.questions, (id, was, now) => {
+    (none, some(asked)) = (was, now) else return true
+    after.backings.has((id, asked.asker_id))
+  })
+}
+
 fn only_the_host_moves(before: State, after: State, user_id: Str) -> Bool {
   after.questions.all_changes(before.questions, (_, was, now) => {
     (some(from), some(to)) = (was, now) else return true
@@ -58,6 +83,12 @@ fn ended_talks_are_still(before: State, after: State) -> Bool {
     and after.backings.all_changes(before.backings, ((id, _), _, _) => {
       not before.is_in_ended_talk(before.questions.get(id))
     })
+}
+
+fn ended_with_empty_stage(before: State, after: State) -> Bool {
+  after.talks.all_changes(before.talks, (code, _, _) => {
+    before.has_ended(code) or not after.has_ended(code) or after.count_on_stage(code) == 0
+  })
 }
 
 fn State.is_in_ended_talk(self, question: Question?) -> Bool {

@@ -54,11 +54,12 @@ pub data Question {
   status_since: Moment,
 }
 
-// The first two are by the talk's code, and `asker` is by that and the asker.
+// The first two are by the talk's code, and the others are by that and the asker.
 pub data QuestionIndexes {
   talk: store.Index<Text>,
   stage: store.Index<Text>,
   asker: store.Index<(Text, Text)>,
+  waiting: store.Index<(Text, Text)>,
 }
 
 pub QuestionIndexes is store.Indexes<Text, Question> {
@@ -66,6 +67,7 @@ pub QuestionIndexes is store.Indexes<Text, Question> {
     @talk.add(question.talk)
     if question.status is :on_stage { @stage.add(question.talk) }
     @asker.add((question.talk, question.asker_id))
+    if question.status is :waiting { @waiting.add((question.talk, question.asker_id)) }
   }
 }
 
@@ -159,6 +161,22 @@ pub State is saved_state.Stored {
     kept_still =
       tx.keeps_rule("nothing changes in an ended talk", ended_talks_are_still(before, after))
     proved require kept_still
+
+    kept_open = tx.keeps_rule("only an open talk takes questions", asked_while_open(before, after))
+    proved require kept_open
+
+    kept_limits = tx.keeps_rule(
+      "nobody asks with five questions waiting, or in a talk that has a thousand",
+      asked_within_limits(before, after),
+    )
+    proved require kept_limits
+
+    kept_backed = tx.keeps_rule("asking a question backs it", asking_is_backing(before, after))
+    proved require kept_backed
+
+    kept_empty =
+      tx.keeps_rule("a talk ends with an empty stage", ended_with_empty_stage(before, after))
+    proved require kept_empty
   }
 
   fn invariants(before: State, after: State, edit checks: saved_state.Checks) {
@@ -187,6 +205,10 @@ pub State is saved_state.Stored {
 
 pub fn State.count_questions(self, code: Str) -> Int { @questions.count_by(it => it.talk, code) }
 fn State.count_on_stage(self, code: Str) -> Int { @questions.count_by(it => it.stage, code) }
+
+fn State.count_waiting(self, code: Text, asker_id: Text) -> Int {
+  @questions.count_by(it => it.waiting, (code, asker_id))
+}
 
 pub fn State.ballots(self, code: Str) -> List<Ballot> {
   @questions.all_with_key(it => it.talk, code).to_list().map(((id, question)) => {

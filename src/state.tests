@@ -37,6 +37,11 @@ fn force_status(edit db: State, id: Str, status: Status) {
   db.questions.put(id, question_by("ann", status))
 }
 
+fn force_asking(edit db: State, id: Text, talk: Text = "T") {
+  db.questions.put(id, Question { ..question_by("ann"), talk })
+  db.backings.put((id, "ann"), Backing { talk })
+}
+
 // Returns the name of the rule that `user_id` breaks by making this edit, if any.
 fn broken_by(user_id: Str, before: State = sample_state(), make_edit: fn(edit State)) -> Text? {
   var after = copy before, tx = saved_state.fake_tx(user_id, Moment.epoch())
@@ -66,7 +71,7 @@ test "only its host can change a talk" {
 
 test "a question is never reworded, and only its asker adds or removes it" {
   rule = "a question is never reworded, and only its asker adds or removes it, as a waiting one"
-  expect broken_by("ann", db => force_status(edit db, "3", :waiting)) is none
+  expect broken_by("ann", db => force_asking(edit db, "3")) is none
   expect broken_by("ann", db => db.questions.remove("1")) is none
   expect broken_by("ann", db => force_status(edit db, "3", :answered)) == rule
   expect broken_by("hana", db => force_status(edit db, "3", :waiting)) == rule
@@ -122,9 +127,44 @@ test "nothing changes in an ended talk" {
   expect broken_by("bo", before: ended, db => db.backings.remove(("2", "bo"))) == rule
 }
 
+test "only an open talk takes questions" {
+  closed = sample_state(phase: :backing_only)
+  expect broken_by("cy", before: closed, db => force_backing(edit db, "2", "cy")) is none
+  expect broken_by("ann", before: closed, db => force_asking(edit db, "3"))
+    == "only an open talk takes questions"
+}
+
+test "nobody asks with five questions waiting, or in a talk that has a thousand" {
+  (limit, status) = each((5, Status.waiting), (1_000, Status.set_aside))
+  var before = sample_state()
+  for id in 3..limit { force_status(edit before, "{id}", status) }
+  expect broken_by("ann", before: before, db => force_asking(edit db, "last")) is none
+
+  force_status(edit before, "last", status)
+  expect broken_by("ann", before: before, db => force_asking(edit db, "one more"))
+    == "nobody asks with five questions waiting, or in a talk that has a thousand"
+}
+
+test "the host can put back a question whose asker has five others waiting" {
+  var before = sample_state(:set_aside)
+  for id in 3..=6 { force_asking(edit before, "{id}") }
+  expect broken_by("hana", before: before, db => force_status(edit db, "2", :waiting)) is none
+}
+
+test "asking a question backs it" {
+  expect broken_by("ann", db => force_status(edit db, "3", :waiting))
+    == "asking a question backs it"
+}
+
+test "a talk ends with an empty stage" {
+  ended = Talk { ..talk_by("hana"), phase: :ended }
+  expect broken_by("hana", db => db.talks.put("T", ended)) is none
+  expect broken_by("hana", before: sample_state(:on_stage), db => db.talks.put("T", ended))
+    == "a talk ends with an empty stage"
+}
+
 test "no question is left without its talk, or backing without its question" {
-  stray = Question { ..question_by("ann"), talk: "U" }
-  expect broken_by("ann", db => db.questions.put("3", stray)) == "a question's talk exists"
+  expect broken_by("ann", db => force_asking(edit db, "3", talk: "U")) == "a question's talk exists"
   expect broken_by("hana", db => db.talks.remove("T")) == "a question's talk exists"
   expect broken_by("bo", db => force_backing(edit db, "3", "bo")) == "a backed question exists"
   expect broken_by("ann", db => db.questions.remove("2")) == "a backed question exists"
