@@ -9,7 +9,7 @@
 Weight and order
 1. A person's backing counts in full until one of their picks is answered, then for a half, then a third, and so on. Each talk counts afresh.
 2. A question's weight is the sum of what its backers count for now. It's never rounded before it's compared, so three thirds tie with one.
-3. The next question is the waiting one with the greatest weight, and the oldest wins a tie.
+3. The next question is the waiting one with the greatest weight, and the oldest wins a tie. That's the one that was saved first, whatever the clock said.
 4. Only the next question goes on stage, one at a time, and only the question on stage can be marked answered.
 5. Nobody can withdraw or add backing unless the question is waiting. An answered question stays answered.
 6. A question that's set aside costs its backers nothing.
@@ -34,6 +34,7 @@ Who may see and do what
 - The host can close a talk to new questions while backing goes on, end it, and reopen it.
 - While a question is on stage, the queue still goes by current weight. If its answer will put another question first, the public screen and the host are told which.
 - The host can return the question on stage to the queue, which charges nobody.
+- Answered questions are listed in the order that they were heard, even if the server's clock is set back.
 - A question is unsigned unless its asker chooses to show their name.
 - A talk can be deleted only while it has no questions.
 - The host may ask and back in their own talk, and then counts like anyone else.

@@ -86,7 +86,15 @@ pub fn State.move_question(edit self, tx: Tx, id: Str, from: Seen<Status>, to: S
     if @next_question(question.talk) != id { fail calls.invalid("Another question is next now.") }
   }
 
-  @questions.put(id, Question { ..question, status: to, status_since: tx.now })
+  status_since = if to is :answered { @time_of_answer(question.talk, tx.now) } else { tx.now }
+  @questions.put(id, Question { ..question, status: to, status_since })
+}
+
+// Answers are listed by this time, so it's after the last one's even if the clock has gone back.
+fn State.time_of_answer(self, code: Str, now: Moment) -> Moment {
+  questions = @questions.all_with_key(it => it.talk, code).values()
+  last = questions.filter(it => it.status is :answered).map(it => it.status_since).max()
+  if last is some(time) { max(now, time + 1ms) } else { now }
 }
 
 table why_not_moved(from: Status, to: Status) -> Str {

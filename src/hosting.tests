@@ -1,5 +1,6 @@
+import sim
 import tasks
-import server/scenarios { kill, start }
+import server/scenarios { kill, move_clock, power_loss, start }
 import ./account { joined, signed_in }
 import ./main { play }
 import ./scene { answer, ask_with, board_of, moving, queue_of, refusal, start_talk }
@@ -32,6 +33,55 @@ test "a faction's second question gives way to a smaller group, even after a res
     next_talk = start_talk(hana)
     _ = ask_with(faction, next_talk, "Afresh?")
     expect queue_of(next_talk) == ["Afresh? 3.00"]
+  })
+}
+
+test "the oldest wins a tie, even among questions that were asked in one millisecond" {
+  sim.set_max_delay(0ms)  // so that each call takes as long
+  play(() => {
+    room = ["ann", "bo", "cy", "di"].map(joined)
+    code = start_talk(room[0])
+    asked = List.filled_by(20, i => {
+      started = Clock.now()
+      id = ask_with([room[i % 4]], code, "Why?")
+      move_clock(started - Clock.now())  // This takes back the time that the call took.
+      id
+    })
+
+    queue = board_of(code).queue.map(it => it.question)
+    expect Set.of(queue.map(it => it.asked_at.ms())).size == 1
+    expect queue.map(it => it.id) == asked
+  })
+}
+
+test "the oldest wins a tie, even if the clock is set back, with or without a restart" {
+  play(() => {
+    (hana, ann) = (joined("hana"), joined("ann"))
+    code = start_talk(hana)
+    first = ask_with([ann], code, "First?")
+    move_clock(-1h)
+    second = ask_with([ann], code, "Second?")
+    if each(true, false) { kill() } else { power_loss() }
+    move_clock(-1h)
+    start([])
+    third = ask_with([ann], code, "Third?")
+
+    queue = board_of(code).queue.map(it => it.question)
+    expect queue.map(it => it.id) == [first, second, third]
+    expect queue[0].asked_at > queue[1].asked_at > queue[2].asked_at
+    expect refusal(hana, moving(third, :waiting, :on_stage)) == "Another question is next now."
+  })
+}
+
+test "answers are listed in the order that they were heard, even if the clock is set back" {
+  play(() => {
+    (hana, ann, bo) = (joined("hana"), joined("ann"), joined("bo"))
+    code = start_talk(hana)
+    (fares, noise) = (ask_with([ann], code, "Fares?"), ask_with([ann, bo], code, "Noise?"))
+    answer(hana, noise)
+    move_clock(each(0s, -1h))
+    answer(hana, fares)
+    expect board_of(code).answered.map(it => it.text) == ["Noise?", "Fares?"]
   })
 }
 

@@ -47,6 +47,13 @@ fn asking_is_backing(before: State, after: State) -> Bool {
   })
 }
 
+fn ids_follow_age(before: State, after: State) -> Bool {
+  after.questions.all_changes(before.questions, (id, was, now) => {
+    (none, some(asked)) = (was, now) else return true
+    before.questions.all_with_key(it => it.talk, asked.talk).from(id).count() == 0
+  })
+}
+
 fn only_the_host_moves(before: State, after: State, user_id: Str) -> Bool {
   after.questions.all_changes(before.questions, (_, was, now) => {
     (some(from), some(to)) = (was, now) else return true

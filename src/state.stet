@@ -174,6 +174,10 @@ pub State is saved_state.Stored {
     kept_backed = tx.keeps_rule("asking a question backs it", asking_is_backing(before, after))
     proved require kept_backed
 
+    // The ranking gives a tie to the smaller id. `tx.new_id` says that its ids are in order, but
+    // has no claim to that effect, so this can only be checked as each question is saved.
+    tx.guard_rule("a newer question has a larger id", ids_follow_age(before, after))
+
     kept_empty =
       tx.keeps_rule("a talk ends with an empty stage", ended_with_empty_stage(before, after))
     proved require kept_empty

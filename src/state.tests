@@ -156,6 +156,14 @@ test "asking a question backs it" {
     == "asking a question backs it"
 }
 
+test "a newer question has a larger id" {
+  before = sample_state(each(Status.waiting, Status.set_aside))
+  expect broken_by("ann", before: before, db => force_asking(edit db, "21")) is none
+  id: Text = each("0", "11")
+  expect broken_by("ann", before: before, db => force_asking(edit db, id))
+    == "a newer question has a larger id"
+}
+
 test "a talk ends with an empty stage" {
   ended = Talk { ..talk_by("hana"), phase: :ended }
   expect broken_by("hana", db => db.talks.put("T", ended)) is none
