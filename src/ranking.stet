@@ -15,6 +15,9 @@ pub fn Ballot.new(id: Str, status: Status, take backers: List<Text>) -> Ballot {
   Ballot { id, status, backers }
 }
 
+// Only a claim can call this, so it gives no backer away.
+pub spec fn Ballot.people(self) -> [Text] { @backers }
+
 // What this will be once the speaker has finished.
 pub fn Ballot.after_the_answer(self) -> Ballot {
   Ballot { ..self, status: if @status is :on_stage { :answered } else { @status } }
@@ -22,12 +25,12 @@ pub fn Ballot.after_the_answer(self) -> Ballot {
 
 // ## The rule, as the spec gives it
 
-spec fn answers_for(ballots: [Ballot], person: Str) -> Int {
+pub spec fn answers_for(ballots: [Ballot], person: Str) -> Int {
   ballots.sum(it => if it.status is :answered { it.backers.count(p => p == person) } else { 0 })
 }
 
 // A question's weight, on a scale where full backing counts for `whole`.
-spec fn weight_of(ballots: [Ballot], backers: [Text], whole: Int) -> Int {
+pub spec fn weight_of(ballots: [Ballot], backers: [Text], whole: Int) -> Int {
   backers.sum(person => whole / (answers_for(ballots, person) + 1))
 }
 

@@ -3,14 +3,17 @@
 part access
 part changes
 part question_rules
+part tally
+part proofs/tally
 
+import big { Integer }
 import calls { Seen }
 import server/backend { Tx, User }
 import server/members
 import server/saved_state
 import server/store
 import ../share/limits { max_question_chars }
-import ./ranking { Ballot, Status }
+import ./ranking { Ballot, Queue, Status }
 import ./roles { Role }
 
 // A form shows the message that follows each `where`.
@@ -205,21 +208,4 @@ pub State is saved_state.Stored {
     kept_questions = checks.keeps_rule("a backed question exists", have_questions and none_are_left)
     proved require kept_questions
   }
-}
-
-pub fn State.count_questions(self, code: Str) -> Int { @questions.count_by(it => it.talk, code) }
-fn State.count_on_stage(self, code: Str) -> Int { @questions.count_by(it => it.stage, code) }
-
-fn State.count_waiting(self, code: Text, asker_id: Text) -> Int {
-  @questions.count_by(it => it.waiting, (code, asker_id))
-}
-
-pub fn State.ballots(self, code: Str) -> List<Ballot> {
-  @questions.all_with_key(it => it.talk, code).to_list().map(((id, question)) => {
-    Ballot(id, question.status, @backings.all().under(id).keys().map(key => key.1))
-  })
-}
-
-fn State.next_question(self, code: Str) -> Text? {
-  ranking.rank(@ballots(code)).places.first()?.ballot.id
 }

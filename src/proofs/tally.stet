@@ -1,0 +1,150 @@
+// Lemmas that carry what's proved about ballots over to the saved rows.
+part of state
+
+pub proof fn rows_are_listed(db: State, code: Str) {
+  claim db.rows_of(code).strictly_sorted((a, b) => a.0 < b.0)
+  claim every (id, it) in db.rows_of(code) { db.questions.row(id) == it and it.talk == code }
+  claim every id: Text {
+    if db.questions.row(id)?.talk == code { db.rows_of(code).any(row => row.0 == id) }
+  }
+}
+
+pub proof fn people_are_listed(db: State, id: Text) {
+  claim db.people_behind(id).strictly_sorted((a, b) => a < b)
+  claim every person: Text { db.people_behind(id).has(person) == db.backs(person, id) }
+}
+
+proof fn people_count_once(db: State, id: Text, person: Text) {
+  claim db.people_behind(id).count(p => p == person) == Int(db.backs(person, id))
+
+  people_are_listed(db, id)
+  counts_once(db.people_behind(id), person)
+}
+
+proof fn counts_once(people: [Text], person: Text) {
+  require people.all_distinct(it => it)
+  claim people.count(p => p == person) == Int(people.has(person))
+
+  if people.size > 0 { counts_once(people[..people.size - 1], person) }
+}
+
+proof fn answers_match(db: State, rows: [(Text, Question)], ballots: [Ballot], person: Text) {
+  require ballots.size == rows.size
+  require every i, ballot in ballots {
+    ballot.id == rows[i].0
+      and ballot.status == rows[i].1.status
+      and ballot.people() == db.people_behind(ballot.id)
+  }
+
+  claim ranking.answers_for(ballots, person)
+    == rows.count(row => row.1.status is :answered and db.backs(person, row.0))
+
+  if rows.size > 0 {
+    last = rows.size - 1
+    people_count_once(db, ballots[last].id, person)
+    answers_match(db, rows[..last], ballots[..last], person)
+  }
+}
+
+pub proof fn ballots_match_rows(db: State, code: Str, ballots: [Ballot], whole: Int) {
+  require db.has_ballots(code, ballots)
+  claim every person: Text {
+    ranking.answers_for(ballots, person) == db.answers_had(code, person)
+  }
+
+  claim every it in ballots {
+    ranking.weight_of(ballots, it.people(), whole) == db.weight(code, it.id, whole)
+  }
+
+  claim every it in ballots { (it.status is :waiting) == db.is_waiting(code, it.id) }
+  claim every id: Text {
+    if db.is_waiting(code, id) { ballots.any(it => it.id == id) }
+  }
+
+  rows_are_listed(db, code)
+  prove every person: Text {
+    ranking.answers_for(ballots, person) == db.answers_had(code, person)
+  } by {
+    answers_match(db, db.rows_of(code), ballots, person)
+  }
+}
+
+pub proof fn queue_matches_rows(db: State, code: Str, ballots: [Ballot], queue: Queue) {
+  require db.has_ballots(code, ballots) and identical(queue, ranking.rank(ballots))
+  claim db.has_queue(code, queue)
+
+  whole = queue.scale.whole.value()
+  ballots_match_rows(db, code, ballots, whole)
+  rows_are_listed(db, code)
+  prove ballots.all_distinct(it => it.id)
+  prove ballots.filter(it => it.status is :waiting).all_distinct(it => it.id)
+  permutation_distinct(
+    queue.places.map(it => it.ballot),
+    ballots.filter(it => it.status is :waiting),
+    it => it.id,
+  )
+  prove queue.places.all_distinct(it => it.ballot.id)
+  prove db.is_exact(code, whole)
+  prove every it in queue.places { ballots.has(it.ballot) and it.ballot.status is :waiting }
+  prove every it in queue.places {
+    db.is_waiting(code, it.ballot.id) and it.weight.value() == db.weight(code, it.ballot.id, whole)
+  }
+
+  prove every id: Text {
+    if db.is_waiting(code, id) { queue.places.any(it => it.ballot.id == id) }
+  }
+}
+
+pub proof fn first_is_next(db: State, code: Str, queue: Queue) {
+  require db.has_queue(code, queue)
+  claim every id: Text {
+    (queue.places.first()?.ballot.id == id) == db.is_next(code, id)
+  }
+
+  whole = queue.scale.whole.value()
+  if queue.places.first() is some(first) {
+    prove db.leads(code, first.ballot.id, whole)
+    prove db.is_next(code, first.ballot.id)
+    prove every id: Text {
+      every scale: Integer {
+        if db.is_waiting(code, id)
+            and db.is_exact(code, scale.value())
+            and db.leads(code, id, scale.value()) {
+          id == first.ballot.id
+        }
+      }
+    } by {
+      only_one_leads(db, code, first.ballot.id, whole, id, scale.value())
+    }
+  }
+}
+
+// The same question leads on every exact scale.
+proof fn only_one_leads(db: State, code: Str, a: Text, a_whole: Int, b: Text, b_whole: Int) {
+  require db.is_waiting(code, a) and db.is_exact(code, a_whole) and db.leads(code, a, a_whole)
+  require db.is_waiting(code, b) and db.is_exact(code, b_whole) and db.leads(code, b, b_whole)
+  claim a == b
+
+  scales_agree(db, code, db.people_behind(a), a_whole, b_whole)
+  scales_agree(db, code, db.people_behind(b), a_whole, b_whole)
+  scaling_keeps_order(db.weight(code, b, a_whole), db.weight(code, a, a_whole), b_whole)
+  scaling_keeps_order(db.weight(code, a, b_whole), db.weight(code, b, b_whole), a_whole)
+}
+
+proof fn scales_agree(db: State, code: Str, people: [Text], a: Int, b: Int) {
+  require db.is_exact(code, a) and db.is_exact(code, b)
+  claim people.sum(person => a / (db.answers_had(code, person) + 1)) * b
+    == people.sum(person => b / (db.answers_had(code, person) + 1)) * a
+
+  if people.size > 0 {
+    shares_agree(db.answers_had(code, people[0]) + 1, a, b)
+    scales_agree(db, code, people[1..], a, b)
+  }
+}
+
+proof fn shares_agree(parts: Int, a: Int, b: Int) {
+  require parts > 0 and a > 0 and b > 0 and a % parts == 0 and b % parts == 0
+  claim (a / parts) * b == (b / parts) * a
+
+  prove a == (a / parts) * parts and b == (b / parts) * parts
+}

@@ -1,0 +1,156 @@
+// Counting a talk's questions, and gathering them for the ranking. The rules and the mutations both
+// call these functions, so their claims go by the rows alone, and never by an index.
+part of state
+
+// ## Counts
+
+const largest_count = 1 << 50  // The store counts no higher.
+
+spec fn State.count_where(self, matches: pure fn(Question) -> Bool) -> Int {
+  min(@questions.contents().filter((_, it) => matches(it)).size(), largest_count)
+}
+
+pub fn State.count_questions(self, code: Str) -> Int {
+  claim result == @count_where(it => it.talk == code)
+
+  @questions.count_by(it => it.talk, code)
+}
+
+fn State.count_on_stage(self, code: Str) -> Int {
+  claim result == @count_where(it => it.talk == code and it.status is :on_stage)
+
+  @questions.count_by(it => it.stage, code)
+}
+
+fn State.count_waiting(self, code: Text, asker_id: Text) -> Int {
+  claim result
+    == @count_where(it => it.talk == code and it.asker_id == asker_id and it.status is :waiting)
+
+  @questions.count_by(it => it.waiting, (code, asker_id))
+}
+
+// ## The spec's rule, in terms of the saved rows
+
+// A talk's questions with their ids, oldest first.
+pub spec fn State.rows_of(self, code: Str) -> [(Text, Question)] {
+  @questions.entries().filter(row => row.1.talk == code)
+}
+
+pub spec fn State.is_waiting(self, code: Str, id: Text) -> Bool {
+  @questions.row(id) is some(it) and it.talk == code and it.status is :waiting
+}
+
+pub spec fn State.backs(self, person: Text, id: Text) -> Bool {
+  @backings.row((id, person)) is not none
+}
+
+pub spec fn State.people_behind(self, id: Text) -> [Text] {
+  @backings.entries().filter(row => row.0.0 == id).map(row => row.0.1)
+}
+
+pub spec fn State.answers_had(self, code: Str, person: Text) -> Int {
+  @rows_of(code).count(row => row.1.status is :answered and @backs(person, row.0))
+}
+
+// A question's weight, on a scale where full backing counts for `whole`.
+pub spec fn State.weight(self, code: Str, id: Text, whole: Int) -> Int {
+  @people_behind(id).sum(person => whole / (@answers_had(code, person) + 1))
+}
+
+// Whether no share is rounded on that scale.
+pub spec fn State.is_exact(self, code: Str, whole: Int) -> Bool {
+  whole > 0 and every person: Text { whole % (@answers_had(code, person) + 1) == 0 }
+}
+
+// No waiting question is heavier than this one, or as heavy and older.
+pub spec fn State.leads(self, code: Str, id: Text, whole: Int) -> Bool {
+  every other: Text {
+    if @is_waiting(code, other) {
+      @weight(code, id, whole) > @weight(code, other, whole)
+        or (@weight(code, id, whole) == @weight(code, other, whole) and id <= other)
+    }
+  }
+}
+
+pub spec fn State.is_next(self, code: Str, id: Text) -> Bool {
+  @is_waiting(code, id) and any whole: Integer {
+    @is_exact(code, whole.value()) and @leads(code, id, whole.value())
+  }
+}
+
+// ## Working it out
+
+fn State.next_question(self, code: Str) -> Text? {
+  claim every id: Text { (result == id) == @is_next(code, id) }
+  claim if result is none {
+    every id: Text { not @is_waiting(code, id) }
+  }
+
+  ballots = @ballots(code)
+  queue = ranking.rank(ballots)
+  proof queue_matches_rows(self, code, ballots, queue)
+  proof first_is_next(self, code, queue)
+  queue.places.first()?.ballot.id
+}
+
+// The queue has just the waiting questions, with their exact weights, and in order.
+pub spec fn State.has_queue(self, code: Str, queue: Queue) -> Bool {
+  (places, whole) = (queue.places, queue.scale.whole.value())
+  @is_exact(code, whole)
+    and every id: Text {
+      if @is_waiting(code, id) { places.any(it => it.ballot.id == id) }
+    }
+    and every it in places {
+      @is_waiting(code, it.ballot.id) and it.weight.value() == @weight(code, it.ballot.id, whole)
+    }
+    and every i in 0..places.size {
+      every j in i + 1..places.size {
+        places[i].weight.value() > places[j].weight.value()
+          or (places[i].weight.value() == places[j].weight.value()
+            and places[i].ballot.id < places[j].ballot.id)
+      }
+    }
+}
+
+// There's one ballot for each of the talk's questions, with its status and all of its backers.
+pub spec fn State.has_ballots(self, code: Str, ballots: [Ballot]) -> Bool {
+  rows = @rows_of(code)
+  ballots.size == rows.size and every i, ballot in ballots {
+    ballot.id == rows[i].0
+      and ballot.status == rows[i].1.status
+      and ballot.people() == @people_behind(ballot.id)
+  }
+}
+
+pub fn State.ballots(self, code: Str) -> List<Ballot> {
+  claim @has_ballots(code, result)
+
+  @questions_in(code).map(((id, question)) => Ballot(id, question.status, @backers_of(id)))
+}
+
+fn State.questions_in(self, code: Str) -> List<(Text, Question)> {
+  claim identical(result, @rows_of(code))
+
+  rows = @questions.all_with_key(it => it.talk, code).to_list()
+  proof rows_are_listed(self, code)
+  proof same_members_sorted(rows, @rows_of(code), (a, b) => a.0 < b.0)
+  rows
+}
+
+fn State.backers_of(self, id: Text) -> List<Text> {
+  claim result == @people_behind(id)
+
+  keys = @backings.all().under(id).keys()
+  people = keys.map(key => key.1)
+  prove every key in keys { key.0 == id and @backs(key.1, id) }
+  prove keys.strictly_sorted((a, b) => a < b)
+  prove every person: Text {
+    if @backs(person, id) { people.has(person) }
+  }
+
+  prove every person in people { @backs(person, id) }
+  prove people.strictly_sorted((a, b) => a < b)
+  proof people_are_listed(self, id)
+  proof same_members_sorted(people, @people_behind(id), (a, b) => a < b)
+  people
+}
