@@ -1,4 +1,6 @@
 // Every change to questions and backing. Each acts for `tx.user_id`, and says why if it refuses.
+// A server that refused everything would keep `State.rules`, so the claims here say just when each
+// change is accepted, and what it does.
 part of state
 
 // These keep one person from flooding the queue, and bound the work of ranking it.
@@ -7,6 +9,18 @@ const max_questions_per_talk = 1_000
 
 // Returns the new question's id.
 pub fn State.ask(edit self, edit tx: Tx, code: Text, text: QuestionText, is_signed: Bool) -> Text {
+  claim succeeds
+    == (old @talks.row(code)?.phase == :open
+      and old @count_questions(code) < 1_000
+      and old @count_waiting(code, tx.user_id) < 5)
+  claim if succeeds {
+    @questions.row(result) is some(it)
+      and (it.talk, it.text, it.is_signed) == (code, text, is_signed)
+      and @backs(old tx.user_id, result)
+      and @questions.differs_only_at(old @questions, result)
+      and @backings.differs_only_at(old @backings, (result, old tx.user_id))
+  }
+
   @check_may_ask(tx.user_id, code)
   id = tx.new_id()
   question = Question {
@@ -42,6 +56,12 @@ fn State.check_may_ask(self, asker_id: Text, code: Text) {
 }
 
 pub fn State.set_backing(edit self, tx: Tx, id: Text, is_backing: Bool) {
+  claim succeeds == old @is_open_to_backing(id)
+  claim if succeeds {
+    @backs(tx.user_id, id) == is_backing
+      and @backings.differs_only_at(old @backings, (id, tx.user_id))
+  }
+
   question = @live_question(id)
   if why_fixed(question.status) is some(reason) { fail calls.invalid(reason) }
 
@@ -52,7 +72,23 @@ pub fn State.set_backing(edit self, tx: Tx, id: Text, is_backing: Bool) {
   }
 }
 
+spec fn State.is_open_to_backing(self, id: Text) -> Bool {
+  @questions.row(id) is some(it) and it.status is :waiting and not @has_ended(it.talk)
+}
+
 pub fn State.take_back(edit self, tx: Tx, id: Text) {
+  spec has_no_others = every person: Text {
+    person == tx.user_id or not (old self).backs(person, id)
+  }
+
+  claim succeeds
+    == (old @is_open_to_backing(id)
+      and old @questions.row(id)?.asker_id == tx.user_id
+      and has_no_others)
+  claim if succeeds {
+    @questions.row(id) is none and @questions.differs_only_at(old @questions, id)
+  }
+
   question = @live_question(id)
   if question.asker_id != tx.user_id {
     fail calls.forbidden("Only the person who asked a question can take it back.")
@@ -76,6 +112,12 @@ table why_fixed(status: Status) -> Str? {
 }
 
 pub fn State.move_question(edit self, tx: Tx, id: Str, from: Seen<Status>, to: Status) {
+  claim succeeds
+    == (old @allows_move(tx.user_id, id, to) and old @questions.row(id)?.status == from.value)
+  claim if succeeds {
+    @questions.row(id)?.status == to and @questions.differs_only_at(old @questions, id)
+  }
+
   question = @live_question(id)
   _ = @hosted_talk(tx.user_id, question.talk)
   from.check_unchanged(question.status)
@@ -88,6 +130,14 @@ pub fn State.move_question(edit self, tx: Tx, id: Str, from: Seen<Status>, to: S
 
   status_since = if to is :answered { @time_of_answer(question.talk, tx.now) } else { tx.now }
   @questions.put(id, Question { ..question, status: to, status_since })
+}
+
+spec fn State.allows_move(self, user_id: Text, id: Text, to: Status) -> Bool {
+  it = @questions.row(id) else return false
+  @talks.row(it.talk)?.host_id == user_id
+    and not @has_ended(it.talk)
+    and may_move(it.status, to)
+    and (to is not :on_stage or (@count_on_stage(it.talk) == 0 and @is_next(it.talk, id)))
 }
 
 // Answers are listed by this time, so it's after the last one's even if the clock has gone back.
