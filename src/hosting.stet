@@ -7,8 +7,18 @@ import ./state { ShownQuestion, State }
 pub data Desk { reach: Reach, set_aside: List<ShownQuestion> }
 
 export query desk(user: User, db: State, code: Text) -> Desk {
+  claim succeeds == (db.talks.row(code)?.host_id == user.id)
+  claim if succeeds {
+    any room: List<Text> {
+      db.has_room(code, room) and db.has_reach(code, room, result.reach)
+    }
+  }
+
   _ = db.hosted_talk(user.id, code)
-  Desk { reach: ranking.reach(db.ballots(code)), set_aside: db.set_aside_questions(user, code) }
+  ballots = db.ballots(code)
+  reach = ranking.reach(ballots)
+  proof state.reach_matches_rows(db, code, ballots, reach)
+  Desk { reach, set_aside: db.set_aside_questions(user, code) }
 }
 
 // A question's words never change, so its status is all that the host's screen can be behind on.

@@ -86,6 +86,11 @@ pub fn rank(ballots: [Ballot]) -> Queue {
 
   claim every person: Text { whole % (answers_for(ballots, person) + 1) == 0 }
 
+  claim every place in result.places {
+    place.unserved_backers
+      == place.ballot.backers.count(person => answers_for(ballots, person) == 0)
+  }
+
   // The heavier of any two comes first, and the older wins a tie.
   claim every i, first in result.places {
     every later in result.places[i + 1..] {

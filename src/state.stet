@@ -13,7 +13,7 @@ import server/members
 import server/saved_state
 import server/store
 import ../share/limits { max_question_chars }
-import ./ranking { Ballot, Queue, Status }
+import ./ranking { Ballot, Queue, Reach, Status }
 import ./roles { Role }
 
 // A form shows the message that follows each `where`.

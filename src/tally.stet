@@ -78,6 +78,34 @@ pub spec fn State.is_next(self, code: Str, id: Text) -> Bool {
   }
 }
 
+pub spec fn State.takes_part(self, code: Str, person: Text) -> Bool {
+  any id: Text { @questions.row(id)?.talk == code and @backs(person, id) }
+}
+
+pub spec fn State.is_still_hoping(self, code: Str, person: Text) -> Bool {
+  any id: Text {
+    @questions.row(id) is some(it)
+      and it.talk == code
+      and it.status is :waiting | :on_stage
+      and @backs(person, id)
+  }
+}
+
+// `room` has each person who backs one of the talk's questions, once.
+pub spec fn State.has_room(self, code: Str, room: [Text]) -> Bool {
+  room.all_distinct(it => it)
+    and every person: Text { room.has(person) == @takes_part(code, person) }
+}
+
+pub spec fn State.has_reach(self, code: Str, room: [Text], reach: Reach) -> Bool {
+  reach.unserved == room.count(person => @answers_had(code, person) == 0)
+    and reach.served_once == room.count(person => @answers_had(code, person) == 1)
+    and reach.served_more == room.count(person => @answers_had(code, person) >= 2)
+    and reach.nothing_waiting == room.count(
+      person => @answers_had(code, person) == 0 and not @is_still_hoping(code, person)
+    )
+}
+
 // ## Working it out
 
 fn State.next_question(self, code: Str) -> Text? {

@@ -148,3 +148,39 @@ proof fn shares_agree(parts: Int, a: Int, b: Int) {
 
   prove a == (a / parts) * parts and b == (b / parts) * parts
 }
+
+pub proof fn reach_matches_rows(db: State, code: Str, ballots: [Ballot], reach: Reach) {
+  require db.has_ballots(code, ballots)
+  claim every room: List<Text> {
+    if ranking.is_room(ballots, room) and reach.counts(ballots, room) {
+      db.has_room(code, room) and db.has_reach(code, room, reach)
+    }
+  }
+
+  ballots_match_rows(db, code, ballots, 1)
+  prove every person: Text {
+    ballots.any(it => it.people().has(person)) == db.takes_part(code, person)
+      and ranking.is_still_hoping(ballots, person) == db.is_still_hoping(code, person)
+  } by {
+    picks_match_rows(db, code, ballots, person)
+  }
+}
+
+proof fn picks_match_rows(db: State, code: Str, ballots: [Ballot], person: Text) {
+  require db.has_ballots(code, ballots)
+  claim ballots.any(it => it.people().has(person)) == db.takes_part(code, person)
+  claim ranking.is_still_hoping(ballots, person) == db.is_still_hoping(code, person)
+
+  rows_are_listed(db, code)
+  prove every it in ballots {
+    db.questions.row(it.id) is some(row) and row.talk == code and row.status == it.status
+  }
+
+  prove every id: Text {
+    if db.questions.row(id)?.talk == code { ballots.any(it => it.id == id) }
+  }
+
+  prove every it in ballots { it.people().has(person) == db.backs(person, it.id) } by {
+    people_are_listed(db, it.id)
+  }
+}
