@@ -47,7 +47,19 @@ pub data ShownQuestion {
   backers: Int,
 }
 
-fn State.shown(self, id: Str, question: Question) -> ShownQuestion {
+// This is one of the talk's questions, as it's saved, and it has a name only if it's signed.
+pub spec fn State.shows(self, code: Str, it: ShownQuestion) -> Bool {
+  @questions.row(it.id) is some(row)
+    and (row.talk, row.text, row.status) == (code, it.text, it.status)
+    and it.asker == if row.is_signed { @names.row(row.asker_id) } else { none }
+    and it.backers == min(@people_behind(it.id).size, largest_count)
+}
+
+fn State.shown(self, id: Text, question: Question) -> ShownQuestion {
+  claim result.id == id
+    and (result.asked_at, result.status_since) == (question.asked_at, question.status_since)
+  claim if @questions.row(id) == question { @shows(question.talk, result) }
+
   ShownQuestion {
     id,
     text: question.text,
@@ -55,16 +67,29 @@ fn State.shown(self, id: Str, question: Question) -> ShownQuestion {
     asked_at: question.asked_at,
     status: question.status,
     status_since: question.status_since,
-    backers: @backings.count_under(id),
+    backers: @count_backers(id),
   }
 }
 
 fn State.all_questions(self, code: Str) -> List<ShownQuestion> {
-  @questions.all_with_key(it => it.talk, code).map(row => @shown(row.key(), row.value()))
+  claim every it in result { @shows(code, it) }
+  claim every id: Text {
+    if @status_in(code, id) is not none { result.any(it => it.id == id) }
+  }
+
+  proof rows_are_listed(self, code)
+  @questions_in(code).map(((id, question)) => @shown(id, question))
 }
 
 // A question may have been set aside because it's abusive, so the public doesn't see those.
 pub fn State.public_questions(self, code: Str) -> List<ShownQuestion> {
+  claim every it in result { @shows(code, it) and it.status is not :set_aside }
+  claim every id: Text {
+    if @status_in(code, id) is some(:waiting | :on_stage | :answered) {
+      result.any(it => it.id == id)
+    }
+  }
+
   @all_questions(code).filter(it => it.status is not :set_aside)
 }
 

@@ -1,5 +1,8 @@
 // What the whole room sees of a talk.
+part proofs/board
+
 import ./ranking
+import ./shares { Scale }
 import ./state { State }
 import ./talks { ShownTalk }
 
@@ -24,10 +27,61 @@ pub data Board {
   answered: List<ShownQuestion>,
 }
 
+// The queue has just the waiting questions, in order, and all that it says of each is true.
+pub spec fn is_queue_of(db: State, code: Str, queue: [Queued], whole: Int) -> Bool {
+  db.is_exact(code, whole)
+    and every id: Text {
+      if db.is_waiting(code, id) { queue.any(it => it.question.id == id) }
+    }
+    and every i, it in queue {
+      db.is_waiting(code, it.question.id)
+        and db.shows(code, it.question)
+        and it.position == i + 1
+        and it.unserved_backers == db.unserved_behind(code, it.question.id)
+        and it.is_tied
+          == (i > 0
+            and db.weight(code, queue[i - 1].question.id, whole)
+              == db.weight(code, it.question.id, whole))
+    }
+    and every i in 0..queue.size {
+      every j in i + 1..queue.size {
+        db.comes_before(code, queue[i].question.id, queue[j].question.id, whole)
+      }
+    }
+}
+
 export query show(db: State, code: Text) -> Board by anyone {
+  claim succeeds == (db.talks.row(code) is not none)
+  claim if succeeds {
+    any scale: Scale { is_queue_of(db, code, result.queue, scale.whole.value()) }
+  }
+
+  claim if succeeds {
+    every id: Text {
+      (result.queue.first()?.question.id == id) == db.is_next(code, id)
+    }
+  }
+
+  claim if succeeds {
+    match result.on_stage {
+      some(it) => db.shows(code, it) and it.status is :on_stage
+      none => every id: Text { db.status_in(code, id) != :on_stage }
+    }
+  }
+
+  claim if succeeds {
+    every it in result.answered { db.shows(code, it) and it.status is :answered }
+      and every id: Text {
+        if db.status_in(code, id) == :answered { result.answered.any(it => it.id == id) }
+      }
+  }
+
   questions = db.public_questions(code)
   ballots = db.ballots(code)
-  queue = describe(ranking.rank(ballots), questions)
+  ranked = ranking.rank(ballots)
+  queue = describe(ranked, questions)
+  proof state.queue_matches_rows(db, code, ballots, ranked)
+  proof shown_queue_matches_rows(db, code, ranked, questions, queue)
   on_stage = questions.first_where(it => it.status is :on_stage)
   Board {
     talk: talks.shown(code, db.talk(code)),
@@ -44,10 +98,27 @@ fn overtaker(ballots: [ranking.Ballot], queue: [Queued]) -> ShownQuestion? {
   queue.first_where(it => it.position > 1 and it.question.id == leader.ballot.id)?.question
 }
 
+spec fn describes(described: [Queued], queue: ranking.Queue, questions: [ShownQuestion]) -> Bool {
+  described.size <= queue.places.size and every i, it in described {
+    questions.has(it.question)
+      and it.question.id == queue.places[i].ballot.id
+      and it.position == i + 1
+      and identical(it.weight, queue.scale.to_float(queue.places[i].weight))
+      and it.unserved_backers == queue.places[i].unserved_backers
+      and it.is_tied
+        == (i > 0 and queue.places[i - 1].weight.value() == queue.places[i].weight.value())
+  }
+}
+
 fn describe(queue: ranking.Queue, questions: [ShownQuestion]) -> List<Queued> {
+  claim result.size == queue.places.size and describes(result, queue, questions)
+
   by_id = Map.of(questions, it => (it.id, it))
   var described = List<Queued>()
   for i, place in queue.places {
+    invariant described.size == i and describes(described, queue, questions)
+
+    proof if i > 0 { queue.places[i - 1].weight.equals_by_value(place.weight) }
     described.push(Queued {
       question: by_id.get(place.ballot.id) else panic("a waiting question is public"),
       position: i + 1,

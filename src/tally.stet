@@ -29,11 +29,23 @@ fn State.count_waiting(self, code: Text, asker_id: Text) -> Int {
   @questions.count_by(it => it.waiting, (code, asker_id))
 }
 
+fn State.count_backers(self, id: Text) -> Int {
+  claim result == min(@people_behind(id).size, largest_count)
+
+  proof backers_are_counted(self, id)
+  @backings.all().under(id).count()
+}
+
 // ## The spec's rule, in terms of the saved rows
 
 // A talk's questions with their ids, oldest first.
 pub spec fn State.rows_of(self, code: Str) -> [(Text, Question)] {
   @questions.entries().filter(row => row.1.talk == code)
+}
+
+// This is none unless the question is in that talk.
+pub spec fn State.status_in(self, code: Str, id: Text) -> Status? {
+  if @questions.row(id) is some(it) and it.talk == code { it.status } else { none }
 }
 
 pub spec fn State.is_waiting(self, code: Str, id: Text) -> Bool {
@@ -52,6 +64,10 @@ pub spec fn State.answers_had(self, code: Str, person: Text) -> Int {
   @rows_of(code).count(row => row.1.status is :answered and @backs(person, row.0))
 }
 
+pub spec fn State.unserved_behind(self, code: Str, id: Text) -> Int {
+  @people_behind(id).count(person => @answers_had(code, person) == 0)
+}
+
 // A question's weight, on a scale where full backing counts for `whole`.
 pub spec fn State.weight(self, code: Str, id: Text, whole: Int) -> Int {
   @people_behind(id).sum(person => whole / (@answers_had(code, person) + 1))
@@ -62,13 +78,15 @@ pub spec fn State.is_exact(self, code: Str, whole: Int) -> Bool {
   whole > 0 and every person: Text { whole % (@answers_had(code, person) + 1) == 0 }
 }
 
+pub spec fn State.comes_before(self, code: Str, a: Text, b: Text, whole: Int) -> Bool {
+  @weight(code, a, whole) > @weight(code, b, whole)
+    or (@weight(code, a, whole) == @weight(code, b, whole) and a < b)
+}
+
 // No waiting question is heavier than this one, or as heavy and older.
 pub spec fn State.leads(self, code: Str, id: Text, whole: Int) -> Bool {
   every other: Text {
-    if @is_waiting(code, other) {
-      @weight(code, id, whole) > @weight(code, other, whole)
-        or (@weight(code, id, whole) == @weight(code, other, whole) and id <= other)
-    }
+    if @is_waiting(code, other) { other == id or @comes_before(code, id, other, whole) }
   }
 }
 
@@ -129,7 +147,9 @@ pub spec fn State.has_queue(self, code: Str, queue: Queue) -> Bool {
       if @is_waiting(code, id) { places.any(it => it.ballot.id == id) }
     }
     and every it in places {
-      @is_waiting(code, it.ballot.id) and it.weight.value() == @weight(code, it.ballot.id, whole)
+      @is_waiting(code, it.ballot.id)
+        and it.weight.value() == @weight(code, it.ballot.id, whole)
+        and it.unserved_backers == @unserved_behind(code, it.ballot.id)
     }
     and every i in 0..places.size {
       every j in i + 1..places.size {

@@ -14,6 +14,17 @@ pub proof fn people_are_listed(db: State, id: Text) {
   claim every person: Text { db.people_behind(id).has(person) == db.backs(person, id) }
 }
 
+proof fn backers_are_counted(db: State, id: Text) {
+  spec rows = db.backings.all().under(id).plan.rows
+  claim rows.size() == db.people_behind(id).size
+
+  people_are_listed(db, id)
+  prove every key in rows.keys() { key.0 == id and db.backs(key.1, id) }
+  prove every person in db.people_behind(id) { rows.keys().has((id, person)) }
+  pigeonhole(rows.keys(), key => key.1, db.people_behind(id))
+  pigeonhole(db.people_behind(id), person => (id, person), rows.keys())
+}
+
 proof fn people_count_once(db: State, id: Text, person: Text) {
   claim db.people_behind(id).count(p => p == person) == Int(db.backs(person, id))
 
@@ -86,6 +97,11 @@ pub proof fn queue_matches_rows(db: State, code: Str, ballots: [Ballot], queue: 
   prove queue.places.all_distinct(it => it.ballot.id)
   prove db.is_exact(code, whole)
   prove every it in queue.places { ballots.has(it.ballot) and it.ballot.status is :waiting }
+  prove every it in queue.places { it.ballot.people() == db.people_behind(it.ballot.id) }
+  prove every it in queue.places {
+    it.unserved_backers == db.unserved_behind(code, it.ballot.id)
+  }
+
   prove every it in queue.places {
     db.is_waiting(code, it.ballot.id) and it.weight.value() == db.weight(code, it.ballot.id, whole)
   }
