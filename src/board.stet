@@ -1,7 +1,7 @@
 // What the whole room sees of a talk.
 part proofs/board
 
-import ./ranking
+import ./ranking { Ballot }
 import ./shares { Scale }
 import ./state { State }
 import ./talks { ShownTalk }
@@ -50,6 +50,24 @@ pub spec fn is_queue_of(db: State, code: Str, queue: [Queued], whole: Int) -> Bo
     }
 }
 
+// Once the question on stage is answered, the next one is the overtaker, or else the queue's first.
+pub spec fn is_forecast_of(
+  db: State,
+  code: Str,
+  overtaker: ShownQuestion?,
+  queue: [Queued],
+) -> Bool {
+  every later: State {
+    if later.is_after_the_answer(db, code) {
+      every id: Text { later.is_next(code, id) == (tipped(overtaker, queue) == id) }
+    }
+  }
+}
+
+spec fn tipped(overtaker: ShownQuestion?, queue: [Queued]) -> Text? {
+  if overtaker is some(it) { it.id } else { queue.first()?.question.id }
+}
+
 export query show(db: State, code: Text) -> Board by anyone {
   claim succeeds == (db.talks.row(code) is not none)
   claim if succeeds {
@@ -76,6 +94,12 @@ export query show(db: State, code: Text) -> Board by anyone {
       }
   }
 
+  // The forecast comes true, unless something else changes first.
+  claim if succeeds { is_forecast_of(db, code, result.overtaker, result.queue) }
+  claim if succeeds and result.overtaker is some(it) {
+    db.shows(code, it) and it.status is :waiting and not db.is_next(code, it.id)
+  }
+
   questions = db.public_questions(code)
   ballots = db.ballots(code)
   ranked = ranking.rank(ballots)
@@ -83,20 +107,29 @@ export query show(db: State, code: Text) -> Board by anyone {
   proof state.queue_matches_rows(db, code, ballots, ranked)
   proof shown_queue_matches_rows(db, code, ranked, questions, queue)
   on_stage = questions.first_where(it => it.status is :on_stage)
+  overtaker = if on_stage is none { none } else { find_overtaker(ballots, queue) }
+  proof if on_stage is none {
+    no_answer_changes_nothing(db, code, ballots, ranked, queue)
+  } else {
+    forecast_comes_true(db, code, ballots, queue, ranked.scale.whole.value(), overtaker)
+  }
+
   Board {
     talk: talks.shown(code, db.talk(code)),
-    overtaker: if on_stage is none { none } else { overtaker(ballots, queue) },
+    overtaker,
     on_stage,
     queue,
     answered: questions.filter(it => it.status is :answered).sorted_by(it => it.status_since),
   }
 }
 
-fn overtaker(ballots: [ranking.Ballot], queue: [Queued]) -> ShownQuestion? {
-  later = ranking.rank(ballots.map(it => it.after_the_answer()))
+fn find_overtaker(ballots: [Ballot], queue: [Queued]) -> ShownQuestion? {
+  later = ranking.rank(after_the_answer(ballots))
   leader = try later.places.first()
   queue.first_where(it => it.position > 1 and it.question.id == leader.ballot.id)?.question
 }
+
+fn after_the_answer(ballots: [Ballot]) -> List<Ballot> { ballots.map(it => it.after_the_answer()) }
 
 spec fn describes(described: [Queued], queue: ranking.Queue, questions: [ShownQuestion]) -> Bool {
   described.size <= queue.places.size and every i, it in described {

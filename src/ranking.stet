@@ -20,6 +20,10 @@ pub spec fn Ballot.people(self) -> [Text] { @backers }
 
 // What this will be once the speaker has finished.
 pub fn Ballot.after_the_answer(self) -> Ballot {
+  claim result.id == @id and result.people() == @people()
+  claim (result.status is :answered) == (@status is :on_stage | :answered)
+  claim result.status is :answered or result.status == @status
+
   Ballot { ..self, status: if @status is :on_stage { :answered } else { @status } }
 }
 

@@ -96,6 +96,18 @@ pub spec fn State.is_next(self, code: Str, id: Text) -> Bool {
   }
 }
 
+// This is `earlier`, once the host has marked the question on stage as answered.
+pub spec fn State.is_after_the_answer(self, earlier: State, code: Str) -> Bool {
+  identical(@backings, earlier.backings) and every id: Text {
+    @status_in(code, id)
+      == if earlier.status_in(code, id) == :on_stage {
+        some(Status.answered)
+      } else {
+        earlier.status_in(code, id)
+      }
+  }
+}
+
 pub spec fn State.takes_part(self, code: Str, person: Text) -> Bool {
   any id: Text { @questions.row(id)?.talk == code and @backs(person, id) }
 }

@@ -67,6 +67,7 @@ pub proof fn ballots_match_rows(db: State, code: Str, ballots: [Ballot], whole: 
     ranking.weight_of(ballots, it.people(), whole) == db.weight(code, it.id, whole)
   }
 
+  claim every it in ballots { db.status_in(code, it.id) == it.status }
   claim every it in ballots { (it.status is :waiting) == db.is_waiting(code, it.id) }
   claim every id: Text {
     if db.is_waiting(code, id) { ballots.any(it => it.id == id) }
@@ -199,4 +200,48 @@ proof fn picks_match_rows(db: State, code: Str, ballots: [Ballot], person: Text)
   prove every it in ballots { it.people().has(person) == db.backs(person, it.id) } by {
     people_are_listed(db, it.id)
   }
+}
+
+// Two States that have the same questions in a talk list them in the same order.
+pub proof fn rows_line_up(a: State, b: State, code: Str) {
+  require every id: Text {
+    (a.status_in(code, id) is none) == (b.status_in(code, id) is none)
+  }
+
+  claim a.rows_of(code).size == b.rows_of(code).size
+  claim every i, row in a.rows_of(code) { row.0 == b.rows_of(code)[i].0 }
+
+  ids_are_listed(a, code)
+  ids_are_listed(b, code)
+  same_members_sorted(a.ids_in(code), b.ids_in(code), (x, y) => x < y)
+}
+
+spec fn State.ids_in(self, code: Str) -> [Text] { @rows_of(code).map(row => row.0) }
+
+proof fn ids_are_listed(db: State, code: Str) {
+  claim db.ids_in(code).strictly_sorted((x, y) => x < y)
+  claim every id: Text {
+    db.ids_in(code).has(id) == (db.status_in(code, id) is not none)
+  }
+
+  rows_are_listed(db, code)
+}
+
+pub proof fn forecast_matches_rows(
+  db: State,
+  later: State,
+  code: Str,
+  ballots: [Ballot],
+  forecast: [Ballot],
+) {
+  require db.has_ballots(code, ballots) and later.is_after_the_answer(db, code)
+  require forecast.size == ballots.size
+    and every i, it in forecast { it == ballots[i].after_the_answer() }
+  claim later.has_ballots(code, forecast)
+
+  rows_line_up(db, later, code)
+  rows_are_listed(db, code)
+  rows_are_listed(later, code)
+  prove every i, row in db.rows_of(code) { db.status_in(code, row.0) == ballots[i].status }
+  prove every row in later.rows_of(code) { later.status_in(code, row.0) == row.1.status }
 }
