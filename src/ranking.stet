@@ -1,4 +1,5 @@
 // The order of a talk's queue. Nothing here is saved: it's all worked out from who backs what.
+part anonymity
 part fairness
 part reach
 
@@ -43,6 +44,7 @@ pub spec fn weight_of(ballots: [Ballot], backers: [Text], whole: Int) -> Int {
 // How many of each person's picks have been answered. `most` is the highest of those counts.
 type Answers { by_person: Map<Text, Size> = Map(), most: Size = 0 }
   claim every _, count in @by_person { count <= @most }
+  claim @most == 0 or any person: Text { @by_person.get(person) == @most }
 
 fn Answers.of(self, person: Str) -> Size { @by_person.get(person) else 0 }
 
@@ -94,6 +96,12 @@ pub fn rank(ballots: [Ballot]) -> Queue {
     place.unserved_backers
       == place.ballot.backers.count(person => answers_for(ballots, person) == 0)
   }
+
+  // The scale depends only on the most answers that anyone has had.
+  spec most = result.scale.shares.size - 1
+  claim most >= 0 and identical(result.scale, Scale.up_to(most))
+  claim every person: Text { answers_for(ballots, person) <= most }
+  claim most == 0 or any person: Text { answers_for(ballots, person) == most }
 
   // The heavier of any two comes first, and the older wins a tie.
   claim every i, first in result.places {

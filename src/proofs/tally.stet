@@ -29,14 +29,7 @@ proof fn people_count_once(db: State, id: Text, person: Text) {
   claim db.people_behind(id).count(p => p == person) == Int(db.backs(person, id))
 
   people_are_listed(db, id)
-  counts_once(db.people_behind(id), person)
-}
-
-proof fn counts_once(people: [Text], person: Text) {
-  require people.all_distinct(it => it)
-  claim people.count(p => p == person) == Int(people.has(person))
-
-  if people.size > 0 { counts_once(people[..people.size - 1], person) }
+  ranking.counts_once(db.people_behind(id), person)
 }
 
 proof fn answers_match(db: State, rows: [(Text, Question)], ballots: [Ballot], person: Text) {
