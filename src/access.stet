@@ -47,18 +47,30 @@ pub data ShownQuestion {
   backers: Int,
 }
 
-// This is one of the talk's questions, as it's saved, and it has a name only if it's signed.
-pub spec fn State.shows(self, code: Str, it: ShownQuestion) -> Bool {
+// This is a question as it's saved, and it has a name only if it's signed.
+spec fn State.is_shown_as(self, it: ShownQuestion) -> Bool {
   @questions.row(it.id) is some(row)
-    and (row.talk, row.text, row.status) == (code, it.text, it.status)
+    and (row.text, row.asked_at, row.status, row.status_since)
+      == (it.text, it.asked_at, it.status, it.status_since)
     and it.asker == if row.is_signed { @names.row(row.asker_id) } else { none }
     and it.backers == min(@people_behind(it.id).size, largest_count)
 }
 
+pub spec fn State.shows(self, code: Str, it: ShownQuestion) -> Bool {
+  @is_shown_as(it) and @status_in(code, it.id) == it.status
+}
+
+// The list has just the questions whose ids are wanted, oldest first.
+pub spec fn State.lists(self, list: [ShownQuestion], is_wanted: pure fn(Text) -> Bool) -> Bool {
+  list.strictly_sorted((a, b) => a.id < b.id)
+    and every it in list { @is_shown_as(it) and is_wanted(it.id) }
+    and every id: Text {
+      if is_wanted(id) { list.any(it => it.id == id) }
+    }
+}
+
 fn State.shown(self, id: Text, question: Question) -> ShownQuestion {
-  claim result.id == id
-    and (result.asked_at, result.status_since) == (question.asked_at, question.status_since)
-  claim if @questions.row(id) == question { @shows(question.talk, result) }
+  claim result.id == id and if @questions.row(id) == question { @is_shown_as(result) }
 
   ShownQuestion {
     id,
@@ -72,10 +84,7 @@ fn State.shown(self, id: Text, question: Question) -> ShownQuestion {
 }
 
 fn State.all_questions(self, code: Str) -> List<ShownQuestion> {
-  claim every it in result { @shows(code, it) }
-  claim every id: Text {
-    if @status_in(code, id) is not none { result.any(it => it.id == id) }
-  }
+  claim @lists(result, id => @status_in(code, id) is not none)
 
   proof rows_are_listed(self, code)
   @questions_in(code).map(((id, question)) => @shown(id, question))
@@ -83,31 +92,56 @@ fn State.all_questions(self, code: Str) -> List<ShownQuestion> {
 
 // A question may have been set aside because it's abusive, so the public doesn't see those.
 pub fn State.public_questions(self, code: Str) -> List<ShownQuestion> {
-  claim every it in result { @shows(code, it) and it.status is not :set_aside }
-  claim every id: Text {
-    if @status_in(code, id) is some(:waiting | :on_stage | :answered) {
-      result.any(it => it.id == id)
-    }
-  }
+  claim @lists(result, id => @status_in(code, id) is some(:waiting | :on_stage | :answered))
+  claim every it in result { @shows(code, it) }
 
   @all_questions(code).filter(it => it.status is not :set_aside)
 }
 
 pub fn State.set_aside_questions(self, user: User, code: Str) -> List<ShownQuestion> {
+  claim succeeds == (@talks.row(code)?.host_id == user.id)
+  claim if succeeds { @lists(result, id => @status_in(code, id) == :set_aside) }
+
   _ = @hosted_talk(user.id, code)
   @all_questions(code).filter(it => it.status is :set_aside)
 }
 
+pub spec fn State.has_asked(self, person: Text, code: Str, id: Text) -> Bool {
+  @questions.row(id) is some(it) and it.talk == code and it.asker_id == person
+}
+
 pub fn State.asked_by(self, user: User, code: Text) -> List<ShownQuestion> {
-  @questions
-    .all_with_key(it => it.asker, (code, user.id))
-    .map(row => @shown(row.key(), row.value()))
+  claim @lists(result, id => @has_asked(user.id, code, id))
+
+  rows = @questions.all_with_key(it => it.asker, (code, user.id)).to_list()
+  prove rows.strictly_sorted((a, b) => a.0 < b.0)
+  prove every (id, it) in rows { @questions.row(id) == it and @has_asked(user.id, code, id) }
+  prove every id: Text {
+    if @has_asked(user.id, code, id) { rows.any(it => it.0 == id) }
+  }
+
+  rows.map(((id, question)) => @shown(id, question))
+}
+
+pub spec fn State.has_backed(self, person: Text, code: Str, id: Text) -> Bool {
+  @backings.row((id, person))?.talk == code
 }
 
 pub fn State.backed_by(self, user: User, code: Text) -> List<ShownQuestion> {
-  @backings.all_with_key(it => it.backer_and_talk, (user.id, code)).keys().map(((id, _)) => {
-    @shown(id, @questions.get(id) else panic("a backed question exists"))
-  })
+  claim @lists(result, id => @has_backed(user.id, code, id))
+
+  keys = @backings.all_with_key(it => it.backer_and_talk, (user.id, code)).keys()
+  prove every key in keys {
+    key.1 == user.id and @backings.row((key.0, user.id))?.talk == code
+  }
+
+  prove keys.strictly_sorted((a, b) => a < b)
+  prove keys.strictly_sorted((a, b) => a.0 < b.0)
+  prove every id: Text {
+    if @backings.row((id, user.id))?.talk == code { keys.any(it => it.0 == id) }
+  }
+
+  keys.map(((id, _)) => @shown(id, @questions.get(id) else panic("a backed question exists")))
 }
 
 // Returns a question that's about to be changed, unless its talk has ended.
@@ -115,4 +149,37 @@ fn State.live_question(self, id: Str) -> Question {
   question = @questions.get(id) else fail calls.not_found("That question has been taken back.")
   if @has_ended(question.talk) { fail calls.invalid("This talk has ended.") }
   question
+}
+
+// ## Secrets
+
+// Whether `other` differs from this only in what's hidden from `viewer`: two other people have
+// traded all of their picks, and any unsigned question by someone else may have another asker.
+// `ann` and `bo` may be the same, and then only askers differ. privacy.stet has the proofs.
+pub spec fn State.differs_in_secret(
+  self,
+  other: State,
+  viewer: Text?,
+  ann: Text,
+  bo: Text,
+) -> Bool {
+  viewer != ann
+    and viewer != bo
+    and identical(@names, other.names)
+    and identical(@talks, other.talks)
+    and every id: Text {
+      differ_in_hidden_asker(@questions.row(id), other.questions.row(id), viewer)
+    }
+    and every id: Text {
+      every person: Text {
+        @backings.row((id, person)) == other.backings.row((id, ranking.traded(person, ann, bo)))
+      }
+    }
+}
+
+spec fn differ_in_hidden_asker(ours: Question?, theirs: Question?, viewer: Text?) -> Bool {
+  (some(a), some(b)) = (ours, theirs) else return ours == theirs
+  b == Question { ..a, asker_id: b.asker_id }
+    and (a.asker_id == b.asker_id
+      or (not a.is_signed and viewer != a.asker_id and viewer != b.asker_id))
 }

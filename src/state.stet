@@ -4,6 +4,7 @@ part access
 part changes
 part question_rules
 part tally
+part proofs/access
 part proofs/tally
 
 import big { Integer }
