@@ -91,8 +91,12 @@ fn State.all_questions(self, code: Str) -> List<ShownQuestion> {
 }
 
 // A question may have been set aside because it's abusive, so the public doesn't see those.
+pub spec fn State.is_public(self, code: Str, id: Text) -> Bool {
+  @status_in(code, id) is some(status) and status is not :set_aside
+}
+
 pub fn State.public_questions(self, code: Str) -> List<ShownQuestion> {
-  claim @lists(result, id => @status_in(code, id) is some(:waiting | :on_stage | :answered))
+  claim @lists(result, id => @is_public(code, id))
   claim every it in result { @shows(code, it) }
 
   @all_questions(code).filter(it => it.status is not :set_aside)

@@ -76,15 +76,15 @@ spec fn State.is_open_to_backing(self, id: Text) -> Bool {
   @questions.row(id) is some(it) and it.status is :waiting and not @has_ended(it.talk)
 }
 
-pub fn State.take_back(edit self, tx: Tx, id: Text) {
-  spec has_no_others = every person: Text {
-    person == tx.user_id or not (old self).backs(person, id)
-  }
+spec fn State.has_other_backers(self, user_id: Text, id: Text) -> Bool {
+  any person: Text { person != user_id and @backs(person, id) }
+}
 
+pub fn State.take_back(edit self, tx: Tx, id: Text) {
   claim succeeds
     == (old @is_open_to_backing(id)
       and old @questions.row(id)?.asker_id == tx.user_id
-      and has_no_others)
+      and not (old self).has_other_backers(tx.user_id, id))
   claim if succeeds {
     @questions.row(id) is none and @questions.differs_only_at(old @questions, id)
   }

@@ -1,12 +1,13 @@
 // Proves that a reply doesn't say who backs a question, or who asked an unsigned one. Each function
 // calls an export on two States that differ only in that, and claims that both calls end the same
 // way. Nothing runs this code. Add a function here for each new export that reads those rows.
-import server/backend { User }
+import calls { Seen }
+import server/backend { Tx, User }
 import ./audience
 import ./board
 import ./hosting
-import ./ranking
-import ./state { State }
+import ./ranking { Status }
+import ./state { QuestionText, State }
 
 // A refusal could give a secret away too.
 type Outcome<T, E> = replied(T) | refused(E)
@@ -36,7 +37,7 @@ pub fn the_board_keeps_secrets(
     bo,
     questions,
     their_questions,
-    id => a.status_in(code, id) is some(:waiting | :on_stage | :answered),
+    id => a.is_public(code, id),
   )
   proof state.ballots_are_traded(a, b, none, ann, bo, code, ours, theirs)
   board.a_trade_keeps_the_board(ours, theirs, ann, bo, questions)
@@ -119,5 +120,86 @@ pub fn a_seat_keeps_secrets(
 
   (first, second) =
     (outcome(() => audience.seat(user, a, code)), outcome(() => audience.seat(user, b, code)))
+  proof_only(identical(first, second))
+}
+
+// ## Mutations
+
+// Each call needs a State and a Tx of its own to edit.
+pub fn asking_keeps_secrets(
+  edit a: State,
+  edit b: State,
+  edit a_tx: Tx,
+  edit b_tx: Tx,
+  ann: Text,
+  bo: Text,
+  code: Text,
+  text: QuestionText,
+  is_signed: Bool,
+) -> ProofOnly<Bool> fails nothing {
+  proved require a.differs_in_secret(b, a_tx.user_id, ann, bo) and a_tx.user_id == b_tx.user_id
+  claim result
+
+  proof state.counts_are_the_same(a, b, a_tx.user_id, ann, bo, code)
+
+  // The new ids are random, so they're left out.
+  first = outcome(() => { _ = audience.ask(edit a, edit a_tx, code, text, is_signed) })
+  second = outcome(() => { _ = audience.ask(edit b, edit b_tx, code, text, is_signed) })
+  proof_only(identical(first, second))
+}
+
+pub fn backing_keeps_secrets(
+  edit a: State,
+  edit b: State,
+  edit a_tx: Tx,
+  edit b_tx: Tx,
+  ann: Text,
+  bo: Text,
+  id: Text,
+  is_backing: Bool,
+) -> ProofOnly<Bool> fails nothing {
+  proved require a.differs_in_secret(b, a_tx.user_id, ann, bo) and a_tx.user_id == b_tx.user_id
+  claim result
+
+  first = outcome(() => audience.set_backing(edit a, edit a_tx, id, is_backing))
+  second = outcome(() => audience.set_backing(edit b, edit b_tx, id, is_backing))
+  proof_only(identical(first, second))
+}
+
+pub fn taking_back_keeps_secrets(
+  edit a: State,
+  edit b: State,
+  edit a_tx: Tx,
+  edit b_tx: Tx,
+  ann: Text,
+  bo: Text,
+  id: Text,
+) -> ProofOnly<Bool> fails nothing {
+  proved require a.differs_in_secret(b, a_tx.user_id, ann, bo) and a_tx.user_id == b_tx.user_id
+  claim result
+
+  proof state.other_backers_remain(a, b, a_tx.user_id, ann, bo, id)
+  first = outcome(() => audience.take_back(edit a, edit a_tx, id))
+  second = outcome(() => audience.take_back(edit b, edit b_tx, id))
+  proof_only(identical(first, second))
+}
+
+pub fn moving_keeps_secrets(
+  edit a: State,
+  edit b: State,
+  edit a_tx: Tx,
+  edit b_tx: Tx,
+  ann: Text,
+  bo: Text,
+  id: Text,
+  from: Seen<Status>,
+  to: Status,
+) -> ProofOnly<Bool> fails nothing {
+  proved require a.differs_in_secret(b, a_tx.user_id, ann, bo) and a_tx.user_id == b_tx.user_id
+  claim result
+
+  state.turns_are_the_same(a, b, a_tx.user_id, ann, bo, id)
+  first = outcome(() => hosting.move(edit a, edit a_tx, id, from, to))
+  second = outcome(() => hosting.move(edit b, edit b_tx, id, from, to))
   proof_only(identical(first, second))
 }

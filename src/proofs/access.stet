@@ -46,22 +46,6 @@ pub proof fn ballots_are_traded(
   }
 }
 
-proof fn questions_look_alike(
-  a: State,
-  b: State,
-  viewer: Text?,
-  ann: Text,
-  bo: Text,
-  ours: ShownQuestion,
-  theirs: ShownQuestion,
-) {
-  require a.differs_in_secret(b, viewer, ann, bo)
-  require a.is_shown_as(ours) and b.is_shown_as(theirs) and ours.id == theirs.id
-  claim identical(ours, theirs)
-
-  backers_are_traded(a, b, viewer, ann, bo, ours.id)
-}
-
 pub proof fn lists_look_alike(
   a: State,
   b: State,
@@ -76,34 +60,25 @@ pub proof fn lists_look_alike(
   require a.lists(ours, is_wanted) and b.lists(theirs, is_wanted)
   claim identical(ours, theirs)
 
-  prove every x in ours {
-    every y in theirs {
-      if x.id == y.id { identical(x, y) }
-    }
-  } by {
-    questions_look_alike(a, b, viewer, ann, bo, x, y)
+  prove every it in ours { b.is_shown_as(it) } by {
+    backers_are_traded(a, b, viewer, ann, bo, it.id)
   }
 
-  prove every x in ours { theirs.any(y => y.id == x.id) }
-  prove every y in theirs { ours.any(x => x.id == y.id) }
-
-  same_ids_make_one_list(ours, theirs)
+  only_one_list(b, ours, theirs, is_wanted)
 }
 
-proof fn same_ids_make_one_list(ours: [ShownQuestion], theirs: [ShownQuestion]) {
-  require ours.strictly_sorted((x, y) => x.id < y.id)
-  require theirs.strictly_sorted((x, y) => x.id < y.id)
-  require every x in ours { theirs.any(y => y.id == x.id) }
-  require every y in theirs { ours.any(x => x.id == y.id) }
-  require every x in ours {
-    every y in theirs {
-      if x.id == y.id { identical(x, y) }
-    }
-  }
-
+proof fn only_one_list(
+  db: State,
+  ours: [ShownQuestion],
+  theirs: [ShownQuestion],
+  is_wanted: pure fn(Text) -> Bool,
+) {
+  require db.lists(ours, is_wanted) and db.lists(theirs, is_wanted)
   claim identical(ours, theirs)
 
   (our_ids, their_ids) = (ours.map(it => it.id), theirs.map(it => it.id))
+  prove every id: Text { our_ids.has(id) == is_wanted(id) }
+  prove every id: Text { their_ids.has(id) == is_wanted(id) }
   same_members_sorted(our_ids, their_ids, (x, y) => x < y)
   prove ours.size == theirs.size
   prove every i in 0..ours.size { our_ids[i] == their_ids[i] and identical(ours[i], theirs[i]) }
@@ -137,4 +112,78 @@ pub proof fn statuses_are_the_same(
 ) {
   require a.differs_in_secret(b, viewer, ann, bo)
   claim every id: Text { a.status_in(code, id) == b.status_in(code, id) }
+}
+
+pub proof fn other_backers_remain(a: State, b: State, viewer: Text, ann: Text, bo: Text, id: Text) {
+  require a.differs_in_secret(b, viewer, ann, bo)
+  claim a.has_other_backers(viewer, id) == b.has_other_backers(viewer, id)
+
+  prove every person: Text {
+    a.backs(person, id) == b.backs(ranking.traded(person, ann, bo), id)
+  }
+
+  prove every person: Text {
+    b.backs(person, id) == a.backs(ranking.traded(person, ann, bo), id)
+  }
+}
+
+pub proof fn counts_are_the_same(
+  a: State,
+  b: State,
+  viewer: Text,
+  ann: Text,
+  bo: Text,
+  code: Text,
+) {
+  require a.differs_in_secret(b, viewer, ann, bo)
+  claim a.count_questions(code) == b.count_questions(code)
+  claim a.count_on_stage(code) == b.count_on_stage(code)
+  claim a.count_waiting(code, viewer) == b.count_waiting(code, viewer)
+
+  counts_agree(a, b, it => it.talk == code)
+  counts_agree(a, b, it => it.talk == code and it.status is :on_stage)
+  counts_agree(a, b, it => it.talk == code and it.asker_id == viewer and it.status is :waiting)
+}
+
+proof fn counts_agree(a: State, b: State, matches: pure fn(Question) -> Bool) {
+  require every id: Text {
+    (a.questions.row(id) is some(x) and matches(x))
+      == (b.questions.row(id) is some(y) and matches(y))
+  }
+
+  claim a.count_where(matches) == b.count_where(matches)
+
+  ours = a.questions.contents().filter((_, it) => matches(it))
+  theirs = b.questions.contents().filter((_, it) => matches(it))
+  prove every id: Text {
+    ours.has(id) == (a.questions.row(id) is some(x) and matches(x))
+  }
+
+  prove every id: Text {
+    theirs.has(id) == (b.questions.row(id) is some(y) and matches(y))
+  }
+
+  pigeonhole(ours.keys(), id => id, theirs.keys())
+  pigeonhole(theirs.keys(), id => id, ours.keys())
+}
+
+// This is code, though nothing runs it, so that its proof knows that each call returns.
+pub fn turns_are_the_same(a: State, b: State, viewer: Text, ann: Text, bo: Text, id: Text) {
+  proved require a.differs_in_secret(b, viewer, ann, bo)
+  claim if a.questions.row(id) is some(it) {
+    a.count_on_stage(it.talk) == b.count_on_stage(it.talk)
+      and a.is_next(it.talk, id) == b.is_next(it.talk, id)
+  }
+
+  code = a.questions.get(id)?.talk else return
+  (ours, theirs) = (a.ballots(code), b.ballots(code))
+  (our_queue, their_queue) = (ranking.rank(ours), ranking.rank(theirs))
+  proof counts_are_the_same(a, b, viewer, ann, bo, code)
+  proof ballots_are_traded(a, b, viewer, ann, bo, code, ours, theirs)
+  proof ranking.a_trade_keeps_the_queue(ours, theirs, ann, bo, our_queue, their_queue)
+  proof queue_matches_rows(a, code, ours, our_queue)
+  proof queue_matches_rows(b, code, theirs, their_queue)
+  proof first_is_next(a, code, our_queue)
+  proof first_is_next(b, code, their_queue)
+  prove our_queue.places.first()?.ballot.id == their_queue.places.first()?.ballot.id
 }
