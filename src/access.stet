@@ -157,18 +157,15 @@ fn State.live_question(self, id: Str) -> Question {
 
 // ## Secrets
 
-// Whether `other` differs from this only in what's hidden from `viewer`: two other people have
-// traded all of their picks, and any unsigned question by someone else may have another asker.
-// `ann` and `bo` may be the same, and then only askers differ. privacy.stet has the proofs.
-pub spec fn State.differs_in_secret(
-  self,
-  other: State,
-  viewer: Text?,
-  ann: Text,
-  bo: Text,
-) -> Bool {
-  viewer != ann
-    and viewer != bo
+// What's kept from `viewer`, who is none for a visitor. privacy.stet has the proofs.
+pub data Secret { viewer: Text?, trade: ranking.Trade }
+
+// Whether `other` differs from this only in what the viewer mustn't learn: two other people have
+// traded their picks, and any unsigned question by someone else may have another asker.
+pub spec fn State.differs_in_secret(self, other: State, secret: Secret) -> Bool {
+  Secret { viewer, trade } = secret
+  viewer != trade.one
+    and viewer != trade.other
     and identical(@names, other.names)
     and identical(@talks, other.talks)
     and every id: Text {
@@ -176,7 +173,7 @@ pub spec fn State.differs_in_secret(
     }
     and every id: Text {
       every person: Text {
-        @backings.row((id, person)) == other.backings.row((id, ranking.traded(person, ann, bo)))
+        @backings.row((id, person)) == other.backings.row((id, ranking.traded(person, trade)))
       }
     }
 }

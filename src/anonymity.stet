@@ -1,24 +1,27 @@
 // The ranking goes by how many answers each backer has had, and never by who they are.
 part of ranking
 
-// Who has this person's picks, once `ann` and `bo` have traded theirs.
-pub spec fn traded(person: Text, ann: Text, bo: Text) -> Text {
-  if person == ann { bo } else if person == bo { ann } else { person }
+// Two people who exchange all of their picks. If they're the same person, nothing changes.
+pub data Trade { one: Text, other: Text }
+
+// Who has this person's picks after the trade.
+pub spec fn traded(person: Text, trade: Trade) -> Text {
+  if person == trade.one { trade.other } else if person == trade.other { trade.one } else { person }
 }
 
-pub spec fn are_traded(a: [Ballot], b: [Ballot], ann: Text, bo: Text) -> Bool {
+pub spec fn are_traded(a: [Ballot], b: [Ballot], trade: Trade) -> Bool {
   a.size == b.size and a.all_distinct(it => it.id) and every i in 0..a.size {
     a[i].id == b[i].id
       and a[i].status == b[i].status
-      and have_traded(a[i].backers, b[i].backers, ann, bo)
+      and have_traded(a[i].backers, b[i].backers, trade)
   }
 }
 
-pub spec fn have_traded(a: [Text], b: [Text], ann: Text, bo: Text) -> Bool {
+pub spec fn have_traded(a: [Text], b: [Text], trade: Trade) -> Bool {
   a.all_distinct(it => it)
     and b.all_distinct(it => it)
-    and every person in a { b.has(traded(person, ann, bo)) }
-    and every person in b { a.has(traded(person, ann, bo)) }
+    and every person in a { b.has(traded(person, trade)) }
+    and every person in b { a.has(traded(person, trade)) }
 }
 
 // All that other modules can read of each place.
@@ -37,19 +40,18 @@ pub spec fn Queue.looks_like(self, other: Queue) -> Bool {
 pub proof fn a_trade_keeps_the_queue(
   a: [Ballot],
   b: [Ballot],
-  ann: Text,
-  bo: Text,
+  trade: Trade,
   ours: Queue,
   theirs: Queue,
 ) {
-  require are_traded(a, b, ann, bo) and identical(ours, rank(a)) and identical(theirs, rank(b))
+  require are_traded(a, b, trade) and identical(ours, rank(a)) and identical(theirs, rank(b))
   claim ours.looks_like(theirs)
 
-  prove are_traded(b, a, ann, bo)
+  prove are_traded(b, a, trade)
 
-  a_trade_keeps_the_scale(a, b, ann, bo, ours, theirs)
-  a_trade_keeps_each_standing(a, b, ann, bo, ours, theirs)
-  a_trade_keeps_each_standing(b, a, ann, bo, theirs, ours)
+  a_trade_keeps_the_scale(a, b, trade, ours, theirs)
+  a_trade_keeps_each_standing(a, b, trade, ours, theirs)
+  a_trade_keeps_each_standing(b, a, trade, theirs, ours)
   standings_are_sorted(a, ours)
   standings_are_sorted(b, theirs)
   same_members_sorted(ours.standings(), theirs.standings(), stands_before)
@@ -73,16 +75,15 @@ proof fn standings_are_sorted(ballots: [Ballot], queue: Queue) {
 proof fn a_trade_keeps_the_scale(
   a: [Ballot],
   b: [Ballot],
-  ann: Text,
-  bo: Text,
+  trade: Trade,
   ours: Queue,
   theirs: Queue,
 ) {
-  require are_traded(a, b, ann, bo) and identical(ours, rank(a)) and identical(theirs, rank(b))
+  require are_traded(a, b, trade) and identical(ours, rank(a)) and identical(theirs, rank(b))
   claim identical(ours.scale, theirs.scale)
 
-  a_trade_moves_answers(a, b, ann, bo)
-  a_trade_moves_answers(b, a, ann, bo)
+  a_trade_moves_answers(a, b, trade)
+  a_trade_moves_answers(b, a, trade)
   prove every person: Text { answers_for(a, person) < theirs.scale.shares.size }
   prove every person: Text { answers_for(b, person) < ours.scale.shares.size }
   prove ours.scale.shares.size == theirs.scale.shares.size
@@ -91,22 +92,21 @@ proof fn a_trade_keeps_the_scale(
 proof fn a_trade_keeps_each_standing(
   a: [Ballot],
   b: [Ballot],
-  ann: Text,
-  bo: Text,
+  trade: Trade,
   ours: Queue,
   theirs: Queue,
 ) {
-  require are_traded(a, b, ann, bo) and identical(ours, rank(a)) and identical(theirs, rank(b))
+  require are_traded(a, b, trade) and identical(ours, rank(a)) and identical(theirs, rank(b))
   require identical(ours.scale, theirs.scale)
   claim every it in ours.standings() { theirs.standings().has(it) }
 
-  a_trade_moves_answers(a, b, ann, bo)
+  a_trade_moves_answers(a, b, trade)
   prove every place in ours.places {
     theirs.standings().has((place.ballot.id, place.weight, place.unserved_backers))
   } by {
     prove a.has(place.ballot) and place.ballot.status is :waiting
     if a.find(place.ballot) is some(i) {
-      a_trade_keeps_the_weight(a, b, a[i].backers, b[i].backers, ann, bo, ours.scale)
+      a_trade_keeps_the_weight(a, b, a[i].backers, b[i].backers, trade, ours.scale)
       prove theirs.places.map(it => it.ballot).has(b[i])
       prove theirs.places.any(it => it.ballot == b[i])
       if theirs.places.find_where(it => it.ballot == b[i]) is some(j) {
@@ -122,48 +122,47 @@ proof fn a_trade_keeps_the_weight(
   b: [Ballot],
   ours: [Text],
   theirs: [Text],
-  ann: Text,
-  bo: Text,
+  trade: Trade,
   scale: Scale,
 ) {
   spec whole = scale.whole.value()
 
-  require have_traded(ours, theirs, ann, bo)
+  require have_traded(ours, theirs, trade)
   require every person: Text {
-    answers_for(a, person) == answers_for(b, traded(person, ann, bo))
+    answers_for(a, person) == answers_for(b, traded(person, trade))
   }
 
   claim weight_of(a, ours, whole) == weight_of(b, theirs, whole)
   claim ours.count(person => answers_for(a, person) == 0)
     == theirs.count(person => answers_for(b, person) == 0)
 
-  a_trade_permutes(ours, theirs, ann, bo)
-  moved = ours.map(it => traded(it, ann, bo))
+  a_trade_permutes(ours, theirs, trade)
+  moved = ours.map(it => traded(it, trade))
   prove weight_of(a, ours, whole) == weight_of(b, moved, whole)
   prove ours.count(person => answers_for(a, person) == 0)
     == moved.count(person => answers_for(b, person) == 0)
 }
 
-pub proof fn a_trade_moves_answers(a: [Ballot], b: [Ballot], ann: Text, bo: Text) {
-  require are_traded(a, b, ann, bo)
+pub proof fn a_trade_moves_answers(a: [Ballot], b: [Ballot], trade: Trade) {
+  require are_traded(a, b, trade)
   claim every person: Text {
-    answers_for(a, person) == answers_for(b, traded(person, ann, bo))
+    answers_for(a, person) == answers_for(b, traded(person, trade))
   } by {
     if a.size > 0 {
       last = a.size - 1
-      a_trade_moves_answers(a[..last], b[..last], ann, bo)
+      a_trade_moves_answers(a[..last], b[..last], trade)
       counts_once(a[last].backers, person)
-      counts_once(b[last].backers, traded(person, ann, bo))
-      prove a[last].backers.has(person) == b[last].backers.has(traded(person, ann, bo))
+      counts_once(b[last].backers, traded(person, trade))
+      prove a[last].backers.has(person) == b[last].backers.has(traded(person, trade))
     }
   }
 }
 
-pub proof fn a_trade_permutes(a: [Text], b: [Text], ann: Text, bo: Text) {
-  require have_traded(a, b, ann, bo)
-  claim is_permutation(a.map(it => traded(it, ann, bo)), b)
+pub proof fn a_trade_permutes(a: [Text], b: [Text], trade: Trade) {
+  require have_traded(a, b, trade)
+  claim is_permutation(a.map(it => traded(it, trade)), b)
 
-  moved = a.map(it => traded(it, ann, bo))
+  moved = a.map(it => traded(it, trade))
   prove moved.all_distinct(it => it)
   prove every person: Text { moved.has(person) == b.has(person) }
   prove every person: Text { moved.count_of(person) == b.count_of(person) } by {
@@ -183,12 +182,11 @@ pub proof fn counts_once(people: [Text], person: Text) {
 pub proof fn a_trade_keeps_the_reach(
   a: [Ballot],
   b: [Ballot],
-  ann: Text,
-  bo: Text,
+  trade: Trade,
   ours: Reach,
   theirs: Reach,
 ) {
-  require are_traded(a, b, ann, bo) and ours == reach(a) and theirs == reach(b)
+  require are_traded(a, b, trade) and ours == reach(a) and theirs == reach(b)
   claim ours == theirs
 
   prove every our_room: List<Text> {
@@ -201,40 +199,39 @@ pub proof fn a_trade_keeps_the_reach(
       }
     }
   } by {
-    a_trade_keeps_the_counts(a, b, ann, bo, our_room, their_room, ours)
+    a_trade_keeps_the_counts(a, b, trade, our_room, their_room, ours)
   }
 }
 
 proof fn a_trade_keeps_the_counts(
   a: [Ballot],
   b: [Ballot],
-  ann: Text,
-  bo: Text,
+  trade: Trade,
   ours: [Text],
   theirs: [Text],
   counted: Reach,
 ) {
-  require are_traded(a, b, ann, bo) and is_room(a, ours) and is_room(b, theirs)
+  require are_traded(a, b, trade) and is_room(a, ours) and is_room(b, theirs)
   require counted.counts(a, ours)
   claim counted.counts(b, theirs)
 
-  a_trade_moves_answers(a, b, ann, bo)
+  a_trade_moves_answers(a, b, trade)
   prove every person: Text {
-    a.any(it => it.backers.has(person)) == b.any(it => it.backers.has(traded(person, ann, bo)))
-      and is_still_hoping(a, person) == is_still_hoping(b, traded(person, ann, bo))
+    a.any(it => it.backers.has(person)) == b.any(it => it.backers.has(traded(person, trade)))
+      and is_still_hoping(a, person) == is_still_hoping(b, traded(person, trade))
   } by {
-    a_trade_moves_picks(a, b, ann, bo, person)
+    a_trade_moves_picks(a, b, trade, person)
   }
 
-  prove every person: Text { ours.has(person) == theirs.has(traded(person, ann, bo)) }
-  a_trade_permutes(ours, theirs, ann, bo)
-  prove counted.counts(b, ours.map(it => traded(it, ann, bo)))
+  prove every person: Text { ours.has(person) == theirs.has(traded(person, trade)) }
+  a_trade_permutes(ours, theirs, trade)
+  prove counted.counts(b, ours.map(it => traded(it, trade)))
 }
 
-proof fn a_trade_moves_picks(a: [Ballot], b: [Ballot], ann: Text, bo: Text, person: Text) {
-  spec other = traded(person, ann, bo)
+proof fn a_trade_moves_picks(a: [Ballot], b: [Ballot], trade: Trade, person: Text) {
+  spec other = traded(person, trade)
 
-  require are_traded(a, b, ann, bo)
+  require are_traded(a, b, trade)
 
   claim a.any(it => it.backers.has(person)) == b.any(it => it.backers.has(other))
   claim is_still_hoping(a, person) == is_still_hoping(b, other)

@@ -27,47 +27,6 @@ pub data Board {
   answered: List<ShownQuestion>,
 }
 
-// The queue has just the waiting questions, in order, and all that it says of each is true.
-pub spec fn is_queue_of(db: State, code: Str, queue: [Queued], whole: Int) -> Bool {
-  db.is_exact(code, whole)
-    and every id: Text {
-      if db.is_waiting(code, id) { queue.any(it => it.question.id == id) }
-    }
-    and every i, it in queue {
-      db.is_waiting(code, it.question.id)
-        and db.shows(code, it.question)
-        and it.position == i + 1
-        and it.unserved_backers == db.unserved_behind(code, it.question.id)
-        and it.is_tied
-          == (i > 0
-            and db.weight(code, queue[i - 1].question.id, whole)
-              == db.weight(code, it.question.id, whole))
-    }
-    and every i in 0..queue.size {
-      every j in i + 1..queue.size {
-        db.comes_before(code, queue[i].question.id, queue[j].question.id, whole)
-      }
-    }
-}
-
-// Once the question on stage is answered, the next one is the overtaker, or else the queue's first.
-pub spec fn is_forecast_of(
-  db: State,
-  code: Str,
-  overtaker: ShownQuestion?,
-  queue: [Queued],
-) -> Bool {
-  every later: State {
-    if later.is_after_the_answer(db, code) {
-      every id: Text { later.is_next(code, id) == (tipped(overtaker, queue) == id) }
-    }
-  }
-}
-
-spec fn tipped(overtaker: ShownQuestion?, queue: [Queued]) -> Text? {
-  if overtaker is some(it) { it.id } else { queue.first()?.question.id }
-}
-
 export query show(db: State, code: Text) -> Board by anyone {
   claim succeeds == (db.talks.row(code) is not none)
   claim if succeeds {
@@ -131,18 +90,6 @@ fn find_overtaker(ballots: [Ballot], queue: [Queued]) -> ShownQuestion? {
 
 fn after_the_answer(ballots: [Ballot]) -> List<Ballot> { ballots.map(it => it.after_the_answer()) }
 
-spec fn describes(described: [Queued], queue: ranking.Queue, questions: [ShownQuestion]) -> Bool {
-  described.size <= queue.places.size and every i, it in described {
-    questions.has(it.question)
-      and it.question.id == queue.places[i].ballot.id
-      and it.position == i + 1
-      and identical(it.weight, queue.scale.to_float(queue.places[i].weight))
-      and it.unserved_backers == queue.places[i].unserved_backers
-      and it.is_tied
-        == (i > 0 and queue.places[i - 1].weight.value() == queue.places[i].weight.value())
-  }
-}
-
 fn describe(queue: ranking.Queue, questions: [ShownQuestion]) -> List<Queued> {
   claim result.size == queue.places.size and describes(result, queue, questions)
 
@@ -162,4 +109,59 @@ fn describe(queue: ranking.Queue, questions: [ShownQuestion]) -> List<Queued> {
   }
 
   described
+}
+
+// ## What the claims say
+
+// The queue has just the waiting questions, in order, and all that it says of each is true.
+pub spec fn is_queue_of(db: State, code: Str, queue: [Queued], whole: Int) -> Bool {
+  db.is_exact(code, whole)
+    and every id: Text {
+      if db.is_waiting(code, id) { queue.any(it => it.question.id == id) }
+    }
+    and every i, it in queue {
+      db.is_waiting(code, it.question.id)
+        and db.shows(code, it.question)
+        and it.position == i + 1
+        and it.unserved_backers == db.unserved_behind(code, it.question.id)
+        and it.is_tied
+          == (i > 0
+            and db.weight(code, queue[i - 1].question.id, whole)
+              == db.weight(code, it.question.id, whole))
+    }
+    and every i in 0..queue.size {
+      every j in i + 1..queue.size {
+        db.comes_before(code, queue[i].question.id, queue[j].question.id, whole)
+      }
+    }
+}
+
+// Once the question on stage is answered, the next one is the overtaker, or else the queue's first.
+pub spec fn is_forecast_of(
+  db: State,
+  code: Str,
+  overtaker: ShownQuestion?,
+  queue: [Queued],
+) -> Bool {
+  every later: State {
+    if later.is_after_the_answer(db, code) {
+      every id: Text { later.is_next(code, id) == (tipped(overtaker, queue) == id) }
+    }
+  }
+}
+
+spec fn tipped(overtaker: ShownQuestion?, queue: [Queued]) -> Text? {
+  if overtaker is some(it) { it.id } else { queue.first()?.question.id }
+}
+
+spec fn describes(described: [Queued], queue: ranking.Queue, questions: [ShownQuestion]) -> Bool {
+  described.size <= queue.places.size and every i, it in described {
+    questions.has(it.question)
+      and it.question.id == queue.places[i].ballot.id
+      and it.position == i + 1
+      and identical(it.weight, queue.scale.to_float(queue.places[i].weight))
+      and it.unserved_backers == queue.places[i].unserved_backers
+      and it.is_tied
+        == (i > 0 and queue.places[i - 1].weight.value() == queue.places[i].weight.value())
+  }
 }

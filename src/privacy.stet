@@ -7,7 +7,7 @@ import ./audience
 import ./board
 import ./hosting
 import ./ranking { Status }
-import ./state { QuestionText, State }
+import ./state { QuestionText, Secret, State }
 
 // A refusal could give a secret away too.
 type Outcome<T, E> = replied(T) | refused(E)
@@ -16,31 +16,24 @@ fn outcome<T, E>(call: fn() -> T fails E) -> Outcome<T, E> {
   :replied(call() catch refusal { return :refused(refusal) })
 }
 
-pub fn the_board_keeps_secrets(
-  a: State,
-  b: State,
-  ann: Text,
-  bo: Text,
-  code: Text,
-) -> ProofOnly<Bool> fails nothing {
-  proved require a.differs_in_secret(b, none, ann, bo)
+pub fn the_board_keeps_secrets(a: State, b: State, secret: Secret, code: Text) -> ProofOnly<Bool>
+    fails nothing {
+  proved require a.differs_in_secret(b, secret)
   claim result
 
   (ours, theirs) = (a.ballots(code), b.ballots(code))
   (questions, their_questions) = (a.public_questions(code), b.public_questions(code))
-  proof state.statuses_are_the_same(a, b, none, ann, bo, code)
+  proof state.statuses_are_the_same(a, b, secret, code)
   proof state.lists_look_alike(
     a,
     b,
-    none,
-    ann,
-    bo,
+    secret,
     questions,
     their_questions,
     id => a.is_public(code, id),
   )
-  proof state.ballots_are_traded(a, b, none, ann, bo, code, ours, theirs)
-  board.a_trade_keeps_the_board(ours, theirs, ann, bo, questions)
+  proof state.ballots_are_traded(a, b, secret, code, ours, theirs)
+  board.a_trade_keeps_the_board(ours, theirs, secret.trade, questions)
 
   (first, second) = (outcome(() => board.show(a, code)), outcome(() => board.show(b, code)))
   proof_only(identical(first, second))
@@ -50,11 +43,10 @@ pub fn the_desk_keeps_secrets(
   a: State,
   b: State,
   user: User,
-  ann: Text,
-  bo: Text,
+  secret: Secret,
   code: Text,
 ) -> ProofOnly<Bool> fails nothing {
-  proved require a.differs_in_secret(b, user.id, ann, bo)
+  proved require a.differs_in_secret(b, secret) and secret.viewer == user.id
   claim result
 
   (ours, theirs) = (a.ballots(code), b.ballots(code))
@@ -63,21 +55,12 @@ pub fn the_desk_keeps_secrets(
     outcome(() => a.set_aside_questions(user, code)),
     outcome(() => b.set_aside_questions(user, code)),
   ) is (:replied(x), :replied(y)) {
-    proof state.statuses_are_the_same(a, b, user.id, ann, bo, code)
-    proof state.lists_look_alike(
-      a,
-      b,
-      user.id,
-      ann,
-      bo,
-      x,
-      y,
-      id => a.status_in(code, id) == :set_aside,
-    )
+    proof state.statuses_are_the_same(a, b, secret, code)
+    proof state.lists_look_alike(a, b, secret, x, y, id => a.status_in(code, id) == :set_aside)
   }
 
-  proof state.ballots_are_traded(a, b, user.id, ann, bo, code, ours, theirs)
-  proof ranking.a_trade_keeps_the_reach(ours, theirs, ann, bo, our_reach, their_reach)
+  proof state.ballots_are_traded(a, b, secret, code, ours, theirs)
+  proof ranking.a_trade_keeps_the_reach(ours, theirs, secret.trade, our_reach, their_reach)
   (first, second) =
     (outcome(() => hosting.desk(user, a, code)), outcome(() => hosting.desk(user, b, code)))
   proof_only(identical(first, second))
@@ -87,32 +70,20 @@ pub fn a_seat_keeps_secrets(
   a: State,
   b: State,
   user: User,
-  ann: Text,
-  bo: Text,
+  secret: Secret,
   code: Text,
 ) -> ProofOnly<Bool> fails nothing {
-  proved require a.differs_in_secret(b, user.id, ann, bo)
+  proved require a.differs_in_secret(b, secret) and secret.viewer == user.id
   claim result
 
   asked = (a.asked_by(user, code), b.asked_by(user, code))
   backed = (a.backed_by(user, code), b.backed_by(user, code))
-  proof state.own_part_is_the_same(a, b, user.id, ann, bo, code)
+  proof state.own_part_is_the_same(a, b, secret, user.id, code)
+  proof state.lists_look_alike(a, b, secret, asked.0, asked.1, id => a.has_asked(user.id, code, id))
   proof state.lists_look_alike(
     a,
     b,
-    user.id,
-    ann,
-    bo,
-    asked.0,
-    asked.1,
-    id => a.has_asked(user.id, code, id),
-  )
-  proof state.lists_look_alike(
-    a,
-    b,
-    user.id,
-    ann,
-    bo,
+    secret,
     backed.0,
     backed.1,
     id => a.has_backed(user.id, code, id),
@@ -131,16 +102,17 @@ pub fn asking_keeps_secrets(
   edit b: State,
   edit a_tx: Tx,
   edit b_tx: Tx,
-  ann: Text,
-  bo: Text,
+  secret: Secret,
   code: Text,
   text: QuestionText,
   is_signed: Bool,
 ) -> ProofOnly<Bool> fails nothing {
-  proved require a.differs_in_secret(b, a_tx.user_id, ann, bo) and a_tx.user_id == b_tx.user_id
+  proved require a.differs_in_secret(b, secret)
+    and secret.viewer == a_tx.user_id
+    and a_tx.user_id == b_tx.user_id
   claim result
 
-  proof state.counts_are_the_same(a, b, a_tx.user_id, ann, bo, code)
+  proof state.counts_are_the_same(a, b, secret, a_tx.user_id, code)
 
   // The new ids are random, so they're left out.
   first = outcome(() => { _ = audience.ask(edit a, edit a_tx, code, text, is_signed) })
@@ -153,12 +125,13 @@ pub fn backing_keeps_secrets(
   edit b: State,
   edit a_tx: Tx,
   edit b_tx: Tx,
-  ann: Text,
-  bo: Text,
+  secret: Secret,
   id: Text,
   is_backing: Bool,
 ) -> ProofOnly<Bool> fails nothing {
-  proved require a.differs_in_secret(b, a_tx.user_id, ann, bo) and a_tx.user_id == b_tx.user_id
+  proved require a.differs_in_secret(b, secret)
+    and secret.viewer == a_tx.user_id
+    and a_tx.user_id == b_tx.user_id
   claim result
 
   first = outcome(() => audience.set_backing(edit a, edit a_tx, id, is_backing))
@@ -171,14 +144,15 @@ pub fn taking_back_keeps_secrets(
   edit b: State,
   edit a_tx: Tx,
   edit b_tx: Tx,
-  ann: Text,
-  bo: Text,
+  secret: Secret,
   id: Text,
 ) -> ProofOnly<Bool> fails nothing {
-  proved require a.differs_in_secret(b, a_tx.user_id, ann, bo) and a_tx.user_id == b_tx.user_id
+  proved require a.differs_in_secret(b, secret)
+    and secret.viewer == a_tx.user_id
+    and a_tx.user_id == b_tx.user_id
   claim result
 
-  proof state.other_backers_remain(a, b, a_tx.user_id, ann, bo, id)
+  proof state.other_backers_remain(a, b, secret, a_tx.user_id, id)
   first = outcome(() => audience.take_back(edit a, edit a_tx, id))
   second = outcome(() => audience.take_back(edit b, edit b_tx, id))
   proof_only(identical(first, second))
@@ -189,16 +163,17 @@ pub fn moving_keeps_secrets(
   edit b: State,
   edit a_tx: Tx,
   edit b_tx: Tx,
-  ann: Text,
-  bo: Text,
+  secret: Secret,
   id: Text,
   from: Seen<Status>,
   to: Status,
 ) -> ProofOnly<Bool> fails nothing {
-  proved require a.differs_in_secret(b, a_tx.user_id, ann, bo) and a_tx.user_id == b_tx.user_id
+  proved require a.differs_in_secret(b, secret)
+    and secret.viewer == a_tx.user_id
+    and a_tx.user_id == b_tx.user_id
   claim result
 
-  state.turns_are_the_same(a, b, a_tx.user_id, ann, bo, id)
+  state.turns_are_the_same(a, b, secret, a_tx.user_id, id)
   first = outcome(() => hosting.move(edit a, edit a_tx, id, from, to))
   second = outcome(() => hosting.move(edit b, edit b_tx, id, from, to))
   proof_only(identical(first, second))

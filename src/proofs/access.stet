@@ -1,35 +1,33 @@
 // Lemmas for privacy.stet, about what leaves this module from two States that differ in secret.
 part of state
 
-proof fn backers_are_traded(a: State, b: State, viewer: Text?, ann: Text, bo: Text, id: Text) {
-  require a.differs_in_secret(b, viewer, ann, bo)
-  claim ranking.have_traded(a.people_behind(id), b.people_behind(id), ann, bo)
+proof fn backers_are_traded(a: State, b: State, secret: Secret, id: Text) {
+  require a.differs_in_secret(b, secret)
+  claim ranking.have_traded(a.people_behind(id), b.people_behind(id), secret.trade)
   claim a.people_behind(id).size == b.people_behind(id).size
 
   people_are_listed(a, id)
   people_are_listed(b, id)
   prove every person: Text {
-    a.backs(person, id) == b.backs(ranking.traded(person, ann, bo), id)
+    a.backs(person, id) == b.backs(ranking.traded(person, secret.trade), id)
   }
 
-  ranking.a_trade_permutes(a.people_behind(id), b.people_behind(id), ann, bo)
+  ranking.a_trade_permutes(a.people_behind(id), b.people_behind(id), secret.trade)
 }
 
 pub proof fn ballots_are_traded(
   a: State,
   b: State,
-  viewer: Text?,
-  ann: Text,
-  bo: Text,
+  secret: Secret,
   code: Str,
   ours: [Ballot],
   theirs: [Ballot],
 ) {
-  require a.differs_in_secret(b, viewer, ann, bo)
+  require a.differs_in_secret(b, secret)
   require a.has_ballots(code, ours) and b.has_ballots(code, theirs)
-  claim ranking.are_traded(ours, theirs, ann, bo)
+  claim ranking.are_traded(ours, theirs, secret.trade)
 
-  statuses_are_the_same(a, b, viewer, ann, bo, code)
+  statuses_are_the_same(a, b, secret, code)
   rows_line_up(a, b, code)
   rows_are_listed(a, code)
   prove ours.all_distinct(it => it.id)
@@ -40,29 +38,25 @@ pub proof fn ballots_are_traded(
   }
 
   prove every i in 0..ours.size {
-    ranking.have_traded(ours[i].people(), theirs[i].people(), ann, bo)
+    ranking.have_traded(ours[i].people(), theirs[i].people(), secret.trade)
   } by {
-    backers_are_traded(a, b, viewer, ann, bo, ours[i].id)
+    backers_are_traded(a, b, secret, ours[i].id)
   }
 }
 
 pub proof fn lists_look_alike(
   a: State,
   b: State,
-  viewer: Text?,
-  ann: Text,
-  bo: Text,
+  secret: Secret,
   ours: [ShownQuestion],
   theirs: [ShownQuestion],
   is_wanted: pure fn(Text) -> Bool,
 ) {
-  require a.differs_in_secret(b, viewer, ann, bo)
+  require a.differs_in_secret(b, secret)
   require a.lists(ours, is_wanted) and b.lists(theirs, is_wanted)
   claim identical(ours, theirs)
 
-  prove every it in ours { b.is_shown_as(it) } by {
-    backers_are_traded(a, b, viewer, ann, bo, it.id)
-  }
+  prove every it in ours { b.is_shown_as(it) } by { backers_are_traded(a, b, secret, it.id) }
 
   only_one_list(b, ours, theirs, is_wanted)
 }
@@ -84,15 +78,8 @@ proof fn only_one_list(
   prove every i in 0..ours.size { our_ids[i] == their_ids[i] and identical(ours[i], theirs[i]) }
 }
 
-pub proof fn own_part_is_the_same(
-  a: State,
-  b: State,
-  viewer: Text,
-  ann: Text,
-  bo: Text,
-  code: Str,
-) {
-  require a.differs_in_secret(b, viewer, ann, bo)
+pub proof fn own_part_is_the_same(a: State, b: State, secret: Secret, viewer: Text, code: Str) {
+  require a.differs_in_secret(b, secret) and secret.viewer == viewer
   claim every id: Text {
     a.has_asked(viewer, code, id) == b.has_asked(viewer, code, id)
   }
@@ -102,40 +89,26 @@ pub proof fn own_part_is_the_same(
   }
 }
 
-pub proof fn statuses_are_the_same(
-  a: State,
-  b: State,
-  viewer: Text?,
-  ann: Text,
-  bo: Text,
-  code: Str,
-) {
-  require a.differs_in_secret(b, viewer, ann, bo)
+pub proof fn statuses_are_the_same(a: State, b: State, secret: Secret, code: Str) {
+  require a.differs_in_secret(b, secret)
   claim every id: Text { a.status_in(code, id) == b.status_in(code, id) }
 }
 
-pub proof fn other_backers_remain(a: State, b: State, viewer: Text, ann: Text, bo: Text, id: Text) {
-  require a.differs_in_secret(b, viewer, ann, bo)
+pub proof fn other_backers_remain(a: State, b: State, secret: Secret, viewer: Text, id: Text) {
+  require a.differs_in_secret(b, secret) and secret.viewer == viewer
   claim a.has_other_backers(viewer, id) == b.has_other_backers(viewer, id)
 
   prove every person: Text {
-    a.backs(person, id) == b.backs(ranking.traded(person, ann, bo), id)
+    a.backs(person, id) == b.backs(ranking.traded(person, secret.trade), id)
   }
 
   prove every person: Text {
-    b.backs(person, id) == a.backs(ranking.traded(person, ann, bo), id)
+    b.backs(person, id) == a.backs(ranking.traded(person, secret.trade), id)
   }
 }
 
-pub proof fn counts_are_the_same(
-  a: State,
-  b: State,
-  viewer: Text,
-  ann: Text,
-  bo: Text,
-  code: Text,
-) {
-  require a.differs_in_secret(b, viewer, ann, bo)
+pub proof fn counts_are_the_same(a: State, b: State, secret: Secret, viewer: Text, code: Text) {
+  require a.differs_in_secret(b, secret) and secret.viewer == viewer
   claim a.count_questions(code) == b.count_questions(code)
   claim a.count_on_stage(code) == b.count_on_stage(code)
   claim a.count_waiting(code, viewer) == b.count_waiting(code, viewer)
@@ -168,8 +141,8 @@ proof fn counts_agree(a: State, b: State, matches: pure fn(Question) -> Bool) {
 }
 
 // This is code, though nothing runs it, so that its proof knows that each call returns.
-pub fn turns_are_the_same(a: State, b: State, viewer: Text, ann: Text, bo: Text, id: Text) {
-  proved require a.differs_in_secret(b, viewer, ann, bo)
+pub fn turns_are_the_same(a: State, b: State, secret: Secret, viewer: Text, id: Text) {
+  proved require a.differs_in_secret(b, secret) and secret.viewer == viewer
   claim if a.questions.row(id) is some(it) {
     a.count_on_stage(it.talk) == b.count_on_stage(it.talk)
       and a.is_next(it.talk, id) == b.is_next(it.talk, id)
@@ -178,9 +151,9 @@ pub fn turns_are_the_same(a: State, b: State, viewer: Text, ann: Text, bo: Text,
   code = a.questions.get(id)?.talk else return
   (ours, theirs) = (a.ballots(code), b.ballots(code))
   (our_queue, their_queue) = (ranking.rank(ours), ranking.rank(theirs))
-  proof counts_are_the_same(a, b, viewer, ann, bo, code)
-  proof ballots_are_traded(a, b, viewer, ann, bo, code, ours, theirs)
-  proof ranking.a_trade_keeps_the_queue(ours, theirs, ann, bo, our_queue, their_queue)
+  proof counts_are_the_same(a, b, secret, viewer, code)
+  proof ballots_are_traded(a, b, secret, code, ours, theirs)
+  proof ranking.a_trade_keeps_the_queue(ours, theirs, secret.trade, our_queue, their_queue)
   proof queue_matches_rows(a, code, ours, our_queue)
   proof queue_matches_rows(b, code, theirs, their_queue)
   proof first_is_next(a, code, our_queue)

@@ -116,22 +116,21 @@ proof fn descriptions_look_alike(
 pub fn a_trade_keeps_the_board(
   a: [Ballot],
   b: [Ballot],
-  ann: Text,
-  bo: Text,
+  trade: ranking.Trade,
   questions: [ShownQuestion],
 ) {
-  proved require ranking.are_traded(a, b, ann, bo) and questions.all_distinct(it => it.id)
+  proved require ranking.are_traded(a, b, trade) and questions.all_distinct(it => it.id)
   claim identical(describe(ranking.rank(a), questions), describe(ranking.rank(b), questions))
   claim next_leader(a) == next_leader(b)
 
   (ours, theirs) = (ranking.rank(a), ranking.rank(b))
   (our_queue, their_queue) = (describe(ours, questions), describe(theirs, questions))
-  proof ranking.a_trade_keeps_the_queue(a, b, ann, bo, ours, theirs)
+  proof ranking.a_trade_keeps_the_queue(a, b, trade, ours, theirs)
   proof descriptions_look_alike(ours, theirs, questions, our_queue, their_queue)
 
   (a_later, b_later) = (after_the_answer(a), after_the_answer(b))
   (ours_later, theirs_later) = (ranking.rank(a_later), ranking.rank(b_later))
-  proof ranking.a_trade_keeps_the_queue(a_later, b_later, ann, bo, ours_later, theirs_later)
+  proof ranking.a_trade_keeps_the_queue(a_later, b_later, trade, ours_later, theirs_later)
 }
 
 spec fn next_leader(ballots: [Ballot]) -> Text? {
