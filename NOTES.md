@@ -4,6 +4,7 @@
 - **Who counts as unserved?** Here, it's anyone who backs at least one of the talk's questions and has had none of them answered. That includes someone whose only picks were set aside. Someone who only watches isn't counted.
 - **What about withdrawing while the speaker is still answering?** The spec only forbids it once the question is answered, which would let a faction hear its answer, withdraw before the host's click, and keep its weight. So the host first puts a question *on stage*, which fixes its backers. They're charged only when it's marked answered.
 - **May the host answer out of turn?** No. To pass over the next question, they set it aside.
+- **May the weights give away who asked an unsigned question?** Today they can. Asking backs a question, so it first appears with its asker's own weight. If the room knows that only one person counts for ½, a new question of weight ½ is theirs. Stopping that would mean hiding or delaying the weights.
 
 ## Rules that must always hold
 Weight and order

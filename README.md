@@ -18,35 +18,55 @@ It's written in Stet. These need Node 22.15 or later, and the tests also use Chr
 Anyone can create an account, with a code that's mailed to them, and anyone with an account can host. To try a built server with no mail relay, set SMTP=log. Staff can invite and disable members. Admins give roles, and can demote or disable each other.
 
 ## What's proved
-For any list of questions and their backers (src/ranking.stet, src/fairness.stet, src/reach.stet):
-- The queue has just the waiting questions, heaviest first, with the oldest winning a tie. Each weight is the exact sum of 1, ½, ⅓ and so on.
+The proofs take Stet's store and sign-in at their word. They say nothing of a call that panics, or of the page.
+
+For any list of questions and their backers (src/ranking.stet, src/fairness.stet):
 - A faction whose members have each had *n* answers comes behind a group that has had none, unless it's at least *n* + 1 times as large.
 - A question that's set aside leaves every weight as if it had never been asked.
-- The people found to be unserved are exactly those who back something and have had no answer.
+
+For any saved rows, by the definitions in src/tally.stet (src/board.stet, src/hosting.stet):
+- The queue that's sent has just the talk's waiting questions, heaviest first, by exact sums of 1, ½, ⅓ and so on. The smaller id wins a tie. That this is the older question is checked at run time (below).
+- Each is sent with its own words, its numbers of backers and of unserved backers, and whether it's tied with the one before.
+- The board has the question on stage and all the answered ones, and never one that's set aside.
+- The forecast comes true: if the question on stage is answered and nothing else changes, the one that was tipped is next.
+- Only the host gets the desk. Its four numbers count each person who backs something once, as having had no answer, one or more, and count the unserved whose picks were all set aside.
 
 For every change that the server can save (src/state.stet):
-- Only the question at the head of the queue goes on stage, and never beside another.
+- Only the question at the head of that queue goes on stage, and never beside another.
 - Only a question on stage becomes answered, and it then stays answered.
 - People change only their own backing, and only while the question is waiting.
 - Only the host changes a talk or moves its questions.
 - A question is never reworded. Only its asker removes it, and only if it's waiting and nobody else backs it.
-- No question or backing changes while its talk is ended.
+- Only an open talk takes a question, and not if it has 1,000 or the asker has 5 waiting. Its asker backs it.
+- A talk ends only with an empty stage, and no question or backing changes while it's ended.
+
+Asking, backing, withdrawing, taking back and moving a question are accepted whenever NOTES.md allows them, unless the host's screen is behind, and they save what was asked for (src/changes.stet).
+
+Replies don't say who backs a question, or who asked an unsigned one (src/privacy.stet). Suppose that two other people trade all of their picks, or that other people's unsigned questions get other askers. Then your board, desk and seat are just the same, and so is any refusal to ask, back, take back or move. That doesn't cover timing, or what can be worked out from the weights (see Limits).
+
+## What's checked at run time
+A change that breaks one of these isn't saved:
+- A new question's id is larger than any other in its talk. Scenes try that within one millisecond, and across a restart with the clock set back.
+- Only staff set someone else's name.
 
 ## What's only tested
-- Finding a talk's questions, their backers and the one on stage among the saved rows, and turning the queue and the counts into what's shown. These are compared with a plain model on random talks, and on the built server with 200 people and 1,000 questions. That run has no pages open, so it doesn't measure live updates to a full room.
-- That the server accepts what the rules allow, and explains each refusal.
-- That no reply says who backs a question or who asked an unsigned one, and that outsiders can't read one that's set aside.
+- The rounded weight that's shown, the order of the answered questions, the host's list of those set aside, and what a person's seat says. These are compared with a plain model on random talks.
+- That each mutation passes on its arguments, the words of each refusal, and that a host's changes to a talk are accepted.
+- That the other routes, such as the lists of talks and of accounts, keep backers and askers secret, and that outsiders can't read a question that's set aside by any route.
 - Races, lost replies, crashes and restarts, and everything on the page.
+- The built server, with 200 people and 1,000 questions (test/full_room.py).
+- That it keeps 351 open pages of that talk up to date from one network address, even as everyone backs at once (test/live_room.py). That took about 3 seconds and 160 MB when it was measured. Those pages are a script that sends what Chromium does, so a real Wi-Fi and real phones aren't tested.
 - The QR code, against known check bytes and a stored picture. It hasn't been scanned with a real phone.
 
 ## Limits
 - A person is an account, so someone with two email addresses counts twice.
-- Unsigned isn't anonymous. The server's saved data says who asked and backed what, and in a small room the weights may let people guess.
+- Unsigned isn't anonymous. The server's saved data says who asked and backed what, and a new question's weight shows how many answers its asker has had.
 - A question shows as soon as it's asked. The host can set it aside, but doesn't approve it first.
 - About 600 accounts an hour can be created from one network address, so a larger audience on one Wi-Fi should sign up beforehand.
+- When the head of the queue changes, every open page is sent the whole board. With 1,000 questions of full length, that's about 165 KB each.
 
 ## The code
-src/ is the server, site/ is the page, and share/ is open to both. Start at src/ranking.stet for the order, src/state.stet for the data and its rules, and src/access.stet for who sees what. The tables of questions and backing are private fields of State, and not `Private` rows, since those don't hide their owner, and here the owner is the secret.
+src/ is the server, site/ is the page, and share/ is open to both. Start at src/ranking.stet for the order, src/state.stet for the data and its rules, and src/access.stet for who sees what. src/proofs/ and src/anonymity.stet have the lemmas. The tables of questions and backing are private fields of State, and not `Private` rows, since those don't hide their owner, and here the owner is the secret.
 
 The page uses Stet's look, icons, avatar, tabs, dialog, menus, toasts, tooltips and relative_time. It leaves out extra/data_table and extra/sortable, since the queue is a list whose order nobody may change, and combobox, since a similar question is there to be backed and not to fill the field. It has no shortcuts, since a stray key could mark a question answered for good.
 
