@@ -2,7 +2,7 @@
 import test_tabs { css, open_tab }
 import server/scenarios { becomes_true, kill, start, wait }
 import ../share/qr_code
-import ./account { joined }
+import ./account { joined, signed_in }
 import ./main { play }
 import ./scene { ask_with, moving, setting_phase, start_talk }
 
@@ -70,5 +70,19 @@ test "the QR code holds the link that the host shares" {
     link = tab.copied() else panic("the link was copied")
     tab.visit(tab.attribute("Open the public screen", "href") else panic("it's a link"))
     expect tab.attribute(css(".qr path"), "d") == qr_code.encode(link)?.outline()
+  })
+}
+
+test "the public screen stays up when the host's session ends in the same browser" {
+  play(() => {
+    hana = joined("hana")
+    code = start_talk(hana)
+    (desk, screen) = (hana.open_tab("/host/{code}"), hana.open_tab("/screen/{code}"))
+    signed_in("hana").send(Server.account.change_password("a-password", "another-password"))
+    wait(1m)
+    _ = ask_with([joined("ann")], code, "Fares?")
+    wait(1m)
+    expect desk.is_visible("Your session has ended.")
+    expect screen.is_visible("Fares?") and not screen.is_visible("Your session has ended.")
   })
 }
