@@ -4,6 +4,7 @@ import server/scenarios { becomes_true, kill, start, wait }
 import ../share/qr_code
 import ./account { joined, signed_in }
 import ./main { play }
+import ./people { invited }
 import ./scene { ask_with, moving, setting_phase, start_talk }
 
 with scenarios, test_tabs
@@ -84,5 +85,26 @@ test "the public screen stays up when the host's session ends in the same browse
     wait(1m)
     expect desk.is_visible("Your session has ended.")
     expect screen.is_visible("Fares?") and not screen.is_visible("Your session has ended.")
+  })
+}
+
+test "however a session ends, just the screens that need an account are hidden" {
+  set_time_limit(120s)
+  play(() => {
+    (hana, id) = invited("hana", :staff)
+    code = start_talk(hana)
+    for_members: List<Text> = ["/", "/t/{code}", "/host/{code}", "/account", "/people"]
+    for_anyone: List<Text> = ["/screen/{code}", "/forgot-password", "/reset"]
+    tabs = (for_members + for_anyone).map(address => hana.open_tab(address))
+    if each(true, false) {
+      signed_in("hana").send(Server.account.change_password("a-password", "another-password"))
+    } else {
+      signed_in("admin").send(Server.people.set_disabled(id, true))
+    }
+
+    wait(1m)
+    expect tabs.filter(it => it.is_visible("Your session has ended.")).map(it => it.address())
+      == for_members
+    expect tabs.filter(it => it.is_visible(css("main"))).map(it => it.address()) == for_anyone
   })
 }
