@@ -7,7 +7,7 @@ import widgets/tooltips
 import ../../src/account
 import ./sign_in { SignInAgain }
 
-// Goes around every screen.
+// Hides a screen when the session ends, so leave it off those that need no account.
 pub view Layout(children: view()) {
   <title>"Questions From the Whole Room"</title>
   if Server.session_ended { <SignInAgain/> }
@@ -19,7 +19,7 @@ pub view Layout(children: view()) {
   if Server.session_ended { <title>"Sign in again"</title> }
 }
 
-// Goes around the screens that need an account.
+// Goes around the first screen, and those of the audience and the host.
 pub view Shell(children: view()) in Layout {
   live name = await Server.account.my_name()
 
@@ -45,6 +45,9 @@ pub view Shell(children: view()) in Layout {
 
 // Goes around the screens about accounts, which are a single narrow column.
 pub view Narrow(children: view()) in Layout { <main class="flow narrow">children()</main> }
+
+// The same column, for someone who may be unable to sign in.
+pub view NarrowForAnyone(children: view()) { <main class="flow narrow">children()</main> }
 
 // An input and its label. If what's typed is refused, Stet puts the reason after the label, inside
 // the div.

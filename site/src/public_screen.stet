@@ -3,13 +3,12 @@ import icons { Icon }
 import ../../share/qr_code
 import ../../share/talk_code
 import ../../src/board { Board, ShownQuestion }
-import ./layout { Layout }
 import ./question_views { Byline, Forecast, PhaseBadge, QueueRow }
 import ./site_address
 
 const rows_shown = 3
 
-view PublicScreen(code: Text) at "/screen/{code}" in Layout {
+view PublicScreen(code: Text) at "/screen/{code}" {
   live room = await Server.board.show(talk_code.normalized(code))
 
   task live { await Server.follow_changes() }
