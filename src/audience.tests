@@ -1,5 +1,5 @@
 import tasks
-import server/scenarios { anonymous }
+import server/scenarios { anonymous, move_clock }
 import ./account { joined }
 import ./main { play }
 import ./scene { ask_with, board_of, queue_of, refusal, start_talk }
@@ -62,6 +62,23 @@ test "someone with five questions waiting in a talk can't ask a sixth there" {
     _ = ask_with([ann], start_talk(bo), "Noise?")
     ann.send(Server.audience.take_back(ids[0]))
     _ = ask_with([ann], code, "Noise?")
+  })
+}
+
+test "someone can ask 500 questions in a day, over all talks, and no more" {
+  set_time_limit(120s)
+  play(() => {
+    (hana, ann) = (joined("hana"), joined("ann"))
+    for earlier in List.filled_by(100, _ => start_talk(hana)) {
+      for _ in 0..5 { _ = ask_with([ann], earlier, "Fares?") }
+    }
+
+    code = start_talk(hana)
+    expect refusal(ann, Server.audience.ask(code, "One more?", true))
+      == "You've asked 500 questions today. You can still back one, and ask more tomorrow."
+    _ = ask_with([hana, ann], code, "Noise?")
+    move_clock(24h)
+    _ = ask_with([ann], code, "One more?")
   })
 }
 

@@ -1,5 +1,5 @@
 import test_tabs { css, open_tab }
-import server/scenarios { anonymous, kill, start, wait }
+import server/scenarios { anonymous, kill, move_clock, start, wait }
 import ./account { join_by_form, joined }
 import ./audience
 import ./main { play }
@@ -73,6 +73,19 @@ test "someone has attended each talk where they back a question, unless it's the
     _ = ask_with([ann], code, "Noise?")
     expect ann.send(Server.talks.attended()).map(talk => talk.code) == [code]
     expect hana.send(Server.talks.attended()).is_empty()
+  })
+}
+
+test "someone can start 500 talks in a day, as for a large conference, and no more" {
+  set_time_limit(120s)
+  play(() => {
+    hana = joined("hana")
+    for _ in 0..500 { _ = start_talk(hana) }
+    expect refusal(hana, Server.talks.create(Details { title: "One more" }))
+      == "You've started 500 talks today. You can start more tomorrow."
+    _ = start_talk(joined("ivo"))
+    move_clock(24h)
+    _ = start_talk(hana)
   })
 }
 
