@@ -40,6 +40,18 @@ fn asked_within_limits(before: State, after: State) -> Bool {
   })
 }
 
+// All rows are held in memory, so without this, one account could leave no room for anyone else's.
+fn added_within_daily_limits(before: State, after: State, at: Moment) -> Bool {
+  after.talks.all_changes(before.talks, (_, was, now) => {
+    (none, some(talk)) = (was, now) else return true
+    talk.created_at == at and after.count_started_on(talk.host_id, time.date(at)) <= 500
+  })
+    and after.questions.all_changes(before.questions, (_, was, now) => {
+      (none, some(asked)) = (was, now) else return true
+      asked.asked_at == at and after.count_asked_on(asked.asker_id, time.date(at)) <= 500
+    })
+}
+
 fn asking_is_backing(before: State, after: State) -> Bool {
   after.questions.all_changes(before.questions, (id, was, now) => {
     (none, some(asked)) = (was, now) else return true

@@ -9,6 +9,7 @@ part proofs/tally
 
 import big { Integer }
 import calls { Seen }
+import time
 import server/backend { Tx, User }
 import server/members
 import server/saved_state
@@ -41,10 +42,13 @@ pub data Talk {
   phase: Phase = :open,
 }
 
-pub data TalkIndexes { host: store.Index<Text> }
+pub data TalkIndexes { host: store.Index<Text>, host_and_day: store.Index<(Text, time.Date)> }
 
 pub TalkIndexes is store.Indexes<Text, Talk> {
-  fn add_keys(edit self, _code: Text, talk: Talk) { @host.add(talk.host_id) }
+  fn add_keys(edit self, _code: Text, talk: Talk) {
+    @host.add(talk.host_id)
+    @host_and_day.add((talk.host_id, time.date(talk.created_at)))
+  }
 }
 
 // `is_signed` says whether the asker's name may be shown.
@@ -58,12 +62,13 @@ pub data Question {
   status_since: Moment,
 }
 
-// The first two are by the talk's code, and the others are by that and the asker.
+// The first two are by the talk's code, and the next two are by that and the asker.
 pub data QuestionIndexes {
   talk: store.Index<Text>,
   stage: store.Index<Text>,
   asker: store.Index<(Text, Text)>,
   waiting: store.Index<(Text, Text)>,
+  asker_and_day: store.Index<(Text, time.Date)>,
 }
 
 pub QuestionIndexes is store.Indexes<Text, Question> {
@@ -72,6 +77,7 @@ pub QuestionIndexes is store.Indexes<Text, Question> {
     if question.status is :on_stage { @stage.add(question.talk) }
     @asker.add((question.talk, question.asker_id))
     if question.status is :waiting { @waiting.add((question.talk, question.asker_id)) }
+    @asker_and_day.add((question.asker_id, time.date(question.asked_at)))
   }
 }
 
@@ -174,6 +180,12 @@ pub State is saved_state.Stored {
       asked_within_limits(before, after),
     )
     proved require kept_limits
+
+    kept_share = tx.keeps_rule(
+      "nobody adds over 500 talks or 500 questions in a day",
+      added_within_daily_limits(before, after, tx.now),
+    )
+    proved require kept_share
 
     kept_backed = tx.keeps_rule("asking a question backs it", asking_is_backing(before, after))
     proved require kept_backed

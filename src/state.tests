@@ -135,14 +135,34 @@ test "only an open talk takes questions" {
 }
 
 test "nobody asks with five questions waiting, or in a talk that has a thousand" {
-  (limit, status) = each((5, Status.waiting), (1_000, Status.set_aside))
+  (limit, earlier) = each((5, question_by("ann")), (1_000, question_by("bo", :set_aside)))
   var before = sample_state()
-  for id in 3..limit { force_status(edit before, "{id}", status) }
+  for id in 3..limit { before.questions.put("{id}", earlier) }
   expect broken_by("ann", before: before, db => force_asking(edit db, "last")) is none
 
-  force_status(edit before, "last", status)
+  before.questions.put("last", earlier)
   expect broken_by("ann", before: before, db => force_asking(edit db, "one more"))
     == "nobody asks with five questions waiting, or in a talk that has a thousand"
+}
+
+test "nobody adds over 500 talks or 500 questions in a day" {
+  rule = "nobody adds over 500 talks or 500 questions in a day"
+  var before = State {}
+  for id in 1..500 {
+    before.talks.put("{id}", talk_by("ann"))
+    force_asking(edit before, "{id}", talk: "{id}")
+  }
+
+  expect broken_by("ann", before: before, db => db.talks.put("T", talk_by("ann"))) is none
+  before.talks.put("T", talk_by("ann"))
+  expect broken_by("ann", before: before, db => db.talks.put("U", talk_by("ann"))) == rule
+
+  expect broken_by("ann", before: before, db => force_asking(edit db, "last")) is none
+  force_asking(edit before, "last")
+  expect broken_by("ann", before: before, db => force_asking(edit db, "one more")) == rule
+
+  postdated = Talk { ..talk_by("ann"), created_at: Moment.epoch() + 24h }
+  expect broken_by("ann", db => db.talks.put("U", postdated)) == rule
 }
 
 test "the host can put back a question whose asker has five others waiting" {

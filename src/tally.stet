@@ -29,6 +29,20 @@ fn State.count_waiting(self, code: Text, asker_id: Text) -> Int {
   @questions.count_by(it => it.waiting, (code, asker_id))
 }
 
+fn State.count_asked_on(self, asker_id: Text, day: time.Date) -> Int {
+  claim result == @count_where(it => it.asker_id == asker_id and time.date(it.asked_at) == day)
+
+  @questions.count_by(it => it.asker_and_day, (asker_id, day))
+}
+
+pub fn State.count_started_on(self, host_id: Text, day: time.Date) -> Int {
+  spec started =
+    @talks.contents().filter((_, it) => it.host_id == host_id and time.date(it.created_at) == day)
+  claim result == min(started.size(), largest_count)
+
+  @talks.count_by(it => it.host_and_day, (host_id, day))
+}
+
 fn State.count_backers(self, id: Text) -> Int {
   claim result == min(@people_behind(id).size, largest_count)
 
