@@ -19,6 +19,7 @@ Weight and order
 9. No question or backing changes while a talk is ended, and a talk ends only once its stage is empty.
 10. Only an open talk takes questions, up to 1,000 in all. Someone with 5 waiting there can't ask another.
 11. Asking a question also backs it.
+12. Nobody starts over 500 talks, or asks over 500 questions, in one day by UTC. Those that they delete or take back don't count.
 
 Who may see and do what
 - **Anyone with a talk's code,** signed in or not, can see its public screen: the queue, the question on stage and the answered ones.

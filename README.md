@@ -38,6 +38,7 @@ For every change that the server can save (src/state.stet):
 - Only the host changes a talk or moves its questions.
 - A question is never reworded. Only its asker removes it, and only if it's waiting and nobody else backs it.
 - Only an open talk takes a question, and not if it has 1,000 or the asker has 5 waiting. Its asker backs it.
+- No account adds over 500 talks or 500 questions in a day, apart from those that it has removed again.
 - A talk ends only with an empty stage, and no question or backing changes while it's ended.
 
 Asking, backing, withdrawing, taking back and moving a question are accepted whenever NOTES.md allows them, unless the host's screen is behind, and they save what was asked for (src/changes.stet).

@@ -7,12 +7,16 @@ part of state
 const max_waiting_per_asker = 5
 const max_questions_per_talk = 1_000
 
+// This keeps one account from filling the server with questions in many talks.
+const max_asked_per_day = 500
+
 // Returns the new question's id.
 pub fn State.ask(edit self, edit tx: Tx, code: Text, text: QuestionText, is_signed: Bool) -> Text {
   claim succeeds
     == (old @talks.row(code)?.phase == :open
       and old @count_questions(code) < 1_000
-      and old @count_waiting(code, tx.user_id) < 5)
+      and old @count_waiting(code, tx.user_id) < 5
+      and old @count_asked_on(tx.user_id, time.date(tx.now)) < 500)
   claim if succeeds {
     @questions.row(result) is some(it)
       and (it.talk, it.text, it.is_signed) == (code, text, is_signed)
@@ -21,7 +25,7 @@ pub fn State.ask(edit self, edit tx: Tx, code: Text, text: QuestionText, is_sign
       and @backings.differs_only_at(old @backings, (result, old tx.user_id))
   }
 
-  @check_may_ask(tx.user_id, code)
+  @check_may_ask(tx.user_id, code, time.date(tx.now))
   id = tx.new_id()
   question = Question {
     talk: code,
@@ -37,7 +41,7 @@ pub fn State.ask(edit self, edit tx: Tx, code: Text, text: QuestionText, is_sign
   id
 }
 
-fn State.check_may_ask(self, asker_id: Text, code: Text) {
+fn State.check_may_ask(self, asker_id: Text, code: Text, today: time.Date) {
   match @talk(code).phase {
     :open => {}
     :backing_only => fail calls.invalid("The host has closed this talk to new questions.")
@@ -51,6 +55,12 @@ fn State.check_may_ask(self, asker_id: Text, code: Text) {
   if @count_waiting(code, asker_id) >= max_waiting_per_asker {
     fail calls.invalid(
       "You have {max_waiting_per_asker} questions waiting. You can ask again when one leaves the queue."
+    )
+  }
+
+  if @count_asked_on(asker_id, today) >= max_asked_per_day {
+    fail calls.invalid(
+      "You've asked {max_asked_per_day} questions today. You can still back one, and ask more tomorrow."
     )
   }
 }

@@ -2,6 +2,7 @@
 // calls an export on two States that differ only in that, and claims that both calls end the same
 // way. Nothing runs this code. Add a function here for each new export that reads those rows.
 import calls { Seen }
+import time
 import server/backend { Tx, User }
 import ./audience
 import ./board
@@ -110,9 +111,11 @@ pub fn asking_keeps_secrets(
   proved require a.differs_in_secret(b, secret)
     and secret.viewer == a_tx.user_id
     and a_tx.user_id == b_tx.user_id
+    and a_tx.now == b_tx.now
   claim result
 
   proof state.counts_are_the_same(a, b, secret, a_tx.user_id, code)
+  proof state.daily_counts_are_the_same(a, b, secret, a_tx.user_id, time.date(a_tx.now))
 
   // The new ids are random, so they're left out.
   first = outcome(() => { _ = audience.ask(edit a, edit a_tx, code, text, is_signed) })

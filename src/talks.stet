@@ -1,5 +1,6 @@
 // Starting a talk, finding one, and the host's changes to it.
 import calls { Edit, Seen }
+import time
 import server/backend { After, Tx, User }
 import ../share/talk_code
 import ./state { Speaker, State, Talk, Title }
@@ -52,10 +53,19 @@ fn random_code() -> Text {
   code
 }
 
+// This keeps one account from filling the server, and still leaves room for a large conference.
+const max_started_per_day = 500
+
 data NewTalk { code: Text, details: Details }
 
 NewTalk is backend.Change {
   fn save(self, _user: User, edit db: State, edit tx: Tx) -> Text {
+    if db.count_started_on(tx.user_id, time.date(tx.now)) >= max_started_per_day {
+      fail calls.invalid(
+        "You've started {max_started_per_day} talks today. You can start more tomorrow."
+      )
+    }
+
     if db.talks.has(@code) {
       fail calls.invalid("The code that we drew for your talk was taken. Please try again.")
     }

@@ -118,6 +118,19 @@ pub proof fn counts_are_the_same(a: State, b: State, secret: Secret, viewer: Tex
   counts_agree(a, b, it => it.talk == code and it.asker_id == viewer and it.status is :waiting)
 }
 
+pub proof fn daily_counts_are_the_same(
+  a: State,
+  b: State,
+  secret: Secret,
+  viewer: Text,
+  day: time.Date,
+) {
+  require a.differs_in_secret(b, secret) and secret.viewer == viewer
+  claim a.count_asked_on(viewer, day) == b.count_asked_on(viewer, day)
+
+  counts_agree(a, b, it => it.asker_id == viewer and time.date(it.asked_at) == day)
+}
+
 proof fn counts_agree(a: State, b: State, matches: pure fn(Question) -> Bool) {
   require every id: Text {
     (a.questions.row(id) is some(x) and matches(x))
