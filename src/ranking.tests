@@ -1,3 +1,5 @@
+import tasks
+
 fn people(prefix: Str, count: Size) -> List<Text> { List.filled_by(count, i => "{prefix}{i}") }
 
 fn order(ballots: [Ballot]) -> List<Text> { rank(ballots).places.map(place => place.ballot.id) }
@@ -62,4 +64,14 @@ test "groups of 60, 30 and 11 share ten answers as six, three and one" {
   }
 
   expect heard == ["a0", "a1", "b0", "a2", "a3", "b1", "a4", "c0", "a5", "b2"]
+}
+
+// A test counts steps in place of CPU time, so this is the same on every machine.
+fn rank_quickly(ballots: [Ballot]) -> Queue {
+  tasks.isolated(limits: tasks.Limits { cpu: :total(20ms) }, () => rank(ballots))
+}
+
+test "a talk is quick to rank after one person has had 999 answers" {
+  ballots = answered_for(["ann"], 999) + [Ballot("a", :waiting, ["ann"])]
+  expect rank_quickly(ballots).places.size == 1
 }
