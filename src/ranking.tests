@@ -1,3 +1,4 @@
+import random
 import tasks
 
 fn people(prefix: Str, count: Size) -> List<Text> { List.filled_by(count, i => "{prefix}{i}") }
@@ -74,4 +75,15 @@ fn rank_quickly(ballots: [Ballot]) -> Queue {
 test "a talk is quick to rank after one person has had 999 answers" {
   ballots = answered_for(["ann"], 999) + [Ballot("a", :waiting, ["ann"])]
   expect rank_quickly(ballots).places.size == 1
+}
+
+test "any full talk that a few people can make is quick to rank" (seed: u64) {
+  var rng = random.new(seed)
+  (room, heard) = (people("p", 1 + rng.below(5)), rng.below(1_000))
+  ballots = List.filled_by(1_000, i => {
+    status = if i < heard { Status.answered } else { Status.all[rng.below(Status.all.size)] }
+    Ballot("{i}", status, room[..=rng.below(room.size)])
+  })
+
+  expect rank_quickly(ballots).places.size == ballots.count(it => it.status is :waiting)
 }
