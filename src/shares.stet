@@ -13,21 +13,50 @@ pub type Scale { pub readonly whole: Integer, pub readonly shares: List<Integer>
 pub fn Scale.up_to(most_answers: Size) -> Scale {
   claim result.shares.size == most_answers + 1
 
-  var scale = Scale { whole: Integer.from_int(1), shares: [] }
-  for _ in 0..=most_answers { scale = scale.finer() }
-
-  scale
+  whole = factorial(most_answers + 1)
+  Scale { whole, shares: List.filled_by(most_answers + 1, answers => part_of(whole, answers + 1)) }
 }
 
-// Makes room for one more share, by multiplying everything by its denominator.
-fn Scale.finer(take self) -> Scale {
-  claim result.shares.size == @shares.size + 1
+spec fn divides(divisor: Int, n: Int) -> Bool { divisor > 0 and n > 0 and n % divisor == 0 }
 
-  denominator = @shares.size + 1
-  var shares = @shares.map(share => share.mul_int(denominator))
-  whole = @whole.mul_int(denominator)
-  shares.push(@whole)
-  Scale { whole, shares }
+fn factorial(n: Int) -> Integer {
+  claim result.value() > 0 and every divisor in 1..=n { divides(divisor, result.value()) }
+
+  var product = Integer.from_int(1)
+  for factor in 1..=n {
+    invariant product.value() > 0
+      and every divisor in 1..factor { divides(divisor, product.value()) }
+
+    prove every divisor in 1..=factor { divides(divisor, product.value() * factor) } by {
+      divides_product(divisor, product.value(), factor)
+    }
+
+    product = product.mul_int(factor)
+  }
+
+  product
+}
+
+fn part_of(whole: Integer, parts: Int) -> Integer {
+  proved require divides(parts, whole.value())
+  claim result.value() * parts == whole.value()
+
+  division =
+    whole.div_rem_truncated(Integer.from_int(parts)) else panic("there's at least one part")
+  proof big.division_is_unique(
+    whole.value(),
+    parts,
+    division.quotient.value(),
+    division.remainder.value(),
+  )
+  division.quotient
+}
+
+proof fn divides_product(divisor: Int, a: Int, b: Int) {
+  require a > 0 and b > 0 and (divides(divisor, a) or b == divisor)
+  claim divides(divisor, a * b)
+
+  big.division_is_unique(a * b, divisor, if b == divisor { a } else { a / divisor * b }, 0)
 }
 
 pub proof fn divides_evenly(scale: Scale, answers: Int) {
