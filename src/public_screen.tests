@@ -5,7 +5,8 @@ import ../share/qr_code
 import ./account { joined, signed_in }
 import ./main { play }
 import ./people { invited }
-import ./scene { ask_with, moving, setting_phase, start_talk }
+import ./scene { ask_with, board_of, moving, setting_phase, start_talk }
+import ./state { QuestionText }
 
 with scenarios, test_tabs
 
@@ -106,5 +107,24 @@ test "however a session ends, just the screens that need an account are hidden" 
     expect tabs.filter(it => it.is_visible("Your session has ended.")).map(it => it.address())
       == for_members
     expect tabs.filter(it => it.is_visible(css("main"))).map(it => it.address()) == for_anyone
+  })
+}
+
+test "a long title and a long question leave the queue on the projector" {
+  play(() => {
+    hana = joined("hana")
+    code = start_talk(
+      hana,
+      title: "Trams, buses and bicycles: what the next ten years hold for getting around our city",
+    )
+    asked =
+      QuestionText.of("WHERE WILL RESIDENTS PARK? ".repeat(10)) else panic("it's short enough")
+    for _ in 0..2 { _ = ask_with([hana], code, asked) }
+    tab = open_tab("/screen/{code}")
+    tab.resize(1280, 720)
+    hana.send(moving(board_of(code).queue[0].question.id, :waiting, :on_stage))
+    _ = ask_with([joined("ann")], code, asked)
+    wait(2s)
+    expect tab.bounding_box(css(".projector")).height == 720.0
   })
 }
