@@ -1,12 +1,13 @@
 // The screen at the front of the room.
-import test_tabs { css, open_tab }
+import test_tabs { BrowserTab, css, open_tab }
 import server/scenarios { becomes_true, kill, start, wait }
 import ../share/qr_code
 import ./account { joined, signed_in }
 import ./main { play }
 import ./people { invited }
 import ./scene { ask_with, board_of, moving, setting_phase, start_talk }
-import ./state { QuestionText }
+import ./state { QuestionText, Speaker, Title }
+import ./talks { Details }
 
 with scenarios, test_tabs
 
@@ -127,4 +128,32 @@ test "a long title and a long question leave the queue on the projector" {
     wait(2s)
     expect tab.bounding_box(css(".projector")).height == 720.0
   })
+}
+
+test "whatever people type, a projector shows the start of the question, the next one and the code" {
+  set_time_limit(120s)
+  play(() => {
+    (hana, ann) = (joined("w".repeat(60)), joined("ann"))
+    (some(title), some(speaker)) =
+      (Title.of("W".repeat(120)), Speaker.of("W".repeat(100))) else panic("they're short enough")
+    asked = QuestionText.of("W".repeat(each(1, 110, 280))) else panic("it's short enough")
+    code = hana.send(Server.talks.create(Details { title, speaker }))
+    ids = [copy hana, copy hana, copy hana, ann].map(asker => ask_with([asker], code, asked))
+    tab = open_tab("/screen/{code}")
+    expect_to_fit(tab)
+    hana.send(moving(ids[0], :waiting, :on_stage))
+    expect becomes_true(2s, () => tab.is_visible(css(".forecast")))
+    expect_to_fit(tab)
+  })
+}
+
+fn expect_to_fit(tab: BrowserTab) {
+  for (width, height) in [(1024, 768), (1280, 720), (2560, 1080)] {
+    tab.resize(width, height)
+    for target in [".feature h2", ".question:first-child", ".qr", ".code", ".tally"] {
+      box = tab.bounding_box(css(target))
+      expect 0.0 <= box.y and box.y + box.height <= F64(height)
+      expect 0.0 <= box.x and box.x + box.width <= F64(width)
+    }
+  }
 }
