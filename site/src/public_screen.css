@@ -31,7 +31,19 @@ aside :global(.badge) { align-self: center; font-size: 0.8em }
 .rule { font-size: 0.85em }
 
 @media (min-aspect-ratio: 5/4) {
-  .projector { grid-template-columns: minmax(0, 1fr) 16em; font-size: min(1.6vw, 2.85vh) }
+  .projector { grid-template: minmax(0, 1fr) / minmax(0, 1fr) 16em; height: 100dvh; font-size: min(1.6vw, 2.85vh) }
+
+  /* Nobody can scroll a projector, so the title and the byline each get one line. */
+  header { flex-wrap: nowrap }
+  header p { flex: none; max-width: 40% }
+  header > *, .feature :global(.byline) { overflow: hidden; white-space: nowrap; text-overflow: ellipsis }
+  main :global(.forecast) { flex: none }
+
+  /* If that isn't enough, the rows after the first wrap out of sight. Only then is the question cut. */
+  .questions:has(:global(.question)) { display: flex; flex: 0 9999 auto; flex-flow: column wrap; min-height: 4.4em; overflow: hidden }
+  .questions :global(.question) { width: 100% }
+  .feature { flex: auto; grid-template: auto minmax(0, max-content) max-content / minmax(0, 1fr); min-height: 0 }
+  .feature .headline { overflow: hidden }
 }
 
 @media (prefers-reduced-motion: no-preference) {
