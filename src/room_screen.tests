@@ -148,6 +148,19 @@ test "a half-typed question and its length outlast a reload" {
   })
 }
 
+test "a half-typed question outlasts a reload while the queue is changing" {
+  play(() => {
+    hana = joined("hana")
+    code = start_talk(hana)
+    tab = joined("ann").open_tab("/t/{code}")
+    tab.type("Your question", "Why")
+    _ = ask_with([hana], code, "Fares?")
+    wait(2s)
+    tab.reload()
+    expect tab.value("Your question") == "Why"
+  })
+}
+
 test "a question of nothing but wide spaces is refused" {
   play(() => {
     tab = joined("ann").open_tab("/t/{start_talk(joined("hana"))}")

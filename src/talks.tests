@@ -104,6 +104,18 @@ test "someone joins and starts a talk, which needs a title" with test_tabs {
   })
 }
 
+test "a half-typed title outlasts a reload after the list of talks has changed" with test_tabs {
+  play(() => {
+    hana = joined("hana")
+    tab = hana.open_tab("/")
+    tab.type("Title", "Bus")
+    _ = start_talk(hana)
+    wait(2s)
+    tab.reload()
+    expect tab.value("Title") == "Bus"
+  })
+}
+
 test "the first screen lists a host's own talks, newest first" with test_tabs {
   play(() => {
     (hana, ivo) = (joined("hana"), joined("ivo"))
