@@ -11,6 +11,7 @@ pub view AskForm(room: Board, seat: Seat) {
 
   <form
     class="card"
+    key={room.talk.code}
     on.submit={
       // allow(unchecked-edit): This form only adds a question, and its fields start empty.
       _ = await Server.audience.ask(room.talk.code, form)

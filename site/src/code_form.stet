@@ -4,6 +4,7 @@ import ../../src/talks
 pub view CodeForm(button: Str, on.found: Text) {
   <form
     class="row"
+    key="code"
     on.submit={
       code = await Server.talks.find(form)
       form.reset()

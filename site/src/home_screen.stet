@@ -43,6 +43,7 @@ view HomeScreen() at "/" in Shell {
 view NewTalkForm() {
   <form
     class="card"
+    key="new talk"
     on.submit={
       code = await Server.talks.create(form)
       router.push("/host/{code}")

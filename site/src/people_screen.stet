@@ -17,6 +17,7 @@ view PeopleScreen() at "/people" in Narrow {
   <h2>"Invite someone"</h2>
   <form
     class="card"
+    key="invitation"
     on.submit={
       await Server.people.invite(form)
       form.reset()
