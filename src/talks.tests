@@ -157,3 +157,20 @@ test "a projector is set up with just the code" with test_tabs {
     expect tab.address() == "/screen/{code}" and tab.is_visible("Trams")
   })
 }
+
+test "a code that's pasted from a slide finds its talk" {
+  play(() => {
+    code = start_talk(joined("hana"))
+    expect anonymous().send(Server.talks.find("{code[..3]}\u{a0}{code[3..]}")) == code
+  })
+}
+
+test "each of a talk's addresses takes its code in lower case" with test_tabs {
+  play(() => {
+    hana = joined("hana")
+    code = start_talk(hana).lower_ascii()
+    for screen in ["t", "screen", "host"] {
+      expect hana.open_tab("/{screen}/{code}").texts(css("h1")) == ["Trams"]
+    }
+  })
+}
