@@ -41,5 +41,5 @@ Who may see and do what
 - A question is unsigned unless its asker chooses to show their name.
 - A talk can be deleted only while it has no questions.
 - The host may ask and back in their own talk, and then counts like anyone else.
-- A talk's code has six characters. Case, spaces and hyphens don't matter when it's typed.
+- A talk's code has six characters. Case, spaces and punctuation don't matter when it's typed.
 - A disabled account's questions and backing stay.

@@ -3,6 +3,8 @@
 pub const alphabet = "23456789ABCDEFGHJKMNPQRSTUVWXYZ"
 pub const length = 6
 
-pub fn normalized(typed: Str) -> Text { typed.upper_ascii().replace(" ", "").replace("-", "") }
+pub fn normalized(typed: Str) -> Text {
+  typed.upper_ascii().bytes.filter(byte => byte is '0'..='9' | 'A'..='Z').utf8_lossy()
+}
 
 expect normalized(" k7m-2Qx ") == "K7M2QX"

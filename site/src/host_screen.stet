@@ -1,5 +1,6 @@
 // The host's desk. For anyone else the query is refused, and they get the error page.
 import icons { Icon }
+import ../../share/talk_code
 import ../../src/board
 import ../../src/hosting
 import ./host_lists { HostLists, Lectern }
@@ -9,14 +10,14 @@ import ./reach_card { ReachCard }
 import ./talk_controls { InviteCard, PhaseButtons, TalkMenu }
 
 view HostScreen(code: Text) at "/host/{code}" in Shell {
-  live room = await Server.board.show(code)
-  live desk = await Server.hosting.desk(code)
+  live room = await Server.board.show(talk_code.normalized(code))
+  live desk = await Server.hosting.desk(talk_code.normalized(code))
 
   <title>"Hosting {@room.talk.details.title}"</title>
   <main class="flow">
     <header>
       <TalkHeading talk={@room.talk}/>
-      <a class="button" href="/screen/{code}" target="_blank">
+      <a class="button" href="/screen/{@room.talk.code}" target="_blank">
         <Icon name={icons.presentation}/>"Open the public screen"
       </a>
       <TalkMenu room={@room} set_aside={@desk.set_aside}/>
@@ -25,7 +26,7 @@ view HostScreen(code: Text) at "/host/{code}" in Shell {
       <div><Lectern room={@room}/></div>
       <aside class="stack">
         <ReachCard reach={@desk.reach}/>
-        <InviteCard code={code}/>
+        <InviteCard code={@room.talk.code}/>
         <PhaseButtons talk={@room.talk}/>
       </aside>
       <HostLists room={@room} set_aside={@desk.set_aside}/>
