@@ -1,9 +1,11 @@
 // The audience's screen.
 import test_tabs { css, open_tab }
-import server/scenarios { becomes_true, wait }
-import ./account { join_by_form, joined }
+import server/scenarios { anonymous, becomes_true, checkpoint, wait }
+import ./account { join_by_form, joined, mailed_code, signed_in }
 import ./main { play }
 import ./scene { answer, ask_with, moving, queue_of, setting_phase, start_talk }
+import ./people
+import ./reset
 
 with scenarios, test_tabs
 
@@ -186,5 +188,19 @@ test "a question stays someone's own after they stop backing it, but is no longe
     expect tab.is_visible("Now answering") and not tab.has_text(css(".stage"), "your picks")
     hana.send(moving(id, :on_stage, :set_aside))
     expect becomes_true(2s, () => tab.is_visible("Set aside, at no cost to you"))
+  })
+}
+
+test "a name that's written from right to left keeps its place before the number of backers" {
+  play(() => {
+    since = checkpoint()
+    signed_in("admin").send(Server.people.invite("דנה", "dana@example.com", :member))
+    anonymous().send(Server.reset.set_password(mailed_code("dana", since), "a-password"))
+    dana = signed_in("dana")
+    code = start_talk(dana)
+    _ = ask_with([dana], code, "Fares?")
+    tab = dana.open_tab("/t/{code}")
+    name = tab.bounding_box(css(".asker"))
+    expect name.x + name.width <= tab.bounding_box(css(".backers")).x
   })
 }
