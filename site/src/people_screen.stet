@@ -43,7 +43,8 @@ view PeopleScreen() at "/people" in Narrow {
 view PersonRow(person: Person, is_admin: Bool) {
   <li tabindex="-1">
     <div>
-      "{person.name} ({person.email})"
+      <bdi>{person.name}</bdi>
+      " ({person.email})"
       <small>
         {person.role.name}
         if person.is_invited { ", invited" }

@@ -25,7 +25,7 @@ pub view PhaseBadge(talk: ShownTalk) {
 
 pub view Byline(question: ShownQuestion) {
   <p class="byline">
-    <span class="asker">{question.asker else "Unsigned"}</span>
+    <bdi class="asker">{question.asker else "Unsigned"}</bdi>
     " · "
     <span class="backers">{wording.backers(question.backers)}</span>
     " · "
