@@ -24,11 +24,12 @@ For any list of questions and their backers (src/ranking.stet, src/fairness.stet
 - A faction whose members have each had *n* answers comes behind a group that has had none, unless it's at least *n* + 1 times as large.
 - A question that's set aside leaves every weight as if it had never been asked.
 
-For any saved rows, by the definitions in src/tally.stet (src/board.stet, src/hosting.stet):
+For any saved rows, by the definitions in src/tally.stet (src/board.stet, src/hosting.stet, src/audience.stet):
 - The queue that's sent has just the talk's waiting questions, heaviest first, by exact sums of 1, ½, ⅓ and so on. The smaller id wins a tie. That this is the older question is checked at run time (below).
 - Each is sent with its own words, its numbers of backers and of unserved backers, and whether it's tied with the one before.
-- The board has the question on stage and all the answered ones, and never one that's set aside.
+- The board has the question on stage and all the answered ones, in the order of their saved times, and never one that's set aside.
 - The forecast comes true: if the question on stage is answered and nothing else changes, the one that was tipped is next.
+- A person's seat names just the questions that they asked and back, and counts their picks that were answered. It has no question that was set aside unless it's one of those.
 - Only the host gets the desk. Its four numbers count each person who backs something once, as having had no answer, one or more, and count the unserved whose picks were all set aside.
 
 For every change that the server can save (src/state.stet):
@@ -41,7 +42,7 @@ For every change that the server can save (src/state.stet):
 - No account adds over 500 talks or 500 questions in a day, apart from those that it has removed again.
 - A talk ends only with an empty stage, and no question or backing changes while it's ended.
 
-Asking, backing, withdrawing, taking back and moving a question are accepted whenever NOTES.md allows them, unless the host's screen is behind, and they save what was asked for (src/changes.stet).
+Asking, backing, withdrawing, taking back and moving a question are accepted whenever NOTES.md allows them, unless the host's screen is behind, and they save what was asked for (src/changes.stet). Each of those mutations saves what the page sent, such as whether a question is signed. Moving a question changes nobody's backing.
 
 Replies don't say who backs a question, or who asked an unsigned one (src/privacy.stet). Suppose that two other people trade all of their picks, or that other people's unsigned questions get other askers. Then your board, desk and seat are just the same, and so is any refusal to ask, back, take back or move. That doesn't cover timing, or what can be worked out from the weights (see Limits).
 
@@ -51,8 +52,9 @@ A change that breaks one of these isn't saved:
 - Only staff set someone else's name.
 
 ## What's only tested
-- The rounded weight that's shown, the order of the answered questions, the host's list of those set aside, and what a person's seat says. These are compared with a plain model on random talks.
-- That each mutation passes on its arguments, the words of each refusal, and that a host's changes to a talk are accepted.
+- The rounded weight that's shown, the times that put the answered questions in order, the host's list of those set aside, and that a seat lists all of a person's own that were. These are compared with a plain model on random talks.
+- The words of each refusal, that a mutation adds no refusal of its own, and that a new talk and a host's changes to it are accepted.
+- That a talk by a few people is quick to rank, however many answers they've had.
 - That the other routes, such as the lists of talks and of accounts, keep backers and askers secret, and that outsiders can't read a question that's set aside by any route.
 - Races, lost replies, crashes and restarts, and everything on the page.
 - The built server, with 200 people and 1,000 questions (test/full_room.py).

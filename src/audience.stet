@@ -12,7 +12,12 @@ pub data Seat {
 }
 
 export query seat(user: User, db: State, code: Text) -> Seat {
-  (asked, backed) = (db.asked_by(user, code), db.backed_by(user, code))
+  claim succeeds and is_seat_of(db, user.id, code, result)
+
+  seat_with(db.asked_by(user, code), db.backed_by(user, code))
+}
+
+fn seat_with(asked: List<ShownQuestion>, backed: List<ShownQuestion>) -> Seat {
   theirs = backed + asked.filter(it => not backed.has(it))
   Seat {
     answers: backed.count(it => it.status is :answered),
@@ -22,6 +27,16 @@ export query seat(user: User, db: State, code: Text) -> Seat {
   }
 }
 
+spec fn is_seat_of(db: State, person: Text, code: Text, theirs: Seat) -> Bool {
+  every id: Text { theirs.backed_ids.has(id) == db.has_backed(person, code, id) }
+    and every id: Text { theirs.asked_ids.has(id) == db.has_asked(person, code, id) }
+    and theirs.backed_ids.strictly_sorted((a, b) => a < b)
+    and theirs.answers == theirs.backed_ids.count(id => db.status_of(id) == :answered)
+    and every it in theirs.set_aside {
+      db.has_backed(person, code, it.id) or db.has_asked(person, code, it.id)
+    }
+}
+
 export mutation ask(
   edit db: State,
   edit tx: Tx,
@@ -29,13 +44,19 @@ export mutation ask(
   text: QuestionText,
   is_signed: Bool,
 ) -> Text {
+  claim if succeeds { db.has_question(result, code, text, is_signed) }
+
   db.ask(edit tx, code, text, is_signed)
 }
 
 export mutation set_backing(edit db: State, edit tx: Tx, question_id: Text, is_backing: Bool) {
+  claim if succeeds { db.backs(tx.user_id, question_id) == is_backing }
+
   db.set_backing(tx, question_id, is_backing)
 }
 
 export mutation take_back(edit db: State, edit tx: Tx, question_id: Text) {
+  claim if succeeds { db.status_of(question_id) is none }
+
   db.take_back(tx, question_id)
 }

@@ -53,6 +53,12 @@ export query show(db: State, code: Text) -> Board by anyone {
       }
   }
 
+  claim if succeeds {
+    every i in 1..result.answered.size {
+      result.answered[i - 1].status_since <= result.answered[i].status_since
+    }
+  }
+
   // The forecast comes true, unless something else changes first.
   claim if succeeds { is_forecast_of(db, code, result.overtaker, result.queue) }
   claim if succeeds and result.overtaker is some(it) {

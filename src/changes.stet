@@ -18,8 +18,7 @@ pub fn State.ask(edit self, edit tx: Tx, code: Text, text: QuestionText, is_sign
       and old @count_waiting(code, tx.user_id) < 5
       and old @count_asked_on(tx.user_id, time.date(tx.now)) < 500)
   claim if succeeds {
-    @questions.row(result) is some(it)
-      and (it.talk, it.text, it.is_signed) == (code, text, is_signed)
+    @has_question(result, code, text, is_signed)
       and @backs(old tx.user_id, result)
       and @questions.differs_only_at(old @questions, result)
       and @backings.differs_only_at(old @backings, (result, old tx.user_id))
@@ -39,6 +38,13 @@ pub fn State.ask(edit self, edit tx: Tx, code: Text, text: QuestionText, is_sign
   @questions.insert(id, question)
   @backings.put((id, tx.user_id), Backing { talk: code })
   id
+}
+
+pub spec fn State.has_question(self, id: Text, code: Text, text: Text, is_signed: Bool) -> Bool {
+  @questions.row(id) is some(it)
+    and it.talk == code
+    and it.text == text
+    and it.is_signed == is_signed
 }
 
 fn State.check_may_ask(self, asker_id: Text, code: Text, today: time.Date) {
@@ -96,7 +102,9 @@ pub fn State.take_back(edit self, tx: Tx, id: Text) {
       and old @questions.row(id)?.asker_id == tx.user_id
       and not (old self).has_other_backers(tx.user_id, id))
   claim if succeeds {
-    @questions.row(id) is none and @questions.differs_only_at(old @questions, id)
+    @questions.row(id) is none
+      and @questions.differs_only_at(old @questions, id)
+      and @backings.differs_only_at(old @backings, (id, tx.user_id))
   }
 
   question = @live_question(id)
@@ -125,7 +133,9 @@ pub fn State.move_question(edit self, tx: Tx, id: Str, from: Seen<Status>, to: S
   claim succeeds
     == (old @allows_move(tx.user_id, id, to) and old @questions.row(id)?.status == from.value)
   claim if succeeds {
-    @questions.row(id)?.status == to and @questions.differs_only_at(old @questions, id)
+    @questions.row(id)?.status == to
+      and @questions.differs_only_at(old @questions, id)
+      and identical(@backings, old @backings)
   }
 
   question = @live_question(id)

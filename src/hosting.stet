@@ -29,5 +29,7 @@ export mutation move(
   from: Seen<Status>,
   to: Status,
 ) {
+  claim if succeeds { db.status_of(question_id) == to }
+
   db.move_question(tx, question_id, from, to)
 }

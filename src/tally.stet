@@ -57,6 +57,8 @@ pub spec fn State.rows_of(self, code: Str) -> [(Text, Question)] {
   @questions.entries().filter(row => row.1.talk == code)
 }
 
+pub spec fn State.status_of(self, id: Text) -> Status? { @questions.row(id)?.status }
+
 // This is none unless the question is in that talk.
 pub spec fn State.status_in(self, code: Str, id: Text) -> Status? {
   if @questions.row(id) is some(it) and it.talk == code { it.status } else { none }
