@@ -1,6 +1,6 @@
 # Questions From the Whole Room
 
-A question queue for talks, which favors people who haven't had an answer yet. The audience asks questions and backs the ones they want to hear. A person's backing counts in full until one of their picks is answered, then for ½, then ⅓, so a large faction can't fill the hour.
+A question queue for talks, which favors people who haven't had an answer yet. The audience asks questions and backs the ones they want to hear. A person's backing counts in full until one of their picks is answered, then for ½, then ⅓, so a large faction has to take turns with smaller groups.
 
 - **The host** starts a talk, puts the next question on stage, and marks it answered or sets it aside. They see how many people are still unserved, and can download the questions.
 - **The audience** signs in and joins by a six-character code, or by scanning the screen.
@@ -62,10 +62,12 @@ A change that breaks one of these isn't saved:
 - The QR code, against known check bytes and a stored picture. It hasn't been scanned with a real phone.
 
 ## Limits
-- A person is an account, so someone with two email addresses counts twice.
-- Unsigned isn't anonymous. The server's saved data says who asked and backed what, and a new question's weight shows how many answers its asker has had.
+- A person is an account, so someone with two email addresses, or two aliases of one, counts twice.
+- Unsigned isn't anonymous. The server's saved data says who asked and backed what, and its log says who asked when. The public weights can also give away an asker or a backer, as NOTES.md shows.
 - A question shows as soon as it's asked. The host can set it aside, but doesn't approve it first.
 - About 600 accounts an hour can be created from one network address, so a larger audience on one Wi-Fi should sign up beforehand.
+- The daily limits are for each account, and a talk with questions is never deleted. So many accounts together could still fill the server.
+- Nothing limits how fast someone calls. A board takes about 100 ms if 200 people each back all 1,000 questions, and a flood of calls for a large one slows other talks.
 - When the head of the queue changes, every open page is sent the whole board. With 1,000 questions of full length, that's about 165 KB each.
 
 ## The code

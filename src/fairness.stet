@@ -1,8 +1,9 @@
 // The harms that the ranking is there to prevent, stated from the audience's side.
 part of ranking
 
-// A faction can't fill the hour. Once its members have each had `had` answers, it comes behind any
-// question whose backers have had none, unless it's at least `had + 1` times their number.
+// Once a faction's members have each had `had` answers, it comes behind any question whose backers
+// have had none, unless it's at least `had + 1` times their number. That goes question by question,
+// so it does little for unserved people who don't back each other's.
 pub proof fn a_faction_waits_its_turn(ballots: [Ballot], faction: Size, others: Size, had: Size) {
   spec places = rank(ballots).places
 

@@ -87,3 +87,11 @@ test "any full talk that a few people can make is quick to rank" (seed: u64) {
 
   expect rank_quickly(ballots).places.size == ballots.count(it => it.status is :waiting)
 }
+
+// This follows from the spec's rule. NOTES.md asks whether it's wanted.
+test "a faction of 30 gets 29 answers before any of 70 people who each back only their own" {
+  (faction, others) = (people("f", 30), people("p", 70).map(it => Ballot(it, :waiting, [it])))
+  waiting = others + [Ballot("theirs", :waiting, faction)]
+  expect order(answered_for(faction, 28) + waiting)[0] == "theirs"
+  expect order(answered_for(faction, 29) + waiting)[0] == "p0"
+}
