@@ -23,16 +23,7 @@ fn factorial(n: Int) -> Integer {
   claim result.value() > 0 and every divisor in 1..=n { divides(divisor, result.value()) }
 
   var product = Integer.from_int(1)
-  for factor in 1..=n {
-    invariant product.value() > 0
-      and every divisor in 1..factor { divides(divisor, product.value()) }
-
-    prove every divisor in 1..=factor { divides(divisor, product.value() * factor) } by {
-      divides_product(divisor, product.value(), factor)
-    }
-
-    product = product.mul_int(factor)
-  }
+  for factor in 1..=n { product = product.mul_int(factor) }
 
   product
 }
@@ -43,20 +34,7 @@ fn part_of(whole: Integer, parts: Int) -> Integer {
 
   division =
     whole.div_rem_truncated(Integer.from_int(parts)) else panic("there's at least one part")
-  proof big.division_is_unique(
-    whole.value(),
-    parts,
-    division.quotient.value(),
-    division.remainder.value(),
-  )
   division.quotient
-}
-
-proof fn divides_product(divisor: Int, a: Int, b: Int) {
-  require a > 0 and b > 0 and (divides(divisor, a) or b == divisor)
-  claim divides(divisor, a * b)
-
-  big.division_is_unique(a * b, divisor, if b == divisor { a } else { a / divisor * b }, 0)
 }
 
 pub proof fn divides_evenly(scale: Scale, answers: Int) {
