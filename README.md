@@ -52,7 +52,7 @@ A change that breaks one of these isn't saved:
 - Only staff set someone else's name.
 
 ## What's only tested
-- The rounded weight that's shown, the times that put the answered questions in order, the host's list of those set aside, and that a seat lists all of a person's own that were. These are compared with a plain model on random talks.
+- The rounded weight that's shown, the times that put the answered questions in order, and that no question is missing from the host's or a seat's list of those set aside. These are compared with a plain model on random talks.
 - The words of each refusal, that a mutation adds no refusal of its own, and that a new talk and a host's changes to it are accepted.
 - That a talk by a few people is quick to rank, however many answers they've had.
 - That the other routes, such as the lists of talks and of accounts, keep backers and askers secret, and that outsiders can't read a question that's set aside by any route.

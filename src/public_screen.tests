@@ -77,15 +77,15 @@ test "the QR code holds the link that the host shares" {
 }
 
 test "the public screen stays up when the host's session ends in the same browser" {
+  set_time_limit(120s)
   play(() => {
     hana = joined("hana")
     code = start_talk(hana)
     (desk, screen) = (hana.open_tab("/host/{code}"), hana.open_tab("/screen/{code}"))
     signed_in("hana").send(Server.account.change_password("a-password", "another-password"))
-    wait(1m)
+    expect becomes_true(1m, () => desk.is_visible("Your session has ended."))
     _ = ask_with([joined("ann")], code, "Fares?")
-    wait(1m)
-    expect desk.is_visible("Your session has ended.")
+    wait(5s)
     expect screen.is_visible("Fares?") and not screen.is_visible("Your session has ended.")
   })
 }
@@ -104,7 +104,8 @@ test "however a session ends, just the screens that need an account are hidden" 
       signed_in("admin").send(Server.people.set_disabled(id, true))
     }
 
-    wait(1m)
+    expect becomes_true(1m, () => tabs[0].is_visible("Your session has ended."))
+    wait(5s)
     expect tabs.filter(it => it.is_visible("Your session has ended.")).map(it => it.address())
       == for_members
     expect tabs.filter(it => it.is_visible(css("main"))).map(it => it.address()) == for_anyone
