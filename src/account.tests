@@ -121,3 +121,24 @@ test "someone who types a plus sign is told at that field, and can correct it"
     expect tab.is_visible("We've emailed you a code.")
   })
 }
+
+type NamePart = letter | capital | digit | dash | plus
+
+table spelled(part: NamePart) -> Str {
+  :letter  => "a"
+  :capital => "B"
+  :digit   => "1"
+  :dash    => "-"
+  :plus    => "+"
+}
+
+test "just the addresses with no plus sign can join" (parts: [NamePart; 3]) with scenarios {
+  play(() => {
+    name = parts.map(spelled).join("")
+    if name.has('+') {
+      expect post_join(name, none).contains(use_plain_address)
+    } else {
+      expect joined(name).send(Server.account.my_name()) == name
+    }
+  })
+}

@@ -16,6 +16,14 @@ import ./privacy  // so that its claims are proved
 import ./routes
 import ./state { database }
 
+// Nobody who creates their own account gets a code or an account for an address with a plus sign
+// before the @.
+claim before backend.sign_up_with_code(email: address) {
+  every at in 0..address.size {
+    if address[at] == '@' { not address.bytes[..at].has('+') }
+  }
+}
+
 fn main() {
   system.private_file_modes()  // so that this machine's other users can't read what it saves
   host = settings.host("HOST") else "127.0.0.1"
