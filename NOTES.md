@@ -1,7 +1,6 @@
 # Notes
 
 ## Open questions about the spec
-- **May someone regain full weight with a new account?** Today they can, and one mailbox is enough, since ann+1@example.com and ann+2@example.com are two more people. Refusing such aliases would slow them down. Only a ticket for each seat, or joining by invitation (share/joining.stet), would stop them.
 - **May the weights give away who asked or backs a question?** Today they can, even to a visitor. If Ann signs a question that only she backs, and it's the only one answered so far, she alone counts for ½. A new unsigned question of weight ½ is then hers, and she backs any whose weight ends in .5. Stopping that would mean hiding or delaying the weights, and the order would still tell a little.
 - **Is the spec's rule enough when the rest of the room is scattered?** A faction of 30 gets 29 answers before any of 70 people who each back only their own question, so it can fill the hour. Halving the weight at each answer would make that 5, but isn't what the spec says.
 - **May a faction use up a talk's 1,000 questions?** Today 200 accounts can, and then nobody else can ask. Setting theirs aside frees no room. The alternative is always to take a person's first question.
@@ -24,6 +23,10 @@ Weight and order
 10. Only an open talk takes questions, up to 1,000 in all. Someone with 5 waiting there can't ask another.
 11. Asking a question also backs it.
 12. Nobody starts over 500 talks, or asks over 500 questions, in one day by UTC. Those that they delete or take back don't count.
+
+Accounts
+- Someone who creates their own account can't use an address with a plus sign before the @. They're told at that field to use their plain address, no code is mailed, and the refusal is the same whether or not the plain address has an account.
+- No rule on joining locks out an account that exists. One whose address has a plus sign works like any other, and staff may invite such an address.
 
 Who may see and do what
 - **Anyone with a talk's code,** signed in or not, can see its public screen: the queue, the question on stage and the answered ones.

@@ -46,6 +46,8 @@ Asking, backing, withdrawing, taking back and moving a question are accepted whe
 
 Replies don't say who backs a question, or who asked an unsigned one (src/privacy.stet). Suppose that two other people trade all of their picks, or that other people's unsigned questions get other askers. Then your board, desk and seat are just the same, and so is any refusal to ask, back, take back or move. That doesn't cover timing, or what can be worked out from the weights (see Limits).
 
+Joining neither mails a code nor makes an account for an address with a plus sign before the @ (src/main.stet).
+
 ## What's checked at run time
 A change that breaks one of these isn't saved:
 - A new question's id is larger than any other in its talk. Scenes try that within one millisecond, and across a restart with the clock set back.
@@ -54,6 +56,7 @@ A change that breaks one of these isn't saved:
 ## What's only tested
 - The rounded weight that's shown, the times that put the answered questions in order, and that no question is missing from the host's or a seat's list of those set aside. These are compared with a plain model on random talks.
 - The words of each refusal, that a mutation adds no refusal of its own, and that a new talk and a host's changes to it are accepted.
+- That other addresses can join, and that an account with a plus sign can be invited, sign in and reset its password.
 - That a talk by a few people is quick to rank, however many answers they've had.
 - That the other routes, such as the lists of talks and of accounts, keep backers and askers secret, and that outsiders can't read a question that's set aside by any route.
 - Races, lost replies, crashes and restarts, and everything on the page.
@@ -62,7 +65,7 @@ A change that breaks one of these isn't saved:
 - The QR code, against known check bytes and a stored picture. It hasn't been scanned with a real phone.
 
 ## Limits
-- A person is an account, so someone with two email addresses, or two aliases of one, counts twice.
+- A person is an account. Joining refuses an address with a plus sign before the @, but someone with two mailboxes, or another kind of alias such as a.nn@ for ann@, still counts twice. So does someone who also has an account with a plus sign, by invitation or from before that rule.
 - Unsigned isn't anonymous. The server's saved data says who asked and backed what, and its log says who asked when. The public weights can also give away an asker or a backer, as NOTES.md shows.
 - A question shows as soon as it's asked. The host can set it aside, but doesn't approve it first.
 - About 600 accounts an hour can be created from one network address, so a larger audience on one Wi-Fi should sign up beforehand.

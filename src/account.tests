@@ -5,6 +5,8 @@ import server/scenarios {
 }
 import ./main { play }
 import ./people { invited }
+import ./reset
+import ./scene { ask_with, queue_of, start_talk }
 
 // `Server.FILE.NAME(…)` makes the call that the page would. A client's `send` sends it and returns
 // the result, or fails as it would on the page. `post_call` returns the whole reply.
@@ -81,7 +83,7 @@ test "nobody joins without the code that was mailed to their address" with scena
   })
 }
 
-// ## One mailbox, one account
+// ## Addresses with a plus sign
 
 const use_plain_address = "Use your plain address, with no plus sign before the @."
 
@@ -140,5 +142,24 @@ test "just the addresses with no plus sign can join" (parts: [NamePart; 3]) with
     } else {
       expect joined(name).send(Server.account.my_name()) == name
     }
+  })
+}
+
+test "staff can invite an address with a plus sign, and its account works like any other"
+    with scenarios {
+  play(() => {
+    ((clerk, _), email, before_invitation) =
+      (invited("clerk", :staff), "di+work@example.com", checkpoint())
+    clerk.send(Server.people.invite("Di", email, :member))
+    anonymous()
+      .send(Server.reset.set_password(mailed_code("di+work", before_invitation), "a-lost-one"))
+    anonymous().send(Server.account.sign_in(email, "a-lost-one"))
+
+    before_reset = checkpoint()
+    anonymous().send(Server.reset.send_link(email))
+    anonymous().send(Server.reset.set_password(mailed_code("di+work", before_reset), "a-password"))
+    (di, code) = (signed_in("di+work"), start_talk(clerk))
+    _ = (ask_with([di], code, "Fares?"), ask_with([clerk, di], code, "Noise?"))
+    expect queue_of(code) == ["Noise? 2.00", "Fares? 1.00"]
   })
 }
