@@ -205,3 +205,54 @@ test "a talk takes a thousand questions, and no more" {
   expect db.ask(edit tx, "T", "One more?", false) fails e
     and e.message.contains("any more questions")
 }
+
+// ## A full talk
+
+const kept_for_first_questions = "This talk is nearly full, so the remaining room is kept for first questions. You can still back one."
+const no_room_left = "This talk has no room left for questions. You can still back one."
+
+// In Hana's talk, 200 people have asked five questions each, and any others one each.
+fn crowded_state(questions: Int) -> State {
+  var crowded = State {}
+  crowded.talks.insert("T", talk_by("hana"))
+  for n in 0..questions {
+    asker: Text = if n < 1_000 { "guest {n / 5}" } else { "latecomer {n}" }
+    crowded.questions.insert(n.zero_pad(4), question_by(asker))
+  }
+
+  crowded
+}
+
+fn ask_as(edit db: State, asker_id: Str) -> Text {
+  var tx = saved_state.fake_tx(asker_id, Moment.epoch())
+  db.ask(edit tx, "T", "Why?", false)
+}
+
+fn move_as_host(edit db: State, id: Str, from: Status, to: Status) {
+  db.move_question(saved_state.fake_tx("hana", Moment.epoch()), id, Seen.of(from), to)
+}
+
+test "a talk with 1,000 questions takes one only from someone who has none in it" {
+  var db = crowded_state(1_000)
+  first = ask_as(edit db, "bo")
+  expect db.count_questions("T") == 1_001
+  expect ask_as(edit db, "bo") fails e and e.message == kept_for_first_questions
+
+  db.take_back(saved_state.fake_tx("bo", Moment.epoch()), first)
+  another = ask_as(edit db, "bo")
+  move_as_host(edit db, another, :waiting, :set_aside)
+  expect ask_as(edit db, "bo") fails e and e.message == kept_for_first_questions
+
+  move_as_host(edit db, "0000", :waiting, :on_stage)
+  move_as_host(edit db, "0000", :on_stage, :answered)
+  expect db.count_waiting("T", "guest 0") == 4
+  expect ask_as(edit db, "guest 0") fails e and e.message == kept_for_first_questions
+}
+
+test "a talk takes 1,200 questions and no more, and can still be backed" {
+  var db = crowded_state(1_199)
+  eds = ask_as(edit db, "ed")
+  expect ask_as(edit db, each("flo", "ed", "guest 0")) fails e and e.message == no_room_left
+  db.set_backing(saved_state.fake_tx("flo", Moment.epoch()), eds, true)
+  expect db.count_backers(eds) == 2
+}
