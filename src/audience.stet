@@ -45,6 +45,7 @@ export mutation ask(
   is_signed: Bool,
 ) -> Text {
   claim if succeeds { db.has_question(result, code, text, is_signed) }
+  claim if (old db).owes_first_question(old tx.user_id, code, old tx.now) { succeeds }
 
   db.ask(edit tx, code, text, is_signed)
 }

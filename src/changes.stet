@@ -47,6 +47,14 @@ pub spec fn State.has_question(self, id: Text, code: Text, text: Text, is_signed
     and it.is_signed == is_signed
 }
 
+// Until an open talk holds 1,200, only a person's own daily limit can stop their first question.
+pub spec fn State.owes_first_question(self, person: Text, code: Text, now: Moment) -> Bool {
+  @talks.row(code)?.phase == :open
+    and @count_where(it => it.talk == code) < 1_200
+    and every id: Text { not @has_asked(person, code, id) }
+    and @count_asked_on(person, time.date(now)) < 500
+}
+
 fn State.check_may_ask(self, asker_id: Text, code: Text, today: time.Date) {
   match @talk(code).phase {
     :open => {}
