@@ -3,7 +3,6 @@
 ## Open questions about the spec
 - **May the weights give away who asked or backs a question?** Today they can, even to a visitor. If Ann signs a question that only she backs, and it's the only one answered so far, she alone counts for ½. A new unsigned question of weight ½ is then hers, and she backs any whose weight ends in .5. Stopping that would mean hiding or delaying the weights, and the order would still tell a little.
 - **Is the spec's rule enough when the rest of the room is scattered?** A faction of 30 gets 29 answers before any of 70 people who each back only their own question, so it can fill the hour. Halving the weight at each answer would make that 5, but isn't what the spec says.
-- **May a faction use up a talk's 1,000 questions?** Today 200 accounts can, and then nobody else can ask. Setting theirs aside frees no room. The alternative is always to take a person's first question.
 - **Is a talk meant to be private?** Its code is all that protects it, and wrong guesses aren't limited. With 1,000 talks saved, about one guess in 900,000 finds one, which is a few minutes for a script. Longer codes would stop that. A limit by address could lock out a hall's Wi-Fi.
 - **Who counts as unserved?** Here, it's anyone who backs at least one of the talk's questions and has had none of them answered. That includes someone whose only picks were set aside. Someone who only watches isn't counted.
 - **What about withdrawing while the speaker is still answering?** The spec only forbids it once the question is answered, which would let a faction hear its answer, withdraw before the host's click, and keep its weight. So the host first puts a question *on stage*, which fixes its backers. They're charged only when it's marked answered.
@@ -20,9 +19,11 @@ Weight and order
 7. Nobody backs a question twice, or adds or withdraws another person's backing.
 8. Nobody rewords a question or asks in another's name. Only its asker can take it back, and only while it's waiting and nobody else backs it.
 9. No question or backing changes while a talk is ended, and a talk ends only once its stage is empty.
-10. Only an open talk takes questions, up to 1,000 in all. Someone with 5 waiting there can't ask another.
+10. Only an open talk takes questions. Someone with 5 waiting there can't ask another.
 11. Asking a question also backs it.
 12. Nobody starts over 500 talks, or asks over 500 questions, in one day by UTC. Those that they delete or take back don't count.
+13. No talk holds over 1,200 questions. Once it holds 1,000, it takes one only from someone who has none in it. Every question counts, whether waiting, on stage, answered or set aside, and one that was taken back doesn't.
+14. Until an open talk holds 1,200, nothing that other people do stops someone's first question there.
 
 Accounts
 - Someone who creates their own account can't use an address with a plus sign before the @. They're told at that field to use their plain address, no code is mailed, and the refusal is the same whether or not the plain address has an account.
@@ -39,6 +40,7 @@ Who may see and do what
 - An asker may withdraw their backing like anyone else.
 - A question that nobody backs stays in the queue, with a weight of 0.
 - A question has up to 280 characters.
+- When a talk is too full for a question, the refusal says whether the remaining room is kept for first questions, or there's none left.
 - A question that's set aside leaves the public screen. Its asker and backers can still see it. The host can put it back, with its backers and its age, even if its asker then has more than 5 waiting.
 - The host can close a talk to new questions while backing goes on, end it, and reopen it.
 - While a question is on stage, the queue still goes by current weight. If its answer will put another question first, the public screen and the host are told which.

@@ -38,11 +38,14 @@ For every change that the server can save (src/state.stet):
 - People change only their own backing, and only while the question is waiting.
 - Only the host changes a talk or moves its questions.
 - A question is never reworded. Only its asker removes it, and only if it's waiting and nobody else backs it.
-- Only an open talk takes a question, and not if it has 1,000 or the asker has 5 waiting. Its asker backs it.
+- Only an open talk takes a question, and not if the asker has 5 waiting. Its asker backs it.
+- A talk that holds 1,000 questions takes one only from someone who has none in it, and one that holds 1,200 takes no more.
 - No account adds over 500 talks or 500 questions in a day, apart from those that it has removed again.
 - A talk ends only with an empty stage, and no question or backing changes while it's ended.
 
 Asking, backing, withdrawing, taking back and moving a question are accepted whenever NOTES.md allows them, unless the host's screen is behind, and they save what was asked for (src/changes.stet). Each of those mutations saves what the page sent, such as whether a question is signed. Moving a question changes nobody's backing.
+
+Until an open talk holds 1,200 questions, it accepts one from anyone who has none in it, unless they've reached their own daily limit (src/audience.stet). That assumes that the server can still save (see Limits).
 
 Replies don't say who backs a question, or who asked an unsigned one (src/privacy.stet). Suppose that two other people trade all of their picks, or that other people's unsigned questions get other askers. Then your board, desk and seat are just the same, and so is any refusal to ask, back, take back or move. That doesn't cover timing, or what can be worked out from the weights (see Limits).
 

@@ -5,7 +5,10 @@ part of state
 
 // These keep one person from flooding the queue, and bound the work of ranking it.
 const max_waiting_per_asker = 5
-const max_questions_per_talk = 1_000
+const max_questions_per_talk = 1_200
+
+// From here on, a talk only takes first questions, so that a faction can't shut the others out.
+const nearly_full = 1_000
 
 // This keeps one account from filling the server with questions in many talks.
 const max_asked_per_day = 500
@@ -14,9 +17,11 @@ const max_asked_per_day = 500
 pub fn State.ask(edit self, edit tx: Tx, code: Text, text: QuestionText, is_signed: Bool) -> Text {
   claim succeeds
     == (old @talks.row(code)?.phase == :open
-      and old @count_questions(code) < 1_000
+      and old @count_questions(code) < 1_200
+      and (old @count_questions(code) < 1_000 or old @count_asked_in(code, tx.user_id) == 0)
       and old @count_waiting(code, tx.user_id) < 5
       and old @count_asked_on(tx.user_id, time.date(tx.now)) < 500)
+  claim if (old self).owes_first_question(old tx.user_id, code, old tx.now) { succeeds }
   claim if succeeds {
     @has_question(result, code, text, is_signed)
       and @backs(old tx.user_id, result)
@@ -24,6 +29,7 @@ pub fn State.ask(edit self, edit tx: Tx, code: Text, text: QuestionText, is_sign
       and @backings.differs_only_at(old @backings, (result, old tx.user_id))
   }
 
+  proof a_newcomer_has_none(self, tx.user_id, code)
   @check_may_ask(tx.user_id, code, time.date(tx.now))
   id = tx.new_id()
   question = Question {
@@ -62,8 +68,15 @@ fn State.check_may_ask(self, asker_id: Text, code: Text, today: time.Date) {
     :ended => fail calls.invalid("This talk has ended.")
   }
 
-  if @count_questions(code) >= max_questions_per_talk {
-    fail calls.invalid("This talk can't hold any more questions. You can still back one.")
+  held = @count_questions(code)
+  if held >= max_questions_per_talk {
+    fail calls.invalid("This talk has no room left for questions. You can still back one.")
+  }
+
+  if held >= nearly_full and @count_asked_in(code, asker_id) > 0 {
+    fail calls.invalid(
+      "This talk is nearly full, so the remaining room is kept for first questions. You can still back one."
+    )
   }
 
   if @count_waiting(code, asker_id) >= max_waiting_per_asker {

@@ -35,7 +35,8 @@ fn asked_while_open(before: State, after: State) -> Bool {
 fn asked_within_limits(before: State, after: State) -> Bool {
   after.questions.all_changes(before.questions, (_, was, now) => {
     (none, some(asked)) = (was, now) else return true
-    after.count_questions(asked.talk) <= 1_000
+    is_their_first = after.count_asked_in(asked.talk, asked.asker_id) <= 1
+    after.count_questions(asked.talk) <= (if is_their_first { 1_200 } else { 1_000 })
       and after.count_waiting(asked.talk, asked.asker_id) <= 5
   })
 }

@@ -176,7 +176,7 @@ pub State is saved_state.Stored {
     proved require kept_open
 
     kept_limits = tx.keeps_rule(
-      "nobody asks with five questions waiting, or in a talk that has a thousand",
+      "nobody asks with 5 waiting, or again in a talk of 1,000, or at all in one of 1,200",
       asked_within_limits(before, after),
     )
     proved require kept_limits

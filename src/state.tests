@@ -134,7 +134,7 @@ test "only an open talk takes questions" {
     == "only an open talk takes questions"
 }
 
-test "nobody asks with five questions waiting, or in a talk that has a thousand" {
+test "nobody asks with 5 waiting, or again in a talk of 1,000, or at all in one of 1,200" {
   (limit, earlier) = each((5, question_by("ann")), (1_000, question_by("bo", :set_aside)))
   var before = sample_state()
   for id in 3..limit { before.questions.put("{id}", earlier) }
@@ -142,7 +142,17 @@ test "nobody asks with five questions waiting, or in a talk that has a thousand"
 
   before.questions.put("last", earlier)
   expect broken_by("ann", before: before, db => force_asking(edit db, "one more"))
-    == "nobody asks with five questions waiting, or in a talk that has a thousand"
+    == "nobody asks with 5 waiting, or again in a talk of 1,000, or at all in one of 1,200"
+}
+
+test "the rules let a first question into a talk until it holds 1,200" {
+  expect broken_by(
+    "ann",
+    before: crowded_state(each(1_000, 1_199)),
+    db => force_asking(edit db, "last"),
+  ) is none
+  expect broken_by("ann", before: crowded_state(1_200), db => force_asking(edit db, "last"))
+    == "nobody asks with 5 waiting, or again in a talk of 1,000, or at all in one of 1,200"
 }
 
 test "nobody adds over 500 talks or 500 questions in a day" {
@@ -198,14 +208,6 @@ test "no question is left without its talk, or backing without its question" {
   expect broken_by("ann", db => db.questions.remove("2")) == "a backed question exists"
 }
 
-test "a talk takes a thousand questions, and no more" {
-  var db = sample_state(), tx = saved_state.fake_tx("cy", Moment.epoch())
-  for id in 3..1_000 { force_status(edit db, "{id}", :set_aside) }
-  _ = db.ask(edit tx, "T", "The last?", false)
-  expect db.ask(edit tx, "T", "One more?", false) fails e
-    and e.message.contains("any more questions")
-}
-
 // ## A full talk
 
 const kept_for_first_questions = "This talk is nearly full, so the remaining room is kept for first questions. You can still back one."
@@ -247,6 +249,23 @@ test "a talk with 1,000 questions takes one only from someone who has none in it
   move_as_host(edit db, "0000", :on_stage, :answered)
   expect db.count_waiting("T", "guest 0") == 4
   expect ask_as(edit db, "guest 0") fails e and e.message == kept_for_first_questions
+}
+
+test "someone with a question of any status can ask a talk's 1,000th, but not its 1,001st" {
+  (others, status) =
+    (each(998, 999), each(Status.waiting, Status.on_stage, Status.answered, Status.set_aside))
+  var db = crowded_state(others)
+  force_status(edit db, "hers", status)
+  if others == 998 { _ = ask_as(edit db, "ann") }
+  expect ask_as(edit db, "ann") fails e and e.message == kept_for_first_questions
+}
+
+test "questions in other talks stop a first question only by the daily limit" {
+  var db = crowded_state(1_000)
+  for n in 0..500 { force_asking(edit db, "other {n}", talk: "{n}") }
+  expect ask_as(edit db, "ann") fails e and e.message.contains("500 questions today")
+  db.questions.remove("other 0")
+  _ = ask_as(edit db, "ann")
 }
 
 test "a talk takes 1,200 questions and no more, and can still be backed" {

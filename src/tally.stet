@@ -29,6 +29,12 @@ fn State.count_waiting(self, code: Text, asker_id: Text) -> Int {
   @questions.count_by(it => it.waiting, (code, asker_id))
 }
 
+fn State.count_asked_in(self, code: Text, asker_id: Text) -> Int {
+  claim result == @count_where(it => it.talk == code and it.asker_id == asker_id)
+
+  @questions.count_by(it => it.asker, (code, asker_id))
+}
+
 fn State.count_asked_on(self, asker_id: Text, day: time.Date) -> Int {
   claim result == @count_where(it => it.asker_id == asker_id and time.date(it.asked_at) == day)
 

@@ -112,10 +112,12 @@ pub proof fn counts_are_the_same(a: State, b: State, secret: Secret, viewer: Tex
   claim a.count_questions(code) == b.count_questions(code)
   claim a.count_on_stage(code) == b.count_on_stage(code)
   claim a.count_waiting(code, viewer) == b.count_waiting(code, viewer)
+  claim a.count_asked_in(code, viewer) == b.count_asked_in(code, viewer)
 
   counts_agree(a, b, it => it.talk == code)
   counts_agree(a, b, it => it.talk == code and it.status is :on_stage)
   counts_agree(a, b, it => it.talk == code and it.asker_id == viewer and it.status is :waiting)
+  counts_agree(a, b, it => it.talk == code and it.asker_id == viewer)
 }
 
 pub proof fn daily_counts_are_the_same(

@@ -238,3 +238,13 @@ pub proof fn forecast_matches_rows(
   prove every i, row in db.rows_of(code) { db.status_in(code, row.0) == ballots[i].status }
   prove every row in later.rows_of(code) { later.status_in(code, row.0) == row.1.status }
 }
+
+proof fn a_newcomer_has_none(db: State, person: Text, code: Text) {
+  spec is_newcomer = every id: Text { not db.has_asked(person, code, id) }
+  claim if is_newcomer {
+    db.count_where(it => it.talk == code and it.asker_id == person) == 0
+  }
+
+  theirs = db.questions.contents().filter((_, it) => it.talk == code and it.asker_id == person)
+  if theirs.size() > 0 { prove db.has_asked(person, code, theirs.keys()[0]) }
+}
