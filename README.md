@@ -63,18 +63,19 @@ A change that breaks one of these isn't saved:
 - That a talk by a few people is quick to rank, however many answers they've had.
 - That the other routes, such as the lists of talks and of accounts, keep backers and askers secret, and that outsiders can't read a question that's set aside by any route.
 - Races, lost replies, crashes and restarts, and everything on the page.
-- The built server, with 200 people and 1,000 questions (test/full_room.py).
-- That it keeps 351 open pages of that talk up to date from one network address, even as everyone backs at once (test/live_room.py). That took about 3 seconds and 160 MB when it was measured. Those pages are a script that sends what Chromium does, so a real Wi-Fi and real phones aren't tested.
+- The built server, with 410 people and 1,200 questions, where 210 of them race for the last 200 places (test/full_room.py).
+- That it keeps 561 open pages of that talk up to date from one network address, even as everyone backs at once (test/live_room.py). That took about 3 seconds and 240 MB when it was measured. Those pages are a script that sends what Chromium does, so a real Wi-Fi and real phones aren't tested.
 - The QR code, against known check bytes and a stored picture. It hasn't been scanned with a real phone.
 
 ## Limits
 - A person is an account. Joining refuses an address with a plus sign before the @, but someone with two mailboxes, or another kind of alias such as a.nn@ for ann@, still counts twice. So does someone who also has an account with a plus sign, by invitation or from before that rule.
 - Unsigned isn't anonymous. The server's saved data says who asked and backed what, and its log says who asked when. The public weights can also give away an asker or a backer, as NOTES.md shows.
+- A talk can still fill up, if 200 more accounts each ask once after it holds 1,000 questions.
 - A question shows as soon as it's asked. The host can set it aside, but doesn't approve it first.
 - About 600 accounts an hour can be created from one network address, so a larger audience on one Wi-Fi should sign up beforehand.
 - The daily limits are for each account, and a talk with questions is never deleted. So many accounts together could still fill the server.
-- Nothing limits how fast someone calls. A board takes about 100 ms if 200 people each back all 1,000 questions, and a flood of calls for a large one slows other talks.
-- When the head of the queue changes, every open page is sent the whole board. With 1,000 questions of full length, that's about 165 KB each.
+- Nothing limits how fast someone calls. A board takes about 100 ms if 200 people each back all 1,200 questions, and a flood of calls for a large one slows other talks.
+- When the head of the queue changes, every open page is sent the whole board. With 1,200 questions of full length, that's about 195 KB each.
 
 ## The code
 src/ is the server, site/ is the page, and share/ is open to both. Start at src/ranking.stet for the order, src/state.stet for the data and its rules, and src/access.stet for who sees what. src/proofs/ and src/anonymity.stet have the lemmas. The tables of questions and backing are private fields of State, and not `Private` rows, since those don't hide their owner, and here the owner is the secret.

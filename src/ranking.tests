@@ -72,15 +72,15 @@ fn rank_quickly(ballots: [Ballot]) -> Queue {
   tasks.isolated(limits: tasks.Limits { cpu: :total(20ms) }, () => rank(ballots))
 }
 
-test "a talk is quick to rank after one person has had 999 answers" {
-  ballots = answered_for(["ann"], 999) + [Ballot("a", :waiting, ["ann"])]
+test "a talk is quick to rank after one person has had 1,199 answers" {
+  ballots = answered_for(["ann"], 1_199) + [Ballot("a", :waiting, ["ann"])]
   expect rank_quickly(ballots).places.size == 1
 }
 
 test "any full talk that a few people can make is quick to rank" (seed: u64) {
   var rng = random.new(seed)
-  (room, heard) = (people("p", 1 + rng.below(5)), rng.below(1_000))
-  ballots = List.filled_by(1_000, i => {
+  (room, heard) = (people("p", 1 + rng.below(5)), rng.below(1_200))
+  ballots = List.filled_by(1_200, i => {
     status = if i < heard { Status.answered } else { Status.all[rng.below(Status.all.size)] }
     Ballot("{i}", status, room[..=rng.below(room.size)])
   })

@@ -9,10 +9,12 @@ import random
 import re
 import subprocess
 import time
+import urllib.error
 import urllib.request
 import uuid
 
-PEOPLE, QUESTIONS_EACH, PICKS_EACH = 200, 5, 30
+EARLY_PEOPLE, QUESTIONS_EACH, PICKS_EACH = 200, 5, 30
+LATECOMERS = 210  # They race for the 200 places that are kept for first questions.
 LOG = pathlib.Path("server.log")
 
 
@@ -48,13 +50,27 @@ def longest_text():
     return "".join(random.choices("etaoinshr ", k=279)) + "?"
 
 
+def ask(person, code, or_hear=None):
+    """Returns the question's id, or None if it's refused with the words in `or_hear`."""
+    try:
+        return person.call("audience/ask", code=code, text=longest_text(), is_signed=True)
+    except urllib.error.HTTPError as refusal:
+        if or_hear and or_hear in json.load(refusal)["message"]:
+            return None
+        raise
+
+
 def fill_talk(code):
     """Returns the people, and each question's backers by its id, with the oldest question first."""
     with concurrent.futures.ThreadPoolExecutor(8) as pool:
-        room = list(pool.map(Person, [f"guest{n}" for n in range(PEOPLE)]))
-        backers = {
-            person.call("audience/ask", code=code, text=longest_text(), is_signed=True): {person}
-            for person in room * QUESTIONS_EACH}
+        room = list(pool.map(Person, [f"guest{n}" for n in range(EARLY_PEOPLE + LATECOMERS)]))
+        early, late = room[:EARLY_PEOPLE], room[EARLY_PEOPLE:]
+        backers = {ask(person, code): {person} for person in early * QUESTIONS_EACH}
+
+        firsts = pool.map(lambda person: ask(person, code, or_hear="no room left"), late)
+        for question, person in sorted(it for it in zip(firsts, late) if it[0]):
+            backers[question] = {person}
+        assert len(backers) == 1200
 
         def back(person, picks):
             for pick in picks:
@@ -63,7 +79,8 @@ def fill_talk(code):
 
         # Half of the room is a faction, whose members all back the same questions.
         chance, ids = random.Random(1), list(backers)
-        picks = [ids[:PICKS_EACH] if n % 2 else chance.sample(ids, PICKS_EACH) for n in range(PEOPLE)]
+        picks = [
+            ids[:PICKS_EACH] if n % 2 else chance.sample(ids, PICKS_EACH) for n in range(len(room))]
         list(pool.map(back, room, picks))
     return room, backers
 

@@ -1,5 +1,5 @@
 #!/usr/bin/env python3
-"""Runs the largest talk through the built server: 200 people and 1,000 questions of full length.
+"""Runs the largest talk through the built server: 410 people and 1,200 questions of full length.
 
 The host answers 60 of them, and before each, the whole queue is compared with one that's worked
 out here in exact fractions.
@@ -8,7 +8,7 @@ import collections
 import fractions
 import time
 
-from crowd import PEOPLE, Person, built_server, fill_talk
+from crowd import Person, built_server, fill_talk
 
 ANSWERS = 60
 
@@ -16,7 +16,7 @@ ANSWERS = 60
 def run_talk():
     host = Person("host")
     code = host.call("talks/create", details={"title": "A full house"})
-    (_, waiting), answers = fill_talk(code), collections.Counter()
+    (room, waiting), answers = fill_talk(code), collections.Counter()
 
     def weight(question):
         return sum(fractions.Fraction(1, answers[person] + 1) for person in waiting[question])
@@ -28,7 +28,7 @@ def run_talk():
         board = host.call("board/show", code=code)
         slowest = max(slowest, time.monotonic() - started)
         assert [queued["question"]["id"] for queued in board["queue"]] == expected
-        assert host.call("hosting/desk", code=code)["reach"]["unserved"] == PEOPLE - len(answers)
+        assert host.call("hosting/desk", code=code)["reach"]["unserved"] == len(room) - len(answers)
 
         for step in ({"from": "waiting", "to": "on_stage"}, {"from": "on_stage", "to": "answered"}):
             host.call("hosting/move", question_id=expected[0], **step)

@@ -1,7 +1,7 @@
 #!/usr/bin/env python3
 """Checks that the built server keeps a full room's open pages up to date, in the largest talk.
 
-Every page is on one network address, as on a hall's Wi-Fi. There's one for each of 200 people, the
+Every page is on one network address, as on a hall's Wi-Fi. There's one for each of 410 people, the
 host's desk, and 150 public screens with no account, which a server can only count by that address.
 
 So many browsers wouldn't fit in a test. Each Page sends what Chromium was seen to send during
