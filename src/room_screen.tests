@@ -204,3 +204,16 @@ test "a name that's written from right to left keeps its place before the number
     expect name.x + name.width <= tab.bounding_box(css(".backers")).x
   })
 }
+
+// ## The warning about unsigned questions
+
+const unsigned_warning =
+  "Your name is hidden unless you show it, but the weights can give away what you ask and back."
+
+test "someone who has had no answer is warned before they send an unsigned question" {
+  play(() => {
+    tab = joined("ann").open_tab("/t/{start_talk(joined("hana"))}")
+    tab.type("Your question", "W")
+    expect not tab.is_checked("Show my name") and tab.is_visible(unsigned_warning)
+  })
+}
