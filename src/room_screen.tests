@@ -217,3 +217,31 @@ test "someone who has had no answer is warned before they send an unsigned quest
     expect not tab.is_checked("Show my name") and tab.is_visible(unsigned_warning)
   })
 }
+
+type AskerStep = write | erase | tick | send | reload | get_an_answer | use_a_phone
+
+test "whenever an unsigned question could be sent, the warning shows" (steps: [AskerStep; 6]) {
+  set_time_limit(120s)
+  play(() => {
+    (hana, ann) = (joined("hana"), joined("ann"))
+    code = start_talk(hana)
+    tab = ann.open_tab("/t/{code}")
+    for step in steps {
+      match step {
+        :write => tab.type("Your question", "Fares?")
+        :erase => tab.type("Your question", "")
+        :tick => if tab.is_visible("Show my name") { tab.click("Show my name") }
+        :send => if tab.value("Your question") != "" { tab.click("Ask") }
+        :reload => tab.reload()
+        :get_an_answer => answer(hana, ask_with([hana, ann], code, "Noise?"))
+        :use_a_phone => tab.resize(390, 844)
+      }
+
+      wait(2s)
+      if tab.value("Your question") != "" { expect tab.is_visible("Ask") }
+      if tab.is_visible("Ask") and not tab.is_checked("Show my name") {
+        expect tab.is_visible(unsigned_warning)
+      }
+    }
+  })
+}
