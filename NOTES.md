@@ -1,7 +1,6 @@
 # Notes
 
 ## Open questions about the spec
-- **May the weights give away who asked or backs a question?** Today they can, even to a visitor. If Ann signs a question that only she backs, and it's the only one answered so far, she alone counts for ½. A new unsigned question of weight ½ is then hers, and she backs any whose weight ends in .5. Stopping that would mean hiding or delaying the weights, and the order would still tell a little.
 - **Is the spec's rule enough when the rest of the room is scattered?** A faction of 30 gets 29 answers before any of 70 people who each back only their own question, so it can fill the hour. Halving the weight at each answer would make that 5, but isn't what the spec says.
 - **Is a talk meant to be private?** Its code is all that protects it, and wrong guesses aren't limited. With 1,000 talks saved, about one guess in 900,000 finds one, which is a few minutes for a script. Longer codes would stop that. A limit by address could lock out a hall's Wi-Fi.
 - **Who counts as unserved?** Here, it's anyone who backs at least one of the talk's questions and has had none of them answered. That includes someone whose only picks were set aside. Someone who only watches isn't counted.
@@ -34,7 +33,7 @@ Who may see and do what
 - **Anyone who is signed in** can also ask and back there, and can start a talk of their own.
 - **Only a talk's host** can change the talk, move its questions, see all that were set aside, and see how many people are unserved.
 - **Staff and admins** look after accounts, and have no special rights in a talk.
-- **Nobody, not even the host, is shown who backs a question,** or who asked one that was left unsigned. The weights can still give that away (see above).
+- **Nobody, not even the host, is shown who backs a question,** or who asked one that was left unsigned. The weights can still give that away, and they stay public and exact. So the form says that before anyone sends an unsigned question, even if they've had no answer yet.
 
 ## Other rules that a user would notice
 - An asker may withdraw their backing like anyone else.

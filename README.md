@@ -69,7 +69,7 @@ A change that breaks one of these isn't saved:
 
 ## Limits
 - A person is an account. Joining refuses an address with a plus sign before the @, but someone with two mailboxes, or another kind of alias such as a.nn@ for ann@, still counts twice. So does someone who also has an account with a plus sign, by invitation or from before that rule.
-- Unsigned isn't anonymous. The server's saved data says who asked and backed what, and its log says who asked when. The public weights can also give away an asker or a backer, as NOTES.md shows.
+- Unsigned isn't anonymous. The server's saved data says who asked and backed what, and its log says who asked when. The public weights can also give away an asker or a backer, as the form warns. If Ann alone has had an answer, an unsigned question whose only backer counts for ½ is probably hers.
 - A talk can still fill up, if 200 more accounts each ask once after it holds 1,000 questions.
 - A question shows as soon as it's asked. The host can set it aside, but doesn't approve it first.
 - About 600 accounts an hour can be created from one network address, so a larger audience on one Wi-Fi should sign up beforehand.
