@@ -14,6 +14,21 @@ fn answered_for(backers: [Text], count: Size) -> List<Ballot> {
   List.filled_by(count, i => Ballot("done{i}", :answered, backers))
 }
 
+// The ids that are answered first, if the host follows the queue.
+fn first_heard(take ballots: List<Ballot>, count: Int) -> List<Text> {
+  var heard = List<Text>()
+  for _ in 0..count {
+    next = copy order(ballots)[0]
+    for edit ballot in ballots {
+      if ballot.id == next { ballot.status = :answered }
+    }
+
+    heard.push(next)
+  }
+
+  heard
+}
+
 expect order([]).is_empty()
 
 test "backing counts in full, then for a half, then a third" {
@@ -54,17 +69,7 @@ test "groups of 60, 30 and 11 share ten answers as six, three and one" {
     }
   }
 
-  var heard = List<Text>()
-  for _ in 0..10 {
-    next = copy order(ballots)[0]
-    for edit ballot in ballots {
-      if ballot.id == next { ballot.status = :answered }
-    }
-
-    heard.push(next)
-  }
-
-  expect heard == ["a0", "a1", "b0", "a2", "a3", "b1", "a4", "c0", "a5", "b2"]
+  expect first_heard(ballots, 10) == ["a0", "a1", "b0", "a2", "a3", "b1", "a4", "c0", "a5", "b2"]
 }
 
 // A test counts steps in place of CPU time, so this is the same on every machine.
@@ -88,10 +93,19 @@ test "any full talk that a few people can make is quick to rank" (seed: u64) {
   expect rank_quickly(ballots).places.size == ballots.count(it => it.status is :waiting)
 }
 
-// This follows from the spec's rule. NOTES.md asks whether it's wanted.
+// This follows from the spec's rule, so no page may promise otherwise.
 test "a faction of 30 gets 29 answers before any of 70 people who each back only their own" {
   (faction, others) = (people("f", 30), people("p", 70).map(it => Ballot(it, :waiting, [it])))
   waiting = others + [Ballot("theirs", :waiting, faction)]
   expect order(answered_for(faction, 28) + waiting)[0] == "theirs"
   expect order(answered_for(faction, 29) + waiting)[0] == "p0"
+}
+
+test "those 70 are heard third if 10 of them back the oldest question" {
+  (allies, answers_before): (Size, Int) = each((1, 29), (10, 2))
+  var ballots = List.filled_by(70, i => Ballot("a{i.zero_pad(2)}", :waiting, ["p{i}"]))
+    + List.filled_by(30, i => Ballot("f{i.zero_pad(2)}", :waiting, people("f", 30)))
+  ballots[0].backers = people("p", allies)
+  heard = first_heard(ballots, 30)
+  expect heard[..answers_before].all(id => id.starts_with("f")) and heard[answers_before] == "a00"
 }
