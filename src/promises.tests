@@ -3,7 +3,8 @@ import test_tabs { open_tab }
 import server/scenarios
 import ./account { joined }
 import ./main { play }
-import ./scene { start_talk }
+import ./scene { answer, ask_with, setting_phase, start_talk }
+import ./state { Phase }
 
 with scenarios, test_tabs
 
@@ -14,5 +15,29 @@ test "a newcomer isn't told that a group can't fill the hour, but how a smaller 
   play(() => {
     expect not open_tab("/").screen().contains("fill the hour")
     expect joined("ann").open_tab("/t/{start_talk(joined("hana"))}").is_visible(advice)
+  })
+}
+
+// The rule only says what a person counts for. It guarantees nobody an answer or any of the time.
+const guarantees: [Str] = [
+  "the hour", "can't fill", "biggest group", "take turns", "guarantee", "everyone gets",
+]
+
+test "at every stage of a talk, no screen makes a guarantee, and anyone who can back has the advice" {
+  play(() => {
+    (hana, ann) = (joined("hana"), joined("ann"))
+    (code, phase) = (start_talk(hana), each(Phase.open, Phase.backing_only, Phase.ended))
+    answer(hana, ask_with([hana], code, "Fares?"))
+    _ = ask_with([ann], code, "Noise?")
+    if phase is not :open { hana.send(setting_phase(code, :open, phase)) }
+
+    seats = [hana, ann].map(person => person.open_tab("/t/{code}"))
+    for tab in seats { expect tab.is_visible(advice) == (phase is not :ended) }
+
+    others: List<Text> = ["/", "/host/{code}", "/screen/{code}"]
+    for tab in [open_tab("/")] + seats + others.map(address => hana.open_tab(address)) {
+      shown = tab.screen().lower_ascii()
+      expect guarantees.filter(words => shown.contains(words)).is_empty()
+    }
   })
 }
