@@ -1,7 +1,6 @@
 # Notes
 
 ## Open questions about the spec
-- **Is the spec's rule enough when the rest of the room is scattered?** A faction of 30 gets 29 answers before any of 70 people who each back only their own question, so it can fill the hour. Halving the weight at each answer would make that 5, but isn't what the spec says.
 - **Is a talk meant to be private?** Its code is all that protects it, and wrong guesses aren't limited. With 1,000 talks saved, about one guess in 900,000 finds one, which is a few minutes for a script. Longer codes would stop that. A limit by address could lock out a hall's Wi-Fi.
 - **Who counts as unserved?** Here, it's anyone who backs at least one of the talk's questions and has had none of them answered. That includes someone whose only picks were set aside. Someone who only watches isn't counted.
 - **What about withdrawing while the speaker is still answering?** The spec only forbids it once the question is answered, which would let a faction hear its answer, withdraw before the host's click, and keep its weight. So the host first puts a question *on stage*, which fixes its backers. They're charged only when it's marked answered.
@@ -36,6 +35,8 @@ Who may see and do what
 - **Nobody, not even the host, is shown who backs a question,** or who asked one that was left unsigned. The weights can still give that away, and they stay public and exact. So the form says that before anyone sends an unsigned question, even if they've had no answer yet.
 
 ## Other rules that a user would notice
+- The pages promise only what the rule of 1, ½, ⅓ gives. None says, as SPEC.md does, that a faction can't fill the hour, since it can if the others each back only their own question.
+- The audience's page says that backing other people's questions, and not only your own, is how a smaller group gets its turn.
 - An asker may withdraw their backing like anyone else.
 - A question that nobody backs stays in the queue, with a weight of 0.
 - A question has up to 280 characters.

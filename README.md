@@ -1,6 +1,6 @@
 # Questions From the Whole Room
 
-A question queue for talks, which favors people who haven't had an answer yet. The audience asks questions and backs the ones they want to hear. A person's backing counts in full until one of their picks is answered, then for ½, then ⅓, so a large faction has to take turns with smaller groups.
+A question queue for talks, which favors people who haven't had an answer yet. The audience asks questions and backs the ones they want to hear. A person's backing counts in full until one of their picks is answered, then for ½, then ⅓. So a large faction weighs less with each answer, and a smaller group gets its turn by backing each other's questions.
 
 - **The host** starts a talk, puts the next question on stage, and marks it answered or sets it aside. They see how many people are still unserved, and can download the questions.
 - **The audience** signs in and joins by a six-character code, or by scanning the screen.
@@ -69,6 +69,7 @@ A change that breaks one of these isn't saved:
 
 ## Limits
 - A person is an account. Joining refuses an address with a plus sign before the @, but someone with two mailboxes, or another kind of alias such as a.nn@ for ann@, still counts twice. So does someone who also has an account with a plus sign, by invitation or from before that rule.
+- The rule does little for people who each back only their own question. A faction of 30 gets 29 answers before any of 70 such people.
 - Unsigned isn't anonymous. The server's saved data says who asked and backed what, and its log says who asked when. The public weights can also give away an asker or a backer, as the form warns. If Ann alone has had an answer, an unsigned question whose only backer counts for ½ is probably hers.
 - A talk can still fill up, if 200 more accounts each ask once after it holds 1,000 questions.
 - A question shows as soon as it's asked. The host can set it aside, but doesn't approve it first.

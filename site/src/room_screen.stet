@@ -61,5 +61,8 @@ view YourShare(answers: Int) {
         </p>
       }
     </div>
+    <p class="advice">
+      "Backing other people's questions, and not only your own, is how a smaller group gets its turn."
+    </p>
   </aside>
 }

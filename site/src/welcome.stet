@@ -10,7 +10,7 @@ pub view Welcome() {
       <p class="eyebrow"><Icon name={icons.messages_square}/>"Questions from the whole room"</p>
       <p class="headline">"Ask a question. Back the ones you want to hear."</p>
       <p class="muted wide-only">
-        "The queue favors people who haven't had an answer yet, so the biggest group can't fill the hour. Your backing counts for:"
+        "The queue favors people who haven't had an answer yet. Your backing counts for:"
       </p>
       <ol class="wide-only">
         <li><b>"1"</b>"until a pick of yours is answered"</li>
