@@ -41,3 +41,12 @@ test "at every stage of a talk, no screen makes a guarantee, and anyone who can 
     }
   })
 }
+
+const public_notice =
+  "Anyone who has or guesses the talk's code can read its questions, even after it ends."
+
+test "a host is told that a talk is public before they start it" {
+  play(() => {
+    expect joined("hana").open_tab("/").is_visible(public_notice)
+  })
+}
