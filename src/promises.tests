@@ -1,10 +1,11 @@
 // What the pages tell people to expect. ranking.tests shows what the rule really gives.
-import test_tabs { open_tab }
+import test_tabs { css, open_tab }
 import server/scenarios
 import ./account { joined }
 import ./main { play }
-import ./scene { answer, ask_with, setting_phase, start_talk }
+import ./scene { answer, ask_with, queue_of, setting_phase, start_talk }
 import ./state { Phase }
+import ./talks
 
 with scenarios, test_tabs
 
@@ -48,5 +49,23 @@ const public_notice =
 test "a host is told that a talk is public before they start it" {
   play(() => {
     expect joined("hana").open_tab("/").is_visible(public_notice)
+  })
+}
+
+test "each talk is started from a form with the notice, on any device, and the notice is true" {
+  play(() => {
+    hana = joined("hana")
+    tab = hana.open_tab("/")
+    tab.resize(each(390, 1280), 844)
+    for _ in 0..2 {
+      expect tab.has_text(css("form.card"), public_notice)
+      tab.type("Title", "Trams")
+      tab.click("Start a talk")
+      code = copy hana.send(Server.talks.hosted())[0].code
+      _ = ask_with([hana], code, "Fares?")
+      hana.send(setting_phase(code, :open, :ended))
+      expect queue_of(code) == ["Fares? 1.00"]  // It's read by a visitor.
+      tab.visit("/")
+    }
   })
 }
