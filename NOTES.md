@@ -1,7 +1,6 @@
 # Notes
 
 ## Open questions about the spec
-- **Is a talk meant to be private?** Its code is all that protects it, and wrong guesses aren't limited. With 1,000 talks saved, about one guess in 900,000 finds one, which is a few minutes for a script. Longer codes would stop that. A limit by address could lock out a hall's Wi-Fi.
 - **Who counts as unserved?** Here, it's anyone who backs at least one of the talk's questions and has had none of them answered. That includes someone whose only picks were set aside. Someone who only watches isn't counted.
 - **What about withdrawing while the speaker is still answering?** The spec only forbids it once the question is answered, which would let a faction hear its answer, withdraw before the host's click, and keep its weight. So the host first puts a question *on stage*, which fixes its backers. They're charged only when it's marked answered.
 - **May the host answer out of turn?** No. To pass over the next question, they set it aside.
@@ -28,7 +27,7 @@ Accounts
 - No rule on joining locks out an account that exists. One whose address has a plus sign works like any other, and staff may invite such an address.
 
 Who may see and do what
-- **Anyone with a talk's code,** signed in or not, can see its public screen: the queue, the question on stage and the answered ones.
+- **Anyone with a talk's code,** signed in or not, can see its public screen: the queue, the question on stage and the answered ones. A talk is meant to be public, so the form that starts one says that anyone who has or guesses its code can read its questions, even after it ends.
 - **Anyone who is signed in** can also ask and back there, and can start a talk of their own.
 - **Only a talk's host** can change the talk, move its questions, see all that were set aside, and see how many people are unserved.
 - **Staff and admins** look after accounts, and have no special rights in a talk.

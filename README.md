@@ -72,6 +72,7 @@ A change that breaks one of these isn't saved:
 - The rule does little for people who each back only their own question. A faction of 30 gets 29 answers before any of 70 such people.
 - Unsigned isn't anonymous. The server's saved data says who asked and backed what, and its log says who asked when. The public weights can also give away an asker or a backer, as the form warns. If Ann alone has had an answer, an unsigned question whose only backer counts for ½ is probably hers.
 - A talk can still fill up, if 200 more accounts each ask once after it holds 1,000 questions.
+- A talk is public, even after it ends. Its code can be guessed, and wrong guesses aren't limited.
 - A question shows as soon as it's asked. The host can set it aside, but doesn't approve it first.
 - About 600 accounts an hour can be created from one network address, so a larger audience on one Wi-Fi should sign up beforehand.
 - The daily limits are for each account, and a talk with questions is never deleted. So many accounts together could still fill the server.

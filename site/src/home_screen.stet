@@ -52,6 +52,9 @@ view NewTalkForm() {
     <h2>"Host a talk"</h2>
     <Field label="Title" name="title" required autocomplete="off"/>
     <Field label="Speaker (optional)" name="speaker" autocomplete="off"/>
+    <small class="muted">
+      "Anyone who has or guesses the talk's code can read its questions, even after it ends."
+    </small>
     <button>"Start a talk"</button>
   </form>
 }
