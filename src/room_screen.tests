@@ -1,5 +1,5 @@
 // The audience's screen.
-import test_tabs { css, open_tab }
+import test_tabs { BrowserTab, css, open_tab }
 import server/scenarios { anonymous, becomes_true, checkpoint, wait }
 import ./account { join_by_form, joined, mailed_code, signed_in }
 import ./main { play }
@@ -243,5 +243,36 @@ test "whenever an unsigned question could be sent, the warning shows" (steps: [A
         expect tab.is_visible(unsigned_warning)
       }
     }
+  })
+}
+
+// ## A phone's first screenful
+
+fn expect_in_first_screenful(tab: BrowserTab, target: Str) {
+  box = tab.bounding_box(target)
+  expect 0.0 <= box.y and box.y + box.height <= 844.0
+  expect 0.0 <= box.x and box.x + box.width <= 390.0
+}
+
+test "a phone shows the next question, its button and the way to ask without scrolling" {
+  play(() => {
+    (hana, ann) = (joined("hana"), joined("ann"))
+    code = start_talk(hana, title: "The new tram line: a public meeting")
+    parking =
+      ask_with([hana, ann], code, "Where will residents park while the high street is dug up?")
+    _ = ask_with([hana], code, "Will every stop have a ramp?")
+    hana.send(moving(parking, :waiting, :on_stage))
+    tab = ann.open_tab("/t/{code}")
+    tab.resize(390, 844)
+    expect tab.texts(css(".text")) == ["Will every stop have a ramp?"]
+    expect tab.has_text(css(".stage"), "This is one of your picks.")
+    for target in [".stage", ".text", ".back", "textarea"] {
+      expect_in_first_screenful(tab, css(target))
+    }
+
+    tab.type("Your question", "Fares?")
+    tab.click("Show my name")
+    tab.click("Ask")
+    expect tab.texts(css(".question .asker")) == ["hana", "ann"]
   })
 }
