@@ -5,7 +5,9 @@ import ./account { join_by_form, joined, mailed_code, signed_in }
 import ./main { play }
 import ./scene { answer, ask_with, moving, queue_of, setting_phase, start_talk }
 import ./people
+import ./ranking { Status }
 import ./reset
+import ./state { QuestionText, Title }
 
 with scenarios, test_tabs
 
@@ -274,5 +276,27 @@ test "a phone shows the next question, its button and the way to ask without scr
     tab.click("Show my name")
     tab.click("Ask")
     expect tab.texts(css(".question .asker")) == ["hana", "ann"]
+  })
+}
+
+test "the queue begins there however long the title and the question on stage are, in ordinary words" {
+  set_time_limit(120s)
+  play(() => {
+    (hana, ann) = (joined("hana"), joined("ann"))
+    words = "Where will residents park while the high street is dug up? ".repeat(5)
+    title = Title.of(words[..120]) else panic("it's short enough")
+    code = start_talk(hana, title: title)
+    tab = ann.open_tab("/t/{code}")
+    tab.resize(390, 844)
+    _ = ask_with([ann], code, "Will every stop have a ramp?")
+    for length in [280, 110, 5] {
+      asked = QuestionText.of(words[..length]) else panic("it's short enough")
+      id = ask_with([hana, ann], code, asked)
+      for (from, to) in [(Status.waiting, Status.on_stage), (Status.on_stage, Status.answered)] {
+        hana.send(moving(id, from, to))
+        expect becomes_true(2s, () => tab.is_visible(css(".stage")) == (to is :on_stage))
+        for target in [".text", ".back", "textarea"] { expect_in_first_screenful(tab, css(target)) }
+      }
+    }
   })
 }
