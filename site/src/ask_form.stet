@@ -11,6 +11,7 @@ pub view AskForm(room: Board, seat: Seat) {
 
   <form
     class="card"
+    class.blank={@length == 0}
     key={room.talk.code}
     on.submit={
       // allow(unchecked-edit): This form only adds a question, and its fields start empty.
@@ -22,7 +23,7 @@ pub view AskForm(room: Board, seat: Seat) {
   >
     <div>
       <label>
-        "Your question"
+        <span class="prompt">"Your question"</span>
         <textarea
           name="text"
           required

@@ -3,7 +3,7 @@ import icons { Icon }
 import ../../share/qr_code
 import ../../share/talk_code
 import ../../src/board { Board, ShownQuestion }
-import ./question_views { Byline, Forecast, PhaseBadge, QueueRow }
+import ./question_views { Byline, Forecast, PhaseBadge, QueueRow, is_long }
 import ./site_address
 
 const rows_shown = 3
@@ -59,7 +59,7 @@ view Program(room: Board) {
 }
 
 view Feature(question: ShownQuestion, children: view()) {
-  <div class="feature" class.long={question.text.char_count() > 110}>
+  <div class="feature" class.long={is_long(question)}>
     <h2 class="eyebrow">children()</h2>
     <p class="headline">{question.text}</p>
     <Byline question={question}/>

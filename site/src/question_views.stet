@@ -33,9 +33,12 @@ pub view Byline(question: ShownQuestion) {
   </p>
 }
 
+// Such a question is set in smaller type where there's little room.
+pub fn is_long(question: ShownQuestion) -> Bool { question.text.char_count() > 110 }
+
 // The question that the speaker is answering.
 pub view StageCard(question: ShownQuestion, children: view()) {
-  <article class="stage dark stack">
+  <article class="stage dark stack" class.long={is_long(question)}>
     <h2 class="eyebrow"><Icon name={icons.mic}/>"Now answering"</h2>
     <p class="headline">{question.text}</p>
     <Byline question={question}/>
