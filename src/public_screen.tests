@@ -5,7 +5,7 @@ import ../share/qr_code
 import ./account { joined, signed_in }
 import ./main { play }
 import ./people { invited }
-import ./scene { ask_with, board_of, moving, setting_phase, start_talk }
+import ./scene { answer, ask_with, board_of, moving, setting_phase, start_talk }
 import ./state { QuestionText, Speaker, Title }
 import ./talks { Details }
 
@@ -157,4 +157,31 @@ fn expect_to_fit(tab: BrowserTab) {
       expect 0.0 <= box.x and box.x + box.width <= F64(width)
     }
   }
+}
+
+test "a key says which of a bar's colors is from people with no answer yet, and costs no row" {
+  play(() => {
+    (hana, ann) = (joined("hana"), joined("ann"))
+    code = start_talk(hana)
+    answer(hana, ask_with([hana], code, "Fares?"))
+    _ = ask_with(
+      [ann, hana],
+      code,
+      "Where will residents and their visitors park while the high street is being dug up for the new line?",
+    )
+    for _ in 0..3 {
+      _ = ask_with([ann, hana], code, "Will every stop have a ramp?")
+    }
+
+    tab = open_tab("/screen/{code}")
+    tab.resize(1280, 720)
+    unserved = tab.bounding_box(css(".question:first-child .unserved"))
+    expect 0.0 < unserved.width < tab.bounding_box(css(".question:first-child .all")).width
+    expect tab.texts(css(".key span:has(.unserved)")) == ["From people with no answer yet"]
+    expect tab.texts(css(".key span:has(.all)")) == ["From people who've had one"]
+
+    (legend, rows) = (tab.bounding_box(css(".key")), tab.bounding_boxes(css(".question")))
+    expect rows.size == 3 and legend.y + legend.height <= 720.0
+    for row in rows { expect row.x == legend.x and row.y + row.height <= legend.y }
+  })
 }
