@@ -131,7 +131,7 @@ test "a long title and a long question leave the queue on the projector" {
   })
 }
 
-test "whatever people type, a projector shows the start of the question, the next one and the code" {
+test "whatever people type, a projector shows the start of the question, the next one, the key and the code" {
   set_time_limit(120s)
   play(() => {
     (hana, ann) = (joined("w".repeat(60)), joined("ann"))
@@ -151,7 +151,7 @@ test "whatever people type, a projector shows the start of the question, the nex
 fn expect_to_fit(tab: BrowserTab) {
   for (width, height) in [(1024, 768), (1280, 720), (2560, 1080)] {
     tab.resize(width, height)
-    for target in [".feature h2", ".question:first-child", ".qr", ".code", ".tally"] {
+    for target in [".feature h2", ".question:first-child", ".key", ".qr", ".code", ".tally"] {
       box = tab.bounding_box(css(target))
       expect 0.0 <= box.y and box.y + box.height <= F64(height)
       expect 0.0 <= box.x and box.x + box.width <= F64(width)
@@ -184,4 +184,31 @@ test "a key says which of a bar's colors is from people with no answer yet, and 
     expect rows.size == 3 and legend.y + legend.height <= 720.0
     for row in rows { expect row.x == legend.x and row.y + row.height <= legend.y }
   })
+}
+
+test "each screen has a key just when it has a bar" {
+  play(() => {
+    hana = joined("hana")
+    code = start_talk(hana)
+    tabs = ["screen", "t", "host"].map(screen => hana.open_tab("/{screen}/{code}"))
+    first = ask_with([hana], code, "Fares?")
+    expect_keys_with_bars(tabs)
+    _ = ask_with([hana], code, "Noise?")
+    expect_keys_with_bars(tabs)
+    for call in [
+      moving(first, :waiting, :on_stage),
+      moving(first, :on_stage, :answered),
+      setting_phase(code, :open, :ended),
+    ] {
+      hana.send(call)
+      expect_keys_with_bars(tabs)
+    }
+  })
+}
+
+fn expect_keys_with_bars(tabs: [BrowserTab]) {
+  wait(2s)
+  for tab in tabs {
+    expect tab.is_visible(css(".key")) == (tab.count(css(".weight")) > 0)
+  }
 }
