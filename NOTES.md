@@ -44,6 +44,7 @@ Who may see and do what
 - The host can close a talk to new questions while backing goes on, end it, and reopen it.
 - While a question is on stage, the queue still goes by current weight. If its answer will put another question first, the public screen and the host are told which.
 - On a phone, the head of the queue is in the first screenful. The form for asking is above it, as one line that opens out once something is typed.
+- Every screen that draws a weight's bar has a key to its two colors.
 - When a projector runs out of room, it shortens the title, then shows fewer of the queue, and last cuts the end off the question.
 - The host can return the question on stage to the queue, which charges nobody.
 - Answered questions are listed in the order that they were heard, even if the server's clock is set back.

@@ -1,11 +1,11 @@
 /* Sizes are in ems, which follow the window, so that the screen fills any projector. */
 .projector { display: grid; grid-template-columns: minmax(0, 1fr); min-height: 100dvh; background: var(--stage); color: var(--foreground) }
 
-main { display: flex; flex-direction: column; min-height: 0; padding: 1.6em 2.2em }
+main { display: flex; flex-direction: column; min-height: 0; padding: 1.3em 2.2em }
 header { display: flex; flex-wrap: wrap; align-items: baseline; gap: 0 1em; overflow-wrap: anywhere }
 h1 { margin: 0; font-size: 1.25em }
 
-.feature { display: grid; flex: 1; align-content: center; gap: 0.6em; padding-block: 1em }
+.feature { display: grid; flex: 1; align-content: center; gap: 0.6em; padding-block: 0.6em }
 .feature h2 { margin: 0; font-size: 1em }
 .feature .headline { font-size: 2.5em; line-height: 1.15 }
 .feature.long .headline { font-size: 1.7em }
@@ -13,6 +13,7 @@ h1 { margin: 0; font-size: 1.25em }
 .questions :global(.question) { padding-block: 0.6em; border-top: 1px solid #fff2; border-bottom: 0 }
 .questions :global(.text) { overflow: hidden; white-space: nowrap; text-overflow: ellipsis }
 .questions :global(.byline) { display: none }
+main :global(.key) { margin-top: 0.2em }
 
 aside {
   display: flex;

@@ -3,7 +3,7 @@ import icons { Icon }
 import ../../share/qr_code
 import ../../share/talk_code
 import ../../src/board { Board, ShownQuestion }
-import ./question_views { Byline, Forecast, PhaseBadge, QueueRow, is_long }
+import ./question_views { Byline, Forecast, PhaseBadge, QueueRow, WeightKey, is_long }
 import ./site_address
 
 const rows_shown = 3
@@ -67,12 +67,14 @@ view Feature(question: ShownQuestion, children: view()) {
 }
 
 view Following(room: Board, skipping: Int, count: Int) {
+  live rows = room.queue.filter(it => skipping < it.position <= skipping + count)
+
   <ul class="questions" aria-label="The queue">
-    for queued in room.queue.filter(it => skipping < it.position <= skipping + count)
-        key queued.question.id {
+    for queued in @rows key queued.question.id {
       <QueueRow queued={queued} room={room}/>
     }
   </ul>
+  if not @rows.is_empty() { <WeightKey/> }
 }
 
 view JoinPanel(code: Text) {
