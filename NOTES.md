@@ -1,17 +1,15 @@
 # Notes
 
 ## Open questions about the spec
-- **Who counts as unserved?** Here, it's anyone who backs at least one of the talk's questions and has had none of them answered. That includes someone whose only picks were set aside. Someone who only watches isn't counted.
-- **What about withdrawing while the speaker is still answering?** The spec only forbids it once the question is answered, which would let a faction hear its answer, withdraw before the host's click, and keep its weight. So the host first puts a question *on stage*, which fixes its backers. They're charged only when it's marked answered.
-- **May the host answer out of turn?** No. To pass over the next question, they set it aside.
+None.
 
 ## Rules that must always hold
 Weight and order
 1. A person's backing counts in full until one of their picks is answered, then for a half, then a third, and so on. Each talk counts afresh.
 2. A question's weight is the sum of what its backers count for now. It's never rounded before it's compared, so three thirds tie with one.
 3. The next question is the waiting one with the greatest weight, and the oldest wins a tie. That's the one that was saved first, whatever the clock said.
-4. Only the next question goes on stage, one at a time, and only the question on stage can be marked answered.
-5. Nobody can withdraw or add backing unless the question is waiting. An answered question stays answered.
+4. Only the next question goes on stage, one at a time, and only the question on stage can be marked answered. So the host can't answer out of turn, and passes over a question by setting it aside.
+5. Nobody can withdraw or add backing unless the question is waiting. So going on stage fixes a question's backers, though they're charged only when it's marked answered. An answered question stays answered.
 6. A question that's set aside costs its backers nothing.
 7. Nobody backs a question twice, or adds or withdraws another person's backing.
 8. Nobody rewords a question or asks in another's name. Only its asker can take it back, and only while it's waiting and nobody else backs it.
@@ -32,10 +30,12 @@ Who may see and do what
 - **Only a talk's host** can change the talk, move its questions, see all that were set aside, and see how many people are unserved.
 - **Staff and admins** look after accounts, and have no special rights in a talk.
 - **Nobody, not even the host, is shown who backs a question,** or who asked one that was left unsigned. The weights can still give that away, and they stay public and exact. So the form says that before anyone sends an unsigned question, even if they've had no answer yet.
+- **Whoever runs the server** can read its log, which says who asked when.
 
 ## Other rules that a user would notice
 - The pages promise only what the rule of 1, ½, ⅓ gives. None says, as SPEC.md does, that a faction can't fill the hour, since it can if the others each back only their own question.
 - The audience's page says that backing other people's questions, and not only your own, is how a smaller group gets its turn.
+- Someone is unserved if they back at least one of the talk's questions and have had none of them answered, even if all their picks were set aside. Someone who only watches isn't counted.
 - An asker may withdraw their backing like anyone else.
 - A question that nobody backs stays in the queue, with a weight of 0.
 - A question has up to 280 characters.

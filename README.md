@@ -6,7 +6,7 @@ A question queue for talks, which favors people who haven't had an answer yet. T
 - **The audience** signs in and joins by a six-character code, or by scanning the screen.
 - **The public screen** shows what's being answered and what comes next. It needs no account.
 
-[NOTES.md](NOTES.md) has the rules, and the questions that the spec left open.
+[NOTES.md](NOTES.md) has the rules.
 
 ## Starting it
 It's written in Stet. These need Node 22.15 or later, and the tests also use Chromium and Python 3.
@@ -65,6 +65,7 @@ A change that breaks one of these isn't saved:
 - Races, lost replies, crashes and restarts, and everything on the page.
 - The built server, with 410 people and 1,200 questions, where 210 of them race for the last 200 places (test/full_room.py).
 - That it keeps 561 open pages of that talk up to date from one network address, even as everyone backs at once (test/live_room.py). That took about 3 seconds and 240 MB when it was measured. Those pages are a script that sends what Chromium does, so a real Wi-Fi and real phones aren't tested.
+- That the head of the queue is in the first screenful at 390 by 844, with ordinary words of any allowed length in the title and on stage. A shorter window, or a very long name, can still push it down.
 - The QR code, against known check bytes and a stored picture. It hasn't been scanned with a real phone.
 
 ## Limits
