@@ -36,7 +36,9 @@ pub view AskForm(room: Board, seat: Seat) {
       "Your name is hidden unless you show it, but the weights can give away what you ask and back."
     </small>
     <div class="row">
-      <label><input type="checkbox" name="is_signed" aria-describedby="unsigned-warning"/>"Show my name"</label>
+      <label>
+        <input type="checkbox" name="is_signed" aria-describedby="unsigned-warning"/>"Show my name"
+      </label>
       <small class={if @length > max_question_chars { "end danger" } else { "end muted" }}>
         "{@length}/{max_question_chars}"
       </small>
