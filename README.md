@@ -49,7 +49,7 @@ Until an open talk holds 1,200 questions, it accepts one from anyone who has non
 
 Replies don't say who backs a question, or who asked an unsigned one (src/privacy.stet). Suppose that two other people trade all of their picks, or that other people's unsigned questions get other askers. Then your board, desk and seat are just the same, and so is any refusal to ask, back, take back or move. That doesn't cover timing, or what can be worked out from the weights (see Limits).
 
-Joining neither mails a code nor makes an account for an address with a plus sign before the @ (src/main.stet).
+An address with a plus sign before the @ never reaches Stet's sign-up, which is what mails a code to join and then makes the account (src/main.stet).
 
 ## What's checked at run time
 A change that breaks one of these isn't saved:
