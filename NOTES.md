@@ -12,13 +12,22 @@ Weight and order
 5. Nobody can withdraw or add backing unless the question is waiting. So going on stage fixes a question's backers, though they're charged only when it's marked answered. An answered question stays answered.
 6. A question that's set aside costs its backers nothing.
 7. Nobody backs a question twice, or adds or withdraws another person's backing.
-8. Nobody rewords a question or asks in another's name. Only its asker can take it back, and only while it's waiting and nobody else backs it.
+8. Nobody rewords a question or asks in another's name. Only its asker can take it back, and only while it's waiting, isn't merged, and nobody else backs it.
 9. No question or backing changes while a talk is ended, and a talk ends only once its stage is empty.
 10. Only an open talk takes questions. Someone with 5 waiting there can't ask another.
 11. Asking a question also backs it.
 12. Nobody starts over 500 talks, or asks over 500 questions, in one day by UTC. Those that they delete or take back don't count.
 13. No talk holds over 1,200 questions. Once it holds 1,000, it takes one only from someone who has none in it. Every question counts, whether waiting, on stage, answered or set aside, and one that was taken back doesn't.
 14. Until an open talk holds 1,200, nothing that other people do stops someone's first question there.
+
+Merging
+15. Only the host merges or splits, and never in an ended talk. A merge takes two different waiting questions of one talk, neither of which is a repeat. One becomes a repeat of the other, the lead, as do any repeats of its own.
+16. Rules 1 to 7 take a merged question as one. Its backers are everyone who backs any of its wordings, each counted once, so its answer costs each of them exactly one answer. In a tie, it's as old as its oldest wording.
+17. A merged question goes on stage, is answered, is set aside and is put back as a whole. A repeat never moves alone.
+18. Backing a merged question backs its lead, and backing that's sent for a repeat is saved for that repeat. Neither changes anything for someone who's already a backer. Withdrawing from any wording withdraws from all.
+19. While a merged question waits, any one repeat can be split off. It returns alone, with its own age and the people who back that wording.
+20. Merging and splitting never change which wordings anyone backs, what their backing counts for, or who is unserved.
+21. Every wording counts toward the limits in rules 10 to 14, and is waiting while its merged question is.
 
 Accounts
 - Someone who creates their own account can't use an address with a plus sign before the @. They're told at that field to use their plain address, no code is mailed, and the refusal is the same whether or not the plain address has an account.
@@ -27,9 +36,10 @@ Accounts
 Who may see and do what
 - **Anyone with a talk's code,** signed in or not, can see its public screen: the queue, the question on stage and the answered ones. A talk is meant to be public, so the form that starts one says that anyone who has or guesses its code can read its questions, even after it ends.
 - **Anyone who is signed in** can also ask and back there, and can start a talk of their own.
-- **Only a talk's host** can change the talk, move its questions, see all that were set aside, and see how many people are unserved.
+- **Only a talk's host** can change the talk, move, merge and split its questions, see all that were set aside, and see how many people are unserved.
 - **Staff and admins** look after accounts, and have no special rights in a talk.
-- **Nobody, not even the host, is shown who backs a question,** or who asked one that was left unsigned. The weights can still give that away, and they stay public and exact. So the form says that before anyone sends an unsigned question, even if they've had no answer yet.
+- **Nobody, not even the host, is shown who backs a question or any wording of it,** or who asked one that was left unsigned. The weights can still give that away, and they stay public and exact. So the form says that before anyone sends an unsigned question, even if they've had no answer yet.
+- **Nothing previews a merge's or a split's numbers,** since they show how far backers overlap. So no reply gives the backers of one wording in a merged question.
 - **Whoever runs the server** can read its log, which says who asked when.
 
 ## Other rules that a user would notice
@@ -40,7 +50,14 @@ Who may see and do what
 - A question that nobody backs stays in the queue, with a weight of 0.
 - A question has up to 280 characters.
 - When a talk is too full for a question, the refusal says whether the remaining room is kept for first questions, or there's none left.
-- A question that's set aside leaves the public screen. Its asker and backers can still see it. The host can put it back, with its backers and its age, even if its asker then has more than 5 waiting.
+- A question that's set aside leaves the public screen. Those who asked or back any of its wordings can still see all of it. The host can put it back, with its backers and its age, even if its asker then has more than 5 waiting.
+- Every screen shows a merged question once, by its lead's words, with how many times it was asked, and counts it once in each total. The host and the audience can open it to read every wording. A name shows only beside the words that its owner signed.
+- The time that's shown for a merged question is its lead's, and so is its place under Newest and among those set aside.
+- Mine lists a merged question for anyone who asked or backs one of its wordings, and names each repeat of theirs that was merged into it.
+- The ask form's suggestions match any wording, and offer a merged question once.
+- To choose a lead, the host is offered every other waiting question, starting with those that have the most words in common. A search finds those with a wording that has all the words typed. The host confirms before it's merged.
+- A merge or a move takes along whatever repeats a question has when it's saved, even if the host's screen didn't show them yet.
+- The download has a row for each wording, with repeats just after their lead, oldest first. A repeat's row has no number of backers, and gives its lead's words under "Merged into".
 - The host can close a talk to new questions while backing goes on, end it, and reopen it.
 - While a question is on stage, the queue still goes by current weight. If its answer will put another question first, the public screen and the host are told which.
 - On a phone, the head of the queue is in the first screenful. The form for asking is above it, as one line that opens out once something is typed.
