@@ -8,12 +8,22 @@ import ./shares { Scale }
 
 pub type Status = waiting | on_stage | answered | set_aside
 
-// A question and the people who back it, each once. An older question has a smaller id. Other
-// modules can hold a Ballot, but can't read its backers.
-pub type Ballot { pub readonly id: Text, pub readonly status: Status, backers: List<Text> }
+// A question and the people who back it, each once. `oldest` is the id of its oldest wording, and
+// an older wording has a smaller id. Other modules can hold a Ballot, but can't read its backers.
+pub type Ballot {
+  pub readonly id: Text,
+  pub readonly oldest: Text,
+  pub readonly status: Status,
+  backers: List<Text>,
+}
 
-pub fn Ballot.new(id: Str, status: Status, take backers: List<Text>) -> Ballot {
-  Ballot { id, status, backers }
+pub fn Ballot.new(
+  id: Str,
+  status: Status,
+  take backers: List<Text>,
+  oldest: Str? = none,
+) -> Ballot {
+  Ballot { id, oldest: oldest else id, status, backers }
 }
 
 // Only a claim can call this, so it gives no backer away.
@@ -21,7 +31,7 @@ pub spec fn Ballot.people(self) -> [Text] { @backers }
 
 // What this will be once the speaker has finished.
 pub fn Ballot.after_the_answer(self) -> Ballot {
-  claim result.id == @id and result.people() == @people()
+  claim result.id == @id and result.oldest == @oldest and result.people() == @people()
   claim (result.status is :answered) == (@status is :on_stage | :answered)
   claim result.status is :answered or result.status == @status
 
@@ -107,7 +117,8 @@ pub fn rank(ballots: [Ballot]) -> Queue {
   claim every i, first in result.places {
     every later in result.places[i + 1..] {
       first.weight.value() > later.weight.value()
-        or (first.weight.value() == later.weight.value() and first.ballot.id <= later.ballot.id)
+        or (first.weight.value() == later.weight.value()
+          and first.ballot.oldest <= later.ballot.oldest)
     }
   }
 
@@ -141,5 +152,5 @@ fn weigh(ballot: Ballot, answers: Answers, scale: Scale) -> Integer {
 
 fn comes_before(a: Place, b: Place) -> Bool {
   order = a.weight.compare(b.weight)
-  order > 0 or (order == 0 and a.ballot.id < b.ballot.id)
+  order > 0 or (order == 0 and a.ballot.oldest < b.ballot.oldest)
 }

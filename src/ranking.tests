@@ -37,6 +37,13 @@ test "backing counts in full, then for a half, then a third" {
   expect weights(ballots) == [1.0 / F64(count + 1)]
 }
 
+test "in a tie, a question is as old as its oldest wording" {
+  other = Ballot("2", :waiting, ["ann"])
+  expect order([other, Ballot("3", :waiting, ["bo"])]) == ["2", "3"]
+  expect order([other, Ballot("3", :waiting, ["bo"], oldest: "1")]) == ["3", "2"]
+  expect order([other, Ballot("3", :waiting, [], oldest: "1")]) == ["2", "3"]
+}
+
 test "a question that's set aside, or still on stage, costs nothing and isn't in the queue" {
   other = Ballot("a", each(Status.set_aside, Status.on_stage), ["ann"])
   expect weights([other, Ballot("b", :waiting, ["ann"])]) == [1.0]
