@@ -36,7 +36,12 @@ pub fn State.attended_talks(self, user: User) -> List<(Text, Talk)> {
 
 // ## Questions
 
-// All that leaves this module of a question. `asker` is a name, or none if it's unsigned.
+// `asker` is a name, or none if it's unsigned. There's no number of backers, since that would
+// preview a split.
+pub data Wording { key id: Text, text: Text, asker: Text?, asked_at: Moment }
+
+// All that leaves this module of a question. It begins with its lead's wording, and its `repeats`
+// are oldest first.
 pub data ShownQuestion {
   key id: Text,
   text: Text,
@@ -45,6 +50,7 @@ pub data ShownQuestion {
   status: Status,
   status_since: Moment,
   backers: Int,
+  repeats: List<Wording>,
 }
 
 // This is a question as it's saved, and it has a name only if it's signed.
@@ -54,6 +60,14 @@ spec fn State.is_shown_as(self, it: ShownQuestion) -> Bool {
       == (it.text, it.asked_at, it.status, it.status_since)
     and it.asker == if row.is_signed { @names.row(row.asker_id) } else { none }
     and it.backers == min(@people_behind(it.id).size, largest_count)
+    and it.repeats.map(repeat => repeat.id) == @repeats_of(it.id)
+    and every repeat in it.repeats { @is_worded_as(repeat) }
+}
+
+spec fn State.is_worded_as(self, it: Wording) -> Bool {
+  @questions.row(it.id) is some(row)
+    and (row.text, row.asked_at) == (it.text, it.asked_at)
+    and it.asker == if row.is_signed { @names.row(row.asker_id) } else { none }
 }
 
 pub spec fn State.shows(self, code: Str, it: ShownQuestion) -> Bool {
@@ -75,12 +89,29 @@ fn State.shown(self, id: Text, question: Question) -> ShownQuestion {
   ShownQuestion {
     id,
     text: question.text,
-    asker: if question.is_signed { @names.get(question.asker_id) } else { none },
+    asker: @signature(question),
     asked_at: question.asked_at,
     status: question.status,
     status_since: question.status_since,
     backers: @count_backers(id),
+    repeats: @repeat_ids(id).map(it => @wording(it)),
   }
+}
+
+fn State.wording(self, id: Text) -> Wording {
+  claim result.id == id and @is_worded_as(result)
+
+  question = @saved_question(id)
+  Wording { id, text: question.text, asker: @signature(question), asked_at: question.asked_at }
+}
+
+fn State.signature(self, question: Question) -> Text? {
+  if question.is_signed { @names.get(question.asker_id) } else { none }
+}
+
+// This is for an id that came from the store, and not from a caller.
+fn State.saved_question(self, id: Text) -> Question {
+  @questions.get(id) else panic("a question that a row refers to exists")
 }
 
 fn State.all_questions(self, code: Str) -> List<ShownQuestion> {
@@ -114,25 +145,22 @@ pub spec fn State.has_asked(self, person: Text, code: Str, id: Text) -> Bool {
   @questions.row(id) is some(it) and it.talk == code and it.asker_id == person
 }
 
-pub fn State.asked_by(self, user: User, code: Text) -> List<ShownQuestion> {
-  claim @lists(result, id => @has_asked(user.id, code, id))
+// The wordings that someone asked.
+pub fn State.asked_ids(self, user: User, code: Text) -> List<Text> {
+  claim result.strictly_sorted((a, b) => a < b)
+  claim every id: Text { result.has(id) == @has_asked(user.id, code, id) }
 
-  rows = @questions.all_with_key(it => it.asker, (code, user.id)).to_list()
-  prove rows.strictly_sorted((a, b) => a.0 < b.0)
-  prove every (id, it) in rows { @questions.row(id) == it and @has_asked(user.id, code, id) }
-  prove every id: Text {
-    if @has_asked(user.id, code, id) { rows.any(it => it.0 == id) }
-  }
-
-  rows.map(((id, question)) => @shown(id, question))
+  @questions.all_with_key(it => it.asker, (code, user.id)).keys()
 }
 
 pub spec fn State.has_backed(self, person: Text, code: Str, id: Text) -> Bool {
   @backings.row((id, person))?.talk == code
 }
 
-pub fn State.backed_by(self, user: User, code: Text) -> List<ShownQuestion> {
-  claim @lists(result, id => @has_backed(user.id, code, id))
+// The wordings that someone backs.
+pub fn State.backed_ids(self, user: User, code: Text) -> List<Text> {
+  claim result.strictly_sorted((a, b) => a < b)
+  claim every id: Text { result.has(id) == @has_backed(user.id, code, id) }
 
   keys = @backings.all_with_key(it => it.backer_and_talk, (user.id, code)).keys()
   prove every key in keys {
@@ -145,7 +173,31 @@ pub fn State.backed_by(self, user: User, code: Text) -> List<ShownQuestion> {
     if @backings.row((id, user.id))?.talk == code { keys.any(it => it.0 == id) }
   }
 
-  keys.map(((id, _)) => @shown(id, @questions.get(id) else panic("a backed question exists")))
+  keys.map(key => key.0)
+}
+
+// How many answered questions those wordings belong to.
+pub fn State.count_answered(self, wordings: [Text]) -> Int {
+  claim result
+    == once_each(wordings.map(id => @lead_of(id))).count(id => @status_of(id) == :answered)
+
+  @lead_ids(wordings).count(id => @saved_question(id).status is :answered)
+}
+
+// They asked or back one of its wordings.
+pub spec fn State.has_part_in(self, person: Text, code: Str, id: Text) -> Bool {
+  any wording: Text {
+    @lead_of(wording) == id
+      and (@has_asked(person, code, wording) or @has_backed(person, code, wording))
+  }
+}
+
+pub fn State.own_set_aside(self, user: User, code: Text) -> List<ShownQuestion> {
+  claim @lists(result, id => @status_of(id) == :set_aside and @has_part_in(user.id, code, id))
+
+  theirs = @lead_ids(@asked_ids(user, code) + @backed_ids(user, code))
+  aside = theirs.filter(id => @saved_question(id).status is :set_aside)
+  aside.map(id => @shown(id, @saved_question(id)))
 }
 
 // Returns a question that's about to be changed, unless its talk has ended.

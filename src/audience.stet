@@ -3,27 +3,23 @@ import server/backend { Tx, User }
 import ./state { QuestionText, ShownQuestion, State }
 
 // One person's part in a talk. It's apart from the board, which is the same for the whole room, so
-// that a change ranks the queue once, and not once for each phone.
+// that a change ranks the queue once, and not once for each phone. Its ids are those of wordings.
 pub data Seat {
   answers: Int,  // How many of their picks have been answered.
   backed_ids: List<Text>,
   asked_ids: List<Text>,
-  set_aside: List<ShownQuestion>,  // Those that they asked or backed, oldest first.
+  set_aside: List<ShownQuestion>,  // Those with a wording that they asked or back, oldest first.
 }
 
 export query seat(user: User, db: State, code: Text) -> Seat {
   claim succeeds and is_seat_of(db, user.id, code, result)
 
-  seat_with(db.asked_by(user, code), db.backed_by(user, code))
-}
-
-fn seat_with(asked: List<ShownQuestion>, backed: List<ShownQuestion>) -> Seat {
-  theirs = backed + asked.filter(it => not backed.has(it))
+  backed_ids = db.backed_ids(user, code)
   Seat {
-    answers: backed.count(it => it.status is :answered),
-    backed_ids: backed.map(it => it.id),
-    asked_ids: asked.map(it => it.id),
-    set_aside: theirs.filter(it => it.status is :set_aside).sorted_by(it => it.id[..]),
+    answers: db.count_answered(backed_ids),
+    backed_ids,
+    asked_ids: db.asked_ids(user, code),
+    set_aside: db.own_set_aside(user, code),
   }
 }
 
@@ -31,10 +27,12 @@ spec fn is_seat_of(db: State, person: Text, code: Text, theirs: Seat) -> Bool {
   every id: Text { theirs.backed_ids.has(id) == db.has_backed(person, code, id) }
     and every id: Text { theirs.asked_ids.has(id) == db.has_asked(person, code, id) }
     and theirs.backed_ids.strictly_sorted((a, b) => a < b)
-    and theirs.answers == theirs.backed_ids.count(id => db.status_of(id) == :answered)
-    and every it in theirs.set_aside {
-      db.has_backed(person, code, it.id) or db.has_asked(person, code, it.id)
-    }
+    and theirs.answers == state.once_each(theirs.backed_ids.map(id => db.lead_of(id)))
+      .count(id => db.status_of(id) == :answered)
+    and db.lists(
+      theirs.set_aside,
+      id => db.status_of(id) == :set_aside and db.has_part_in(person, code, id),
+    )
 }
 
 export mutation ask(

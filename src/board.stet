@@ -7,6 +7,7 @@ import ./state { State }
 import ./talks { ShownTalk }
 
 pub type ShownQuestion = state.ShownQuestion
+pub type Wording = state.Wording
 
 // `position` counts from 1. A question `is_tied` if it has exactly the weight of the one before it.
 pub data Queued {

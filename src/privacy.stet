@@ -77,17 +77,19 @@ pub fn a_seat_keeps_secrets(
   proved require a.differs_in_secret(b, secret) and secret.viewer == user.id
   claim result
 
-  asked = (a.asked_by(user, code), b.asked_by(user, code))
-  backed = (a.backed_by(user, code), b.backed_by(user, code))
+  asked = (a.asked_ids(user, code), b.asked_ids(user, code))
+  backed = (a.backed_ids(user, code), b.backed_ids(user, code))
+  aside = (a.own_set_aside(user, code), b.own_set_aside(user, code))
   proof state.own_part_is_the_same(a, b, secret, user.id, code)
-  proof state.lists_look_alike(a, b, secret, asked.0, asked.1, id => a.has_asked(user.id, code, id))
+  proof same_members_sorted(asked.0, asked.1, (x, y) => x < y)
+  proof same_members_sorted(backed.0, backed.1, (x, y) => x < y)
   proof state.lists_look_alike(
     a,
     b,
     secret,
-    backed.0,
-    backed.1,
-    id => a.has_backed(user.id, code, id),
+    aside.0,
+    aside.1,
+    id => a.status_of(id) == :set_aside and a.has_part_in(user.id, code, id),
   )
 
   (first, second) =

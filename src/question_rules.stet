@@ -111,6 +111,21 @@ fn ended_with_empty_stage(before: State, after: State) -> Bool {
   })
 }
 
+// That can be broken by a change to a repeat, or by one to its lead.
+fn merged_questions_are_whole(before: State, after: State) -> Bool {
+  after.questions.all_changes(before.questions, (id, _, _) => after.follows_its_lead(id))
+    and after.questions.all_changes(before.questions, (id, was, _) => {
+      question = was else return true
+      question.lead is not none or after.repeat_ids(id).all(it => after.follows_its_lead(it))
+    })
+}
+
+fn State.follows_its_lead(self, id: Text) -> Bool {
+  repeat = @questions.get(id) else return true
+  lead = @questions.get(repeat.lead else return true) else return false
+  lead.lead is none and lead.talk == repeat.talk and lead.status == repeat.status
+}
+
 fn State.is_in_ended_talk(self, question: Question?) -> Bool {
   question is some(it) and @has_ended(it.talk)
 }

@@ -4,6 +4,7 @@ part access
 part changes
 part question_rules
 part tally
+part wordings
 part proofs/access
 part proofs/tally
 
@@ -51,7 +52,8 @@ pub TalkIndexes is store.Indexes<Text, Talk> {
   }
 }
 
-// `is_signed` says whether the asker's name may be shown.
+// `is_signed` says whether the asker's name may be shown. A repeat has the id of its `lead`, and
+// shares its status.
 pub data Question {
   talk: Text,
   text: QuestionText,
@@ -60,6 +62,7 @@ pub data Question {
   asked_at: Moment,
   status: Status = :waiting,
   status_since: Moment,
+  lead: Text? = none,
 }
 
 // The first two are by the talk's code, and the next two are by that and the asker.
@@ -69,15 +72,17 @@ pub data QuestionIndexes {
   asker: store.Index<(Text, Text)>,
   waiting: store.Index<(Text, Text)>,
   asker_and_day: store.Index<(Text, time.Date)>,
+  lead: store.Index<Text>,
 }
 
 pub QuestionIndexes is store.Indexes<Text, Question> {
   fn add_keys(edit self, _id: Text, question: Question) {
     @talk.add(question.talk)
-    if question.status is :on_stage { @stage.add(question.talk) }
+    if question.status is :on_stage and question.lead is none { @stage.add(question.talk) }
     @asker.add((question.talk, question.asker_id))
     if question.status is :waiting { @waiting.add((question.talk, question.asker_id)) }
     @asker_and_day.add((question.asker_id, time.date(question.asked_at)))
+    if question.lead is some(lead) { @lead.add(lead) }
   }
 }
 
@@ -220,5 +225,11 @@ pub State is saved_state.Stored {
 
     kept_questions = checks.keeps_rule("a backed question exists", have_questions and none_are_left)
     proved require kept_questions
+
+    kept_whole = checks.keeps_rule(
+      "a repeat has its lead's talk and status, and that lead isn't a repeat",
+      merged_questions_are_whole(before, after),
+    )
+    proved require kept_whole
   }
 }

@@ -208,6 +208,39 @@ test "no question is left without its talk, or backing without its question" {
   expect broken_by("ann", db => db.questions.remove("2")) == "a backed question exists"
 }
 
+// ## Merged questions
+
+fn force_lead(edit db: State, id: Str, lead: Text?) {
+  _ = db.questions.update(id, it => { it.lead = lead })
+}
+
+// As `sample_state`, but Ann has asked a third question, and her first is a repeat of her second.
+fn merged_state(status: Status = :waiting, phase: Phase = :open) -> State {
+  var merged = sample_state(status, phase: phase)
+  force_asking(edit merged, "3")
+  force_status(edit merged, "1", status)
+  force_lead(edit merged, "1", "2")
+  merged
+}
+
+test "a merged question is shown and ranked once, and counts each backer once" {
+  var db = merged_state()
+  for backer in ["bo", "cy"] { force_backing(edit db, "1", backer) }
+
+  shown = db.public_questions("T")
+  expect shown.map(it => (it.id, it.backers, it.repeats.size)) == [("2", 2, 1), ("3", 1, 0)]
+  places = ranking.rank(db.ballots("T")).places
+  expect places.map(it => (it.ballot.id, it.ballot.oldest, it.weight.decimal()))
+    == [("2", "1", "2"), ("3", "3", "1")]
+}
+
+test "a repeat doesn't move without its lead, or a lead without its repeat" {
+  id = each("1", "2")
+  expect broken_by("hana", before: merged_state(), db => {
+    _ = db.questions.update(id, it => { it.status = :set_aside })
+  }) == "a repeat has its lead's talk and status, and that lead isn't a repeat"
+}
+
 // ## A full talk
 
 const kept_for_first_questions = "This talk is nearly full, so the remaining room is kept for first questions. You can still back one."

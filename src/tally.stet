@@ -17,7 +17,7 @@ pub fn State.count_questions(self, code: Str) -> Int {
 }
 
 fn State.count_on_stage(self, code: Str) -> Int {
-  claim result == @count_where(it => it.talk == code and it.status is :on_stage)
+  claim result == @count_where(it => it.talk == code and it.status is :on_stage and it.lead is none)
 
   @questions.count_by(it => it.stage, code)
 }
@@ -52,38 +52,36 @@ pub fn State.count_started_on(self, host_id: Text, day: time.Date) -> Int {
 fn State.count_backers(self, id: Text) -> Int {
   claim result == min(@people_behind(id).size, largest_count)
 
+  if not @repeat_ids(id).is_empty() { return min(@backers_of(id).size, largest_count) }
+
   proof backers_are_counted(self, id)
   @backings.all().under(id).count()
 }
 
 // ## The spec's rule, in terms of the saved rows
 
-// A talk's questions with their ids, oldest first.
+// A talk's questions with their ids, in order. From here on, a repeat is only a part of its lead.
 pub spec fn State.rows_of(self, code: Str) -> [(Text, Question)] {
-  @questions.entries().filter(row => row.1.talk == code)
+  @questions.entries().filter(row => row.1.talk == code and row.1.lead is none)
 }
 
 pub spec fn State.status_of(self, id: Text) -> Status? { @questions.row(id)?.status }
 
-// This is none unless the question is in that talk.
+// This is none unless the question is in that talk, and isn't a repeat.
 pub spec fn State.status_in(self, code: Str, id: Text) -> Status? {
-  if @questions.row(id) is some(it) and it.talk == code { it.status } else { none }
+  if @questions.row(id) is some(it) and it.talk == code and it.lead is none {
+    it.status
+  } else {
+    none
+  }
 }
 
 pub spec fn State.is_waiting(self, code: Str, id: Text) -> Bool {
-  @questions.row(id) is some(it) and it.talk == code and it.status is :waiting
-}
-
-pub spec fn State.backs(self, person: Text, id: Text) -> Bool {
-  @backings.row((id, person)) is not none
-}
-
-pub spec fn State.people_behind(self, id: Text) -> [Text] {
-  @backings.entries().filter(row => row.0.0 == id).map(row => row.0.1)
+  @questions.row(id) is some(it) and it.talk == code and it.lead is none and it.status is :waiting
 }
 
 pub spec fn State.answers_had(self, code: Str, person: Text) -> Int {
-  @rows_of(code).count(row => row.1.status is :answered and @backs(person, row.0))
+  @rows_of(code).count(row => row.1.status is :answered and @is_behind(person, row.0))
 }
 
 pub spec fn State.unserved_behind(self, code: Str, id: Text) -> Int {
@@ -102,7 +100,8 @@ pub spec fn State.is_exact(self, code: Str, whole: Int) -> Bool {
 
 pub spec fn State.comes_before(self, code: Str, a: Text, b: Text, whole: Int) -> Bool {
   @weight(code, a, whole) > @weight(code, b, whole)
-    or (@weight(code, a, whole) == @weight(code, b, whole) and a < b)
+    or (@weight(code, a, whole) == @weight(code, b, whole)
+      and @oldest_wording(a) < @oldest_wording(b))
 }
 
 // No waiting question is heavier than this one, or as heavy and older.
@@ -120,26 +119,25 @@ pub spec fn State.is_next(self, code: Str, id: Text) -> Bool {
 
 // This is `earlier`, once the host has marked the question on stage as answered.
 pub spec fn State.is_after_the_answer(self, earlier: State, code: Str) -> Bool {
-  identical(@backings, earlier.backings) and every id: Text {
-    @status_in(code, id)
-      == if earlier.status_in(code, id) == :on_stage {
-        some(Status.answered)
-      } else {
-        earlier.status_in(code, id)
-      }
-  }
+  identical(@backings, earlier.backings)
+    and every id: Text { @merged_into(id) == earlier.merged_into(id) }
+    and every id: Text {
+      @status_in(code, id)
+        == if earlier.status_in(code, id) == :on_stage {
+          some(Status.answered)
+        } else {
+          earlier.status_in(code, id)
+        }
+    }
 }
 
 pub spec fn State.takes_part(self, code: Str, person: Text) -> Bool {
-  any id: Text { @questions.row(id)?.talk == code and @backs(person, id) }
+  any id: Text { @status_in(code, id) is not none and @is_behind(person, id) }
 }
 
 pub spec fn State.is_still_hoping(self, code: Str, person: Text) -> Bool {
   any id: Text {
-    @questions.row(id) is some(it)
-      and it.talk == code
-      and it.status is :waiting | :on_stage
-      and @backs(person, id)
+    @status_in(code, id) is some(:waiting | :on_stage) and @is_behind(person, id)
   }
 }
 
@@ -182,6 +180,7 @@ pub spec fn State.has_queue(self, code: Str, queue: Queue) -> Bool {
     }
     and every it in places {
       @is_waiting(code, it.ballot.id)
+        and it.ballot.oldest == @oldest_wording(it.ballot.id)
         and it.weight.value() == @weight(code, it.ballot.id, whole)
         and it.unserved_backers == @unserved_behind(code, it.ballot.id)
     }
@@ -189,7 +188,7 @@ pub spec fn State.has_queue(self, code: Str, queue: Queue) -> Bool {
       every j in i + 1..places.size {
         places[i].weight.value() > places[j].weight.value()
           or (places[i].weight.value() == places[j].weight.value()
-            and places[i].ballot.id < places[j].ballot.id)
+            and places[i].ballot.oldest < places[j].ballot.oldest)
       }
     }
 }
@@ -199,6 +198,7 @@ pub spec fn State.has_ballots(self, code: Str, ballots: [Ballot]) -> Bool {
   rows = @rows_of(code)
   ballots.size == rows.size and every i, ballot in ballots {
     ballot.id == rows[i].0
+      and ballot.oldest == @oldest_wording(ballot.id)
       and ballot.status == rows[i].1.status
       and ballot.people() == @people_behind(ballot.id)
   }
@@ -207,32 +207,16 @@ pub spec fn State.has_ballots(self, code: Str, ballots: [Ballot]) -> Bool {
 pub fn State.ballots(self, code: Str) -> List<Ballot> {
   claim @has_ballots(code, result)
 
-  @questions_in(code).map(((id, question)) => Ballot(id, question.status, @backers_of(id)))
+  @questions_in(code)
+    .map(((id, question)) => Ballot(id, question.status, @backers_of(id), oldest: @oldest_id(id)))
 }
 
 fn State.questions_in(self, code: Str) -> List<(Text, Question)> {
   claim identical(result, @rows_of(code))
 
-  rows = @questions.all_with_key(it => it.talk, code).to_list()
+  rows =
+    @questions.all_with_key(it => it.talk, code).to_list().into_filtered(it => it.1.lead is none)
   proof rows_are_listed(self, code)
   proof same_members_sorted(rows, @rows_of(code), (a, b) => a.0 < b.0)
   rows
-}
-
-fn State.backers_of(self, id: Text) -> List<Text> {
-  claim result == @people_behind(id)
-
-  keys = @backings.all().under(id).keys()
-  people = keys.map(key => key.1)
-  prove every key in keys { key.0 == id and @backs(key.1, id) }
-  prove keys.strictly_sorted((a, b) => a < b)
-  prove every person: Text {
-    if @backs(person, id) { people.has(person) }
-  }
-
-  prove every person in people { @backs(person, id) }
-  prove people.strictly_sorted((a, b) => a < b)
-  proof people_are_listed(self, id)
-  proof same_members_sorted(people, @people_behind(id), (a, b) => a < b)
-  people
 }
