@@ -72,7 +72,7 @@ export query show(db: State, code: Text) -> Board by anyone {
   queue = describe(ranked, questions)
   proof state.queue_matches_rows(db, code, ballots, ranked)
   proof shown_queue_matches_rows(db, code, ranked, questions, queue)
-  on_stage = questions.first_where(it => it.status is :on_stage)
+  on_stage = copy questions.first_where(it => it.status is :on_stage)
   overtaker = if on_stage is none { none } else { find_overtaker(ballots, queue) }
   proof if on_stage is none {
     no_answer_changes_nothing(db, code, ballots, ranked, queue)

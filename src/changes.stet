@@ -92,20 +92,35 @@ fn State.check_may_ask(self, asker_id: Text, code: Text, today: time.Date) {
   }
 }
 
+// `id` may be a repeat's, from a page that's behind.
 pub fn State.set_backing(edit self, tx: Tx, id: Text, is_backing: Bool) {
+  spec lead = old @lead_of(id)
+  spec is_new_backer = is_backing and not (old self).is_behind(tx.user_id, lead)
+
   claim succeeds == old @is_open_to_backing(id)
+  claim if succeeds { @is_behind(tx.user_id, @lead_of(id)) == is_backing }
+  claim if succeeds and is_new_backer {
+    @backs(tx.user_id, id) and @backings.differs_only_at(old @backings, (id, tx.user_id))
+  }
+
+  claim if succeeds and is_backing and not is_new_backer { identical(@backings, old @backings) }
   claim if succeeds {
-    @backs(tx.user_id, id) == is_backing
-      and @backings.differs_only_at(old @backings, (id, tx.user_id))
+    every wording: Text {
+      every person: Text {
+        (person == tx.user_id and @is_wording_of(wording, lead))
+          or @backings.row((wording, person)) == (old self).backings.row((wording, person))
+      }
+    }
   }
 
   question = @live_question(id)
   if why_fixed(question.status) is some(reason) { fail calls.invalid(reason) }
 
-  if is_backing {
+  wordings = @wordings_with(id, question)
+  if not is_backing {
+    for wording in wordings { @backings.remove((wording, tx.user_id)) }
+  } else if not wordings.any(it => @backings.has((it, tx.user_id))) {
     @backings.put((id, tx.user_id), Backing { talk: question.talk })
-  } else {
-    @backings.remove((id, tx.user_id))
   }
 }
 
@@ -121,6 +136,7 @@ pub fn State.take_back(edit self, tx: Tx, id: Text) {
   claim succeeds
     == (old @is_open_to_backing(id)
       and old @questions.row(id)?.asker_id == tx.user_id
+      and not (old self).is_merged(id)
       and not (old self).has_other_backers(tx.user_id, id))
   claim if succeeds {
     @questions.row(id) is none
@@ -134,6 +150,9 @@ pub fn State.take_back(edit self, tx: Tx, id: Text) {
   }
 
   if why_fixed(question.status) is some(reason) { fail calls.invalid(reason) }
+  if question.lead is not none or not @repeat_ids(id).is_empty() {
+    fail calls.invalid("The host has merged that question with another, so it stays in the queue.")
+  }
 
   @backings.remove((id, tx.user_id))
   if @backings.count_under(id) > 0 {
@@ -150,17 +169,25 @@ table why_fixed(status: Status) -> Str? {
   :set_aside => "The host has set that question aside. It costs its backers nothing."
 }
 
-pub fn State.move_question(edit self, tx: Tx, id: Str, from: Seen<Status>, to: Status) {
+pub fn State.move_question(edit self, tx: Tx, id: Text, from: Seen<Status>, to: Status) {
   claim succeeds
     == (old @allows_move(tx.user_id, id, to) and old @questions.row(id)?.status == from.value)
   claim if succeeds {
-    @questions.row(id)?.status == to
-      and @questions.differs_only_at(old @questions, id)
-      and identical(@backings, old @backings)
+    @questions.row(id)?.status == to and identical(@backings, old @backings) and every other: Text {
+      if (old self).is_wording_of(other, id) {
+        @status_of(other) == to and @merged_into(other) == (old self).merged_into(other)
+      } else {
+        @questions.row(other) == (old self).questions.row(other)
+      }
+    }
   }
 
   question = @live_question(id)
   _ = @hosted_talk(tx.user_id, question.talk)
+  if question.lead is not none {
+    fail calls.invalid("That question has been merged into another, and only moves with it.")
+  }
+
   from.check_unchanged(question.status)
   if not may_move(question.status, to) { fail calls.invalid(why_not_moved(question.status, to)) }
 
@@ -170,13 +197,16 @@ pub fn State.move_question(edit self, tx: Tx, id: Str, from: Seen<Status>, to: S
   }
 
   status_since = if to is :answered { @time_of_answer(question.talk, tx.now) } else { tx.now }
-  @questions.put(id, Question { ..question, status: to, status_since })
+  for wording in @wordings_with(id, question) {
+    @questions.put(wording, Question { ..@saved_question(wording), status: to, status_since })
+  }
 }
 
 spec fn State.allows_move(self, user_id: Text, id: Text, to: Status) -> Bool {
   it = @questions.row(id) else return false
   @talks.row(it.talk)?.host_id == user_id
     and not @has_ended(it.talk)
+    and it.lead is none
     and may_move(it.status, to)
     and (to is not :on_stage or (@count_on_stage(it.talk) == 0 and @is_next(it.talk, id)))
 }

@@ -21,7 +21,7 @@ export query desk(user: User, db: State, code: Text) -> Desk {
   Desk { reach, set_aside: db.set_aside_questions(user, code) }
 }
 
-// A question's words never change, so its status is all that the host's screen can be behind on.
+// A question's words never change, and only the host merges it, so only its status is compared.
 export mutation move(
   edit db: State,
   edit tx: Tx,

@@ -74,10 +74,13 @@ fn only_the_host_moves(before: State, after: State, user_id: Str) -> Bool {
   })
 }
 
+// A repeat goes where its lead does, by `State.invariants`.
 fn only_the_next_is_staged(before: State, after: State) -> Bool {
   after.questions.all_changes(before.questions, (id, _, now) => {
     question = now else return true
-    question.status is not :on_stage or before.next_question(question.talk) == id
+    question.status is not :on_stage
+      or question.lead is not none
+      or before.next_question(question.talk) == id
   })
 }
 

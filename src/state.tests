@@ -241,6 +241,28 @@ test "a repeat doesn't move without its lead, or a lead without its repeat" {
   }) == "a repeat has its lead's talk and status, and that lead isn't a repeat"
 }
 
+fn tx_of(user_id: Str) -> saved_state.Tx { saved_state.fake_tx(user_id, Moment.epoch()) }
+
+test "a merged question moves as a whole, and takes one place on the stage" {
+  var db = merged_state()
+  expect move_as_host(edit db, "1", :waiting, :set_aside) fails _
+  move_as_host(edit db, "2", :waiting, :on_stage)
+  expect db.questions.all().values().map(it => it.status) == [:on_stage, :on_stage, :waiting]
+  expect db.count_on_stage("T") == 1 and db.count_waiting("T", "ann") == 1
+  expect broken_by("hana", before: merged_state(), after => { after = copy db }) is none
+}
+
+test "only a new backer's backing is saved, and withdrawing from any wording withdraws from all" {
+  var db = merged_state()
+  id: Text = each("1", "2")
+  for backer in ["bo", "cy"] { db.set_backing(tx_of(backer), id, true) }
+  expect db.backings.size() == 3 and db.backings.has(("2", "bo")) and db.backings.has((id, "cy"))
+
+  force_backing(edit db, "1", "bo")
+  db.set_backing(tx_of("bo"), id, false)
+  expect db.backers_of("2") == ["cy"]
+}
+
 // ## A full talk
 
 const kept_for_first_questions = "This talk is nearly full, so the remaining room is kept for first questions. You can still back one."

@@ -12,6 +12,10 @@ pub spec fn State.is_wording_of(self, wording: Text, id: Text) -> Bool {
   wording == id or @merged_into(wording) == id
 }
 
+spec fn State.is_merged(self, id: Text) -> Bool {
+  @merged_into(id) is not none or any other: Text { @merged_into(other) == id }
+}
+
 // Their ids, oldest first.
 pub spec fn State.repeats_of(self, id: Text) -> [Text] {
   @questions.entries().filter(row => row.1.lead == id).map(row => row.0)
@@ -50,6 +54,27 @@ fn State.repeat_ids(self, id: Text) -> List<Text> {
   claim result == @repeats_of(id)
 
   @questions.all_with_key(it => it.lead, id).keys()
+}
+
+// This wording and all that are merged with it. A proof starts from any rows at all, so this tests
+// what `State.invariants` says of them.
+fn State.wordings_with(self, id: Text, question: Question) -> List<Text> {
+  claim every other: Text {
+    result.has(other) == @is_wording_of(other, question.lead else id)
+  }
+
+  claim every other in result {
+    @questions.row(other) is some(it) and it.talk == question.talk and it.status == question.status
+  }
+
+  lead = question.lead else id
+  wordings = @repeat_ids(lead) + [lead]
+  are_together = wordings.all(other => {
+    @questions.get(other) is some(it) and it.talk == question.talk and it.status == question.status
+  })
+
+  if not are_together { panic("a merged question has one talk and one status") }
+  wordings
 }
 
 fn State.lead_ids(self, wordings: [Text]) -> List<Text> {
