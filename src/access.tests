@@ -6,7 +6,7 @@ import ./account { joined, signed_in }
 import ./audience
 import ./main { play }
 import ./people { invited }
-import ./scene { answer, ask_with, board_of, moving, start_talk }
+import ./scene { answer, ask_with, board_of, merging, moving, splitting, start_talk }
 import ./talks
 
 // This fails if a user can see or change what's another's, or use what's only for staff. It finds
@@ -115,6 +115,10 @@ fn use_talks(user: TestClient, other_host: TestClient, name: Str) {
   code = start_talk(user, title: "By {name}")
   user.send(moving(ask_with([user], code, "Who is {name}?"), :waiting, :set_aside))
   answer(user, ask_with([user], code, "Where is {name}?"))
+  lead = ask_with([user], code, "How is {name}?")
+  repeats = ["well", "ill"].map(it => ask_with([user], code, "Is {name} {it}?"))
+  for repeat in repeats { user.send(merging(repeat, lead)) }
+  user.send(splitting(repeats[0]))
   _ = ask_with([user], start_talk(other_host, title: "For {name}"), "Why {name}?")
   user.send(Server.talks.delete(Seen.of(board_of(start_talk(user)).talk)))
 }

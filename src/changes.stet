@@ -1,4 +1,6 @@
-// Every change to questions and backing. Each acts for `tx.user_id`, and says why if it refuses.
+// Every change to questions and backing, apart from those in merging.stet. Each acts for
+// `tx.user_id`, and says why if it refuses.
+//
 // A server that refused everything would keep `State.rules`, so the claims here say just when each
 // change is accepted, and what it does.
 part of state

@@ -33,3 +33,15 @@ export mutation move(
 
   db.move_question(tx, question_id, from, to)
 }
+
+export mutation merge(edit db: State, edit tx: Tx, question_id: Text, lead_id: Text) {
+  claim if succeeds { db.merged_into(question_id) == lead_id }
+
+  db.merge(tx, question_id, lead_id)
+}
+
+export mutation split(edit db: State, edit tx: Tx, question_id: Text) {
+  claim if succeeds { db.merged_into(question_id) is none }
+
+  db.split(tx, question_id)
+}

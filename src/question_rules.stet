@@ -16,7 +16,8 @@ claim every from: Status { may_move(from, :answered) == (from is :on_stage) }
 
 fn askers_are_respected(before: State, after: State, user_id: Str) -> Bool {
   after.questions.all_changes(before.questions, (_, was, now) => match (was, now) {
-    (some(a), some(b)) => b == Question { ..a, status: b.status, status_since: b.status_since }
+    (some(a), some(b)) => b
+      == Question { ..a, status: b.status, status_since: b.status_since, lead: b.lead }
     (none, some(it)) | (some(it), none) => it.asker_id == user_id and it.status is :waiting
     (none, none) => true
   })
@@ -70,7 +71,19 @@ fn ids_follow_age(before: State, after: State) -> Bool {
 fn only_the_host_moves(before: State, after: State, user_id: Str) -> Bool {
   after.questions.all_changes(before.questions, (_, was, now) => {
     (some(from), some(to)) = (was, now) else return true
+    if (from.status, from.status_since) == (to.status, to.status_since) { return true }
     before.talks.get(from.talk)?.host_id == user_id and may_move(from.status, to.status)
+  })
+}
+
+// A lead that's taken back is refused by `State.invariants`.
+fn only_the_host_merges(before: State, after: State, user_id: Str) -> Bool {
+  after.questions.all_changes(before.questions, (_, was, now) => {
+    if was?.lead == now?.lead { return true }
+    (some(from), some(to)) = (was, now) else return false
+    before.talks.get(from.talk)?.host_id == user_id
+      and from.status is :waiting
+      and to.status is :waiting
   })
 }
 

@@ -29,6 +29,10 @@ pub fn moving(id: Str, from: Status, to: Status) -> ExportCall<()> {
   Server.hosting.move(id, Seen.of(from), to)
 }
 
+pub fn merging(id: Str, into: Str) -> ExportCall<()> { Server.hosting.merge(id, into) }
+
+pub fn splitting(id: Str) -> ExportCall<()> { Server.hosting.split(id) }
+
 pub fn answer(host: TestClient, id: Str) {
   host.send(moving(id, :waiting, :on_stage))
   host.send(moving(id, :on_stage, :answered))

@@ -2,6 +2,7 @@
 // synced to a log on disk before the reply is sent.
 part access
 part changes
+part merging
 part question_rules
 part tally
 part wordings
@@ -155,6 +156,12 @@ pub State is saved_state.Stored {
       only_the_host_moves(before, after, tx.user_id),
     )
     proved require kept_moves
+
+    kept_merges = tx.keeps_rule(
+      "only the host merges or splits, while the question waits, and nothing merged is taken back",
+      only_the_host_merges(before, after, tx.user_id),
+    )
+    proved require kept_merges
 
     kept_turns =
       tx.keeps_rule("only the next question goes on stage", only_the_next_is_staged(before, after))

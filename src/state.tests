@@ -241,6 +241,36 @@ test "a repeat doesn't move without its lead, or a lead without its repeat" {
   }) == "a repeat has its lead's talk and status, and that lead isn't a repeat"
 }
 
+test "a lead exists, is in its repeat's talk, and isn't a repeat itself" {
+  rule = "a repeat has its lead's talk and status, and that lead isn't a repeat"
+  var before = merged_state()
+  before.talks.put("U", talk_by("hana"))
+  force_asking(edit before, "4", talk: "U")
+  (id, lead) = each(("3", "3"), ("3", "1"), ("2", "3"), ("2", "1"), ("3", "4"), ("3", "5"))
+  expect broken_by("hana", before: before, db => force_lead(edit db, id, lead)) == rule
+
+  before.backings.remove(("2", "bo"))
+  expect broken_by("ann", before: before, db => db.questions.remove("2")) == rule
+}
+
+test "only the host merges or splits, while the question waits, and nothing merged is taken back" {
+  rule =
+    "only the host merges or splits, while the question waits, and nothing merged is taken back"
+  expect broken_by("hana", db => force_lead(edit db, "1", "2")) is none
+  expect broken_by("ann", db => force_lead(edit db, "1", "2")) == rule
+  expect broken_by("hana", before: merged_state(), db => force_lead(edit db, "1", none)) is none
+  expect broken_by("ann", before: merged_state(), db => force_lead(edit db, "1", none)) == rule
+  expect broken_by("ann", before: merged_state(), db => db.questions.remove("1")) == rule
+
+  moved = merged_state(each(Status.on_stage, Status.answered, Status.set_aside))
+  expect broken_by("hana", before: moved, db => force_lead(edit db, "1", none)) == rule
+  expect broken_by(
+    "hana",
+    before: merged_state(phase: :ended),
+    db => force_lead(edit db, "1", none),
+  ) == "nothing changes in an ended talk"
+}
+
 fn tx_of(user_id: Str) -> saved_state.Tx { saved_state.fake_tx(user_id, Moment.epoch()) }
 
 test "a merged question moves as a whole, and takes one place on the stage" {
