@@ -6,32 +6,52 @@ import ./audience
 import ./hosting
 import ./main { play }
 import ./ranking { Reach, Status }
-import ./scene { answer, ask_with, board_of, moving, refusal, start_talk }
+import ./scene { answer, ask_with, board_of, merging, moving, refusal, splitting, start_talk }
 
-data ModelQuestion { id: Text, asker: Int, status: Status = :waiting, backers: List<Int> }
+// People are numbered from 0, and so are wordings, in the order that they were asked.
+data ModelWording { number: Int, id: Text, asker: Int, backers: List<Int> }
 
-// The questions are in the order that they were asked, and people are numbered from 0.
+// `id` is the lead's, and the wordings are oldest first.
+data ModelQuestion { id: Text, status: Status = :waiting, wordings: List<ModelWording> }
+
 data Model { questions: List<ModelQuestion> = [], heard: List<Text> = [] }
 
 const room_size = 5
 const most_questions = 15
 const full_share = 720_720  // Every number up to 16 divides this.
 
+fn ModelQuestion.backers(self) -> List<Int> {
+  List
+    .filled_by(room_size, person => person)
+    .filter(person => @wordings.any(it => it.backers.has(person)))
+}
+
+fn Model.wordings(self) -> List<ModelWording> {
+  @questions.flat_map(it => it.wordings).sorted_by(it => it.number)
+}
+
+// The position of the question that has this wording.
+fn Model.find(self, id: Str) -> Int {
+  @questions.find_where(question => question.wordings.any(it => it.id == id))
+    else panic("it was asked")
+}
+
 fn Model.answers(self, person: Int) -> Int {
-  @questions.count(it => it.status is :answered and it.backers.has(person))
+  @questions.count(it => it.status is :answered and it.backers().has(person))
 }
 
 fn Model.weight(self, question: ModelQuestion) -> Int {
-  question.backers.sum(person => full_share / (@answers(person) + 1))
+  question.backers().sum(person => full_share / (@answers(person) + 1))
 }
 
-// The sort is stable, so the oldest wins a tie.
 fn Model.queue(self) -> List<ModelQuestion> {
-  @questions.filter(it => it.status is :waiting).sorted_by(it => -@weight(it))
+  @questions
+    .filter(it => it.status is :waiting)
+    .sorted_by(it => (-@weight(it), it.wordings[0].number))
 }
 
 fn Model.is_unserved(self, person: Int) -> Bool {
-  @answers(person) == 0 and @questions.any(it => it.backers.has(person))
+  @answers(person) == 0 and @questions.any(it => it.backers().has(person))
 }
 
 fn Model.allows(self, question: ModelQuestion, to: Status) -> Bool {
@@ -43,23 +63,47 @@ fn Model.allows(self, question: ModelQuestion, to: Status) -> Bool {
   }
 }
 
-fn Model.try_move(edit self, host: TestClient, at: Int, to: Status) {
+fn Model.try_move(edit self, host: TestClient, id: Str, to: Status) {
+  at = @find(id)
   question = @questions[at]
-  is_allowed = @allows(question, to)
-  expect (refusal(host, moving(question.id, question.status, to)) is none) == is_allowed
+  is_allowed = question.id == id and @allows(question, to)
+  expect (refusal(host, moving(id, question.status, to)) is none) == is_allowed
   if is_allowed { @questions[at].status = to }
   if is_allowed and to is :answered { @heard.push(question.id) }
 }
 
-fn ModelQuestion.try_backing(edit self, room: [TestClient], person: Int, is_backing: Bool) {
-  is_accepted = refusal(room[person], Server.audience.set_backing(@id, is_backing)) is none
-  expect is_accepted == (@status is :waiting)
-  if is_accepted { @backers.retain(it => it != person) }
-  if is_accepted and is_backing { @backers.push(person) }
+fn Model.try_backing(edit self, room: [TestClient], person: Int, id: Str, is_backing: Bool) {
+  at = @find(id)
+  is_accepted = refusal(room[person], Server.audience.set_backing(id, is_backing)) is none
+  expect is_accepted == (@questions[at].status is :waiting)
+  if not is_accepted or @questions[at].backers().has(person) == is_backing { return }
+  for edit wording in @questions[at].wordings {
+    wording.backers.retain(it => it != person)
+    if is_backing and wording.id == id { wording.backers.push(person) }
+  }
+}
+
+fn Model.try_merge(edit self, host: TestClient, id: Str, lead: Str) {
+  waiting = @ids_with(:waiting)
+  is_allowed = id != lead and waiting.has(id) and waiting.has(lead)
+  expect (refusal(host, merging(id, lead)) is none) == is_allowed
+  if not is_allowed { return }
+  repeats = @questions.remove(@find(id)).wordings
+  at = @find(lead)
+  @questions[at].wordings = (@questions[at].wordings + repeats).sorted_by(it => it.number)
+}
+
+fn Model.try_split(edit self, host: TestClient, id: Str) {
+  at = @find(id)
+  is_allowed = @questions[at].id != id and @questions[at].status is :waiting
+  expect (refusal(host, splitting(id)) is none) == is_allowed
+  if not is_allowed { return }
+  @questions.push(ModelQuestion { id, wordings: @wordings().filter(it => it.id == id) })
+  @questions[at].wordings.retain(it => it.id != id)
 }
 
 fn Model.ids_with(self, status: Status) -> List<Text> {
-  @questions.filter(it => it.status == status).map(it => it.id)
+  @questions.filter(it => it.status == status).map(it => it.id).sorted()
 }
 
 fn Model.overtaker(self) -> Text? {
@@ -82,15 +126,17 @@ fn Model.compare_board(self, code: Str) {
   expect shown.map(it => it.question.id) == queue.map(it => it.id)
   for i, question in queue {
     expect shown[i].weight == F64(@weight(question)) / F64(full_share)
-    expect shown[i].question.backers == question.backers.size
-    expect shown[i].unserved_backers == question.backers.count(it => @is_unserved(it))
+    expect shown[i].question.backers == question.backers().size
+    expect shown[i].question.repeats.map(it => it.id)
+      == question.wordings.map(it => it.id).filter(id => id != question.id)
+    expect shown[i].unserved_backers == question.backers().count(it => @is_unserved(it))
     expect shown[i].is_tied == (i > 0 and @weight(queue[i - 1]) == @weight(question))
   }
 }
 
 fn Model.compare_desk(self, host: TestClient, code: Str) {
   everyone = List.filled_by(room_size, person => person)
-  not_aside = @questions.filter(it => it.status is not :set_aside).flat_map(it => it.backers)
+  not_aside = @questions.filter(it => it.status is not :set_aside).flat_map(it => it.backers())
   desk = host.send(Server.hosting.desk(code))
   expect desk.set_aside.map(it => it.id) == @ids_with(:set_aside)
   expect desk.reach == Reach {
@@ -103,17 +149,18 @@ fn Model.compare_desk(self, host: TestClient, code: Str) {
 
 fn Model.compare_seat(self, room: [TestClient], person: Int, code: Str) {
   seat = room[person].send(Server.audience.seat(code))
-  theirs = @questions.filter(it => it.asker == person or it.backers.has(person))
+  theirs = @wordings().filter(it => it.asker == person or it.backers.has(person))
   expect seat.answers == @answers(person)
   expect seat.backed_ids == theirs.filter(it => it.backers.has(person)).map(it => it.id)
   expect seat.asked_ids == theirs.filter(it => it.asker == person).map(it => it.id)
   expect seat.set_aside.map(it => it.id)
-    == theirs.filter(it => it.status is :set_aside).map(it => it.id)
+    == @ids_with(:set_aside).filter(id => theirs.any(it => @find(it.id) == @find(id)))
 }
 
 test "a random talk goes as the model says" with scenarios {
   set_time_limit(120s)
   var rng = random.new(u64(each(1..=6)))
+  host_merges = each(false, true)
   play(() => {
     (hana, room) = (joined("hana"), List.filled_by(room_size, i => joined("guest{i}")))
 
@@ -124,20 +171,31 @@ test "a random talk goes as the model says" with scenarios {
 
     code = start_talk(hana)
     var model = Model {}
-    for asked in 0..most_questions {
-      asker = asked % room_size
-      model.questions.push(ModelQuestion {
-        id: ask_with([room[asker]], code, "Why?"),
-        asker,
-        backers: [asker],
-      })
+    var ids = List<Text>()
+    for number in 0..most_questions {
+      asker = number % room_size
+      ids.push(ask_with([room[asker]], code, "Why?"))
+      wording = ModelWording { number, id: ids[number], asker, backers: [asker] }
+      model.questions.push(ModelQuestion { id: wording.id, wordings: [wording] })
 
       for step in 0..12 {
-        at = rng.below(model.questions.size)
-        match rng.below(8) {
-          0 => model.try_move(hana, at, Status.all[rng.below(Status.all.size)])
+        id = ids[rng.below(ids.size)]
+        match rng.below(if host_merges { 12 } else { 8 }) {
+          0 => model.try_move(hana, id, Status.all[rng.below(Status.all.size)])
           1 => model.carry_on(hana)
-          else => model.questions[at].try_backing(room, rng.below(room_size), rng.below(4) > 0)
+          8 => model.try_split(hana, id)
+          9 => model.try_merge(hana, id, ids[rng.below(ids.size)])
+          10 | 11 => {
+            waiting = model.ids_with(:waiting)  // Two random wordings are seldom both waiting.
+            if not waiting.is_empty() {
+              model.try_merge(
+                hana,
+                waiting[rng.below(waiting.size)],
+                waiting[rng.below(waiting.size)],
+              )
+            }
+          }
+          else => model.try_backing(room, rng.below(room_size), id, rng.below(4) > 0)
         }
 
         model.compare_board(code)
@@ -147,6 +205,7 @@ test "a random talk goes as the model says" with scenarios {
     }
 
     expect model.questions.count(it => it.status is :answered) >= 3
+    expect model.questions.any(it => it.wordings.size > 1) == host_merges
   })
 }
 
@@ -154,8 +213,8 @@ test "a random talk goes as the model says" with scenarios {
 fn Model.carry_on(edit self, host: TestClient) {
   next_id = copy @queue().first()?.id
   if @questions.find_where(it => it.status is :on_stage) is some(staged) {
-    @try_move(host, staged, :answered)
-  } else if @questions.find_where(it => it.id == next_id) is some(next) {
+    @try_move(host, copy @questions[staged].id, :answered)
+  } else if next_id is some(next) {
     @try_move(host, next, :on_stage)
   }
 }
