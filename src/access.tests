@@ -1,4 +1,4 @@
-import calls { Seen }
+import calls { Edit, Seen }
 import server/access_test { Customer }
 import server/scenarios { Reply, TestClient, anonymous }
 import server/two_worlds
@@ -6,7 +6,8 @@ import ./account { joined, signed_in }
 import ./audience
 import ./main { play }
 import ./people { invited }
-import ./scene { answer, ask_with, board_of, merging, moving, splitting, start_talk }
+import ./scene { answer, ask_with, board_of, merging, moving, refusal, splitting, start_talk }
+import ./state { QuestionText }
 import ./talks
 
 // This fails if a user can see or change what's another's, or use what's only for staff. It finds
@@ -37,7 +38,7 @@ test "only staff can tell what a member's email address is" with scenarios {
       () => admin.post_call(Server.people.invite("Ann", "ann@example.com", :member)),
       () => admin.post_call(Server.people.invite("Ann", "amy@example.com", :member)),
     )
-    send_unguessable_calls(start_talk(admin), [bo, anonymous()])
+    send_unguessable_calls(admin, start_talk(admin), [bo, anonymous()])
   })
 }
 
@@ -55,7 +56,7 @@ test "not even the host or an admin can tell who backs a question, or who asked 
       () => take_part(ann, code, id),
       () => take_part(bo, code, id),
     )
-    send_unguessable_calls(code, outsiders)
+    send_unguessable_calls(hana, code, outsiders)
   })
 }
 
@@ -75,15 +76,58 @@ test "the rest of the room can't read a question that's been set aside" with sce
       () => hana.post_call(moving(ask_with([hana], code, "Rude?"), :waiting, :set_aside)),
       () => hana.post_call(moving(ask_with([hana], code, "Vile?"), :waiting, :set_aside)),
     )
-    send_unguessable_calls(code, outsiders)
+    send_unguessable_calls(hana, code, outsiders)
+  })
+}
+
+test "the rest of the room can't read a repeat of one that's been set aside" with scenarios {
+  set_time_limit(5m)
+  two_worlds.run(play, worlds => {
+    (hana, outsiders) = (invited("hana").0, [joined("bo"), anonymous()])
+    code = start_talk(hana)
+    _ = worlds.secretly_either(
+      owner: hana,
+      outsiders: outsiders,
+      () => set_aside_as_repeat(hana, code, "Rude?"),
+      () => set_aside_as_repeat(hana, code, "Vile?"),
+    )
+    send_unguessable_calls(hana, code, outsiders)
+  })
+}
+
+fn set_aside_as_repeat(host: TestClient, code: Str, text: QuestionText) -> Reply {
+  lead = ask_with([host], code, "Fares?")
+  host.send(merging(ask_with([host], code, text), lead))
+  host.post_call(moving(lead, :waiting, :set_aside))
+}
+
+test "nobody can tell how far two questions' backers overlap until they're merged" with scenarios {
+  set_time_limit(5m)
+  two_worlds.run(play, worlds => {
+    (hana, ann, bo) = (invited("hana").0, joined("ann"), joined("bo"))
+    outsiders = [copy hana, anonymous()]
+    code = start_talk(hana)
+    _ = ask_with([bo], code, "Bikes?")  // so that the host counts him in both worlds
+    (_, vans) = (ask_with([hana, ann], code, "Cars?"), ask_with([hana], code, "Vans?"))
+    _ = worlds.secretly_either(
+      owner: ann,
+      outsiders: outsiders,
+      () => ann.post_call(Server.audience.set_backing(vans, true)),
+      () => bo.post_call(Server.audience.set_backing(vans, true)),
+    )
+    send_unguessable_calls(hana, code, outsiders)
   })
 }
 
 // two_worlds can't make up arguments for these by itself.
-fn send_unguessable_calls(code: Str, outsiders: [TestClient]) {
+fn send_unguessable_calls(host: TestClient, code: Str, outsiders: [TestClient]) {
+  (lead, repeat) = (ask_with([host], code, "Why?"), ask_with([host], code, "How come?"))
   for outsider in outsiders {
+    for call in [merging(repeat, lead), splitting(repeat)] { _ = refusal(outsider, call) }
     _ = outsider.send(Server.talks.find(code))
-    expect outsider.send(Server.talks.delete(Seen.of(board_of(code).talk))) fails _
+    talk = board_of(code).talk
+    _ = refusal(outsider, Server.talks.update(code, Edit.of(talk.details, talk.details)))
+    expect outsider.send(Server.talks.delete(Seen.of(talk))) fails _
   }
 }
 
