@@ -49,7 +49,9 @@ export mutation ask(
 }
 
 export mutation set_backing(edit db: State, edit tx: Tx, question_id: Text, is_backing: Bool) {
-  claim if succeeds { db.is_behind(tx.user_id, db.lead_of(question_id)) == is_backing }
+  claim if succeeds {
+    db.is_behind(tx.user_id, db.lead_of(question_id)) == is_backing
+  }
 
   db.set_backing(tx, question_id, is_backing)
 }

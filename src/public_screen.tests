@@ -5,7 +5,7 @@ import ../share/qr_code
 import ./account { joined, signed_in }
 import ./main { play }
 import ./people { invited }
-import ./scene { answer, ask_with, board_of, moving, setting_phase, start_talk }
+import ./scene { answer, ask_with, board_of, merging, moving, setting_phase, start_talk }
 import ./state { QuestionText, Speaker, Title }
 import ./talks { Details }
 
@@ -140,6 +140,12 @@ test "whatever people type, a projector shows the start of the question, the nex
     asked = QuestionText.of("W".repeat(each(1, 110, 280))) else panic("it's short enough")
     code = hana.send(Server.talks.create(Details { title, speaker }))
     ids = [copy hana, copy hana, copy hana, ann].map(asker => ask_with([asker], code, asked))
+    if each(false, true) {
+      for (asker, id) in [(hana, ids[0]), (hana, ids[1]), (ann, ids[3])] {
+        hana.send(merging(ask_with([asker], code, asked), id))
+      }
+    }
+
     tab = open_tab("/screen/{code}")
     expect_to_fit(tab)
     hana.send(moving(ids[0], :waiting, :on_stage))

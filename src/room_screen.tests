@@ -3,7 +3,7 @@ import test_tabs { BrowserTab, css, open_tab }
 import server/scenarios { anonymous, becomes_true, checkpoint, wait }
 import ./account { join_by_form, joined, mailed_code, signed_in }
 import ./main { play }
-import ./scene { answer, ask_with, moving, queue_of, setting_phase, start_talk }
+import ./scene { answer, ask_with, merging, moving, queue_of, setting_phase, start_talk }
 import ./people
 import ./ranking { Status }
 import ./reset
@@ -288,10 +288,13 @@ test "the queue begins there however long the title and the question on stage ar
     code = start_talk(hana, title: title)
     tab = ann.open_tab("/t/{code}")
     tab.resize(390, 844)
-    _ = ask_with([ann], code, "Will every stop have a ramp?")
+    are_merged = each(false, true)
+    next = ask_with([ann], code, "Will every stop have a ramp?")
+    if are_merged { hana.send(merging(ask_with([ann], code, "Lifts?"), next)) }
     for length in [280, 110, 5] {
       asked = QuestionText.of(words[..length]) else panic("it's short enough")
       id = ask_with([hana, ann], code, asked)
+      if are_merged { hana.send(merging(ask_with([hana], code, asked), id)) }
       for (from, to) in [(Status.waiting, Status.on_stage), (Status.on_stage, Status.answered)] {
         hana.send(moving(id, from, to))
         expect becomes_true(2s, () => tab.is_visible(css(".stage")) == (to is :on_stage))

@@ -2,6 +2,8 @@ import widgets/toasts
 import ../../share/limits { max_question_chars }
 import ../../src/audience { Seat }
 import ../../src/board { Board }
+import ./merged
+import ./question_views { About }
 import ./room_lists { BackButton }
 import ./similar
 
@@ -50,7 +52,9 @@ pub view AskForm(room: Board, seat: Seat) {
 
 view AlreadyAsked(typed: Text, room: Board, seat: Seat) {
   live words = similar.keywords(typed)
-  live matches = room.queue.filter(it => similar.resembles(@words, it.question.text))
+  live matches = room.queue.filter(
+    queued => merged.wordings(queued.question).any(it => similar.resembles(@words, it.text))
+  )
 
   if not @matches.is_empty() {
     <div class="similar">
@@ -58,7 +62,10 @@ view AlreadyAsked(typed: Text, room: Board, seat: Seat) {
       <ul class="list">
         for queued in @matches[..min(3, @matches.size)] key queued.question.id {
           <li>
-            <div>{queued.question.text}</div>
+            <div>
+              {queued.question.text}
+              if not queued.question.repeats.is_empty() { <About question={queued.question}/> }
+            </div>
             <BackButton question={queued.question} seat={seat}/>
           </li>
         }

@@ -5,7 +5,7 @@ import widgets/tabs
 import ../../src/board { Board, Queued, ShownQuestion }
 import ../../src/hosting
 import ../../src/ranking { Status }
-import ./question_views { Byline, Forecast, QueueRow, SettledRow, StageCard, WeightKey }
+import ./question_views { About, Forecast, QueueRow, SettledRow, StageCard, WeightKey }
 
 // What the host has to deal with now: the question on stage, or else the next one.
 pub view Lectern(room: Board) {
@@ -35,7 +35,7 @@ view NextCard(next: Queued) {
   <article class="card stack up-next">
     <h2 class="eyebrow"><Icon name={icons.arrow_right}/>"Up next"</h2>
     <p class="headline">{next.question.text}</p>
-    <Byline question={next.question}/>
+    <About question={next.question}/>
     <div class="row">
       <MoveButton question={next.question} to={:on_stage} class="primary">
         "Start answering"

@@ -3,7 +3,7 @@ import icons { Icon }
 import ../../share/qr_code
 import ../../share/talk_code
 import ../../src/board { Board, ShownQuestion }
-import ./question_views { Byline, Forecast, PhaseBadge, QueueRow, WeightKey, is_long }
+import ./question_views { Byline, Forecast, PhaseBadge, QueueRow, TimesAsked, WeightKey, is_long }
 import ./site_address
 
 const rows_shown = 3
@@ -62,7 +62,7 @@ view Feature(question: ShownQuestion, children: view()) {
   <div class="feature" class.long={is_long(question)}>
     <h2 class="eyebrow">children()</h2>
     <p class="headline">{question.text}</p>
-    <Byline question={question}/>
+    <Byline question={question}><TimesAsked question={question}/></Byline>
   </div>
 }
 
@@ -71,7 +71,7 @@ view Following(room: Board, skipping: Int, count: Int) {
 
   <ul class="questions" aria-label="The queue">
     for queued in @rows key queued.question.id {
-      <QueueRow queued={queued} room={room}/>
+      <QueueRow queued={queued} room={room}><TimesAsked question={queued.question}/></QueueRow>
     }
   </ul>
   if not @rows.is_empty() { <WeightKey/> }

@@ -2,6 +2,13 @@ hgroup { min-width: 0; overflow-wrap: anywhere }
 hgroup p { margin-top: 0.4em }
 
 .byline { color: var(--muted-foreground); font-size: 0.85em; overflow-wrap: anywhere }
+.byline > .times-asked, .opener { margin-inline-end: 0.6em }
+.times-asked { color: var(--primary-text); font-weight: 600; white-space: nowrap }
+.opener { gap: 0.1em; font-size: inherit; text-decoration: none }
+
+.repeats { display: grid; gap: 0.6em; margin-block: 0.5em; padding-inline-start: 0.8em; border-inline-start: 2px solid var(--served); list-style: none }
+.repeats li { display: flex; align-items: center; justify-content: space-between; gap: 0.6em; margin: 0; overflow-wrap: anywhere }
+.merged-note { margin-block: 0.3em; font-size: 0.85em; overflow-wrap: anywhere }
 
 .stage {
   --gap: 0.6em;

@@ -1,7 +1,7 @@
 // The parts that the audience's screen and the host's both draw.
 import icons { Icon }
 import widgets/relative_time { RelativeTime }
-import ../../src/board { Board, Queued, ShownQuestion }
+import ../../src/board { Board, Queued, ShownQuestion, Wording }
 import ../../src/talks { ShownTalk }
 import ./wording
 
@@ -23,14 +23,69 @@ pub view PhaseBadge(talk: ShownTalk) {
   }
 }
 
-pub view Byline(question: ShownQuestion) {
+// Its children come first, since a long name may be cut off.
+pub view Byline(question: ShownQuestion, children: view()) {
   <p class="byline">
+    children()
     <bdi class="asker">{question.asker else "Unsigned"}</bdi>
     " · "
     <span class="backers">{wording.backers(question.backers)}</span>
     " · "
     <RelativeTime at={question.asked_at} is_past={true}/>
   </p>
+}
+
+pub view TimesAsked(question: ShownQuestion) {
+  if not question.repeats.is_empty() {
+    <span class="times-asked">"Asked {wording.times_asked(question.repeats.size)}"</span>
+  }
+}
+
+// A byline, which for a merged question opens to show its repeats.
+pub view About(question: ShownQuestion) {
+  var is_open = false
+  live is_merged = not question.repeats.is_empty()
+
+  <Byline question={question}>
+    if @is_merged {
+      <button
+        type="button"
+        class="link opener"
+        aria-expanded={@is_open}
+        on.click={@is_open = not @is_open}
+      >
+        <TimesAsked question={question}/>
+        <Icon name={if @is_open { icons.chevron_up } else { icons.chevron_down }}/>
+      </button>
+    }
+  </Byline>
+  if @is_open and @is_merged {
+    <ul class="repeats" aria-label="Also asked as">
+      for repeat in question.repeats {
+        <li>
+          <div>
+            <p class="repeat-text">{repeat.text}</p>
+            <p class="byline">
+              <bdi>{repeat.asker else "Unsigned"}</bdi>
+              " · "
+              <RelativeTime at={repeat.asked_at} is_past={true}/>
+            </p>
+          </div>
+        </li>
+      }
+    </ul>
+  }
+}
+
+// A row's words. `own_repeats` are those that the reader may have come looking for.
+view Words(question: ShownQuestion, own_repeats: List<Wording>) {
+  <div>
+    <p class="text">{question.text}</p>
+    <About question={question}/>
+    for repeat in own_repeats {
+      <p class="merged-note"><q>{repeat.text}</q>" was merged into this question."</p>
+    }
+  </div>
 }
 
 // Such a question is set in smaller type where there's little room.
@@ -41,7 +96,7 @@ pub view StageCard(question: ShownQuestion, children: view()) {
   <article class="stage dark stack" class.long={is_long(question)}>
     <h2 class="eyebrow"><Icon name={icons.mic}/>"Now answering"</h2>
     <p class="headline">{question.text}</p>
-    <Byline question={question}/>
+    <About question={question} key={question.id}/>
     children()
   </article>
 }
@@ -50,23 +105,24 @@ pub view StageCard(question: ShownQuestion, children: view()) {
 pub view Forecast(room: Board) {
   if room.overtaker is some(question) {
     <p class="forecast">
-      <strong>"After this answer, the lead goes to "</strong><q>{question.text}</q>
+      <strong>"After this answer, the lead goes to "</strong>
+      if not question.repeats.is_empty() {
+        "a question asked {wording.times_asked(question.repeats.size)}, "
+      }
+      <q>{question.text}</q>
     </p>
   }
 }
 
 // A waiting question, with its buttons as children.
-pub view QueueRow(queued: Queued, room: Board, children: view()) {
+pub view QueueRow(queued: Queued, room: Board, own_repeats: List<Wording> = [], children: view()) {
   live is_next = queued.position == 1 and room.overtaker is none
 
   <li class="question" tabindex="-1">
     <span class="position" class.next={@is_next}>
       if @is_next { "Next" } else { "{queued.position}" }
     </span>
-    <div>
-      <p class="text">{queued.question.text}</p>
-      <Byline question={queued.question}/>
-    </div>
+    <Words question={queued.question} own_repeats={own_repeats}/>
     <Weight queued={queued} top_weight={room.queue.first()?.weight else 0.0}/>
     <div class="actions">children()</div>
   </li>
@@ -101,15 +157,12 @@ pub view WeightKey() {
 }
 
 // A question that has left the queue.
-pub view SettledRow(question: ShownQuestion, children: view()) {
+pub view SettledRow(question: ShownQuestion, own_repeats: List<Wording> = [], children: view()) {
   <li class="question" tabindex="-1">
     <span class="position">
       <Icon name={if question.status is :answered { icons.check } else { icons.archive }}/>
     </span>
-    <div>
-      <p class="text">{question.text}</p>
-      <Byline question={question}/>
-    </div>
+    <Words question={question} own_repeats={own_repeats}/>
     <div class="actions">children()</div>
   </li>
 }

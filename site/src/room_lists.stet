@@ -3,7 +3,8 @@ import icons { Icon }
 import widgets/dialog
 import widgets/tabs
 import ../../src/audience { Seat }
-import ../../src/board { Board, Queued, ShownQuestion }
+import ../../src/board { Board, Queued, ShownQuestion, Wording }
+import ./merged { is_backed, is_mine }
 import ./question_views { QueueRow, SettledRow, WeightKey }
 
 // A new question starts near the bottom of the queue, so `newest` gives it a chance to be seen.
@@ -12,10 +13,6 @@ table Listing | label: Str | if_empty: Str {
   newest      | "Newest"   | "No questions are waiting."
   mine        | "Mine"     | "The questions that you ask or back will be here."
   answered    | "Answered" | "Nothing has been answered yet."
-}
-
-fn is_mine(seat: Seat, question: ShownQuestion) -> Bool {
-  seat.backed_ids.has(question.id) or seat.asked_ids.has(question.id)
 }
 
 fn waiting_in(listing: Listing, room: Board, seat: Seat) -> List<Queued> {
@@ -33,6 +30,10 @@ fn settled_in(listing: Listing, room: Board, seat: Seat) -> List<ShownQuestion> 
     :mine => room.answered.filter(it => is_mine(seat, it)) + seat.set_aside
     :answered => room.answered
   }
+}
+
+fn repeats_noted_in(listing: Listing, question: ShownQuestion, seat: Seat) -> List<Wording> {
+  if listing is :mine { merged.my_repeats(seat, question) } else { [] }
 }
 
 pub view RoomLists(room: Board, seat: Seat) {
@@ -53,7 +54,11 @@ pub view RoomLists(room: Board, seat: Seat) {
     <tabs.Panel id="lists">
       <ul class="questions" tabindex="-1">
         for queued in @waiting key queued.question.id {
-          <QueueRow queued={queued} room={room}>
+          <QueueRow
+            queued={queued}
+            room={room}
+            own_repeats={repeats_noted_in(@listing, queued.question, seat)}
+          >
             if room.talk.phase is not :ended {
               <TakeBackButton question={queued.question} seat={seat}/>
               <BackButton question={queued.question} seat={seat}/>
@@ -61,10 +66,10 @@ pub view RoomLists(room: Board, seat: Seat) {
           </QueueRow>
         }
         for question in @settled {
-          <SettledRow question={question}>
+          <SettledRow question={question} own_repeats={repeats_noted_in(@listing, question, seat)}>
             if question.status is :set_aside {
               <span class="badge">"Set aside, at no cost to you"</span>
-            } else if seat.backed_ids.has(question.id) {
+            } else if is_backed(seat, question) {
               <span class="badge success">"Your pick"</span>
             }
           </SettledRow>
@@ -81,8 +86,8 @@ pub view RoomLists(room: Board, seat: Seat) {
 
 // A press shows at once, and goes back if the server refuses it.
 pub view BackButton(question: ShownQuestion, seat: Seat) {
-  live is_backing = Server.audience.set_backing.pending_for(question.id)?.is_backing
-    else seat.backed_ids.has(question.id)
+  live is_backing =
+    Server.audience.set_backing.pending_for(question.id)?.is_backing else is_backed(seat, question)
 
   <button
     type="button"
@@ -96,11 +101,13 @@ pub view BackButton(question: ShownQuestion, seat: Seat) {
   </button>
 }
 
-// This is only drawn for a question's asker, while nobody else backs it.
+// This is only drawn for a question's asker, while nobody else backs it and it isn't merged.
 view TakeBackButton(question: ShownQuestion, seat: Seat) {
   live own_backing = if seat.backed_ids.has(question.id) { 1 } else { 0 }
 
-  if seat.asked_ids.has(question.id) and question.backers == @own_backing {
+  if seat.asked_ids.has(question.id)
+      and question.backers == @own_backing
+      and question.repeats.is_empty() {
     <button
       class="ghost icon"
       aria-label="Take back {question.text}"

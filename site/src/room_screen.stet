@@ -4,6 +4,7 @@ import ../../src/audience
 import ../../src/board
 import ./ask_form { AskForm }
 import ./layout { Shell }
+import ./merged
 import ./question_views { StageCard, TalkHeading }
 import ./room_lists { RoomLists }
 import ./wording
@@ -17,7 +18,7 @@ view RoomScreen(code: Text) at "/t/{code}" in Shell {
     <header><TalkHeading talk={@room.talk}/></header>
     if @room.on_stage is some(question) {
       <StageCard question={question}>
-        if @seat.backed_ids.has(question.id) {
+        if merged.is_backed(@seat, question) {
           <p>
             "This is one of your picks. Once it's answered, your backing will count for {wording.share(@seat.answers + 1)}."
           </p>

@@ -17,3 +17,9 @@ pub fn share(answers: Int) -> Text {
 expect [0, 1, 2, 3, 4].map(share) == ["1", "½", "⅓", "¼", "1/5"]
 
 pub fn backers(count: Int) -> Text { count.with_noun("backer", "backers") }
+
+pub fn times_asked(repeats: Int) -> Text {
+  if repeats == 1 { "twice" } else { "{(repeats + 1).with_commas()} times" }
+}
+
+expect [1, 2, 1_199].map(times_asked) == ["twice", "3 times", "1,200 times"]

@@ -1,0 +1,103 @@
+// Merged questions, on each screen.
+import test_tabs { css, open_tab }
+import server/scenarios { becomes_true, wait }
+import ./account { joined }
+import ./main { play }
+import ./repeats { merged_meeting, park, ramp, spaces }
+import ./scene { answer, ask_with, merging, moving, queue_of, start_talk }
+
+with scenarios, test_tabs
+
+test "the host and the audience open a merged question, and a name stays by its own words" {
+  play(() => {
+    talk = merged_meeting()
+    tab = talk.hana.open_tab("/{each("t", "host")}/{talk.code}")
+    expect tab.texts(css(".text")) == [spaces, ramp] and not tab.is_visible(park)
+    expect tab.texts(css(".weight p")) == ["Weight 3", "Weight 3, tied"]
+    expect tab.texts(css(".question .backers")) == ["3 backers", "3 backers"]
+    tab.click(css(".question button", text: "Asked twice"))
+    expect tab.texts(css(".question .asker")) == ["Unsigned", "di"]
+    expect tab.texts(css(".repeat-text, .repeats bdi")) == [park, "ann"]
+  })
+}
+
+test "the public screen counts a merged question once, and says how often it was asked" {
+  play(() => {
+    talk = merged_meeting()
+    talk.hana.send(merging(ask_with([talk.di], talk.code, "Lifts?"), talk.ramp))
+    talk.hana.send(merging(ask_with([talk.di], talk.code, "Steps?"), talk.ramp))
+    tab = open_tab("/screen/{talk.code}")
+    expect tab.texts(css(".headline, .text, .times-asked"))
+      == [spaces, "Asked twice", ramp, "Asked 3 times"]
+    expect tab.is_visible("Asked 3 times") and tab.is_visible("0 answered · 2 waiting")
+
+    talk.hana.send(moving(talk.spaces, :waiting, :on_stage))
+    _ = ask_with([talk.ann, talk.bo, talk.cy, talk.di], talk.code, "Vans?")
+    expect becomes_true(2s, () => tab.texts(css(".forecast q")) == [ramp])
+    expect tab.has_text(css(".forecast"), "a question asked 3 times")
+    talk.hana.send(moving(talk.spaces, :on_stage, :answered))
+    expect becomes_true(2s, () => tab.is_visible("1 answered · 2 waiting"))
+  })
+}
+
+test "Mine tells whoever asked or backed a repeat what it was merged into, and they can withdraw" {
+  play(() => {
+    talk = merged_meeting()
+    is_asker = each(true, false)
+    tab = (if is_asker { talk.ann } else { talk.bo }).open_tab("/t/{talk.code}")
+    tab.click("Mine")
+    expect tab.texts(css(".text, .merged-note"))
+      == [spaces, "{park} was merged into this question."]
+    expect tab.attribute("Back {spaces}", "aria-pressed") == "true"
+    tab.click("Back {spaces}")
+    wait(2s)
+    expect queue_of(talk.code) == ["{ramp} 3.00", "{spaces} 2.00"]
+    expect tab.is_visible(spaces) == is_asker
+  })
+}
+
+test "a repeat's backer still has it as their pick on stage, set aside and answered" {
+  play(() => {
+    talk = merged_meeting()
+    tab = talk.ann.open_tab("/t/{talk.code}")
+    tab.click("Mine")
+    talk.hana.send(moving(talk.spaces, :waiting, :on_stage))
+    wait(2s)
+    tab.click("Asked twice")
+    expect tab.has_text(css(".stage"), park) and tab.has_text(css(".stage"), "one of your picks")
+
+    talk.hana.send(moving(talk.spaces, :on_stage, :set_aside))
+    expect becomes_true(2s, () => tab.is_visible("Set aside, at no cost to you"))
+    expect tab.texts(css(".text, .merged-note q")) == [spaces, park]
+
+    talk.hana.send(moving(talk.spaces, :set_aside, :waiting))
+    answer(talk.hana, talk.spaces)
+    expect becomes_true(2s, () => tab.is_visible("Your pick"))
+    expect tab.is_visible("Your backing counts for ½")
+  })
+}
+
+test "someone who types any of its wordings is offered the merged question once" {
+  play(() => {
+    talk = merged_meeting()
+    tab = talk.di.open_tab("/t/{talk.code}")
+    tab.type(
+      "Your question",
+      each("residents park", "parking spaces", "residents park in parking spaces"),
+    )
+    expect tab.count(css(".similar li")) == 1
+    expect tab.has_text(css(".similar li"), spaces)
+      and tab.has_text(css(".similar li"), "Asked twice")
+  })
+}
+
+test "a merged question has no button to take it back" {
+  play(() => {
+    hana = joined("hana")
+    code = start_talk(hana)
+    ids = ["Cars?", "Vans?", "Fares?"].map(text => ask_with([hana], code, text))
+    hana.send(merging(ids[1], ids[0]))
+    tab = hana.open_tab("/t/{code}")
+    expect tab.is_visible("Take back Fares?") and not tab.is_visible("Take back Cars?")
+  })
+}
