@@ -4,7 +4,7 @@ import server/scenarios { becomes_true, wait }
 import ./account { joined }
 import ./main { play }
 import ./repeats { merged_meeting, park, ramp, spaces }
-import ./scene { answer, ask_with, merging, moving, queue_of, start_talk }
+import ./scene { answer, ask_with, merging, moving, queue_of, setting_phase, start_talk }
 
 with scenarios, test_tabs
 
@@ -99,5 +99,61 @@ test "a merged question has no button to take it back" {
     hana.send(merging(ids[1], ids[0]))
     tab = hana.open_tab("/t/{code}")
     expect tab.is_visible("Take back Fares?") and not tab.is_visible("Take back Cars?")
+  })
+}
+
+// ## The host's controls
+
+test "the host is offered the likeliest lead first, merges into it, and splits the repeat off again" {
+  play(() => {
+    (hana, ann) = (joined("hana"), joined("ann"))
+    code = start_talk(hana)
+    (cost, needed) = ("What will parking permits cost?", "Is a permit needed for parking?")
+    _ = (ask_with([hana, ann], code, "Is a ticket needed for a dog?"), ask_with([hana], code, cost))
+    _ = ask_with([ann], code, needed)
+    (tab, screen) = (hana.open_tab("/host/{code}"), ann.open_tab("/t/{code}"))
+    tab.click("Merge {needed}")
+    expect tab.texts(css("[role=option]")) == [cost, "Is a ticket needed for a dog?"]
+    tab.type("Search the waiting questions", "cost")
+    tab.click(css("[role=option]"))
+    tab.set_network(each(:ok, :lost_reply(1)))
+    tab.click("Merge them")
+    wait(45s)
+    expect tab.count(css("dialog")) == 0 and tab.is_visible("Queue (2)")
+    expect screen.is_visible("Asked twice") and not screen.is_visible(needed)
+
+    tab.click(css(".question .opener"))
+    tab.click("Split off {needed}")
+    expect tab.is_visible("Queue (3)") and becomes_true(2s, () => screen.is_visible(needed))
+  })
+}
+
+test "a search finds a merged question by a repeat, and a merge that's too late is explained" {
+  play(() => {
+    talk = merged_meeting()
+    _ = ask_with([talk.di], talk.code, "Fares?")
+    tab = talk.hana.open_tab("/host/{talk.code}")
+    tab.click("Merge Fares?")
+    tab.type("Search the waiting questions", "residents")
+    expect tab.texts(css("[role=option] :is(.offer, q)")) == [spaces, park]
+    tab.press("enter")
+    talk.hana.send(moving(talk.spaces, :waiting, :on_stage))
+    wait(2s)
+    tab.click("Merge them")
+    expect tab.has_text(css("dialog"), "Questions can only be merged while both are waiting.")
+    tab.click("Cancel")
+    expect tab.texts(css(".text")) == [ramp, "Fares?"]
+  })
+}
+
+test "the audience has no buttons to merge or split, and nor has the host once the talk has ended" {
+  play(() => {
+    talk = merged_meeting()
+    screen = each("t", "host")
+    if screen == "host" { talk.hana.send(setting_phase(talk.code, :open, :ended)) }
+    tab = talk.hana.open_tab("/{screen}/{talk.code}")
+    tab.click("Asked twice")
+    expect tab.is_visible(park)
+    expect not tab.is_visible("Split off {park}") and not tab.is_visible("Merge {ramp}")
   })
 }

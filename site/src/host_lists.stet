@@ -5,6 +5,7 @@ import widgets/tabs
 import ../../src/board { Board, Queued, ShownQuestion }
 import ../../src/hosting
 import ../../src/ranking { Status }
+import ./merge_dialog { MergeDialog }
 import ./question_views { About, Forecast, QueueRow, SettledRow, StageCard, WeightKey }
 
 // What the host has to deal with now: the question on stage, or else the next one.
@@ -66,6 +67,7 @@ fn Listing.count(self, room: Board, set_aside: [ShownQuestion]) -> Int {
 
 pub view HostLists(room: Board, set_aside: List<ShownQuestion>) {
   var listing = Listing.queue
+  var merging: ShownQuestion? = none
   live is_running = room.talk.phase is not :ended
 
   <div>
@@ -82,7 +84,16 @@ pub view HostLists(room: Board, set_aside: List<ShownQuestion>) {
       <ul class="questions" tabindex="-1">
         match @listing {
           :queue => for queued in room.queue key queued.question.id {
-            <QueueRow queued={queued} room={room}>
+            <QueueRow queued={queued} room={room} may_split={@is_running}>
+              if @is_running and room.queue.size > 1 {
+                <button
+                  class="small ghost"
+                  aria-label="Merge {queued.question.text}"
+                  on.click={@merging = queued.question}
+                >
+                  "Merge…"
+                </button>
+              }
               if @is_running {
                 <RowButton question={queued.question} to={:set_aside} label="Set aside"/>
               }
@@ -104,6 +115,9 @@ pub view HostLists(room: Board, set_aside: List<ShownQuestion>) {
         <WeightKey/>
       }
     </tabs.Panel>
+    if @merging is some(question) {
+      <MergeDialog question={question} room={room} on.close={@merging = none}/>
+    }
   </div>
 }
 

@@ -2,6 +2,7 @@
 import icons { Icon }
 import widgets/relative_time { RelativeTime }
 import ../../src/board { Board, Queued, ShownQuestion, Wording }
+import ../../src/hosting
 import ../../src/talks { ShownTalk }
 import ./wording
 
@@ -42,7 +43,7 @@ pub view TimesAsked(question: ShownQuestion) {
 }
 
 // A byline, which for a merged question opens to show its repeats.
-pub view About(question: ShownQuestion) {
+pub view About(question: ShownQuestion, may_split: Bool = false) {
   var is_open = false
   live is_merged = not question.repeats.is_empty()
 
@@ -71,6 +72,15 @@ pub view About(question: ShownQuestion) {
               <RelativeTime at={repeat.asked_at} is_past={true}/>
             </p>
           </div>
+          if may_split {
+            <button
+              class="small ghost"
+              aria-label="Split off {repeat.text}"
+              on.click={await Server.hosting.split(repeat.id)}
+            >
+              <Icon name={icons.split}/>"Split off"
+            </button>
+          }
         </li>
       }
     </ul>
@@ -78,10 +88,10 @@ pub view About(question: ShownQuestion) {
 }
 
 // A row's words. `own_repeats` are those that the reader may have come looking for.
-view Words(question: ShownQuestion, own_repeats: List<Wording>) {
+view Words(question: ShownQuestion, own_repeats: List<Wording>, may_split: Bool = false) {
   <div>
     <p class="text">{question.text}</p>
-    <About question={question}/>
+    <About question={question} may_split={may_split}/>
     for repeat in own_repeats {
       <p class="merged-note"><q>{repeat.text}</q>" was merged into this question."</p>
     }
@@ -115,14 +125,20 @@ pub view Forecast(room: Board) {
 }
 
 // A waiting question, with its buttons as children.
-pub view QueueRow(queued: Queued, room: Board, own_repeats: List<Wording> = [], children: view()) {
+pub view QueueRow(
+  queued: Queued,
+  room: Board,
+  own_repeats: List<Wording> = [],
+  may_split: Bool = false,
+  children: view(),
+) {
   live is_next = queued.position == 1 and room.overtaker is none
 
   <li class="question" tabindex="-1">
     <span class="position" class.next={@is_next}>
       if @is_next { "Next" } else { "{queued.position}" }
     </span>
-    <Words question={queued.question} own_repeats={own_repeats}/>
+    <Words question={queued.question} own_repeats={own_repeats} may_split={may_split}/>
     <Weight queued={queued} top_weight={room.queue.first()?.weight else 0.0}/>
     <div class="actions">children()</div>
   </li>

@@ -1,4 +1,5 @@
-// Finds the questions that someone may be about to ask again, since a repeat splits the backing.
+// Finds the questions that someone may be about to ask again, since a repeat splits the backing,
+// and those that a host may want to merge.
 import text_search
 
 const punctuation = ascii_set(".,;:!?()\"'/-")
@@ -9,8 +10,7 @@ const common_words: [Str] = [
   "your",
 ]
 
-// Each word is cut to its first five bytes, so that "permit" matches "permits".
-pub fn keywords(text: Str) -> Set<Text> {
+fn plain_words(text: Str) -> Set<Text> {
   var spaced = ""
   for char in text_search.fold(text).chars {
     spaced.push_char(
@@ -19,16 +19,64 @@ pub fn keywords(text: Str) -> Set<Text> {
   }
 
   var found = Set<Text>()
-  for word in spaced.words() {
+  for word in spaced.words() { found.add(word) }
+
+  found
+}
+
+// Each word is cut to its first five bytes, so that "permit" matches "permits".
+fn telling(words: Set<Text>) -> Set<Text> {
+  var found = Set<Text>()
+  for word in words {
     if word.size >= 4 and not common_words.has(word) { found.add(word.first_bytes(5)) }
   }
 
   found
 }
 
+pub fn keywords(text: Str) -> Set<Text> { telling(plain_words(text)) }
+
 // One word in common is usually chance.
 pub fn resembles(typed: Set<Text>, question: Str) -> Bool {
   typed.size >= 2 and keywords(question).count(word => typed.has(word)) >= 2
+}
+
+// Returns the positions of `others`, where each question is a list of its wordings. One with many
+// wordings goes by its closest, or it would be near to everything.
+pub fn closest_first(question: [Text], others: [List<Text>]) -> List<Int> {
+  words = plain_words(question.join(" "))
+  wanted = telling(words)
+  distances = others.map(wordings => wordings.map(it => distance(words, wanted, it)).min())
+  List
+    .filled_by(others.size, at => at)
+    .sorted_by(at => distances[at] else panic("a question has a wording"))
+}
+
+// The telling words that it lacks matter most, then any words that it lacks, and last its length.
+fn distance(words: Set<Text>, wanted: Set<Text>, text: Str) -> (Int, Int, Int) {
+  theirs = plain_words(text)
+  (
+    wanted.size - telling(theirs).count(it => wanted.has(it)),
+    words.size - theirs.count(it => words.has(it)),
+    theirs.size,
+  )
+}
+
+pub fn has_all_words(text: Str, search: Str) -> Bool {
+  search.words().list().all(word => text_search.contains(text, word))
+}
+
+expect ["", "COST café", "cost tea"].map(it => has_all_words("What will the cafe cost?", it))
+  == [true, true, false]
+
+test "telling words make the closest match, in any one wording, and then other words do" {
+  others: List<List<Text>> = [
+    ["Noise?"],
+    ["Is a bus for me?"],
+    ["Permits?", "Parking?", "Needed?"],
+    ["Fares?", "What will parking permits cost?"],
+  ]
+  expect closest_first(["Is a permit needed for parking?"], others) == [3, 2, 1, 0]
 }
 
 test "two telling words in common make a match" {

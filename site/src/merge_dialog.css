@@ -1,0 +1,3 @@
+.merging { width: 40rem; overflow-wrap: anywhere }
+.merging h2 { margin: 0 }
+.merging :global([role=option]) { white-space: normal }

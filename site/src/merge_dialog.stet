@@ -1,0 +1,92 @@
+// Where the host chooses a lead. It shows only words, since nothing may preview a merge's numbers.
+import widgets/combobox
+import widgets/dialog
+import ../../src/board { Board, ShownQuestion }
+import ../../src/hosting
+import ./merged
+import ./similar
+import ./wording
+
+// The combobox draws every option, so the rest are left to the search.
+const most_drawn = 100
+
+// `texts` has each of a question's wordings, starting with its lead's.
+data Offer { id: Text, texts: List<Text> }
+
+fn texts_of(question: ShownQuestion) -> List<Text> { merged.wordings(question).map(it => it.text) }
+
+// They're in order of age, so that backing doesn't shuffle them under the host's pointer.
+fn others_waiting(room: Board, id: Str) -> List<Offer> {
+  offers = room.queue.map(it => Offer { id: it.question.id, texts: texts_of(it.question) })
+  offers.filter(it => it.id != id).sorted_by(it => it.id[..])
+}
+
+pub view MergeDialog(question: ShownQuestion, room: Board, on.close) {
+  var search = ""
+  var refusal: Text? = none
+  live others = others_waiting(room, question.id)
+  live likeliest =
+    similar.closest_first(texts_of(question), @others.map(it => it.texts)).map(at => @others[at])
+  live found = @likeliest.filter(offer => offer.texts.any(it => similar.has_all_words(it, @search)))
+
+  action merge_into(lead: Offer) {
+    skip if running
+
+    @refusal = none
+    detail = "“{question.text}” will become a repeat of “{lead.texts[0]}”"
+    if not await dialog.confirm("Merge these questions?", detail: detail, accept: "Merge them") {
+      return
+    }
+
+    await Server.hosting.merge(question.id, lead.id) catch error {
+      @refusal = error.message
+      return
+    }
+
+    await on.close()
+  }
+
+  <dialog.Dialog class="merging" aria-label="Merge a question" on.close={on.close()}>
+    <div class="stack">
+      <h2>"What does this repeat?"</h2>
+      <p><q>{question.text}</q></p>
+      if @refusal is some(why) { <p class="alert danger" role="alert">{why}</p> }
+      <combobox.Combobox
+        aria-label="Search the waiting questions"
+        placeholder="Search the waiting questions"
+        mode={:always_open}
+        text={@search}
+        options={@found[..min(most_drawn, @found.size)]}
+        on.input={@search = value}
+        on.pick={merge_into(value)}
+      >
+        view row(offer) { <OfferRow offer={offer} search={@search}/> }
+      </combobox.Combobox>
+      <div class="row">
+        <small class="muted">
+          if @found.size > most_drawn {
+            "These are the {most_drawn} likeliest. Search to find any other."
+          } else {
+            "The likeliest come first."
+          }
+        </small>
+        <button type="button" class="end" on.click={on.close()}>"Cancel"</button>
+      </div>
+    </div>
+  </dialog.Dialog>
+}
+
+// If it's merged, this also gives one repeat, which is one that the search found if there is any.
+view OfferRow(offer: Offer, search: Text) {
+  repeats = offer.texts[1..]
+
+  <div>
+    <p class="offer">{offer.texts[0]}</p>
+    if repeats.first() is some(oldest) {
+      <small class="muted">
+        "Asked {wording.times_asked(repeats.size)}, also as "
+        <q>{repeats.first_where(it => similar.has_all_words(it, search)) else oldest}</q>
+      </small>
+    }
+  </div>
+}
