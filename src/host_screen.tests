@@ -135,10 +135,10 @@ test "a host downloads every question, without the name on an unsigned one" {
     tab.click("More")
     tab.click("Download the questions")
     expect csv.rows(tab.downloads()[0].body.utf8_lossy(), ',').map(row => row.join("|")) == [
-      "Question|Asked by|Status|Backers",
-      "Fares?|ann|answered|2",
-      "'=1+1||waiting|1",
-      "Lunch?|ann|set aside|1",
+      "Question|Asked by|Status|Backers|Merged into",
+      "Fares?|ann|answered|2|",
+      "'=1+1||waiting|1|",
+      "Lunch?|ann|set aside|1|",
     ]
   })
 }

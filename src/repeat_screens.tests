@@ -1,4 +1,5 @@
 // Merged questions, on each screen.
+import csv
 import test_tabs { css, open_tab }
 import server/scenarios { becomes_true, wait }
 import ./account { joined }
@@ -155,5 +156,26 @@ test "the audience has no buttons to merge or split, and nor has the host once t
     tab.click("Asked twice")
     expect tab.is_visible(park)
     expect not tab.is_visible("Split off {park}") and not tab.is_visible("Merge {ramp}")
+  })
+}
+
+test "the download has a row for each wording, with the repeats just after their lead" {
+  play(() => {
+    talk = merged_meeting()
+    _ = ask_with([talk.bo, talk.ann], talk.code, "Energy?")
+    _ = ask_with([joined("gus")], talk.code, "Fares?")
+    answer(talk.hana, talk.spaces)
+    tab = talk.hana.open_tab("/host/{talk.code}")
+    expect tab.is_visible("4 of 7 people") and tab.is_visible("Answered (1)")
+    tab.click("More")
+    tab.click("Download the questions")
+    expect csv.rows(tab.downloads()[0].body.utf8_lossy(), ',').map(row => row.join("|")) == [
+      "Question|Asked by|Status|Backers|Merged into",
+      "{spaces}||answered|3|",
+      "{park}|ann|answered||{spaces}",
+      "{ramp}|di|waiting|3|",
+      "Energy?|bo|waiting|2|",
+      "Fares?|gus|waiting|1|",
+    ]
   })
 }

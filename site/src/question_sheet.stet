@@ -9,10 +9,14 @@ pub fn in_order(room: Board, set_aside: [ShownQuestion]) -> List<ShownQuestion> 
 }
 
 pub fn as_csv(questions: [ShownQuestion]) -> Text {
-  var sheet = csv.Writer.for_people(',', [:words, :words, :words, :general])
-  sheet.write_row(["Question", "Asked by", "Status", "Backers"])
+  var sheet = csv.Writer.for_people(',', [:words, :words, :words, :general, :words])
+  sheet.write_row(["Question", "Asked by", "Status", "Backers", "Merged into"])
   for it in questions {
-    sheet.write_row([it.text, it.asker else "", it.status.name.replace("_", " "), "{it.backers}"])
+    status = it.status.name.replace("_", " ")
+    sheet.write_row([it.text, it.asker else "", status, "{it.backers}", ""])
+    for repeat in it.repeats {
+      sheet.write_row([repeat.text, repeat.asker else "", status, "", it.text])
+    }
   }
 
   "\u{feff}{sheet.take_text()}"  // Excel needs this mark to read the file as UTF-8.
