@@ -111,6 +111,8 @@ fn State.signature(self, question: Question) -> Text? {
 
 // This is for an id that came from the store, and not from a caller.
 fn State.saved_question(self, id: Text) -> Question {
+  claim @questions.row(id) == result
+
   @questions.get(id) else panic("a question that a row refers to exists")
 }
 
@@ -178,10 +180,13 @@ pub fn State.backed_ids(self, user: User, code: Text) -> List<Text> {
 
 // How many answered questions those wordings belong to.
 pub fn State.count_answered(self, wordings: [Text]) -> Int {
-  claim result
-    == once_each(wordings.map(id => @lead_of(id))).count(id => @status_of(id) == :answered)
+  claim result == @answered_among(wordings)
 
-  @lead_ids(wordings).count(id => @saved_question(id).status is :answered)
+  @lead_ids(wordings.filter(id => @questions.get(id)?.status == :answered)).size
+}
+
+pub spec fn State.answered_among(self, wordings: [Text]) -> Int {
+  once_each(wordings.filter(id => @status_of(id) == :answered).map(id => @lead_of(id))).size
 }
 
 // They asked or back one of its wordings.
@@ -196,8 +201,16 @@ pub fn State.own_set_aside(self, user: User, code: Text) -> List<ShownQuestion> 
   claim @lists(result, id => @status_of(id) == :set_aside and @has_part_in(user.id, code, id))
 
   theirs = @lead_ids(@asked_ids(user, code) + @backed_ids(user, code))
-  aside = theirs.filter(id => @saved_question(id).status is :set_aside)
-  aside.map(id => @shown(id, @saved_question(id)))
+  prove every id: Text { theirs.has(id) == @has_part_in(user.id, code, id) }
+  aside = theirs.filter(id => @questions.get(id)?.status == :set_aside)
+  @all_shown(aside)
+}
+
+fn State.all_shown(self, ids: [Text]) -> List<ShownQuestion> {
+  proved require ids.strictly_sorted((a, b) => a < b)
+  claim @lists(result, id => ids.has(id))
+
+  ids.map(id => @shown(id, @saved_question(id)))
 }
 
 // Returns a question that's about to be changed, unless its talk has ended.

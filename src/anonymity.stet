@@ -10,8 +10,9 @@ pub spec fn traded(person: Text, trade: Trade) -> Text {
 }
 
 pub spec fn are_traded(a: [Ballot], b: [Ballot], trade: Trade) -> Bool {
-  a.size == b.size and a.all_distinct(it => it.id) and every i in 0..a.size {
+  a.size == b.size and a.all_distinct(it => it.oldest) and every i in 0..a.size {
     a[i].id == b[i].id
+      and a[i].oldest == b[i].oldest
       and a[i].status == b[i].status
       and have_traded(a[i].backers, b[i].backers, trade)
   }
@@ -25,8 +26,8 @@ pub spec fn have_traded(a: [Text], b: [Text], trade: Trade) -> Bool {
 }
 
 // All that other modules can read of each place.
-spec fn Queue.standings(self) -> [(Text, Integer, Int)] {
-  @places.map(it => (it.ballot.id, it.weight, it.unserved_backers))
+spec fn Queue.standings(self) -> [(Text, Integer, Int, Text)] {
+  @places.map(it => (it.ballot.id, it.weight, it.unserved_backers, it.ballot.oldest))
 }
 
 pub spec fn Queue.looks_like(self, other: Queue) -> Bool {
@@ -58,18 +59,18 @@ pub proof fn a_trade_keeps_the_queue(
   prove every i, it in ours.standings() { identical(it, theirs.standings()[i]) }
 }
 
-spec fn stands_before(a: (Text, Integer, Int), b: (Text, Integer, Int)) -> Bool {
-  a.1.value() > b.1.value() or (a.1.value() == b.1.value() and a.0 < b.0)
+spec fn stands_before(a: (Text, Integer, Int, Text), b: (Text, Integer, Int, Text)) -> Bool {
+  a.1.value() > b.1.value() or (a.1.value() == b.1.value() and a.3 < b.3)
 }
 
 proof fn standings_are_sorted(ballots: [Ballot], queue: Queue) {
-  require ballots.all_distinct(it => it.id) and identical(queue, rank(ballots))
+  require ballots.all_distinct(it => it.oldest) and identical(queue, rank(ballots))
   claim queue.standings().strictly_sorted(stands_before)
 
   waiting = ballots.filter(it => it.status is :waiting)
-  prove waiting.all_distinct(it => it.id)
-  permutation_distinct(queue.places.map(it => it.ballot), waiting, it => it.id)
-  prove queue.places.all_distinct(it => it.ballot.id)
+  prove waiting.all_distinct(it => it.oldest)
+  permutation_distinct(queue.places.map(it => it.ballot), waiting, it => it.oldest)
+  prove queue.places.all_distinct(it => it.ballot.oldest)
 }
 
 proof fn a_trade_keeps_the_scale(
@@ -102,7 +103,8 @@ proof fn a_trade_keeps_each_standing(
 
   a_trade_moves_answers(a, b, trade)
   prove every place in ours.places {
-    theirs.standings().has((place.ballot.id, place.weight, place.unserved_backers))
+    theirs.standings()
+      .has((place.ballot.id, place.weight, place.unserved_backers, place.ballot.oldest))
   } by {
     prove a.has(place.ballot) and place.ballot.status is :waiting
     if a.find(place.ballot) is some(i) {
@@ -111,7 +113,8 @@ proof fn a_trade_keeps_each_standing(
       prove theirs.places.any(it => it.ballot == b[i])
       if theirs.places.find_where(it => it.ballot == b[i]) is some(j) {
         place.weight.equals_by_value(theirs.places[j].weight)
-        prove theirs.standings()[j] == (place.ballot.id, place.weight, place.unserved_backers)
+        prove theirs.standings()[j]
+          == (place.ballot.id, place.weight, place.unserved_backers, place.ballot.oldest)
       }
     }
   }

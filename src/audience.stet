@@ -27,8 +27,7 @@ spec fn is_seat_of(db: State, person: Text, code: Text, theirs: Seat) -> Bool {
   every id: Text { theirs.backed_ids.has(id) == db.has_backed(person, code, id) }
     and every id: Text { theirs.asked_ids.has(id) == db.has_asked(person, code, id) }
     and theirs.backed_ids.strictly_sorted((a, b) => a < b)
-    and theirs.answers == state.once_each(theirs.backed_ids.map(id => db.lead_of(id)))
-      .count(id => db.status_of(id) == :answered)
+    and theirs.answers == db.answered_among(theirs.backed_ids)
     and db.lists(
       theirs.set_aside,
       id => db.status_of(id) == :set_aside and db.has_part_in(person, code, id),

@@ -39,9 +39,10 @@ pub fn State.merge(edit self, tx: Tx, id: Text, lead_id: Text) {
     fail calls.invalid("Questions can only be merged while both are waiting.")
   }
 
-  for wording in @wordings_with(id, question) {
-    @questions.put(wording, Question { ..@saved_question(wording), lead: lead_id })
-  }
+  spec earlier = self
+  wordings = @wordings_with(id, question)
+  @change_each(wordings, it => Question { ..it, lead: lead_id })
+  proof regrouping_is_free(earlier, self)
 }
 
 spec fn State.allows_merge(self, user_id: Text, id: Text, lead_id: Text) -> Bool {
@@ -70,8 +71,13 @@ pub fn State.split(edit self, tx: Tx, id: Text) {
     fail calls.invalid("A repeat can only be split off while its question is waiting.")
   }
 
-  if not @follows_its_lead(id) { panic("a repeat has its lead's talk and status") }
+  if not @follows_its_lead(id) or not @repeat_ids(id).is_empty() {
+    panic("a repeat has its lead's talk and status, and no repeats of its own")
+  }
+
+  spec earlier = self
   @questions.put(id, Question { ..question, lead: none })
+  proof regrouping_is_free(earlier, self)
 }
 
 spec fn State.allows_split(self, user_id: Text, id: Text) -> Bool {

@@ -179,7 +179,49 @@ pub fn moving_keeps_secrets(
   claim result
 
   state.turns_are_the_same(a, b, secret, a_tx.user_id, id)
+  ours = outcome(() => a.check_may_move(a_tx.user_id, id, from, to))
+  theirs = outcome(() => b.check_may_move(b_tx.user_id, id, from, to))
+  prove identical(ours, theirs)
   first = outcome(() => hosting.move(edit a, edit a_tx, id, from, to))
+  prove (first is :replied(_)) == (ours is :replied(_))
   second = outcome(() => hosting.move(edit b, edit b_tx, id, from, to))
+  prove (second is :replied(_)) == (theirs is :replied(_))
+  proof_only(identical(first, second))
+}
+
+pub fn merging_keeps_secrets(
+  edit a: State,
+  edit b: State,
+  edit a_tx: Tx,
+  edit b_tx: Tx,
+  secret: Secret,
+  id: Text,
+  lead_id: Text,
+) -> ProofOnly<Bool> fails nothing {
+  proved require a.differs_in_secret(b, secret)
+    and secret.viewer == a_tx.user_id
+    and a_tx.user_id == b_tx.user_id
+  claim result
+
+  first = outcome(() => hosting.merge(edit a, edit a_tx, id, lead_id))
+  second = outcome(() => hosting.merge(edit b, edit b_tx, id, lead_id))
+  proof_only(identical(first, second))
+}
+
+pub fn splitting_keeps_secrets(
+  edit a: State,
+  edit b: State,
+  edit a_tx: Tx,
+  edit b_tx: Tx,
+  secret: Secret,
+  id: Text,
+) -> ProofOnly<Bool> fails nothing {
+  proved require a.differs_in_secret(b, secret)
+    and secret.viewer == a_tx.user_id
+    and a_tx.user_id == b_tx.user_id
+  claim result
+
+  first = outcome(() => hosting.split(edit a, edit a_tx, id))
+  second = outcome(() => hosting.split(edit b, edit b_tx, id))
   proof_only(identical(first, second))
 }

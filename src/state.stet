@@ -8,6 +8,7 @@ part tally
 part wordings
 part proofs/access
 part proofs/tally
+part proofs/wordings
 
 import big { Integer }
 import calls { Seen }

@@ -53,7 +53,10 @@ pub spec fn once_each(ids: [Text]) -> [Text] {
 fn State.repeat_ids(self, id: Text) -> List<Text> {
   claim result == @repeats_of(id)
 
-  @questions.all_with_key(it => it.lead, id).keys()
+  ids = @questions.all_with_key(it => it.lead, id).keys()
+  proof repeats_are_listed(self, id)
+  proof same_members_sorted(ids, @repeats_of(id), (a, b) => a < b)
+  ids
 }
 
 // This wording and all that are merged with it. A proof starts from any rows at all, so this tests
@@ -77,6 +80,33 @@ fn State.wordings_with(self, id: Text, question: Question) -> List<Text> {
   wordings
 }
 
+fn State.change_each(edit self, ids: [Text], change: pure fn(Question) -> Question) {
+  claim @has_changed(old self, ids, change)
+
+  spec earlier = self
+  changed = ids.map(id => change(@saved_question(id)))
+  for done, id in ids {
+    invariant @has_changed(earlier, ids[..done], change)
+
+    @questions.put(id, changed[done])
+  }
+}
+
+spec fn State.has_changed(
+  self,
+  earlier: State,
+  ids: [Text],
+  change: pure fn(Question) -> Question,
+) -> Bool {
+  every id: Text {
+    if ids.has(id) {
+      earlier.questions.row(id) is some(was) and @questions.row(id) == change(was)
+    } else {
+      @questions.row(id) == earlier.questions.row(id)
+    }
+  }
+}
+
 fn State.lead_ids(self, wordings: [Text]) -> List<Text> {
   claim result == once_each(wordings.map(id => @lead_of(id)))
 
@@ -93,8 +123,18 @@ fn State.backers_of(self, id: Text) -> List<Text> {
   claim result == @people_behind(id)
 
   (own, repeats) = (@backers_of_wording(id), @repeat_ids(id))
-  if repeats.is_empty() { return own }
-  sorted_set(own + repeats.flat_map(it => @backers_of_wording(it)))
+  people = if repeats.is_empty() { own } else { sorted_set(own + @backers_of_any(repeats)) }
+  proof repeats_are_listed(self, id)
+  proof people_are_listed(self, id)
+  prove every person: Text { people.has(person) == @is_behind(person, id) }
+  proof same_members_sorted(people, @people_behind(id), (a, b) => a < b)
+  people
+}
+
+fn State.backers_of_any(self, wordings: [Text]) -> List<Text> {
+  claim every person: Text { result.has(person) == wordings.any(it => @backs(person, it)) }
+
+  wordings.flat_map(it => @backers_of_wording(it))
 }
 
 fn State.backers_of_wording(self, id: Text) -> List<Text> {
@@ -116,5 +156,11 @@ fn State.backers_of_wording(self, id: Text) -> List<Text> {
 fn sorted_set(ids: [Text]) -> List<Text> {
   claim result == once_each(ids)
 
-  Set.of(ids).into_list().sorted()
+  var sorted = Set.of(ids).into_list()
+  spec distinct = sorted
+  sorted.sort()
+  proof permutation_distinct(sorted, distinct, it => it)
+  prove sorted.strictly_sorted((a, b) => a < b)
+  proof same_members_sorted(sorted, once_each(ids), (a, b) => a < b)
+  sorted
 }

@@ -9,7 +9,7 @@ proof fn backers_are_traded(a: State, b: State, secret: Secret, id: Text) {
   people_are_listed(a, id)
   people_are_listed(b, id)
   prove every person: Text {
-    a.backs(person, id) == b.backs(ranking.traded(person, secret.trade), id)
+    a.is_behind(person, id) == b.is_behind(ranking.traded(person, secret.trade), id)
   }
 
   ranking.a_trade_permutes(a.people_behind(id), b.people_behind(id), secret.trade)
@@ -29,8 +29,7 @@ pub proof fn ballots_are_traded(
 
   statuses_are_the_same(a, b, secret, code)
   rows_line_up(a, b, code)
-  rows_are_listed(a, code)
-  prove ours.all_distinct(it => it.id)
+  ages_differ(a, code, ours)
   ballots_match_rows(a, code, ours, 1)
   ballots_match_rows(b, code, theirs, 1)
   prove every i in 0..ours.size {
@@ -38,8 +37,10 @@ pub proof fn ballots_are_traded(
   }
 
   prove every i in 0..ours.size {
-    ranking.have_traded(ours[i].people(), theirs[i].people(), secret.trade)
+    ours[i].oldest == theirs[i].oldest
+      and ranking.have_traded(ours[i].people(), theirs[i].people(), secret.trade)
   } by {
+    repeats_line_up(a, b, ours[i].id)
     backers_are_traded(a, b, secret, ours[i].id)
   }
 }
@@ -56,7 +57,10 @@ pub proof fn lists_look_alike(
   require a.lists(ours, is_wanted) and b.lists(theirs, is_wanted)
   claim identical(ours, theirs)
 
-  prove every it in ours { b.is_shown_as(it) } by { backers_are_traded(a, b, secret, it.id) }
+  prove every it in ours { b.is_shown_as(it) } by {
+    backers_are_traded(a, b, secret, it.id)
+    repeats_line_up(a, b, it.id)
+  }
 
   only_one_list(b, ours, theirs, is_wanted)
 }
@@ -75,7 +79,21 @@ proof fn only_one_list(
   prove every id: Text { their_ids.has(id) == is_wanted(id) }
   same_members_sorted(our_ids, their_ids, (x, y) => x < y)
   prove ours.size == theirs.size
-  prove every i in 0..ours.size { our_ids[i] == their_ids[i] and identical(ours[i], theirs[i]) }
+  prove every i in 0..ours.size { identical(ours[i], theirs[i]) } by {
+    prove our_ids[i] == their_ids[i]
+    only_one_showing(db, ours[i], theirs[i])
+  }
+}
+
+proof fn only_one_showing(db: State, ours: ShownQuestion, theirs: ShownQuestion) {
+  require db.is_shown_as(ours) and db.is_shown_as(theirs) and ours.id == theirs.id
+  claim identical(ours, theirs)
+
+  (our_ids, their_ids) = (ours.repeats.map(it => it.id), theirs.repeats.map(it => it.id))
+  prove ours.repeats.size == theirs.repeats.size
+  prove every i in 0..ours.repeats.size {
+    our_ids[i] == their_ids[i] and identical(ours.repeats[i], theirs.repeats[i])
+  }
 }
 
 pub proof fn own_part_is_the_same(a: State, b: State, secret: Secret, viewer: Text, code: Str) {
@@ -86,6 +104,14 @@ pub proof fn own_part_is_the_same(a: State, b: State, secret: Secret, viewer: Te
 
   claim every id: Text {
     a.has_backed(viewer, code, id) == b.has_backed(viewer, code, id)
+  }
+
+  claim every id: Text {
+    a.lead_of(id) == b.lead_of(id) and a.status_of(id) == b.status_of(id)
+  }
+
+  claim every id: Text {
+    a.has_part_in(viewer, code, id) == b.has_part_in(viewer, code, id)
   }
 }
 
@@ -115,7 +141,7 @@ pub proof fn counts_are_the_same(a: State, b: State, secret: Secret, viewer: Tex
   claim a.count_asked_in(code, viewer) == b.count_asked_in(code, viewer)
 
   counts_agree(a, b, it => it.talk == code)
-  counts_agree(a, b, it => it.talk == code and it.status is :on_stage)
+  counts_agree(a, b, it => it.talk == code and it.status is :on_stage and it.lead is none)
   counts_agree(a, b, it => it.talk == code and it.asker_id == viewer and it.status is :waiting)
   counts_agree(a, b, it => it.talk == code and it.asker_id == viewer)
 }

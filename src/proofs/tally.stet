@@ -3,21 +3,23 @@ part of state
 
 pub proof fn rows_are_listed(db: State, code: Str) {
   claim db.rows_of(code).strictly_sorted((a, b) => a.0 < b.0)
-  claim every (id, it) in db.rows_of(code) { db.questions.row(id) == it and it.talk == code }
-  claim every id: Text {
-    if db.questions.row(id)?.talk == code { db.rows_of(code).any(row => row.0 == id) }
+  claim every (id, it) in db.rows_of(code) {
+    db.questions.row(id) == it and it.talk == code and it.lead is none
   }
-}
 
-pub proof fn people_are_listed(db: State, id: Text) {
-  claim db.people_behind(id).strictly_sorted((a, b) => a < b)
-  claim every person: Text { db.people_behind(id).has(person) == db.backs(person, id) }
+  claim every id: Text {
+    if db.status_in(code, id) is not none { db.rows_of(code).any(row => row.0 == id) }
+  }
 }
 
 proof fn backers_are_counted(db: State, id: Text) {
   spec rows = db.backings.all().under(id).plan.rows
+
+  require db.repeats_of(id).is_empty()
+
   claim rows.size() == db.people_behind(id).size
 
+  repeats_are_listed(db, id)
   people_are_listed(db, id)
   prove every key in rows.keys() { key.0 == id and db.backs(key.1, id) }
   prove every person in db.people_behind(id) { rows.keys().has((id, person)) }
@@ -26,7 +28,7 @@ proof fn backers_are_counted(db: State, id: Text) {
 }
 
 proof fn people_count_once(db: State, id: Text, person: Text) {
-  claim db.people_behind(id).count(p => p == person) == Int(db.backs(person, id))
+  claim db.people_behind(id).count(p => p == person) == Int(db.is_behind(person, id))
 
   people_are_listed(db, id)
   ranking.counts_once(db.people_behind(id), person)
@@ -41,7 +43,7 @@ proof fn answers_match(db: State, rows: [(Text, Question)], ballots: [Ballot], p
   }
 
   claim ranking.answers_for(ballots, person)
-    == rows.count(row => row.1.status is :answered and db.backs(person, row.0))
+    == rows.count(row => row.1.status is :answered and db.is_behind(person, row.0))
 
   if rows.size > 0 {
     last = rows.size - 1
@@ -74,21 +76,31 @@ pub proof fn ballots_match_rows(db: State, code: Str, ballots: [Ballot], whole: 
   }
 }
 
+// No two questions share a wording, so a tie always has a winner.
+proof fn ages_differ(db: State, code: Str, ballots: [Ballot]) {
+  require db.has_ballots(code, ballots)
+  claim ballots.all_distinct(it => it.oldest)
+
+  rows_are_listed(db, code)
+  prove ballots.all_distinct(it => it.id)
+  prove every it in ballots { db.merged_into(it.id) is none }
+  prove every it in ballots { db.lead_of(it.oldest) == it.id } by { no_wording_is_older(db, it.id) }
+}
+
 pub proof fn queue_matches_rows(db: State, code: Str, ballots: [Ballot], queue: Queue) {
   require db.has_ballots(code, ballots) and identical(queue, ranking.rank(ballots))
   claim db.has_queue(code, queue)
 
   whole = queue.scale.whole.value()
   ballots_match_rows(db, code, ballots, whole)
-  rows_are_listed(db, code)
-  prove ballots.all_distinct(it => it.id)
-  prove ballots.filter(it => it.status is :waiting).all_distinct(it => it.id)
+  ages_differ(db, code, ballots)
+  prove ballots.filter(it => it.status is :waiting).all_distinct(it => it.oldest)
   permutation_distinct(
     queue.places.map(it => it.ballot),
     ballots.filter(it => it.status is :waiting),
-    it => it.id,
+    it => it.oldest,
   )
-  prove queue.places.all_distinct(it => it.ballot.id)
+  prove queue.places.all_distinct(it => it.ballot.oldest)
   prove db.is_exact(code, whole)
   prove every it in queue.places { ballots.has(it.ballot) and it.ballot.status is :waiting }
   prove every it in queue.places { it.ballot.people() == db.people_behind(it.ballot.id) }
@@ -182,15 +194,13 @@ proof fn picks_match_rows(db: State, code: Str, ballots: [Ballot], person: Text)
   claim ranking.is_still_hoping(ballots, person) == db.is_still_hoping(code, person)
 
   rows_are_listed(db, code)
-  prove every it in ballots {
-    db.questions.row(it.id) is some(row) and row.talk == code and row.status == it.status
-  }
+  prove every it in ballots { db.status_in(code, it.id) == it.status }
 
   prove every id: Text {
-    if db.questions.row(id)?.talk == code { ballots.any(it => it.id == id) }
+    if db.status_in(code, id) is not none { ballots.any(it => it.id == id) }
   }
 
-  prove every it in ballots { it.people().has(person) == db.backs(person, it.id) } by {
+  prove every it in ballots { it.people().has(person) == db.is_behind(person, it.id) } by {
     people_are_listed(db, it.id)
   }
 }
@@ -237,6 +247,15 @@ pub proof fn forecast_matches_rows(
   rows_are_listed(later, code)
   prove every i, row in db.rows_of(code) { db.status_in(code, row.0) == ballots[i].status }
   prove every row in later.rows_of(code) { later.status_in(code, row.0) == row.1.status }
+  prove every it in ballots {
+    later.oldest_wording(it.id) == db.oldest_wording(it.id)
+      and later.people_behind(it.id) == db.people_behind(it.id)
+  } by {
+    repeats_line_up(db, later, it.id)
+    people_are_listed(db, it.id)
+    people_are_listed(later, it.id)
+    same_members_sorted(db.people_behind(it.id), later.people_behind(it.id), (x, y) => x < y)
+  }
 }
 
 proof fn a_newcomer_has_none(db: State, person: Text, code: Text) {
