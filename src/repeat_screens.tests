@@ -3,9 +3,10 @@ import csv
 import test_tabs { css, open_tab }
 import server/scenarios { becomes_true, wait }
 import ./account { joined }
+import ./audience
 import ./main { play }
 import ./repeats { merged_meeting, park, ramp, spaces }
-import ./scene { answer, ask_with, merging, moving, queue_of, setting_phase, start_talk }
+import ./scene { answer, ask_with, merging, moving, queue_of, refusal, setting_phase, start_talk }
 
 with scenarios, test_tabs
 
@@ -29,7 +30,7 @@ test "the public screen counts a merged question once, and says how often it was
     talk.hana.send(merging(ask_with([talk.di], talk.code, "Steps?"), talk.ramp))
     tab = open_tab("/screen/{talk.code}")
     expect tab.texts(css(".headline, .text, .times-asked"))
-      == [spaces, "Asked twice", ramp, "Asked 3 times"]
+      == ["Asked twice", spaces, ramp, "Asked 3 times"]
     expect tab.is_visible("Asked 3 times") and tab.is_visible("0 answered · 2 waiting")
 
     talk.hana.send(moving(talk.spaces, :waiting, :on_stage))
@@ -126,6 +127,30 @@ test "the host is offered the likeliest lead first, merges into it, and splits t
     tab.click(css(".question .opener"))
     tab.click("Split off {needed}")
     expect tab.is_visible("Queue (3)") and becomes_true(2s, () => screen.is_visible(needed))
+  })
+}
+
+test "among 1,200 questions the one match is at the top, and merging it makes no room" {
+  set_time_limit(5m)
+  play(() => {
+    (hana, room) = (joined("hana"), List.filled_by(400, i => joined("guest{i}")))
+    code = start_talk(hana)
+    (cost, needed) = ("What will parking permits cost?", "Is a permit needed for parking?")
+    for n in 0..1_198 {
+      asker = room[if n < 1_000 { n / 5 } else { n - 800 }]
+      _ = ask_with([asker], code, "Is a ticket needed for a dog?")
+    }
+
+    _ = (ask_with([room[398]], code, cost), ask_with([room[399]], code, needed))
+    tab = hana.open_tab("/host/{code}")
+    tab.click("Merge {needed}")
+    expect tab.texts(css("[role=option]"))[0] == cost
+    tab.type("Search the waiting questions", "cost")
+    tab.click(css("[role=option]"))
+    tab.click("Merge them")
+    expect becomes_true(2s, () => tab.is_visible("Queue (1199)"))
+    expect refusal(hana, Server.audience.ask(code, "Why?", false))
+      == "This talk has no room left for questions. You can still back one."
   })
 }
 

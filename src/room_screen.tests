@@ -303,3 +303,24 @@ test "the queue begins there however long the title and the question on stage ar
     }
   })
 }
+
+test "it still does when two merged questions have bylines of an ordinary length" {
+  set_time_limit(120s)
+  play(() => {
+    hana = joined("hana.whitfield")
+    words = "Where will residents park while the high street is dug up? ".repeat(5)
+    (some(title), some(asked)) =
+      (Title.of(words[..120]), QuestionText.of(words[..280])) else panic("they're short enough")
+    code = start_talk(hana, title: title)
+    ids = [asked, "Will every stop have a ramp?"].map(text => ask_with([hana], code, text))
+    for id in ids { hana.send(merging(ask_with([hana], code, "Why?"), id)) }
+
+    hana.send(moving(ids[0], :waiting, :on_stage))
+    wait(25m)
+    tab = hana.open_tab("/t/{code}")
+    tab.resize(390, 844)
+    for target in [".stage .opener", ".question .opener", ".back", "textarea"] {
+      expect_in_first_screenful(tab, css(target))
+    }
+  })
+}

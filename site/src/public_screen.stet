@@ -60,9 +60,11 @@ view Program(room: Board) {
 
 view Feature(question: ShownQuestion, children: view()) {
   <div class="feature" class.long={is_long(question)}>
-    <h2 class="eyebrow">children()</h2>
+    <div class="row">
+      <h2 class="eyebrow">children()</h2><span class="end"><TimesAsked question={question}/></span>
+    </div>
     <p class="headline">{question.text}</p>
-    <Byline question={question}><TimesAsked question={question}/></Byline>
+    <Byline question={question}/>
   </div>
 }
 

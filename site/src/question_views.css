@@ -2,7 +2,6 @@ hgroup { min-width: 0; overflow-wrap: anywhere }
 hgroup p { margin-top: 0.4em }
 
 .byline { color: var(--muted-foreground); font-size: 0.85em; overflow-wrap: anywhere }
-.byline > .times-asked, .opener { margin-inline-end: 0.6em }
 .times-asked { color: var(--primary-text); font-weight: 600; white-space: nowrap }
 .opener { gap: 0.1em; font-size: inherit; text-decoration: none }
 

@@ -24,15 +24,15 @@ pub view PhaseBadge(talk: ShownTalk) {
   }
 }
 
-// Its children come first, since a long name may be cut off.
+// Its children come last, since "Asked twice" beside a name would seem to say who asked both.
 pub view Byline(question: ShownQuestion, children: view()) {
   <p class="byline">
-    children()
     <bdi class="asker">{question.asker else "Unsigned"}</bdi>
     " · "
     <span class="backers">{wording.backers(question.backers)}</span>
     " · "
     <RelativeTime at={question.asked_at} is_past={true}/>
+    children()
   </p>
 }
 
@@ -49,6 +49,7 @@ pub view About(question: ShownQuestion, may_split: Bool = false) {
 
   <Byline question={question}>
     if @is_merged {
+      "\u{a0}· "
       <button
         type="button"
         class="link opener"
