@@ -133,7 +133,10 @@ def run_talk():
     pages += [Page(host, code, ["board/show", "hosting/desk"])]
     board = expect_up_to_date("Once opened", pages, host, code)
 
-    last = board["queue"][-1]["question"]["id"]
+    repeat, last = (queued["question"]["id"] for queued in board["queue"][-2:])
+    host.call("hosting/merge", question_id=repeat, lead_id=last)
+    assert len(expect_up_to_date("After a merge", pages, host, code)["queue"]) == 1199
+
     with concurrent.futures.ThreadPoolExecutor(len(room)) as pool:
         list(pool.map(
             lambda it: it.call("audience/set_backing", question_id=last, is_backing=True), room))
