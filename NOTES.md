@@ -55,7 +55,7 @@ Who may see and do what
 - The time that's shown for a merged question is its lead's, and so is its place under Newest and among those set aside.
 - Mine lists a merged question for anyone who asked or backs one of its wordings, and names each repeat of theirs that was merged into it.
 - The ask form's suggestions match any wording, and offer a merged question once.
-- To choose a lead, the host is offered every other waiting question, starting with those that have the most words in common. A search finds those with a wording that has all the words typed. The host confirms before it's merged.
+- To choose a lead, the host is offered the other waiting questions, up to 100 at a time, starting with those that have the most words in common. A search covers them all, and finds those with a wording that has all the words typed. The host confirms before it's merged.
 - A merge or a move takes along whatever repeats a question has when it's saved, even if the host's screen didn't show them yet.
 - The download has a row for each wording, with repeats just after their lead, oldest first. A repeat's row has no number of backers, and gives its lead's words under "Merged into".
 - The host can close a talk to new questions while backing goes on, end it, and reopen it.

@@ -2,7 +2,7 @@
 
 A question queue for talks, which favors people who haven't had an answer yet. The audience asks questions and backs the ones they want to hear. A person's backing counts in full until one of their picks is answered, then for ½, then ⅓. So a large faction weighs less with each answer, and a smaller group gets its turn by backing each other's questions.
 
-- **The host** starts a talk, puts the next question on stage, and marks it answered or sets it aside. They see how many people are still unserved, and can download the questions.
+- **The host** starts a talk, puts the next question on stage, and marks it answered or sets it aside. They can merge a repeated question into another, its lead, and split it off again. They see how many people are still unserved, and can download the questions.
 - **The audience** signs in and joins by a six-character code, or by scanning the screen.
 - **The public screen** shows what's being answered and what comes next. It needs no account.
 
@@ -24,30 +24,34 @@ For any list of questions and their backers (src/ranking.stet, src/fairness.stet
 - A faction whose members have each had *n* answers comes behind a group that has had none, unless it's at least *n* + 1 times as large.
 - A question that's set aside leaves every weight as if it had never been asked.
 
-For any saved rows, by the definitions in src/tally.stet (src/board.stet, src/hosting.stet, src/audience.stet):
-- The queue that's sent has just the talk's waiting questions, heaviest first, by exact sums of 1, ½, ⅓ and so on. The smaller id wins a tie. That this is the older question is checked at run time (below).
-- Each is sent with its own words, its numbers of backers and of unserved backers, and whether it's tied with the one before.
+For any saved rows, by the definitions in src/tally.stet and src/wordings.stet, which take a merged question as one (src/board.stet, src/hosting.stet, src/audience.stet):
+- A question's backers are everyone who backs any of its wordings, each once. In the weights and on the desk, its answer costs each of them one answer.
+- The queue that's sent has just the talk's waiting questions, heaviest first, by exact sums of 1, ½, ⅓ and so on. The one that has the wording with the smallest id wins a tie. That this is the oldest wording is checked at run time (below).
+- Each is sent with its own words, all of its repeats, a name only for a wording that was signed, its numbers of backers and of unserved backers, and whether it's tied with the one before.
 - The board has the question on stage and all the answered ones, in the order of their saved times, and never one that's set aside.
 - The forecast comes true: if the question on stage is answered and nothing else changes, the one that was tipped is next.
-- A person's seat names just the questions that they asked and back, and counts their picks that were answered. It has no question that was set aside unless it's one of those.
+- A person's seat names just the wordings that they asked and back, and counts their picks that were answered, with a merged one once. Of the questions that were set aside, it has just those with such a wording.
 - Only the host gets the desk. Its four numbers count each person who backs something once, as having had no answer, one or more, and count the unserved whose picks were all set aside.
 
 For every change that the server can save (src/state.stet):
-- Only the question at the head of that queue goes on stage, and never beside another.
+- Only the question at the head of that queue goes on stage, and never beside another. Its repeats go with it.
 - Only a question on stage becomes answered, and it then stays answered.
 - People change only their own backing, and only while the question is waiting.
 - Only the host changes a talk or moves its questions.
-- A question is never reworded. Only its asker removes it, and only if it's waiting and nobody else backs it.
-- Only an open talk takes a question, and not if the asker has 5 waiting. Its asker backs it.
+- Only the host merges or splits, and only while the question is waiting. A repeat has its lead's talk and status, and a lead is never a repeat itself.
+- A question is never reworded. Only its asker removes it, and only if it's waiting, isn't merged, and nobody else backs it.
+- Only an open talk takes a question, and not if the asker has 5 waiting. Its asker backs it. This limit and the next two count every wording.
 - A talk that holds 1,000 questions takes one only from someone who has none in it, and one that holds 1,200 takes no more.
 - No account adds over 500 talks or 500 questions in a day, apart from those that it has removed again.
 - A talk ends only with an empty stage, and no question or backing changes while it's ended.
 
-Asking, backing, withdrawing, taking back and moving a question are accepted whenever NOTES.md allows them, unless the host's screen is behind, and they save what was asked for (src/changes.stet). Each of those mutations saves what the page sent, such as whether a question is signed. Moving a question changes nobody's backing.
+Asking, backing, withdrawing, taking back and moving a question are accepted whenever NOTES.md allows them, unless the host's screen is behind, and they save what was asked for (src/changes.stet). Each of those mutations saves what the page sent, such as whether a question is signed. Moving a question changes nobody's backing. Withdrawing leaves someone backing none of its wordings, and backing it again changes nothing for someone who already does.
+
+Merging and splitting are accepted just when NOTES.md allows them, and a refusal changes nothing (src/merging.stet). They change only the lead of the wordings that are merged or split off. Everyone then backs the same wordings, has had as many answers, and is unserved just if they were before.
 
 Until an open talk holds 1,200 questions, it accepts one from anyone who has none in it, unless they've reached their own daily limit (src/audience.stet). That assumes that the server can still save (see Limits).
 
-Replies don't say who backs a question, or who asked an unsigned one (src/privacy.stet). Suppose that two other people trade all of their picks, or that other people's unsigned questions get other askers. Then your board, desk and seat are just the same, and so is any refusal to ask, back, take back or move. That doesn't cover timing, or what can be worked out from the weights (see Limits).
+Replies don't say who backs a question, or who asked an unsigned one (src/privacy.stet). Suppose that two other people trade all of their picks, or that other people's unsigned questions get other askers. Then your board, desk and seat are just the same, and so is any refusal to ask, back, take back, move, merge or split. That doesn't cover timing, or what can be worked out from the weights or a merge's numbers (see Limits).
 
 An address with a plus sign before the @ never reaches Stet's sign-up, which is what mails a code to join and then makes the account (src/main.stet).
 
@@ -57,21 +61,24 @@ A change that breaks one of these isn't saved:
 - Only staff set someone else's name.
 
 ## What's only tested
-- The rounded weight that's shown, the times that put the answered questions in order, and that no question is missing from the host's or a seat's list of those set aside. These are compared with a plain model on random talks.
+- The rounded weight that's shown, the times that put the answered questions in order, and that no question is missing from the host's list of those set aside. These are compared with a plain model on random talks, with and without merges.
 - The words of each refusal, that a mutation adds no refusal of its own, and that a new talk and a host's changes to it are accepted.
 - That other addresses can join, and that an account with a plus sign can be invited, sign in and reset its password.
 - That a talk by a few people is quick to rank, however many answers they've had.
-- That the other routes, such as the lists of talks and of accounts, keep backers and askers secret, and that outsiders can't read a question that's set aside by any route.
+- That the other routes, such as the lists of talks and of accounts, keep backers and askers secret, and that outsiders can't read a question that's set aside, or its repeats, by any route.
+- That no route previews a merge's numbers.
 - Races, lost replies, crashes and restarts, and everything on the page.
-- The built server, with 410 people and 1,200 questions, where 210 of them race for the last 200 places (test/full_room.py).
+- The built server, with 410 people and 1,200 questions, where 210 of them race for the last 200 places (test/full_room.py), and with all of those questions merged into one (test/merged_room.py).
 - That it keeps 561 open pages of that talk up to date from one network address, even as everyone backs at once (test/live_room.py). That took about 3 seconds and 240 MB when it was measured. Those pages are a script that sends what Chromium does, so a real Wi-Fi and real phones aren't tested.
-- That the head of the queue is in the first screenful at 390 by 844, with ordinary words of any allowed length in the title and on stage. A shorter window, or a very long name, can still push it down.
+- That the head of the queue is in the first screenful at 390 by 844, with ordinary words of any allowed length in the title and on stage, whether or not those questions are merged. A shorter window, or a very long name, can still push it down.
 - The QR code, against known check bytes and a stored picture. It hasn't been scanned with a real phone.
 
 ## Limits
 - A person is an account. Joining refuses an address with a plus sign before the @, but someone with two mailboxes, or another kind of alias such as a.nn@ for ann@, still counts twice. So does someone who also has an account with a plus sign, by invitation or from before that rule.
 - The rule does little for people who each back only their own question. A faction of 30 gets 29 answers before any of 70 such people.
 - Unsigned isn't anonymous. The server's saved data says who asked and backed what, and its log says who asked when. The public weights can also give away an asker or a backer, as the form warns. If Ann alone has had an answer, an unsigned question whose only backer counts for ½ is probably hers.
+- A merge's numbers show how far two questions' backers overlap, which can give an asker away. If Ann alone backs her signed question, and merging it with an unsigned one that has one backer gives 1 backer, both are probably hers. A split's numbers show the same. Nothing previews them, so the host only learns them when the whole room can, though no screen keeps a record of a merge that was split again.
+- The likeliest leads are found by words in common, and not by meaning. The host is shown the first 100, and searches for any other.
 - A talk can still fill up, if 200 more accounts each ask once after it holds 1,000 questions.
 - A talk is public, even after it ends. Its code can be guessed, and wrong guesses aren't limited.
 - A question shows as soon as it's asked. The host can set it aside, but doesn't approve it first.
@@ -81,12 +88,14 @@ A change that breaks one of these isn't saved:
 - When the head of the queue changes, every open page is sent the whole board. With 1,200 questions of full length, that's about 195 KB each.
 
 ## The code
-src/ is the server, site/ is the page, and share/ is open to both. Start at src/ranking.stet for the order, src/state.stet for the data and its rules, and src/access.stet for who sees what. src/proofs/ and src/anonymity.stet have the lemmas. The tables of questions and backing are private fields of State, and not `Private` rows, since those don't hide their owner, and here the owner is the secret.
+src/ is the server, site/ is the page, and share/ is open to both. Start at src/ranking.stet for the order, src/state.stet for the data and its rules, src/wordings.stet for what a merged question is, and src/access.stet for who sees what. src/proofs/ and src/anonymity.stet have the lemmas. The tables of questions and backing are private fields of State, and not `Private` rows, since those don't hide their owner, and here the owner is the secret.
 
-The page uses Stet's look, icons, avatar, tabs, dialog, menus, toasts, tooltips and relative_time. It leaves out extra/data_table and extra/sortable, since the queue is a list whose order nobody may change, and combobox, since a similar question is there to be backed and not to fill the field. It has no shortcuts, since a stray key could mark a question answered for good.
+The page uses Stet's look, icons, avatar, tabs, dialog, menus, toasts, tooltips and relative_time, and combobox to choose a lead. It leaves out extra/data_table and extra/sortable, since the queue is a list whose order nobody may change. The ask form has no combobox, since a similar question is there to be backed and not to fill the field. It has no shortcuts, since a stray key could mark a question answered for good.
 
 ## Putting it online
 Stet's pages are experimental, and `stet doc KNOWN.pages` lists their known bugs.
+
+Talks that were saved before merging was added open unchanged. An earlier release refuses what this one saves, so take a backup first if you may want to go back.
 
 For a hosting service, run `stet release --verify --target x86_64-linux-gnu` and then `stet deploy docker`, which adds a Dockerfile and out/backup. Ship everything in out/, and give it these settings. `stet doc DEPLOY BACKUPS` has the rest.
 - HOST=0.0.0.0 serves other machines, and PORT is 8080 by default. HOSTS lists the names that people call it by, separated by commas, such as notes.example.com or a router's nas.lan or nas.fritz.box. The server refuses any other, apart from an address or a local name such as localhost.
