@@ -184,18 +184,8 @@ pub fn State.move_question(edit self, tx: Tx, id: Text, from: Seen<Status>, to: 
     }
   }
 
-  @check_may_move(tx.user_id, id, from, to)
-  question = @saved_question(id)
-  status_since = if to is :answered { @time_of_answer(question.talk, tx.now) } else { tx.now }
-  spec earlier = self
-  wordings = @wordings_with(id, question)
-  @change_each(wordings, it => Question { ..it, status: to, status_since })
-  proof if to is :on_stage { the_stage_gains_one(earlier, self, question.talk, id) }
-}
-
-pub fn State.check_may_move(self, user_id: Text, id: Text, from: Seen<Status>, to: Status) {
   question = @live_question(id)
-  _ = @hosted_talk(user_id, question.talk)
+  _ = @hosted_talk(tx.user_id, question.talk)
   if question.lead is not none {
     fail calls.invalid("That question has been merged into another, and only moves with it.")
   }
@@ -207,6 +197,12 @@ pub fn State.check_may_move(self, user_id: Text, id: Text, from: Seen<Status>, t
     @check_stage_is_empty(question.talk)
     if @next_question(question.talk) != id { fail calls.invalid("Another question is next now.") }
   }
+
+  status_since = if to is :answered { @time_of_answer(question.talk, tx.now) } else { tx.now }
+  spec earlier = self
+  wordings = @wordings_with(id, question)
+  @change_each(wordings, it => Question { ..it, status: to, status_since })
+  proof if to is :on_stage { the_stage_gains_one(earlier, self, question.talk, id) }
 }
 
 spec fn State.allows_move(self, user_id: Text, id: Text, to: Status) -> Bool {

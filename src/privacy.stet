@@ -158,6 +158,7 @@ pub fn taking_back_keeps_secrets(
   claim result
 
   proof state.other_backers_remain(a, b, secret, a_tx.user_id, id)
+  proof state.repeats_line_up(a, b, id)
   first = outcome(() => audience.take_back(edit a, edit a_tx, id))
   second = outcome(() => audience.take_back(edit b, edit b_tx, id))
   proof_only(identical(first, second))
@@ -179,13 +180,8 @@ pub fn moving_keeps_secrets(
   claim result
 
   state.turns_are_the_same(a, b, secret, a_tx.user_id, id)
-  ours = outcome(() => a.check_may_move(a_tx.user_id, id, from, to))
-  theirs = outcome(() => b.check_may_move(b_tx.user_id, id, from, to))
-  prove identical(ours, theirs)
   first = outcome(() => hosting.move(edit a, edit a_tx, id, from, to))
-  prove (first is :replied(_)) == (ours is :replied(_))
   second = outcome(() => hosting.move(edit b, edit b_tx, id, from, to))
-  prove (second is :replied(_)) == (theirs is :replied(_))
   proof_only(identical(first, second))
 }
 

@@ -23,7 +23,7 @@ pub proof fn people_are_listed(db: State, id: Text) {
   claim every person: Text { db.people_behind(id).has(person) == db.is_behind(person, id) }
 }
 
-proof fn repeats_line_up(a: State, b: State, id: Text) {
+pub proof fn repeats_line_up(a: State, b: State, id: Text) {
   require every other: Text { a.merged_into(other) == b.merged_into(other) }
   claim a.repeats_of(id) == b.repeats_of(id) and a.oldest_wording(id) == b.oldest_wording(id)
 
