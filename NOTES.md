@@ -53,7 +53,7 @@ Who may see and do what
 - A question that's set aside leaves the public screen. Those who asked or back any of its wordings can still see all of it. The host can put it back, with its backers and its age, even if its asker then has more than 5 waiting.
 - Every screen shows a merged question once, by its lead's words, with how many times it was asked, and counts it once in each total. The host and the audience can open it to read every wording. A name shows only beside the words that its owner signed.
 - The time that's shown for a merged question is its lead's, and so is its place under Newest and among those set aside.
-- Mine lists a merged question for anyone who asked or backs one of its wordings, and names each repeat of theirs that was merged into it.
+- Mine lists a merged question for anyone who asked or backs one of its wordings, and names each repeat of theirs that was merged into it. While it's on stage, it's shown above the lists instead, like any other.
 - The ask form's suggestions match any wording, and offer a merged question once.
 - To choose a lead, the host is offered the other waiting questions, up to 100 at a time, starting with those that have the most words in common. A search covers them all, and finds those with a wording that has all the words typed. The host confirms before it's merged.
 - A merge or a move takes along whatever repeats a question has when it's saved, even if the host's screen didn't show them yet.
