@@ -60,10 +60,14 @@ def ask(person, code, or_hear=None):
         raise
 
 
-def fill_talk(code):
-    """Returns the people, and each question's backers by its id, with the oldest question first."""
+def join_room():
     with concurrent.futures.ThreadPoolExecutor(8) as pool:
-        room = list(pool.map(Person, [f"guest{n}" for n in range(EARLY_PEOPLE + LATECOMERS)]))
+        return list(pool.map(Person, [f"guest{n}" for n in range(EARLY_PEOPLE + LATECOMERS)]))
+
+
+def fill_talk(code, room):
+    """Returns each question's backers by its id, with the oldest question first."""
+    with concurrent.futures.ThreadPoolExecutor(8) as pool:
         early, late = room[:EARLY_PEOPLE], room[EARLY_PEOPLE:]
         backers = {ask(person, code): {person} for person in early * QUESTIONS_EACH}
 
@@ -82,7 +86,7 @@ def fill_talk(code):
         picks = [
             ids[:PICKS_EACH] if n % 2 else chance.sample(ids, PICKS_EACH) for n in range(len(room))]
         list(pool.map(back, room, picks))
-    return room, backers
+    return backers
 
 
 @contextlib.contextmanager

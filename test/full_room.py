@@ -2,21 +2,21 @@
 """Runs the largest talk through the built server: 410 people and 1,200 questions of full length.
 
 The host answers 60 of them, and before each, the whole queue is compared with one that's worked
-out here in exact fractions.
+out here in exact fractions. The same people then fill a second talk, which the host merges.
 """
 import collections
 import fractions
 import time
 
-from crowd import Person, built_server, fill_talk
+import merged_room
+from crowd import Person, built_server, fill_talk, join_room
 
 ANSWERS = 60
 
 
-def run_talk():
-    host = Person("host")
+def run_talk(host, room):
     code = host.call("talks/create", details={"title": "A full house"})
-    (room, waiting), answers = fill_talk(code), collections.Counter()
+    waiting, answers = fill_talk(code, room), collections.Counter()
 
     def weight(question):
         return sum(fractions.Fraction(1, answers[person] + 1) for person in waiting[question])
@@ -37,4 +37,6 @@ def run_talk():
 
 
 with built_server():
-    run_talk()
+    people = Person("host"), join_room()
+    run_talk(*people)
+    merged_room.run_talk(*people)

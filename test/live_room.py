@@ -16,7 +16,7 @@ import threading
 import time
 import urllib.parse
 
-from crowd import Person, built_server, fill_talk
+from crowd import Person, built_server, fill_talk, join_room
 
 VISITORS = 150
 HELD_SECONDS = 25  # How long a page asks the server to hold its request, if nothing changes.
@@ -127,7 +127,8 @@ def expect_up_to_date(what, pages, host, code):
 def run_talk():
     host = Person("host")
     code = host.call("talks/create", details={"title": "A full house"})
-    room, _ = fill_talk(code)
+    room = join_room()
+    fill_talk(code, room)
     pages = [Page(None, code, ["board/show"]) for _ in range(VISITORS)]
     pages += [Page(person, code, ["board/show", "audience/seat"]) for person in room]
     pages += [Page(host, code, ["board/show", "hosting/desk"])]

@@ -1,8 +1,10 @@
-#!/usr/bin/env python3
-"""Merges all 1,200 questions of the largest talk into one, and takes that through every change."""
+"""Merges all 1,200 questions of the largest talk into one, and takes that through every change.
+
+full_room.py runs this.
+"""
 import time
 
-from crowd import Person, ask, built_server, fill_talk
+from crowd import ask, fill_talk
 
 slowest = {}
 
@@ -14,10 +16,9 @@ def call(person, export, **arguments):
     return reply
 
 
-def run_talk():
-    host = Person("host")
+def run_talk(host, room):
     code = host.call("talks/create", details={"title": "A full house"})
-    room, backers = fill_talk(code)
+    backers = fill_talk(code, room)
     wordings = {question: [question] for question in backers}
 
     def expect_queue():
@@ -57,7 +58,3 @@ def run_talk():
 
     for export, seconds in slowest.items():
         print(f"The slowest {export} took {seconds * 1000:.0f} ms.")
-
-
-with built_server():
-    run_talk()
