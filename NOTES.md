@@ -1,7 +1,7 @@
 # Notes
 
 ## Open questions about the spec
-None.
+- **Which question does "Answered, start the next" start, if the answer reorders the queue?** Its ticket says the one at the top of the queue, and none of its cases has an answer that changes the top. Taking the top from before the answer would let its backers count in full for a second turn, against rules 1, 3 and 4. So it's the top once the answer is counted, just as with "Mark answered" and then "Start answering". The card names that one, even while the list under it has another first.
 
 ## Rules that must always hold
 Weight and order
@@ -28,6 +28,11 @@ Merging
 19. While a merged question waits, any one repeat can be split off. It returns alone, with its own age and the people who back that wording.
 20. Merging and splitting never change which wordings anyone backs, what their backing counts for, or who is unserved.
 21. Every wording counts toward the limits in rules 10 to 14, and is waiting while its merged question is.
+
+One press, "Answered, start the next"
+22. A press marks the question on stage answered, and puts on stage the one that's next once that answer is counted. It does both or neither, even across a crash, and no screen shows an empty stage in between.
+23. A press answers only the question that the host's card showed on stage, and starts only the one that it named. It's refused if the first isn't on stage now, or the second is no longer the one to start. A refusal says why and changes nothing, and no other change causes one.
+24. Only the talk's host can press, and it makes no difference whether the talk is closed to new questions.
 
 Accounts
 - Someone who creates their own account can't use an address with a plus sign before the @. They're told at that field to use their plain address, no code is mailed, and the refusal is the same whether or not the plain address has an account.
@@ -60,6 +65,9 @@ Who may see and do what
 - The download has a row for each wording, with repeats just after their lead, oldest first. A repeat's row has no number of backers, and gives its lead's words under "Merged into".
 - The host can close a talk to new questions while backing goes on, end it, and reopen it.
 - While a question is on stage, the queue still goes by current weight. If its answer will put another question first, the public screen and the host are told which.
+- The host's stage card has "Answered, start the next" just while a question is waiting. Beside it, after "Then:", are all the words of the question that it would start, which for a merged one are its lead's.
+- A press goes by what the card shows when it's clicked. If the card has already caught up with a change, the host isn't asked to press again.
+- For a second after that button is clicked, even if the press is refused, the card's buttons ignore clicks, as do those of any card that takes its place. So a double click is one press.
 - On a phone, the head of the queue is in the first screenful. The form for asking is above it, as one line that opens out once something is typed.
 - Every screen that draws a weight's bar has a key to its two colors.
 - When a projector runs out of room, it shortens the title, then shows fewer of the queue, and last cuts the end off the question.
