@@ -1,7 +1,7 @@
 // What the whole room sees of a talk.
 part proofs/board
 
-import ./ranking { Ballot }
+import ./ranking { Ballot, after_the_answer }
 import ./shares { Scale }
 import ./state { State }
 import ./talks { ShownTalk }
@@ -94,8 +94,6 @@ fn find_overtaker(ballots: [Ballot], queue: [Queued]) -> ShownQuestion? {
   leader = try later.places.first()
   queue.first_where(it => it.position > 1 and it.question.id == leader.ballot.id)?.question
 }
-
-fn after_the_answer(ballots: [Ballot]) -> List<Ballot> { ballots.map(it => it.after_the_answer()) }
 
 fn describe(queue: ranking.Queue, questions: [ShownQuestion]) -> List<Queued> {
   claim result.size == queue.places.size and describes(result, queue, questions)

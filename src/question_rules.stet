@@ -93,8 +93,18 @@ fn only_the_next_is_staged(before: State, after: State) -> Bool {
     question = now else return true
     question.status is not :on_stage
       or question.lead is not none
-      or before.next_question(question.talk) == id
+      or next_in_turn(before, after, question.talk) == id
   })
+}
+
+// An answer that's saved by the same change counts, or its backers could have two turns in full.
+fn next_in_turn(before: State, after: State, code: Str) -> Text? {
+  staged = before.questions.all_with_key(it => it.stage, code).keys()
+  if staged.any(id => after.questions.get(id)?.status == :answered) {
+    before.next_after_the_answer(code)
+  } else {
+    before.next_question(code)
+  }
 }
 
 fn one_is_on_stage(before: State, after: State) -> Bool {

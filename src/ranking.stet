@@ -38,6 +38,10 @@ pub fn Ballot.after_the_answer(self) -> Ballot {
   Ballot { ..self, status: if @status is :on_stage { :answered } else { @status } }
 }
 
+pub fn after_the_answer(ballots: [Ballot]) -> List<Ballot> {
+  ballots.map(it => it.after_the_answer())
+}
+
 // ## The rule, as the spec gives it
 
 pub spec fn answers_for(ballots: [Ballot], person: Str) -> Int {

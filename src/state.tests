@@ -104,6 +104,23 @@ test "only the next question goes on stage, and one at a time" {
   ) == "one question is on stage at a time"
 }
 
+test "a change that empties the stage and fills it counts an answer first, and only an answer" {
+  // Bo backs the one on stage and Ann's first. Her third is newer, but Cy has had no answer.
+  var before = sample_state(:on_stage)
+  force_backing(edit before, "1", "bo")
+  force_status(edit before, "3", :waiting)
+  force_backing(edit before, "3", "cy")
+
+  (leaves_as, next) = each((Status.answered, "3"), (Status.set_aside, "1"), (Status.waiting, "1"))
+  started = each("1", "3")
+  broken = broken_by("hana", before: before, db => {
+    force_status(edit db, "2", leaves_as)
+    force_status(edit db, started, :on_stage)
+  })
+
+  expect broken == if started == next { none } else { some("only the next question goes on stage") }
+}
+
 test "nobody changes another person's backing" {
   rule = "nobody changes another person's backing"
   expect broken_by("cy", db => force_backing(edit db, "2", "cy")) is none

@@ -171,6 +171,11 @@ fn State.next_question(self, code: Str) -> Text? {
   queue.places.first()?.ballot.id
 }
 
+// The question that will be next once the one on stage is answered, and its backers count for less.
+fn State.next_after_the_answer(self, code: Str) -> Text? {
+  ranking.rank(ranking.after_the_answer(@ballots(code))).places.first()?.ballot.id
+}
+
 // The queue has just the waiting questions, with their exact weights, and in order.
 pub spec fn State.has_queue(self, code: Str, queue: Queue) -> Bool {
   (places, whole) = (queue.places, queue.scale.whole.value())
