@@ -6,7 +6,9 @@ import ./account { joined, signed_in }
 import ./audience
 import ./main { play }
 import ./people { invited }
-import ./scene { answer, ask_with, board_of, merging, moving, refusal, splitting, start_talk }
+import ./scene {
+  answer, ask_with, board_of, merging, moving, pressing, refusal, splitting, start_talk,
+}
 import ./state { QuestionText }
 import ./talks
 
@@ -159,6 +161,11 @@ fn use_talks(user: TestClient, other_host: TestClient, name: Str) {
   code = start_talk(user, title: "By {name}")
   user.send(moving(ask_with([user], code, "Who is {name}?"), :waiting, :set_aside))
   answer(user, ask_with([user], code, "Where is {name}?"))
+  (first, second) =
+    (ask_with([user], code, "Is {name} in?"), ask_with([user], code, "Is {name} out?"))
+  user.send(moving(first, :waiting, :on_stage))
+  user.send(pressing(first, second))
+  user.send(moving(second, :on_stage, :answered))
   lead = ask_with([user], code, "How is {name}?")
   repeats = ["well", "ill"].map(it => ask_with([user], code, "Is {name} {it}?"))
   for repeat in repeats { user.send(merging(repeat, lead)) }

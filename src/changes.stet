@@ -198,11 +198,35 @@ pub fn State.move_question(edit self, tx: Tx, id: Text, from: Seen<Status>, to: 
     if @next_question(question.talk) != id { fail calls.invalid("Another question is next now.") }
   }
 
-  status_since = if to is :answered { @time_of_answer(question.talk, tx.now) } else { tx.now }
   spec earlier = self
+  @set_status(id, question, to, tx.now)
+  proof if to is :on_stage { the_stage_gains_one(earlier, self, question.talk, id) }
+}
+
+// `id` is the question that the host's card showed on stage, and `next_id` is the one that it
+// named.
+pub fn State.answer_and_start(edit self, tx: Tx, id: Text, next_id: Text) {
+  question = @live_question(id)
+  _ = @hosted_talk(tx.user_id, question.talk)
+  if question.status is not :on_stage or question.lead is not none {
+    fail calls.invalid("That question is no longer on stage, so nothing was changed.")
+  }
+
+  next = @next_after_the_answer(question.talk)
+    else fail calls.invalid("No question is waiting now, so nothing was changed.")
+  if next != next_id {
+    fail calls.invalid("Another question is next now, so nothing was changed.")
+  }
+
+  @set_status(id, question, :answered, tx.now)
+  @set_status(next_id, @saved_question(next_id), :on_stage, tx.now)
+}
+
+// Moves every wording of a question.
+fn State.set_status(edit self, id: Text, question: Question, to: Status, now: Moment) {
+  status_since = if to is :answered { @time_of_answer(question.talk, now) } else { now }
   wordings = @wordings_with(id, question)
   @change_each(wordings, it => Question { ..it, status: to, status_since })
-  proof if to is :on_stage { the_stage_gains_one(earlier, self, question.talk, id) }
 }
 
 spec fn State.allows_move(self, user_id: Text, id: Text, to: Status) -> Bool {

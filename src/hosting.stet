@@ -34,6 +34,11 @@ export mutation move(
   db.move_question(tx, question_id, from, to)
 }
 
+// This is one change, so no screen and no crash can find the stage empty in between.
+export mutation answer_and_start(edit db: State, edit tx: Tx, question_id: Text, next_id: Text) {
+  db.answer_and_start(tx, question_id, next_id)
+}
+
 export mutation merge(edit db: State, edit tx: Tx, question_id: Text, lead_id: Text) {
   claim if succeeds { db.merged_into(question_id) == lead_id }
 

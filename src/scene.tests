@@ -29,6 +29,10 @@ pub fn moving(id: Str, from: Status, to: Status) -> ExportCall<()> {
   Server.hosting.move(id, Seen.of(from), to)
 }
 
+pub fn pressing(answered: Str, started: Str) -> ExportCall<()> {
+  Server.hosting.answer_and_start(answered, started)
+}
+
 pub fn merging(id: Str, into: Str) -> ExportCall<()> { Server.hosting.merge(id, into) }
 
 pub fn splitting(id: Str) -> ExportCall<()> { Server.hosting.split(id) }
