@@ -6,7 +6,9 @@ import ./audience
 import ./hosting
 import ./main { play }
 import ./ranking { Reach, Status }
-import ./scene { answer, ask_with, board_of, merging, moving, refusal, splitting, start_talk }
+import ./scene {
+  answer, ask_with, board_of, merging, moving, pressing, refusal, splitting, start_talk,
+}
 
 // People are numbered from 0, and so are wordings, in the order that they were asked.
 data ModelWording { number: Int, id: Text, asker: Int, backers: List<Int> }
@@ -70,6 +72,21 @@ fn Model.try_move(edit self, host: TestClient, id: Str, to: Status) {
   expect (refusal(host, moving(id, question.status, to)) is none) == is_allowed
   if is_allowed { @questions[at].status = to }
   if is_allowed and to is :answered { @heard.push(question.id) }
+}
+
+// A press is a "Mark answered" and then a "Start answering", if both would be allowed.
+fn Model.try_press(edit self, host: TestClient, id: Str, next_id: Str) {
+  (at, next_at) = (@find(id), @find(next_id))
+  var later = copy self
+  later.questions[at].status = :answered
+  is_allowed = (@questions[at].id, @questions[next_at].id) == (id, next_id)
+    and @allows(@questions[at], :answered)
+    and later.allows(later.questions[next_at], :on_stage)
+  expect (refusal(host, pressing(id, next_id)) is none) == is_allowed
+  if not is_allowed { return }
+  @questions[at].status = :answered
+  @questions[next_at].status = :on_stage
+  @heard.push(id)
 }
 
 fn Model.try_backing(edit self, room: [TestClient], person: Int, id: Str, is_backing: Bool) {
@@ -160,7 +177,7 @@ fn Model.compare_seat(self, room: [TestClient], person: Int, code: Str) {
 test "a random talk goes as the model says" with scenarios {
   set_time_limit(120s)
   var rng = random.new(u64(each(1..=6)))
-  host_merges = each(false, true)
+  (host_merges, host_presses) = each((false, false), (true, false), (true, true))
   play(() => {
     (hana, room) = (joined("hana"), List.filled_by(room_size, i => joined("guest{i}")))
 
@@ -182,6 +199,7 @@ test "a random talk goes as the model says" with scenarios {
         id = ids[rng.below(ids.size)]
         match rng.below(if host_merges { 12 } else { 8 }) {
           0 => model.try_move(hana, id, Status.all[rng.below(Status.all.size)])
+          1 if host_presses => model.press_on(hana, id)
           1 => model.carry_on(hana)
           8 => model.try_split(hana, id)
           9 => model.try_merge(hana, id, ids[rng.below(ids.size)])
@@ -217,4 +235,17 @@ fn Model.carry_on(edit self, host: TestClient) {
   } else if next_id is some(next) {
     @try_move(host, next, :on_stage)
   }
+}
+
+// Presses for any wording, then for the head of the queue, and then for the one that was tipped.
+fn Model.press_on(edit self, host: TestClient, any_id: Str) {
+  (some(staged), some(head)) = (copy @ids_with(:on_stage).first(), copy @queue().first()?.id) else {
+    @carry_on(host)
+    return
+  }
+
+  tipped = @overtaker() else head
+  @try_press(host, any_id, tipped)
+  for next_id in [any_id, head, tipped] { @try_press(host, staged, next_id) }
+  expect @ids_with(:on_stage) == [tipped]
 }
