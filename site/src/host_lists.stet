@@ -10,6 +10,9 @@ import ./question_views { About, Forecast, QueueRow, SettledRow, StageCard, Weig
 
 // What the host has to deal with now: the question on stage, or else the next one.
 pub view Lectern(room: Board) {
+  // The answer may put another question ahead of the queue's first.
+  live following = room.overtaker else room.queue.first()?.question
+
   if room.talk.phase is :ended {
     <p class="alert">
       "This talk has ended, with {room.answered.size.with_noun("question", "questions")} answered and {room.queue.size} still waiting."
@@ -18,18 +21,33 @@ pub view Lectern(room: Board) {
     <StageCard question={question} key={question.id}>
       <Forecast room={room}/>
       <div class="row">
-        <MoveButton question={question} to={:answered} class="primary">"Mark answered"</MoveButton>
+        <MoveButton question={question} to={:answered} class.primary={@following is none}>"Mark answered"</MoveButton>
         <MoveButton question={question} to={:set_aside}>"Set aside"</MoveButton>
         <MoveButton question={question} to={:waiting} class="ghost">
           "Return to the queue"
         </MoveButton>
       </div>
+      if @following is some(next) { <OnePress question={question} next={next}/> }
     </StageCard>
   } else if room.queue.first() is some(next) {
     <NextCard next={next} key={next.question.id}/>
   } else {
     <p class="card empty">"The next question will be here as soon as someone asks it."</p>
   }
+}
+
+// `next` keeps changing while the speaker talks, so only the server checks it, and not `deciding_on`.
+view OnePress(question: ShownQuestion, next: ShownQuestion) {
+  <div class="one-press">
+    <button
+      class="primary"
+      aria-describedby="then"
+      on.click={await Server.hosting.answer_and_start(question.id, next.id)}
+    >
+      "Answered, start the next"
+    </button>
+    <p id="then"><strong>"Then: "</strong><bdi>{next.text}</bdi></p>
+  </div>
 }
 
 view NextCard(next: Queued) {
