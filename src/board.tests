@@ -65,6 +65,19 @@ fn Model.allows(self, question: ModelQuestion, to: Status) -> Bool {
   }
 }
 
+// People ask in turn. Returns the new question's id.
+fn Model.ask(edit self, room: [TestClient], code: Str) -> Text {
+  number = @wordings().size
+  asker = number % room_size
+  id = ask_with([room[asker]], code, "Why?")
+  @questions.push(ModelQuestion {
+    id,
+    wordings: [ModelWording { number, id, asker, backers: [asker] }],
+  })
+
+  id
+}
+
 fn Model.try_move(edit self, host: TestClient, id: Str, to: Status) {
   at = @find(id)
   question = @questions[at]
@@ -177,7 +190,7 @@ fn Model.compare_seat(self, room: [TestClient], person: Int, code: Str) {
 test "a random talk goes as the model says" with scenarios {
   set_time_limit(120s)
   var rng = random.new(u64(each(1..=6)))
-  (host_merges, host_presses) = each((false, false), (true, false), (true, true))
+  host_merges = each(false, true)
   play(() => {
     (hana, room) = (joined("hana"), List.filled_by(room_size, i => joined("guest{i}")))
 
@@ -189,17 +202,12 @@ test "a random talk goes as the model says" with scenarios {
     code = start_talk(hana)
     var model = Model {}
     var ids = List<Text>()
-    for number in 0..most_questions {
-      asker = number % room_size
-      ids.push(ask_with([room[asker]], code, "Why?"))
-      wording = ModelWording { number, id: ids[number], asker, backers: [asker] }
-      model.questions.push(ModelQuestion { id: wording.id, wordings: [wording] })
-
+    for _ in 0..most_questions {
+      ids.push(model.ask(room, code))
       for step in 0..12 {
         id = ids[rng.below(ids.size)]
         match rng.below(if host_merges { 12 } else { 8 }) {
           0 => model.try_move(hana, id, Status.all[rng.below(Status.all.size)])
-          1 if host_presses => model.press_on(hana, id)
           1 => model.carry_on(hana)
           8 => model.try_split(hana, id)
           9 => model.try_merge(hana, id, ids[rng.below(ids.size)])
@@ -237,15 +245,35 @@ fn Model.carry_on(edit self, host: TestClient) {
   }
 }
 
-// Presses for any wording, then for the head of the queue, and then for the one that was tipped.
-fn Model.press_on(edit self, host: TestClient, any_id: Str) {
-  (some(staged), some(head)) = (copy @ids_with(:on_stage).first(), copy @queue().first()?.id) else {
-    @carry_on(host)
-    return
-  }
+// The talks above keep the queue so short that an answer seldom changes its lead.
+test "a long random queue is pressed through as the model says" with scenarios {
+  var rng = random.new(u64(each(1..=6)))
+  play(() => {
+    (hana, room) = (joined("hana"), List.filled_by(room_size, i => joined("guest{i}")))
+    code = start_talk(hana)
+    var model = Model {}
+    ids = List.filled_by(most_questions, _ => model.ask(room, code))
+    for id in ids { model.try_backing(room, rng.below(room_size), id, true) }
+    for _ in 0..3 {
+      model.try_merge(hana, ids[rng.below(ids.size)], ids[rng.below(ids.size)])
+    }
 
-  tipped = @overtaker() else head
-  @try_press(host, any_id, tipped)
-  for next_id in [any_id, head, tipped] { @try_press(host, staged, next_id) }
-  expect @ids_with(:on_stage) == [tipped]
+    model.carry_on(hana)
+    var overtakes = 0
+    while not model.queue().is_empty() {
+      (staged, head) = (copy model.ids_with(:on_stage)[0], copy model.queue()[0].id)
+      (tipped, any_id) = (model.overtaker() else head, ids[rng.below(ids.size)])
+      if tipped != head { overtakes += 1 }
+      for (id, next_id) in [(any_id, tipped), (staged, any_id), (staged, head), (staged, tipped)] {
+        model.try_press(hana, id, next_id)
+        model.compare_board(code)
+      }
+
+      expect model.ids_with(:on_stage) == [tipped]
+      model.compare_desk(hana, code)
+      model.compare_seat(room, rng.below(room_size), code)
+    }
+
+    expect overtakes >= 2
+  })
 }
