@@ -10,6 +10,19 @@ import ./question_views { About, Forecast, QueueRow, SettledRow, StageCard, Weig
 
 // What the host has to deal with now: the question on stage, or else the next one.
 pub view Lectern(room: Board) {
+  // A press replaces the card, and an answer can't be undone, so the pause has to outlast the card.
+  action pause() {
+    restart if running
+
+    await sleep(1s)
+  }
+
+  <fieldset class="lectern" role="none" disabled={pause.running}>
+    <CurrentCard room={room} on.press={pause()}/>
+  </fieldset>
+}
+
+view CurrentCard(room: Board, on.press) {
   // The answer may put another question ahead of the queue's first.
   live following = room.overtaker else room.queue.first()?.question
 
@@ -27,7 +40,7 @@ pub view Lectern(room: Board) {
           "Return to the queue"
         </MoveButton>
       </div>
-      if @following is some(next) { <OnePress question={question} next={next}/> }
+      if @following is some(next) { <OnePress question={question} next={next} on.press={on.press()}/> }
     </StageCard>
   } else if room.queue.first() is some(next) {
     <NextCard next={next} key={next.question.id}/>
@@ -37,12 +50,15 @@ pub view Lectern(room: Board) {
 }
 
 // `next` keeps changing while the speaker talks, so only the server checks it, and not `deciding_on`.
-view OnePress(question: ShownQuestion, next: ShownQuestion) {
+view OnePress(question: ShownQuestion, next: ShownQuestion, on.press) {
   <div class="one-press">
     <button
       class="primary"
       aria-describedby="then"
-      on.click={await Server.hosting.answer_and_start(question.id, next.id)}
+      on.click={
+        on.press()
+        await Server.hosting.answer_and_start(question.id, next.id)
+      }
     >
       "Answered, start the next"
     </button>

@@ -23,7 +23,7 @@ view HostScreen(code: Text) at "/host/{code}" in Shell {
       <TalkMenu room={@room} set_aside={@desk.set_aside}/>
     </header>
     <div class="desk">
-      <div><Lectern room={@room}/></div>
+      <Lectern room={@room}/>
       <aside class="stack">
         <ReachCard reach={@desk.reach}/>
         <InviteCard code={@room.talk.code}/>
