@@ -206,6 +206,29 @@ pub fn State.move_question(edit self, tx: Tx, id: Text, from: Seen<Status>, to: 
 // `id` is the question that the host's card showed on stage, and `next_id` is the one that it
 // named.
 pub fn State.answer_and_start(edit self, tx: Tx, id: Text, next_id: Text) {
+  spec code = old @talk_of(id)
+  spec may_answer = old @allows_move(tx.user_id, id, :answered)
+
+  claim every later: State {
+    if later.is_after_the_answer(old self, code) {
+      succeeds == (may_answer and later.is_next(code, next_id))
+    }
+  }
+
+  claim if fails {
+    identical(self, old self)
+  } else {
+    may_answer and @has_moved_on(old self, id, next_id)
+  }
+
+  // Nobody gets a turn on weight that they've just spent: by the weights that the press leaves, no
+  // waiting question comes before the one that it started.
+  claim if succeeds {
+    any whole: Integer {
+      @is_exact(code, whole.value()) and @leads(code, next_id, whole.value())
+    }
+  }
+
   question = @live_question(id)
   _ = @hosted_talk(tx.user_id, question.talk)
   if question.status is not :on_stage or question.lead is not none {
@@ -218,8 +241,42 @@ pub fn State.answer_and_start(edit self, tx: Tx, id: Text, next_id: Text) {
     fail calls.invalid("Another question is next now, so nothing was changed.")
   }
 
+  spec earlier = self
   @set_status(id, question, :answered, tx.now)
+  if @count_on_stage(question.talk) > 0 { panic("one question is on stage at a time") }
+
+  spec between = self
+  proof the_stage_is_empty(between, question.talk)
+  prove between.is_after_the_answer(earlier, question.talk)
+  prove between.is_next(question.talk, next_id)
+  prove earlier.is_waiting(question.talk, next_id)
   @set_status(next_id, @saved_question(next_id), :on_stage, tx.now)
+  proof the_stage_gains_one(between, self, question.talk, next_id)
+  proof starting_is_free(between, self, question.talk, next_id)
+}
+
+spec fn State.talk_of(self, id: Text) -> Text { @questions.row(id)?.talk else "" }
+
+// All of one question is now answered, all of the other is on stage, and nothing else has moved.
+pub spec fn State.has_moved_on(self, earlier: State, answered: Text, started: Text) -> Bool {
+  code = earlier.talk_of(answered)
+  earlier.is_on_stage(code, answered)
+    and earlier.is_waiting(code, started)
+    and identical(@backings, earlier.backings)
+    and every id: Text {
+      if earlier.is_wording_of(id, answered) {
+        @has_moved(earlier, id, code, :answered)
+      } else if earlier.is_wording_of(id, started) {
+        @has_moved(earlier, id, code, :on_stage)
+      } else {
+        @questions.row(id) == earlier.questions.row(id)
+      }
+    }
+}
+
+spec fn State.has_moved(self, earlier: State, id: Text, code: Text, to: Status) -> Bool {
+  @questions.row(id) is some(it)
+    and (it.talk, it.status, it.lead) == (code, to, earlier.merged_into(id))
 }
 
 // Moves every wording of a question.

@@ -36,6 +36,8 @@ export mutation move(
 
 // This is one change, so no screen and no crash can find the stage empty in between.
 export mutation answer_and_start(edit db: State, edit tx: Tx, question_id: Text, next_id: Text) {
+  claim if succeeds { db.has_moved_on(old db, question_id, next_id) }
+
   db.answer_and_start(tx, question_id, next_id)
 }
 

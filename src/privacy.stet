@@ -185,6 +185,26 @@ pub fn moving_keeps_secrets(
   proof_only(identical(first, second))
 }
 
+pub fn pressing_keeps_secrets(
+  edit a: State,
+  edit b: State,
+  edit a_tx: Tx,
+  edit b_tx: Tx,
+  secret: Secret,
+  id: Text,
+  next_id: Text,
+) -> ProofOnly<Bool> fails nothing {
+  proved require a.differs_in_secret(b, secret)
+    and secret.viewer == a_tx.user_id
+    and a_tx.user_id == b_tx.user_id
+  claim result
+
+  state.forecasts_are_the_same(a, b, secret, id)
+  first = outcome(() => hosting.answer_and_start(edit a, edit a_tx, id, next_id))
+  second = outcome(() => hosting.answer_and_start(edit b, edit b_tx, id, next_id))
+  proof_only(identical(first, second))
+}
+
 pub fn merging_keeps_secrets(
   edit a: State,
   edit b: State,

@@ -99,6 +99,13 @@ fn only_the_next_is_staged(before: State, after: State) -> Bool {
 
 // An answer that's saved by the same change counts, or its backers could have two turns in full.
 fn next_in_turn(before: State, after: State, code: Str) -> Text? {
+  spec is_answered = any id: Text {
+    before.is_on_stage(code, id) and after.status_of(id) == :answered
+  }
+
+  claim result
+    == if is_answered { before.next_after_the_answer(code) } else { before.next_question(code) }
+
   staged = before.questions.all_with_key(it => it.stage, code).keys()
   if staged.any(id => after.questions.get(id)?.status == :answered) {
     before.next_after_the_answer(code)

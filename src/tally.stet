@@ -173,7 +173,17 @@ fn State.next_question(self, code: Str) -> Text? {
 
 // The question that will be next once the one on stage is answered, and its backers count for less.
 fn State.next_after_the_answer(self, code: Str) -> Text? {
-  ranking.rank(ranking.after_the_answer(@ballots(code))).places.first()?.ballot.id
+  claim every later: State {
+    if later.is_after_the_answer(self, code) {
+      every id: Text { (result == id) == later.is_next(code, id) }
+    }
+  }
+
+  ballots = @ballots(code)
+  forecast = ranking.after_the_answer(ballots)
+  queue = ranking.rank(forecast)
+  proof forecast_finds_the_next(self, code, ballots, forecast, queue)
+  queue.places.first()?.ballot.id
 }
 
 // The queue has just the waiting questions, with their exact weights, and in order.

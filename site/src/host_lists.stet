@@ -34,13 +34,17 @@ view CurrentCard(room: Board, on.press) {
     <StageCard question={question} key={question.id}>
       <Forecast room={room}/>
       <div class="row">
-        <MoveButton question={question} to={:answered} class.primary={@following is none}>"Mark answered"</MoveButton>
+        <MoveButton question={question} to={:answered} class.primary={@following is none}>
+          "Mark answered"
+        </MoveButton>
         <MoveButton question={question} to={:set_aside}>"Set aside"</MoveButton>
         <MoveButton question={question} to={:waiting} class="ghost">
           "Return to the queue"
         </MoveButton>
       </div>
-      if @following is some(next) { <OnePress question={question} next={next} on.press={on.press()}/> }
+      if @following is some(next) {
+        <OnePress question={question} next={next} on.press={on.press()}/>
+      }
     </StageCard>
   } else if room.queue.first() is some(next) {
     <NextCard next={next} key={next.question.id}/>
@@ -49,7 +53,8 @@ view CurrentCard(room: Board, on.press) {
   }
 }
 
-// `next` keeps changing while the speaker talks, so only the server checks it, and not `deciding_on`.
+// `next` keeps changing while the speaker talks, so only the server checks it, and not
+// `deciding_on`.
 view OnePress(question: ShownQuestion, next: ShownQuestion, on.press) {
   <div class="one-press">
     <button

@@ -201,3 +201,21 @@ pub fn turns_are_the_same(a: State, b: State, secret: Secret, viewer: Text, id: 
   proof first_is_next(b, code, their_queue)
   prove our_queue.places.first()?.ballot.id == their_queue.places.first()?.ballot.id
 }
+
+// This is code for the same reason.
+pub fn forecasts_are_the_same(a: State, b: State, secret: Secret, id: Text) {
+  proved require a.differs_in_secret(b, secret)
+  claim if a.questions.row(id) is some(it) {
+    a.next_after_the_answer(it.talk) == b.next_after_the_answer(it.talk)
+  }
+
+  code = a.questions.get(id)?.talk else return
+  (ours, theirs) = (a.ballots(code), b.ballots(code))
+  (ours_later, theirs_later) = (ranking.after_the_answer(ours), ranking.after_the_answer(theirs))
+  (our_queue, their_queue) = (ranking.rank(ours_later), ranking.rank(theirs_later))
+  proof ballots_are_traded(a, b, secret, code, ours, theirs)
+  proof ranking.a_trade_keeps_the_queue(
+    ours_later, theirs_later, secret.trade, our_queue, their_queue,
+  )
+  prove our_queue.places.first()?.ballot.id == their_queue.places.first()?.ballot.id
+}

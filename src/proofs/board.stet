@@ -16,29 +16,6 @@ proof fn shown_queue_matches_rows(
   state.first_is_next(db, code, ranked)
 }
 
-proof fn forecast_finds_the_next(
-  db: State,
-  code: Str,
-  ballots: [Ballot],
-  forecast: [Ballot],
-  ranked: ranking.Queue,
-) {
-  require db.has_ballots(code, ballots) and identical(ranked, ranking.rank(forecast))
-  require forecast.size == ballots.size
-    and every i, it in forecast { it == ballots[i].after_the_answer() }
-  claim every later: State {
-    if later.is_after_the_answer(db, code) {
-      every id: Text {
-        later.is_next(code, id) == (ranked.places.first()?.ballot.id == id)
-      }
-    }
-  } by {
-    state.forecast_matches_rows(db, later, code, ballots, forecast)
-    state.queue_matches_rows(later, code, forecast, ranked)
-    state.first_is_next(later, code, ranked)
-  }
-}
-
 proof fn no_answer_changes_nothing(
   db: State,
   code: Str,
@@ -52,7 +29,7 @@ proof fn no_answer_changes_nothing(
   claim is_forecast_of(db, code, none, queue)
 
   state.ballots_match_rows(db, code, ballots, 1)
-  forecast_finds_the_next(db, code, ballots, ballots, ranked)
+  state.forecast_finds_the_next(db, code, ballots, ballots, ranked)
 }
 
 proof fn forecast_comes_true(
@@ -74,7 +51,7 @@ proof fn forecast_comes_true(
   forecast = after_the_answer(ballots)
   ranked = ranking.rank(forecast)
   state.ballots_match_rows(db, code, ballots, 1)
-  forecast_finds_the_next(db, code, ballots, forecast, ranked)
+  state.forecast_finds_the_next(db, code, ballots, forecast, ranked)
   prove every it in ranked.places { db.is_waiting(code, it.ballot.id) }
   if queue.first() is some(first) {
     prove db.is_waiting(code, first.question.id)

@@ -32,6 +32,17 @@ pub proof fn repeats_line_up(a: State, b: State, id: Text) {
   same_members_sorted(a.repeats_of(id), b.repeats_of(id), (x, y) => x < y)
 }
 
+proof fn people_line_up(a: State, b: State, id: Text) {
+  require identical(a.backings, b.backings)
+  require every other: Text { a.merged_into(other) == b.merged_into(other) }
+  claim a.people_behind(id) == b.people_behind(id)
+
+  people_are_listed(a, id)
+  people_are_listed(b, id)
+  prove every person: Text { a.is_behind(person, id) == b.is_behind(person, id) }
+  same_members_sorted(a.people_behind(id), b.people_behind(id), (x, y) => x < y)
+}
+
 // Every wording's question has the same status in both, and an answered one has the same lead too.
 spec fn State.is_regrouped_as(self, other: State, code: Str) -> Bool {
   identical(@backings, other.backings) and every id: Text {
@@ -97,6 +108,15 @@ proof fn answers_are_listed(db: State, code: Str, person: Text) {
 
 spec fn State.is_on_stage(self, code: Str, id: Text) -> Bool { @status_in(code, id) == :on_stage }
 
+proof fn the_stage_is_empty(db: State, code: Str) {
+  require db.count_where(it => it.talk == code and it.status is :on_stage and it.lead is none) == 0
+  claim every id: Text { not db.is_on_stage(code, id) }
+
+  staged = db.questions.contents()
+    .filter((_, it) => it.talk == code and it.status is :on_stage and it.lead is none)
+  prove every id: Text { not db.is_on_stage(code, id) } by { prove not staged.has(id) }
+}
+
 proof fn the_stage_gains_one(before: State, after: State, code: Str, id: Text) {
   require before.count_where(it => it.talk == code and it.status is :on_stage and it.lead is none)
     == 0
@@ -106,12 +126,9 @@ proof fn the_stage_gains_one(before: State, after: State, code: Str, id: Text) {
 
   claim after.count_where(it => it.talk == code and it.status is :on_stage and it.lead is none) <= 1
 
-  was = before.questions.contents()
-    .filter((_, it) => it.talk == code and it.status is :on_stage and it.lead is none)
+  the_stage_is_empty(before, code)
   now = after.questions.contents()
     .filter((_, it) => it.talk == code and it.status is :on_stage and it.lead is none)
-  prove every other: Text { not was.has(other) }
-  prove every other: Text { not before.is_on_stage(code, other) } by { prove not was.has(other) }
   prove every other in now.keys() { other == id }
   pigeonhole(now.keys(), it => it, [id])
 }
