@@ -2,7 +2,8 @@
 """Runs the largest talk through the built server: 410 people and 1,200 questions of full length.
 
 The host answers 60 of them, and before each, the whole queue is compared with one that's worked
-out here in exact fractions. The same people then fill a second talk, which the host merges.
+out here in exact fractions. They answer 10 more with one press each. The same people then fill a
+second talk, which the host merges.
 """
 import collections
 import fractions
@@ -11,7 +12,7 @@ import time
 import merged_room
 from crowd import Person, built_server, fill_talk, join_room
 
-ANSWERS = 60
+ANSWERS, PRESSES = 60, 10
 
 
 def run_talk(host, room):
@@ -34,6 +35,19 @@ def run_talk(host, room):
             host.call("hosting/move", question_id=expected[0], **step)
         answers.update(waiting.pop(expected[0]))
     print(f"The slowest board took {slowest * 1000:.0f} ms.")
+
+    staged, slowest = max(waiting, key=weight), 0
+    host.call("hosting/move", question_id=staged, **{"from": "waiting", "to": "on_stage"})
+    for _ in range(PRESSES):
+        answers.update(waiting.pop(staged))
+        following = max(waiting, key=weight)
+        started = time.monotonic()
+        host.call("hosting/answer_and_start", question_id=staged, next_id=following)
+        slowest = max(slowest, time.monotonic() - started)
+        board = host.call("board/show", code=code)
+        assert (board["answered"][-1]["id"], board["on_stage"]["id"]) == (staged, following)
+        staged = following
+    print(f"The slowest press took {slowest * 1000:.0f} ms.")
 
 
 with built_server():
