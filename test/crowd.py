@@ -1,6 +1,7 @@
 """What the scripts share: the built server, and a talk that's as large as one can be."""
 import concurrent.futures
 import contextlib
+import fcntl
 import http.cookiejar
 import json
 import os
@@ -87,6 +88,14 @@ def fill_talk(code, room):
             ids[:PICKS_EACH] if n % 2 else chance.sample(ids, PICKS_EACH) for n in range(len(room))]
         list(pool.map(back, room, picks))
     return backers
+
+
+@contextlib.contextmanager
+def turn():
+    """These scripts each load every core, so they take turns, with each other and with play.sh."""
+    with pathlib.Path(__file__).with_name("play.sh").open() as lock:
+        fcntl.flock(lock, fcntl.LOCK_EX)
+        yield
 
 
 @contextlib.contextmanager

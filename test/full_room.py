@@ -10,7 +10,7 @@ import fractions
 import time
 
 import merged_room
-from crowd import Person, built_server, fill_talk, join_room
+from crowd import Person, built_server, fill_talk, join_room, turn
 
 ANSWERS, PRESSES = 60, 10
 
@@ -50,7 +50,7 @@ def run_talk(host, room):
     print(f"The slowest press took {slowest * 1000:.0f} ms.")
 
 
-with built_server():
+with turn(), built_server():
     people = Person("host"), join_room()
     run_talk(*people)
     merged_room.run_talk(*people)

@@ -16,7 +16,7 @@ import threading
 import time
 import urllib.parse
 
-from crowd import Person, built_server, fill_talk, join_room
+from crowd import Person, built_server, fill_talk, join_room, turn
 
 VISITORS = 150
 HELD_SECONDS = 25  # How long a page asks the server to hold its request, if nothing changes.
@@ -159,5 +159,5 @@ def run_talk():
     assert expect_up_to_date("After the talk ended", pages, host, code)["talk"]["phase"] == "ended"
 
 
-with built_server():
+with turn(), built_server():
     run_talk()
