@@ -23,8 +23,12 @@ HELD_SECONDS = 25  # How long a page asks the server to hold its request, if not
 LATE_SECONDS = 20  # Less than that, so that news which waits for the next request counts as late.
 
 
+class Overloaded(Exception):
+    pass
+
+
 class Page(threading.Thread):
-    """An open page. It never tries again, so one refusal or dropped connection fails the test."""
+    """Once it's open it never tries again, so one refusal or dropped connection fails the test."""
 
     def __init__(self, person, code, exports):
         super().__init__(daemon=True)
@@ -37,12 +41,20 @@ class Page(threading.Thread):
     def run(self):
         try:
             for export in self.exports:
-                self.load(export)
+                self.load_first(export)
             while True:
                 self.follow_changes()
                 time.sleep(0.25)
         except Exception as failure:
             self.failure = failure
+
+    def load_first(self, export):
+        """When hundreds of pages open at once, Stet turns some away, and a real one asks again."""
+        while True:
+            try:
+                return self.load(export)
+            except Overloaded:
+                time.sleep(2)
 
     def load(self, export):
         headers = {"content-type": "application/json", "stet-digest": "none"}
@@ -83,6 +95,8 @@ class Page(threading.Thread):
         self.connection.request("POST", f"/_calls/{path}", body, headers)
         reply = self.connection.getresponse()
         content = reply.read()
+        if reply.status == 503:
+            raise Overloaded(content)
         assert reply.status == 200, (reply.status, content)
         if reply.getheader("content-encoding") == "gzip":
             content = gzip.decompress(content)
