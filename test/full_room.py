@@ -2,14 +2,12 @@
 """Runs the largest talk through the built server: 410 people and 1,200 questions of full length.
 
 The host answers 60 of them, and before each, the whole queue is compared with one that's worked
-out here in exact fractions. They answer 10 more with one press each. The same people then fill a
-second talk, which the host merges.
+out here in exact fractions. They answer 10 more with one press each.
 """
 import collections
 import fractions
 import time
 
-import merged_room
 from crowd import Person, built_server, fill_talk, join_room, turn
 
 ANSWERS, PRESSES = 60, 10
@@ -51,6 +49,4 @@ def run_talk(host, room):
 
 
 with turn(), built_server():
-    people = Person("host"), join_room()
-    run_talk(*people)
-    merged_room.run_talk(*people)
+    run_talk(Person("host"), join_room())

@@ -1,10 +1,8 @@
-"""Merges all 1,200 questions of the largest talk into one, and takes that through every change.
-
-full_room.py runs this.
-"""
+#!/usr/bin/env python3
+"""Merges all 1,200 questions of the largest talk into one, and takes that through every change."""
 import time
 
-from crowd import ask, fill_talk
+from crowd import Person, ask, built_server, fill_talk, join_room, turn
 
 slowest = {}
 
@@ -58,3 +56,7 @@ def run_talk(host, room):
 
     for export, seconds in slowest.items():
         print(f"The slowest {export} took {seconds * 1000:.0f} ms.")
+
+
+with turn(), built_server():
+    run_talk(Person("host"), join_room())
