@@ -2,7 +2,7 @@
 
 A question queue for talks, which favors people who haven't had an answer yet. The audience asks questions and backs the ones they want to hear. A person's backing counts in full until one of their picks is answered, then for ½, then ⅓. So a large faction weighs less with each answer, and a smaller group gets its turn by backing each other's questions.
 
-- **The host** starts a talk, puts the next question on stage, and marks it answered or sets it aside. They can merge a repeated question into another, its lead, and split it off again. They see how many people are still unserved, and can download the questions.
+- **The host** starts a talk, puts the next question on stage, and marks it answered or sets it aside. One press can finish an answer and start the next. They can merge a repeated question into another, its lead, and split it off again. They see how many people are still unserved, and can download the questions.
 - **The audience** signs in and joins by a six-character code, or by scanning the screen.
 - **The public screen** shows what's being answered and what comes next. It needs no account.
 
@@ -34,7 +34,7 @@ For any saved rows, by the definitions in src/tally.stet and src/wordings.stet, 
 - Only the host gets the desk. Its four numbers count each person who backs something once, as having had no answer, one or more, and count the unserved whose picks were all set aside.
 
 For every change that the server can save (src/state.stet):
-- Only the question at the head of that queue goes on stage, and never beside another. Its repeats go with it.
+- Only the question at the head of that queue goes on stage, and never beside another. If the same change answers a question, that's the head once the answer is counted. Its repeats go with it.
 - Only a question on stage becomes answered, and it then stays answered.
 - People change only their own backing, and only while the question is waiting.
 - Only the host changes a talk or moves its questions.
@@ -47,11 +47,13 @@ For every change that the server can save (src/state.stet):
 
 Asking, backing, withdrawing, taking back and moving a question are accepted whenever NOTES.md allows them, unless the host's screen is behind, and they save what was asked for (src/changes.stet). Each of those mutations saves what the page sent, such as whether a question is signed. Moving a question changes nobody's backing. Withdrawing leaves someone backing none of its wordings, and backing it again changes nothing for someone who already does.
 
+"Answered, start the next" is accepted just when the talk's host sends it before the talk has ended, the first question that it names is on stage, and the second is the one that's next after that answer (src/changes.stet). It then answers all of the first, starts all of the second, and changes no other question and nobody's backing. A refusal changes nothing. By the weights that a press leaves, no waiting question comes before the one that it started.
+
 Merging and splitting are accepted just when NOTES.md allows them, and a refusal changes nothing (src/merging.stet). They change only the lead of the wordings that are merged or split off. Everyone then backs the same wordings, has had as many answers, and is unserved just if they were before.
 
 Until an open talk holds 1,200 questions, it accepts one from anyone who has none in it, unless they've reached their own daily limit (src/audience.stet). That assumes that the server can still save (see Limits).
 
-Replies don't say who backs a question, or who asked an unsigned one (src/privacy.stet). Suppose that two other people trade all of their picks, or that other people's unsigned questions get other askers. Then your board, desk and seat are just the same, and so is any refusal to ask, back, take back, move, merge or split. That doesn't cover timing, or what can be worked out from the weights or a merge's numbers (see Limits).
+Replies don't say who backs a question, or who asked an unsigned one (src/privacy.stet). Suppose that two other people trade all of their picks, or that other people's unsigned questions get other askers. Then your board, desk and seat are just the same, and so is any refusal to ask, back, take back, move, answer and start the next, merge or split. That doesn't cover timing, or what can be worked out from the weights or a merge's numbers (see Limits).
 
 An address with a plus sign before the @ never reaches Stet's sign-up, which is what mails a code to join and then makes the account (src/main.stet).
 
@@ -67,9 +69,10 @@ A change that breaks one of these isn't saved:
 - That a talk by a few people is quick to rank, however many answers they've had.
 - That the other routes, such as the lists of talks and of accounts, keep backers and askers secret, and that outsiders can't read a question that's set aside, or its repeats, by any route.
 - That no route previews a merge's numbers.
+- That the host's card names the question that a press will start, and sends the two that it shows. That a double click is one press, and that no screen or crash finds the stage empty in the middle of one.
 - Races, lost replies, crashes and restarts, and everything on the page.
 - The built server, with 410 people and 1,200 questions, where 210 of them race for the last 200 places (test/full_room.py), and with all of those questions merged into one (test/merged_room.py).
-- That it keeps 561 open pages of that talk up to date from one network address, even as everyone backs at once (test/live_room.py). That took about 3 seconds and 240 MB when it was measured. Those pages are a script that sends what Chromium does, so a real Wi-Fi and real phones aren't tested.
+- That it keeps 561 open pages of that talk up to date from one network address, even as everyone backs at once (test/live_room.py). That took about 3 seconds and 240 MB when it was measured. When they all open in the same instant, a few may be turned away and have to ask again. Those pages are a script that sends what Chromium does, so a real Wi-Fi and real phones aren't tested.
 - That the head of the queue is in the first screenful at 390 by 844, with ordinary words of any allowed length in the title and on stage, whether or not those questions are merged. A shorter window, or a very long name, can still push it down.
 - The QR code, against known check bytes and a stored picture. It hasn't been scanned with a real phone.
 
