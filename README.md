@@ -18,23 +18,23 @@ It's written in Stet. These need Node 22.15 or later, and the tests also use Chr
 Anyone can create an account, with a code that's mailed to them, and anyone with an account can host. To try a built server with no mail relay, set SMTP=log. Staff can invite and disable members. Admins give roles, and can demote or disable each other.
 
 ## What's proved
-The proofs take Stet's store and sign-in at their word. They say nothing of a call that panics, or of the page.
+The proofs take Stet's store and sign-in at their word. They say nothing of the page, or of a call that panics, which means that it stops with an internal error and saves nothing.
 
-For any list of questions and their backers (src/ranking.stet, src/fairness.stet):
-- A faction whose members have each had *n* answers comes behind a group that has had none, unless it's at least *n* + 1 times as large.
+**Fairness,** for any questions and backers (src/ranking.stet, src/fairness.stet):
+- A question whose backers have each had *n* answers comes behind one whose backers have had none, unless it has at least *n* + 1 times as many. That only helps people who back the same question (see Limits).
 - A question that's set aside leaves every weight as if it had never been asked.
 
-For any saved rows, by the definitions in src/tally.stet and src/wordings.stet, which take a merged question as one (src/board.stet, src/hosting.stet, src/audience.stet):
+**What the server sends** (src/board.stet, src/hosting.stet, src/audience.stet). The *board* is what the whole room sees, a *seat* is one person's own part, and the *desk* is the host's. A merged question counts as one, and its *wordings* are its lead and its repeats.
 - A question's backers are everyone who backs any of its wordings, each once. In the weights and on the desk, its answer costs each of them one answer.
-- The queue that's sent has just the talk's waiting questions, heaviest first, by exact sums of 1, ½, ⅓ and so on. The one that has the wording with the smallest id wins a tie. That this is the oldest wording is checked at run time (below).
+- The queue has just the talk's waiting questions, heaviest first, by exact sums of 1, ½, ⅓ and so on. A tie goes to the question whose wording has the smallest id. That this is the oldest is checked at run time (below).
 - Each is sent with its own words, all of its repeats, a name only for a wording that was signed, its numbers of backers and of unserved backers, and whether it's tied with the one before.
 - The board has the question on stage and all the answered ones, in the order of their saved times, and never one that's set aside.
-- The forecast comes true: if the question on stage is answered and nothing else changes, the one that was tipped is next.
+- The forecast comes true: if the question on stage is answered and nothing else changes, the one that the board said would be next is next.
 - A person's seat names just the wordings that they asked and back, and counts their picks that were answered, with a merged one once. Of the questions that were set aside, it has just those with such a wording.
-- Only the host gets the desk. Its four numbers count each person who backs something once, as having had no answer, one or more, and count the unserved whose picks were all set aside.
+- Only the host gets the desk. It counts each person who backs something once, as having had no answer, one answer, or two or more. It also counts the unserved whose picks were all set aside.
 
-For every change that the server can save (src/state.stet):
-- Only the question at the head of that queue goes on stage, and never beside another. If the same change answers a question, that's the head once the answer is counted. Its repeats go with it.
+**Every change that the server can save** (src/state.stet):
+- Only the question at the head of the queue goes on stage, and never beside another. If the same change answers a question, that's the head once the answer is counted. Its repeats go with it.
 - Only a question on stage becomes answered, and it then stays answered.
 - People change only their own backing, and only while the question is waiting.
 - Only the host changes a talk or moves its questions.
@@ -45,31 +45,34 @@ For every change that the server can save (src/state.stet):
 - No account adds over 500 talks or 500 questions in a day, apart from those that it has removed again.
 - A talk ends only with an empty stage, and no question or backing changes while it's ended.
 
-Asking, backing, withdrawing, taking back and moving a question are accepted whenever NOTES.md allows them, unless the host's screen is behind, and they save what was asked for (src/changes.stet). Each of those mutations saves what the page sent, such as whether a question is signed. Moving a question changes nobody's backing. Withdrawing leaves someone backing none of its wordings, and backing it again changes nothing for someone who already does.
+**What's accepted, and what it does** (src/changes.stet, src/merging.stet). These are proved of the function that makes each change. The page reaches it through a one-line route, which is proved to have done what was asked whenever it succeeds. That the route adds no refusal or change of its own is mostly only tested.
+- Asking, backing, withdrawing, taking back and moving a question are accepted whenever NOTES.md allows them, unless the host's screen is behind. They save what was asked for, such as whether a question is signed.
+- Until an open talk holds 1,200 questions, it accepts one from anyone who has none in it, unless they've reached their own daily limit. That's proved of the route too, and assumes that the server can still save (see Limits).
+- Moving a question changes nobody's backing. Withdrawing leaves someone backing none of its wordings, and backing it again changes nothing for someone who already does.
+- "Answered, start the next" is accepted just when the host sends it before the talk has ended, naming the question on stage and the one that's next after that answer. It answers the first and starts the second, each with its repeats, and changes no other question and nobody's backing. By the weights that it leaves, no waiting question comes before the one that it started.
+- Merging and splitting are accepted just when NOTES.md allows them, and change only which lead those wordings have. Everyone then backs the same wordings, has had as many answers, and is unserved just if they were before.
+- A press, merge or split that's refused changes nothing.
 
-"Answered, start the next" is accepted just when the talk's host sends it before the talk has ended, the first question that it names is on stage, and the second is the one that's next after that answer (src/changes.stet). It then answers all of the first, starts all of the second, and changes no other question and nobody's backing. A refusal changes nothing. By the weights that a press leaves, no waiting question comes before the one that it started.
+**Secrets** (src/privacy.stet). The board, the desk and a seat don't name anyone else as a backer, or as the asker of an unsigned question. If two other people traded all of their picks, or their unsigned questions had other askers, you'd be sent just the same. You'd also get the same refusal, if any, when you ask, back, take back, move, press, merge or split.
 
-Merging and splitting are accepted just when NOTES.md allows them, and a refusal changes nothing (src/merging.stet). They change only the lead of the wordings that are merged or split off. Everyone then backs the same wordings, has had as many answers, and is unserved just if they were before.
+That doesn't prove that nobody can work it out. It doesn't cover timing, or a reply that shows that two picks are the same person's, which gives them away if one is a question that they signed. The weights and a merge's numbers can do just that (see Limits).
 
-Until an open talk holds 1,200 questions, it accepts one from anyone who has none in it, unless they've reached their own daily limit (src/audience.stet). That assumes that the server can still save (see Limits).
-
-Replies don't say who backs a question, or who asked an unsigned one (src/privacy.stet). Suppose that two other people trade all of their picks, or that other people's unsigned questions get other askers. Then your board, desk and seat are just the same, and so is any refusal to ask, back, take back, move, answer and start the next, merge or split. That doesn't cover timing, or what can be worked out from the weights or a merge's numbers (see Limits).
-
-An address with a plus sign before the @ never reaches Stet's sign-up, which is what mails a code to join and then makes the account (src/main.stet).
+**Joining** (src/main.stet). An address with a plus sign before the @ never reaches the sign-up that mails a code and makes the account. Staff can still invite one.
 
 ## What's checked at run time
 A change that breaks one of these isn't saved:
 - A new question's id is larger than any other in its talk. Scenes try that within one millisecond, and across a restart with the clock set back.
 - Only staff set someone else's name.
+- A merged question's wordings are in one talk and have one status, and a press finds no second question on stage. The rules above keep those true, but the proofs of backing, moving, pressing, merging and splitting rely on a check in each call, which panics if it fails.
 
 ## What's only tested
 - The rounded weight that's shown, the times that put the answered questions in order, and that no question is missing from the host's list of those set aside. These are compared with a plain model on random talks, with and without merges.
-- The words of each refusal, that a mutation adds no refusal of its own, and that a new talk and a host's changes to it are accepted.
+- The words of each refusal, that a route adds no refusal or change of its own, and that a new talk and a host's changes to it are accepted.
 - That other addresses can join, and that an account with a plus sign can be invited, sign in and reset its password.
 - That a talk by a few people is quick to rank, however many answers they've had.
 - That the other routes, such as the lists of talks and of accounts, keep backers and askers secret, and that outsiders can't read a question that's set aside, or its repeats, by any route.
 - That no route previews a merge's numbers.
-- That the host's card names the question that a press will start, and sends the two that it shows. That a double click is one press, and that no screen or crash finds the stage empty in the middle of one.
+- That the host's card names the question that "Answered, start the next" will start, and sends the two that it shows. That a double click on that button answers just one question, and that no screen or crash finds the stage empty in the middle of a press.
 - Races, lost replies, crashes and restarts, and everything on the page.
 - The built server, with 410 people and 1,200 questions, where 210 of them race for the last 200 places (test/full_room.py), and with all of those questions merged into one (test/merged_room.py).
 - That it keeps 561 open pages of that talk up to date from one network address, even as everyone backs at once (test/live_room.py). That took about 3 seconds and 240 MB when it was measured. When they all open in the same instant, a few may be turned away and have to ask again. Those pages are a script that sends what Chromium does, so a real Wi-Fi and real phones aren't tested.
