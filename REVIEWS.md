@@ -33,3 +33,43 @@ All of it was on the built server, and the pages were in Chromium. Touch was emu
 - Joining with an invited address, and with other spellings of one that's taken.
 - 400 people and 1,199 long questions. A keystroke took under 0.1 seconds, and a press showed in 0.8. Pressing through them all took about a minute.
 - The QR code on the public screen, with a decoder of my own. Its link and check bytes were right.
+
+## 2027-01-08, a second review, at 2369983
+This one looked where the first didn't. It found one bug, in how questions are shown, and none in accounts or saved data. The code hasn't changed since the first review, so all that's above still stands.
+
+### Bug: a question in Hebrew or Arabic is shown out of order, or without its beginning
+- **Input.** Put any question on stage, and have two other people ask these, in this order. The first says "Why did Siemens get the contract and not Alstom in the end?"
+
+  ```
+  למה Siemens קיבלה את החוזה ולא Alstom בסוף?
+  ```
+  ```
+  איפה יחנו התושבים בזמן בניית הקו, אחרי שהעירייה כבר מכרה את החניון שמאחורי הספרייה, וכל תווי החניה ברחובות הצדדיים נלקחו בשנה שעברה?
+  ```
+- **Right answer.** Read from the right, each has its words in the order that they were typed, and a row that's too long loses its end. People back a question by what they read, and the speaker answers it that way. The project already treats a garbled Hebrew or Arabic name as a bug (8bbc0f6).
+- **What it did to the first.** In the queue on the public screen and on the host's desk, its words read 8, 7, 3, 4, 5, 6, 2, 1. That's "In the end Alstom got the contract and not Siemens why", **which swaps the two firms**. The host's stage card did the same once it was started. On a phone, and as the projector's headline, they read 3, 4, 5, 6, 2, 1, 8, 7. Only the words after "Then:" were right, so the desk showed one question in two orders at once.
+- **What it did to the second.** Its row on the public screen, at 1280 by 720 and at 1920 by 1080, left out the first 9 of its 22 words and part of the tenth, and kept the end. So what it asks, "Where will residents park", wasn't there.
+- **How far it goes.** One name in Latin letters is enough, as an Arabic question that ended in "Main Street" showed. A question with no Latin letters that's shown whole keeps its order, though its question mark is at the wrong end.
+
+### For the owner to decide
+1. **More buttons act twice on a slow double tap.** These were at 390 by 844, with the ticket's A, R, N and L waiting and the taps 0.6 seconds apart. At 0.25 seconds each was one press.
+   - "Ask" sent Hal's question, and then backed A for him, as the form closed and A's button moved under his finger. If he doesn't notice, A's answer halves his weight for good. "Take it back" did the same to Flo.
+   - "Merge them", for L into N, also set A aside.
+   - "Back this" on L backed both L and N, which had traded places. "Split off" and "Put back" each took two questions. These three happened with a mouse too.
+2. **One visitor can stop the whole room from joining.** README.md gives the limit of about 600 accounts an hour for one network address, but it counts codes that are asked for. A visitor asked for 600 in under 2 seconds, and the next 100 people at that address were told "There have been too many attempts". Signing in and joining still worked after 200 wrong passwords from one address.
+3. **On a slow line, the page shows before it works.** On a first visit at 50 KB a second, that lasted about 2 seconds. A tap on "Back this" or "Start answering" then did nothing, with no notice. A question that was being typed was emptied from its field, and quoted in a notice.
+4. **A question can be invisible, or draw over the rest of the page.** One that's just U+2800 or U+3164 is accepted. "Hi Z" with 270 combining accents drew a stripe across other questions and the buttons, on the desk and on a phone. The host can set either aside.
+
+### What I tried
+All of it was on the built server, and the pages were in Chromium, with touch emulated. These went as they should:
+- Upgrading a talk from the release before merging (f740bb8), with a question on stage and all three screens left open. A second server on the same data was refused. With each of the store's files cut short, changed by a bit or removed, the server either had all of the talk or refused to start.
+- 300 people joining and signing in from one address behind a proxy. A mail relay that took a second for each mail and refused or put off some, with the server killed partway. Every other code arrived.
+- Staff inviting, deleting or promoting people that they shouldn't, and disabling a host in the middle of an answer.
+- A reload while fetching the code to join, a second person signing in on one phone, and a session that ended while someone typed. Nobody saw another's typing, and "Show my name" was never ticked by itself.
+- A press from another site, one person's retry key used by another, and what the server draws into each address's first page for the host, a member and a visitor.
+- Backing and withdrawing four times with delayed requests, and pressing again while a press was slow. The projector caught up after a proxy's 403, 404, 429 and 502.
+- Editing a talk in two windows, and deleting one while people asked in it and watched it.
+- Searching for a lead with curly quotes, accents, Greek and Cyrillic. Questions of 280 emoji or 140 lines. Projectors from 800 by 600 to 2560 by 1080, and upright.
+- 1,200 long questions, with two merged ones of 550 wordings each, and the browser slowed four times. No step on the page took over about 1.5 seconds.
+
+I didn't try out/backup or a full disk.
