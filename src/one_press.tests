@@ -9,6 +9,7 @@ import ./ranking { Status }
 import ./scene {
   ask_with, board_of, merging, moving, pressing, queue_of, refusal, setting_phase, start_talk,
 }
+import ./state { QuestionText }
 
 with scenarios
 
@@ -31,12 +32,12 @@ pub data Hearing {
   wake: Text,
 }
 
-// Hana is answering the question about parking, and the other three are waiting.
-pub fn first_answer() -> Hearing {
+// All four questions are waiting, and weigh 3, 2, 1 and 1.
+pub fn four_waiting(first: QuestionText = park) -> Hearing {
   (hana, room) = (joined("hana"), ["ann", "bo", "cy", "di", "ed", "flo", "gus"].map(joined))
   code = start_talk(hana)
-  talk = Hearing {
-    park: ask_with(room[..3], code, park),
+  Hearing {
+    park: ask_with(room[..3], code, first),
     ramp: ask_with(room[3..5], code, ramp),
     night: ask_with(room[5..6], code, night),
     wake: ask_with(room[6..], code, wake),
@@ -44,7 +45,11 @@ pub fn first_answer() -> Hearing {
     hana,
     room,
   }
+}
 
+// Hana is answering the question about parking, and the other three are waiting.
+pub fn first_answer() -> Hearing {
+  talk = four_waiting()
   talk.hana.send(moving(talk.park, :waiting, :on_stage))
   talk
 }

@@ -1,0 +1,161 @@
+// A double tap is one press, whatever the first tap has put under the finger.
+import test_tabs { BrowserTab, css }
+import server/scenarios { TestClient, wait }
+import ./account { joined }
+import ./main { play }
+import ./one_press { four_waiting, night, park, ramp, wake }
+import ./scene { ask_with, board_of, merging, moving, queue_of }
+import ./state { QuestionText }
+
+with scenarios, test_tabs
+
+// Asking for a box moves a test to Chromium, where a tap has a spot.
+fn open_phone(person: TestClient, address: Str) -> BrowserTab {
+  tab = person.open_tab(address)
+  tab.resize(390, 844)
+  expect tab.bounding_box(css("html")).width > 0.0
+  tab
+}
+
+// Taps whatever is at this point of the window. A step has to name something that no dialog covers.
+fn tap_at(tab: BrowserTab, x: F64, y: F64) {
+  layer =
+    [css("dialog.confirm"), css("dialog")].first_where(it => tab.is_visible(it)) else css("html")
+  box = tab.bounding_box(layer)
+  tab.finger_down(layer, x - box.x, y - box.y)
+  tab.finger_up()
+}
+
+// `down` is how far down the target the finger lands, from 0 to 1.
+fn tap_twice(tab: BrowserTab, target: Str, down: F64 = 0.5) {
+  tab.hover(target)  // This scrolls to it.
+  box = tab.bounding_box(target)
+  (x, y) = (box.x + box.width / 2.0, box.y + box.height * down)
+  tap_at(tab, x, y)
+  wait(each(600ms, 900ms))
+  tap_at(tab, x, y)
+  wait(2s)
+}
+
+// ## The host
+
+test "two taps on Start answering don't mark the question answered" {
+  play(() => {
+    talk = four_waiting()
+    tab = open_phone(talk.hana, "/host/{talk.code}")
+    tap_twice(tab, "Start answering")
+    expect talk.progress() == ([], park) and tab.is_visible("7 of 7 people")
+    tab.tap("Mark answered")
+    expect talk.progress() == ([park], none)
+  })
+}
+
+test "two taps on Set aside take one question" {
+  play(() => {
+    talk = four_waiting()
+    tap_twice(open_phone(talk.hana, "/host/{talk.code}"), "Set aside")
+    expect queue_of(talk.code) == ["{ramp} 2.00", "{night} 1.00", "{wake} 1.00"]
+  })
+}
+
+test "two taps on Merge them set nothing aside" {
+  play(() => {
+    talk = four_waiting()
+    tab = open_phone(talk.hana, "/host/{talk.code}")
+    for target in ["Merge {wake}", css("[role=option]", text: night)] {
+      tab.tap(target)
+      wait(2s)
+    }
+
+    tap_twice(tab, "Merge them")
+    expect queue_of(talk.code) == ["{park} 3.00", "{ramp} 2.00", "{night} 2.00"]
+    expect tab.is_visible("Set aside (0)")
+  })
+}
+
+test "two clicks on Put back return one question" {
+  play(() => {
+    talk = four_waiting()
+    for id in [talk.night, talk.wake] { talk.hana.send(moving(id, :waiting, :set_aside)) }
+    tab = open_phone(talk.hana, "/host/{talk.code}")
+    tab.resize(1280, 900)
+    tab.click("Set aside (2)")
+    (first, second) = (tab.texts(css(".text"))[0], tab.texts(css(".text"))[1])
+    tab.click("Put back {first}")
+    wait(each(600ms, 900ms))
+    tab.pointer_down()
+    tab.pointer_up()
+    wait(2s)
+    expect tab.texts(css(".text")) == [second] and tab.is_visible("Queue (3)")
+  })
+}
+
+const long_question = "Where will residents park while the line is being built, given that the council has already sold the car park behind the library, and that the permits for the side streets were all taken up last year? And will there be any help for people who have to drive for their work?"
+
+test "two taps on a tall card's Answered, start the next leave the talk open" {
+  play(() => {
+    talk = four_waiting(first: long_question)
+    for at, length in [60, 80, 100] {
+      text = QuestionText.of(long_question[..length]) else panic("it's short enough")
+      talk.hana.send(merging(ask_with([talk.room[at]], talk.code, text), talk.park))
+    }
+
+    talk.hana.send(moving(talk.park, :waiting, :on_stage))
+    tab = open_phone(talk.hana, "/host/{talk.code}")
+    tab.tap("Asked 4 times")
+    tap_twice(tab, "Answered, start the next", down: each(0.05, 0.5))
+    expect talk.progress() == ([long_question], ramp) and board_of(talk.code).talk.phase is :open
+  })
+}
+
+// ## The audience
+
+test "two taps on Ask back nothing else" {
+  play(() => {
+    (talk, bike) = (four_waiting(), "Can I bring a bike?")
+    tab = open_phone(joined("hal"), "/t/{talk.code}")
+    tab.type("Your question", bike)
+    tap_twice(tab, "Ask", down: each(0.5, 0.95))
+    expect queue_of(talk.code)
+      == ["{park} 3.00", "{ramp} 2.00", "{night} 1.00", "{wake} 1.00", "{bike} 1.00"]
+  })
+}
+
+test "two taps on Take it back back nothing" {
+  play(() => {
+    talk = four_waiting()
+    tab = open_phone(talk.room[5], "/t/{talk.code}")
+    tab.tap("Take back {night}")
+    wait(2s)
+    tap_twice(tab, "Take it back", down: each(0.02, 0.5))
+    expect queue_of(talk.code) == ["{park} 3.00", "{ramp} 2.00", "{wake} 1.00"]
+  })
+}
+
+test "two taps on Back this don't back the question that takes its place" {
+  play(() => {
+    talk = four_waiting()
+    tap_twice(open_phone(joined("hal"), "/t/{talk.code}"), "Back {wake}")
+    expect queue_of(talk.code) == ["{park} 3.00", "{ramp} 2.00", "{wake} 2.00", "{night} 1.00"]
+  })
+}
+
+test "two taps on Back this don't withdraw the backing again" {
+  play(() => {
+    talk = four_waiting()
+    tap_twice(open_phone(joined("hal"), "/t/{talk.code}"), "Back {park}")
+    expect queue_of(talk.code) == ["{park} 4.00", "{ramp} 2.00", "{night} 1.00", "{wake} 1.00"]
+  })
+}
+
+test "a tap on another question's button counts at once" {
+  play(() => {
+    talk = four_waiting()
+    tab = open_phone(joined("hal"), "/t/{talk.code}")
+    tab.tap("Back {park}")
+    wait(each(0ms, 600ms, 900ms))
+    tab.tap("Back {ramp}")
+    wait(2s)
+    expect queue_of(talk.code) == ["{park} 4.00", "{ramp} 3.00", "{night} 1.00", "{wake} 1.00"]
+  })
+}
