@@ -1,9 +1,11 @@
 // A double tap is one press, whatever the first tap has put under the finger.
-import test_tabs { BrowserTab, css }
+import test_tabs { BoundingBox, BrowserTab, css }
 import server/scenarios { TestClient, wait }
 import ./account { joined }
+import ./audience { Seat }
+import ./board { Board }
 import ./main { play }
-import ./one_press { four_waiting, night, park, ramp, wake }
+import ./one_press { Hearing, four_waiting, night, park, ramp, wake }
 import ./scene { ask_with, board_of, merging, moving, queue_of }
 import ./state { QuestionText }
 
@@ -17,10 +19,15 @@ fn open_phone(person: TestClient, address: Str) -> BrowserTab {
   tab
 }
 
-// Taps whatever is at this point of the window. A step has to name something that no dialog covers.
+// A step has to name something that no dialog covers.
+fn top_layer(tab: BrowserTab) -> Text {
+  dialogs: List<Text> = ["dialog.confirm", "dialog"]
+  dialogs.first_where(it => tab.is_visible(css(it))) else "html"
+}
+
+// Taps whatever is at this point of the window.
 fn tap_at(tab: BrowserTab, x: F64, y: F64) {
-  layer =
-    [css("dialog.confirm"), css("dialog")].first_where(it => tab.is_visible(it)) else css("html")
+  layer = css(top_layer(tab))
   box = tab.bounding_box(layer)
   tab.finger_down(layer, x - box.x, y - box.y)
   tab.finger_up()
@@ -157,5 +164,58 @@ test "a tap on another question's button counts at once" {
     tab.tap("Back {ramp}")
     wait(2s)
     expect queue_of(talk.code) == ["{park} 4.00", "{ramp} 3.00", "{night} 1.00", "{wake} 1.00"]
+  })
+}
+
+// ## Any button
+
+// The buttons are found on the page, so this covers those that are added later.
+fn buttons_in_reach(tab: BrowserTab) -> List<BoundingBox> {
+  boxes = tab.bounding_boxes(css("{top_layer(tab)} :is(button, [role=option])"))
+  boxes.filter(it => 60.0 < it.y < 830.0 - it.height)  // "Sign out" is above that.
+}
+
+fn saved_state(talk: Hearing) -> (Board, List<Seat>) {
+  (board_of(talk.code), talk.room.map(it => it.send(Server.audience.seat(talk.code))))
+}
+
+type Delay = Int where 100 <= it <= 950
+type Wobble = Int where -8 <= it <= 8
+
+// `across` and `down` are how far into the button the first tap lands, out of 255.
+data DoubleTap { button: u8, across: u8, down: u8, apart_ms: Delay, wobble: (Wobble, Wobble) }
+
+test "on any button, the second tap saves nothing, and does nothing if the first saved" (
+  is_host: Bool,
+  scrolled: u8,
+  taps: [DoubleTap; 8],
+) {
+  set_time_limit(120s)
+  play(() => {
+    talk = four_waiting()
+    talk.hana.send(merging(ask_with(talk.room[..1], talk.code, "Cars?"), talk.park))
+    tab = if is_host {
+      open_phone(talk.hana, "/host/{talk.code}")
+    } else {
+      open_phone(talk.room[5], "/t/{talk.code}")
+    }
+
+    tab.scroll_by(css("html"), 0.0, F64(scrolled) * 3.0)
+    for tap in taps {
+      if top_layer(tab) == "html" and not is_host { tab.type("Your question", "Bikes?") }
+
+      buttons = buttons_in_reach(tab)
+      box = buttons[Int(tap.button) % buttons.size]
+      x = box.x + box.width * F64(tap.across) / 255.0
+      y = box.y + box.height * F64(tap.down) / 255.0
+      at_first = saved_state(talk)
+      tap_at(tab, x, y)
+      wait(Duration.from_ms(tap.apart_ms))
+      (in_between, shown) = (saved_state(talk), tab.screen())
+      tap_at(tab, x + F64(tap.wobble.0), y + F64(tap.wobble.1))
+      if in_between != at_first { expect tab.screen() == shown }
+      wait(2s)
+      expect saved_state(talk) == in_between
+    }
   })
 }
