@@ -34,6 +34,9 @@ One press, "Answered, start the next"
 23. A press answers only the question that the host's card showed on stage, and starts only the one that it named. It's refused if the first isn't on stage now, or the second is no longer the one to start. A refusal says why and changes nothing, and no other change causes one.
 24. Only the talk's host can press, and it makes no difference whether the talk is closed to new questions.
 
+Taps
+25. A double tap is one press. After a tap or click on a button that changes a talk, a question or backing, another in the same spot within a second does nothing, whatever is under it by then. A tap elsewhere counts at once, apart from the stage card's pause.
+
 Accounts
 - Someone who creates their own account can't use an address with a plus sign before the @. They're told at that field to use their plain address, no code is mailed, and the refusal is the same whether or not the plain address has an account.
 - No rule on joining locks out an account that exists. One whose address has a plus sign works like any other, and staff may invite such an address.
@@ -67,7 +70,9 @@ Who may see and do what
 - While a question is on stage, the queue still goes by current weight. If its answer will put another question first, the public screen and the host are told which.
 - The host's stage card has "Answered, start the next" just while a question is waiting. Beside it, after "Then:", are all the words of the question that it would start, which for a merged one are its lead's.
 - A press goes by what the card shows when it's clicked. If the card has already caught up with a change, the host isn't asked to press again.
-- For a second after that button is clicked, even if the press is refused, the card's buttons ignore clicks, as do those of any card that takes its place. So a double click is one press.
+- For a second after that button is clicked, even if the press is refused, the card's buttons ignore clicks, as do those of any card that takes its place.
+- The same spot is within 24 pixels, by the window and not the page. The second is counted from the tap that acted, so tapping on doesn't make it longer. Keys aren't taps.
+- A button that leads to a change or cancels one, such as "Merge…" or "Cancel", has the same second. Nor can a second tap press such a button when the first, on a link for example, has just put it there.
 - On a phone, the head of the queue is in the first screenful. The form for asking is above it, as one line that opens out once something is typed.
 - Every screen that draws a weight's bar has a key to its two colors.
 - When a projector runs out of room, it shortens the title, then shows fewer of the queue, and last cuts the end off the question.

@@ -15,6 +15,7 @@ with scenarios, test_tabs
 fn open_phone(person: TestClient, address: Str) -> BrowserTab {
   tab = person.open_tab(address)
   tab.resize(390, 844)
+  tab.set_frame_rate(10)
   expect tab.bounding_box(css("html")).width > 0.0
   tab
 }
@@ -33,13 +34,17 @@ fn tap_at(tab: BrowserTab, x: F64, y: F64) {
   tab.finger_up()
 }
 
+// A step takes some time itself, so a wait after it would put two taps too far apart.
+fn wait_until(time: Moment) { wait(max(time - Clock.now(), 0s)) }
+
 // `down` is how far down the target the finger lands, from 0 to 1.
 fn tap_twice(tab: BrowserTab, target: Str, down: F64 = 0.5) {
   tab.hover(target)  // This scrolls to it.
   box = tab.bounding_box(target)
   (x, y) = (box.x + box.width / 2.0, box.y + box.height * down)
+  again_at = Clock.now() + each(600ms, 900ms)
   tap_at(tab, x, y)
-  wait(each(600ms, 900ms))
+  wait_until(again_at)
   tap_at(tab, x, y)
   wait(2s)
 }
@@ -94,6 +99,55 @@ test "two clicks on Put back return one question" {
     tab.pointer_up()
     wait(2s)
     expect tab.texts(css(".text")) == [second] and tab.is_visible("Queue (3)")
+  })
+}
+
+test "two taps on a button that asks first leave its dialog open" {
+  play(() => {
+    talk = four_waiting()
+    (person, screen, button) =
+      each((talk.hana, "host", "Merge {wake}"), (talk.room[5], "t", "Take back {night}"))
+    tab = open_phone(person, "/{screen}/{talk.code}")
+    tab.scroll_by(css("html"), 0.0, 1000.0)
+    tap_twice(tab, button)
+    expect tab.count(css("dialog[open]")) == 1 and queue_of(talk.code).size == 4
+  })
+}
+
+test "two taps on a lead don't confirm the merge" {
+  play(() => {
+    talk = four_waiting()
+    tab = open_phone(talk.hana, "/host/{talk.code}")
+    for target in ["Merge {wake}", css("[role=option]", text: night)] {
+      tab.tap(target)
+      wait(2s)
+    }
+
+    confirm = tab.bounding_box("Merge them")
+    tab.press("escape")
+    expect tab.bounding_boxes(css("[role=option]")).any(it => it.overlaps(confirm))
+    for _ in 0..2 {
+      tap_at(tab, confirm.x + 20.0, confirm.y + 10.0)
+      wait(700ms)
+    }
+
+    expect tab.is_visible("Merge them") and queue_of(talk.code).size == 4
+  })
+}
+
+test "the second tap doesn't hide the first one's refusal" {
+  play(() => {
+    (talk, hal) = (four_waiting(), joined("hal"))
+    tab = open_phone(talk.hana, "/host/{talk.code}")
+    box = tab.bounding_box("Start answering")
+    tab.set_network(:late_request(200ms))
+    tab.tap("Start answering")
+    for person in [hal, talk.room[6]] { person.send(Server.audience.set_backing(talk.ramp, true)) }
+    wait(800ms)
+    expect tab.is_visible("Another question is next now.")
+    tap_at(tab, box.x + box.width / 2.0, box.y + box.height / 2.0)
+    wait(2s)
+    expect talk.progress() == ([], none) and tab.is_visible("Another question is next now.")
   })
 }
 
@@ -155,6 +209,8 @@ test "two taps on Back this don't withdraw the backing again" {
   })
 }
 
+// ## What still counts
+
 test "a tap on another question's button counts at once" {
   play(() => {
     talk = four_waiting()
@@ -164,6 +220,56 @@ test "a tap on another question's button counts at once" {
     tab.tap("Back {ramp}")
     wait(2s)
     expect queue_of(talk.code) == ["{park} 4.00", "{ramp} 3.00", "{night} 1.00", "{wake} 1.00"]
+  })
+}
+
+test "so does the host's, and one in the same spot counts once the second is up" {
+  play(() => {
+    talk = four_waiting()
+    tab = open_phone(talk.hana, "/host/{talk.code}")
+    tab.resize(1280, 900)
+    tab.tap("Set aside {wake}")
+    wait(200ms)
+    tab.tap("Set aside")
+    for _ in 0..2 {
+      wait(520ms)
+      tab.tap("Set aside")
+    }
+
+    expect queue_of(talk.code) == ["{night} 1.00"]
+  })
+}
+
+test "a tap elsewhere doesn't end the first spot's second, and a key isn't a tap" {
+  play(() => {
+    talk = four_waiting()
+    tab = open_phone(joined("hal"), "/t/{talk.code}")
+    for text in [park, ramp, park] {
+      tab.tap("Back {text}")
+      wait(300ms)
+    }
+
+    tab.press_in("Back {ramp}", "enter")
+    wait(2s)
+    expect queue_of(talk.code) == ["{park} 4.00", "{ramp} 2.00", "{night} 1.00", "{wake} 1.00"]
+  })
+}
+
+test "what only opens, closes or ticks takes both taps" {
+  play(() => {
+    talk = four_waiting()
+    talk.hana.send(merging(talk.wake, talk.park))
+    tab = open_phone(joined("hal"), "/t/{talk.code}")
+    tab.type("Your question", "Bikes?")
+    for target in ["Asked twice", "Show my name"] {
+      for _ in 0..2 {
+        tab.tap(target)
+        wait(600ms)
+      }
+    }
+
+    expect tab.attribute("Asked twice", "aria-expanded") == "false"
+    expect not tab.is_checked("Show my name")
   })
 }
 
@@ -209,9 +315,11 @@ test "on any button, the second tap saves nothing, and does nothing if the first
       x = box.x + box.width * F64(tap.across) / 255.0
       y = box.y + box.height * F64(tap.down) / 255.0
       at_first = saved_state(talk)
+      again_at = Clock.now() + Duration.from_ms(tap.apart_ms)
       tap_at(tab, x, y)
-      wait(Duration.from_ms(tap.apart_ms))
-      (in_between, shown) = (saved_state(talk), tab.screen())
+      in_between = saved_state(talk)
+      wait_until(again_at)
+      shown = tab.screen()
       tap_at(tab, x + F64(tap.wobble.0), y + F64(tap.wobble.1))
       if in_between != at_first { expect tab.screen() == shown }
       wait(2s)

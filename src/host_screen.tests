@@ -49,6 +49,7 @@ test "a host sets a question aside, and puts it back" {
     expect tab.texts(css(".headline")) == ["Fares?"] and tab.is_visible("2 of 2 people")
     expect tab.is_visible("1 of the unserved had all their picks set aside.")
     tab.click("Set aside (1)")
+    wait(1s)
     tab.click("Put back Lunch?")
     expect tab.texts(css(".headline")) == ["Lunch?"] and tab.is_visible("Queue (2)")
   })

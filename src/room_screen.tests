@@ -21,6 +21,7 @@ test "a newcomer follows a link, joins, asks with and without their name, and ta
     expect tab.is_visible("Enter a question of up to 280 characters.")
     for text in ["Fares?", "Noise?"] {
       tab.type("Your question", text)
+      wait(1s)
       tab.click("Ask")
       tab.click("Show my name")
     }

@@ -99,6 +99,7 @@ test "someone joins and starts a talk, which needs a title" with test_tabs {
     tab.click("Start a talk")
     expect tab.is_visible("Enter a title of up to 120 characters.")
     tab.type("Title", "Trams")
+    wait(1s)
     tab.click("Start a talk")
     expect tab.is_visible("Trams")
   })

@@ -22,6 +22,6 @@ pub view CodeForm(button: Str, on.found: Text) {
         spellcheck="false"
       />
     </div>
-    <button class="primary">{button}</button>
+    <button class="primary" data-changes-nothing="">{button}</button>
   </form>
 }

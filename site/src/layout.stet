@@ -5,6 +5,7 @@ import widgets/dialog
 import widgets/toasts
 import widgets/tooltips
 import ../../src/account
+import ./double_taps { IgnoreSecondTaps }
 import ./sign_in { SignInAgain }
 
 // Hides a screen when the session ends, so leave it off those that need no account.
@@ -25,22 +26,24 @@ pub view Shell(children: view()) in Layout {
 
   task live { await Server.follow_changes() }
 
-  <div class="shell">
-    <header>
-      <a class="brand" href="/"><Icon name={icons.messages_square}/>"Whole Room"</a>
-      <div class="row end">
-        <a class="row account-link" href="/account" aria-label="Your account">
-          <Avatar name={@name}/>
-          <span class="wide-only">{@name}</span>
-        </a>
-        <button class="ghost" on.click={Server.sign_out("/")}>"Sign out"</button>
-      </div>
-    </header>
-    children()
-    <dialog.ConfirmDialog/>
-    <toasts.ToastList/>
-    <tooltips.Tooltips/>
-  </div>
+  <IgnoreSecondTaps>
+    <div class="shell">
+      <header>
+        <a class="brand" href="/"><Icon name={icons.messages_square}/>"Whole Room"</a>
+        <div class="row end">
+          <a class="row account-link" href="/account" aria-label="Your account">
+            <Avatar name={@name}/>
+            <span class="wide-only">{@name}</span>
+          </a>
+          <button class="ghost" on.click={Server.sign_out("/")}>"Sign out"</button>
+        </div>
+      </header>
+      children()
+      <dialog.ConfirmDialog/>
+      <toasts.ToastList/>
+      <tooltips.Tooltips/>
+    </div>
+  </IgnoreSecondTaps>
 }
 
 // Goes around the screens about accounts, which are a single narrow column.
