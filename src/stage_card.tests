@@ -3,8 +3,9 @@ import test_tabs { BoundingBox, BrowserTab, css }
 import server/scenarios { wait }
 import ./audience
 import ./main { play }
-import ./one_press { first_answer, park, ramp }
-import ./scene { ask_with, queue_of }
+import ./one_press { Hearing, first_answer, park, ramp }
+import ./scene { ask_with, board_of, queue_of, refusal }
+import ./state { QuestionText }
 
 with scenarios, test_tabs
 
@@ -37,4 +38,75 @@ test "the buttons stay put as a forecast comes and goes, so a tap lands where it
     tab.finger_up()
     expect talk.progress() == ([], none) and queue_of(talk.code)[0] == "{park} 3.00"
   })
+}
+
+// These take one line or many, and some need a font that's taller than the page's own.
+table Words | text: Str                     | times: Int {
+  short     | "Vans?"                       | 1
+  long      | "Where will residents park? " | 10
+  unbroken  | "W"                           | 280
+  emoji     | "🚲?"                         | 1
+  arabic    | "أين سيركن السكان؟ "          | 6
+}
+
+type Person = Int where 0 <= it < 7
+type Change = ask(Person, Words) | back(u8) | withdraw(Person, u8) | clear_the_queue
+
+// `back` is by all who back the question on stage, so that its answer will change the order.
+fn Change.make(self, talk: Hearing) {
+  waiting = board_of(talk.code).queue.map(it => it.question.id)
+  match self {
+    :ask(person, words) => {
+      text = QuestionText.of(words.text.repeat(words.times)) else panic("it's short enough")
+      _ = refusal(talk.room[person], Server.audience.ask(talk.code, text, true))
+    }
+    :back(_) | :withdraw(_, _) if waiting.is_empty() => {}
+    :back(pick) => for person in talk.room[..3] {
+      person.send(Server.audience.set_backing(waiting[Int(pick) % waiting.size], true))
+    }
+    :withdraw(person, pick) =>
+      talk.room[person].send(Server.audience.set_backing(waiting[Int(pick) % waiting.size], false))
+    :clear_the_queue => for id in waiting {
+      for person in talk.room { person.send(Server.audience.set_backing(id, false)) }
+      for person in talk.room { _ = refusal(person, Server.audience.take_back(id)) }
+    }
+  }
+}
+
+fn expect_nothing_to_move(size: (Int, Int), scrolled: F64, changes: [Change]) {
+  talk = first_answer()
+  tab = talk.hana.open_tab("/host/{talk.code}")
+  tab.resize(size.0, size.1)
+  tab.scroll_by(css("html"), 0.0, scrolled)
+  at_first = places(tab)
+  for change in changes {
+    change.make(talk)
+    wait(1s)
+    shown = board_of(talk.code)
+    expect tab.texts(css(".forecast q")).size == if shown.overtaker is none { 0 } else { 1 }
+    if shown.queue.is_empty() {
+      expect buttons[..3].map(it => tab.bounding_box(it)) == at_first[..3]
+      expect not tab.bounding_boxes(css("main :is(a, button)")).any(it => it.overlaps(at_first[3]))
+    } else {
+      expect places(tab) == at_first
+    }
+  }
+}
+
+const windows: List<(Int, Int)> = [(390, 844), (1280, 900), (1280, 600), (700, 1000)]
+
+test "whatever the audience does, each button keeps its place" (
+  window: u8,
+  scrolled: u8,
+  changes: [Change; 10],
+) {
+  set_time_limit(120s)
+  play(() => expect_nothing_to_move(windows[Int(window) % windows.size], F64(scrolled), changes))
+}
+
+test "that's so as the queue empties and fills, on a page that's scrolled or not" {
+  set_time_limit(120s)
+  changes: List<Change> =
+    [:clear_the_queue] + Words.all.flat_map(words => [Change.ask(0, words), Change.clear_the_queue])
+  play(() => expect_nothing_to_move(windows[each(0, 2)], each(0.0, 230.0), changes))
 }
