@@ -36,6 +36,7 @@ One press, "Answered, start the next"
 
 Taps
 25. A double tap is one press. After a tap or click on a button that changes a talk, a question or backing, another in the same spot within a second does nothing, whatever is under it by then. A tap elsewhere counts at once, apart from the stage card's pause.
+26. While one question stays on stage, nothing that the audience does moves the buttons on the host's card. "Answered, start the next" comes and goes with the queue, in a place that's kept for it.
 
 Accounts
 - Someone who creates their own account can't use an address with a plus sign before the @. They're told at that field to use their plain address, no code is mailed, and the refusal is the same whether or not the plain address has an account.
@@ -67,7 +68,7 @@ Who may see and do what
 - A merge or a move takes along whatever repeats a question has when it's saved, even if the host's screen didn't show them yet.
 - The download has a row for each wording, with repeats just after their lead, oldest first. A repeat's row has no number of backers, and gives its lead's words under "Merged into".
 - The host can close a talk to new questions while backing goes on, end it, and reopen it.
-- While a question is on stage, the queue still goes by current weight. If its answer will put another question first, the public screen and the host are told which.
+- While a question is on stage, the queue still goes by current weight. If its answer will put another question first, the public screen and the host are told which. On the host's card, that's below the buttons.
 - The host's stage card has "Answered, start the next" just while a question is waiting. Beside it, after "Then:", are all the words of the question that it would start, which for a merged one are its lead's.
 - A press goes by what the card shows when it's clicked. If the card has already caught up with a change, the host isn't asked to press again.
 - For a second after that button is clicked, even if the press is refused, the card's buttons ignore clicks, as do those of any card that takes its place.

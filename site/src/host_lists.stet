@@ -31,8 +31,8 @@ view CurrentCard(room: Board, on.press) {
       "This talk has ended, with {room.answered.size.with_noun("question", "questions")} answered and {room.queue.size} still waiting."
     </p>
   } else if room.on_stage is some(question) {
+    // Whatever the audience can change comes after the buttons, so that it can't move them.
     <StageCard question={question} key={question.id}>
-      <Forecast room={room}/>
       <div class="row">
         <MoveButton question={question} to={:answered} class.primary={@following is none}>
           "Mark answered"
@@ -42,9 +42,14 @@ view CurrentCard(room: Board, on.press) {
           "Return to the queue"
         </MoveButton>
       </div>
-      if @following is some(next) {
-        <OnePress question={question} next={next} on.press={on.press()}/>
-      }
+      <div class="one-press">
+        if @following is some(next) {
+          <OnePress question={question} next={next} on.press={on.press()}/>
+        } else {
+          <small class="muted">"Nothing else is waiting."</small>
+        }
+      </div>
+      <Forecast room={room}/>
     </StageCard>
   } else if room.queue.first() is some(next) {
     <NextCard next={next} key={next.question.id}/>
@@ -56,19 +61,17 @@ view CurrentCard(room: Board, on.press) {
 // `next` keeps changing while the speaker talks, so only the server checks it, and not
 // `deciding_on`.
 view OnePress(question: ShownQuestion, next: ShownQuestion, on.press) {
-  <div class="one-press">
-    <button
-      class="primary"
-      aria-describedby="then"
-      on.click={
-        on.press()
-        await Server.hosting.answer_and_start(question.id, next.id)
-      }
-    >
-      "Answered, start the next"
-    </button>
-    <p id="then"><strong>"Then: "</strong><bdi>{next.text}</bdi></p>
-  </div>
+  <button
+    class="primary"
+    aria-describedby="then"
+    on.click={
+      on.press()
+      await Server.hosting.answer_and_start(question.id, next.id)
+    }
+  >
+    "Answered, start the next"
+  </button>
+  <p id="then"><strong>"Then: "</strong><bdi>{next.text}</bdi></p>
 }
 
 view NextCard(next: Queued) {
@@ -109,7 +112,7 @@ pub view HostLists(room: Board, set_aside: List<ShownQuestion>) {
   var merging: ShownQuestion? = none
   live is_running = room.talk.phase is not :ended
 
-  <div>
+  <div class="lists">
     <tabs.Tabs
       id="lists"
       aria-label="Questions"
