@@ -4,6 +4,7 @@ import itertools
 import json
 import os
 import pathlib
+import select
 import shutil
 import subprocess
 import sys
@@ -13,17 +14,14 @@ import time
 class Tab:
     def __init__(self, commands, replies):
         self.commands, self.replies, self.ids = commands, replies, itertools.count(1)
-        self.unread, self.session = b"", {}
-        target = self.send("Target.createTarget", url="about:blank")
-        self.session = self.send("Target.attachToTarget", flatten=True, **target)
-        self.send("Emulation.setEmulatedMedia", features=[
-            {"name": "prefers-reduced-motion", "value": "reduce"}])
+        self.unread, self.target, self.session = b"", None, {}
 
     def send(self, method, **params):
         command = {"id": next(self.ids), "method": method, "params": params, **self.session}
         self.commands.write(json.dumps(command).encode() + b"\0")
         while True:
             while b"\0" not in self.unread:
+                assert select.select([self.replies], [], [], 60)[0], f"{method} got no reply"
                 more = self.replies.read(1 << 20)
                 assert more, "Chromium has stopped"
                 self.unread += more
@@ -49,12 +47,19 @@ class Tab:
             time.sleep(0.1)
 
     def open(self, person, path, size):
+        """Replaces the tab, since one with unsent typing would ask before it went elsewhere."""
+        self.session = {}
+        if self.target:
+            self.send("Target.closeTarget", **self.target)
+        self.target = self.send("Target.createTarget", url="about:blank")
+        self.session = self.send("Target.attachToTarget", flatten=True, **self.target)
+        self.send("Emulation.setEmulatedMedia", features=[
+            {"name": "prefers-reduced-motion", "value": "reduce"}])
         self.send("Emulation.setDeviceMetricsOverride",
                   width=size[0], height=size[1], deviceScaleFactor=1, mobile=False)
         for cookie in person.cookies:
             self.send("Network.setCookie", name=cookie.name, value=cookie.value,
                       url=os.environ["URL"], path="/", secure=bool(cookie.secure))
-        self.run("() => document.querySelector('main')?.remove()")
         self.send("Page.navigate", url=os.environ["URL"] + path)
         self.wait_for("main")
         self.run("() => new Promise(done => document.readyState == 'complete' ? done() : onload = done)")

@@ -81,6 +81,81 @@ def check_hebrew_beside_english(tab, host, guest):
         assert expect_in_order(tab, FIRMS) == [0]
 
 
+def tour(tab, host, guest, text, size):
+    """Gives a talk's title and all its questions this text, and stops at each view that shows it."""
+    code = host.call("talks/create", details={"title": text[:120]})
+    answered, aside = ask(host, code, text), ask(guest, code, text)
+    host.call("audience/set_backing", question_id=answered, is_backing=False)
+    move(host, aside, "waiting", "set_aside")
+    move(host, answered, "waiting", "on_stage")
+    move(host, answered, "on_stage", "answered")
+
+    # The first answer will put the guest's merged question ahead of the host's second.
+    ids = [ask(person, code, text) for person in [host] * 3 + [guest] * 3]
+    for lead in (0, 3):
+        host.call("hosting/merge", question_id=ids[lead + 1], lead_id=ids[lead])
+
+    tab.open(host, "/", size)
+    tab.type("[name=title]", text)
+    yield "the first screen"
+
+    for moment in ("up next", "on stage"):
+        if moment == "on stage":
+            move(host, ids[0], "waiting", "on_stage")
+        tab.open(host, f"/screen/{code}", PROJECTOR)
+        yield f"the projector, with a question {moment}"
+        tab.open(host, f"/host/{code}", size)
+        tab.click(".lectern .opener", until=".lectern .repeats")
+        yield f"the desk, with a question {moment}"
+
+    for n in (2, 3, 1):
+        tab.click(f"[role=tab]:nth-child({n})", until=f"[aria-selected=true]:nth-child({n})")
+        yield f"the desk's tab {n}"
+    tab.click("[aria-label^=Merge]", until="dialog")
+    tab.type("dialog input", text)
+    yield "the choice of a lead"
+    tab.click("[role=option]", until=".confirm")
+    yield "the confirmation of a merge"
+
+    tab.open(guest, f"/t/{code}", size)
+    tab.click("[role=tab]:nth-child(3)", until=".merged-note")
+    tab.type("textarea", text)
+    yield "the audience's screen"
+    tab.click("[aria-label^=Take]", until=".confirm")
+    yield "the confirmation of taking back"
+    tab.click(".confirm button", until="body:not(:has(.confirm))")
+    host.call("talks/set_phase", code=code, **{"from": "open", "to": "backing_only"})
+    tab.wait_for("body:not(:has(textarea))")
+    yield "the notice that quotes an unsent question"
+
+    tab.open(host, f"/host/{code}", size)
+    tab.click("[aria-label=More]", until="button[role=menuitem]")
+    tab.click("button[role=menuitem]", until="dialog")
+    yield "the title's editor"
+    tab.type("dialog input", "Buses")
+    host.call("talks/update", code=code, change={
+        "was": {"title": text[:120]}, "now": {"title": text[:119] + "!"}})
+    tab.click("dialog .primary", until="dialog [role=alert] button")
+    yield "the notice that quotes another window's title"
+
+
+def check_hebrew_everywhere(tab, host, guest, size):
+    # It's too long for a row on the projector, and for the two lines of a forecast on a phone.
+    text = f"{FIRMS} {PARKING}"[:110].strip()
+    for stop in tour(tab, host, guest, text, size):
+        print(f"At {stop}, {size}")
+        assert expect_in_order(tab, text)
+        assert "ltr" not in tab.run(
+            """text => [...document.querySelectorAll('input, textarea')]
+                .filter(it => it.value == text).map(it => getComputedStyle(it).direction)""", text)
+
+        # A window's title has no markup, so only these marks can set the talk's apart.
+        title = tab.run("() => document.title")
+        assert title.find(text) <= 0 or f"\u2068{text}\u2069" in title
+
+
 with turn(), built_server(), chromium() as tab:
     host, guest = Person("host"), Person("guest")
     check_hebrew_beside_english(tab, host, guest)
+    for size in (PHONE, PROJECTOR):
+        check_hebrew_everywhere(tab, host, guest, size)
