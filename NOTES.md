@@ -38,6 +38,9 @@ Taps
 25. A double tap is one press. After a tap or click on a button that changes a talk, a question or backing, another in the same spot within a second does nothing, whatever is under it by then. A tap elsewhere counts at once, apart from the stage card's pause.
 26. While one question stays on stage, nothing that the audience does moves the buttons on the host's card. "Answered, start the next" comes and goes with the queue, in a place that's kept for it.
 
+What people type
+27. Wherever a question or a talk's title is shown, quoted or typed, it runs in the direction of its first letter. One that's cut short loses its end.
+
 Accounts
 - Someone who creates their own account can't use an address with a plus sign before the @. They're told at that field to use their plain address, no code is mailed, and the refusal is the same whether or not the plain address has an account.
 - No rule on joining locks out an account that exists. One whose address has a plus sign works like any other, and staff may invite such an address.

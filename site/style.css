@@ -43,3 +43,12 @@ fieldset[name=code] { display: contents }
 
 .back { min-width: 7.6rem; border-radius: 2rem }
 .back[aria-pressed=true] { border-color: var(--primary-text); background: var(--selected); color: var(--primary-text) }
+
+/* An element that holds what someone typed says dir="auto", and runs the way of its first letter. */
+#confirm-detail { unicode-bidi: plaintext }
+textarea[dir=auto] { unicode-bidi: isolate }
+
+/* If one that runs from the right doesn't fit in an English line, it gets lines of its own. */
+:is(q, a, #then bdi):dir(rtl) { display: inline-block; max-width: 100%; quotes: "”" "“" }
+
+.unsent { position: fixed; z-index: 20; inset: auto 1rem 1rem; max-width: 32rem; margin-inline: auto; box-shadow: var(--shadow-md); overflow-wrap: anywhere }

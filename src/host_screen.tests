@@ -123,6 +123,27 @@ test "a host copies the link, renames the talk, closes it, ends it and deletes i
   })
 }
 
+test "a host who renames a talk in two windows is shown the other title, and chooses" {
+  play(() => {
+    hana = joined("hana")
+    address = "/host/{start_talk(hana)}"
+    (tab, other) = (hana.open_tab(address), hana.open_tab(address, browser: "phone"))
+    for (window, title) in [(tab, "Buses"), (other, "The “new” cars")] {
+      window.click("More")
+      window.click("Edit the title or speaker")
+      window.type("Title", title)
+    }
+
+    other.click("Save")
+    tab.click("Save")
+    expect tab.texts(css("dialog q")) == ["The “new” cars"]
+    tab.click("Keep mine")
+    wait(1s)
+    tab.click("Save")
+    expect tab.texts(css("h1")) == ["Buses"]
+  })
+}
+
 test "a host downloads every question, without the name on an unsigned one" {
   play(() => {
     (hana, ann) = (joined("hana"), joined("ann"))

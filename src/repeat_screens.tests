@@ -172,6 +172,20 @@ test "a search finds a merged question by a repeat, and a merge that's too late 
   })
 }
 
+test "the host is shown both questions before a merge, and can think better of it" {
+  play(() => {
+    talk = merged_meeting()
+    tab = talk.hana.open_tab("/host/{talk.code}")
+    tab.click("Merge {ramp}")
+    tab.press("enter")
+    expect tab.texts(css(".confirm q")) == [ramp, spaces]
+      and tab.is_focused(css(".confirm [autofocus]"))
+    tab.press(each("enter", "escape"))
+    wait(2s)
+    expect tab.count(css("dialog")) == 1 and queue_of(talk.code).size == 2
+  })
+}
+
 test "the audience has no buttons to merge or split, and nor has the host once the talk has ended" {
   play(() => {
     talk = merged_meeting()

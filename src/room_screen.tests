@@ -129,6 +129,30 @@ test "the form goes when questions close, and the buttons when the talk ends" {
   })
 }
 
+test "a question that's being typed as the form goes is quoted, until that's dismissed" {
+  play(() => {
+    hana = joined("hana")
+    code = start_talk(hana)
+    tab = joined("ann").open_tab("/t/{code}")
+    tab.type("Your question", "Why")
+    hana.send(setting_phase(code, :open, :backing_only))
+    expect becomes_true(2s, () => tab.texts(css(".unsent q")) == ["Why"])
+    tab.click("Dismiss")
+    expect tab.count(css(".unsent")) == 0
+  })
+}
+
+test "a notice that quotes nothing is still shown" {
+  play(() => {
+    tab = joined("ann").open_tab("/t/{start_talk(joined("hana"))}")
+    tab.type("Your question", "Why?")
+    tab.set_network(:offline)
+    tab.click("Ask")
+    wait(6s)
+    expect tab.has_text(css("#notices"), "Waiting") and not tab.is_visible(css(".unsent"))
+  })
+}
+
 test "someone who is typing a repeat is offered the question that's already there" {
   play(() => {
     hana = joined("hana")

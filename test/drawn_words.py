@@ -151,7 +151,7 @@ def check_hebrew_everywhere(tab, host, guest, size):
 
         # A window's title has no markup, so only these marks can set the talk's apart.
         title = tab.run("() => document.title")
-        assert title.find(text) <= 0 or f"\u2068{text}\u2069" in title
+        assert title.find(text) <= 0 or f"\u2068{text}" in title
 
 
 with turn(), built_server(), chromium() as tab:

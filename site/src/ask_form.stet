@@ -28,6 +28,7 @@ pub view AskForm(room: Board, seat: Seat) {
         <span class="prompt">"Your question"</span>
         <textarea
           name="text"
+          dir="auto"
           required
           placeholder="What would you like to ask?"
           on.input={@typed = value}
@@ -63,7 +64,7 @@ view AlreadyAsked(typed: Text, room: Board, seat: Seat) {
         for queued in @matches[..min(3, @matches.size)] key queued.question.id {
           <li>
             <div>
-              {queued.question.text}
+              <p dir="auto">{queued.question.text}</p>
               if not queued.question.repeats.is_empty() { <About question={queued.question}/> }
             </div>
             <BackButton question={queued.question} seat={seat}/>

@@ -65,9 +65,11 @@ pub view IgnoreSecondTaps(children: view()) {
   }
 
   <div
-    on.pointerdown={
-      @landed = Touch { x: event.client_x, y: event.client_y, at_ms: event.time_stamp }
-    }
+    on.pointerdown={@landed = Touch {
+      x: event.client_x,
+      y: event.client_y,
+      at_ms: event.time_stamp,
+    }}
   >
     children()
   </div>

@@ -50,8 +50,8 @@ view NewTalkForm() {
     }
   >
     <h2>"Host a talk"</h2>
-    <Field label="Title" name="title" required autocomplete="off"/>
-    <Field label="Speaker (optional)" name="speaker" autocomplete="off"/>
+    <Field label="Title" name="title" dir="auto" required autocomplete="off"/>
+    <Field label="Speaker (optional)" name="speaker" dir="auto" autocomplete="off"/>
     <small class="muted">
       "Anyone who has or guesses the talk's code can read its questions, even after it ends."
     </small>
@@ -62,7 +62,7 @@ view NewTalkForm() {
 view TalkRow(talk: ShownTalk, href: Href) {
   <li>
     <div>
-      <a href={href}>{talk.details.title}</a>
+      <a href={href} dir="auto">{talk.details.title}</a>
       <small>"{talk.code} · {locale.date_time(talk.created_at)}"</small>
     </div>
     <PhaseBadge talk={talk}/>

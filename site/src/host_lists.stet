@@ -77,7 +77,7 @@ view OnePress(question: ShownQuestion, next: ShownQuestion, on.press) {
 view NextCard(next: Queued) {
   <article class="card stack up-next">
     <h2 class="eyebrow"><Icon name={icons.arrow_right}/>"Up next"</h2>
-    <p class="headline">{next.question.text}</p>
+    <p class="headline" dir="auto">{next.question.text}</p>
     <About question={next.question}/>
     <div class="row">
       <MoveButton question={next.question} to={:on_stage} class="primary">

@@ -13,7 +13,8 @@ view HostScreen(code: Text) at "/host/{code}" in Shell {
   live room = await Server.board.show(talk_code.normalized(code))
   live desk = await Server.hosting.desk(talk_code.normalized(code))
 
-  <title>"Hosting {@room.talk.details.title}"</title>
+  // A window's title has no markup. These two marks give the talk's title its own direction.
+  <title>"Hosting \u{2068}{@room.talk.details.title}\u{2069}"</title>
   <main class="flow">
     <header>
       <TalkHeading talk={@room.talk}/>

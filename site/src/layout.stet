@@ -6,6 +6,7 @@ import widgets/toasts
 import widgets/tooltips
 import ../../src/account
 import ./double_taps { IgnoreSecondTaps }
+import ./quoting_notices { QuotingNotices }
 import ./sign_in { SignInAgain }
 
 // Hides a screen when the session ends, so leave it off those that need no account.
@@ -40,6 +41,7 @@ pub view Shell(children: view()) in Layout {
       </header>
       children()
       <dialog.ConfirmDialog/>
+      <QuotingNotices status={true} class="card unsent"/>
       <toasts.ToastList/>
       <tooltips.Tooltips/>
     </div>

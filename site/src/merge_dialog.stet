@@ -23,6 +23,7 @@ fn others_waiting(room: Board, id: Str) -> List<Offer> {
 
 pub view MergeDialog(question: ShownQuestion, room: Board, on.close) {
   var search = ""
+  var chosen: Offer? = none
   var refusal: Text? = none
   live others = others_waiting(room, question.id)
   live likeliest =
@@ -33,11 +34,7 @@ pub view MergeDialog(question: ShownQuestion, room: Board, on.close) {
     skip if running
 
     @refusal = none
-    detail = "“{question.text}” will become a repeat of “{lead.texts[0]}”"
-    if not await dialog.confirm("Merge these questions?", detail: detail, accept: "Merge them") {
-      return
-    }
-
+    @chosen = none
     await Server.hosting.merge(question.id, lead.id) catch error {
       @refusal = error.message
       return
@@ -49,16 +46,17 @@ pub view MergeDialog(question: ShownQuestion, room: Board, on.close) {
   <dialog.Dialog class="merging" aria-label="Merge a question" on.close={on.close()}>
     <div class="stack">
       <h2>"What does this repeat?"</h2>
-      <p><q>{question.text}</q></p>
+      <p><q dir="auto">{question.text}</q></p>
       if @refusal is some(why) { <p class="alert danger" role="alert">{why}</p> }
       <combobox.Combobox
         aria-label="Search the waiting questions"
         placeholder="Search the waiting questions"
+        dir="auto"
         mode={:always_open}
         text={@search}
         options={@found[..min(most_drawn, @found.size)]}
         on.input={@search = value}
-        on.pick={merge_into(value)}
+        on.pick={if not merge_into.running { @chosen = value }}
       >
         view row(offer) { <OfferRow offer={offer} search={@search}/> }
       </combobox.Combobox>
@@ -74,6 +72,32 @@ pub view MergeDialog(question: ShownQuestion, room: Board, on.close) {
       </div>
     </div>
   </dialog.Dialog>
+  if @chosen is some(lead) {
+    <ConfirmMerge
+      repeat={question.text}
+      lead={lead.texts[0]}
+      on.answer={if value { merge_into(lead) } else { @chosen = none }}
+    />
+  }
+}
+
+// `dialog.confirm` only takes plain text, and each of these questions needs an element of its own.
+view ConfirmMerge(repeat: Text, lead: Text, on.answer: Bool) {
+  <dialog.AlertDialog
+    class="confirm"
+    aria-labelledby="merge-title"
+    aria-describedby="merge-detail"
+    on.close={on.answer(false)}
+  >
+    <h2 id="merge-title">"Merge these questions?"</h2>
+    <p id="merge-detail">
+      <q dir="auto">{repeat}</q>" will become a repeat of "<q dir="auto">{lead}</q>
+    </p>
+    <div class="confirm-buttons">
+      <button type="button" autofocus on.click={on.answer(false)}>"Cancel"</button>
+      <button type="button" class="primary" on.click={on.answer(true)}>"Merge them"</button>
+    </div>
+  </dialog.AlertDialog>
 }
 
 // If it's merged, this also gives one repeat, which is one that the search found if there is any.
@@ -81,11 +105,11 @@ view OfferRow(offer: Offer, search: Text) {
   repeats = offer.texts[1..]
 
   <div>
-    <p class="offer">{offer.texts[0]}</p>
+    <p class="offer" dir="auto">{offer.texts[0]}</p>
     if repeats.first() is some(oldest) {
       <small class="muted">
         "Asked {wording.times_asked(repeats.size)}, also as "
-        <q>{repeats.first_where(it => similar.has_all_words(it, search)) else oldest}</q>
+        <q dir="auto">{repeats.first_where(it => similar.has_all_words(it, search)) else oldest}</q>
       </small>
     }
   </div>

@@ -17,8 +17,8 @@ view PublicScreen(code: Text) at "/screen/{code}" {
   <div class="projector dark">
     <main>
       <header>
-        <h1>{@room.talk.details.title}</h1>
-        <p class="muted">{@room.talk.details.speaker}</p>
+        <h1 dir="auto">{@room.talk.details.title}</h1>
+        <p class="muted" dir="auto">{@room.talk.details.speaker}</p>
       </header>
       <Program room={@room}/>
     </main>
@@ -63,7 +63,7 @@ view Feature(question: ShownQuestion, children: view()) {
     <div class="row">
       <h2 class="eyebrow">children()</h2><span class="end"><TimesAsked question={question}/></span>
     </div>
-    <p class="headline">{question.text}</p>
+    <p class="headline" dir="auto">{question.text}</p>
     <Byline question={question}/>
   </div>
 }

@@ -19,6 +19,9 @@ hgroup p { margin-top: 0.4em }
 }
 
 .forecast { display: -webkit-box; -webkit-box-orient: vertical; -webkit-line-clamp: 2; overflow: hidden; margin-bottom: 0.6em }
+/* That clamp would cut its last line on the right, which isn't the end of such a question. */
+.forecast:has(q:dir(rtl)) { display: block }
+.forecast q:dir(rtl) { overflow: hidden; white-space: nowrap; text-overflow: ellipsis; vertical-align: top }
 .forecast strong { color: var(--primary-text) }
 
 .question {

@@ -8,9 +8,9 @@ import ./wording
 
 pub view TalkHeading(talk: ShownTalk) {
   <hgroup>
-    <h1>{talk.details.title}</h1>
+    <h1 dir="auto">{talk.details.title}</h1>
     <p class="row">
-      if not talk.details.speaker.is_blank() { <span>{talk.details.speaker}</span> }
+      if not talk.details.speaker.is_blank() { <span dir="auto">{talk.details.speaker}</span> }
       <PhaseBadge talk={talk}/>
     </p>
   </hgroup>
@@ -66,7 +66,7 @@ pub view About(question: ShownQuestion, may_split: Bool = false) {
       for repeat in question.repeats {
         <li>
           <div>
-            <p class="repeat-text">{repeat.text}</p>
+            <p class="repeat-text" dir="auto">{repeat.text}</p>
             <p class="byline">
               <bdi>{repeat.asker else "Unsigned"}</bdi>
               " · "
@@ -91,10 +91,10 @@ pub view About(question: ShownQuestion, may_split: Bool = false) {
 // A row's words. `own_repeats` are those that the reader may have come looking for.
 view Words(question: ShownQuestion, own_repeats: List<Wording>, may_split: Bool = false) {
   <div>
-    <p class="text">{question.text}</p>
+    <p class="text" dir="auto">{question.text}</p>
     <About question={question} may_split={may_split}/>
     for repeat in own_repeats {
-      <p class="merged-note"><q>{repeat.text}</q>" was merged into this question."</p>
+      <p class="merged-note"><q dir="auto">{repeat.text}</q>" was merged into this question."</p>
     }
   </div>
 }
@@ -106,7 +106,7 @@ pub fn is_long(question: ShownQuestion) -> Bool { question.text.char_count() > 1
 pub view StageCard(question: ShownQuestion, children: view()) {
   <article class="stage dark stack" class.long={is_long(question)}>
     <h2 class="eyebrow"><Icon name={icons.mic}/>"Now answering"</h2>
-    <p class="headline">{question.text}</p>
+    <p class="headline" dir="auto">{question.text}</p>
     <About question={question} key={question.id}/>
     children()
   </article>
@@ -120,7 +120,7 @@ pub view Forecast(room: Board) {
       if not question.repeats.is_empty() {
         "a question asked {wording.times_asked(question.repeats.size)}, "
       }
-      <q>{question.text}</q>
+      <q dir="auto">{question.text}</q>
     </p>
   }
 }

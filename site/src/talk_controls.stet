@@ -11,6 +11,7 @@ import ../../src/board { Board, ShownQuestion }
 import ../../src/talks { Phase, ShownTalk }
 import ./layout { Field }
 import ./question_sheet
+import ./quoting_notices { QuotingNotices }
 import ./site_address
 
 pub view InviteCard(code: Text) {
@@ -101,8 +102,9 @@ view DetailsEditor(talk: ShownTalk, on.close) {
       }
     >
       <h2>"Edit the talk"</h2>
-      <Field label="Title" value={edit @draft.title} required/>
-      <Field label="Speaker (optional)" value={edit @draft.speaker}/>
+      <Field label="Title" value={edit @draft.title} dir="auto" required/>
+      <Field label="Speaker (optional)" value={edit @draft.speaker} dir="auto"/>
+      <QuotingNotices class="field-error"/>
       <footer>
         <button class="primary">"Save"</button>
         <button type="button" on.click={on.close()}>"Cancel"</button>
