@@ -1,10 +1,12 @@
 // What the ask form offers to someone who's typing a question that's already waiting.
 import test_tabs { BrowserTab, css }
+import unicode
 import server/scenarios { wait }
 import ./account { joined }
 import ./main { play }
 import ./one_press { four_waiting, park, ramp }
-import ./scene { ask_with, merging }
+import ./scene { ask_with, board_of, merging, start_talk }
+import ./state { QuestionText }
 
 with scenarios, test_tabs
 
@@ -38,5 +40,81 @@ test "it's offered ahead of heavier ones that only resemble it, which keep their
     tab = joined("hal").open_tab("/t/{talk.code}")
     expect offered(tab, "Can residents park") == [park, free, late]
     expect offered(tab, vans) == [vans, park, free]
+  })
+}
+
+// ## Any wording
+
+table Word | text: Str {
+  it       | "it"
+  what     | "What"
+  parking  | "parking"
+  permits  | "permits"
+  greek    | "οδός"
+  german   | "Straße"
+  turkish  | "kapı"
+  chinese  | "电车"
+  emoji    | "🚲"
+}
+
+table Ending | text: Str {
+  bare       | ""
+  latin      | "?"
+  french     | "\u{a0}?"
+  wide       | "？"
+  arabic     | "؟"
+}
+
+table Margin | text: Str {
+  tight      | ""
+  plain      | "  "
+  wide       | "\u{3000}\n"
+}
+
+// One way to write some words. With no words, it's just a question mark.
+data Style { is_upper: Bool, margin: Margin, ending: Ending }
+
+fn written(words: [Word], style: Style) -> QuestionText {
+  joined_up = words.map(it => it.text).join(" ")
+  cased = if style.is_upper { unicode.upper(joined_up) } else { joined_up }
+  ending = if words.is_empty() { "?" } else { style.ending.text }
+  QuestionText.of("{style.margin.text}{cased}{ending}{style.margin.text}") else panic("it's short")
+}
+
+data Asking { words: [Word?; 3], asked_as: Style, typed_as: Style, repeats_the_last: Bool }
+
+test "typing any wording in any style offers every question that has it, once, before any other" (
+  askings: [Asking; 8],
+) {
+  set_time_limit(120s)
+  play(() => {
+    (hana, room) = (joined("hana"), [joined("ann"), joined("bo")])
+    code = start_talk(hana)
+
+    // Each question's id, and the words of each of its wordings.
+    var questions: List<(Text, List<List<Word>>)> = []
+    for at, asking in askings {
+      words = asking.words.filter_map(it => it)
+      id = ask_with([room[at % 2]], code, written(words, asking.asked_as))
+      if asking.repeats_the_last and at > 0 {
+        edit last = questions[questions.size - 1]
+        hana.send(merging(id, last.0))
+        last.1.push(words)
+      } else {
+        questions.push((id, [words]))
+      }
+    }
+
+    tab = hana.open_tab("/t/{code}")
+    (queue, shown) = (board_of(code).queue, tab.texts(css(".question .text")))
+    for asking in askings {
+      words = asking.words.filter_map(it => it)
+      ids = questions.filter(it => it.1.has(words)).map(it => it.0)
+      wanted = queue.filter(it => ids.has(it.question.id)).map(it => shown[it.position - 1])
+      got = offered(tab, written(words, asking.typed_as))
+      expect wanted.size <= got.size <= max(3, wanted.size) and got[..wanted.size] == wanted
+    }
+
+    expect Margin.all.all(it => offered(tab, it.text).is_empty())
   })
 }
