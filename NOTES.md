@@ -40,6 +40,7 @@ Taps
 
 What people type
 27. Wherever a question or a talk's title is shown, quoted or typed, it runs in the direction of its first letter. One that's cut short loses its end.
+28. Typing any wording of a waiting question suggests that question, ahead of those that only resemble it. Case, spacing and a final question mark make no difference.
 
 Accounts
 - Someone who creates their own account can't use an address with a plus sign before the @. They're told at that field to use their plain address, no code is mailed, and the refusal is the same whether or not the plain address has an account.
@@ -66,7 +67,7 @@ Who may see and do what
 - Every screen shows a merged question once, by its lead's words, with how many times it was asked, and counts it once in each total. The host and the audience can open it to read every wording. A name shows only beside the words that its owner signed.
 - The time that's shown for a merged question is its lead's, and so is its place under Newest and among those set aside.
 - Mine lists a merged question for anyone who asked or backs one of its wordings, and names each repeat of theirs that was merged into it. While it's on stage, it's shown above the lists instead, like any other.
-- The ask form's suggestions match any wording, and offer a merged question once.
+- The ask form's suggestions match any wording, and offer a merged question once. Every question with the very words is offered. Those that only share two telling words follow in the queue's order, up to three suggestions in all.
 - To choose a lead, the host is offered the other waiting questions, up to 100 at a time, starting with those that have the most words in common. A search covers them all, and finds those with a wording that has all the words typed. The host confirms before it's merged.
 - A merge or a move takes along whatever repeats a question has when it's saved, even if the host's screen didn't show them yet.
 - The download has a row for each wording, with repeats just after their lead, oldest first. A repeat's row has no number of backers, and gives its lead's words under "Merged into".

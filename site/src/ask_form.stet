@@ -52,16 +52,14 @@ pub view AskForm(room: Board, seat: Seat) {
 }
 
 view AlreadyAsked(typed: Text, room: Board, seat: Seat) {
-  live words = similar.keywords(typed)
-  live matches = room.queue.filter(
-    queued => merged.wordings(queued.question).any(it => similar.resembles(@words, it.text))
-  )
+  live waiting = room.queue.map(it => merged.texts(it.question))
+  live matches = similar.suggestions(typed, @waiting).map(at => room.queue[at])
 
   if not @matches.is_empty() {
     <div class="similar">
       <p class="eyebrow">"Already in the queue?"</p>
       <ul class="list">
-        for queued in @matches[..min(3, @matches.size)] key queued.question.id {
+        for queued in @matches key queued.question.id {
           <li>
             <div>
               <p dir="auto">{queued.question.text}</p>

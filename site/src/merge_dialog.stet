@@ -13,11 +13,9 @@ const most_drawn = 100
 // `texts` has each of a question's wordings, starting with its lead's.
 data Offer { id: Text, texts: List<Text> }
 
-fn texts_of(question: ShownQuestion) -> List<Text> { merged.wordings(question).map(it => it.text) }
-
 // They're in order of age, so that backing doesn't shuffle them under the host's pointer.
 fn others_waiting(room: Board, id: Str) -> List<Offer> {
-  offers = room.queue.map(it => Offer { id: it.question.id, texts: texts_of(it.question) })
+  offers = room.queue.map(it => Offer { id: it.question.id, texts: merged.texts(it.question) })
   offers.filter(it => it.id != id).sorted_by(it => it.id[..])
 }
 
@@ -26,8 +24,8 @@ pub view MergeDialog(question: ShownQuestion, room: Board, on.close) {
   var chosen: Offer? = none
   var refusal: Text? = none
   live others = others_waiting(room, question.id)
-  live likeliest =
-    similar.closest_first(texts_of(question), @others.map(it => it.texts)).map(at => @others[at])
+  live likeliest = similar.closest_first(merged.texts(question), @others.map(it => it.texts))
+    .map(at => @others[at])
   live found = @likeliest.filter(offer => offer.texts.any(it => similar.has_all_words(it, @search)))
 
   action merge_into(lead: Offer) {

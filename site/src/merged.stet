@@ -3,9 +3,8 @@ import ../../src/audience { Seat }
 import ../../src/board { ShownQuestion, Wording }
 
 // The lead's comes first.
-pub fn wordings(question: ShownQuestion) -> List<Wording> {
-  ShownQuestion { id, text, asker, asked_at, repeats, .. } = question
-  [Wording { id, text, asker, asked_at }] + repeats
+pub fn texts(question: ShownQuestion) -> List<Text> {
+  [question.text] + question.repeats.map(it => it.text)
 }
 
 fn includes_any(question: ShownQuestion, ids: [Text]) -> Bool {

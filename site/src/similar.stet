@@ -1,6 +1,7 @@
 // Finds the questions that someone may be about to ask again, since a repeat splits the backing,
 // and those that a host may want to merge.
 import text_search
+import unicode
 
 const punctuation = ascii_set(".,;:!?()\"'/-")
 
@@ -34,11 +35,43 @@ fn telling(words: Set<Text>) -> Set<Text> {
   found
 }
 
-pub fn keywords(text: Str) -> Set<Text> { telling(plain_words(text)) }
+fn keywords(text: Str) -> Set<Text> { telling(plain_words(text)) }
 
 // One word in common is usually chance.
-pub fn resembles(typed: Set<Text>, question: Str) -> Bool {
+fn resembles(typed: Set<Text>, question: Str) -> Bool {
   typed.size >= 2 and keywords(question).count(word => typed.has(word)) >= 2
+}
+
+// Two wordings have the same key if they differ only in case, spacing and a final question mark.
+fn key_of(wording: Str) -> Text {
+  (bare, _) = unicode.split_suffix_where(wording, it => it.is_space() or it is '?' | '？' | '؟')
+
+  // Turkish pairs İ with i and I with ı, which Unicode's own folding doesn't.
+  unicode.name_key(unicode.words(bare).join(" ")).replace("i\u{307}", "i").replace("ı", "i")
+}
+
+expect key_of("İptal mi?") == key_of("iptal mi") and key_of("Cafe\u{301}??") == key_of("café")
+expect key_of("Ma?") != key_of("Má?") and key_of("Why? Now") != key_of("Why now")
+
+const most_suggested = 3
+
+// Returns positions in `waiting`, where each question is a list of its wordings. All that have the
+// very words come first, and those that only resemble them fill any room that's left.
+pub fn suggestions(typed: Str, waiting: [List<Text>]) -> List<Int> {
+  if typed.is_blank() { return [] }
+
+  (key, words) = (key_of(typed), keywords(typed))
+  var same: List<Int> = [], alike: List<Int> = []
+  for at, wordings in waiting {
+    if wordings.any(it => key_of(it) == key) {
+      same.push(at)
+    } else if wordings.any(it => resembles(words, it)) {
+      alike.push(at)
+    }
+  }
+
+  alike.truncate(max(0, most_suggested - same.size))
+  same + alike
 }
 
 // Returns the positions of `others`, where each question is a list of its wordings. One with many
