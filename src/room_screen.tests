@@ -199,6 +199,30 @@ test "a question of nothing but wide spaces is refused" {
   })
 }
 
+test "so is one of other blanks, at the field, and one with anything to see is accepted" {
+  play(() => {
+    code = start_talk(joined("hana"))
+    tab = joined("hal").open_tab("/t/{code}")
+    for blank in ["\u{0}", "\u{2800}", "\u{3164}", " \u{0} \u{2800} \u{3164} "] {
+      tab.paste("Your question", blank)
+      tab.click("Ask")
+      expect tab.texts(css(".field-error")) == ["Enter a question of up to 280 characters."]
+      expect queue_of(code).is_empty()
+      tab.type("Your question", "")
+      wait(1s)
+    }
+
+    asked: List<Text> = ["?", "🚲?", "Tàu điện có ồn không?", "Hi Z" + "\u{301}".repeat(270)]
+    for text in asked {
+      tab.paste("Your question", text)
+      tab.click("Ask")
+      wait(1s)
+    }
+
+    expect queue_of(code) == asked.map(it => "{it} 1.00")
+  })
+}
+
 test "a question stays someone's own after they stop backing it, but is no longer their pick" {
   play(() => {
     (hana, ann) = (joined("hana"), joined("ann"))
