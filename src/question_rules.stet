@@ -31,6 +31,14 @@ fn asked_while_open(before: State, after: State) -> Bool {
   })
 }
 
+// An earlier release may have saved a blank one, which can still be moved and merged.
+fn asked_visibly(before: State, after: State) -> Bool {
+  after.questions.all_changes(before.questions, (_, was, now) => {
+    (none, some(asked)) = (was, now) else return true
+    not is_invisible(asked.text)
+  })
+}
+
 // The numbers are from NOTES.md, and not the code's constants, so that a slip in those is noticed.
 // Only asking is limited: a host may put back a question whose asker has five others waiting.
 fn asked_within_limits(before: State, after: State) -> Bool {

@@ -17,6 +17,7 @@ import server/backend { Tx, User }
 import server/members
 import server/saved_state
 import server/store
+import ../share/blanks { is_invisible }
 import ../share/limits { max_question_chars }
 import ./ranking { Ballot, Queue, Reach, Status }
 import ./roles { Role }
@@ -187,6 +188,10 @@ pub State is saved_state.Stored {
 
     kept_open = tx.keeps_rule("only an open talk takes questions", asked_while_open(before, after))
     proved require kept_open
+
+    kept_visible =
+      tx.keeps_rule("a new question has something to see", asked_visibly(before, after))
+    proved require kept_visible
 
     kept_limits = tx.keeps_rule(
       "nobody asks with 5 waiting, or again in a talk of 1,000, or at all in one of 1,200",

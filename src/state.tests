@@ -82,6 +82,19 @@ test "a question is never reworded, and only its asker adds or removes it" {
   expect broken_by(each("ann", "hana"), db => db.questions.put("1", reworded)) == rule
 }
 
+test "a new question has something to see, but a blank one that's already saved can still move" {
+  blank = Question { ..question_by("ann"), text: "\u{0}\u{2800}\u{3164}" }
+  expect broken_by("ann", db => {
+    force_asking(edit db, "3")
+    db.questions.put("3", blank)
+  }) == "a new question has something to see"
+
+  var before = sample_state()
+  before.questions.put("1", blank)
+  set_aside = Question { ..blank, status: :set_aside }
+  expect broken_by("hana", before: before, db => db.questions.put("1", set_aside)) is none
+}
+
 test "only the host moves a question, and an answered one stays answered" {
   rule = "only the host moves a question, and an answered one stays answered"
   expect broken_by("hana", db => force_status(edit db, "2", :set_aside)) is none
