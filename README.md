@@ -86,6 +86,7 @@ A change that breaks one of these isn't saved:
 - A merge's numbers show how far two questions' backers overlap, which can give an asker away. If Ann alone backs her signed question, and merging it with an unsigned one that has one backer gives 1 backer, both are probably hers. A split's numbers show the same. Nothing previews them, so the host only learns them when the whole room can, though no screen keeps a record of a merge that was split again.
 - The likeliest leads are found by words in common, and not by meaning. The host is shown the first 100, and searches for any other.
 - A question or a title runs in the direction of its first letter, so a Hebrew or Arabic one that begins with a Latin name runs from the left.
+- A question is refused if it has only spaces, control or zero-width characters, U+2800, or Hangul fillers such as U+3164. Other blanks may get through, since a font can leave any character empty. The host can set one aside.
 - A talk can still fill up, if 200 more accounts each ask once after it holds 1,000 questions.
 - A talk is public, even after it ends. Its code can be guessed, and wrong guesses aren't limited.
 - A question shows as soon as it's asked. The host can set it aside, but doesn't approve it first.

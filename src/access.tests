@@ -9,7 +9,7 @@ import ./people { invited }
 import ./scene {
   answer, ask_with, board_of, merging, moving, pressing, refusal, splitting, start_talk,
 }
-import ./state { QuestionText }
+import ./state { AskedText }
 import ./talks
 
 // This fails if a user can see or change what's another's, or use what's only for staff. It finds
@@ -97,7 +97,7 @@ test "the rest of the room can't read a repeat of one that's been set aside" wit
   })
 }
 
-fn set_aside_as_repeat(host: TestClient, code: Str, text: QuestionText) -> Reply {
+fn set_aside_as_repeat(host: TestClient, code: Str, text: AskedText) -> Reply {
   lead = ask_with([host], code, "Fares?")
   host.send(merging(ask_with([host], code, text), lead))
   host.post_call(moving(lead, :waiting, :set_aside))

@@ -1,6 +1,6 @@
 // What someone in the audience does, and what only they are shown.
 import server/backend { Tx, User }
-import ./state { QuestionText, ShownQuestion, State }
+import ./state { AskedText, ShownQuestion, State }
 
 // One person's part in a talk. It's apart from the board, which is the same for the whole room, so
 // that a change ranks the queue once, and not once for each phone. Its ids are those of wordings.
@@ -38,7 +38,7 @@ export mutation ask(
   edit db: State,
   edit tx: Tx,
   code: Text,
-  text: QuestionText,
+  text: AskedText,
   is_signed: Bool,
 ) -> Text {
   claim if succeeds { db.has_question(result, code, text, is_signed) }

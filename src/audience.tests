@@ -51,6 +51,26 @@ test "a visitor can't ask or back, and nobody can ask in a talk that doesn't exi
   })
 }
 
+test "the server refuses a blank question just as it does a zero-width space" {
+  play(() => {
+    ann = joined("ann")
+    code = start_talk(ann)
+    replies = [`\u200b`, `\u0000`, `\u2800`, `\u3164`, ` \u0000 \u2800\u200f\u3164 `].map(text => {
+      ann.post(
+        "/_calls/audience/ask",
+        "\{\"code\": \"{code}\", \"text\": \"{text}\", \"is_signed\": false}",
+      )
+    })
+
+    for reply in replies {
+      expect reply.status() == replies[0].status() and reply.body == replies[0].body
+    }
+
+    expect replies[0].body.contains("Enter a question of up to 280 characters.")
+    expect queue_of(code).is_empty()
+  })
+}
+
 test "someone with five questions waiting in a talk can't ask a sixth there" {
   play(() => {
     (ann, bo) = (joined("ann"), joined("bo"))

@@ -7,7 +7,7 @@ import ./board { Board }
 import ./main { play }
 import ./one_press { Hearing, four_waiting, night, park, ramp, wake }
 import ./scene { ask_with, board_of, merging, moving, queue_of }
-import ./state { QuestionText }
+import ./state { AskedText }
 
 with scenarios, test_tabs
 
@@ -157,7 +157,7 @@ test "two taps on a tall card's Answered, start the next leave the talk open" {
   play(() => {
     talk = four_waiting(first: long_question)
     for at, length in [60, 80, 100] {
-      text = QuestionText.of(long_question[..length]) else panic("it's short enough")
+      text = AskedText.of(long_question[..length]) else panic("it's short enough")
       talk.hana.send(merging(ask_with([talk.room[at]], talk.code, text), talk.park))
     }
 

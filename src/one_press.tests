@@ -9,7 +9,7 @@ import ./ranking { Status }
 import ./scene {
   ask_with, board_of, merging, moving, pressing, queue_of, refusal, setting_phase, start_talk,
 }
-import ./state { QuestionText }
+import ./state { AskedText }
 
 with scenarios
 
@@ -33,7 +33,7 @@ pub data Hearing {
 }
 
 // All four questions are waiting, and weigh 3, 2, 1 and 1.
-pub fn four_waiting(first: QuestionText = park) -> Hearing {
+pub fn four_waiting(first: AskedText = park) -> Hearing {
   (hana, room) = (joined("hana"), ["ann", "bo", "cy", "di", "ed", "flo", "gus"].map(joined))
   code = start_talk(hana)
   Hearing {

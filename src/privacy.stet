@@ -8,7 +8,7 @@ import ./audience
 import ./board
 import ./hosting
 import ./ranking { Status }
-import ./state { QuestionText, Secret, State }
+import ./state { AskedText, Secret, State }
 
 // A refusal could give a secret away too.
 type Outcome<T, E> = replied(T) | refused(E)
@@ -107,7 +107,7 @@ pub fn asking_keeps_secrets(
   edit b_tx: Tx,
   secret: Secret,
   code: Text,
-  text: QuestionText,
+  text: AskedText,
   is_signed: Bool,
 ) -> ProofOnly<Bool> fails nothing {
   proved require a.differs_in_secret(b, secret)

@@ -6,7 +6,7 @@ import ./account { joined, signed_in }
 import ./main { play }
 import ./people { invited }
 import ./scene { answer, ask_with, board_of, merging, moving, setting_phase, start_talk }
-import ./state { QuestionText, Speaker, Title }
+import ./state { AskedText, Speaker, Title }
 import ./talks { Details }
 
 with scenarios, test_tabs
@@ -119,8 +119,7 @@ test "a long title and a long question leave the queue on the projector" {
       hana,
       title: "Trams, buses and bicycles: what the next ten years hold for getting around our city",
     )
-    asked =
-      QuestionText.of("WHERE WILL RESIDENTS PARK? ".repeat(10)) else panic("it's short enough")
+    asked = AskedText.of("WHERE WILL RESIDENTS PARK? ".repeat(10)) else panic("it's short enough")
     for _ in 0..2 { _ = ask_with([hana], code, asked) }
     tab = open_tab("/screen/{code}")
     tab.resize(1280, 720)
@@ -137,7 +136,7 @@ test "whatever people type, a projector shows the start of the question, the nex
     (hana, ann) = (joined("w".repeat(60)), joined("ann"))
     (some(title), some(speaker)) =
       (Title.of("W".repeat(120)), Speaker.of("W".repeat(100))) else panic("they're short enough")
-    asked = QuestionText.of("W".repeat(each(1, 110, 280))) else panic("it's short enough")
+    asked = AskedText.of("W".repeat(each(1, 110, 280))) else panic("it's short enough")
     code = hana.send(Server.talks.create(Details { title, speaker }))
     ids = [copy hana, copy hana, copy hana, ann].map(asker => ask_with([asker], code, asked))
     if each(false, true) {

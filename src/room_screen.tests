@@ -7,7 +7,7 @@ import ./scene { answer, ask_with, merging, moving, queue_of, setting_phase, sta
 import ./people
 import ./ranking { Status }
 import ./reset
-import ./state { QuestionText, Title }
+import ./state { AskedText, Title }
 
 with scenarios, test_tabs
 
@@ -341,7 +341,7 @@ test "the queue begins there however long the title and the question on stage ar
     next = ask_with([ann], code, "Will every stop have a ramp?")
     if are_merged { hana.send(merging(ask_with([ann], code, "Lifts?"), next)) }
     for length in [280, 110, 5] {
-      asked = QuestionText.of(words[..length]) else panic("it's short enough")
+      asked = AskedText.of(words[..length]) else panic("it's short enough")
       id = ask_with([hana, ann], code, asked)
       if are_merged { hana.send(merging(ask_with([hana], code, asked), id)) }
       for (from, to) in [(Status.waiting, Status.on_stage), (Status.on_stage, Status.answered)] {
@@ -359,7 +359,7 @@ test "it still does when two merged questions have bylines of an ordinary length
     hana = joined("hana.whitfield")
     words = "Where will residents park while the high street is dug up? ".repeat(5)
     (some(title), some(asked)) =
-      (Title.of(words[..120]), QuestionText.of(words[..280])) else panic("they're short enough")
+      (Title.of(words[..120]), AskedText.of(words[..280])) else panic("they're short enough")
     code = start_talk(hana, title: title)
     ids = [asked, "Will every stop have a ramp?"].map(text => ask_with([hana], code, text))
     for id in ids { hana.send(merging(ask_with([hana], code, "Why?"), id)) }

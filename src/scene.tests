@@ -5,7 +5,7 @@ import ./audience
 import ./board { Board }
 import ./hosting
 import ./ranking { Status }
-import ./state { Phase, QuestionText, Title }
+import ./state { Phase, AskedText, Title }
 import ./talks { Details }
 
 // Returns the talk's code.
@@ -18,7 +18,7 @@ pub fn setting_phase(code: Str, from: Phase, to: Phase) -> ExportCall<()> {
 }
 
 // Has the first of these people ask a signed question, and the rest back it. Returns its id.
-pub fn ask_with(backers: [TestClient], code: Str, text: QuestionText) -> Text {
+pub fn ask_with(backers: [TestClient], code: Str, text: AskedText) -> Text {
   id = backers[0].send(Server.audience.ask(code, text, true))
   for backer in backers[1..] { backer.send(Server.audience.set_backing(id, true)) }
 

@@ -5,7 +5,7 @@ import ./audience
 import ./main { play }
 import ./one_press { Hearing, first_answer, park, ramp }
 import ./scene { ask_with, board_of, queue_of, refusal }
-import ./state { QuestionText }
+import ./state { AskedText }
 
 with scenarios, test_tabs
 
@@ -57,7 +57,7 @@ fn Change.make(self, talk: Hearing) {
   waiting = board_of(talk.code).queue.map(it => it.question.id)
   match self {
     :ask(person, words) => {
-      text = QuestionText.of(words.text.repeat(words.times)) else panic("it's short enough")
+      text = AskedText.of(words.text.repeat(words.times)) else panic("it's short enough")
       _ = refusal(talk.room[person], Server.audience.ask(talk.code, text, true))
     }
     :back(_) | :withdraw(_, _) if waiting.is_empty() => {}

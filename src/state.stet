@@ -31,9 +31,14 @@ pub type Title = Text
 
 pub type Speaker = Text where it.char_count() <= 100, "Keep the speaker's name to 100 characters."
 
+// What a saved question may say. If this were made stricter, an older talk might not open.
 pub type QuestionText = Text
   where not it.is_blank() and it.char_count() <= max_question_chars,
     "Enter a question of up to 280 characters."
+
+// What may be asked now.
+pub type AskedText = QuestionText
+  where not is_invisible(it), "Enter a question of up to 280 characters."
 
 // While a talk is `backing_only`, it takes no new questions, but everything else goes on.
 pub type Phase = open | backing_only | ended

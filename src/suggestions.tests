@@ -6,7 +6,7 @@ import ./account { joined }
 import ./main { play }
 import ./one_press { four_waiting, park, ramp }
 import ./scene { ask_with, board_of, merging, start_talk }
-import ./state { QuestionText }
+import ./state { AskedText }
 
 with scenarios, test_tabs
 
@@ -74,11 +74,11 @@ table Margin | text: Str {
 // One way to write some words. With no words, it's just a question mark.
 data Style { is_upper: Bool, margin: Margin, ending: Ending }
 
-fn written(words: [Word], style: Style) -> QuestionText {
+fn written(words: [Word], style: Style) -> AskedText {
   joined_up = words.map(it => it.text).join(" ")
   cased = if style.is_upper { unicode.upper(joined_up) } else { joined_up }
   ending = if words.is_empty() { "?" } else { style.ending.text }
-  QuestionText.of("{style.margin.text}{cased}{ending}{style.margin.text}") else panic("it's short")
+  AskedText.of("{style.margin.text}{cased}{ending}{style.margin.text}") else panic("it's short")
 }
 
 data Asking { words: [Word?; 3], asked_as: Style, typed_as: Style, repeats_the_last: Bool }
