@@ -54,6 +54,68 @@ def expect_in_order(tab, text, from_the_right=True):
     return cut_off
 
 
+# Takes the marks out of the page. Gives the boxes of the lines that had them, and of every button
+# that can be seen and isn't round one of those lines.
+STRIP_MARKS = """marks => {
+  const walk = document.createTreeWalker(document.body, NodeFilter.SHOW_TEXT), lines = []
+  const layer = [...document.querySelectorAll('dialog, .unsent')].pop() ?? document.body
+  window.stripped = []
+  for (let node; node = walk.nextNode();) {
+    if (!node.data.includes(marks)) continue
+    const range = new Range()
+    range.selectNode(node)
+    lines.push(...range.getClientRects())
+    stripped.push([node, node.data])
+  }
+  const buttons = [...layer.querySelectorAll('button')].filter(it => !it.textContent.includes(marks))
+  const boxes = [lines, buttons.map(it => it.getBoundingClientRect())]
+  for (const [node, text] of stripped) node.data = text.replaceAll(marks, '')
+  return boxes.map(group => group.map(it => it.toJSON()))
+}"""
+
+DIFFERING_PIXELS = """async (...pictures) => {
+  const [a, b] = await Promise.all(pictures.map(async it => {
+    const image = await createImageBitmap(new Blob([Uint8Array.from(atob(it), c => c.charCodeAt())]))
+    const pen = new OffscreenCanvas(image.width, image.height).getContext('2d')
+    pen.drawImage(image, 0, 0)
+    return pen.getImageData(0, 0, image.width, image.height)
+  }))
+  const found = []
+  for (let at = 0; at < a.data.length; at += 4) {
+    if ([0, 1, 2].some(color => Math.abs(a.data[at + color] - b.data[at + color]) > 16)) {
+      found.push([at / 4 % a.width + 0.5, Math.floor(at / 4 / a.width) + 0.5])
+    }
+  }
+  return found
+}"""
+
+
+def is_within(pixel, box, margin=0):
+    (x, y) = pixel
+    return (box["left"] - margin < x < box["right"] + margin
+            and box["top"] - margin < y < box["bottom"] + margin)
+
+
+def expect_marks_to_stay_home(tab, marks):
+    """They ink no button, and nothing that's over half a line away from their own."""
+    tab.run("() => document.activeElement.blur()")
+    for _ in range(10):
+        with_marks = tab.picture()
+        lines, buttons = tab.run(STRIP_MARKS, marks)
+        without = tab.picture()
+        tab.run("() => stripped.forEach(([node, text]) => node.data = text)")
+        if tab.picture() == with_marks:  # Otherwise something else has changed, such as "now".
+            break
+    else:
+        raise AssertionError("the page never kept still")
+
+    inked = tab.run(DIFFERING_PIXELS, with_marks, without)
+    for pixel in inked:
+        assert any(is_within(pixel, it, it["height"] / 2) for it in lines), f"{pixel} is inked"
+        assert not any(is_within(pixel, it) for it in buttons), f"a button is inked at {pixel}"
+    return len(inked)
+
+
 def ask(person, code, text):
     return person.call("audience/ask", code=code, text=text, is_signed=True)
 
@@ -79,6 +141,15 @@ def check_hebrew_beside_english(tab, host, guest):
     for screen, size in screens:
         tab.open(host, f"/{screen}/{code}", size)
         assert expect_in_order(tab, FIRMS) == [0]
+
+
+def check_a_stack_of_accents(tab, host, guest):
+    code = host.call("talks/create", details={"title": "Trams"})
+    for text in (ENGLISH, "Hi Z" + "\u0301" * 270):
+        ask(guest, code, text)
+    for screen, size in [("screen", PROJECTOR), ("host", PROJECTOR), ("t", PHONE)]:
+        tab.open(host, f"/{screen}/{code}", size)
+        assert expect_marks_to_stay_home(tab, "\u0301") > 0
 
 
 def tour(tab, host, guest, text, size):
@@ -157,5 +228,6 @@ def check_hebrew_everywhere(tab, host, guest, size):
 with turn(), built_server(), chromium() as tab:
     host, guest = Person("host"), Person("guest")
     check_hebrew_beside_english(tab, host, guest)
+    check_a_stack_of_accents(tab, host, guest)
     for size in (PHONE, PROJECTOR):
         check_hebrew_everywhere(tab, host, guest, size)
