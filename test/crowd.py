@@ -28,11 +28,11 @@ def wait_for_log(pattern):
 
 
 class Person:
-    def __init__(self, name):
+    def __init__(self, name, surname=""):
         self.cookies = http.cookiejar.CookieJar()
         self.browser = urllib.request.build_opener(
             urllib.request.ProxyHandler({}), urllib.request.HTTPCookieProcessor(self.cookies))
-        details = dict(name=name, email=f"{name}@example.com", password="a-password")
+        details = dict(name=name + surname, email=f"{name}@example.com", password="a-password")
         self.call("account/join", code=None, **details)
         code = wait_for_log(rf"{name}@example\.com.*?\b(\w{{4}}-\w{{4}}-\w{{4}})\b")[1]
         self.call("account/join", code=code, **details)

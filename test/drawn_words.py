@@ -54,23 +54,34 @@ def expect_in_order(tab, text, from_the_right=True):
     return cut_off
 
 
-# Takes the marks out of the page. Gives the boxes of the lines that had them, and of every button
-# that can be seen and isn't round one of those lines.
-STRIP_MARKS = """marks => {
-  const walk = document.createTreeWalker(document.body, NodeFilter.SHOW_TEXT), lines = []
+# Cuts each stack of marks down to two, which keeps its letter's font and width. Gives the boxes of
+# the paragraphs that had one, and of the buttons in front that have none.
+STRIP_MARKS = r"""() => {
+  const stack = /(\p{M}{2})\p{M}+/gu
+  const walk = document.createTreeWalker(document.body, NodeFilter.SHOW_TEXT), homes = []
   const layer = [...document.querySelectorAll('dialog, .unsent')].pop() ?? document.body
-  window.stripped = []
+  const stripped = []
   for (let node; node = walk.nextNode();) {
-    if (!node.data.includes(marks)) continue
-    const range = new Range()
-    range.selectNode(node)
-    lines.push(...range.getClientRects())
+    if (!node.data.match(stack)) continue
+    let home = node.parentElement
+    while (getComputedStyle(home).display == 'inline') home = home.parentElement
+    homes.push(home)
     stripped.push([node, node.data])
   }
-  const buttons = [...layer.querySelectorAll('button')].filter(it => !it.textContent.includes(marks))
-  const boxes = [lines, buttons.map(it => it.getBoundingClientRect())]
-  for (const [node, text] of stripped) node.data = text.replaceAll(marks, '')
-  return boxes.map(group => group.map(it => it.toJSON()))
+  const buttons = [...layer.querySelectorAll('button')].filter(it => !it.textContent.match(stack))
+  const boxes = [homes, buttons].map(group => group.map(it => (
+    {...it.getBoundingClientRect().toJSON(), em: parseFloat(getComputedStyle(it).fontSize)})))
+  for (const [node, text] of stripped) node.data = text.replace(stack, '$1')
+  window.undo = () => stripped.forEach(([node, text]) => node.data = text)
+  return boxes
+}"""
+
+# Lets each element that shows just this text draw outside itself.
+UNCLIP = """text => {
+  const holders = [...document.querySelectorAll('body *')].filter(it => it.textContent.endsWith(text))
+  const freed = holders.filter(it => it.matches('p, q, h1, a, bdi'))
+  for (const it of freed) Object.assign(it.style, {clipPath: 'none', overflow: 'visible'})
+  window.undo = () => freed.forEach(it => it.removeAttribute('style'))
 }"""
 
 DIFFERING_PIXELS = """async (...pictures) => {
@@ -96,22 +107,24 @@ def is_within(pixel, box, margin=0):
             and box["top"] - margin < y < box["bottom"] + margin)
 
 
-def expect_marks_to_stay_home(tab, marks):
-    """They ink no button, and nothing that's over half a line away from their own."""
+def pixels_changed_by(tab, change, *arguments):
+    """Makes a change to the page and undoes it. Also returns what the change did."""
     tab.run("() => document.activeElement.blur()")
     for _ in range(10):
-        with_marks = tab.picture()
-        lines, buttons = tab.run(STRIP_MARKS, marks)
-        without = tab.picture()
-        tab.run("() => stripped.forEach(([node, text]) => node.data = text)")
-        if tab.picture() == with_marks:  # Otherwise something else has changed, such as "now".
-            break
-    else:
-        raise AssertionError("the page never kept still")
+        before = tab.picture()
+        result = tab.run(change, *arguments)
+        after = tab.picture()
+        tab.run("() => undo()")
+        if tab.picture() == before:  # Otherwise something else has changed, such as "now".
+            return tab.run(DIFFERING_PIXELS, before, after), result
+    raise AssertionError("the page never kept still")
 
-    inked = tab.run(DIFFERING_PIXELS, with_marks, without)
+
+def expect_marks_to_stay_home(tab):
+    """They ink no button, and nothing beyond the very edge of their own paragraph."""
+    inked, (homes, buttons) = pixels_changed_by(tab, STRIP_MARKS)
     for pixel in inked:
-        assert any(is_within(pixel, it, it["height"] / 2) for it in lines), f"{pixel} is inked"
+        assert any(is_within(pixel, it, it["em"] / 3) for it in homes), f"{pixel} is inked"
         assert not any(is_within(pixel, it) for it in buttons), f"a button is inked at {pixel}"
     return len(inked)
 
@@ -149,7 +162,7 @@ def check_a_stack_of_accents(tab, host, guest):
         ask(guest, code, text)
     for screen, size in [("screen", PROJECTOR), ("host", PROJECTOR), ("t", PHONE)]:
         tab.open(host, f"/{screen}/{code}", size)
-        assert expect_marks_to_stay_home(tab, "\u0301") > 0
+        assert expect_marks_to_stay_home(tab) > 0
 
 
 def tour(tab, host, guest, text, size):
@@ -225,9 +238,28 @@ def check_hebrew_everywhere(tab, host, guest, size):
         assert title.find(text) <= 0 or f"\u2068{text}" in title
 
 
+def check_accents_everywhere(tab, size):
+    marks = "Z" + "\u0301" * 40 + " Z" + "\u0323" * 40  # One stack goes up, and the other down.
+    host, guest = (Person(f"{name}{size[0]}", surname=marks) for name in ("hana", "gus"))
+    for stop in tour(tab, host, guest, f"Hi {marks}", size):
+        print(f"At {stop}, {size}")
+        assert expect_marks_to_stay_home(tab) > 0
+
+
+def check_vietnamese_everywhere(tab, host, guest):
+    text = "Ồ, Ẵ, Ậ. Tàu điện có ồn không?"
+    for stop in tour(tab, host, guest, text, (1280, 1200)):
+        assert pixels_changed_by(tab, UNCLIP, text)[0] == [], f"an accent is cut at {stop}"
+
+
 with turn(), built_server(), chromium() as tab:
     host, guest = Person("host"), Person("guest")
     check_hebrew_beside_english(tab, host, guest)
     check_a_stack_of_accents(tab, host, guest)
     for size in (PHONE, PROJECTOR):
         check_hebrew_everywhere(tab, host, guest, size)
+
+    # These windows are tall, so that a picture has the whole page.
+    for size in ((390, 2000), (1280, 1200)):
+        check_accents_everywhere(tab, size)
+    check_vietnamese_everywhere(tab, host, guest)
