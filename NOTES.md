@@ -42,6 +42,7 @@ What people type
 27. Wherever a question or a talk's title is shown, quoted or typed, it runs in the direction of its first letter. One that's cut short loses its end.
 28. Typing any wording of a waiting question suggests that question, ahead of those that only resemble it. Case, spacing and a final question mark make no difference.
 29. A new question is refused if it has only spaces, control or zero-width characters, U+2800 and U+3164. Every talk that's already saved still opens, whatever its questions say.
+30. Stacked accents are accepted, but draw over no other question and no button.
 
 Accounts
 - Someone who creates their own account can't use an address with a plus sign before the @. They're told at that field to use their plain address, no code is mailed, and the refusal is the same whether or not the plain address has an account.

@@ -40,13 +40,14 @@ test "the buttons stay put as a forecast comes and goes, so a tap lands where it
   })
 }
 
-// These take one line or many, and some need a font that's taller than the page's own.
+// These take one line or many, or can't be wrapped, or need a font that's taller than the page's.
 table Words | text: Str                     | times: Int {
   short     | "Vans?"                       | 1
   long      | "Where will residents park? " | 10
   unbroken  | "W"                           | 280
   emoji     | "🚲?"                         | 1
   arabic    | "أين سيركن السكان؟ "          | 6
+  sideways  | "\u{489}"                     | 280
 }
 
 type Person = Int where 0 <= it < 7
@@ -82,6 +83,7 @@ fn expect_nothing_to_move(size: (Int, Int), scrolled: F64, changes: [Change]) {
   for change in changes {
     change.make(talk)
     wait(1s)
+    expect not tab.overflows_horizontally(css("html"))
     shown = board_of(talk.code)
     expect tab.texts(css(".forecast q")).size == if shown.overtaker is none { 0 } else { 1 }
     if shown.queue.is_empty() {

@@ -12,7 +12,7 @@ with scenarios, test_tabs
 
 fn offered(tab: BrowserTab, typed: Str) -> List<Text> {
   tab.type("Your question", typed)
-  tab.texts(css(".similar [dir]"))
+  tab.texts(css(".similar p[dir]"))
 }
 
 test "a question that's typed word for word is offered, however few its telling words" {

@@ -73,9 +73,16 @@ class Tab:
                  selector)
         self.send("Input.insertText", text=text)
 
+    def keep_still(self):
+        """Stops the caret, and any fade or spinner."""
+        self.run("""() => {
+            document.activeElement.blur()
+            document.getAnimations().forEach(it => it.cancel())
+        }""")
+
     def picture(self):
         """The window, as a PNG in base64."""
-        return self.send("Page.captureScreenshot")["data"]
+        return self.send("Page.captureScreenshot", optimizeForSpeed=True)["data"]
 
 
 @contextlib.contextmanager
@@ -89,6 +96,7 @@ def chromium():
     browser = subprocess.Popen(
         ["sh", "-c", 'exec "$@" 3<&0 4>&1 >/dev/null 2>&1', "sh", program, "--headless",
          "--no-sandbox", "--no-proxy-server", "--disable-background-networking",
+         "--disable-partial-raster",  # Otherwise a curve's edge changes when its neighbor is redrawn.
          "--remote-debugging-pipe", f"--user-data-dir={os.path.abspath('profile')}"],
         stdin=subprocess.PIPE, stdout=subprocess.PIPE, bufsize=0)
     try:

@@ -20,7 +20,7 @@ MEASURE_WORDS = """(text, spans) => {
     if (at < 0 || !element.checkVisibility()) continue
     const frames = []
     for (let it = element; it; it = it.parentElement) {
-      if (getComputedStyle(it).overflowX == 'hidden') frames.push(it.getBoundingClientRect())
+      if (/hidden|clip/.test(getComputedStyle(it).overflowX)) frames.push(it.getBoundingClientRect())
     }
     places.push({name: element.cloneNode().outerHTML, words: spans.map(([start, end]) => {
       const range = new Range()
@@ -91,9 +91,10 @@ DIFFERING_PIXELS = """async (...pictures) => {
     pen.drawImage(image, 0, 0)
     return pen.getImageData(0, 0, image.width, image.height)
   }))
-  const found = []
-  for (let at = 0; at < a.data.length; at += 4) {
-    if ([0, 1, 2].some(color => Math.abs(a.data[at + color] - b.data[at + color]) > 16)) {
+  const found = [], [ours, theirs] = [a.data, b.data]
+  const differs = at => Math.abs(ours[at] - theirs[at]) > 16
+  for (let at = 0; at < ours.length; at += 4) {
+    if (differs(at) || differs(at + 1) || differs(at + 2)) {
       found.push([at / 4 % a.width + 0.5, Math.floor(at / 4 / a.width) + 0.5])
     }
   }
@@ -107,16 +108,22 @@ def is_within(pixel, box, margin=0):
             and box["top"] - margin < y < box["bottom"] + margin)
 
 
+def differing_pixels(tab, a, b):
+    return [] if a == b else tab.run(DIFFERING_PIXELS, a, b)
+
+
 def pixels_changed_by(tab, change, *arguments):
     """Makes a change to the page and undoes it. Also returns what the change did."""
-    tab.run("() => document.activeElement.blur()")
     for _ in range(10):
+        tab.keep_still()
         before = tab.picture()
         result = tab.run(change, *arguments)
         after = tab.picture()
         tab.run("() => undo()")
-        if tab.picture() == before:  # Otherwise something else has changed, such as "now".
-            return tab.run(DIFFERING_PIXELS, before, after), result
+
+        # Something else may have changed meanwhile, such as "now" or a scroll bar.
+        if not differing_pixels(tab, before, tab.picture()):
+            return differing_pixels(tab, before, after), result
     raise AssertionError("the page never kept still")
 
 
@@ -249,7 +256,8 @@ def check_accents_everywhere(tab, size):
 def check_vietnamese_everywhere(tab, host, guest):
     text = "Ồ, Ẵ, Ậ. Tàu điện có ồn không?"
     for stop in tour(tab, host, guest, text, (1280, 1200)):
-        assert pixels_changed_by(tab, UNCLIP, text)[0] == [], f"an accent is cut at {stop}"
+        cut, _ = pixels_changed_by(tab, UNCLIP, text)
+        assert not cut, f"{cut} are cut off at {stop}"
 
 
 with turn(), built_server(), chromium() as tab:

@@ -34,7 +34,7 @@ pub view Shell(children: view()) in Layout {
         <div class="row end">
           <a class="row account-link" href="/account" aria-label="Your account">
             <Avatar name={@name}/>
-            <span class="wide-only">{@name}</span>
+            <span class="wide-only" dir="auto">{@name}</span>
           </a>
           <button class="ghost" on.click={Server.sign_out("/")}>"Sign out"</button>
         </div>

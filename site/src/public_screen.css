@@ -45,6 +45,9 @@ aside :global(.badge) { align-self: center; font-size: 0.8em }
   .questions :global(.question) { width: 100% }
   .feature { flex: auto; grid-template: auto minmax(0, max-content) max-content / minmax(0, 1fr); min-height: 0 }
   .feature .headline { overflow: hidden }
+
+  /* These lines are set too close for a capital with two accents. */
+  h1, .feature .headline { margin-top: -0.25em; padding-top: 0.25em }
 }
 
 @media (prefers-reduced-motion: no-preference) {

@@ -5,8 +5,9 @@ hgroup p { margin-top: 0.4em }
 .times-asked { color: var(--primary-text); font-weight: 600; white-space: nowrap }
 .opener { gap: 0.1em; font-size: inherit; text-decoration: none }
 
-.repeats { display: grid; gap: 0.6em; margin-block: 0.5em; padding-inline-start: 0.8em; border-inline-start: 2px solid var(--served); list-style: none }
+.repeats { display: grid; grid-template-columns: minmax(0, 1fr); gap: 0.6em; margin-block: 0.5em; padding-inline-start: 0.8em; border-inline-start: 2px solid var(--served); list-style: none }
 .repeats li { display: flex; align-items: center; justify-content: space-between; gap: 0.6em; margin: 0; overflow-wrap: anywhere }
+.repeats div { min-width: 0 }
 .repeats button { flex: none }
 .merged-note { margin-block: 0.3em; font-size: 0.85em; overflow-wrap: anywhere }
 
@@ -18,10 +19,11 @@ hgroup p { margin-top: 0.4em }
   color: var(--foreground);
 }
 
-.forecast { display: -webkit-box; -webkit-box-orient: vertical; -webkit-line-clamp: 2; overflow: hidden; margin-bottom: 0.6em }
+.forecast { display: -webkit-box; -webkit-box-orient: vertical; -webkit-line-clamp: 2; overflow: hidden; margin-block: -0.25em 0.6em; padding-top: 0.25em }
+.forecast q:dir(ltr) { display: inline; clip-path: none }
 /* That clamp would cut its last line on the right, which isn't the end of such a question. */
 .forecast:has(q:dir(rtl)) { display: block }
-.forecast q:dir(rtl) { overflow: hidden; white-space: nowrap; text-overflow: ellipsis; vertical-align: top }
+.forecast q:dir(rtl) { overflow-x: clip; white-space: nowrap; text-overflow: ellipsis }
 .forecast strong { color: var(--primary-text) }
 
 .question {

@@ -27,7 +27,7 @@ pub view PhaseBadge(talk: ShownTalk) {
 // Its children come last, since "Asked twice" beside a name would seem to say who asked both.
 pub view Byline(question: ShownQuestion, children: view()) {
   <p class="byline">
-    <bdi class="asker">{question.asker else "Unsigned"}</bdi>
+    <bdi class="asker" dir="auto">{question.asker else "Unsigned"}</bdi>
     " · "
     <span class="backers">{wording.backers(question.backers)}</span>
     " · "
@@ -68,7 +68,7 @@ pub view About(question: ShownQuestion, may_split: Bool = false) {
           <div>
             <p class="repeat-text" dir="auto">{repeat.text}</p>
             <p class="byline">
-              <bdi>{repeat.asker else "Unsigned"}</bdi>
+              <bdi dir="auto">{repeat.asker else "Unsigned"}</bdi>
               " · "
               <RelativeTime at={repeat.asked_at} is_past={true}/>
             </p>
