@@ -19,16 +19,13 @@ import urllib.parse
 from crowd import Person, built_server, fill_talk, join_room, turn
 
 VISITORS = 150
+OPENING_SECONDS = 4  # If they all open in the same instant, Stet turns a few away to ask again.
 HELD_SECONDS = 25  # How long a page asks the server to hold its request, if nothing changes.
 LATE_SECONDS = 20  # Less than that, so that news which waits for the next request counts as late.
 
 
-class Overloaded(Exception):
-    pass
-
-
 class Page(threading.Thread):
-    """Once it's open it never tries again, so one refusal or dropped connection fails the test."""
+    """An open page. It never tries again, so one refusal or dropped connection fails the test."""
 
     def __init__(self, person, code, exports):
         super().__init__(daemon=True)
@@ -41,20 +38,12 @@ class Page(threading.Thread):
     def run(self):
         try:
             for export in self.exports:
-                self.load_first(export)
+                self.load(export)
             while True:
                 self.follow_changes()
                 time.sleep(0.25)
         except Exception as failure:
             self.failure = failure
-
-    def load_first(self, export):
-        """When hundreds of pages open at once, Stet turns some away, and a real one asks again."""
-        while True:
-            try:
-                return self.load(export)
-            except Overloaded:
-                time.sleep(2)
 
     def load(self, export):
         headers = {"content-type": "application/json", "stet-digest": "none"}
@@ -95,8 +84,6 @@ class Page(threading.Thread):
         self.connection.request("POST", f"/_calls/{path}", body, headers)
         reply = self.connection.getresponse()
         content = reply.read()
-        if reply.status == 503:
-            raise Overloaded(content)
         assert reply.status == 200, (reply.status, content)
         if reply.getheader("content-encoding") == "gzip":
             content = gzip.decompress(content)
@@ -143,9 +130,14 @@ def run_talk():
     code = host.call("talks/create", details={"title": "A full house"})
     room = join_room()
     fill_talk(code, room)
-    pages = [Page(None, code, ["board/show"]) for _ in range(VISITORS)]
-    pages += [Page(person, code, ["board/show", "audience/seat"]) for person in room]
-    pages += [Page(host, code, ["board/show", "hosting/desk"])]
+    viewers = [(None, ["board/show"])] * VISITORS
+    viewers += [(person, ["board/show", "audience/seat"]) for person in room]
+    viewers += [(host, ["board/show", "hosting/desk"])]
+    pages, started = [], time.monotonic()
+    for person, exports in viewers:
+        time.sleep(max(0, started + OPENING_SECONDS * len(pages) / len(viewers) - time.monotonic()))
+        pages.append(Page(person, code, exports))
+    print(f"{len(pages)} pages opened in {time.monotonic() - started:.1f} s.")
     board = expect_up_to_date("Once opened", pages, host, code)
 
     repeat, last = (queued["question"]["id"] for queued in board["queue"][-2:])
