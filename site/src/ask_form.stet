@@ -47,12 +47,12 @@ pub view AskForm(room: Board, seat: Seat) {
       </small>
       <button class="primary">"Ask"</button>
     </div>
-    <AlreadyAsked typed={@typed} room={room} seat={seat}/>
+    if not @typed.is_blank() { <AlreadyAsked typed={@typed} room={room} seat={seat}/> }
   </form>
 }
 
 view AlreadyAsked(typed: Text, room: Board, seat: Seat) {
-  live waiting = room.queue.map(it => merged.texts(it.question))
+  live waiting = room.queue.map(it => merged.texts(it.question).map(similar.clues))
   live matches = similar.suggestions(typed, @waiting).map(at => room.queue[at])
 
   if not @matches.is_empty() {

@@ -38,8 +38,8 @@ fn telling(words: Set<Text>) -> Set<Text> {
 fn keywords(text: Str) -> Set<Text> { telling(plain_words(text)) }
 
 // One word in common is usually chance.
-fn resembles(typed: Set<Text>, question: Str) -> Bool {
-  typed.size >= 2 and keywords(question).count(word => typed.has(word)) >= 2
+fn resembles(typed: Set<Text>, question: Set<Text>) -> Bool {
+  typed.count(word => question.has(word)) >= 2
 }
 
 // Two wordings have the same key if they differ only in case, spacing and a final question mark.
@@ -53,19 +53,22 @@ fn key_of(wording: Str) -> Text {
 expect key_of("İptal mi?") == key_of("iptal mi") and key_of("Cafe\u{301}??") == key_of("café")
 expect key_of("Ma?") != key_of("Má?") and key_of("Why? Now") != key_of("Why now")
 
+// What a wording is matched by. For a full queue, that's too slow to work out at each keystroke.
+pub type Clues { key: Text, words: Set<Text> }
+
+pub fn clues(wording: Text) -> Clues { Clues { key: key_of(wording), words: keywords(wording) } }
+
 const most_suggested = 3
 
 // Returns positions in `waiting`, where each question is a list of its wordings. All that have the
 // very words come first, and those that only resemble them fill any room that's left.
-pub fn suggestions(typed: Str, waiting: [List<Text>]) -> List<Int> {
-  if typed.is_blank() { return [] }
-
+pub fn suggestions(typed: Str, waiting: [List<Clues>]) -> List<Int> {
   (key, words) = (key_of(typed), keywords(typed))
   var same: List<Int> = [], alike: List<Int> = []
   for at, wordings in waiting {
-    if wordings.any(it => key_of(it) == key) {
+    if wordings.any(it => it.key == key) {
       same.push(at)
-    } else if wordings.any(it => resembles(words, it)) {
+    } else if wordings.any(it => resembles(words, it.words)) {
       alike.push(at)
     }
   }
@@ -113,7 +116,7 @@ test "telling words make the closest match, in any one wording, and then other w
 }
 
 test "two telling words in common make a match" {
-  asked = "What will residents' parking permits cost?"
+  asked = keywords("What will residents' parking permits cost?")
   expect resembles(keywords("Is a PERMIT needed for parking?"), asked)
   expect not resembles(keywords("What will happen to parking, parking?"), asked)
   expect not resembles(keywords(""), asked)
