@@ -1,7 +1,7 @@
 # Notes
 
 ## Open questions about the spec
-- **Which question does "Answered, start the next" start, if the answer reorders the queue?** Its ticket says the one at the top of the queue, and none of its cases has an answer that changes the top. Taking the top from before the answer would let its backers count in full for a second turn, against rules 1, 3 and 4. So it's the top once the answer is counted, just as with "Mark answered" and then "Start answering". The card names that one, even while the list under it has another first.
+None.
 
 ## Rules that must always hold
 Weight and order
@@ -64,6 +64,7 @@ Who may see and do what
 - An asker may withdraw their backing like anyone else.
 - A question that nobody backs stays in the queue, with a weight of 0.
 - A question has up to 280 characters.
+- In the line that says which question will lead, one that runs from the right is cut to a single line.
 - When a talk is too full for a question, the refusal says whether the remaining room is kept for first questions, or there's none left.
 - A question that's set aside leaves the public screen. Those who asked or back any of its wordings can still see all of it. The host can put it back, with its backers and its age, even if its asker then has more than 5 waiting.
 - Every screen shows a merged question once, by its lead's words, with how many times it was asked, and counts it once in each total. The host and the audience can open it to read every wording. A name shows only beside the words that its owner signed.
@@ -75,7 +76,7 @@ Who may see and do what
 - The download has a row for each wording, with repeats just after their lead, oldest first. A repeat's row has no number of backers, and gives its lead's words under "Merged into".
 - The host can close a talk to new questions while backing goes on, end it, and reopen it.
 - While a question is on stage, the queue still goes by current weight. If its answer will put another question first, the public screen and the host are told which. On the host's card, that's below the buttons.
-- The host's stage card has "Answered, start the next" just while a question is waiting. Beside it, after "Then:", are all the words of the question that it would start, which for a merged one are its lead's.
+- The host's stage card has "Answered, start the next" just while a question is waiting. Beside it, after "Then:", are all the words of the question that it would start, which for a merged one are its lead's. It names the one that's next once the answer is counted, even while the list under it has another first.
 - A press goes by what the card shows when it's clicked. If the card has already caught up with a change, the host isn't asked to press again.
 - For a second after that button is clicked, even if the press is refused, the card's buttons ignore clicks, as do those of any card that takes its place.
 - The same spot is within 24 pixels, by the window and not the page. The second is counted from the tap that acted, so tapping on doesn't make it longer. Keys aren't taps.

@@ -40,6 +40,7 @@ The proofs take Stet's store and sign-in at their word. They say nothing of the 
 - Only the host changes a talk or moves its questions.
 - Only the host merges or splits, and only while the question is waiting. A repeat has its lead's talk and status, and a lead is never a repeat itself.
 - A question is never reworded. Only its asker removes it, and only if it's waiting, isn't merged, and nobody else backs it.
+- A new question has something to see. Which characters count as invisible is only tested.
 - Only an open talk takes a question, and not if the asker has 5 waiting. Its asker backs it. This limit and the next two count every wording.
 - A talk that holds 1,000 questions takes one only from someone who has none in it, and one that holds 1,200 takes no more.
 - No account adds over 500 talks or 500 questions in a day, apart from those that it has removed again.
@@ -72,10 +73,13 @@ A change that breaks one of these isn't saved:
 - That a talk by a few people is quick to rank, however many answers they've had.
 - That the other routes, such as the lists of talks and of accounts, keep backers and askers secret, and that outsiders can't read a question that's set aside, or its repeats, by any route.
 - That no route previews a merge's numbers.
-- That the host's card names the question that "Answered, start the next" will start, and sends the two that it shows. That a double click on that button answers just one question, and that no screen or crash finds the stage empty in the middle of a press.
+- That the host's card names the question that "Answered, start the next" will start, and sends the two that it shows. That no screen or crash finds the stage empty in the middle of a press.
+- That a double tap is one press, on chosen buttons and on random ones, and that nothing the audience does moves the stage card's buttons. Touch is emulated in Chromium, and no real phone was used.
+- That typing any wording of a waiting question suggests it first.
+- That Hebrew is drawn in order, that stacked accents stay off other questions and buttons, and that Vietnamese keeps its accents. test/drawn_words.py measures those in Chromium, on each screen and dialog that shows a question or a title.
 - Races, lost replies, crashes and restarts, and everything on the page.
 - The built server, with 410 people and 1,200 questions, where 210 of them race for the last 200 places (test/full_room.py), and with all of those questions merged into one (test/merged_room.py).
-- That it keeps 561 open pages of that talk up to date from one network address, even as everyone backs at once (test/live_room.py). That took about 3 seconds and 240 MB when it was measured. When they all open in the same instant, a few may be turned away and have to ask again. Those pages are a script that sends what Chromium does, so a real Wi-Fi and real phones aren't tested.
+- That it keeps 561 open pages of that talk up to date from one network address, even as everyone backs at once (test/live_room.py). That took about 3 seconds and 240 MB when it was measured. They open over four seconds, and none is turned away. Those pages are a script that sends what Chromium does, so a real Wi-Fi and real phones aren't tested.
 - That the head of the queue is in the first screenful at 390 by 844, with ordinary words of any allowed length in the title and on stage, whether or not those questions are merged. A shorter window, or a very long name, can still push it down.
 - The QR code, against known check bytes and a stored picture. It hasn't been scanned with a real phone.
 
@@ -87,6 +91,7 @@ A change that breaks one of these isn't saved:
 - The likeliest leads are found by words in common, and not by meaning. The host is shown the first 100, and searches for any other.
 - A question or a title runs in the direction of its first letter, so a Hebrew or Arabic one that begins with a Latin name runs from the left.
 - A question is refused if it has only spaces, control or zero-width characters, U+2800, or Hangul fillers such as U+3164. Other blanks may get through, since a font can leave any character empty. The host can set one aside.
+- If hundreds of pages open in the very same instant, a few may be turned away, and ask again by themselves.
 - A talk can still fill up, if 200 more accounts each ask once after it holds 1,000 questions.
 - A talk is public, even after it ends. Its code can be guessed, and wrong guesses aren't limited.
 - A question shows as soon as it's asked. The host can set it aside, but doesn't approve it first.
@@ -98,12 +103,12 @@ A change that breaks one of these isn't saved:
 ## The code
 src/ is the server, site/ is the page, and share/ is open to both. Start at src/ranking.stet for the order, src/state.stet for the data and its rules, src/wordings.stet for what a merged question is, and src/access.stet for who sees what. src/proofs/ and src/anonymity.stet have the lemmas. The tables of questions and backing are private fields of State, and not `Private` rows, since those don't hide their owner, and here the owner is the secret.
 
-The page uses Stet's look, icons, avatar, tabs, dialog, menus, toasts, tooltips and relative_time, and combobox to choose a lead. It leaves out extra/data_table and extra/sortable, since the queue is a list whose order nobody may change. The ask form has no combobox, since a similar question is there to be backed and not to fill the field. It has no shortcuts, since a stray key could mark a question answered for good.
+The page uses Stet's look, icons, avatar, tabs, dialog, menus, toasts, tooltips and relative_time, and combobox to choose a lead. A merge is confirmed in an AlertDialog, since `dialog.confirm` can't give two questions each their own direction. It leaves out extra/data_table and extra/sortable, since the queue is a list whose order nobody may change. The ask form has no combobox, since a similar question is there to be backed and not to fill the field. It has no shortcuts, since a stray key could mark a question answered for good.
 
 ## Putting it online
 Stet's pages are experimental, and `stet doc KNOWN.pages` lists their known bugs.
 
-Talks that were saved before merging was added open unchanged. An earlier release refuses what this one saves, so take a backup first if you may want to go back.
+Talks that an earlier release saved open unchanged, even with a blank question. A release from before merging refuses what this one saves, so take a backup first if you may want to go back.
 
 For a hosting service, run `stet release --verify --target x86_64-linux-gnu` and then `stet deploy docker`, which adds a Dockerfile and out/backup. Ship everything in out/, and give it these settings. `stet doc DEPLOY BACKUPS` has the rest.
 - HOST=0.0.0.0 serves other machines, and PORT is 8080 by default. HOSTS lists the names that people call it by, separated by commas, such as notes.example.com or a router's nas.lan or nas.fritz.box. The server refuses any other, apart from an address or a local name such as localhost.
