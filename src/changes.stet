@@ -16,7 +16,7 @@ const nearly_full = 1_000
 const max_asked_per_day = 500
 
 // Returns the new question's id.
-pub fn State.ask(edit self, edit tx: Tx, code: Text, text: AskedText, is_signed: Bool) -> Text {
+pub fn State.ask(edit self, edit tx: Tx, code: Text, text: QuestionText, is_signed: Bool) -> Text {
   claim succeeds
     == (old @talks.row(code)?.phase == :open
       and old @count_questions(code) < 1_200
