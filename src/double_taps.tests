@@ -308,6 +308,8 @@ test "on any button, the second tap saves nothing, and does nothing if the first
 
     tab.scroll_by(css("html"), 0.0, F64(scrolled) * 3.0)
     for tap in taps {
+      // An earlier toast would go by itself, perhaps just as the second tap lands.
+      if tab.is_visible(css(".toast")) { tab.press_in(css(".toast button"), "enter") }
       if top_layer(tab) == "html" and not is_host { tab.type("Your question", "Bikes?") }
 
       buttons = buttons_in_reach(tab)
