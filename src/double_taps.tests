@@ -1,4 +1,5 @@
 // A double tap is one press, whatever the first tap has put under the finger.
+import random
 import test_tabs { BoundingBox, BrowserTab, css }
 import server/scenarios { TestClient, wait }
 import ./account { joined }
@@ -6,7 +7,7 @@ import ./audience { Seat }
 import ./board { Board }
 import ./main { play }
 import ./one_press { Hearing, four_waiting, night, park, ramp, wake }
-import ./scene { ask_with, board_of, merging, moving, queue_of }
+import ./scene { Seed, any_of, ask_with, board_of, merging, moving, queue_of }
 import ./state { AskedText }
 
 with scenarios, test_tabs
@@ -285,20 +286,13 @@ fn saved_state(talk: Hearing) -> (Board, List<Seat>) {
   (board_of(talk.code), talk.room.map(it => it.send(Server.audience.seat(talk.code))))
 }
 
-type Delay = Int where 100 <= it <= 950
-type Wobble = Int where -8 <= it <= 8
-
-// `across` and `down` are how far into the button the first tap lands, out of 255.
-data DoubleTap { button: u8, across: u8, down: u8, apart_ms: Delay, wobble: (Wobble, Wobble) }
-
 test "on any button, the second tap saves nothing, and does nothing if the first saved" (
-  is_host: Bool,
-  scrolled: u8,
-  taps: [DoubleTap; 8],
+  seed: Seed,
 ) {
   set_time_limit(120s)
   play(() => {
-    talk = four_waiting()
+    var rng = random.new(seed)
+    (talk, is_host) = (four_waiting(), seed % 2 == 0)
     talk.hana.send(merging(ask_with(talk.room[..1], talk.code, "Cars?"), talk.park))
     tab = if is_host {
       open_phone(talk.hana, "/host/{talk.code}")
@@ -306,23 +300,21 @@ test "on any button, the second tap saves nothing, and does nothing if the first
       open_phone(talk.room[5], "/t/{talk.code}")
     }
 
-    tab.scroll_by(css("html"), 0.0, F64(scrolled) * 3.0)
-    for tap in taps {
+    tab.scroll_by(css("html"), 0.0, rng.float() * 750.0)
+    for _ in 0..8 {
       // An earlier toast would go by itself, perhaps just as the second tap lands.
       if tab.is_visible(css(".toast")) { tab.press_in(css(".toast button"), "enter") }
       if top_layer(tab) == "html" and not is_host { tab.type("Your question", "Bikes?") }
 
-      buttons = buttons_in_reach(tab)
-      box = buttons[Int(tap.button) % buttons.size]
-      x = box.x + box.width * F64(tap.across) / 255.0
-      y = box.y + box.height * F64(tap.down) / 255.0
+      box = any_of(edit rng, buttons_in_reach(tab))
+      (x, y) = (box.x + box.width * rng.float(), box.y + box.height * rng.float())
       at_first = saved_state(talk)
-      again_at = Clock.now() + Duration.from_ms(tap.apart_ms)
+      again_at = Clock.now() + any_of(edit rng, [100ms, 450ms, 600ms, 800ms, 950ms])
       tap_at(tab, x, y)
       in_between = saved_state(talk)
       wait_until(again_at)
       shown = tab.screen()
-      tap_at(tab, x + F64(tap.wobble.0), y + F64(tap.wobble.1))
+      tap_at(tab, x + F64(rng.between(-8, 8)), y + F64(rng.between(-8, 8)))
       if in_between != at_first { expect tab.screen() == shown }
       wait(2s)
       expect saved_state(talk) == in_between

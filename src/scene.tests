@@ -1,5 +1,6 @@
 // Steps that many scenes share.
 import calls { ExportCall, Seen }
+import random { Rng }
 import server/scenarios { TestClient, anonymous }
 import ./audience
 import ./board { Board }
@@ -7,6 +8,13 @@ import ./hosting
 import ./ranking { Status }
 import ./state { Phase, AskedText, Title }
 import ./talks { Details }
+
+// A scene in Chromium takes seconds, so one that's drawn at random has only this many runs.
+pub type Seed = Int where 0 <= it < 16
+
+pub fn any_of<T: Copy>(edit rng: Rng, items: [T]) -> T {
+  rng.choice(items) else panic("there's something to choose")
+}
 
 // Returns the talk's code.
 pub fn start_talk(host: TestClient, title: Title = "Trams") -> Text {

@@ -1,10 +1,11 @@
 // Nothing that the audience does moves the buttons on the host's stage card.
+import random
 import test_tabs { BoundingBox, BrowserTab, css }
 import server/scenarios { wait }
 import ./audience
 import ./main { play }
 import ./one_press { Hearing, first_answer, park, ramp }
-import ./scene { ask_with, board_of, queue_of, refusal }
+import ./scene { Seed, any_of, ask_with, board_of, queue_of, refusal }
 import ./state { AskedText }
 
 with scenarios, test_tabs
@@ -50,8 +51,11 @@ table Words | text: Str                     | times: Int {
   sideways  | "\u{489}"                     | 280
 }
 
-type Person = Int where 0 <= it < 7
-type Change = ask(Person, Words) | back(u8) | withdraw(Person, u8) | clear_the_queue
+type Change =
+  | ask(person: Int, words: Words)
+  | back(pick: Int)
+  | withdraw(person: Int, pick: Int)
+  | clear_the_queue
 
 // `back` is by all who back the question on stage, so that its answer will change the order.
 fn Change.make(self, talk: Hearing) {
@@ -63,10 +67,10 @@ fn Change.make(self, talk: Hearing) {
     }
     :back(_) | :withdraw(_, _) if waiting.is_empty() => {}
     :back(pick) => for person in talk.room[..3] {
-      person.send(Server.audience.set_backing(waiting[Int(pick) % waiting.size], true))
+      person.send(Server.audience.set_backing(waiting[pick % waiting.size], true))
     }
     :withdraw(person, pick) =>
-      talk.room[person].send(Server.audience.set_backing(waiting[Int(pick) % waiting.size], false))
+      talk.room[person].send(Server.audience.set_backing(waiting[pick % waiting.size], false))
     :clear_the_queue => for id in waiting {
       for person in talk.room { person.send(Server.audience.set_backing(id, false)) }
       for person in talk.room { _ = refusal(person, Server.audience.take_back(id)) }
@@ -97,13 +101,17 @@ fn expect_nothing_to_move(size: (Int, Int), scrolled: F64, changes: [Change]) {
 
 const windows: List<(Int, Int)> = [(390, 844), (1280, 900), (1280, 600), (700, 1000)]
 
-test "whatever the audience does, each button keeps its place" (
-  window: u8,
-  scrolled: u8,
-  changes: [Change; 10],
-) {
+test "whatever the audience does, each button keeps its place" (seed: Seed) {
   set_time_limit(120s)
-  play(() => expect_nothing_to_move(windows[Int(window) % windows.size], F64(scrolled), changes))
+  var rng = random.new(seed)
+  changes = List.filled_by(12, _ => {
+    (person, pick) = (rng.below(7), rng.below(100))
+    asking = Change.ask(person, any_of(edit rng, Words.all))
+    any_of(edit rng, [asking, asking, :back(pick), :withdraw(person, pick), :clear_the_queue])
+  })
+
+  scrolled = rng.float() * 255.0
+  play(() => expect_nothing_to_move(windows[seed % windows.size], scrolled, changes))
 }
 
 test "that's so as the queue empties and fills, on a page that's scrolled or not" {

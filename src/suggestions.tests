@@ -1,11 +1,12 @@
 // What the ask form offers to someone who's typing a question that's already waiting.
+import random { Rng }
 import test_tabs { BrowserTab, css }
 import unicode
 import server/scenarios { wait }
 import ./account { joined }
 import ./main { play }
 import ./one_press { four_waiting, park, ramp }
-import ./scene { ask_with, board_of, merging, start_talk }
+import ./scene { Seed, any_of, ask_with, board_of, merging, start_talk }
 import ./state { AskedText }
 
 with scenarios, test_tabs
@@ -81,22 +82,30 @@ fn written(words: [Word], style: Style) -> AskedText {
   AskedText.of("{style.margin.text}{cased}{ending}{style.margin.text}") else panic("it's short")
 }
 
-data Asking { words: [Word?; 3], asked_as: Style, typed_as: Style, repeats_the_last: Bool }
+fn any_style(edit rng: Rng) -> Style {
+  Style {
+    is_upper: rng.chance(0.5),
+    margin: any_of(edit rng, Margin.all),
+    ending: any_of(edit rng, Ending.all),
+  }
+}
 
 test "typing any wording in any style offers every question that has it, once, before any other" (
-  askings: [Asking; 8],
+  seed: Seed,
 ) {
   set_time_limit(120s)
   play(() => {
+    var rng = random.new(seed)
+    phrases = List.filled_by(1 + seed % 6, _ => rng.sample(Word.all, rng.below(4)))
+    asked = List.filled_by(10, _ => any_of(edit rng, phrases))
     (hana, room) = (joined("hana"), [joined("ann"), joined("bo")])
     code = start_talk(hana)
 
     // Each question's id, and the words of each of its wordings.
     var questions: List<(Text, List<List<Word>>)> = []
-    for at, asking in askings {
-      words = asking.words.filter_map(it => it)
-      id = ask_with([room[at % 2]], code, written(words, asking.asked_as))
-      if asking.repeats_the_last and at > 0 {
+    for at, words in asked {
+      id = ask_with([room[at % 2]], code, written(words, any_style(edit rng)))
+      if at > 0 and rng.chance(0.3) {
         edit last = questions[questions.size - 1]
         hana.send(merging(id, last.0))
         last.1.push(words)
@@ -107,11 +116,10 @@ test "typing any wording in any style offers every question that has it, once, b
 
     tab = hana.open_tab("/t/{code}")
     (queue, shown) = (board_of(code).queue, tab.texts(css(".question .text")))
-    for asking in askings {
-      words = asking.words.filter_map(it => it)
+    for words in asked {
       ids = questions.filter(it => it.1.has(words)).map(it => it.0)
       wanted = queue.filter(it => ids.has(it.question.id)).map(it => shown[it.position - 1])
-      got = offered(tab, written(words, asking.typed_as))
+      got = offered(tab, written(words, any_style(edit rng)))
       expect wanted.size <= got.size <= max(3, wanted.size) and got[..wanted.size] == wanted
     }
 
