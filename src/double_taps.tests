@@ -6,7 +6,7 @@ import ./account { joined }
 import ./audience { Seat }
 import ./board { Board }
 import ./main { play }
-import ./one_press { Hearing, four_waiting, night, park, ramp, wake }
+import ./sample_talk { SampleTalk, four_waiting, night, park, ramp, wake }
 import ./scene { Seed, any_of, ask_with, board_of, merging, moving, queue_of }
 import ./state { AskedText }
 
@@ -89,7 +89,7 @@ test "two taps on Merge them set nothing aside" {
 test "two clicks on Put back return one question" {
   play(() => {
     talk = four_waiting()
-    for id in [talk.night, talk.wake] { talk.hana.send(moving(id, :waiting, :set_aside)) }
+    for id in [talk.id(night), talk.id(wake)] { talk.hana.send(moving(id, :waiting, :set_aside)) }
     tab = open_phone(talk.hana, "/host/{talk.code}")
     tab.resize(1280, 900)
     tab.click("Set aside (2)")
@@ -107,7 +107,7 @@ test "two taps on a button that asks first leave its dialog open" {
   play(() => {
     talk = four_waiting()
     (person, screen, button) =
-      each((talk.hana, "host", "Merge {wake}"), (talk.room[5], "t", "Take back {night}"))
+      each((talk.hana, "host", "Merge {wake}"), (talk.flo, "t", "Take back {night}"))
     tab = open_phone(person, "/{screen}/{talk.code}")
     tab.scroll_by(css("html"), 0.0, 1000.0)
     tap_twice(tab, button)
@@ -143,7 +143,10 @@ test "the second tap doesn't hide the first one's refusal" {
     box = tab.bounding_box("Start answering")
     tab.set_network(:late_request(200ms))
     tab.tap("Start answering")
-    for person in [hal, talk.room[6]] { person.send(Server.audience.set_backing(talk.ramp, true)) }
+    for person in [hal, talk.gus] {
+      person.send(Server.audience.set_backing(talk.id(ramp), true))
+    }
+
     wait(800ms)
     expect tab.is_visible("Another question is next now.")
     tap_at(tab, box.x + box.width / 2.0, box.y + box.height / 2.0)
@@ -159,10 +162,10 @@ test "two taps on a tall card's Answered, start the next leave the talk open" {
     talk = four_waiting(first: long_question)
     for at, length in [60, 80, 100] {
       text = AskedText.of(long_question[..length]) else panic("it's short enough")
-      talk.hana.send(merging(ask_with([talk.room[at]], talk.code, text), talk.park))
+      talk.hana.send(merging(ask_with([talk.room[at]], talk.code, text), talk.id(long_question)))
     }
 
-    talk.hana.send(moving(talk.park, :waiting, :on_stage))
+    talk.hana.send(moving(talk.id(long_question), :waiting, :on_stage))
     tab = open_phone(talk.hana, "/host/{talk.code}")
     tab.tap("Asked 4 times")
     tap_twice(tab, "Answered, start the next", down: each(0.05, 0.5))
@@ -186,7 +189,7 @@ test "two taps on Ask back nothing else" {
 test "two taps on Take it back back nothing" {
   play(() => {
     talk = four_waiting()
-    tab = open_phone(talk.room[5], "/t/{talk.code}")
+    tab = open_phone(talk.flo, "/t/{talk.code}")
     tab.tap("Take back {night}")
     wait(2s)
     tap_twice(tab, "Take it back", down: each(0.02, 0.5))
@@ -259,7 +262,7 @@ test "a tap elsewhere doesn't end the first spot's second, and a key isn't a tap
 test "what only opens, closes or ticks takes both taps" {
   play(() => {
     talk = four_waiting()
-    talk.hana.send(merging(talk.wake, talk.park))
+    talk.hana.send(merging(talk.id(wake), talk.id(park)))
     tab = open_phone(joined("hal"), "/t/{talk.code}")
     tab.type("Your question", "Bikes?")
     for target in ["Asked twice", "Show my name"] {
@@ -282,7 +285,7 @@ fn buttons_in_reach(tab: BrowserTab) -> List<BoundingBox> {
   boxes.filter(it => 60.0 < it.y < 830.0 - it.height)  // "Sign out" is above that.
 }
 
-fn saved_state(talk: Hearing) -> (Board, List<Seat>) {
+fn saved_state(talk: SampleTalk) -> (Board, List<Seat>) {
   (board_of(talk.code), talk.room.map(it => it.send(Server.audience.seat(talk.code))))
 }
 
@@ -293,11 +296,11 @@ test "on any button, the second tap saves nothing, and does nothing if the first
   play(() => {
     var rng = random.new(seed)
     (talk, is_host) = (four_waiting(), seed % 2 == 0)
-    talk.hana.send(merging(ask_with(talk.room[..1], talk.code, "Cars?"), talk.park))
+    talk.hana.send(merging(ask_with([talk.ann], talk.code, "Cars?"), talk.id(park)))
     tab = if is_host {
       open_phone(talk.hana, "/host/{talk.code}")
     } else {
-      open_phone(talk.room[5], "/t/{talk.code}")
+      open_phone(talk.flo, "/t/{talk.code}")
     }
 
     tab.scroll_by(css("html"), 0.0, rng.float() * 750.0)

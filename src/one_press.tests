@@ -1,76 +1,20 @@
 // "Answered, start the next", through the server's exports.
 import tasks
-import server/scenarios { TestClient, anonymous, kill, move_clock, power_loss, start }
+import server/scenarios { anonymous, kill, move_clock, power_loss, start }
 import ./account { joined, signed_in }
 import ./audience
 import ./hosting
 import ./main { play }
 import ./ranking { Status }
+import ./sample_talk { SampleTalk, first_answer, night, park, ramp, second_answer, wake }
 import ./scene {
   ask_with, board_of, merging, moving, pressing, queue_of, refusal, setting_phase, start_talk,
 }
-import ./state { AskedText }
 
 with scenarios
 
-pub const park = "Where will residents park?"
-pub const ramp = "Will every stop have a ramp?"
-pub const night = "How loud will it be at night?"
-pub const wake = "Will trams wake us up?"
-
 pub const left_the_stage = "That question is no longer on stage, so nothing was changed."
 pub const overtaken = "Another question is next now, so nothing was changed."
-
-// `room` is Ann, Bo, Cy, Di, Ed, Flo and Gus. The last four fields are the ids of those questions.
-pub data Hearing {
-  code: Text,
-  hana: TestClient,
-  room: List<TestClient>,
-  park: Text,
-  ramp: Text,
-  night: Text,
-  wake: Text,
-}
-
-// All four questions are waiting, and weigh 3, 2, 1 and 1.
-pub fn four_waiting(first: AskedText = park) -> Hearing {
-  (hana, room) = (joined("hana"), ["ann", "bo", "cy", "di", "ed", "flo", "gus"].map(joined))
-  code = start_talk(hana)
-  Hearing {
-    park: ask_with(room[..3], code, first),
-    ramp: ask_with(room[3..5], code, ramp),
-    night: ask_with(room[5..6], code, night),
-    wake: ask_with(room[6..], code, wake),
-    code,
-    hana,
-    room,
-  }
-}
-
-// Hana is answering the question about parking, and the other three are waiting.
-pub fn first_answer() -> Hearing {
-  talk = four_waiting()
-  talk.hana.send(moving(talk.park, :waiting, :on_stage))
-  talk
-}
-
-// She has pressed once, and is answering the question about ramps.
-pub fn second_answer() -> Hearing {
-  talk = first_answer()
-  talk.hana.send(pressing(talk.park, talk.ramp))
-  talk
-}
-
-// The words of the answered questions, in order, and of the one on stage.
-pub fn Hearing.progress(self) -> (List<Text>, Text?) {
-  shown = board_of(@code)
-  (shown.answered.map(it => it.text), shown.on_stage?.text)
-}
-
-// How many answers each person in the room has had.
-pub fn Hearing.answers(self) -> List<Int> {
-  @room.map(it => it.send(Server.audience.seat(@code)).answers)
-}
 
 test "a press answers one question and starts the next, and a restart changes nothing" {
   play(() => {
@@ -88,7 +32,7 @@ test "a press answers one question and starts the next, and a restart changes no
 test "presses are listed in the order that they were heard, even if the clock is set back" {
   play(() => {
     talk = second_answer()
-    for (answered, started) in [(talk.ramp, talk.night), (talk.night, talk.wake)] {
+    for (answered, started) in [(talk.id(ramp), talk.id(night)), (talk.id(night), talk.id(wake))] {
       move_clock(-1h)
       talk.hana.send(pressing(answered, started))
     }
@@ -102,8 +46,8 @@ test "a press doesn't give the people just answered a second turn at full weight
     talk = first_answer()
     vans = ask_with(talk.room[..3], talk.code, "Vans?")
     expect queue_of(talk.code)[..2] == ["Vans? 3.00", "{ramp} 2.00"]
-    expect refusal(talk.hana, pressing(talk.park, vans)) == overtaken
-    talk.hana.send(pressing(talk.park, talk.ramp))
+    expect refusal(talk.hana, pressing(talk.id(park), vans)) == overtaken
+    talk.hana.send(pressing(talk.id(park), talk.id(ramp)))
     expect talk.progress() == ([park], ramp) and queue_of(talk.code)[0] == "Vans? 1.50"
   })
 }
@@ -112,16 +56,16 @@ test "a press is refused if the question that it names is no longer the one to s
   play(() => {
     talk = second_answer()
     (person, change) = each(
-      (talk.room[0], Server.audience.set_backing(talk.wake, true)),
-      (talk.room[5], Server.audience.take_back(talk.night)),
-      (talk.hana, moving(talk.night, :waiting, :set_aside)),
-      (talk.hana, merging(talk.night, talk.wake)),
+      (talk.ann, Server.audience.set_backing(talk.id(wake), true)),
+      (talk.flo, Server.audience.take_back(talk.id(night))),
+      (talk.hana, moving(talk.id(night), :waiting, :set_aside)),
+      (talk.hana, merging(talk.id(night), talk.id(wake))),
     )
     person.send(change)
     shown = board_of(talk.code)
-    expect refusal(talk.hana, pressing(talk.ramp, talk.night)) == overtaken
+    expect refusal(talk.hana, pressing(talk.id(ramp), talk.id(night))) == overtaken
     expect board_of(talk.code) == shown and talk.answers() == [1, 1, 1, 0, 0, 0, 0]
-    talk.hana.send(pressing(talk.ramp, talk.wake))
+    talk.hana.send(pressing(talk.id(ramp), talk.id(wake)))
     expect talk.progress() == ([park, ramp], wake)
   })
 }
@@ -130,11 +74,11 @@ test "a press is refused if its question has left the stage, whatever is there n
   play(() => {
     talk = second_answer()
     to = each(Status.waiting, Status.set_aside, Status.answered)
-    talk.hana.send(moving(talk.ramp, :on_stage, to))
-    if to is not :waiting { talk.hana.send(moving(talk.night, :waiting, :on_stage)) }
+    talk.hana.send(moving(talk.id(ramp), :on_stage, to))
+    if to is not :waiting { talk.hana.send(moving(talk.id(night), :waiting, :on_stage)) }
     shown = board_of(talk.code)
-    for next in [talk.night, talk.wake] {
-      expect refusal(talk.hana, pressing(talk.ramp, next)) == left_the_stage
+    for next in [talk.id(night), talk.id(wake)] {
+      expect refusal(talk.hana, pressing(talk.id(ramp), next)) == left_the_stage
     }
 
     expect board_of(talk.code) == shown
@@ -144,10 +88,10 @@ test "a press is refused if its question has left the stage, whatever is there n
 test "a press is refused if nothing is waiting, even if it names the head of another talk" {
   play(() => {
     talk = second_answer()
-    for id in [talk.night, talk.wake] { talk.hana.send(moving(id, :waiting, :set_aside)) }
+    for id in [talk.id(night), talk.id(wake)] { talk.hana.send(moving(id, :waiting, :set_aside)) }
     elsewhere = ask_with(talk.room, start_talk(talk.hana), "Elsewhere?")
-    for next in [talk.night, talk.ramp, elsewhere] {
-      expect refusal(talk.hana, pressing(talk.ramp, next))
+    for next in [talk.id(night), talk.id(ramp), elsewhere] {
+      expect refusal(talk.hana, pressing(talk.id(ramp), next))
         == "No question is waiting now, so nothing was changed."
     }
 
@@ -158,8 +102,8 @@ test "a press is refused if nothing is waiting, even if it names the head of ano
 test "nobody but the host can press" {
   play(() => {
     talk = second_answer()
-    press = pressing(talk.ramp, talk.night)
-    for other in [talk.room[0], signed_in("admin")] {
+    press = pressing(talk.id(ramp), talk.id(night))
+    for other in [talk.ann, signed_in("admin")] {
       expect refusal(other, press) == "That's only for this talk's host."
     }
 
@@ -171,18 +115,18 @@ test "nobody but the host can press" {
 test "a press starts a merged question whole, and answers it whole, in a talk that's closed" {
   play(() => {
     talk = second_answer()
-    Hearing { code, hana, room, .. } = talk
-    fares = ask_with(room[..1], code, "Fares?")
-    hana.send(merging(talk.night, talk.wake))
+    SampleTalk { code, hana, ann, flo, .. } = talk
+    fares = ask_with([ann], code, "Fares?")
+    hana.send(merging(talk.id(night), talk.id(wake)))
     hana.send(setting_phase(code, :open, :backing_only))
-    hana.send(pressing(talk.ramp, talk.wake))
+    hana.send(pressing(talk.id(ramp), talk.id(wake)))
     expect board_of(code).on_stage is some(it)
       and (it.text, it.backers, it.repeats.size) == (wake, 2, 1)
-    expect refusal(room[5], Server.audience.set_backing(talk.night, false))
+    expect refusal(flo, Server.audience.set_backing(talk.id(night), false))
       == "That question is being answered, so its backing can't change."
 
-    expect refusal(hana, pressing(talk.night, fares)) == left_the_stage
-    hana.send(pressing(talk.wake, fares))
+    expect refusal(hana, pressing(talk.id(night), fares)) == left_the_stage
+    hana.send(pressing(talk.id(wake), fares))
     expect talk.progress() == ([park, ramp, wake], "Fares?")
     expect talk.answers() == [1, 1, 1, 1, 1, 1, 1]
   })
@@ -192,7 +136,7 @@ test "a press does both things or neither, and only once, if the server crashes 
   play(() => {
     talk = second_answer()
     same_call = talk.hana.with_header("idempotency-key", "second-press")
-    press = pressing(talk.ramp, talk.night)
+    press = pressing(talk.id(ramp), talk.id(night))
     was_told_saved = simulate(() => refusal(same_call, press) is none)
     is_saved = talk.progress() == ([park, ramp], night)
     expect is_saved or (not was_told_saved and talk.progress() == ([park], ramp))
@@ -206,9 +150,9 @@ test "when two presses race a backer, at most one counts, and nobody finds the s
   play(() => {
     talk = second_answer()
     racers = [
-      (talk.hana, pressing(talk.ramp, talk.night)),
-      (talk.hana, pressing(talk.ramp, talk.night)),
-      (talk.room[5], Server.audience.set_backing(talk.night, false)),
+      (talk.hana, pressing(talk.id(ramp), talk.id(night))),
+      (talk.hana, pressing(talk.id(ramp), talk.id(night))),
+      (talk.flo, Server.audience.set_backing(talk.id(night), false)),
     ]
     simulate(only: [], () => {
       accepted = tasks.map_index(4, i => {

@@ -4,9 +4,8 @@ import server/scenarios { becomes_true, wait }
 import ./account { joined }
 import ./audience
 import ./main { play }
-import ./one_press {
-  Hearing, first_answer, left_the_stage, night, overtaken, park, ramp, second_answer, wake,
-}
+import ./one_press { left_the_stage, overtaken }
+import ./sample_talk { SampleTalk, first_answer, night, park, ramp, second_answer, wake }
 import ./scene { ask_with, merging, moving, queue_of, setting_phase }
 
 with scenarios, test_tabs
@@ -43,7 +42,7 @@ test "every screen goes straight from one answer to the next, without a reload" 
   play(() => {
     talk = first_answer()
     desk = talk.hana.open_tab("/host/{talk.code}")
-    (seat, screen) = (talk.room[0].open_tab("/t/{talk.code}"), open_tab("/screen/{talk.code}"))
+    (seat, screen) = (talk.ann.open_tab("/t/{talk.code}"), open_tab("/screen/{talk.code}"))
     desk.set_network(:late_request(200ms))
     desk.click(press)
     for _ in 0..40 {
@@ -72,8 +71,8 @@ test "a host whose card names a question that's no longer next is told, and can 
   play(() => {
     talk = second_answer()
     (person, change) = each(
-      (joined("hal"), Server.audience.set_backing(talk.wake, true)),
-      (talk.room[5], Server.audience.take_back(talk.night)),
+      (joined("hal"), Server.audience.set_backing(talk.id(wake), true)),
+      (talk.flo, Server.audience.take_back(talk.id(night))),
     )
     tab = talk.hana.open_tab("/host/{talk.code}")
     tab.set_network(:late_request(2s))
@@ -92,7 +91,7 @@ test "backing that leaves the same question to start doesn't stop a press" {
     tab = talk.hana.open_tab("/host/{talk.code}")
     tab.set_network(:late_request(2s))
     tab.click(press)
-    hal.send(Server.audience.set_backing(talk.night, true))
+    hal.send(Server.audience.set_backing(talk.id(night), true))
     expect becomes_true(10s, () => card(tab) == [night, "Then: {wake}"])
   })
 }
@@ -101,7 +100,7 @@ test "a change that the card has already shown doesn't stop a press" {
   play(() => {
     (talk, hal) = (second_answer(), joined("hal"))
     tab = talk.hana.open_tab("/host/{talk.code}")
-    hal.send(Server.audience.set_backing(talk.wake, true))
+    hal.send(Server.audience.set_backing(talk.id(wake), true))
     wait(2s)
     expect card(tab) == [ramp, "Then: {wake}"]
     tab.click(press)
@@ -126,7 +125,7 @@ test "a host whose card shows a question that has left the stage is told" {
 test "the card names a merged question by its lead's words, in a talk that's closed" {
   play(() => {
     talk = second_answer()
-    talk.hana.send(merging(talk.night, talk.wake))
+    talk.hana.send(merging(talk.id(night), talk.id(wake)))
     talk.hana.send(setting_phase(talk.code, :open, :backing_only))
     tab = talk.hana.open_tab("/host/{talk.code}")
     expect card(tab) == [ramp, "Then: {wake}"]
@@ -134,7 +133,7 @@ test "the card names a merged question by its lead's words, in a talk that's clo
     expect talk.progress() == ([park, ramp], wake) and card(tab) == [wake]
     expect tab.texts(css(".stage .backers, .stage .times-asked")) == ["2 backers", "Asked twice"]
     expect tab.is_visible("No questions are waiting.")
-    expect talk.room[5].send(Server.audience.set_backing(talk.night, false)) fails _
+    expect talk.flo.send(Server.audience.set_backing(talk.id(night), false)) fails _
   })
 }
 
@@ -151,7 +150,7 @@ test "a press whose reply is lost is counted once" {
 }
 
 // Asking for a box moves a test to Chromium, where a click has a spot.
-fn open_with_layout(talk: Hearing) -> BrowserTab {
+fn open_with_layout(talk: SampleTalk) -> BrowserTab {
   tab = talk.hana.open_tab("/host/{talk.code}")
   expect tab.bounding_box(press).height > 0.0
   tab
@@ -201,7 +200,7 @@ test "after a refusal, the second click can't land on the card that takes the st
     tab = talk.hana.open_tab("/host/{talk.code}")
     tab.set_network(:late_request(200ms))
     tab.click(press)
-    talk.hana.send(moving(talk.ramp, :on_stage, :waiting))
+    talk.hana.send(moving(talk.id(ramp), :on_stage, :waiting))
     wait(600ms)
     expect tab.is_visible(left_the_stage)
     expect tab.is_disabled("Start answering") and tab.is_disabled("Set aside")
@@ -217,7 +216,7 @@ test "the second click neither hides a refusal nor starts the question that the 
     tab = open_with_layout(talk)
     tab.set_network(:late_request(100ms))
     tab.click(press)
-    hal.send(Server.audience.set_backing(talk.wake, true))
+    hal.send(Server.audience.set_backing(talk.id(wake), true))
     wait(each(300ms, 800ms))
     expect card(tab) == [ramp, "Then: {wake}"]
     tab.pointer_down()

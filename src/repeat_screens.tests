@@ -5,14 +5,14 @@ import server/scenarios { becomes_true, wait }
 import ./account { joined }
 import ./audience
 import ./main { play }
-import ./repeats { merged_meeting, park, ramp, spaces }
+import ./sample_talk { park, parking_merged, ramp, spaces }
 import ./scene { answer, ask_with, merging, moving, queue_of, refusal, setting_phase, start_talk }
 
 with scenarios, test_tabs
 
 test "the host and the audience open a merged question, and a name stays by its own words" {
   play(() => {
-    talk = merged_meeting()
+    talk = parking_merged()
     tab = talk.hana.open_tab("/{each("t", "host")}/{talk.code}")
     expect tab.texts(css(".text")) == [spaces, ramp] and not tab.is_visible(park)
     expect tab.texts(css(".weight p")) == ["Weight 3", "Weight 3, tied"]
@@ -25,26 +25,26 @@ test "the host and the audience open a merged question, and a name stays by its 
 
 test "the public screen counts a merged question once, and says how often it was asked" {
   play(() => {
-    talk = merged_meeting()
-    talk.hana.send(merging(ask_with([talk.di], talk.code, "Lifts?"), talk.ramp))
-    talk.hana.send(merging(ask_with([talk.di], talk.code, "Steps?"), talk.ramp))
+    talk = parking_merged()
+    talk.hana.send(merging(ask_with([talk.di], talk.code, "Lifts?"), talk.id(ramp)))
+    talk.hana.send(merging(ask_with([talk.di], talk.code, "Steps?"), talk.id(ramp)))
     tab = open_tab("/screen/{talk.code}")
     expect tab.texts(css(".headline, .text, .times-asked"))
       == ["Asked twice", spaces, ramp, "Asked 3 times"]
     expect tab.is_visible("Asked 3 times") and tab.is_visible("0 answered · 2 waiting")
 
-    talk.hana.send(moving(talk.spaces, :waiting, :on_stage))
+    talk.hana.send(moving(talk.id(spaces), :waiting, :on_stage))
     _ = ask_with([talk.ann, talk.bo, talk.cy, talk.di], talk.code, "Vans?")
     expect becomes_true(2s, () => tab.texts(css(".forecast q")) == [ramp])
     expect tab.has_text(css(".forecast"), "a question asked 3 times")
-    talk.hana.send(moving(talk.spaces, :on_stage, :answered))
+    talk.hana.send(moving(talk.id(spaces), :on_stage, :answered))
     expect becomes_true(2s, () => tab.is_visible("1 answered · 2 waiting"))
   })
 }
 
 test "Mine tells whoever asked or backed a repeat what it was merged into, and they can withdraw" {
   play(() => {
-    talk = merged_meeting()
+    talk = parking_merged()
     is_asker = each(true, false)
     tab = (if is_asker { talk.ann } else { talk.bo }).open_tab("/t/{talk.code}")
     tab.click("Mine")
@@ -60,20 +60,20 @@ test "Mine tells whoever asked or backed a repeat what it was merged into, and t
 
 test "a repeat's backer still has it as their pick on stage, set aside and answered" {
   play(() => {
-    talk = merged_meeting()
+    talk = parking_merged()
     tab = talk.ann.open_tab("/t/{talk.code}")
     tab.click("Mine")
-    talk.hana.send(moving(talk.spaces, :waiting, :on_stage))
+    talk.hana.send(moving(talk.id(spaces), :waiting, :on_stage))
     wait(2s)
     tab.click("Asked twice")
     expect tab.has_text(css(".stage"), park) and tab.has_text(css(".stage"), "one of your picks")
 
-    talk.hana.send(moving(talk.spaces, :on_stage, :set_aside))
+    talk.hana.send(moving(talk.id(spaces), :on_stage, :set_aside))
     expect becomes_true(2s, () => tab.is_visible("Set aside, at no cost to you"))
     expect tab.texts(css(".text, .merged-note q")) == [spaces, park]
 
-    talk.hana.send(moving(talk.spaces, :set_aside, :waiting))
-    answer(talk.hana, talk.spaces)
+    talk.hana.send(moving(talk.id(spaces), :set_aside, :waiting))
+    answer(talk.hana, talk.id(spaces))
     expect becomes_true(2s, () => tab.is_visible("Your pick"))
     expect tab.is_visible("Your backing counts for ½")
   })
@@ -81,7 +81,7 @@ test "a repeat's backer still has it as their pick on stage, set aside and answe
 
 test "someone who types any of its wordings is offered the merged question once" {
   play(() => {
-    talk = merged_meeting()
+    talk = parking_merged()
     tab = talk.di.open_tab("/t/{talk.code}")
     tab.type(
       "Your question",
@@ -156,14 +156,14 @@ test "among 1,200 questions the one match is at the top, and merging it makes no
 
 test "a search finds a merged question by a repeat, and a merge that's too late is explained" {
   play(() => {
-    talk = merged_meeting()
+    talk = parking_merged()
     _ = ask_with([talk.di], talk.code, "Fares?")
     tab = talk.hana.open_tab("/host/{talk.code}")
     tab.click("Merge Fares?")
     tab.type("Search the waiting questions", "residents")
     expect tab.texts(css("[role=option] :is(.offer, q)")) == [spaces, park]
     tab.press("enter")
-    talk.hana.send(moving(talk.spaces, :waiting, :on_stage))
+    talk.hana.send(moving(talk.id(spaces), :waiting, :on_stage))
     wait(2s)
     tab.click("Merge them")
     expect tab.has_text(css("dialog"), "Questions can only be merged while both are waiting.")
@@ -174,7 +174,7 @@ test "a search finds a merged question by a repeat, and a merge that's too late 
 
 test "the host is shown both questions before a merge, and can think better of it" {
   play(() => {
-    talk = merged_meeting()
+    talk = parking_merged()
     tab = talk.hana.open_tab("/host/{talk.code}")
     tab.click("Merge {ramp}")
     tab.press("enter")
@@ -188,7 +188,7 @@ test "the host is shown both questions before a merge, and can think better of i
 
 test "the audience has no buttons to merge or split, and nor has the host once the talk has ended" {
   play(() => {
-    talk = merged_meeting()
+    talk = parking_merged()
     screen = each("t", "host")
     if screen == "host" { talk.hana.send(setting_phase(talk.code, :open, :ended)) }
     tab = talk.hana.open_tab("/{screen}/{talk.code}")
@@ -200,10 +200,10 @@ test "the audience has no buttons to merge or split, and nor has the host once t
 
 test "the download has a row for each wording, with the repeats just after their lead" {
   play(() => {
-    talk = merged_meeting()
+    talk = parking_merged()
     _ = ask_with([talk.bo, talk.ann], talk.code, "Energy?")
-    _ = ask_with([joined("gus")], talk.code, "Fares?")
-    answer(talk.hana, talk.spaces)
+    _ = ask_with([talk.gus], talk.code, "Fares?")
+    answer(talk.hana, talk.id(spaces))
     tab = talk.hana.open_tab("/host/{talk.code}")
     expect tab.is_visible("4 of 7 people") and tab.is_visible("Answered (1)")
     tab.click("More")

@@ -1,11 +1,12 @@
 // Merging and splitting, through the server's exports.
 import tasks
-import server/scenarios { TestClient, kill, start }
+import server/scenarios { kill, start }
 import ./account { joined, signed_in }
 import ./audience
 import ./hosting
 import ./main { play }
 import ./ranking { Status }
+import ./sample_talk { SampleTalk, park, parking_merged, ramp, spaces }
 import ./scene {
   answer, ask_with, board_of, merging, moving, queue_of, refusal, setting_phase, splitting,
   start_talk,
@@ -13,45 +14,14 @@ import ./scene {
 
 with scenarios
 
-pub const park = "Where will residents park?"
-pub const ramp = "Will every stop have a ramp?"
-pub const spaces = "What happens to our parking spaces?"
-
 const not_waiting = "Questions can only be merged while both are waiting."
 const too_late_to_split = "A repeat can only be split off while its question is waiting."
-
-// `park`, `ramp` and `spaces` are the ids of those questions.
-pub data Meeting {
-  code: Text,
-  hana: TestClient,
-  ann: TestClient,
-  bo: TestClient,
-  cy: TestClient,
-  di: TestClient,
-  park: Text,
-  ramp: Text,
-  spaces: Text,
-}
-
-// Hana has merged Ann's signed question into Cy's unsigned one. Bo backs both.
-pub fn merged_meeting() -> Meeting {
-  (hana, ann, bo, cy, di) =
-    (joined("hana"), joined("ann"), joined("bo"), joined("cy"), joined("di"))
-  code = start_talk(hana)
-  park_id = ask_with([ann, bo], code, park)
-  ramp_id = ask_with([di, joined("ed"), joined("flo")], code, ramp)
-  spaces_id = cy.send(Server.audience.ask(code, spaces, false))
-  bo.send(Server.audience.set_backing(spaces_id, true))
-  expect queue_of(code) == ["{ramp} 3.00", "{park} 2.00", "{spaces} 2.00"]
-  hana.send(merging(park_id, spaces_id))
-  Meeting { code, hana, ann, bo, cy, di, park: park_id, ramp: ramp_id, spaces: spaces_id }
-}
 
 fn ties(code: Str) -> List<Bool> { board_of(code).queue.map(it => it.is_tied) }
 
 test "a merged question counts each backer once and is as old as its oldest wording, even after a restart" {
   play(() => {
-    talk = merged_meeting()
+    talk = parking_merged()
     shown = board_of(talk.code)
     expect queue_of(talk.code) == ["{spaces} 3.00", "{ramp} 3.00"]
       and ties(talk.code) == [false, true]
@@ -66,15 +36,15 @@ test "a merged question counts each backer once and is as old as its oldest word
 
 test "its answer costs each backer one answer, and nothing escapes once it's on stage" {
   play(() => {
-    talk = merged_meeting()
-    Meeting { code, hana, ann, bo, cy, .. } = talk
+    talk = parking_merged()
+    SampleTalk { code, hana, ann, bo, cy, .. } = talk
     _ = ask_with([bo, ann], code, "Energy?")
-    fares = ask_with([joined("gus")], code, "Fares?")
+    fares = ask_with([talk.gus], code, "Fares?")
     for (from, to) in [(Status.waiting, Status.on_stage), (Status.on_stage, Status.answered)] {
-      hana.send(moving(talk.spaces, from, to))
-      expect refusal(hana, splitting(talk.park)) == too_late_to_split
-      expect refusal(hana, merging(fares, talk.spaces)) == not_waiting
-      for id in [talk.park, talk.spaces] {
+      hana.send(moving(talk.id(spaces), from, to))
+      expect refusal(hana, splitting(talk.id(park))) == too_late_to_split
+      expect refusal(hana, merging(fares, talk.id(spaces))) == not_waiting
+      for id in [talk.id(park), talk.id(spaces)] {
         expect refusal(bo, Server.audience.set_backing(id, false)) is some(why)
           and why.ends_with("answered, so its backing can't change.")
       }
@@ -90,19 +60,22 @@ test "its answer costs each backer one answer, and nothing escapes once it's on 
 
 test "a repeat is split off with its own age and the people who back that wording" {
   play(() => {
-    talk = merged_meeting()
-    joined("gus").send(Server.audience.set_backing(talk.spaces, true))
+    talk = parking_merged()
+    talk.gus.send(Server.audience.set_backing(talk.id(spaces), true))
     for name in ["hal", "ivy"] {
-      joined(name).send(Server.audience.set_backing(talk.park, true))
+      joined(name).send(Server.audience.set_backing(talk.id(park), true))
     }
 
-    talk.ann.send(Server.audience.set_backing(talk.spaces, true))
+    talk.ann.send(Server.audience.set_backing(talk.id(spaces), true))
     talk.bo.send(
-      Server.audience.set_backing(if each(true, false) { talk.spaces } else { talk.park }, false)
+      Server.audience.set_backing(
+        if each(true, false) { talk.id(spaces) } else { talk.id(park) },
+        false,
+      )
     )
     expect queue_of(talk.code) == ["{spaces} 5.00", "{ramp} 3.00"]
 
-    talk.hana.send(splitting(talk.park))
+    talk.hana.send(splitting(talk.id(park)))
     expect queue_of(talk.code) == ["{park} 3.00", "{ramp} 3.00", "{spaces} 2.00"]
     expect ties(talk.code) == [false, true, false]
     expect talk.bo.send(Server.audience.seat(talk.code)).backed_ids.is_empty()
@@ -111,26 +84,26 @@ test "a repeat is split off with its own age and the people who back that wordin
 
 test "a lead that's merged brings its repeats, and leaves them when it's split off" {
   play(() => {
-    talk = merged_meeting()
-    Meeting { code, hana, .. } = talk
-    cars = ask_with([joined("gus")], code, "Cars?")
+    talk = parking_merged()
+    SampleTalk { code, hana, .. } = talk
+    cars = ask_with([talk.gus], code, "Cars?")
     hana.send(merging(ask_with([joined("ivy")], code, "Drivers?"), cars))
-    hana.send(merging(talk.spaces, cars))
+    hana.send(merging(talk.id(spaces), cars))
     expect queue_of(code) == ["Cars? 5.00", "{ramp} 3.00"]
     expect board_of(code).queue[0].question.repeats.map(it => it.text) == [park, spaces, "Drivers?"]
 
-    hana.send(splitting(talk.spaces))
+    hana.send(splitting(talk.id(spaces)))
     expect queue_of(code) == ["Cars? 4.00", "{ramp} 3.00", "{spaces} 2.00"]
-    hana.send(splitting(talk.park))
+    hana.send(splitting(talk.id(park)))
     expect queue_of(code) == ["{ramp} 3.00", "{park} 2.00", "{spaces} 2.00", "Cars? 2.00"]
   })
 }
 
 test "it's set aside and put back whole, and meanwhile only its own people can read it" {
   play(() => {
-    talk = merged_meeting()
-    Meeting { code, hana, .. } = talk
-    hana.send(moving(talk.spaces, :waiting, :set_aside))
+    talk = parking_merged()
+    SampleTalk { code, hana, .. } = talk
+    hana.send(moving(talk.id(spaces), :waiting, :set_aside))
     expect queue_of(code) == ["{ramp} 3.00"]
     aside = hana.send(Server.hosting.desk(code)).set_aside
     expect aside.map(it => it.text) == [spaces] and aside[0].repeats.map(it => it.text) == [park]
@@ -140,18 +113,18 @@ test "it's set aside and put back whole, and meanwhile only its own people can r
     }
 
     expect talk.di.send(Server.audience.seat(code)).set_aside.is_empty()
-    expect refusal(hana, splitting(talk.park)) == too_late_to_split
-    expect refusal(hana, merging(talk.ramp, talk.spaces)) == not_waiting
-    expect refusal(hana, merging(talk.spaces, talk.ramp)) == not_waiting
-    hana.send(moving(talk.spaces, :set_aside, :waiting))
+    expect refusal(hana, splitting(talk.id(park))) == too_late_to_split
+    expect refusal(hana, merging(talk.id(ramp), talk.id(spaces))) == not_waiting
+    expect refusal(hana, merging(talk.id(spaces), talk.id(ramp))) == not_waiting
+    hana.send(moving(talk.id(spaces), :set_aside, :waiting))
     expect queue_of(code) == ["{spaces} 3.00", "{ramp} 3.00"]
   })
 }
 
 test "each refusal says why, and changes nothing" {
   play(() => {
-    talk = merged_meeting()
-    Meeting { code, hana, .. } = talk
+    talk = parking_merged()
+    SampleTalk { code, hana, .. } = talk
     elsewhere = ask_with([hana], start_talk(hana), "Elsewhere?")
     gone = ask_with([hana], code, "Gone?")
     hana.send(Server.audience.take_back(gone))
@@ -160,22 +133,22 @@ test "each refusal says why, and changes nothing" {
     not_a_repeat = "That question isn't a repeat, so it can't be split off."
     not_alone = "That question has been merged into another, and only moves with it."
     for (call, why) in [
-      (merging(talk.ramp, talk.ramp), "A question can't be merged into itself."),
-      (merging(talk.ramp, talk.park), merged_already),
-      (merging(talk.park, talk.ramp), merged_already),
-      (merging(talk.spaces, talk.park), merged_already),
-      (merging(talk.ramp, elsewhere), "Those questions are in different talks."),
-      (merging(talk.ramp, gone), "The other question has been taken back."),
-      (merging(gone, talk.ramp), "That question has been taken back."),
-      (splitting(talk.spaces), not_a_repeat),
-      (splitting(talk.ramp), not_a_repeat),
-      (moving(talk.park, :waiting, :set_aside), not_alone),
-      (moving(talk.park, :waiting, :on_stage), not_alone),
+      (merging(talk.id(ramp), talk.id(ramp)), "A question can't be merged into itself."),
+      (merging(talk.id(ramp), talk.id(park)), merged_already),
+      (merging(talk.id(park), talk.id(ramp)), merged_already),
+      (merging(talk.id(spaces), talk.id(park)), merged_already),
+      (merging(talk.id(ramp), elsewhere), "Those questions are in different talks."),
+      (merging(talk.id(ramp), gone), "The other question has been taken back."),
+      (merging(gone, talk.id(ramp)), "That question has been taken back."),
+      (splitting(talk.id(spaces)), not_a_repeat),
+      (splitting(talk.id(ramp)), not_a_repeat),
+      (moving(talk.id(park), :waiting, :set_aside), not_alone),
+      (moving(talk.id(park), :waiting, :on_stage), not_alone),
     ] {
       expect refusal(hana, call) == why
     }
 
-    hers = [merging(talk.ramp, talk.spaces), splitting(talk.park)]
+    hers = [merging(talk.id(ramp), talk.id(spaces)), splitting(talk.id(park))]
     for other in [talk.ann, signed_in("admin")] {
       for call in hers {
         expect refusal(other, call) == "That's only for this talk's host."
@@ -187,7 +160,7 @@ test "each refusal says why, and changes nothing" {
     for call in hers { expect refusal(hana, call) == "This talk has ended." }
 
     hana.send(setting_phase(code, :ended, :backing_only))
-    hana.send(splitting(talk.park))
+    hana.send(splitting(talk.id(park)))
     expect queue_of(code) == ["{ramp} 3.00", "{park} 2.00", "{spaces} 2.00"]
   })
 }

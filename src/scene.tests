@@ -25,9 +25,9 @@ pub fn setting_phase(code: Str, from: Phase, to: Phase) -> ExportCall<()> {
   Server.talks.set_phase(code, Seen.of(from), to)
 }
 
-// Has the first of these people ask a signed question, and the rest back it. Returns its id.
-pub fn ask_with(backers: [TestClient], code: Str, text: AskedText) -> Text {
-  id = backers[0].send(Server.audience.ask(code, text, true))
+// Has the first of these people ask a question, and the rest back it. Returns its id.
+pub fn ask_with(backers: [TestClient], code: Str, text: AskedText, is_signed: Bool = true) -> Text {
+  id = backers[0].send(Server.audience.ask(code, text, is_signed))
   for backer in backers[1..] { backer.send(Server.audience.set_backing(id, true)) }
 
   id

@@ -4,7 +4,7 @@ import test_tabs { BoundingBox, BrowserTab, css }
 import server/scenarios { wait }
 import ./audience
 import ./main { play }
-import ./one_press { Hearing, first_answer, park, ramp }
+import ./sample_talk { SampleTalk, first_answer, park, ramp }
 import ./scene { Seed, any_of, ask_with, board_of, queue_of, refusal }
 import ./state { AskedText }
 
@@ -25,7 +25,7 @@ test "the buttons stay put as a forecast comes and goes, so a tap lands where it
     tab = talk.hana.open_tab("/host/{talk.code}")
     tab.resize(each(390, 1280), 844)
     at_first = places(tab)
-    vans = ask_with(talk.room[..1], talk.code, "Vans?")
+    vans = ask_with([talk.ann], talk.code, "Vans?")
     steps = [(1, true, false), (2, true, true), (2, false, false)]
     for (person, is_backing, is_forecast) in steps {
       talk.room[person].send(Server.audience.set_backing(vans, is_backing))
@@ -58,7 +58,7 @@ type Change =
   | clear_the_queue
 
 // `back` is by all who back the question on stage, so that its answer will change the order.
-fn Change.make(self, talk: Hearing) {
+fn Change.make(self, talk: SampleTalk) {
   waiting = board_of(talk.code).queue.map(it => it.question.id)
   match self {
     :ask(person, words) => {
