@@ -1,11 +1,12 @@
 // The host's desk.
 import csv
-import test_tabs { css }
+import test_tabs { BrowserTab, css }
 import server/scenarios { becomes_true, wait }
 import ./account { joined }
 import ./audience
 import ./main { play }
-import ./scene { answer, ask_with, board_of, moving, start_talk }
+import ./sample_talk { four_waiting, night, park, ramp, wake }
+import ./scene { answer, ask_with, board_of, merging, moving, start_talk }
 
 with scenarios, test_tabs
 
@@ -52,6 +53,20 @@ test "a host sets a question aside, and puts it back" {
     wait(1s)
     tab.click("Put back Lunch?")
     expect tab.texts(css(".headline")) == ["Lunch?"] and tab.is_visible("Queue (2)")
+  })
+}
+
+test "a row has Merge only while another question is waiting" {
+  play(() => {
+    talk = four_waiting(is_signed: false)
+    for text in [ramp, night, wake] { talk.hana.send(moving(talk.id(text), :waiting, :set_aside)) }
+    tab = talk.hana.open_tab("/host/{talk.code}")
+    expect tab.texts(css(".question button")) == ["Set aside"]
+
+    talk.hana.send(moving(talk.id(wake), :set_aside, :waiting))
+    wait(2s)
+    expect tab.texts(css(".text, .question button"))
+      == [park, "Merge…", "Set aside", wake, "Merge…", "Set aside"]
   })
 }
 
@@ -144,6 +159,13 @@ test "a host who renames a talk in two windows is shown the other title, and cho
   })
 }
 
+// The rows of the desk's download, with a bar between cells.
+fn downloaded(desk: BrowserTab) -> List<Text> {
+  desk.click("More")
+  desk.click("Download the questions")
+  csv.rows(desk.downloads()[0].body.utf8_lossy(), ',').map(row => row.join("|"))
+}
+
 test "a host downloads every question, without the name on an unsigned one" {
   play(() => {
     (hana, ann) = (joined("hana"), joined("ann"))
@@ -154,13 +176,30 @@ test "a host downloads every question, without the name on an unsigned one" {
     tab = hana.open_tab("/host/{code}")
     tab.click("End the talk")
     expect tab.is_visible("This talk has ended, with 1 question answered and 1 still waiting.")
-    tab.click("More")
-    tab.click("Download the questions")
-    expect csv.rows(tab.downloads()[0].body.utf8_lossy(), ',').map(row => row.join("|")) == [
+    expect downloaded(tab) == [
       "Question|Asked by|Status|Backers|Merged into",
       "Fares?|ann|answered|2|",
       "'=1+1||waiting|1|",
       "Lunch?|ann|set aside|1|",
+    ]
+  })
+}
+
+test "the download goes from the answered to the one on stage, the queue and those set aside" {
+  play(() => {
+    talk = four_waiting(is_signed: false)
+    answer(talk.hana, talk.id(park))
+    talk.hana.send(merging(talk.id(wake), talk.id(night)))
+    talk.hana.send(moving(talk.id(ramp), :waiting, :on_stage))
+    vans = ask_with([joined("hal")], talk.code, "Vans?", is_signed: false)
+    talk.hana.send(moving(vans, :waiting, :set_aside))
+    expect downloaded(talk.hana.open_tab("/host/{talk.code}")) == [
+      "Question|Asked by|Status|Backers|Merged into",
+      "{park}||answered|3|",
+      "{ramp}||on stage|2|",
+      "{night}||waiting|2|",
+      "{wake}||waiting||{night}",
+      "Vans?||set aside|1|",
     ]
   })
 }

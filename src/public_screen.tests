@@ -5,6 +5,7 @@ import ../share/qr_code
 import ./account { joined, signed_in }
 import ./main { play }
 import ./people { invited }
+import ./sample_talk { four_waiting, night, park, ramp, wake }
 import ./scene { answer, ask_with, board_of, merging, moving, setting_phase, start_talk }
 import ./state { AskedText, Speaker, Title }
 import ./talks { Details }
@@ -55,6 +56,25 @@ test "the public screen catches up after a restart, and forecasts only a change 
     _ = ask_with([hana], code, "Noise?")
     expect becomes_true(1m, () => tab.texts(css(".headline, .text")) == ["Fares?", "Noise?"])
     expect tab.count(css(".forecast")) == 0
+  })
+}
+
+test "while an answer will change what's next, no row says Next, and only phones have no forecast" {
+  play(() => {
+    talk = four_waiting(is_signed: false)
+    talk.hana.send(moving(talk.id(park), :waiting, :on_stage))
+    _ = ask_with([talk.ann, talk.bo, talk.cy], talk.code, "Vans?", is_signed: false)
+    (desk, projector) = (talk.hana.open_tab("/host/{talk.code}"), open_tab("/screen/{talk.code}"))
+    phone = joined("hal").open_tab("/t/{talk.code}")
+    for tab in [desk, phone] {
+      expect tab.texts(css(".position, .text")) == ["1", "Vans?", "2", ramp, "3", night, "4", wake]
+    }
+
+    for tab in [desk, projector] {
+      expect tab.texts(css(".forecast")) == ["After this answer, the lead goes to {ramp}"]
+    }
+
+    expect not phone.has_text(css("main"), "After this answer")
   })
 }
 

@@ -5,8 +5,10 @@ import server/scenarios { becomes_true, wait }
 import ./account { joined }
 import ./audience
 import ./main { play }
-import ./sample_talk { park, parking_merged, ramp, spaces }
-import ./scene { answer, ask_with, merging, moving, queue_of, refusal, setting_phase, start_talk }
+import ./sample_talk { four_waiting, night, park, parking_merged, ramp, spaces, wake }
+import ./scene {
+  answer, ask_with, merging, moving, queue_of, refusal, setting_phase, splitting, start_talk,
+}
 
 with scenarios, test_tabs
 
@@ -39,6 +41,21 @@ test "the public screen counts a merged question once, and says how often it was
     expect tab.has_text(css(".forecast"), "a question asked 3 times")
     talk.hana.send(moving(talk.id(spaces), :on_stage, :answered))
     expect becomes_true(2s, () => tab.is_visible("1 answered · 2 waiting"))
+  })
+}
+
+test "Newest places a merged question by its lead, and not by its oldest or newest wording" {
+  play(() => {
+    talk = four_waiting(is_signed: false)
+    talk.hana.send(merging(talk.id(wake), talk.id(park)))
+    tab = joined("hal").open_tab("/t/{talk.code}")
+    tab.click("Newest")
+    expect tab.texts(css(".text")) == [night, ramp, park]
+
+    talk.hana.send(splitting(talk.id(wake)))
+    talk.hana.send(merging(talk.id(park), talk.id(wake)))
+    wait(2s)
+    expect tab.texts(css(".text")) == [wake, night, ramp]
   })
 }
 

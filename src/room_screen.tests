@@ -3,11 +3,13 @@ import test_tabs { BrowserTab, css, open_tab }
 import server/scenarios { anonymous, becomes_true, checkpoint, wait }
 import ./account { join_by_form, joined, mailed_code, signed_in }
 import ./main { play }
+import ./sample_talk { four_waiting, night, park, ramp, wake }
 import ./scene { answer, ask_with, merging, moving, queue_of, setting_phase, start_talk }
 import ./people
 import ./ranking { Status }
 import ./reset
 import ./state { AskedText, Title }
+import ./audience
 
 with scenarios, test_tabs
 
@@ -55,6 +57,21 @@ test "the weights, the bars and a person's share follow the host's answer" {
     expect tab.texts(css(".backers")) == ["2 backers", "2 backers", "1 backer"]
     expect tab.attribute(css(".question:first-child .unserved"), "style") == "width: 67%;"
     expect tab.attribute(css(".question:first-child .all"), "style") == "width: 100%;"
+  })
+}
+
+test "after four answers, someone's backing counts for 1/5" {
+  play(() => {
+    talk = four_waiting(is_signed: false)
+    for text in [ramp, night, wake] {
+      talk.ann.send(Server.audience.set_backing(talk.id(text), true))
+    }
+
+    for text in [park, ramp, night, wake] { answer(talk.hana, talk.id(text)) }
+    _ = ask_with([talk.ann, talk.bo], talk.code, "Vans?", is_signed: false)
+    tab = talk.ann.open_tab("/t/{talk.code}")
+    expect tab.is_visible("Your backing counts for 1/5")
+    expect tab.texts(css(".text, .weight p")) == ["Vans?", "Weight 0.7"]
   })
 }
 

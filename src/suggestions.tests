@@ -44,6 +44,18 @@ test "it's offered ahead of heavier ones that only resemble it, which keep their
   })
 }
 
+test "four questions with the very words are all offered, and leave no place for a look-alike" {
+  play(() => {
+    (talk, vans) = (four_waiting(is_signed: false), "Can residents park vans?")
+    for asker in [talk.bo, talk.cy, talk.di, talk.ed] {
+      _ = ask_with([asker], talk.code, vans, is_signed: false)
+    }
+
+    tab = joined("hal").open_tab("/t/{talk.code}")
+    expect offered(tab, "can residents park vans") == [vans, vans, vans, vans]
+  })
+}
+
 // ## Any wording
 
 table Word | text: Str {
