@@ -9,7 +9,7 @@ import ./host_screen
 import ./people_screen
 import ./public_screen
 import ./reset_screens
-import ./room_screen
+import ./audience_screen
 import ./welcome { Welcome }
 
 const config = site.Config {}

@@ -4,20 +4,20 @@ import ../../src/audience { Seat }
 import ../../src/board { Board }
 import ./merged
 import ./question_views { About }
-import ./room_lists { BackButton }
+import ./audience_lists { BackButton }
 import ./similar
 
-pub view AskForm(room: Board, seat: Seat) {
+pub view AskForm(board: Board, seat: Seat) {
   var typed = ""
   live length = @typed.char_count()
 
   <form
     class="card"
     class.blank={@length == 0}
-    key={room.talk.code}
+    key={board.talk.code}
     on.submit={
       // allow(unchecked-edit): This form only adds a question, and its fields start empty.
-      _ = await Server.audience.ask(room.talk.code, form)
+      _ = await Server.audience.ask(board.talk.code, form)
       form.reset()
       @typed = ""
       toasts.show("Your question is in the queue.", kind: :success)
@@ -47,13 +47,15 @@ pub view AskForm(room: Board, seat: Seat) {
       </small>
       <button class="primary">"Ask"</button>
     </div>
-    if not @typed.is_blank() { <AlreadyAsked typed={@typed} room={room} seat={seat}/> }
+    if not @typed.is_blank() {
+      <AlreadyAsked typed={@typed} board={board} seat={seat}/>
+    }
   </form>
 }
 
-view AlreadyAsked(typed: Text, room: Board, seat: Seat) {
-  live waiting = room.queue.map(it => merged.texts(it.question).map(similar.clues))
-  live matches = similar.suggestions(typed, @waiting).map(at => room.queue[at])
+view AlreadyAsked(typed: Text, board: Board, seat: Seat) {
+  live waiting = board.queue.map(it => merged.texts(it.question).map(similar.clues))
+  live matches = similar.suggestions(typed, @waiting).map(at => board.queue[at])
 
   if not @matches.is_empty() {
     <div class="similar">

@@ -9,7 +9,7 @@ import ./merge_dialog { MergeDialog }
 import ./question_views { About, Forecast, QueueRow, SettledRow, StageCard, WeightKey }
 
 // What the host has to deal with now: the question on stage, or else the next one.
-pub view Lectern(room: Board) {
+pub view Lectern(board: Board) {
   // A press replaces the card, and an answer can't be undone, so the pause has to outlast the card.
   action pause() {
     restart if running
@@ -18,19 +18,19 @@ pub view Lectern(room: Board) {
   }
 
   <fieldset class="lectern" role="none" disabled={pause.running}>
-    <CurrentCard room={room} on.press={pause()}/>
+    <CurrentCard board={board} on.press={pause()}/>
   </fieldset>
 }
 
-view CurrentCard(room: Board, on.press) {
+view CurrentCard(board: Board, on.press) {
   // The answer may put another question ahead of the queue's first.
-  live following = room.overtaker else room.queue.first()?.question
+  live following = board.overtaker else board.queue.first()?.question
 
-  if room.talk.phase is :ended {
+  if board.talk.phase is :ended {
     <p class="alert">
-      "This talk has ended, with {room.answered.size.with_noun("question", "questions")} answered and {room.queue.size} still waiting."
+      "This talk has ended, with {board.answered.size.with_noun("question", "questions")} answered and {board.queue.size} still waiting."
     </p>
-  } else if room.on_stage is some(question) {
+  } else if board.on_stage is some(question) {
     // Whatever the audience can change comes after the buttons, so that it can't move them.
     <StageCard question={question} key={question.id}>
       <div class="row">
@@ -49,9 +49,9 @@ view CurrentCard(room: Board, on.press) {
           <small class="muted">"Nothing else is waiting."</small>
         }
       </div>
-      <Forecast room={room}/>
+      <Forecast board={board}/>
     </StageCard>
-  } else if room.queue.first() is some(next) {
+  } else if board.queue.first() is some(next) {
     <NextCard next={next} key={next.question.id}/>
   } else {
     <p class="card empty">"The next question will be here as soon as someone asks it."</p>
@@ -99,18 +99,18 @@ table Listing | label: Str  | if_empty: Str {
   aside       | "Set aside" | "A question that you set aside leaves the public screen, and costs its backers nothing."
 }
 
-fn Listing.count(self, room: Board, set_aside: [ShownQuestion]) -> Int {
+fn Listing.count(self, board: Board, set_aside: [ShownQuestion]) -> Int {
   match self {
-    :queue => room.queue.size
-    :answered => room.answered.size
+    :queue => board.queue.size
+    :answered => board.answered.size
     :aside => set_aside.size
   }
 }
 
-pub view HostLists(room: Board, set_aside: List<ShownQuestion>) {
+pub view HostLists(board: Board, set_aside: List<ShownQuestion>) {
   var listing = Listing.queue
   var merging: ShownQuestion? = none
-  live is_running = room.talk.phase is not :ended
+  live is_running = board.talk.phase is not :ended
 
   <div class="lists">
     <tabs.Tabs
@@ -120,14 +120,14 @@ pub view HostLists(room: Board, set_aside: List<ShownQuestion>) {
       selected={@listing}
       on.select={@listing = value}
     >
-      view label(item) { "{item.label} ({item.count(room, set_aside)})" }
+      view label(item) { "{item.label} ({item.count(board, set_aside)})" }
     </tabs.Tabs>
     <tabs.Panel id="lists">
       <ul class="questions" tabindex="-1">
         match @listing {
-          :queue => for queued in room.queue key queued.question.id {
-            <QueueRow queued={queued} room={room} may_split={@is_running}>
-              if @is_running and room.queue.size > 1 {
+          :queue => for queued in board.queue key queued.question.id {
+            <QueueRow queued={queued} board={board} may_split={@is_running}>
+              if @is_running and board.queue.size > 1 {
                 <button
                   class="small ghost"
                   aria-label="Merge {queued.question.text}"
@@ -141,7 +141,7 @@ pub view HostLists(room: Board, set_aside: List<ShownQuestion>) {
               }
             </QueueRow>
           }
-          :answered => for question in room.answered { <SettledRow question={question}/> }
+          :answered => for question in board.answered { <SettledRow question={question}/> }
           :aside => for question in set_aside {
             <SettledRow question={question}>
               if @is_running {
@@ -151,14 +151,14 @@ pub view HostLists(room: Board, set_aside: List<ShownQuestion>) {
           }
         }
       </ul>
-      if @listing.count(room, set_aside) == 0 {
+      if @listing.count(board, set_aside) == 0 {
         <p class="empty">{@listing.if_empty}</p>
       } else if @listing is :queue {
         <WeightKey/>
       }
     </tabs.Panel>
     if @merging is some(question) {
-      <MergeDialog question={question} room={room} on.close={@merging = none}/>
+      <MergeDialog question={question} board={board} on.close={@merging = none}/>
     }
   </div>
 }

@@ -10,27 +10,27 @@ import ./reach_card { ReachCard }
 import ./talk_controls { InviteCard, PhaseButtons, TalkMenu }
 
 view HostScreen(code: Text) at "/host/{code}" in Shell {
-  live room = await Server.board.show(talk_code.normalized(code))
+  live board = await Server.board.show(talk_code.normalized(code))
   live desk = await Server.hosting.desk(talk_code.normalized(code))
 
   // A window's title has no markup. These two marks give the talk's title its own direction.
-  <title>"Hosting \u{2068}{@room.talk.details.title}\u{2069}"</title>
+  <title>"Hosting \u{2068}{@board.talk.details.title}\u{2069}"</title>
   <main class="flow">
     <header>
-      <TalkHeading talk={@room.talk}/>
-      <a class="button" href="/screen/{@room.talk.code}" target="_blank">
+      <TalkHeading talk={@board.talk}/>
+      <a class="button" href="/screen/{@board.talk.code}" target="_blank">
         <Icon name={icons.presentation}/>"Open the public screen"
       </a>
-      <TalkMenu room={@room} set_aside={@desk.set_aside}/>
+      <TalkMenu board={@board} set_aside={@desk.set_aside}/>
     </header>
     <div class="desk">
-      <Lectern room={@room}/>
+      <Lectern board={@board}/>
       <aside class="stack">
         <ReachCard reach={@desk.reach}/>
-        <InviteCard code={@room.talk.code}/>
-        <PhaseButtons talk={@room.talk}/>
+        <InviteCard code={@board.talk.code}/>
+        <PhaseButtons talk={@board.talk}/>
       </aside>
-      <HostLists room={@room} set_aside={@desk.set_aside}/>
+      <HostLists board={@board} set_aside={@desk.set_aside}/>
     </div>
   </main>
 }

@@ -5,7 +5,7 @@ import ../../src/board { Board, ShownQuestion }
 import ../../src/hosting
 import ./merged
 import ./similar
-import ./wording
+import ./numbers
 
 // The combobox draws every option, so the rest are left to the search.
 const most_drawn = 100
@@ -14,16 +14,16 @@ const most_drawn = 100
 data Offer { id: Text, texts: List<Text> }
 
 // They're in order of age, so that backing doesn't shuffle them under the host's pointer.
-fn others_waiting(room: Board, id: Str) -> List<Offer> {
-  offers = room.queue.map(it => Offer { id: it.question.id, texts: merged.texts(it.question) })
+fn others_waiting(board: Board, id: Str) -> List<Offer> {
+  offers = board.queue.map(it => Offer { id: it.question.id, texts: merged.texts(it.question) })
   offers.filter(it => it.id != id).sorted_by(it => it.id[..])
 }
 
-pub view MergeDialog(question: ShownQuestion, room: Board, on.close) {
+pub view MergeDialog(question: ShownQuestion, board: Board, on.close) {
   var search = ""
   var chosen: Offer? = none
   var refusal: Text? = none
-  live others = others_waiting(room, question.id)
+  live others = others_waiting(board, question.id)
   live likeliest = similar.closest_first(merged.texts(question), @others.map(it => it.texts))
     .map(at => @others[at])
   live found = @likeliest.filter(offer => offer.texts.any(it => similar.has_all_words(it, @search)))
@@ -106,7 +106,7 @@ view OfferRow(offer: Offer, search: Text) {
     <p class="offer" dir="auto">{offer.texts[0]}</p>
     if repeats.first() is some(oldest) {
       <small class="muted">
-        "Asked {wording.times_asked(repeats.size)}, also as "
+        "Asked {numbers.times_asked(repeats.size)}, also as "
         <q dir="auto">{repeats.first_where(it => similar.has_all_words(it, search)) else oldest}</q>
       </small>
     }

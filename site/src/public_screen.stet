@@ -9,46 +9,46 @@ import ./site_address
 const rows_shown = 3
 
 view PublicScreen(code: Text) at "/screen/{code}" {
-  live room = await Server.board.show(talk_code.normalized(code))
+  live board = await Server.board.show(talk_code.normalized(code))
 
   task live { await Server.follow_changes() }
 
-  <title>{@room.talk.details.title}</title>
+  <title>{@board.talk.details.title}</title>
   <div class="projector dark">
     <main>
       <header>
-        <h1 dir="auto">{@room.talk.details.title}</h1>
-        <p class="muted" dir="auto">{@room.talk.details.speaker}</p>
+        <h1 dir="auto">{@board.talk.details.title}</h1>
+        <p class="muted" dir="auto">{@board.talk.details.speaker}</p>
       </header>
-      <Program room={@room}/>
+      <Program board={@board}/>
     </main>
     <aside>
-      <PhaseBadge talk={@room.talk}/>
-      <JoinPanel code={@room.talk.code}/>
+      <PhaseBadge talk={@board.talk}/>
+      <JoinPanel code={@board.talk.code}/>
       <p class="rule muted">
         "Your backing counts in full until one of your picks is answered. Then it's ½, then ⅓."
       </p>
-      <p class="tally">"{@room.answered.size} answered · {@room.queue.size} waiting"</p>
+      <p class="tally">"{@board.answered.size} answered · {@board.queue.size} waiting"</p>
     </aside>
   </div>
 }
 
-view Program(room: Board) {
-  if room.talk.phase is :ended {
+view Program(board: Board) {
+  if board.talk.phase is :ended {
     <div class="feature"><p class="headline">"Thank you for your questions."</p></div>
-  } else if room.on_stage is some(question) {
+  } else if board.on_stage is some(question) {
     <Feature question={question} key={question.id}><Icon name={icons.mic}/>"Now answering"</Feature>
-    <Forecast room={room}/>
-    <Following room={room} skipping={0} count={rows_shown - 1}/>
-  } else if room.queue.first() is some(next) {
+    <Forecast board={board}/>
+    <Following board={board} skipping={0} count={rows_shown - 1}/>
+  } else if board.queue.first() is some(next) {
     <Feature question={next.question} key={next.question.id}>
       <Icon name={icons.arrow_right}/>"Up next"
     </Feature>
-    <Following room={room} skipping={1} count={rows_shown}/>
+    <Following board={board} skipping={1} count={rows_shown}/>
   } else {
     <div class="feature">
       <p class="headline">
-        if room.talk.phase is :open {
+        if board.talk.phase is :open {
           "What would you like to ask?"
         } else {
           "No questions are waiting."
@@ -68,12 +68,12 @@ view Feature(question: ShownQuestion, children: view()) {
   </div>
 }
 
-view Following(room: Board, skipping: Int, count: Int) {
-  live rows = room.queue.filter(it => skipping < it.position <= skipping + count)
+view Following(board: Board, skipping: Int, count: Int) {
+  live rows = board.queue.filter(it => skipping < it.position <= skipping + count)
 
   <ul class="questions" aria-label="The queue">
     for queued in @rows key queued.question.id {
-      <QueueRow queued={queued} room={room}><TimesAsked question={queued.question}/></QueueRow>
+      <QueueRow queued={queued} board={board}><TimesAsked question={queued.question}/></QueueRow>
     }
   </ul>
   if not @rows.is_empty() { <WeightKey/> }

@@ -2,10 +2,10 @@
 import csv
 import ../../src/board { Board, ShownQuestion }
 
-pub fn in_order(room: Board, set_aside: [ShownQuestion]) -> List<ShownQuestion> {
-  var questions = copy room.answered
-  if room.on_stage is some(question) { questions.push(question) }
-  questions + room.queue.map(it => it.question) + set_aside
+pub fn in_order(board: Board, set_aside: [ShownQuestion]) -> List<ShownQuestion> {
+  var questions = copy board.answered
+  if board.on_stage is some(question) { questions.push(question) }
+  questions + board.queue.map(it => it.question) + set_aside
 }
 
 pub fn as_csv(questions: [ShownQuestion]) -> Text {

@@ -4,7 +4,7 @@ import widgets/relative_time { RelativeTime }
 import ../../src/board { Board, Queued, ShownQuestion, Wording }
 import ../../src/hosting
 import ../../src/talks { ShownTalk }
-import ./wording
+import ./numbers
 
 pub view TalkHeading(talk: ShownTalk) {
   <hgroup>
@@ -29,7 +29,7 @@ pub view Byline(question: ShownQuestion, children: view()) {
   <p class="byline">
     <bdi class="asker" dir="auto">{question.asker else "Unsigned"}</bdi>
     " · "
-    <span class="backers">{wording.backers(question.backers)}</span>
+    <span class="backers">{numbers.backers(question.backers)}</span>
     " · "
     <RelativeTime at={question.asked_at} is_past={true}/>
     children()
@@ -38,7 +38,7 @@ pub view Byline(question: ShownQuestion, children: view()) {
 
 pub view TimesAsked(question: ShownQuestion) {
   if not question.repeats.is_empty() {
-    <span class="times-asked">"Asked {wording.times_asked(question.repeats.size)}"</span>
+    <span class="times-asked">"Asked {numbers.times_asked(question.repeats.size)}"</span>
   }
 }
 
@@ -113,12 +113,12 @@ pub view StageCard(question: ShownQuestion, children: view()) {
 }
 
 // An answer lowers its backers' weight, so the next question may be about to change.
-pub view Forecast(room: Board) {
-  if room.overtaker is some(question) {
+pub view Forecast(board: Board) {
+  if board.overtaker is some(question) {
     <p class="forecast">
       <strong>"After this answer, the lead goes to "</strong>
       if not question.repeats.is_empty() {
-        "a question asked {wording.times_asked(question.repeats.size)}, "
+        "a question asked {numbers.times_asked(question.repeats.size)}, "
       }
       <q dir="auto">{question.text}</q>
     </p>
@@ -128,19 +128,19 @@ pub view Forecast(room: Board) {
 // A waiting question, with its buttons as children.
 pub view QueueRow(
   queued: Queued,
-  room: Board,
+  board: Board,
   own_repeats: List<Wording> = [],
   may_split: Bool = false,
   children: view(),
 ) {
-  live is_next = queued.position == 1 and room.overtaker is none
+  live is_next = queued.position == 1 and board.overtaker is none
 
   <li class="question" tabindex="-1">
     <span class="position" class.next={@is_next}>
       if @is_next { "Next" } else { "{queued.position}" }
     </span>
     <Words question={queued.question} own_repeats={own_repeats} may_split={may_split}/>
-    <Weight queued={queued} top_weight={room.queue.first()?.weight else 0.0}/>
+    <Weight queued={queued} top_weight={board.queue.first()?.weight else 0.0}/>
     <div class="actions">children()</div>
   </li>
 }
@@ -159,7 +159,7 @@ view Weight(queued: Queued, top_weight: F64) {
     </div>
     <p>
       "Weight "
-      <strong>{wording.weight(queued.weight)}</strong>
+      <strong>{numbers.weight(queued.weight)}</strong>
       if queued.is_tied { ", tied" }
     </p>
   </div>

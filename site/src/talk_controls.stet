@@ -54,10 +54,10 @@ view PhaseButton(talk: ShownTalk, to: Phase, label: Str) {
   <button on.click={await Server.talks.set_phase(talk.code, @decision.seen, to)}>{label}</button>
 }
 
-pub view TalkMenu(room: Board, set_aside: List<ShownQuestion>) {
+pub view TalkMenu(board: Board, set_aside: List<ShownQuestion>) {
   var is_editing = false
-  live decision = calls.deciding_on(room.talk)
-  live questions = question_sheet.in_order(room, set_aside)
+  live decision = calls.deciding_on(board.talk)
+  live questions = question_sheet.in_order(board, set_aside)
 
   action delete() {
     skip if running
@@ -70,14 +70,14 @@ pub view TalkMenu(room: Board, set_aside: List<ShownQuestion>) {
 
   <menus.Menu class="icon" aria-label="More">
     view label() { <Icon name={icons.ellipsis}/> }
-    <menus.MenuLink href="/t/{room.talk.code}">"See it as the audience"</menus.MenuLink>
+    <menus.MenuLink href="/t/{board.talk.code}">"See it as the audience"</menus.MenuLink>
     <menus.MenuItem on.click={@is_editing = true}>"Edit the title or speaker"</menus.MenuItem>
     if @questions.is_empty() {
       <menus.MenuItem on.click={delete()}>"Delete this talk"</menus.MenuItem>
     } else {
       <menus.MenuItem
         on.click={Files.download(
-          File([question_sheet.as_csv(@questions)], "questions-{room.talk.code}.csv")
+          File([question_sheet.as_csv(@questions)], "questions-{board.talk.code}.csv")
         )}
       >
         "Download the questions"
@@ -85,7 +85,7 @@ pub view TalkMenu(room: Board, set_aside: List<ShownQuestion>) {
     }
   </menus.Menu>
   if @is_editing {
-    <DetailsEditor talk={room.talk} on.close={@is_editing = false}/>
+    <DetailsEditor talk={board.talk} on.close={@is_editing = false}/>
   }
 }
 

@@ -15,20 +15,20 @@ table Listing | label: Str | if_empty: Str {
   answered    | "Answered" | "Nothing has been answered yet."
 }
 
-fn waiting_in(listing: Listing, room: Board, seat: Seat) -> List<Queued> {
+fn waiting_in(listing: Listing, board: Board, seat: Seat) -> List<Queued> {
   match listing {
-    :queue => room.queue
-    :newest => room.queue.sorted_by(it => it.question.id[..]).reversed()
-    :mine => room.queue.filter(it => is_mine(seat, it.question))
+    :queue => board.queue
+    :newest => board.queue.sorted_by(it => it.question.id[..]).reversed()
+    :mine => board.queue.filter(it => is_mine(seat, it.question))
     :answered => []
   }
 }
 
-fn settled_in(listing: Listing, room: Board, seat: Seat) -> List<ShownQuestion> {
+fn settled_in(listing: Listing, board: Board, seat: Seat) -> List<ShownQuestion> {
   match listing {
     :queue | :newest => []
-    :mine => room.answered.filter(it => is_mine(seat, it)) + seat.set_aside
-    :answered => room.answered
+    :mine => board.answered.filter(it => is_mine(seat, it)) + seat.set_aside
+    :answered => board.answered
   }
 }
 
@@ -36,10 +36,10 @@ fn repeats_noted_in(listing: Listing, question: ShownQuestion, seat: Seat) -> Li
   if listing is :mine { merged.my_repeats(seat, question) } else { [] }
 }
 
-pub view RoomLists(room: Board, seat: Seat) {
+pub view AudienceLists(board: Board, seat: Seat) {
   var listing = Listing.queue
-  live waiting = waiting_in(@listing, room, seat)
-  live settled = settled_in(@listing, room, seat)
+  live waiting = waiting_in(@listing, board, seat)
+  live settled = settled_in(@listing, board, seat)
 
   <div>
     <tabs.Tabs
@@ -56,10 +56,10 @@ pub view RoomLists(room: Board, seat: Seat) {
         for queued in @waiting key queued.question.id {
           <QueueRow
             queued={queued}
-            room={room}
+            board={board}
             own_repeats={repeats_noted_in(@listing, queued.question, seat)}
           >
-            if room.talk.phase is not :ended {
+            if board.talk.phase is not :ended {
               <TakeBackButton question={queued.question} seat={seat}/>
               <BackButton question={queued.question} seat={seat}/>
             }

@@ -1,4 +1,4 @@
-.room { max-width: 50rem }
+.audience { max-width: 50rem }
 
 .share { display: grid; grid-template-columns: auto 1fr; align-items: center; gap: 0 1rem; padding: 0.9rem 1rem; border-radius: var(--radius); background: var(--selected) }
 .share p { color: var(--muted-foreground); font-size: 0.9rem }
@@ -11,12 +11,12 @@
 
 /* On a phone, all that's above the queue is compact, so that its head is in the first screenful. */
 @media (max-width: 40rem) {
-  .room { padding-top: 0.75rem }
-  .room > :global(*) { margin-block: 0 0.75rem }
-  .room :global(h1) { font-size: 1.2rem }
-  .room :global(.stage) { --gap: 0.35em; padding: 0.9rem 1rem; font-size: 0.9rem }
-  .room :global(.stage .headline) { font-size: 1.2rem }
-  .room :global(.stage.long .headline) { font-size: 1rem }
+  .audience { padding-top: 0.75rem }
+  .audience > :global(*) { margin-block: 0 0.75rem }
+  .audience :global(h1) { font-size: 1.2rem }
+  .audience :global(.stage) { --gap: 0.35em; padding: 0.9rem 1rem; font-size: 0.9rem }
+  .audience :global(.stage .headline) { font-size: 1.2rem }
+  .audience :global(.stage.long .headline) { font-size: 1rem }
 
   .share { gap: 0.3rem 0.7rem; padding-block: 0.6rem }
   .share p { font-size: 0.82rem; line-height: 1.35 }

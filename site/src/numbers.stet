@@ -1,4 +1,4 @@
-// How weights and shares are written.
+// How weights, shares and counts are written.
 
 // Up to two decimal places, without zeros at the end.
 pub fn weight(value: F64) -> Text {

@@ -6,32 +6,32 @@ import ./ask_form { AskForm }
 import ./layout { Shell }
 import ./merged
 import ./question_views { StageCard, TalkHeading }
-import ./room_lists { RoomLists }
-import ./wording
+import ./audience_lists { AudienceLists }
+import ./numbers
 
-view RoomScreen(code: Text) at "/t/{code}" in Shell {
-  live room = await Server.board.show(talk_code.normalized(code))
+view AudienceScreen(code: Text) at "/t/{code}" in Shell {
+  live board = await Server.board.show(talk_code.normalized(code))
   live seat = await Server.audience.seat(talk_code.normalized(code))
 
-  <title>{@room.talk.details.title}</title>
-  <main class="flow room">
-    <header><TalkHeading talk={@room.talk}/></header>
-    if @room.on_stage is some(question) {
+  <title>{@board.talk.details.title}</title>
+  <main class="flow audience">
+    <header><TalkHeading talk={@board.talk}/></header>
+    if @board.on_stage is some(question) {
       <StageCard question={question}>
         if merged.is_backed(@seat, question) {
           <p>
-            "This is one of your picks. Once it's answered, your backing will count for {wording.share(@seat.answers + 1)}."
+            "This is one of your picks. Once it's answered, your backing will count for {numbers.share(@seat.answers + 1)}."
           </p>
         }
       </StageCard>
     }
-    if @room.talk.phase is :ended {
+    if @board.talk.phase is :ended {
       <p class="alert">"This talk has ended, with {@seat.answers} of your picks answered."</p>
     } else {
       <YourShare answers={@seat.answers}/>
     }
-    if @room.talk.phase is :open { <AskForm room={@room} seat={@seat}/> }
-    <RoomLists room={@room} seat={@seat}/>
+    if @board.talk.phase is :open { <AskForm board={@board} seat={@seat}/> }
+    <AudienceLists board={@board} seat={@seat}/>
   </main>
 }
 
@@ -49,14 +49,14 @@ view YourShare(answers: Int) {
           stroke-dasharray="1 {answers}"
         />
       </svg>
-      <b>{wording.share(answers)}</b>
+      <b>{numbers.share(answers)}</b>
     </div>
     <div>
       if answers == 0 {
         <strong>"Your backing counts in full"</strong>
         <p>"Back as many questions as you like. Once one is answered, you'll count for ½."</p>
       } else {
-        <strong>"Your backing counts for {wording.share(answers)}"</strong>
+        <strong>"Your backing counts for {numbers.share(answers)}"</strong>
         <p>
           "You've had {answers.with_noun("pick", "picks")} answered, so those who've had fewer count for more."
         </p>
