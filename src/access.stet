@@ -59,7 +59,7 @@ spec fn State.is_shown_as(self, it: ShownQuestion) -> Bool {
     and (row.text, row.asked_at, row.status, row.status_since)
       == (it.text, it.asked_at, it.status, it.status_since)
     and it.asker == if row.is_signed { @names.row(row.asker_id) } else { none }
-    and it.backers == min(@people_behind(it.id).size, largest_count)
+    and it.backers == min(@question_backers(it.id).size, largest_count)
     and it.repeats.map(repeat => repeat.id) == @repeats_of(it.id)
     and every repeat in it.repeats { @is_worded_as(repeat) }
 }
@@ -155,14 +155,14 @@ pub fn State.asked_ids(self, user: User, code: Text) -> List<Text> {
   @questions.all_with_key(it => it.asker, (code, user.id)).keys()
 }
 
-pub spec fn State.has_backed(self, person: Text, code: Str, id: Text) -> Bool {
-  @backings.row((id, person))?.talk == code
+pub spec fn State.backs_wording_in(self, person: Text, code: Str, wording: Text) -> Bool {
+  @backings.row((wording, person))?.talk == code
 }
 
 // The wordings that someone backs.
 pub fn State.backed_ids(self, user: User, code: Text) -> List<Text> {
   claim result.strictly_sorted((a, b) => a < b)
-  claim every id: Text { result.has(id) == @has_backed(user.id, code, id) }
+  claim every id: Text { result.has(id) == @backs_wording_in(user.id, code, id) }
 
   keys = @backings.all_with_key(it => it.backer_and_talk, (user.id, code)).keys()
   prove every key in keys {
@@ -193,7 +193,7 @@ pub spec fn State.answered_among(self, wordings: [Text]) -> Int {
 pub spec fn State.has_part_in(self, person: Text, code: Str, id: Text) -> Bool {
   any wording: Text {
     @lead_of(wording) == id
-      and (@has_asked(person, code, wording) or @has_backed(person, code, wording))
+      and (@has_asked(person, code, wording) or @backs_wording_in(person, code, wording))
   }
 }
 

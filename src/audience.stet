@@ -24,7 +24,9 @@ export query seat(user: User, db: State, code: Text) -> Seat {
 }
 
 spec fn is_seat_of(db: State, person: Text, code: Text, theirs: Seat) -> Bool {
-  every id: Text { theirs.backed_ids.has(id) == db.has_backed(person, code, id) }
+  every id: Text {
+    theirs.backed_ids.has(id) == db.backs_wording_in(person, code, id)
+  }
     and every id: Text { theirs.asked_ids.has(id) == db.has_asked(person, code, id) }
     and theirs.backed_ids.strictly_sorted((a, b) => a < b)
     and theirs.answers == db.answered_among(theirs.backed_ids)
@@ -49,7 +51,7 @@ export mutation ask(
 
 export mutation set_backing(edit db: State, edit tx: Tx, question_id: Text, is_backing: Bool) {
   claim if succeeds {
-    db.is_behind(tx.user_id, db.lead_of(question_id)) == is_backing
+    db.backs_question(tx.user_id, db.lead_of(question_id)) == is_backing
   }
 
   db.set_backing(tx, question_id, is_backing)

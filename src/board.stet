@@ -18,8 +18,8 @@ pub data Queued {
   is_tied: Bool,
 }
 
-// `answered` is in the order that they were heard. `overtaker` is the question that will take the
-// lead if the one on stage is answered, unless it has the lead already.
+// `answered` is in the order that they were heard. `overtaker` is the question that will be next
+// once the one on stage is answered, unless it's first in the queue already.
 pub data Board {
   talk: ShownTalk,
   on_stage: ShownQuestion?,
@@ -91,8 +91,8 @@ export query show(db: State, code: Text) -> Board by anyone {
 
 fn find_overtaker(ballots: [Ballot], queue: [Queued]) -> ShownQuestion? {
   later = ranking.rank(after_the_answer(ballots))
-  leader = try later.places.first()
-  queue.first_where(it => it.position > 1 and it.question.id == leader.ballot.id)?.question
+  next = try later.places.first()
+  queue.first_where(it => it.position > 1 and it.question.id == next.ballot.id)?.question
 }
 
 fn describe(queue: ranking.Queue, questions: [ShownQuestion]) -> List<Queued> {
@@ -128,7 +128,7 @@ pub spec fn is_queue_of(db: State, code: Str, queue: [Queued], whole: Int) -> Bo
       db.is_waiting(code, it.question.id)
         and db.shows(code, it.question)
         and it.position == i + 1
-        and it.unserved_backers == db.unserved_behind(code, it.question.id)
+        and it.unserved_backers == db.unserved_backers(code, it.question.id)
         and it.is_tied
           == (i > 0
             and db.weight(code, queue[i - 1].question.id, whole)

@@ -142,8 +142,8 @@ fn Model.overtaker(self) -> Text? {
     if question.status is :on_stage { question.status = :answered }
   }
 
-  leader = copy later.queue().first()?.id
-  if leader == @queue().first()?.id { none } else { leader }
+  next = copy later.queue().first()?.id
+  if next == @queue().first()?.id { none } else { next }
 }
 
 fn Model.compare_board(self, code: Str) {

@@ -26,7 +26,7 @@ pub fn State.ask(edit self, edit tx: Tx, code: Text, text: QuestionText, is_sign
   claim if (old self).owes_first_question(old tx.user_id, code, old tx.now) { succeeds }
   claim if succeeds {
     @has_question(result, code, text, is_signed)
-      and @backs(old tx.user_id, result)
+      and @backs_wording(old tx.user_id, result)
       and @questions.differs_only_at(old @questions, result)
       and @backings.differs_only_at(old @backings, (result, old tx.user_id))
   }
@@ -97,12 +97,12 @@ fn State.check_may_ask(self, asker_id: Text, code: Text, today: time.Date) {
 // `id` may be a repeat's, from a page that's behind.
 pub fn State.set_backing(edit self, tx: Tx, id: Text, is_backing: Bool) {
   spec lead = old @lead_of(id)
-  spec is_new_backer = is_backing and not (old self).is_behind(tx.user_id, lead)
+  spec is_new_backer = is_backing and not (old self).backs_question(tx.user_id, lead)
 
   claim succeeds == old @is_open_to_backing(id)
-  claim if succeeds { @is_behind(tx.user_id, @lead_of(id)) == is_backing }
+  claim if succeeds { @backs_question(tx.user_id, @lead_of(id)) == is_backing }
   claim if succeeds and is_new_backer {
-    @backs(tx.user_id, id) and @backings.differs_only_at(old @backings, (id, tx.user_id))
+    @backs_wording(tx.user_id, id) and @backings.differs_only_at(old @backings, (id, tx.user_id))
   }
 
   claim if succeeds and is_backing and not is_new_backer { identical(@backings, old @backings) }
@@ -131,7 +131,7 @@ spec fn State.is_open_to_backing(self, id: Text) -> Bool {
 }
 
 spec fn State.has_other_backers(self, user_id: Text, id: Text) -> Bool {
-  any person: Text { person != user_id and @backs(person, id) }
+  any person: Text { person != user_id and @backs_wording(person, id) }
 }
 
 pub fn State.take_back(edit self, tx: Tx, id: Text) {
@@ -225,7 +225,7 @@ pub fn State.answer_and_start(edit self, tx: Tx, id: Text, next_id: Text) {
   // waiting question comes before the one that it started.
   claim if succeeds {
     any whole: Integer {
-      @is_exact(code, whole.value()) and @leads(code, next_id, whole.value())
+      @is_exact(code, whole.value()) and @comes_first(code, next_id, whole.value())
     }
   }
 

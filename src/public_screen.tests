@@ -45,7 +45,7 @@ test "the public screen follows a talk from start to end, with nobody signed in"
   })
 }
 
-test "the public screen catches up after a restart, and forecasts only a change of lead" {
+test "the public screen catches up after a restart, and forecasts only a change in what's next" {
   play(() => {
     hana = joined("hana")
     code = start_talk(hana)

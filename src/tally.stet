@@ -50,7 +50,7 @@ pub fn State.count_started_on(self, host_id: Text, day: time.Date) -> Int {
 }
 
 fn State.count_backers(self, id: Text) -> Int {
-  claim result == min(@people_behind(id).size, largest_count)
+  claim result == min(@question_backers(id).size, largest_count)
 
   if not @repeat_ids(id).is_empty() { return min(@backers_of(id).size, largest_count) }
 
@@ -81,16 +81,16 @@ pub spec fn State.is_waiting(self, code: Str, id: Text) -> Bool {
 }
 
 pub spec fn State.answers_had(self, code: Str, person: Text) -> Int {
-  @rows_of(code).count(row => row.1.status is :answered and @is_behind(person, row.0))
+  @rows_of(code).count(row => row.1.status is :answered and @backs_question(person, row.0))
 }
 
-pub spec fn State.unserved_behind(self, code: Str, id: Text) -> Int {
-  @people_behind(id).count(person => @answers_had(code, person) == 0)
+pub spec fn State.unserved_backers(self, code: Str, id: Text) -> Int {
+  @question_backers(id).count(person => @answers_had(code, person) == 0)
 }
 
 // A question's weight, on a scale where full backing counts for `whole`.
 pub spec fn State.weight(self, code: Str, id: Text, whole: Int) -> Int {
-  @people_behind(id).sum(person => whole / (@answers_had(code, person) + 1))
+  @question_backers(id).sum(person => whole / (@answers_had(code, person) + 1))
 }
 
 // Whether no share is rounded on that scale.
@@ -105,7 +105,7 @@ pub spec fn State.comes_before(self, code: Str, a: Text, b: Text, whole: Int) ->
 }
 
 // No waiting question is heavier than this one, or as heavy and older.
-pub spec fn State.leads(self, code: Str, id: Text, whole: Int) -> Bool {
+pub spec fn State.comes_first(self, code: Str, id: Text, whole: Int) -> Bool {
   every other: Text {
     if @is_waiting(code, other) { other == id or @comes_before(code, id, other, whole) }
   }
@@ -113,7 +113,7 @@ pub spec fn State.leads(self, code: Str, id: Text, whole: Int) -> Bool {
 
 pub spec fn State.is_next(self, code: Str, id: Text) -> Bool {
   @is_waiting(code, id) and any whole: Integer {
-    @is_exact(code, whole.value()) and @leads(code, id, whole.value())
+    @is_exact(code, whole.value()) and @comes_first(code, id, whole.value())
   }
 }
 
@@ -132,12 +132,14 @@ pub spec fn State.is_after_the_answer(self, earlier: State, code: Str) -> Bool {
 }
 
 pub spec fn State.takes_part(self, code: Str, person: Text) -> Bool {
-  any id: Text { @status_in(code, id) is not none and @is_behind(person, id) }
+  any id: Text {
+    @status_in(code, id) is not none and @backs_question(person, id)
+  }
 }
 
 pub spec fn State.is_still_hoping(self, code: Str, person: Text) -> Bool {
   any id: Text {
-    @status_in(code, id) is some(:waiting | :on_stage) and @is_behind(person, id)
+    @status_in(code, id) is some(:waiting | :on_stage) and @backs_question(person, id)
   }
 }
 
@@ -197,7 +199,7 @@ pub spec fn State.has_queue(self, code: Str, queue: Queue) -> Bool {
       @is_waiting(code, it.ballot.id)
         and it.ballot.oldest == @oldest_wording(it.ballot.id)
         and it.weight.value() == @weight(code, it.ballot.id, whole)
-        and it.unserved_backers == @unserved_behind(code, it.ballot.id)
+        and it.unserved_backers == @unserved_backers(code, it.ballot.id)
     }
     and every i in 0..places.size {
       every j in i + 1..places.size {
@@ -215,7 +217,7 @@ pub spec fn State.has_ballots(self, code: Str, ballots: [Ballot]) -> Bool {
     ballot.id == rows[i].0
       and ballot.oldest == @oldest_wording(ballot.id)
       and ballot.status == rows[i].1.status
-      and ballot.people() == @people_behind(ballot.id)
+      and ballot.people() == @question_backers(ballot.id)
   }
 }
 

@@ -25,16 +25,17 @@ pub spec fn State.oldest_wording(self, id: Text) -> Text {
   if @repeats_of(id).first() is some(repeat) and repeat < id { repeat } else { id }
 }
 
-// This is about one wording, and `is_behind` is about the whole question.
-pub spec fn State.backs(self, person: Text, id: Text) -> Bool {
-  @backings.row((id, person)) is not none
+pub spec fn State.backs_wording(self, person: Text, wording: Text) -> Bool {
+  @backings.row((wording, person)) is not none
 }
 
-pub spec fn State.is_behind(self, person: Text, id: Text) -> Bool {
-  any wording: Text { @is_wording_of(wording, id) and @backs(person, wording) }
+pub spec fn State.backs_question(self, person: Text, id: Text) -> Bool {
+  any wording: Text {
+    @is_wording_of(wording, id) and @backs_wording(person, wording)
+  }
 }
 
-pub spec fn State.people_behind(self, id: Text) -> [Text] {
+pub spec fn State.question_backers(self, id: Text) -> [Text] {
   once_each(@backings.entries().filter(row => @is_wording_of(row.0.0, id)).map(row => row.0.1))
 }
 
@@ -120,36 +121,38 @@ fn State.oldest_id(self, id: Text) -> Text {
 }
 
 fn State.backers_of(self, id: Text) -> List<Text> {
-  claim result == @people_behind(id)
+  claim result == @question_backers(id)
 
   (own, repeats) = (@backers_of_wording(id), @repeat_ids(id))
   people = if repeats.is_empty() { own } else { sorted_set(own + @backers_of_any(repeats)) }
   proof repeats_are_listed(self, id)
   proof people_are_listed(self, id)
-  prove every person: Text { people.has(person) == @is_behind(person, id) }
-  proof same_members_sorted(people, @people_behind(id), (a, b) => a < b)
+  prove every person: Text { people.has(person) == @backs_question(person, id) }
+  proof same_members_sorted(people, @question_backers(id), (a, b) => a < b)
   people
 }
 
 fn State.backers_of_any(self, wordings: [Text]) -> List<Text> {
-  claim every person: Text { result.has(person) == wordings.any(it => @backs(person, it)) }
+  claim every person: Text {
+    result.has(person) == wordings.any(it => @backs_wording(person, it))
+  }
 
   wordings.flat_map(it => @backers_of_wording(it))
 }
 
 fn State.backers_of_wording(self, id: Text) -> List<Text> {
   claim result.strictly_sorted((a, b) => a < b)
-  claim every person: Text { result.has(person) == @backs(person, id) }
+  claim every person: Text { result.has(person) == @backs_wording(person, id) }
 
   keys = @backings.all().under(id).keys()
   people = keys.map(key => key.1)
-  prove every key in keys { key.0 == id and @backs(key.1, id) }
+  prove every key in keys { key.0 == id and @backs_wording(key.1, id) }
   prove keys.strictly_sorted((a, b) => a < b)
   prove every person: Text {
-    if @backs(person, id) { people.has(person) }
+    if @backs_wording(person, id) { people.has(person) }
   }
 
-  prove every person in people { @backs(person, id) }
+  prove every person in people { @backs_wording(person, id) }
   people
 }
 

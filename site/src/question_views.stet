@@ -112,7 +112,8 @@ pub view StageCard(question: ShownQuestion, children: view()) {
   </article>
 }
 
-// An answer lowers its backers' weight, so the next question may be about to change.
+// An answer lowers its backers' weight, so the next question may be about to change. These words
+// are the only place where "the lead" isn't a merged question's first wording.
 pub view Forecast(board: Board) {
   if board.overtaker is some(question) {
     <p class="forecast">

@@ -3,16 +3,16 @@ part of state
 
 proof fn backers_are_traded(a: State, b: State, secret: Secret, id: Text) {
   require a.differs_in_secret(b, secret)
-  claim ranking.have_traded(a.people_behind(id), b.people_behind(id), secret.trade)
-  claim a.people_behind(id).size == b.people_behind(id).size
+  claim ranking.have_traded(a.question_backers(id), b.question_backers(id), secret.trade)
+  claim a.question_backers(id).size == b.question_backers(id).size
 
   people_are_listed(a, id)
   people_are_listed(b, id)
   prove every person: Text {
-    a.is_behind(person, id) == b.is_behind(ranking.traded(person, secret.trade), id)
+    a.backs_question(person, id) == b.backs_question(ranking.traded(person, secret.trade), id)
   }
 
-  ranking.a_trade_permutes(a.people_behind(id), b.people_behind(id), secret.trade)
+  ranking.a_trade_permutes(a.question_backers(id), b.question_backers(id), secret.trade)
 }
 
 pub proof fn ballots_are_traded(
@@ -103,7 +103,7 @@ pub proof fn own_part_is_the_same(a: State, b: State, secret: Secret, viewer: Te
   }
 
   claim every id: Text {
-    a.has_backed(viewer, code, id) == b.has_backed(viewer, code, id)
+    a.backs_wording_in(viewer, code, id) == b.backs_wording_in(viewer, code, id)
   }
 
   claim every id: Text {
@@ -125,11 +125,11 @@ pub proof fn other_backers_remain(a: State, b: State, secret: Secret, viewer: Te
   claim a.has_other_backers(viewer, id) == b.has_other_backers(viewer, id)
 
   prove every person: Text {
-    a.backs(person, id) == b.backs(ranking.traded(person, secret.trade), id)
+    a.backs_wording(person, id) == b.backs_wording(ranking.traded(person, secret.trade), id)
   }
 
   prove every person: Text {
-    b.backs(person, id) == a.backs(ranking.traded(person, secret.trade), id)
+    b.backs_wording(person, id) == a.backs_wording(ranking.traded(person, secret.trade), id)
   }
 }
 

@@ -98,7 +98,7 @@ pub fn a_trade_keeps_the_board(
 ) {
   proved require ranking.are_traded(a, b, trade) and questions.all_distinct(it => it.id)
   claim identical(describe(ranking.rank(a), questions), describe(ranking.rank(b), questions))
-  claim next_leader(a) == next_leader(b)
+  claim first_after_the_answer(a) == first_after_the_answer(b)
 
   (ours, theirs) = (ranking.rank(a), ranking.rank(b))
   (our_queue, their_queue) = (describe(ours, questions), describe(theirs, questions))
@@ -110,6 +110,6 @@ pub fn a_trade_keeps_the_board(
   proof ranking.a_trade_keeps_the_queue(a_later, b_later, trade, ours_later, theirs_later)
 }
 
-spec fn next_leader(ballots: [Ballot]) -> Text? {
+spec fn first_after_the_answer(ballots: [Ballot]) -> Text? {
   ranking.rank(after_the_answer(ballots)).places.first()?.ballot.id
 }

@@ -17,21 +17,21 @@ proof fn backers_are_counted(db: State, id: Text) {
 
   require db.repeats_of(id).is_empty()
 
-  claim rows.size() == db.people_behind(id).size
+  claim rows.size() == db.question_backers(id).size
 
   repeats_are_listed(db, id)
   people_are_listed(db, id)
-  prove every key in rows.keys() { key.0 == id and db.backs(key.1, id) }
-  prove every person in db.people_behind(id) { rows.keys().has((id, person)) }
-  pigeonhole(rows.keys(), key => key.1, db.people_behind(id))
-  pigeonhole(db.people_behind(id), person => (id, person), rows.keys())
+  prove every key in rows.keys() { key.0 == id and db.backs_wording(key.1, id) }
+  prove every person in db.question_backers(id) { rows.keys().has((id, person)) }
+  pigeonhole(rows.keys(), key => key.1, db.question_backers(id))
+  pigeonhole(db.question_backers(id), person => (id, person), rows.keys())
 }
 
 proof fn people_count_once(db: State, id: Text, person: Text) {
-  claim db.people_behind(id).count(p => p == person) == Int(db.is_behind(person, id))
+  claim db.question_backers(id).count(p => p == person) == Int(db.backs_question(person, id))
 
   people_are_listed(db, id)
-  ranking.counts_once(db.people_behind(id), person)
+  ranking.counts_once(db.question_backers(id), person)
 }
 
 proof fn answers_match(db: State, rows: [(Text, Question)], ballots: [Ballot], person: Text) {
@@ -39,11 +39,11 @@ proof fn answers_match(db: State, rows: [(Text, Question)], ballots: [Ballot], p
   require every i, ballot in ballots {
     ballot.id == rows[i].0
       and ballot.status == rows[i].1.status
-      and ballot.people() == db.people_behind(ballot.id)
+      and ballot.people() == db.question_backers(ballot.id)
   }
 
   claim ranking.answers_for(ballots, person)
-    == rows.count(row => row.1.status is :answered and db.is_behind(person, row.0))
+    == rows.count(row => row.1.status is :answered and db.backs_question(person, row.0))
 
   if rows.size > 0 {
     last = rows.size - 1
@@ -103,9 +103,9 @@ pub proof fn queue_matches_rows(db: State, code: Str, ballots: [Ballot], queue: 
   prove queue.places.all_distinct(it => it.ballot.oldest)
   prove db.is_exact(code, whole)
   prove every it in queue.places { ballots.has(it.ballot) and it.ballot.status is :waiting }
-  prove every it in queue.places { it.ballot.people() == db.people_behind(it.ballot.id) }
+  prove every it in queue.places { it.ballot.people() == db.question_backers(it.ballot.id) }
   prove every it in queue.places {
-    it.unserved_backers == db.unserved_behind(code, it.ballot.id)
+    it.unserved_backers == db.unserved_backers(code, it.ballot.id)
   }
 
   prove every it in queue.places {
@@ -125,30 +125,30 @@ pub proof fn first_is_next(db: State, code: Str, queue: Queue) {
 
   whole = queue.scale.whole.value()
   if queue.places.first() is some(first) {
-    prove db.leads(code, first.ballot.id, whole)
+    prove db.comes_first(code, first.ballot.id, whole)
     prove db.is_next(code, first.ballot.id)
     prove every id: Text {
       every scale: Integer {
         if db.is_waiting(code, id)
             and db.is_exact(code, scale.value())
-            and db.leads(code, id, scale.value()) {
+            and db.comes_first(code, id, scale.value()) {
           id == first.ballot.id
         }
       }
     } by {
-      only_one_leads(db, code, first.ballot.id, whole, id, scale.value())
+      only_one_comes_first(db, code, first.ballot.id, whole, id, scale.value())
     }
   }
 }
 
-// The same question leads on every exact scale.
-proof fn only_one_leads(db: State, code: Str, a: Text, a_whole: Int, b: Text, b_whole: Int) {
-  require db.is_waiting(code, a) and db.is_exact(code, a_whole) and db.leads(code, a, a_whole)
-  require db.is_waiting(code, b) and db.is_exact(code, b_whole) and db.leads(code, b, b_whole)
+// The same question comes first on every exact scale.
+proof fn only_one_comes_first(db: State, code: Str, a: Text, a_whole: Int, b: Text, b_whole: Int) {
+  require db.is_waiting(code, a) and db.is_exact(code, a_whole) and db.comes_first(code, a, a_whole)
+  require db.is_waiting(code, b) and db.is_exact(code, b_whole) and db.comes_first(code, b, b_whole)
   claim a == b
 
-  scales_agree(db, code, db.people_behind(a), a_whole, b_whole)
-  scales_agree(db, code, db.people_behind(b), a_whole, b_whole)
+  scales_agree(db, code, db.question_backers(a), a_whole, b_whole)
+  scales_agree(db, code, db.question_backers(b), a_whole, b_whole)
   scaling_keeps_order(db.weight(code, b, a_whole), db.weight(code, a, a_whole), b_whole)
   scaling_keeps_order(db.weight(code, a, b_whole), db.weight(code, b, b_whole), a_whole)
 }
@@ -200,7 +200,7 @@ proof fn picks_match_rows(db: State, code: Str, ballots: [Ballot], person: Text)
     if db.status_in(code, id) is not none { ballots.any(it => it.id == id) }
   }
 
-  prove every it in ballots { it.people().has(person) == db.is_behind(person, it.id) } by {
+  prove every it in ballots { it.people().has(person) == db.backs_question(person, it.id) } by {
     people_are_listed(db, it.id)
   }
 }
@@ -249,7 +249,7 @@ pub proof fn forecast_matches_rows(
   prove every row in later.rows_of(code) { later.status_in(code, row.0) == row.1.status }
   prove every it in ballots {
     later.oldest_wording(it.id) == db.oldest_wording(it.id)
-      and later.people_behind(it.id) == db.people_behind(it.id)
+      and later.question_backers(it.id) == db.question_backers(it.id)
   } by {
     repeats_line_up(db, later, it.id)
     people_line_up(db, later, it.id)
@@ -279,7 +279,7 @@ pub proof fn forecast_finds_the_next(
   }
 }
 
-// Going on stage charges nobody, so the question that was next still leads those that are waiting.
+// Going on stage charges nobody, so the question that was next still comes before all that wait.
 proof fn starting_is_free(before: State, after: State, code: Str, id: Text) {
   require before.is_next(code, id) and identical(before.backings, after.backings)
   require every other: Text {
@@ -289,7 +289,7 @@ proof fn starting_is_free(before: State, after: State, code: Str, id: Text) {
   }
 
   claim any whole: Integer {
-    after.is_exact(code, whole.value()) and after.leads(code, id, whole.value())
+    after.is_exact(code, whole.value()) and after.comes_first(code, id, whole.value())
   }
 
   prove every person: Text {
@@ -311,7 +311,7 @@ proof fn starting_is_free(before: State, after: State, code: Str, id: Text) {
 
   prove every other: Text {
     before.oldest_wording(other) == after.oldest_wording(other)
-      and before.people_behind(other) == after.people_behind(other)
+      and before.question_backers(other) == after.question_backers(other)
   } by {
     repeats_line_up(before, after, other)
     people_line_up(before, after, other)
@@ -330,8 +330,8 @@ proof fn starting_is_free(before: State, after: State, code: Str, id: Text) {
   }
 
   prove every whole: Integer {
-    if before.is_exact(code, whole.value()) and before.leads(code, id, whole.value()) {
-      after.is_exact(code, whole.value()) and after.leads(code, id, whole.value())
+    if before.is_exact(code, whole.value()) and before.comes_first(code, id, whole.value()) {
+      after.is_exact(code, whole.value()) and after.comes_first(code, id, whole.value())
     }
   }
 }

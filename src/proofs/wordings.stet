@@ -19,8 +19,10 @@ pub proof fn no_wording_is_older(db: State, id: Text) {
 
 // Everyone who backs any of a question's wordings is among its backers, and only once.
 pub proof fn people_are_listed(db: State, id: Text) {
-  claim db.people_behind(id).strictly_sorted((a, b) => a < b)
-  claim every person: Text { db.people_behind(id).has(person) == db.is_behind(person, id) }
+  claim db.question_backers(id).strictly_sorted((a, b) => a < b)
+  claim every person: Text {
+    db.question_backers(id).has(person) == db.backs_question(person, id)
+  }
 }
 
 pub proof fn repeats_line_up(a: State, b: State, id: Text) {
@@ -35,12 +37,12 @@ pub proof fn repeats_line_up(a: State, b: State, id: Text) {
 proof fn people_line_up(a: State, b: State, id: Text) {
   require identical(a.backings, b.backings)
   require every other: Text { a.merged_into(other) == b.merged_into(other) }
-  claim a.people_behind(id) == b.people_behind(id)
+  claim a.question_backers(id) == b.question_backers(id)
 
   people_are_listed(a, id)
   people_are_listed(b, id)
-  prove every person: Text { a.is_behind(person, id) == b.is_behind(person, id) }
-  same_members_sorted(a.people_behind(id), b.people_behind(id), (x, y) => x < y)
+  prove every person: Text { a.backs_question(person, id) == b.backs_question(person, id) }
+  same_members_sorted(a.question_backers(id), b.question_backers(id), (x, y) => x < y)
 }
 
 // Every wording's question has the same status in both, and an answered one has the same lead too.
@@ -79,19 +81,19 @@ proof fn picks_remain(a: State, b: State, code: Str, person: Text) {
   require a.is_regrouped_as(b, code)
   claim if a.takes_part(code, person) { b.takes_part(code, person) }
   claim every id: Text {
-    if a.status_in(code, id) == :answered and a.is_behind(person, id) {
-      b.status_in(code, id) == :answered and b.is_behind(person, id)
+    if a.status_in(code, id) == :answered and a.backs_question(person, id) {
+      b.status_in(code, id) == :answered and b.backs_question(person, id)
     }
   }
 
   prove every id: Text {
-    if a.backs(person, id) { b.is_behind(person, b.lead_of(id)) }
+    if a.backs_wording(person, id) { b.backs_question(person, b.lead_of(id)) }
   }
 }
 
 spec fn State.answered_picks(self, code: Str, person: Text) -> [Text] {
   @rows_of(code)
-    .filter(row => row.1.status is :answered and @is_behind(person, row.0))
+    .filter(row => row.1.status is :answered and @backs_question(person, row.0))
     .map(row => row.0)
 }
 
@@ -100,7 +102,7 @@ proof fn answers_are_listed(db: State, code: Str, person: Text) {
 
   claim picks.size == db.answers_had(code, person) and picks.strictly_sorted((x, y) => x < y)
   claim every id: Text {
-    picks.has(id) == (db.status_in(code, id) == :answered and db.is_behind(person, id))
+    picks.has(id) == (db.status_in(code, id) == :answered and db.backs_question(person, id))
   }
 
   rows_are_listed(db, code)
