@@ -6,16 +6,19 @@ import ./account { joined }
 import ./audience { Seat }
 import ./board { Board }
 import ./main { play }
-import ./sample_talk { SampleTalk, four_waiting, night, park, ramp, wake }
-import ./scene { Seed, any_of, ask_with, board_of, merging, moving, queue_of }
+import ./sample_talk { SampleTalk, four_waiting, night, park, ramp, second_answer, wake }
+import ./scene {
+  Seed, any_of, ask_with, board_of, card, left_the_stage, merging, moving, overtaken, press,
+  queue_of,
+}
 import ./state { AskedText }
 
 with scenarios, test_tabs
 
-// Asking for a box moves a test to Chromium, where a tap has a spot.
-fn open_phone(person: TestClient, address: Str) -> BrowserTab {
+// The default size is a phone's. Asking for a box moves a test to Chromium, where a tap has a spot.
+fn open_window(person: TestClient, address: Str, size: (Int, Int) = (390, 844)) -> BrowserTab {
   tab = person.open_tab(address)
-  tab.resize(390, 844)
+  tab.resize(size.0, size.1)
   tab.set_frame_rate(10)
   expect tab.bounding_box(css("html")).width > 0.0
   tab
@@ -27,26 +30,44 @@ fn top_layer(tab: BrowserTab) -> Text {
   dialogs.first_where(it => tab.is_visible(css(it))) else "html"
 }
 
+type Pointer = finger | mouse
+
 // Taps whatever is at this point of the window.
-fn tap_at(tab: BrowserTab, x: F64, y: F64) {
+fn tap_at(tab: BrowserTab, x: F64, y: F64, pointer: Pointer = :finger) {
   layer = css(top_layer(tab))
   box = tab.bounding_box(layer)
-  tab.finger_down(layer, x - box.x, y - box.y)
-  tab.finger_up()
+  match pointer {
+    :finger => {
+      tab.finger_down(layer, x - box.x, y - box.y)
+      tab.finger_up()
+    }
+    :mouse => {
+      tab.point_at(layer, x - box.x, y - box.y)
+      tab.pointer_down()
+      tab.pointer_up()
+    }
+  }
 }
 
 // A step takes some time itself, so a wait after it would put two taps too far apart.
 fn wait_until(time: Moment) { wait(max(time - Clock.now(), 0s)) }
 
-// `down` is how far down the target the finger lands, from 0 to 1.
-fn tap_twice(tab: BrowserTab, target: Str, down: F64 = 0.5) {
+// `down` is how far down the target the taps land, from 0 to 1. Unless it's told how far
+// `apart` the taps are, this tries two gaps.
+fn tap_twice(
+  tab: BrowserTab,
+  target: Str,
+  down: F64 = 0.5,
+  apart: Duration? = none,
+  pointer: Pointer = :finger,
+) {
   tab.hover(target)  // This scrolls to it.
   box = tab.bounding_box(target)
   (x, y) = (box.x + box.width / 2.0, box.y + box.height * down)
-  again_at = Clock.now() + each(600ms, 900ms)
-  tap_at(tab, x, y)
+  again_at = Clock.now() + (apart else each(600ms, 900ms))
+  tap_at(tab, x, y, pointer: pointer)
   wait_until(again_at)
-  tap_at(tab, x, y)
+  tap_at(tab, x, y, pointer: pointer)
   wait(2s)
 }
 
@@ -55,7 +76,7 @@ fn tap_twice(tab: BrowserTab, target: Str, down: F64 = 0.5) {
 test "two taps on Start answering don't mark the question answered" {
   play(() => {
     talk = four_waiting()
-    tab = open_phone(talk.hana, "/host/{talk.code}")
+    tab = open_window(talk.hana, "/host/{talk.code}")
     tap_twice(tab, "Start answering")
     expect talk.progress() == ([], park) and tab.is_visible("7 of 7 people")
     tab.tap("Mark answered")
@@ -66,7 +87,7 @@ test "two taps on Start answering don't mark the question answered" {
 test "two taps on Set aside take one question" {
   play(() => {
     talk = four_waiting()
-    tap_twice(open_phone(talk.hana, "/host/{talk.code}"), "Set aside")
+    tap_twice(open_window(talk.hana, "/host/{talk.code}"), "Set aside")
     expect queue_of(talk.code) == ["{ramp} 2.00", "{night} 1.00", "{wake} 1.00"]
   })
 }
@@ -74,7 +95,7 @@ test "two taps on Set aside take one question" {
 test "two taps on Merge them set nothing aside" {
   play(() => {
     talk = four_waiting()
-    tab = open_phone(talk.hana, "/host/{talk.code}")
+    tab = open_window(talk.hana, "/host/{talk.code}")
     for target in ["Merge {wake}", css("[role=option]", text: night)] {
       tab.tap(target)
       wait(2s)
@@ -90,15 +111,10 @@ test "two clicks on Put back return one question" {
   play(() => {
     talk = four_waiting()
     for id in [talk.id(night), talk.id(wake)] { talk.hana.send(moving(id, :waiting, :set_aside)) }
-    tab = open_phone(talk.hana, "/host/{talk.code}")
-    tab.resize(1280, 900)
+    tab = open_window(talk.hana, "/host/{talk.code}", size: (1280, 900))
     tab.click("Set aside (2)")
     (first, second) = (tab.texts(css(".text"))[0], tab.texts(css(".text"))[1])
-    tab.click("Put back {first}")
-    wait(each(600ms, 900ms))
-    tab.pointer_down()
-    tab.pointer_up()
-    wait(2s)
+    tap_twice(tab, "Put back {first}", pointer: :mouse)
     expect tab.texts(css(".text")) == [second] and tab.is_visible("Queue (3)")
   })
 }
@@ -108,7 +124,7 @@ test "two taps on a button that asks first leave its dialog open" {
     talk = four_waiting()
     (person, screen, button) =
       each((talk.hana, "host", "Merge {wake}"), (talk.flo, "t", "Take back {night}"))
-    tab = open_phone(person, "/{screen}/{talk.code}")
+    tab = open_window(person, "/{screen}/{talk.code}")
     tab.scroll_by(css("html"), 0.0, 1000.0)
     tap_twice(tab, button)
     expect tab.count(css("dialog[open]")) == 1 and queue_of(talk.code).size == 4
@@ -118,7 +134,7 @@ test "two taps on a button that asks first leave its dialog open" {
 test "two taps on a lead don't confirm the merge" {
   play(() => {
     talk = four_waiting()
-    tab = open_phone(talk.hana, "/host/{talk.code}")
+    tab = open_window(talk.hana, "/host/{talk.code}")
     for target in ["Merge {wake}", css("[role=option]", text: night)] {
       tab.tap(target)
       wait(2s)
@@ -139,7 +155,7 @@ test "two taps on a lead don't confirm the merge" {
 test "the second tap doesn't hide the first one's refusal" {
   play(() => {
     (talk, hal) = (four_waiting(), joined("hal"))
-    tab = open_phone(talk.hana, "/host/{talk.code}")
+    tab = open_window(talk.hana, "/host/{talk.code}")
     box = tab.bounding_box("Start answering")
     tab.set_network(:late_request(200ms))
     tab.tap("Start answering")
@@ -155,6 +171,8 @@ test "the second tap doesn't hide the first one's refusal" {
   })
 }
 
+// ## "Answered, start the next"
+
 const long_question = "Where will residents park while the line is being built, given that the council has already sold the car park behind the library, and that the permits for the side streets were all taken up last year? And will there be any help for people who have to drive for their work?"
 
 test "two taps on a tall card's Answered, start the next leave the talk open" {
@@ -166,10 +184,71 @@ test "two taps on a tall card's Answered, start the next leave the talk open" {
     }
 
     talk.hana.send(moving(talk.id(long_question), :waiting, :on_stage))
-    tab = open_phone(talk.hana, "/host/{talk.code}")
+    tab = open_window(talk.hana, "/host/{talk.code}")
     tab.tap("Asked 4 times")
-    tap_twice(tab, "Answered, start the next", down: each(0.05, 0.5))
+    tap_twice(tab, press, down: each(0.05, 0.5))
     expect talk.progress() == ([long_question], ramp) and board_of(talk.code).talk.phase is :open
+  })
+}
+
+test "two clicks in the same spot are one press, even if the first has been saved" {
+  set_time_limit(120s)
+  play(() => {
+    (talk, apart) = (second_answer(), each(300ms, 800ms))
+    tab = open_window(talk.hana, "/host/{talk.code}", size: (each(390, 1280), 844))
+    tap_twice(tab, press, apart: apart, pointer: :mouse)
+    wait(1m)
+    expect talk.progress() == ([park, ramp], night) and queue_of(talk.code) == ["{wake} 1.00"]
+    tap_twice(tab, press, apart: apart, pointer: :mouse)
+    wait(1m)
+    expect talk.progress() == ([park, ramp, night], wake)
+  })
+}
+
+test "the card's buttons are off for a second after a press, and then work" {
+  play(() => {
+    talk = second_answer()
+    tab = talk.hana.open_tab("/host/{talk.code}")
+    buttons: List<Text> = [press, "Mark answered", "Set aside", "Return to the queue"]
+    tab.click(press)
+    wait(850ms)
+    expect card(tab) == [night, "Then: {wake}"] and buttons.all(it => tab.is_disabled(it))
+    wait(150ms)
+    expect buttons.all(it => tab.is_enabled(it))
+    tab.click("Mark answered")
+    expect talk.progress() == ([park, ramp, night], none) and tab.is_enabled("Start answering")
+  })
+}
+
+test "after a refusal, the second click can't land on the card that takes the stage's place" {
+  play(() => {
+    talk = second_answer()
+    tab = talk.hana.open_tab("/host/{talk.code}")
+    tab.set_network(:late_request(200ms))
+    tab.click(press)
+    talk.hana.send(moving(talk.id(ramp), :on_stage, :waiting))
+    wait(600ms)
+    expect tab.is_visible(left_the_stage)
+    expect tab.is_disabled("Start answering") and tab.is_disabled("Set aside")
+    wait(400ms)
+    tab.click("Start answering")
+    expect talk.progress() == ([park], ramp)
+  })
+}
+
+test "the second click neither hides a refusal nor starts the question that the card names by then" {
+  play(() => {
+    (talk, hal) = (second_answer(), joined("hal"))
+    tab = open_window(talk.hana, "/host/{talk.code}", size: (1280, 900))
+    tab.set_network(:late_request(100ms))
+    tab.click(press)
+    hal.send(Server.audience.set_backing(talk.id(wake), true))
+    wait(each(300ms, 800ms))
+    expect card(tab) == [ramp, "Then: {wake}"]
+    tab.pointer_down()
+    tab.pointer_up()
+    wait(2s)
+    expect talk.progress() == ([park], ramp) and tab.is_visible(overtaken)
   })
 }
 
@@ -178,7 +257,7 @@ test "two taps on a tall card's Answered, start the next leave the talk open" {
 test "two taps on Ask back nothing else" {
   play(() => {
     (talk, bike) = (four_waiting(), "Can I bring a bike?")
-    tab = open_phone(joined("hal"), "/t/{talk.code}")
+    tab = open_window(joined("hal"), "/t/{talk.code}")
     tab.type("Your question", bike)
     tap_twice(tab, "Ask", down: each(0.5, 0.95))
     expect queue_of(talk.code)
@@ -189,7 +268,7 @@ test "two taps on Ask back nothing else" {
 test "two taps on Take it back back nothing" {
   play(() => {
     talk = four_waiting()
-    tab = open_phone(talk.flo, "/t/{talk.code}")
+    tab = open_window(talk.flo, "/t/{talk.code}")
     tab.tap("Take back {night}")
     wait(2s)
     tap_twice(tab, "Take it back", down: each(0.02, 0.5))
@@ -200,7 +279,7 @@ test "two taps on Take it back back nothing" {
 test "two taps on Back this don't back the question that takes its place" {
   play(() => {
     talk = four_waiting()
-    tap_twice(open_phone(joined("hal"), "/t/{talk.code}"), "Back {wake}")
+    tap_twice(open_window(joined("hal"), "/t/{talk.code}"), "Back {wake}")
     expect queue_of(talk.code) == ["{park} 3.00", "{ramp} 2.00", "{wake} 2.00", "{night} 1.00"]
   })
 }
@@ -208,7 +287,7 @@ test "two taps on Back this don't back the question that takes its place" {
 test "two taps on Back this don't withdraw the backing again" {
   play(() => {
     talk = four_waiting()
-    tap_twice(open_phone(joined("hal"), "/t/{talk.code}"), "Back {park}")
+    tap_twice(open_window(joined("hal"), "/t/{talk.code}"), "Back {park}")
     expect queue_of(talk.code) == ["{park} 4.00", "{ramp} 2.00", "{night} 1.00", "{wake} 1.00"]
   })
 }
@@ -218,7 +297,7 @@ test "two taps on Back this don't withdraw the backing again" {
 test "a tap on another question's button counts at once" {
   play(() => {
     talk = four_waiting()
-    tab = open_phone(joined("hal"), "/t/{talk.code}")
+    tab = open_window(joined("hal"), "/t/{talk.code}")
     tab.tap("Back {park}")
     wait(each(0ms, 600ms, 900ms))
     tab.tap("Back {ramp}")
@@ -230,8 +309,7 @@ test "a tap on another question's button counts at once" {
 test "so does the host's, and one in the same spot counts once the second is up" {
   play(() => {
     talk = four_waiting()
-    tab = open_phone(talk.hana, "/host/{talk.code}")
-    tab.resize(1280, 900)
+    tab = open_window(talk.hana, "/host/{talk.code}", size: (1280, 900))
     tab.tap("Set aside {wake}")
     wait(200ms)
     tab.tap("Set aside")
@@ -247,7 +325,7 @@ test "so does the host's, and one in the same spot counts once the second is up"
 test "a tap elsewhere doesn't end the first spot's second, and a key isn't a tap" {
   play(() => {
     talk = four_waiting()
-    tab = open_phone(joined("hal"), "/t/{talk.code}")
+    tab = open_window(joined("hal"), "/t/{talk.code}")
     for text in [park, ramp, park] {
       tab.tap("Back {text}")
       wait(300ms)
@@ -263,7 +341,7 @@ test "what only opens, closes or ticks takes both taps" {
   play(() => {
     talk = four_waiting()
     talk.hana.send(merging(talk.id(wake), talk.id(park)))
-    tab = open_phone(joined("hal"), "/t/{talk.code}")
+    tab = open_window(joined("hal"), "/t/{talk.code}")
     tab.type("Your question", "Bikes?")
     for target in ["Asked twice", "Show my name"] {
       for _ in 0..2 {
@@ -298,9 +376,9 @@ test "on any button, the second tap saves nothing, and does nothing if the first
     (talk, is_host) = (four_waiting(), seed % 2 == 0)
     talk.hana.send(merging(ask_with([talk.ann], talk.code, "Cars?"), talk.id(park)))
     tab = if is_host {
-      open_phone(talk.hana, "/host/{talk.code}")
+      open_window(talk.hana, "/host/{talk.code}")
     } else {
-      open_phone(talk.flo, "/t/{talk.code}")
+      open_window(talk.flo, "/t/{talk.code}")
     }
 
     tab.scroll_by(css("html"), 0.0, rng.float() * 750.0)

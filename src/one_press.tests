@@ -8,13 +8,11 @@ import ./main { play }
 import ./ranking { Status }
 import ./sample_talk { SampleTalk, first_answer, night, park, ramp, second_answer, wake }
 import ./scene {
-  ask_with, board_of, merging, moving, pressing, queue_of, refusal, setting_phase, start_talk,
+  ask_with, board_of, left_the_stage, merging, moving, overtaken, pressing, queue_of, refusal,
+  setting_phase, start_talk,
 }
 
 with scenarios
-
-pub const left_the_stage = "That question is no longer on stage, so nothing was changed."
-pub const overtaken = "Another question is next now, so nothing was changed."
 
 test "a press answers one question and starts the next, and a restart changes nothing" {
   play(() => {

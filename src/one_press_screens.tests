@@ -4,16 +4,12 @@ import server/scenarios { becomes_true, wait }
 import ./account { joined }
 import ./audience
 import ./main { play }
-import ./one_press { left_the_stage, overtaken }
-import ./sample_talk { SampleTalk, first_answer, night, park, ramp, second_answer, wake }
-import ./scene { ask_with, merging, moving, queue_of, setting_phase }
+import ./sample_talk { first_answer, night, park, ramp, second_answer, wake }
+import ./scene {
+  ask_with, card, left_the_stage, merging, moving, overtaken, press, queue_of, setting_phase,
+}
 
 with scenarios, test_tabs
-
-const press = "Answered, start the next"
-
-// What the stage card says is being answered, and what it names.
-fn card(tab: BrowserTab) -> List<Text> { tab.texts(css(".stage .headline, .one-press p")) }
 
 test "one press finishes an answer and starts the next, for as long as a question is waiting" {
   play(() => {
@@ -146,82 +142,5 @@ test "a press whose reply is lost is counted once" {
     wait(45s)
     expect talk.progress() == ([park, ramp], night) and talk.answers() == [1, 1, 1, 1, 1, 0, 0]
     expect card(tab) == [night, "Then: {wake}"] and not tab.is_visible(left_the_stage)
-  })
-}
-
-// Asking for a box moves a test to Chromium, where a click has a spot.
-fn open_with_layout(talk: SampleTalk) -> BrowserTab {
-  tab = talk.hana.open_tab("/host/{talk.code}")
-  expect tab.bounding_box(press).height > 0.0
-  tab
-}
-
-// Clicks the button, and then whatever is under the pointer.
-fn click_twice(tab: BrowserTab, apart: Duration) {
-  tab.click(press)
-  wait(apart)
-  tab.pointer_down()
-  tab.pointer_up()
-}
-
-test "two clicks in the same spot are one press, even if the first has been saved" {
-  set_time_limit(120s)
-  play(() => {
-    (talk, apart) = (second_answer(), each(300ms, 800ms))
-    tab = open_with_layout(talk)
-    tab.resize(each(390, 1280), 844)
-    click_twice(tab, apart)
-    wait(1m)
-    expect talk.progress() == ([park, ramp], night) and queue_of(talk.code) == ["{wake} 1.00"]
-    click_twice(tab, apart)
-    wait(1m)
-    expect talk.progress() == ([park, ramp, night], wake)
-  })
-}
-
-test "the card's buttons are off for a second after a press, and then work" {
-  play(() => {
-    talk = second_answer()
-    tab = talk.hana.open_tab("/host/{talk.code}")
-    buttons: List<Text> = [press, "Mark answered", "Set aside", "Return to the queue"]
-    tab.click(press)
-    wait(850ms)
-    expect card(tab) == [night, "Then: {wake}"] and buttons.all(it => tab.is_disabled(it))
-    wait(150ms)
-    expect buttons.all(it => tab.is_enabled(it))
-    tab.click("Mark answered")
-    expect talk.progress() == ([park, ramp, night], none) and tab.is_enabled("Start answering")
-  })
-}
-
-test "after a refusal, the second click can't land on the card that takes the stage's place" {
-  play(() => {
-    talk = second_answer()
-    tab = talk.hana.open_tab("/host/{talk.code}")
-    tab.set_network(:late_request(200ms))
-    tab.click(press)
-    talk.hana.send(moving(talk.id(ramp), :on_stage, :waiting))
-    wait(600ms)
-    expect tab.is_visible(left_the_stage)
-    expect tab.is_disabled("Start answering") and tab.is_disabled("Set aside")
-    wait(400ms)
-    tab.click("Start answering")
-    expect talk.progress() == ([park], ramp)
-  })
-}
-
-test "the second click neither hides a refusal nor starts the question that the card names by then" {
-  play(() => {
-    (talk, hal) = (second_answer(), joined("hal"))
-    tab = open_with_layout(talk)
-    tab.set_network(:late_request(100ms))
-    tab.click(press)
-    hal.send(Server.audience.set_backing(talk.id(wake), true))
-    wait(each(300ms, 800ms))
-    expect card(tab) == [ramp, "Then: {wake}"]
-    tab.pointer_down()
-    tab.pointer_up()
-    wait(2s)
-    expect talk.progress() == ([park], ramp) and tab.is_visible(overtaken)
   })
 }

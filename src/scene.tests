@@ -1,6 +1,7 @@
 // Steps that many scenes share.
 import calls { ExportCall, Seen }
 import random { Rng }
+import test_tabs { BrowserTab, css }
 import server/scenarios { TestClient, anonymous }
 import ./audience
 import ./board { Board }
@@ -62,3 +63,14 @@ pub fn refusal<T: Owned>(caller: TestClient, call: ExportCall<T>) -> Text? {
   _ = caller.send(call) catch error { return error.message }
   none
 }
+
+// ## The host's stage card
+
+pub const press = "Answered, start the next"
+
+// Two reasons that a press is refused.
+pub const left_the_stage = "That question is no longer on stage, so nothing was changed."
+pub const overtaken = "Another question is next now, so nothing was changed."
+
+// What the stage card says is being answered, and what it names.
+pub fn card(tab: BrowserTab) -> List<Text> { tab.texts(css(".stage .headline, .one-press p")) }

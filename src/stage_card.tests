@@ -5,17 +5,12 @@ import server/scenarios { wait }
 import ./audience
 import ./main { play }
 import ./sample_talk { SampleTalk, first_answer, park, ramp }
-import ./scene { Seed, any_of, ask_with, board_of, queue_of, refusal }
+import ./scene { Seed, any_of, ask_with, board_of, press, queue_of, refusal }
 import ./state { AskedText }
 
 with scenarios, test_tabs
 
-const buttons: List<Text> = [
-  "Mark answered",
-  "Set aside",
-  "Return to the queue",
-  "Answered, start the next",
-]
+const buttons: List<Text> = ["Mark answered", "Set aside", "Return to the queue", press]
 
 fn places(tab: BrowserTab) -> List<BoundingBox> { buttons.map(it => tab.bounding_box(it)) }
 
