@@ -170,20 +170,6 @@ test "a notice that quotes nothing is still shown" {
   })
 }
 
-test "someone who is typing a repeat is offered the question that's already there" {
-  play(() => {
-    hana = joined("hana")
-    code = start_talk(hana)
-    _ = (ask_with([hana], code, "Noise?"), ask_with([hana], code, "Parking permits?"))
-    tab = joined("ann").open_tab("/t/{code}")
-    tab.type("Your question", "A permit for parking")
-    expect tab.texts(css(".similar li div")) == ["Parking permits?"] and tab.is_visible("20/280")
-    tab.click(css(".similar button"))
-    wait(1s)
-    expect queue_of(code) == ["Parking permits? 2.00", "Noise? 1.00"]
-  })
-}
-
 test "a half-typed question and its length outlast a reload" {
   play(() => {
     tab = joined("ann").open_tab("/t/{start_talk(joined("hana"))}")
@@ -216,7 +202,7 @@ test "a question of nothing but wide spaces is refused" {
   })
 }
 
-test "so is one of other blanks, at the field, and one with anything to see is accepted" {
+test "a question of invisible characters is refused at the field, and any visible one is accepted" {
   play(() => {
     code = start_talk(joined("hana"))
     tab = joined("hal").open_tab("/t/{code}")
@@ -345,7 +331,7 @@ test "a phone shows the next question, its button and the way to ask without scr
   })
 }
 
-test "the queue begins there however long the title and the question on stage are, in ordinary words" {
+test "a phone's first screenful has the queue's head, under any title and question in ordinary words" {
   set_time_limit(120s)
   play(() => {
     (hana, ann) = (joined("hana"), joined("ann"))
@@ -370,7 +356,7 @@ test "the queue begins there however long the title and the question on stage ar
   })
 }
 
-test "it still does when two merged questions have bylines of an ordinary length" {
+test "a phone's first screenful has the queue's head when two merged questions have ordinary bylines" {
   set_time_limit(120s)
   play(() => {
     hana = joined("hana.whitfield")

@@ -205,7 +205,7 @@ test "two clicks in the same spot are one press, even if the first has been save
   })
 }
 
-test "the card's buttons are off for a second after a press, and then work" {
+test "the stage card's buttons are off for a second after a press, and then work" {
   play(() => {
     talk = second_answer()
     tab = talk.hana.open_tab("/host/{talk.code}")
@@ -306,7 +306,7 @@ test "a tap on another question's button counts at once" {
   })
 }
 
-test "so does the host's, and one in the same spot counts once the second is up" {
+test "the host's tap on another button counts at once, and one in the same spot after a second" {
   play(() => {
     talk = four_waiting()
     tab = open_window(talk.hana, "/host/{talk.code}", size: (1280, 900))

@@ -98,7 +98,7 @@ test "an answer whose reply is lost is counted once" {
   })
 }
 
-test "someone else can't open the desk" {
+test "nobody but the host can open the desk" {
   play(() => {
     code = start_talk(joined("hana"))
     expect joined("ann").open_tab("/host/{code}").is_visible("That's only for this talk's host.")

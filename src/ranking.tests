@@ -108,7 +108,7 @@ test "a faction of 30 gets 29 answers before any of 70 people who each back only
   expect order(answered_for(faction, 29) + waiting)[0] == "p0"
 }
 
-test "those 70 are heard third if 10 of them back the oldest question" {
+test "70 people are heard third beside a faction of 30, if 10 of them back the oldest question" {
   (allies, answers_before): (Size, Int) = each((1, 29), (10, 2))
   var ballots = List.filled_by(70, i => Ballot("a{i.zero_pad(2)}", :waiting, ["p{i}"]))
     + List.filled_by(30, i => Ballot("f{i.zero_pad(2)}", :waiting, people("f", 30)))

@@ -96,20 +96,6 @@ test "a repeat's backer still has it as their pick on stage, set aside and answe
   })
 }
 
-test "someone who types any of its wordings is offered the merged question once" {
-  play(() => {
-    talk = parking_merged()
-    tab = talk.di.open_tab("/t/{talk.code}")
-    tab.type(
-      "Your question",
-      each("residents park", "parking spaces", "residents park in parking spaces"),
-    )
-    expect tab.count(css(".similar li")) == 1
-    expect tab.has_text(css(".similar li"), spaces)
-      and tab.has_text(css(".similar li"), "Asked twice")
-  })
-}
-
 test "a merged question has no button to take it back" {
   play(() => {
     hana = joined("hana")

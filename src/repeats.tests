@@ -34,7 +34,7 @@ test "a merged question counts each backer once and is as old as its oldest word
   })
 }
 
-test "its answer costs each backer one answer, and nothing escapes once it's on stage" {
+test "a merged question's answer costs each backer one answer, and nothing escapes it on stage" {
   play(() => {
     talk = parking_merged()
     SampleTalk { code, hana, ann, bo, cy, .. } = talk
@@ -99,7 +99,7 @@ test "a lead that's merged brings its repeats, and leaves them when it's split o
   })
 }
 
-test "it's set aside and put back whole, and meanwhile only its own people can read it" {
+test "a merged question is set aside and put back whole, and meanwhile only its people can read it" {
   play(() => {
     talk = parking_merged()
     SampleTalk { code, hana, .. } = talk
@@ -121,7 +121,7 @@ test "it's set aside and put back whole, and meanwhile only its own people can r
   })
 }
 
-test "each refusal says why, and changes nothing" {
+test "each refused merge, split or move of a repeat says why, and changes nothing" {
   play(() => {
     talk = parking_merged()
     SampleTalk { code, hana, .. } = talk

@@ -14,7 +14,7 @@ const buttons: List<Text> = ["Mark answered", "Set aside", "Return to the queue"
 
 fn places(tab: BrowserTab) -> List<BoundingBox> { buttons.map(it => tab.bounding_box(it)) }
 
-test "the buttons stay put as a forecast comes and goes, so a tap lands where it was aimed" {
+test "the stage card's buttons stay put as a forecast comes and goes, so a tap lands as aimed" {
   play(() => {
     talk = first_answer()
     tab = talk.hana.open_tab("/host/{talk.code}")
@@ -96,7 +96,7 @@ fn expect_nothing_to_move(size: (Int, Int), scrolled: F64, changes: [Change]) {
 
 const windows: List<(Int, Int)> = [(390, 844), (1280, 900), (1280, 600), (700, 1000)]
 
-test "whatever the audience does, each button keeps its place" (seed: Seed) {
+test "whatever the audience does, each button on the stage card keeps its place" (seed: Seed) {
   set_time_limit(120s)
   var rng = random.new(seed)
   changes = List.filled_by(12, _ => {
@@ -109,7 +109,7 @@ test "whatever the audience does, each button keeps its place" (seed: Seed) {
   play(() => expect_nothing_to_move(windows[seed % windows.size], scrolled, changes))
 }
 
-test "that's so as the queue empties and fills, on a page that's scrolled or not" {
+test "the stage card's buttons stay put as the queue empties and fills, scrolled or not" {
   set_time_limit(120s)
   changes: List<Change> =
     [:clear_the_queue] + Words.all.flat_map(words => [Change.ask(0, words), Change.clear_the_queue])

@@ -5,8 +5,8 @@ import unicode
 import server/scenarios { wait }
 import ./account { joined }
 import ./main { play }
-import ./sample_talk { four_waiting, park, ramp }
-import ./scene { Seed, any_of, ask_with, board_of, merging, start_talk }
+import ./sample_talk { four_waiting, park, parking_merged, ramp, spaces }
+import ./scene { Seed, any_of, ask_with, board_of, merging, queue_of, start_talk }
 import ./state { AskedText }
 
 with scenarios, test_tabs
@@ -14,6 +14,34 @@ with scenarios, test_tabs
 fn offered(tab: BrowserTab, typed: Str) -> List<Text> {
   tab.type("Your question", typed)
   tab.texts(css(".similar p[dir]"))
+}
+
+test "someone who is typing a repeat is offered the question that's already there" {
+  play(() => {
+    hana = joined("hana")
+    code = start_talk(hana)
+    _ = (ask_with([hana], code, "Noise?"), ask_with([hana], code, "Parking permits?"))
+    tab = joined("ann").open_tab("/t/{code}")
+    tab.type("Your question", "A permit for parking")
+    expect tab.texts(css(".similar li div")) == ["Parking permits?"] and tab.is_visible("20/280")
+    tab.click(css(".similar button"))
+    wait(1s)
+    expect queue_of(code) == ["Parking permits? 2.00", "Noise? 1.00"]
+  })
+}
+
+test "someone who types any wording of a merged question is offered it once" {
+  play(() => {
+    talk = parking_merged()
+    tab = talk.di.open_tab("/t/{talk.code}")
+    tab.type(
+      "Your question",
+      each("residents park", "parking spaces", "residents park in parking spaces"),
+    )
+    expect tab.count(css(".similar li")) == 1
+    expect tab.has_text(css(".similar li"), spaces)
+      and tab.has_text(css(".similar li"), "Asked twice")
+  })
 }
 
 test "a question that's typed word for word is offered, however few its telling words" {
@@ -32,7 +60,7 @@ test "a question that's typed word for word is offered, however few its telling 
   })
 }
 
-test "it's offered ahead of heavier ones that only resemble it, which keep their order" {
+test "a question typed word for word comes before heavier look-alikes, which keep their order" {
   play(() => {
     talk = four_waiting()
     (free, late, vans) =
