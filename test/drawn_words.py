@@ -3,7 +3,8 @@
 import re
 
 from chromium import chromium
-from crowd import Person, built_server, turn
+from server import Person, built_server
+from turns import turn
 
 PHONE, PROJECTOR = (390, 844), (1280, 720)
 FIRMS = "למה Siemens קיבלה את החוזה ולא Alstom בסוף?"
@@ -140,14 +141,10 @@ def ask(person, code, text):
     return person.call("audience/ask", code=code, text=text, is_signed=True)
 
 
-def move(host, question, was, to):
-    host.call("hosting/move", question_id=question, **{"from": was, "to": to})
-
-
 def check_hebrew_beside_english(tab, host, guest):
     code = host.call("talks/create", details={"title": "Trams"})
     english = ask(host, code, ENGLISH)
-    move(host, english, "waiting", "on_stage")
+    host.move(english, "waiting", "on_stage")
     firms, _ = ask(guest, code, FIRMS), ask(guest, code, PARKING)
     screens = [("screen", PROJECTOR), ("host", PROJECTOR), ("host", PHONE), ("t", PHONE)]
     for screen, size in screens:
@@ -177,9 +174,9 @@ def tour(tab, host, guest, text, size):
     code = host.call("talks/create", details={"title": text[:120]})
     answered, aside = ask(host, code, text), ask(guest, code, text)
     host.call("audience/set_backing", question_id=answered, is_backing=False)
-    move(host, aside, "waiting", "set_aside")
-    move(host, answered, "waiting", "on_stage")
-    move(host, answered, "on_stage", "answered")
+    host.move(aside, "waiting", "set_aside")
+    host.move(answered, "waiting", "on_stage")
+    host.move(answered, "on_stage", "answered")
 
     # The first answer will put the guest's merged question ahead of the host's second.
     ids = [ask(person, code, text) for person in [host] * 3 + [guest] * 3]
@@ -192,7 +189,7 @@ def tour(tab, host, guest, text, size):
 
     for moment in ("up next", "on stage"):
         if moment == "on stage":
-            move(host, ids[0], "waiting", "on_stage")
+            host.move(ids[0], "waiting", "on_stage")
         tab.open(host, f"/screen/{code}", PROJECTOR)
         yield f"the projector, with a question {moment}"
         tab.open(host, f"/host/{code}", size)

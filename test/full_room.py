@@ -8,7 +8,9 @@ import collections
 import fractions
 import time
 
-from crowd import Person, built_server, fill_talk, join_room, turn
+from full_talk import fill_talk, join_room
+from server import Person, built_server
+from turns import turn
 
 ANSWERS, PRESSES = 60, 10
 
@@ -29,13 +31,13 @@ def run_talk(host, room):
         assert [queued["question"]["id"] for queued in board["queue"]] == expected
         assert host.call("hosting/desk", code=code)["reach"]["unserved"] == len(room) - len(answers)
 
-        for step in ({"from": "waiting", "to": "on_stage"}, {"from": "on_stage", "to": "answered"}):
-            host.call("hosting/move", question_id=expected[0], **step)
+        host.move(expected[0], "waiting", "on_stage")
+        host.move(expected[0], "on_stage", "answered")
         answers.update(waiting.pop(expected[0]))
     print(f"The slowest board took {slowest * 1000:.0f} ms.")
 
     staged, slowest = max(waiting, key=weight), 0
-    host.call("hosting/move", question_id=staged, **{"from": "waiting", "to": "on_stage"})
+    host.move(staged, "waiting", "on_stage")
     for _ in range(PRESSES):
         answers.update(waiting.pop(staged))
         following = max(waiting, key=weight)

@@ -16,7 +16,9 @@ import threading
 import time
 import urllib.parse
 
-from crowd import Person, built_server, fill_talk, join_room, turn
+from full_talk import fill_talk, join_room
+from server import Person, built_server
+from turns import turn
 
 VISITORS = 150
 OPENING_SECONDS = 4  # If they all open in the same instant, Stet turns a few away to ask again.
@@ -150,9 +152,9 @@ def run_talk():
     board = expect_up_to_date("After everyone backed a question at once", pages, host, code)
     assert board["queue"][0]["question"]["backers"] == len(room)
 
-    for step in ({"from": "waiting", "to": "on_stage"}, {"from": "on_stage", "to": "answered"}):
-        host.call("hosting/move", question_id=last, **step)
-        board = expect_up_to_date(f"After its move to {step['to']}", pages, host, code)
+    for was, to in [("waiting", "on_stage"), ("on_stage", "answered")]:
+        host.move(last, was, to)
+        board = expect_up_to_date(f"After its move to {to}", pages, host, code)
     assert [question["id"] for question in board["answered"]] == [last]
 
     # A server that had no room to hold their requests would have the pages asking over and over.

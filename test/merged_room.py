@@ -1,17 +1,25 @@
 #!/usr/bin/env python3
 """Merges all 1,200 questions of the largest talk into one, and takes that through every change."""
+import contextlib
 import time
 
-from crowd import Person, ask, built_server, fill_talk, join_room, turn
+from full_talk import ask, fill_talk, join_room
+from server import Person, built_server
+from turns import turn
 
 slowest = {}
 
 
-def call(person, export, **arguments):
+@contextlib.contextmanager
+def timed(export):
     started = time.monotonic()
-    reply = person.call(export, **arguments)
+    yield
     slowest[export] = max(slowest.get(export, 0), time.monotonic() - started)
-    return reply
+
+
+def call(person, export, **arguments):
+    with timed(export):
+        return person.call(export, **arguments)
 
 
 def run_talk(host, room):
@@ -48,7 +56,8 @@ def run_talk(host, room):
     call(room[1], "audience/set_backing", question_id=lead, is_backing=True)
     path = ["waiting", "set_aside", "waiting", "on_stage", "answered"]
     for before, after in zip(path, path[1:]):
-        call(host, "hosting/move", question_id=lead, **{"from": before, "to": after})
+        with timed("hosting/move"):
+            host.move(lead, before, after)
         seat = call(room[3], "audience/seat", code=code)
         assert seat["answers"] == (after == "answered")
         assert [len(it["repeats"]) for it in seat["set_aside"]] == [1199] * (after == "set_aside")

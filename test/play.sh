@@ -4,7 +4,7 @@
 # It's skipped if Chromium doesn't start. To have it fail instead, as in CI, remove --skip-without-chromium.
 cd "$(dirname "$0")/.." || exit
 # On a busy machine, Chromium is still writing to its profile when that's removed, which fails the
-# script. So this takes turns with the scripts that load every core, by the lock in crowd.py.
-exec 9<test/play.sh
+# script. So this takes turns with the scripts that load every core, as turns.py explains.
+exec 9<test/turns.lock
 if command -v flock >/dev/null; then flock 9; fi
 exec node "$STET_ROOT/web/browser/screenshots.mjs" --skip-without-chromium "$PROGRAM" tmp/frames.png

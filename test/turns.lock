@@ -1,0 +1,1 @@
+A script locks this file while it has its turn. See turns.py.
