@@ -3,7 +3,8 @@ import icons { Icon }
 import ../../share/talk_code
 import ../../src/board
 import ../../src/hosting
-import ./host_lists { HostLists, Lectern }
+import ./host_lists { HostLists }
+import ./host_stage { Lectern }
 import ./layout { Shell }
 import ./question_views { TalkHeading }
 import ./reach_card { ReachCard }
