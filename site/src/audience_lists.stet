@@ -3,9 +3,9 @@ import icons { Icon }
 import widgets/dialog
 import widgets/tabs
 import ../../src/audience { Seat }
-import ../../src/board { Board, Queued, ShownQuestion, Wording }
+import ../../src/board { Board, Queued, ShownQuestion }
 import ./merged { is_backed, is_mine }
-import ./question_views { QueueRow, SettledRow, WeightKey }
+import ./question_views { About, QueueRow, SettledRow, WeightKey }
 
 // A new question starts near the bottom of the queue, so `newest` gives it a chance to be seen.
 table Listing | label: Str | if_empty: Str {
@@ -32,10 +32,6 @@ fn settled_in(listing: Listing, board: Board, seat: Seat) -> List<ShownQuestion>
   }
 }
 
-fn repeats_noted_in(listing: Listing, question: ShownQuestion, seat: Seat) -> List<Wording> {
-  if listing is :mine { merged.my_repeats(seat, question) } else { [] }
-}
-
 pub view AudienceLists(board: Board, seat: Seat) {
   var listing = Listing.queue
   live waiting = waiting_in(@listing, board, seat)
@@ -54,11 +50,10 @@ pub view AudienceLists(board: Board, seat: Seat) {
     <tabs.Panel id="lists">
       <ul class="questions" tabindex="-1">
         for queued in @waiting key queued.question.id {
-          <QueueRow
-            queued={queued}
-            board={board}
-            own_repeats={repeats_noted_in(@listing, queued.question, seat)}
-          >
+          <QueueRow queued={queued} board={board}>
+            view details() {
+              <RowDetails question={queued.question} listing={@listing} seat={seat}/>
+            }
             if board.talk.phase is not :ended {
               <TakeBackButton question={queued.question} seat={seat}/>
               <BackButton question={queued.question} seat={seat}/>
@@ -66,7 +61,10 @@ pub view AudienceLists(board: Board, seat: Seat) {
           </QueueRow>
         }
         for question in @settled {
-          <SettledRow question={question} own_repeats={repeats_noted_in(@listing, question, seat)}>
+          <SettledRow question={question}>
+            view details() {
+              <RowDetails question={question} listing={@listing} seat={seat}/>
+            }
             if question.status is :set_aside {
               <span class="badge">"Set aside, at no cost to you"</span>
             } else if is_backed(seat, question) {
@@ -82,6 +80,16 @@ pub view AudienceLists(board: Board, seat: Seat) {
       }
     </tabs.Panel>
   </div>
+}
+
+// Under Mine, the reader may have come looking for a repeat of their own.
+view RowDetails(question: ShownQuestion, listing: Listing, seat: Seat) {
+  <About question={question}/>
+  if listing is :mine {
+    for repeat in merged.my_repeats(seat, question) {
+      <p class="merged-note"><q dir="auto">{repeat.text}</q>" was merged into this question."</p>
+    }
+  }
 }
 
 // A press shows at once, and goes back if the server refuses it.

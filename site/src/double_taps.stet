@@ -1,9 +1,9 @@
 // Makes a double tap one press. The first tap may put any control under the finger, so this hears
 // every click before its target does, and no button needs a check of its own for that.
 //
-// It only covers the same spot, and no keys, so `Lectern` in host_stage.stet also turns off its whole
-// card after "Answered, start the next". That can't replace this: if the card gets shorter, the
-// second tap lands on whatever was below it, such as "Close to new questions".
+// It only covers the same spot, and no keys, so `Lectern` in host_stage.stet also turns off its
+// whole card after "Answered, start the next". That can't replace this: if the card gets shorter,
+// the second tap lands on whatever was below it, such as "Close to new questions".
 import browser
 
 const double_tap_ms = 1000.0

@@ -1,7 +1,7 @@
 // The host's lists of questions, with the buttons that move, merge and split them.
 import icons { Icon }
 import widgets/tabs
-import ../../src/board { Board, ShownQuestion }
+import ../../src/board { Board, ShownQuestion, Wording }
 import ../../src/hosting
 import ../../src/ranking { Status }
 import ./merge_dialog { MergeDialog }
@@ -41,7 +41,14 @@ pub view HostLists(board: Board, set_aside: List<ShownQuestion>) {
       <ul class="questions" tabindex="-1">
         match @listing {
           :queue => for queued in board.queue key queued.question.id {
-            <QueueRow queued={queued} board={board} may_split={@is_running}>
+            <QueueRow queued={queued} board={board}>
+              view details() {
+                <About question={queued.question}>
+                  view beside(repeat) {
+                    if @is_running { <SplitButton repeat={repeat}/> }
+                  }
+                </About>
+              }
               if @is_running and board.queue.size > 1 {
                 <button
                   class="small ghost"
@@ -82,4 +89,14 @@ view RowButton(question: ShownQuestion, to: Status, label: Str) {
   <MoveButton question={question} to={to} class="small" aria-label="{label} {question.text}">
     {label}
   </MoveButton>
+}
+
+view SplitButton(repeat: Wording) {
+  <button
+    class="small ghost"
+    aria-label="Split off {repeat.text}"
+    on.click={await Server.hosting.split(repeat.id)}
+  >
+    <Icon name={icons.split}/>"Split off"
+  </button>
 }

@@ -8,8 +8,7 @@ hgroup p { margin-top: 0.4em }
 .repeats { display: grid; grid-template-columns: minmax(0, 1fr); gap: 0.6em; margin-block: 0.5em; padding-inline-start: 0.8em; border-inline-start: 2px solid var(--served); list-style: none }
 .repeats li { display: flex; align-items: center; justify-content: space-between; gap: 0.6em; margin: 0; overflow-wrap: anywhere }
 .repeats div { min-width: 0 }
-.repeats button { flex: none }
-.merged-note { margin-block: 0.3em; font-size: 0.85em; overflow-wrap: anywhere }
+.repeats :global(button) { flex: none }
 
 .stage {
   --gap: 0.6em;

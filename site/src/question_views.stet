@@ -2,7 +2,6 @@
 import icons { Icon }
 import widgets/relative_time { RelativeTime }
 import ../../src/board { Board, Queued, ShownQuestion, Wording }
-import ../../src/hosting
 import ../../src/talks { ShownTalk }
 import ./numbers
 
@@ -42,8 +41,8 @@ pub view TimesAsked(question: ShownQuestion) {
   }
 }
 
-// A byline, which for a merged question opens to show its repeats.
-pub view About(question: ShownQuestion, may_split: Bool = false) {
+// A byline, which for a merged question opens to show its repeats. `beside` is drawn after each.
+pub view About(question: ShownQuestion, beside: view(Wording)) {
   var is_open = false
   live is_merged = not question.repeats.is_empty()
 
@@ -73,30 +72,11 @@ pub view About(question: ShownQuestion, may_split: Bool = false) {
               <RelativeTime at={repeat.asked_at} is_past={true}/>
             </p>
           </div>
-          if may_split {
-            <button
-              class="small ghost"
-              aria-label="Split off {repeat.text}"
-              on.click={await Server.hosting.split(repeat.id)}
-            >
-              <Icon name={icons.split}/>"Split off"
-            </button>
-          }
+          beside(repeat)
         </li>
       }
     </ul>
   }
-}
-
-// A row's words. `own_repeats` are those that the reader may have come looking for.
-view Words(question: ShownQuestion, own_repeats: List<Wording>, may_split: Bool = false) {
-  <div>
-    <p class="text" dir="auto">{question.text}</p>
-    <About question={question} may_split={may_split}/>
-    for repeat in own_repeats {
-      <p class="merged-note"><q dir="auto">{repeat.text}</q>" was merged into this question."</p>
-    }
-  </div>
 }
 
 // Such a question is set in smaller type where there's little room.
@@ -126,12 +106,11 @@ pub view Forecast(board: Board) {
   }
 }
 
-// A waiting question, with its buttons as children.
+// A waiting question. `details` goes under its words, and its children are its buttons.
 pub view QueueRow(
   queued: Queued,
   board: Board,
-  own_repeats: List<Wording> = [],
-  may_split: Bool = false,
+  details: view() = view() { <About question={queued.question}/> },
   children: view(),
 ) {
   live is_next = queued.position == 1 and board.overtaker is none
@@ -140,7 +119,7 @@ pub view QueueRow(
     <span class="position" class.next={@is_next}>
       if @is_next { "Next" } else { "{queued.position}" }
     </span>
-    <Words question={queued.question} own_repeats={own_repeats} may_split={may_split}/>
+    <div><p class="text" dir="auto">{queued.question.text}</p>details()</div>
     <Weight queued={queued} top_weight={board.queue.first()?.weight else 0.0}/>
     <div class="actions">children()</div>
   </li>
@@ -174,13 +153,17 @@ pub view WeightKey() {
   </p>
 }
 
-// A question that has left the queue.
-pub view SettledRow(question: ShownQuestion, own_repeats: List<Wording> = [], children: view()) {
+// A question that has left the queue, with the same parts as a `QueueRow`.
+pub view SettledRow(
+  question: ShownQuestion,
+  details: view() = view() { <About question={question}/> },
+  children: view(),
+) {
   <li class="question" tabindex="-1">
     <span class="position">
       <Icon name={if question.status is :answered { icons.check } else { icons.archive }}/>
     </span>
-    <Words question={question} own_repeats={own_repeats}/>
+    <div><p class="text" dir="auto">{question.text}</p>details()</div>
     <div class="actions">children()</div>
   </li>
 }
