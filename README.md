@@ -46,7 +46,7 @@ The proofs take Stet's store and sign-in at their word. They say nothing of the 
 - No account adds over 500 talks or 500 questions in a day, apart from those that it has removed again.
 - A talk ends only with an empty stage, and no question or backing changes while it's ended.
 
-**What's accepted, and what it does** (src/changes.stet, src/merging.stet). These are proved of the function that makes each change. The page reaches it through a one-line route, which is proved to have done what was asked whenever it succeeds. That the route adds no refusal or change of its own is mostly only tested.
+**What's accepted, and what it does** (src/changes.stet, src/stage.stet, src/merging.stet). These are proved of the function that makes each change. The page reaches it through a one-line route, which is proved to have done what was asked whenever it succeeds. That the route adds no refusal or change of its own is mostly only tested.
 - Asking, backing, withdrawing, taking back and moving a question are accepted whenever NOTES.md allows them, unless the host's screen is behind. They save what was asked for, such as whether a question is signed.
 - Until an open talk holds 1,200 questions, it accepts one from anyone who has none in it, unless they've reached their own daily limit. That's proved of the route too, and assumes that the server can still save (see Limits).
 - Moving a question changes nobody's backing. Withdrawing leaves someone backing none of its wordings, and backing it again changes nothing for someone who already does.

@@ -4,9 +4,11 @@ part access
 part changes
 part merging
 part question_rules
+part stage
 part tally
 part wordings
 part proofs/access
+part proofs/stage
 part proofs/tally
 part proofs/wordings
 

@@ -16,12 +16,6 @@ pub fn State.count_questions(self, code: Str) -> Int {
   @questions.count_by(it => it.talk, code)
 }
 
-fn State.count_on_stage(self, code: Str) -> Int {
-  claim result == @count_where(it => it.talk == code and it.status is :on_stage and it.lead is none)
-
-  @questions.count_by(it => it.stage, code)
-}
-
 fn State.count_waiting(self, code: Text, asker_id: Text) -> Int {
   claim result
     == @count_where(it => it.talk == code and it.asker_id == asker_id and it.status is :waiting)
@@ -117,20 +111,6 @@ pub spec fn State.is_next(self, code: Str, id: Text) -> Bool {
   }
 }
 
-// This is `earlier`, once the host has marked the question on stage as answered.
-pub spec fn State.is_after_the_answer(self, earlier: State, code: Str) -> Bool {
-  identical(@backings, earlier.backings)
-    and every id: Text { @merged_into(id) == earlier.merged_into(id) }
-    and every id: Text {
-      @status_in(code, id)
-        == if earlier.status_in(code, id) == :on_stage {
-          some(Status.answered)
-        } else {
-          earlier.status_in(code, id)
-        }
-    }
-}
-
 pub spec fn State.takes_part(self, code: Str, person: Text) -> Bool {
   any id: Text {
     @status_in(code, id) is not none and @backs_question(person, id)
@@ -170,21 +150,6 @@ fn State.next_question(self, code: Str) -> Text? {
   queue = ranking.rank(ballots)
   proof queue_matches_rows(self, code, ballots, queue)
   proof first_is_next(self, code, queue)
-  queue.places.first()?.ballot.id
-}
-
-// The question that will be next once the one on stage is answered, and its backers count for less.
-fn State.next_after_the_answer(self, code: Str) -> Text? {
-  claim every later: State {
-    if later.is_after_the_answer(self, code) {
-      every id: Text { (result == id) == later.is_next(code, id) }
-    }
-  }
-
-  ballots = @ballots(code)
-  forecast = ranking.after_the_answer(ballots)
-  queue = ranking.rank(forecast)
-  proof forecast_finds_the_next(self, code, ballots, forecast, queue)
   queue.places.first()?.ballot.id
 }
 

@@ -107,30 +107,3 @@ proof fn answers_are_listed(db: State, code: Str, person: Text) {
 
   rows_are_listed(db, code)
 }
-
-spec fn State.is_on_stage(self, code: Str, id: Text) -> Bool { @status_in(code, id) == :on_stage }
-
-proof fn the_stage_is_empty(db: State, code: Str) {
-  require db.count_where(it => it.talk == code and it.status is :on_stage and it.lead is none) == 0
-  claim every id: Text { not db.is_on_stage(code, id) }
-
-  staged = db.questions.contents()
-    .filter((_, it) => it.talk == code and it.status is :on_stage and it.lead is none)
-  prove every id: Text { not db.is_on_stage(code, id) } by { prove not staged.has(id) }
-}
-
-proof fn the_stage_gains_one(before: State, after: State, code: Str, id: Text) {
-  require before.count_where(it => it.talk == code and it.status is :on_stage and it.lead is none)
-    == 0
-  require every other: Text {
-    other == id or not after.is_on_stage(code, other) or before.is_on_stage(code, other)
-  }
-
-  claim after.count_where(it => it.talk == code and it.status is :on_stage and it.lead is none) <= 1
-
-  the_stage_is_empty(before, code)
-  now = after.questions.contents()
-    .filter((_, it) => it.talk == code and it.status is :on_stage and it.lead is none)
-  prove every other in now.keys() { other == id }
-  pigeonhole(now.keys(), it => it, [id])
-}
