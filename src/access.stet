@@ -220,6 +220,13 @@ fn State.live_question(self, id: Str) -> Question {
   question
 }
 
+// The same, for a change that only the talk's host may make.
+fn State.hosted_question(self, user_id: Str, id: Str) -> Question {
+  question = @live_question(id)
+  _ = @hosted_talk(user_id, question.talk)
+  question
+}
+
 // ## Secrets
 
 // What's kept from `viewer`, who is none for a visitor. privacy.stet has the proofs.

@@ -90,9 +90,8 @@ export query show(db: State, code: Text) -> Board by anyone {
 }
 
 fn find_overtaker(ballots: [Ballot], queue: [Queued]) -> ShownQuestion? {
-  later = ranking.rank(after_the_answer(ballots))
-  next = try later.places.first()
-  queue.first_where(it => it.position > 1 and it.question.id == next.ballot.id)?.question
+  next_id = try ranking.next_after_the_answer(ballots)
+  queue.first_where(it => it.position > 1 and it.question.id == next_id)?.question
 }
 
 fn describe(queue: ranking.Queue, questions: [ShownQuestion]) -> List<Queued> {

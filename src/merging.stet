@@ -19,8 +19,7 @@ pub fn State.merge(edit self, tx: Tx, id: Text, lead_id: Text) {
     }
   }
 
-  question = @live_question(id)
-  _ = @hosted_talk(tx.user_id, question.talk)
+  question = @hosted_question(tx.user_id, id)
   if id == lead_id {
     fail calls.invalid("A question can't be merged into itself.")
   }
@@ -61,8 +60,7 @@ pub fn State.split(edit self, tx: Tx, id: Text) {
     @has_row_from(old self, id, none) and @questions.differs_only_at(old @questions, id)
   }
 
-  question = @live_question(id)
-  _ = @hosted_talk(tx.user_id, question.talk)
+  question = @hosted_question(tx.user_id, id)
   if question.lead is none {
     fail calls.invalid("That question isn't a repeat, so it can't be split off.")
   }

@@ -144,6 +144,12 @@ pub fn rank(ballots: [Ballot]) -> Queue {
   Queue { scale, places }
 }
 
+// The id of the question that will be first once the one on stage is answered. The board's forecast
+// and the host's press both go by this.
+pub fn next_after_the_answer(ballots: [Ballot]) -> Text? {
+  rank(after_the_answer(ballots)).places.first()?.ballot.id
+}
+
 fn weigh(ballot: Ballot, answers: Answers, scale: Scale) -> Integer {
   require answers.most < scale.shares.size
   claim result.value() == ballot.backers.sum(p => scale.whole.value() / (answers.of(p) + 1))

@@ -6,8 +6,13 @@ part of state
 
 spec fn State.is_on_stage(self, code: Str, id: Text) -> Bool { @status_in(code, id) == :on_stage }
 
+// The same test, of a row. A repeat goes on stage with its lead, and takes no place of its own.
+spec fn Question.holds_the_stage(self, code: Str) -> Bool {
+  @talk == code and @status is :on_stage and @lead is none
+}
+
 fn State.count_on_stage(self, code: Str) -> Int {
-  claim result == @count_where(it => it.talk == code and it.status is :on_stage and it.lead is none)
+  claim result == @count_where(it => it.holds_the_stage(code))
 
   @questions.count_by(it => it.stage, code)
 }
@@ -41,10 +46,10 @@ fn State.next_after_the_answer(self, code: Str) -> Text? {
   }
 
   ballots = @ballots(code)
-  forecast = ranking.after_the_answer(ballots)
-  queue = ranking.rank(forecast)
-  proof forecast_finds_the_next(self, code, ballots, forecast, queue)
-  queue.places.first()?.ballot.id
+  next = ranking.next_after_the_answer(ballots)
+  spec forecast = ranking.after_the_answer(ballots)
+  proof forecast_finds_the_next(self, code, ballots, forecast, ranking.rank(forecast))
+  next
 }
 
 // ## The host's moves
@@ -62,8 +67,7 @@ pub fn State.move_question(edit self, tx: Tx, id: Text, from: Seen<Status>, to: 
     }
   }
 
-  question = @live_question(id)
-  _ = @hosted_talk(tx.user_id, question.talk)
+  question = @hosted_question(tx.user_id, id)
   if question.lead is not none {
     fail calls.invalid("That question has been merged into another, and only moves with it.")
   }
@@ -107,8 +111,7 @@ pub fn State.answer_and_start(edit self, tx: Tx, id: Text, next_id: Text) {
     }
   }
 
-  question = @live_question(id)
-  _ = @hosted_talk(tx.user_id, question.talk)
+  question = @hosted_question(tx.user_id, id)
   if question.status is not :on_stage or question.lead is not none {
     fail calls.invalid("That question is no longer on stage, so nothing was changed.")
   }

@@ -141,7 +141,7 @@ pub proof fn counts_are_the_same(a: State, b: State, secret: Secret, viewer: Tex
   claim a.count_asked_in(code, viewer) == b.count_asked_in(code, viewer)
 
   counts_agree(a, b, it => it.talk == code)
-  counts_agree(a, b, it => it.talk == code and it.status is :on_stage and it.lead is none)
+  counts_agree(a, b, it => it.holds_the_stage(code))
   counts_agree(a, b, it => it.talk == code and it.asker_id == viewer and it.status is :waiting)
   counts_agree(a, b, it => it.talk == code and it.asker_id == viewer)
 }

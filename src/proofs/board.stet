@@ -98,7 +98,7 @@ pub fn a_trade_keeps_the_board(
 ) {
   proved require ranking.are_traded(a, b, trade) and questions.all_distinct(it => it.id)
   claim identical(describe(ranking.rank(a), questions), describe(ranking.rank(b), questions))
-  claim first_after_the_answer(a) == first_after_the_answer(b)
+  claim ranking.next_after_the_answer(a) == ranking.next_after_the_answer(b)
 
   (ours, theirs) = (ranking.rank(a), ranking.rank(b))
   (our_queue, their_queue) = (describe(ours, questions), describe(theirs, questions))
@@ -108,8 +108,4 @@ pub fn a_trade_keeps_the_board(
   (a_later, b_later) = (after_the_answer(a), after_the_answer(b))
   (ours_later, theirs_later) = (ranking.rank(a_later), ranking.rank(b_later))
   proof ranking.a_trade_keeps_the_queue(a_later, b_later, trade, ours_later, theirs_later)
-}
-
-spec fn first_after_the_answer(ballots: [Ballot]) -> Text? {
-  ranking.rank(after_the_answer(ballots)).places.first()?.ballot.id
 }

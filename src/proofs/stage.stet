@@ -2,26 +2,23 @@
 part of state
 
 proof fn the_stage_is_empty(db: State, code: Str) {
-  require db.count_where(it => it.talk == code and it.status is :on_stage and it.lead is none) == 0
+  require db.count_where(it => it.holds_the_stage(code)) == 0
   claim every id: Text { not db.is_on_stage(code, id) }
 
-  staged = db.questions.contents()
-    .filter((_, it) => it.talk == code and it.status is :on_stage and it.lead is none)
+  staged = db.questions.contents().filter((_, it) => it.holds_the_stage(code))
   prove every id: Text { not db.is_on_stage(code, id) } by { prove not staged.has(id) }
 }
 
 proof fn the_stage_gains_one(before: State, after: State, code: Str, id: Text) {
-  require before.count_where(it => it.talk == code and it.status is :on_stage and it.lead is none)
-    == 0
+  require before.count_where(it => it.holds_the_stage(code)) == 0
   require every other: Text {
     other == id or not after.is_on_stage(code, other) or before.is_on_stage(code, other)
   }
 
-  claim after.count_where(it => it.talk == code and it.status is :on_stage and it.lead is none) <= 1
+  claim after.count_where(it => it.holds_the_stage(code)) <= 1
 
   the_stage_is_empty(before, code)
-  now = after.questions.contents()
-    .filter((_, it) => it.talk == code and it.status is :on_stage and it.lead is none)
+  now = after.questions.contents().filter((_, it) => it.holds_the_stage(code))
   prove every other in now.keys() { other == id }
   pigeonhole(now.keys(), it => it, [id])
 }
