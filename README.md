@@ -101,7 +101,7 @@ A change that breaks one of these isn't saved:
 - When the head of the queue changes, every open page is sent the whole board. With 1,200 questions of full length, that's about 195 KB each.
 
 ## The code
-src/ is the server, site/ is the page, and share/ is open to both. Start at src/ranking.stet for the order, src/state.stet for the data and its rules, src/wordings.stet for what a merged question is, and src/access.stet for who sees what. src/proofs/ and src/anonymity.stet have the lemmas. The tables of questions and backing are private fields of State, and not `Private` rows, since those don't hide their owner, and here the owner is the secret.
+src/ is the server, site/ is the page, and share/ is open to both. Start at src/ranking.stet for the order, src/state.stet for the data and its rules, src/wordings.stet for what a merged question is, and src/access.stet for who sees what. src/proofs/ has the lemmas. The tables of questions and backing are private fields of State, and not `Private` rows, since those don't hide their owner, and here the owner is the secret.
 
 The page uses Stet's look, icons, avatar, tabs, dialog, menus, toasts, tooltips and relative_time, and combobox to choose a lead. A merge is confirmed in an AlertDialog, since `dialog.confirm` can't give two questions each their own direction. It leaves out extra/data_table and extra/sortable, since the queue is a list whose order nobody may change. The ask form has no combobox, since a similar question is there to be backed and not to fill the field. It has no shortcuts, since a stray key could mark a question answered for good.
 

@@ -1,5 +1,6 @@
 // What the whole room sees of a talk.
 part proofs/board
+part proofs/privacy/board
 
 import ./ranking { Ballot, after_the_answer }
 import ./shares { Scale }

@@ -1,6 +1,8 @@
 // Proves that a reply doesn't say who backs a question, or who asked an unsigned one. Each function
 // calls an export on two States that differ only in that, and claims that both calls end the same
 // way. Nothing runs this code. Add a function here for each new export that reads those rows.
+//
+// The lemmas are in proofs/privacy/, with a file for each module whose private fields they read.
 import calls { Seen }
 import time
 import server/backend { Tx, User }

@@ -1,7 +1,8 @@
 // The order of a talk's queue. Nothing here is saved: it's all worked out from who backs what.
-part anonymity
 part fairness
 part reach
+part proofs/ranking
+part proofs/privacy/ranking
 
 import big { Integer }
 import ./shares { Scale }

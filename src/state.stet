@@ -7,10 +7,10 @@ part question_rules
 part stage
 part tally
 part wordings
-part proofs/access
 part proofs/stage
 part proofs/tally
 part proofs/wordings
+part proofs/privacy/state
 
 import big { Integer }
 import calls { Seen }

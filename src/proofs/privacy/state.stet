@@ -1,4 +1,4 @@
-// Lemmas for privacy.stet, about what leaves this module from two States that differ in secret.
+// Lemmas for privacy.stet: the same things leave state.stet from two States that differ in secret.
 part of state
 
 proof fn backers_are_traded(a: State, b: State, secret: Secret, id: Text) {

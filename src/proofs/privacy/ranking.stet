@@ -1,4 +1,5 @@
-// The ranking goes by how many answers each backer has had, and never by who they are.
+// Lemmas for privacy.stet: the ranking goes by how many answers each backer has had, and never by
+// who they are.
 part of ranking
 
 // Two people who exchange all of their picks. If they're the same person, nothing changes.
@@ -172,14 +173,6 @@ pub proof fn a_trade_permutes(a: [Text], b: [Text], trade: Trade) {
     counts_once(moved, person)
     counts_once(b, person)
   }
-}
-
-pub proof fn counts_once(people: [Text], person: Text) {
-  require people.all_distinct(it => it)
-  claim people.count(p => p == person) == Int(people.has(person))
-  claim people.count_of(person) == Int(people.has(person))
-
-  if people.size > 0 { counts_once(people[..people.size - 1], person) }
 }
 
 pub proof fn a_trade_keeps_the_reach(
