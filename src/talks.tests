@@ -135,6 +135,7 @@ test "someone joins by a code, however they type it, and finds the talk again la
   play(() => {
     code = start_talk(joined("hana"))
     tab = joined("ann").open_tab("/")
+    expect tab.is_visible("Enter the six characters on the screen at the front of the room.")
     tab.type("Talk code", "NOSUCH")
     tab.click("Go in")
     expect tab.is_visible("There's no talk with that code.")

@@ -14,7 +14,7 @@ view HomeScreen() at "/" in Shell {
     <div class="join dark">
       <div>
         <h1>"Join a talk"</h1>
-        <p class="muted">"Enter the six characters on the screen at the front of the board."</p>
+        <p class="muted">"Enter the six characters on the screen at the front of the room."</p>
       </div>
       <CodeForm button="Go in" on.found={router.push("/t/{value}")}/>
     </div>
