@@ -44,19 +44,4 @@ fieldset[name=code] { display: contents }
 .back { min-width: 7.6rem; border-radius: 2rem }
 .back[aria-pressed=true] { border-color: var(--primary-text); background: var(--selected); color: var(--primary-text) }
 
-/* An element that holds what someone typed says dir="auto", and runs the way of its first letter. */
-#confirm-detail { unicode-bidi: plaintext }
-textarea[dir=auto] { unicode-bidi: isolate }
-
-/* Accents can be stacked without end, so it's also clipped, with room for those that a language needs. */
-[dir=auto]:not(input, textarea), #confirm-detail, #then { clip-path: inset(-0.25em -0.25em -0.15em) }
-
-/* Some stack sideways, and would still widen the page. */
-hgroup, .questions, .stage, .up-next, .similar { contain: layout }
-
-/* In a sentence it's a box, which can be clipped, and which takes lines of its own if it needs them. */
-:is(q, a, bdi)[dir=auto], #then bdi:dir(rtl) { display: inline-block; max-width: 100% }
-.byline bdi[dir=auto] { clip-path: inset(-0.25em -0.25em 0) }
-q:dir(rtl) { quotes: "”" "“" }
-
 .unsent { position: fixed; z-index: 20; inset: auto 1rem 1rem; max-width: 32rem; margin-inline: auto; box-shadow: var(--shadow-md); overflow-wrap: anywhere }

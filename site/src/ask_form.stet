@@ -6,6 +6,7 @@ import ./merged
 import ./question_views { About }
 import ./audience_lists { BackButton }
 import ./similar
+import ./typed_text { TypedParagraph }
 
 pub view AskForm(board: Board, seat: Seat) {
   var typed = ""
@@ -58,13 +59,13 @@ view AlreadyAsked(typed: Text, board: Board, seat: Seat) {
   live matches = similar.suggestions(typed, @waiting).map(at => board.queue[at])
 
   if not @matches.is_empty() {
-    <div class="similar">
+    <div class="similar holds-typed">
       <p class="eyebrow">"Already in the queue?"</p>
       <ul class="list">
         for queued in @matches key queued.question.id {
           <li>
             <div>
-              <p dir="auto">{queued.question.text}</p>
+              <TypedParagraph text={queued.question.text}/>
               if not queued.question.repeats.is_empty() { <About question={queued.question}/> }
             </div>
             <BackButton question={queued.question} seat={seat}/>

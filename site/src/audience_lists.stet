@@ -6,6 +6,7 @@ import ../../src/audience { Seat }
 import ../../src/board { Board, Queued, ShownQuestion }
 import ./merged { is_backed, is_mine }
 import ./question_views { About, QueueRow, SettledRow, WeightKey }
+import ./typed_text { TypedQuote }
 
 // A new question starts near the bottom of the queue, so `newest` gives it a chance to be seen.
 table Listing | label: Str | if_empty: Str {
@@ -48,7 +49,7 @@ pub view AudienceLists(board: Board, seat: Seat) {
       view label(item) { {item.label} }
     </tabs.Tabs>
     <tabs.Panel id="lists">
-      <ul class="questions" tabindex="-1">
+      <ul class="questions holds-typed" tabindex="-1">
         for queued in @waiting key queued.question.id {
           <QueueRow queued={queued} board={board}>
             view details() {
@@ -87,7 +88,7 @@ view RowDetails(question: ShownQuestion, listing: Listing, seat: Seat) {
   <About question={question}/>
   if listing is :mine {
     for repeat in merged.my_repeats(seat, question) {
-      <p class="merged-note"><q dir="auto">{repeat.text}</q>" was merged into this question."</p>
+      <p class="merged-note"><TypedQuote text={repeat.text}/>" was merged into this question."</p>
     }
   }
 }

@@ -5,6 +5,7 @@ import ../../src/talks { ShownTalk }
 import ./code_form { CodeForm }
 import ./layout { Field, Shell }
 import ./question_views { PhaseBadge }
+import ./typed_text { TypedLink }
 
 view HomeScreen() at "/" in Shell {
   live attended = await Server.talks.attended()
@@ -62,7 +63,7 @@ view NewTalkForm() {
 view TalkRow(talk: ShownTalk, href: Href) {
   <li>
     <div>
-      <a href={href} dir="auto">{talk.details.title}</a>
+      <TypedLink href={href} text={talk.details.title}/>
       <small>"{talk.code} · {locale.date_time(talk.created_at)}"</small>
     </div>
     <PhaseBadge talk={talk}/>

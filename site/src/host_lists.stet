@@ -38,7 +38,7 @@ pub view HostLists(board: Board, set_aside: List<ShownQuestion>) {
       view label(item) { "{item.label} ({item.count(board, set_aside)})" }
     </tabs.Tabs>
     <tabs.Panel id="lists">
-      <ul class="questions" tabindex="-1">
+      <ul class="questions holds-typed" tabindex="-1">
         match @listing {
           :queue => for queued in board.queue key queued.question.id {
             <QueueRow queued={queued} board={board}>

@@ -9,13 +9,13 @@ import ./layout { Shell }
 import ./question_views { TalkHeading }
 import ./reach_card { ReachCard }
 import ./talk_controls { InviteCard, PhaseButtons, TalkMenu }
+import ./typed_text { isolated }
 
 view HostScreen(code: Text) at "/host/{code}" in Shell {
   live board = await Server.board.show(talk_code.normalized(code))
   live desk = await Server.hosting.desk(talk_code.normalized(code))
 
-  // A window's title has no markup. These two marks give the talk's title its own direction.
-  <title>"Hosting \u{2068}{@board.talk.details.title}\u{2069}"</title>
+  <title>"Hosting {isolated(@board.talk.details.title)}"</title>
   <main class="flow">
     <header>
       <TalkHeading talk={@board.talk}/>

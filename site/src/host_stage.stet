@@ -4,6 +4,7 @@ import ../../src/board { Board, Queued, ShownQuestion }
 import ../../src/hosting
 import ./move_button { MoveButton }
 import ./question_views { About, Forecast, StageCard }
+import ./typed_text { EndsInTyped, TypedParagraph }
 
 // What the host has to deal with now: the question on stage, or else the next one.
 pub view Lectern(board: Board) {
@@ -70,13 +71,13 @@ view OnePress(question: ShownQuestion, next: ShownQuestion, on.press) {
   >
     "Answered, start the next"
   </button>
-  <p id="then"><strong>"Then: "</strong><bdi>{next.text}</bdi></p>
+  <EndsInTyped id="then" class="then" text={next.text}><strong>"Then: "</strong></EndsInTyped>
 }
 
 view NextCard(next: Queued) {
-  <article class="card stack up-next">
+  <article class="card stack up-next holds-typed">
     <h2 class="eyebrow"><Icon name={icons.arrow_right}/>"Up next"</h2>
-    <p class="headline" dir="auto">{next.question.text}</p>
+    <TypedParagraph class="headline" text={next.question.text}/>
     <About question={next.question}/>
     <div class="row">
       <MoveButton question={next.question} to={:on_stage} class="primary">

@@ -8,6 +8,7 @@ import ../../src/account
 import ./double_taps { IgnoreSecondTaps }
 import ./quoting_notices { QuotingNotices }
 import ./sign_in { SignInAgain }
+import ./typed_text { TypedSpan }
 
 // Hides a screen when the session ends, so leave it off those that need no account.
 pub view Layout(children: view()) {
@@ -34,7 +35,7 @@ pub view Shell(children: view()) in Layout {
         <div class="row end">
           <a class="row account-link" href="/account" aria-label="Your account">
             <Avatar name={@name}/>
-            <span class="wide-only" dir="auto">{@name}</span>
+            <TypedSpan class="wide-only" text={@name}/>
           </a>
           <button class="ghost" on.click={Server.sign_out("/")}>"Sign out"</button>
         </div>

@@ -6,6 +6,7 @@ import ../../src/hosting
 import ./merged
 import ./similar
 import ./numbers
+import ./typed_text { TypedParagraph, TypedQuote }
 
 // The combobox draws every option, so the rest are left to the search.
 const most_drawn = 100
@@ -44,7 +45,7 @@ pub view MergeDialog(question: ShownQuestion, board: Board, on.close) {
   <dialog.Dialog class="merging" aria-label="Merge a question" on.close={on.close()}>
     <div class="stack">
       <h2>"What does this repeat?"</h2>
-      <p><q dir="auto">{question.text}</q></p>
+      <p><TypedQuote text={question.text}/></p>
       if @refusal is some(why) { <p class="alert danger" role="alert">{why}</p> }
       <combobox.Combobox
         aria-label="Search the waiting questions"
@@ -89,7 +90,7 @@ view ConfirmMerge(repeat: Text, lead: Text, on.answer: Bool) {
   >
     <h2 id="merge-title">"Merge these questions?"</h2>
     <p id="merge-detail">
-      <q dir="auto">{repeat}</q>" will become a repeat of "<q dir="auto">{lead}</q>
+      <TypedQuote text={repeat}/>" will become a repeat of "<TypedQuote text={lead}/>
     </p>
     <div class="confirm-buttons">
       <button type="button" autofocus on.click={on.answer(false)}>"Cancel"</button>
@@ -103,11 +104,13 @@ view OfferRow(offer: Offer, search: Text) {
   repeats = offer.texts[1..]
 
   <div>
-    <p class="offer" dir="auto">{offer.texts[0]}</p>
+    <TypedParagraph class="offer" text={offer.texts[0]}/>
     if repeats.first() is some(oldest) {
       <small class="muted">
         "Asked {numbers.times_asked(repeats.size)}, also as "
-        <q dir="auto">{repeats.first_where(it => similar.has_all_words(it, search)) else oldest}</q>
+        <TypedQuote
+          text={repeats.first_where(it => similar.has_all_words(it, search)) else oldest}
+        />
       </small>
     }
   </div>

@@ -3,7 +3,7 @@
 
 main { display: flex; flex-direction: column; min-height: 0; padding: 1.3em 2.2em }
 header { display: flex; flex-wrap: wrap; align-items: baseline; gap: 0 1em; overflow-wrap: anywhere }
-h1 { margin: 0; font-size: 1.25em }
+.title { margin: 0; font-size: 1.25em }
 
 .feature { display: grid; flex: 1; align-content: center; gap: 0.6em; padding-block: 0.6em }
 .feature h2 { margin: 0; font-size: 1em }
@@ -36,7 +36,7 @@ aside :global(.badge) { align-self: center; font-size: 0.8em }
 
   /* Nobody can scroll a projector, so the title and the byline each get one line. */
   header { flex-wrap: nowrap }
-  header p { flex: none; max-width: 40% }
+  .speaker { flex: none; max-width: 40% }
   header > *, .feature :global(.byline) { overflow: hidden; white-space: nowrap; text-overflow: ellipsis }
   main :global(.forecast) { flex: none }
 
@@ -47,7 +47,7 @@ aside :global(.badge) { align-self: center; font-size: 0.8em }
   .feature .headline { overflow: hidden }
 
   /* These lines are set too close for a capital with two accents. */
-  h1, .feature .headline { margin-top: -0.25em; padding-top: 0.25em }
+  .title, .feature .headline { margin-top: calc(-1 * var(--accent-space)); padding-top: var(--accent-space) }
 }
 
 @media (prefers-reduced-motion: no-preference) {

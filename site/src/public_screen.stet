@@ -5,6 +5,7 @@ import ../../share/talk_code
 import ../../src/board { Board, ShownQuestion }
 import ./question_views { Byline, Forecast, PhaseBadge, QueueRow, TimesAsked, WeightKey, is_long }
 import ./site_address
+import ./typed_text { TypedHeading, TypedParagraph }
 
 const rows_shown = 3
 
@@ -17,8 +18,8 @@ view PublicScreen(code: Text) at "/screen/{code}" {
   <div class="projector dark">
     <main>
       <header>
-        <h1 dir="auto">{@board.talk.details.title}</h1>
-        <p class="muted" dir="auto">{@board.talk.details.speaker}</p>
+        <TypedHeading class="title" text={@board.talk.details.title}/>
+        <TypedParagraph class="speaker muted" text={@board.talk.details.speaker}/>
       </header>
       <Program board={@board}/>
     </main>
@@ -63,7 +64,7 @@ view Feature(question: ShownQuestion, children: view()) {
     <div class="row">
       <h2 class="eyebrow">children()</h2><span class="end"><TimesAsked question={question}/></span>
     </div>
-    <p class="headline" dir="auto">{question.text}</p>
+    <TypedParagraph class="headline" text={question.text}/>
     <Byline question={question}/>
   </div>
 }
@@ -71,7 +72,7 @@ view Feature(question: ShownQuestion, children: view()) {
 view Following(board: Board, skipping: Int, count: Int) {
   live rows = board.queue.filter(it => skipping < it.position <= skipping + count)
 
-  <ul class="questions" aria-label="The queue">
+  <ul class="questions holds-typed" aria-label="The queue">
     for queued in @rows key queued.question.id {
       <QueueRow queued={queued} board={board}><TimesAsked question={queued.question}/></QueueRow>
     }

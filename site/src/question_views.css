@@ -18,11 +18,7 @@ hgroup p { margin-top: 0.4em }
   color: var(--foreground);
 }
 
-.forecast { display: -webkit-box; -webkit-box-orient: vertical; -webkit-line-clamp: 2; overflow: hidden; margin-block: -0.25em 0.6em; padding-top: 0.25em }
-.forecast q:dir(ltr) { display: inline; clip-path: none }
-/* That clamp would cut its last line on the right, which isn't the end of such a question. */
-.forecast:has(q:dir(rtl)) { display: block }
-.forecast q:dir(rtl) { overflow-x: clip; white-space: nowrap; text-overflow: ellipsis }
+.forecast { margin-bottom: 0.6em }
 .forecast strong { color: var(--primary-text) }
 
 .question {

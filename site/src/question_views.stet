@@ -4,12 +4,13 @@ import widgets/relative_time { RelativeTime }
 import ../../src/board { Board, Queued, ShownQuestion, Wording }
 import ../../src/talks { ShownTalk }
 import ./numbers
+import ./typed_text { EndsInShortQuote, TypedHeading, TypedName, TypedParagraph, TypedSpan }
 
 pub view TalkHeading(talk: ShownTalk) {
-  <hgroup>
-    <h1 dir="auto">{talk.details.title}</h1>
+  <hgroup class="holds-typed">
+    <TypedHeading text={talk.details.title}/>
     <p class="row">
-      if not talk.details.speaker.is_blank() { <span dir="auto">{talk.details.speaker}</span> }
+      if not talk.details.speaker.is_blank() { <TypedSpan text={talk.details.speaker}/> }
       <PhaseBadge talk={talk}/>
     </p>
   </hgroup>
@@ -26,7 +27,7 @@ pub view PhaseBadge(talk: ShownTalk) {
 // Its children come last, since "Asked twice" beside a name would seem to say who asked both.
 pub view Byline(question: ShownQuestion, children: view()) {
   <p class="byline">
-    <bdi class="asker" dir="auto">{question.asker else "Unsigned"}</bdi>
+    <TypedName class="asker" text={question.asker else "Unsigned"}/>
     " · "
     <span class="backers">{numbers.backers(question.backers)}</span>
     " · "
@@ -65,9 +66,9 @@ pub view About(question: ShownQuestion, beside: view(Wording)) {
       for repeat in question.repeats {
         <li>
           <div>
-            <p class="repeat-text" dir="auto">{repeat.text}</p>
+            <TypedParagraph class="repeat-text" text={repeat.text}/>
             <p class="byline">
-              <bdi dir="auto">{repeat.asker else "Unsigned"}</bdi>
+              <TypedName text={repeat.asker else "Unsigned"}/>
               " · "
               <RelativeTime at={repeat.asked_at} is_past={true}/>
             </p>
@@ -84,9 +85,9 @@ pub fn is_long(question: ShownQuestion) -> Bool { question.text.char_count() > 1
 
 // The question that the speaker is answering.
 pub view StageCard(question: ShownQuestion, children: view()) {
-  <article class="stage dark stack" class.long={is_long(question)}>
+  <article class="stage dark stack holds-typed" class.long={is_long(question)}>
     <h2 class="eyebrow"><Icon name={icons.mic}/>"Now answering"</h2>
-    <p class="headline" dir="auto">{question.text}</p>
+    <TypedParagraph class="headline" text={question.text}/>
     <About question={question} key={question.id}/>
     children()
   </article>
@@ -96,13 +97,12 @@ pub view StageCard(question: ShownQuestion, children: view()) {
 // are the only place where "the lead" isn't a merged question's first wording.
 pub view Forecast(board: Board) {
   if board.overtaker is some(question) {
-    <p class="forecast">
+    <EndsInShortQuote class="forecast" text={question.text}>
       <strong>"After this answer, the lead goes to "</strong>
       if not question.repeats.is_empty() {
         "a question asked {numbers.times_asked(question.repeats.size)}, "
       }
-      <q dir="auto">{question.text}</q>
-    </p>
+    </EndsInShortQuote>
   }
 }
 
@@ -119,7 +119,7 @@ pub view QueueRow(
     <span class="position" class.next={@is_next}>
       if @is_next { "Next" } else { "{queued.position}" }
     </span>
-    <div><p class="text" dir="auto">{queued.question.text}</p>details()</div>
+    <div><TypedParagraph class="text" text={queued.question.text}/>details()</div>
     <Weight queued={queued} top_weight={board.queue.first()?.weight else 0.0}/>
     <div class="actions">children()</div>
   </li>
@@ -163,7 +163,7 @@ pub view SettledRow(
     <span class="position">
       <Icon name={if question.status is :answered { icons.check } else { icons.archive }}/>
     </span>
-    <div><p class="text" dir="auto">{question.text}</p>details()</div>
+    <div><TypedParagraph class="text" text={question.text}/>details()</div>
     <div class="actions">children()</div>
   </li>
 }

@@ -1,4 +1,5 @@
 import notices { Notices }
+import ./typed_text { TypedQuote }
 
 // Draws those of Stet's own notices that quote what someone typed, so that the quote can have its
 // own direction. Stet still draws the rest.
@@ -7,7 +8,7 @@ pub view QuotingNotices(status: Bool = false, ...div) {
     view show(notice) {
       if notice.text.cut_text("“") is (before, some(rest))
           and rest.cut_last_text("”") is (quote, some(after)) {
-        <p>{before}<q dir="auto">{quote}</q>{after}</p>
+        <p>{before}<TypedQuote text={quote}/>{after}</p>
         <div class="row"><notices.Buttons notice={notice}/></div>
       }
     }
