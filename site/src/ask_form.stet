@@ -5,7 +5,7 @@ import ../../src/board { Board }
 import ./merged
 import ./question_views { About }
 import ./audience_lists { BackButton }
-import ./similar
+import ./suggestions
 import ./typed_text { TypedParagraph }
 
 pub view AskForm(board: Board, seat: Seat) {
@@ -55,8 +55,9 @@ pub view AskForm(board: Board, seat: Seat) {
 }
 
 view AlreadyAsked(typed: Text, board: Board, seat: Seat) {
-  live waiting = board.queue.map(it => merged.texts(it.question).map(similar.clues))
-  live matches = similar.suggestions(typed, @waiting).map(at => board.queue[at])
+  live waiting = board.queue.map(it => merged.texts(it.question).map(suggestions.clues))
+  live matches =
+    suggestions.offered_for(suggestions.clues(typed), @waiting).map(at => board.queue[at])
 
   if not @matches.is_empty() {
     <div class="similar holds-typed">

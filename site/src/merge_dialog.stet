@@ -3,8 +3,8 @@ import widgets/combobox
 import widgets/dialog
 import ../../src/board { Board, ShownQuestion }
 import ../../src/hosting
+import ./lead_search { closest_first, has_all_words }
 import ./merged
-import ./similar
 import ./numbers
 import ./typed_text { TypedParagraph, TypedQuote }
 
@@ -25,9 +25,9 @@ pub view MergeDialog(question: ShownQuestion, board: Board, on.close) {
   var chosen: Offer? = none
   var refusal: Text? = none
   live others = others_waiting(board, question.id)
-  live likeliest = similar.closest_first(merged.texts(question), @others.map(it => it.texts))
-    .map(at => @others[at])
-  live found = @likeliest.filter(offer => offer.texts.any(it => similar.has_all_words(it, @search)))
+  live likeliest =
+    closest_first(merged.texts(question), @others.map(it => it.texts)).map(at => @others[at])
+  live found = @likeliest.filter(offer => offer.texts.any(it => has_all_words(it, @search)))
 
   action merge_into(lead: Offer) {
     skip if running
@@ -108,9 +108,7 @@ view OfferRow(offer: Offer, search: Text) {
     if repeats.first() is some(oldest) {
       <small class="muted">
         "Asked {numbers.times_asked(repeats.size)}, also as "
-        <TypedQuote
-          text={repeats.first_where(it => similar.has_all_words(it, search)) else oldest}
-        />
+        <TypedQuote text={repeats.first_where(it => has_all_words(it, search)) else oldest}/>
       </small>
     }
   </div>
