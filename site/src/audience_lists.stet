@@ -3,7 +3,7 @@ import icons { Icon }
 import widgets/dialog
 import widgets/tabs
 import ../../src/audience { Seat }
-import ../../src/board { Board, Queued, ShownQuestion }
+import ../../src/board { Board, Queued, ShownQuestion, Wording }
 import ./merged { is_backed, is_mine }
 import ./question_views { About, QueueRow, SettledRow, WeightKey }
 import ./typed_text { TypedQuote }
@@ -33,6 +33,11 @@ fn settled_in(listing: Listing, board: Board, seat: Seat) -> List<ShownQuestion>
   }
 }
 
+// Under Mine, the reader may have come looking for a repeat of their own.
+fn repeats_noted_in(listing: Listing, question: ShownQuestion, seat: Seat) -> List<Wording> {
+  if listing is :mine { merged.my_repeats(seat, question) } else { [] }
+}
+
 pub view AudienceLists(board: Board, seat: Seat) {
   var listing = Listing.queue
   live waiting = waiting_in(@listing, board, seat)
@@ -53,7 +58,10 @@ pub view AudienceLists(board: Board, seat: Seat) {
         for queued in @waiting key queued.question.id {
           <QueueRow queued={queued} board={board}>
             view details() {
-              <RowDetails question={queued.question} listing={@listing} seat={seat}/>
+              <About question={queued.question}/>
+              for repeat in repeats_noted_in(@listing, queued.question, seat) {
+                <MergedNote repeat={repeat}/>
+              }
             }
             if board.talk.phase is not :ended {
               <TakeBackButton question={queued.question} seat={seat}/>
@@ -64,7 +72,10 @@ pub view AudienceLists(board: Board, seat: Seat) {
         for question in @settled {
           <SettledRow question={question}>
             view details() {
-              <RowDetails question={question} listing={@listing} seat={seat}/>
+              <About question={question}/>
+              for repeat in repeats_noted_in(@listing, question, seat) {
+                <MergedNote repeat={repeat}/>
+              }
             }
             if question.status is :set_aside {
               <span class="badge">"Set aside, at no cost to you"</span>
@@ -83,14 +94,8 @@ pub view AudienceLists(board: Board, seat: Seat) {
   </div>
 }
 
-// Under Mine, the reader may have come looking for a repeat of their own.
-view RowDetails(question: ShownQuestion, listing: Listing, seat: Seat) {
-  <About question={question}/>
-  if listing is :mine {
-    for repeat in merged.my_repeats(seat, question) {
-      <p class="merged-note"><TypedQuote text={repeat.text}/>" was merged into this question."</p>
-    }
-  }
+view MergedNote(repeat: Wording) {
+  <p class="merged-note"><TypedQuote text={repeat.text}/>" was merged into this question."</p>
 }
 
 // A press shows at once, and goes back if the server refuses it.

@@ -29,7 +29,7 @@ hgroup p { margin-top: 0.4em }
   border-bottom: 1px solid var(--border);
 }
 .question > .weight { grid-area: 2 / 2; margin-top: 0.3em }
-.text { margin-bottom: 0.15em; font-size: 1.05em; font-weight: 500; line-height: 1.4; overflow-wrap: anywhere }
+.question :global(.text) { margin-bottom: 0.15em; font-size: 1.05em; font-weight: 500; line-height: 1.4; overflow-wrap: anywhere }
 .actions { grid-area: 1 / 3 / 3; align-self: center; display: flex; align-items: center; gap: 0.3em }
 
 .position {

@@ -4,7 +4,9 @@ import widgets/relative_time { RelativeTime }
 import ../../src/board { Board, Queued, ShownQuestion, Wording }
 import ../../src/talks { ShownTalk }
 import ./numbers
-import ./typed_text { EndsInShortQuote, TypedHeading, TypedName, TypedParagraph, TypedSpan }
+import ./typed_text {
+  EndsInShortQuote, TypedHeading, TypedName, TypedParagraph, TypedRowText, TypedSpan,
+}
 
 pub view TalkHeading(talk: ShownTalk) {
   <hgroup class="holds-typed">
@@ -119,7 +121,7 @@ pub view QueueRow(
     <span class="position" class.next={@is_next}>
       if @is_next { "Next" } else { "{queued.position}" }
     </span>
-    <div><TypedParagraph class="text" text={queued.question.text}/>details()</div>
+    <div><TypedRowText text={queued.question.text}/>details()</div>
     <Weight queued={queued} top_weight={board.queue.first()?.weight else 0.0}/>
     <div class="actions">children()</div>
   </li>
@@ -163,7 +165,7 @@ pub view SettledRow(
     <span class="position">
       <Icon name={if question.status is :answered { icons.check } else { icons.archive }}/>
     </span>
-    <div><TypedParagraph class="text" text={question.text}/>details()</div>
+    <div><TypedRowText text={question.text}/>details()</div>
     <div class="actions">children()</div>
   </li>
 }
