@@ -1,4 +1,5 @@
-// Scenes run the real main on a simulated network, disk and clock. scene.tests has shared steps.
+// Scenes run the real main on a simulated network, disk and clock. scene.tests has shared steps,
+// and sample_talk.tests has a talk to start from.
 import server/scenarios
 import ./account { joined }  // so that stet eval has it
 
